@@ -1,0 +1,29 @@
+# Notes
+
+## Open questions for the owner
+SPEC.md is silent on these. Each says what the service does until the owner decides.
+
+- **How long is the follow-up window?** Seven days from the end of a call, unless the setting
+  FOLLOW_UP_DAYS says otherwise. Each further call starts it again.
+- **Which reasons are related?** Those with the same topic, in a fixed list that README.md gives.
+  So a call for a refund doesn't follow up a call to rebook.
+- **How do we know that a cancellation prompted a call?** We can't, so the agent gets the benefit of
+  the doubt. Any disruption to the booking that's announced after one call began, and by the time
+  the next began, makes the next a new problem, whatever it's about.
+- **What becomes of the problem that a disruption cut short?** It's resolved when its own window
+  has passed, as if the later call had never been made. Leaving it out of the rates would lower the
+  previous agent's, which rule 3 forbids.
+- **Who answers for a transferred call?** The agent who was on it last, and their team at the time.
+- **What about a call with no booking, or no reason?** It's a problem by itself, and is shown as
+  untracked. It's in no rate, since nobody can tell whether that customer rang again.
+
+## Rules that must always hold
+1. Every call belongs to exactly one problem.
+2. A transfer is part of the same call, and is never taken for the customer ringing again.
+3. A call prompted by a new flight cancellation never counts against the previous agent.
+4. No problem is called resolved until its follow-up window has passed.
+5. A team is compared with what its own mix of problems would predict, so hard problems don't make
+   it look bad.
+6. Nothing that was posted is lost or counted twice, in whatever order it arrives.
+7. An agent sees their own figures and nobody else's, and only the phone and booking systems can
+   change what the figures are made from.
