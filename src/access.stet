@@ -1,0 +1,35 @@
+// Who may do what. Each kind of caller has a type, which a handler takes as its first parameter.
+import error
+import server/http { SignedIn }
+import server/verbs { NoDatabase }
+
+// What an issued key is for. `code` is the caller's role to the server library. Codes aren't
+// ranks, so a supervisor can't post calls, and a phone system can't read figures.
+pub table Role | code: Int {
+  feed         | 1
+  agent        | 2
+  supervisor   | 3
+}
+
+// Admins are named in the setting ADMIN_TOKENS, so no issued key has this code.
+pub const admin_code = 4
+
+// The id that a key's holder is signed in with.
+pub fn holder_id(role: Role, name: Str) -> Text { "{role.name}:{name}" }
+
+fn permit(is_allowed: Bool) {
+  if not is_allowed {
+    fail error.forbidden("Your key isn't for this.", code: "not_allowed")
+  }
+}
+
+// Someone who manages keys.
+pub check Admin { pub caller: SignedIn<Text> }
+
+pub Admin is verbs.Caller<Text> {
+  checks = ["admin"]
+  fn admit(take by: SignedIn<Text>, _given: (), edit _tx: NoDatabase) -> Admin {
+    permit(by.role == admin_code)
+    Admin { caller: by }
+  }
+}

@@ -1,0 +1,46 @@
+// Links an airline's customer calls into problems, and reports which answers lead to another call.
+// NOTES.md lists what must never happen, and README.md says what checks each of those rules.
+
+import cores
+import settings
+import system
+import server/auth
+import server/config
+import server/http
+import server/saved_state
+import ./access
+import ./keys
+import ./state { database }
+
+fn add_routes(edit router: http.Router<Text>) {
+  keys.add_routes(edit router)
+  router.health("/healthz", () => true)
+}
+
+fn sign_in(admins: config.Tokens, request: http.SignInRequest) -> auth.SignIn<Text> {
+  auth.by_proof(auth.verify_token(request.bearer(), admins), access.admin_code)
+}
+
+fn main() {
+  system.private_file_modes()  // so that this machine's other users can't read what it saves
+  host = settings.host("HOST") else "127.0.0.1"
+  port = settings.port("PORT") else 8080
+  admins = config.tokens_from_env("ADMIN_TOKENS")
+  http_config = http.Config { max_body: 65_536 }
+
+  // Check the settings first, since opening the data may upgrade it, and that can't be undone.
+  http_config.validate(host)
+  with saved_state.Store = database.open() {
+    cores.each(config.core_count(port), _ => {
+      http.serve(
+        host,
+        port,
+        http_config,
+        request => sign_in(admins, request),
+        http.coded_errors,
+        add_routes,
+        store: database.upkeep(),
+      )
+    })
+  }
+}

@@ -1,0 +1,17 @@
+// These tests break each rule in `State.rules` on purpose. The routes never do, so nothing else
+// would notice if a rule were weakened or removed.
+
+// Returns whether the rules let a caller with this role code make the edit.
+fn is_allowed(code: Int, make_edit: fn(edit State)) -> Bool {
+  before = State {}
+  var after = copy before, tx = saved_state.fake_tx("someone", Moment.epoch(), code)
+  make_edit(edit after)
+  saved_state.run_rules(before, after, edit tx)
+  tx.broken_rule is none
+}
+
+test "only an admin changes keys" {
+  code = each(0..=access.admin_code)
+  key = IssuedKey { role: :agent, name: "ann", hash: "00" }
+  expect is_allowed(code, state => state.keys.put("agent:ann", key)) == (code == access.admin_code)
+}
