@@ -1,5 +1,6 @@
 // Who may do what. Each kind of caller has a type, which a handler takes as its first parameter.
 import error
+import json { Json }
 import server/http { SignedIn }
 import server/verbs { NoDatabase }
 
@@ -10,6 +11,8 @@ pub table Role | code: Int {
   agent        | 2
   supervisor   | 3
 }
+
+pub Role is Json
 
 // Admins are named in the setting ADMIN_TOKENS, so no issued key has this code.
 pub const admin_code = 4

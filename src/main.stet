@@ -4,21 +4,15 @@
 import cores
 import settings
 import system
-import server/auth
 import server/config
 import server/http
 import server/saved_state
-import ./access
 import ./keys
 import ./state { database }
 
 fn add_routes(edit router: http.Router<Text>) {
   keys.add_routes(edit router)
   router.health("/healthz", () => true)
-}
-
-fn sign_in(admins: config.Tokens, request: http.SignInRequest) -> auth.SignIn<Text> {
-  auth.by_proof(auth.verify_token(request.bearer(), admins), access.admin_code)
 }
 
 fn main() {
@@ -36,7 +30,7 @@ fn main() {
         host,
         port,
         http_config,
-        request => sign_in(admins, request),
+        request => keys.sign_in(admins, request),
         http.coded_errors,
         add_routes,
         store: database.upkeep(),

@@ -1,4 +1,5 @@
 // The stored data, and the rules that every change follows.
+import error
 import server/saved_state { Tx }
 import server/store
 import ./access { Role }
@@ -7,8 +8,15 @@ import ./names { Name }
 // The key itself is never stored. `hash` is its SHA-256 hash, in hex.
 pub data IssuedKey { role: Role, name: Name, hash: Text }
 
+pub data KeyIndexes { hash: store.Index<Text> }
+
+pub KeyIndexes is store.Indexes<Text, IssuedKey> {
+  fn add_keys(edit self, _holder: Text, key: IssuedKey) { @hash.add_unique(key.hash) }
+}
+
 pub type State {
-  pub keys: store.Table<Text, IssuedKey> = store.Table(),  // by `access.holder_id`
+  // By `access.holder_id`.
+  pub keys: store.Table<Text, IssuedKey, store.InMemory, KeyIndexes> = store.Table(),
 }
 
 pub State is store.Tables
@@ -23,5 +31,11 @@ pub State is saved_state.Stored {
 
     by_admin = keys.all_changes(before.keys, (_, _, _) => tx.role == access.admin_code)
     tx.guard_rule("only an admin changes keys", by_admin)
+  }
+
+  // A key may be revoked while a request that used it is still running.
+  fn check_caller(self, user: saved_state.AppUser, _now: Moment) {
+    hash = user.key_hash else return
+    if @keys.get(user.id)?.hash != hash { fail error.new(401, code: "key_revoked") }
   }
 }
