@@ -36,3 +36,25 @@ pub Admin is verbs.Caller<Text> {
     Admin { caller: by }
   }
 }
+
+// A phone or booking system.
+pub check Feed { pub caller: SignedIn<Text> }
+
+pub Feed is verbs.Caller<Text> {
+  checks = ["feed"]
+  fn admit(take by: SignedIn<Text>, _given: (), edit _tx: NoDatabase) -> Feed {
+    permit(by.role == Role.feed.code)
+    Feed { caller: by }
+  }
+}
+
+// Someone who may see every call, and everyone's figures.
+pub check Supervisor { caller: SignedIn<Text> }
+
+pub Supervisor is verbs.Caller<Text> {
+  checks = ["supervisor"]
+  fn admit(take by: SignedIn<Text>, _given: (), edit _tx: NoDatabase) -> Supervisor {
+    permit(by.role == Role.supervisor.code)
+    Supervisor { caller: by }
+  }
+}

@@ -7,11 +7,15 @@ import system
 import server/config
 import server/http
 import server/saved_state
+import ./feed
 import ./keys
+import ./lookups
 import ./state { database }
 
 fn add_routes(edit router: http.Router<Text>) {
   keys.add_routes(edit router)
+  feed.add_routes(edit router)
+  lookups.add_routes(edit router)
   router.health("/healthz", () => true)
 }
 

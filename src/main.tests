@@ -1,6 +1,6 @@
 // These tests run the real server on a simulated network, disk and clock.
 import json
-import server/scenarios { TestClient, anonymous, as_user }
+import server/scenarios { TestClient, anonymous, as_user, power_loss, start }
 
 with scenarios
 
@@ -44,5 +44,51 @@ test "a key works until it's replaced or revoked" {
     expect admin().delete("/keys/feed/ann").status() == 404
     expect admin().delete("/keys/agent/ann").status() == 204
     expect second.get("/keys").status() == 401
+  })
+}
+
+// A scene starts on 2027-03-01 just after 09:00. This is a time in the month before.
+fn february(day: Int, time_of_day: Str) -> Text { "2027-02-{day.zero_pad(2)}T{time_of_day}:00Z" }
+
+fn leg(agent: Str, team: Str, started_at: Str, ended_at: Str) -> json.Writer {
+  json.object()
+    .put("agent", agent)
+    .put("team", team)
+    .put("started_at", started_at)
+    .put("ended_at", ended_at)
+}
+
+test "a call is stored, corrected by posting it again, and kept through a power failure" {
+  with_server(() => {
+    (phones, sue) = (with_key("feed", "phones"), with_key("supervisor", "sue"))
+    for agent in ["bo", "ann"] {
+      call = leg(agent, "red", "2027-02-01T11:00:00+01:00", february(1, "10:05"))
+      expect phones.put("/calls/c1", call.put("booking", "abc123").finish()).status() == 204
+    }
+
+    power_loss()
+    start([])
+    shown = sue.get("/calls/c1")
+    expect shown.text_at("booking") == "ABC123" and shown.int_at("legs.size") == 1
+    expect shown.text_at("legs.0.agent") == "ann"
+    expect shown.text_at("legs.0.started_at") == "2027-02-01T10:00:00.000Z"
+    expect sue.get("/calls/c2").status() == 404
+  })
+}
+
+test "a call with impossible times is refused" {
+  with_server(() => {
+    phones = with_key("feed", "phones")
+    for (started_at, ended_at, status, message) in [
+      (february(1, "10:00"), february(1, "10:00"), 204, ""),
+      (february(1, "10:00"), february(1, "09:59"), 400, "can't end before it starts"),
+      (february(1, "10:00"), february(2, "10:00"), 204, ""),
+      (february(1, "10:00"), february(2, "10:01"), 400, "can't last more than a day"),
+      ("2027-03-01T09:00:00Z", "2027-03-01T09:09:00Z", 204, ""),
+      ("2027-03-01T09:00:00Z", "2027-03-01T09:12:00Z", 400, "is in the future"),
+    ] {
+      reply = phones.put("/calls/c1", leg("ann", "red", started_at, ended_at).finish())
+      expect reply.status() == status and reply.contains(message)
+    }
   })
 }

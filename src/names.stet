@@ -14,3 +14,13 @@ fn is_name(text: Str) -> Bool {
 
 expect is_name("ann.lee@air-line_2") and is_name("a".repeat(128))
 expect not is_name(each("", "..", "a/b", "a b", "é", "a".repeat(129)))
+
+pub type Team = Text where 1 <= it.size <= 128, "must be 1 to 128 bytes"
+
+// A booking's reference as it was sent, in either case.
+pub type Reference = Name
+
+// A booking's reference in capitals, so that "abc123" and "ABC123" are one booking.
+pub type Booking = distinct Text
+
+pub fn booking(reference: Reference) -> Booking { Booking(reference.upper_ascii()) }

@@ -3,6 +3,7 @@ import error
 import server/saved_state { Tx }
 import server/store
 import ./access { Role }
+import ./calls { Posted }
 import ./names { Name }
 
 // The key itself is never stored. `hash` is its SHA-256 hash, in hex.
@@ -17,6 +18,7 @@ pub KeyIndexes is store.Indexes<Text, IssuedKey> {
 pub type State {
   // By `access.holder_id`.
   pub keys: store.Table<Text, IssuedKey, store.InMemory, KeyIndexes> = store.Table(),
+  pub calls: store.Table<Text, Posted> = store.Table(),  // by the phone system's id
 }
 
 pub State is store.Tables
@@ -27,10 +29,16 @@ pub State is saved_state.Stored {
   // This runs after every change, whichever route made it. If a rule is broken, nothing is saved.
   fn rules(before: State, after: State, edit tx: Tx) {
     // A new table won't compile until it's listed here.
-    State { keys } = after
+    State { keys, calls } = after
 
     by_admin = keys.all_changes(before.keys, (_, _, _) => tx.role == access.admin_code)
     tx.guard_rule("only an admin changes keys", by_admin)
+
+    is_feed = tx.role == Role.feed.code
+    tx.guard_rule(
+      "only a feed changes calls",
+      calls.all_changes(before.calls, (_, _, _) => is_feed),
+    )
   }
 
   // A key may be revoked while a request that used it is still running.

@@ -15,3 +15,16 @@ test "only an admin changes keys" {
   key = IssuedKey { role: :agent, name: "ann", hash: "00" }
   expect is_allowed(code, state => state.keys.put("agent:ann", key)) == (code == access.admin_code)
 }
+
+test "only a feed changes calls" {
+  code = each(0..=access.admin_code)
+  leg = calls.Leg {
+    agent: "ann",
+    team: "red",
+    started_at: Moment.epoch(),
+    ended_at: Moment.epoch(),
+  }
+
+  posted = Posted { first_leg: leg, booking: none }
+  expect is_allowed(code, state => state.calls.put("c1", posted)) == (code == Role.feed.code)
+}

@@ -1,0 +1,39 @@
+// The routes that the phone and booking systems post to. Each is a PUT under the sender's own id,
+// so sending it again changes nothing, and sending it with other values corrects it.
+import error
+import format
+import json { Json }
+import server/http { Request, Response }
+import server/verbs { Verbs }
+import ./access { Feed }
+import ./calls { Leg, Posted }
+import ./names { Name, Reference, Team }
+import ./state { database }
+
+pub fn add_routes(edit router: http.Router<Text>) { router.write("PUT /calls/:id", put_call) }
+
+// How far a sender's clock may be ahead of ours.
+const clock_tolerance = 10m
+
+// Only what has happened is posted. A later time is a mistake, such as a wrong time zone, and
+// would put the event out of order with the rest.
+fn refuse_future(field: Str, at: Moment, now: Moment) {
+  if at > now + clock_tolerance {
+    fail error.with_field(error.bad_request("is in the future", code: "in_the_future"), field)
+  }
+}
+
+data NewCall is Json { booking: Reference?, leg: format.Flat<Leg> }
+
+fn put_call(feed: Feed, request: Request, id: Name, new: NewCall) -> Response {
+  database.write(request, feed.caller, (state, tx) => {
+    leg = new.leg.value
+    refuse_future("ended_at", leg.ended_at, tx.now)
+    state.calls.put(id, Posted {
+      first_leg: leg,
+      booking: new.booking.map(it => names.booking(it)),
+    })
+
+    http.empty(204)
+  })
+}
