@@ -9,5 +9,46 @@ pub data Leg { agent: Name, team: Team, started_at: Moment, ended_at: Moment }
 
 pub Leg is Json
 
-// What has been posted about one call.
-pub data Posted { first_leg: Leg, booking: Booking? }
+// What has been posted about one call. Its parts may arrive in any order, so any may be missing.
+pub data Posted {
+  first_leg: Leg? = none,
+  booking: Booking? = none,
+  transfers: Map<Name, Leg> = Map(),  // by the phone system's id
+}
+
+// One call from a customer, however many agents it passed through. The agent of `last_leg` gave
+// the answer, and the call ends when that leg does.
+pub data Call { id: Text, booking: Booking?, started_at: Moment, legs: List<Leg>, last_leg: Leg }
+
+// Returns none until the call itself has been posted.
+pub fn Posted.call(self, id: Str) -> Call? {
+  claim (result is none) == (@first_leg is none)
+  claim if result is some(call) and @first_leg is some(first) {
+    call.id == id
+      and call.booking == @booking
+      and call.started_at == first.started_at
+      and is_permutation(call.legs, [first] + @transfers.values())
+  }
+
+  claim if result is some(call) {
+    call.legs.has(call.last_leg) and every leg in call.legs { leg.ended_at <= call.ended_at() }
+  }
+
+  first = try @first_leg
+  transfers = @transfers.values()
+    .sorted_by(leg => (leg.started_at, leg.ended_at, leg.agent[..], leg.team[..]))
+  legs = [first] + transfers
+  var last_leg = first
+  for leg in legs {
+    if leg.ended_at >= last_leg.ended_at { last_leg = leg }
+  }
+
+  Call { id, booking: @booking, started_at: first.started_at, legs, last_leg }
+}
+
+pub fn Call.ended_at(self) -> Moment { @last_leg.ended_at }
+
+pub fn Leg.length(self) -> Duration { @ended_at - @started_at }
+
+// The time that agents spent on the call.
+pub fn Call.handle_time(self) -> Duration { @legs.sum(leg => leg.length()) }

@@ -8,9 +8,12 @@ import server/verbs { Verbs }
 import ./access { Feed }
 import ./calls { Leg, Posted }
 import ./names { Name, Reference, Team }
-import ./state { database }
+import ./state { database, State }
 
-pub fn add_routes(edit router: http.Router<Text>) { router.write("PUT /calls/:id", put_call) }
+pub fn add_routes(edit router: http.Router<Text>) {
+  router.write("PUT /calls/:id", put_call)
+  router.write("PUT /calls/:id/transfers/:transfer_id", put_transfer)
+}
 
 // How far a sender's clock may be ahead of ours.
 const clock_tolerance = 10m
@@ -23,15 +26,40 @@ fn refuse_future(field: Str, at: Moment, now: Moment) {
   }
 }
 
+// Changes one part of a call, and keeps whatever else has been posted about it.
+fn update_call<E>(edit state: State, id: Str, change: fn(edit Posted) fails E) {
+  var posted = state.calls.get(id) else Posted {}
+  change(edit posted)
+  state.calls.put(id, posted)
+}
+
 data NewCall is Json { booking: Reference?, leg: format.Flat<Leg> }
 
 fn put_call(feed: Feed, request: Request, id: Name, new: NewCall) -> Response {
   database.write(request, feed.caller, (state, tx) => {
-    leg = new.leg.value
+    refuse_future("ended_at", new.leg.value.ended_at, tx.now)
+    update_call(edit state, id, posted => {
+      posted.first_leg = new.leg.value
+      posted.booking = new.booking.map(it => names.booking(it))
+    })
+
+    http.empty(204)
+  })
+}
+
+const max_transfers = 100
+
+fn put_transfer(feed: Feed, request: Request, id: Name, transfer_id: Name, leg: Leg) -> Response {
+  database.write(request, feed.caller, (state, tx) => {
     refuse_future("ended_at", leg.ended_at, tx.now)
-    state.calls.put(id, Posted {
-      first_leg: leg,
-      booking: new.booking.map(it => names.booking(it)),
+    update_call(edit state, id, posted => {
+      posted.transfers[transfer_id] = leg
+      if posted.transfers.size > max_transfers {
+        fail error.conflict(
+          "A call can have {max_transfers} transfers.",
+          code: "too_many_transfers",
+        )
+      }
     })
 
     http.empty(204)

@@ -92,3 +92,37 @@ test "a call with impossible times is refused" {
     }
   })
 }
+
+test "a transfer is part of its call, even if it's posted first, or twice" {
+  with_server(() => {
+    (phones, sue) = (with_key("feed", "phones"), with_key("supervisor", "sue"))
+    transfer = leg("bo", "blue", february(1, "10:05"), february(1, "10:20")).finish()
+    expect phones.put("/calls/c1/transfers/t1", transfer).status() == 204
+    expect sue.get("/calls/c1").status() == 404
+
+    call = leg("ann", "red", february(1, "10:00"), february(1, "10:05")).finish()
+    expect phones.put("/calls/c1", call).status() == 204
+    expect sue.get("/calls/c1").int_at("legs.size") == 2
+
+    expect phones.put("/calls/c1/transfers/t1", transfer).status() == 204
+    shown = sue.get("/calls/c1")
+    expect shown.text_at("agent") == "bo" and shown.text_at("team") == "blue"
+    expect shown.int_at("legs.size") == 2 and shown.json_at("minutes") == "20.0"
+  })
+}
+
+test "a call takes 100 transfers, and none from the future" {
+  with_server(() => {
+    phones = with_key("feed", "phones")
+    early = leg("bo", "blue", "2027-03-01T10:00:00Z", "2027-03-01T10:05:00Z").finish()
+    expect phones.put("/calls/c1/transfers/t1", early).status() == 400
+
+    transfer = leg("bo", "blue", february(1, "10:05"), february(1, "10:20")).finish()
+    for n in 1..=100 {
+      expect phones.put("/calls/c1/transfers/t{n}", transfer).status() == 204
+    }
+
+    expect phones.put("/calls/c1/transfers/t101", transfer).status() == 409
+    expect phones.put("/calls/c1/transfers/t100", transfer).status() == 204
+  })
+}

@@ -3,7 +3,7 @@ import error
 import server/saved_state { Tx }
 import server/store
 import ./access { Role }
-import ./calls { Posted }
+import ./calls { Call, Posted }
 import ./names { Name }
 
 // The key itself is never stored. `hash` is its SHA-256 hash, in hex.
@@ -24,6 +24,8 @@ pub type State {
 pub State is store.Tables
 
 pub const database = saved_state.Database<State>.new()
+
+pub fn State.call(self, id: Str) -> Call? { (try @calls.get(id)).call(id) }
 
 pub State is saved_state.Stored {
   // This runs after every change, whichever route made it. If a rule is broken, nothing is saved.

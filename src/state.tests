@@ -18,13 +18,5 @@ test "only an admin changes keys" {
 
 test "only a feed changes calls" {
   code = each(0..=access.admin_code)
-  leg = calls.Leg {
-    agent: "ann",
-    team: "red",
-    started_at: Moment.epoch(),
-    ended_at: Moment.epoch(),
-  }
-
-  posted = Posted { first_leg: leg, booking: none }
-  expect is_allowed(code, state => state.calls.put("c1", posted)) == (code == Role.feed.code)
+  expect is_allowed(code, state => state.calls.put("c1", Posted {})) == (code == Role.feed.code)
 }

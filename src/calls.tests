@@ -1,0 +1,32 @@
+fn leg(agent: Name, from_minute: Int, to_minute: Int) -> Leg {
+  at = Moment.epoch()
+  Leg { agent, team: "red", started_at: at + from_minute * 1m, ended_at: at + to_minute * 1m }
+}
+
+fn call_with(first_leg: Leg, transfers: [Leg]) -> Call {
+  var posted = Posted { first_leg }
+  for number, transfer in transfers { posted.transfers["t{number}"] = transfer }
+  posted.call("c1") else panic("it has a first leg")
+}
+
+test "a call ends with whoever was on it last, in whatever order its transfers arrive" {
+  (bo, cy) = (leg("bo", 4, 9), leg("cy", 10, 12))
+  call = call_with(leg("ann", 0, 5), if each(true, false) { [bo, cy] } else { [cy, bo] })
+  expect call.legs.map(leg => leg.agent) == ["ann", "bo", "cy"]
+  expect call.last_leg == cy and call.started_at == Moment.epoch()
+
+  // Two agents were on in the fifth minute, and none in the tenth.
+  expect call.handle_time() == 12m
+}
+
+test "an agent who consults another and comes back still answers for the call" {
+  expect call_with(leg("ann", 0, 9), [leg("bo", 2, 4)]).last_leg.agent == "ann"
+}
+
+test "if two agents stay to the end, the one who joined later answers for the call" {
+  expect call_with(leg("ann", 0, 9), [leg("cy", 5, 9), leg("bo", 2, 9)]).last_leg.agent == "cy"
+}
+
+test "a transfer isn't a call by itself" {
+  expect Posted { transfers: Map.of_pairs([("t1", leg("bo", 0, 1))]) }.call("c1") is none
+}
