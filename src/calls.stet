@@ -1,5 +1,6 @@
 // A call, and how it's put together from what was posted about it.
 import json { Json }
+import ./codes { Outcome, Reason }
 import ./names { Booking, Name, Team }
 
 // One agent's time on a call.
@@ -14,11 +15,21 @@ pub data Posted {
   first_leg: Leg? = none,
   booking: Booking? = none,
   transfers: Map<Name, Leg> = Map(),  // by the phone system's id
+  reason: Reason? = none,
+  outcome: Outcome? = none,
 }
 
 // One call from a customer, however many agents it passed through. The agent of `last_leg` gave
 // the answer, and the call ends when that leg does.
-pub data Call { id: Text, booking: Booking?, started_at: Moment, legs: List<Leg>, last_leg: Leg }
+pub data Call {
+  id: Text,
+  booking: Booking?,
+  reason: Reason?,
+  outcome: Outcome?,
+  started_at: Moment,
+  legs: List<Leg>,
+  last_leg: Leg,
+}
 
 // Returns none until the call itself has been posted.
 pub fn Posted.call(self, id: Str) -> Call? {
@@ -26,6 +37,8 @@ pub fn Posted.call(self, id: Str) -> Call? {
   claim if result is some(call) and @first_leg is some(first) {
     call.id == id
       and call.booking == @booking
+      and call.reason == @reason
+      and call.outcome == @outcome
       and call.started_at == first.started_at
       and is_permutation(call.legs, [first] + @transfers.values())
   }
@@ -43,7 +56,15 @@ pub fn Posted.call(self, id: Str) -> Call? {
     if leg.ended_at >= last_leg.ended_at { last_leg = leg }
   }
 
-  Call { id, booking: @booking, started_at: first.started_at, legs, last_leg }
+  Call {
+    id,
+    booking: @booking,
+    reason: @reason,
+    outcome: @outcome,
+    started_at: first.started_at,
+    legs,
+    last_leg,
+  }
 }
 
 pub fn Call.ended_at(self) -> Moment { @last_leg.ended_at }

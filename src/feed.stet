@@ -7,12 +7,15 @@ import server/http { Request, Response }
 import server/verbs { Verbs }
 import ./access { Feed }
 import ./calls { Leg, Posted }
+import ./codes { Outcome, Reason }
 import ./names { Name, Reference, Team }
 import ./state { database, State }
 
 pub fn add_routes(edit router: http.Router<Text>) {
   router.write("PUT /calls/:id", put_call)
   router.write("PUT /calls/:id/transfers/:transfer_id", put_transfer)
+  router.write("PUT /calls/:id/reason", put_reason)
+  router.write("PUT /calls/:id/outcome", put_outcome)
 }
 
 // How far a sender's clock may be ahead of ours.
@@ -62,6 +65,24 @@ fn put_transfer(feed: Feed, request: Request, id: Name, transfer_id: Name, leg: 
       }
     })
 
+    http.empty(204)
+  })
+}
+
+data NewReason is Json { reason: Reason }
+
+fn put_reason(feed: Feed, request: Request, id: Name, new: NewReason) -> Response {
+  database.write(request, feed.caller, (state, _) => {
+    update_call(edit state, id, posted => posted.reason = new.reason)
+    http.empty(204)
+  })
+}
+
+data NewOutcome is Json { outcome: Outcome }
+
+fn put_outcome(feed: Feed, request: Request, id: Name, new: NewOutcome) -> Response {
+  database.write(request, feed.caller, (state, _) => {
+    update_call(edit state, id, posted => posted.outcome = new.outcome)
     http.empty(204)
   })
 }

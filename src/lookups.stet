@@ -6,6 +6,7 @@ import server/verbs { Verbs }
 import ./access { Supervisor }
 import ./calls { Call, Leg }
 import ./units { Minutes }
+import ./codes { Outcome, Reason }
 import ./names { Name, Team }
 import ./state { database }
 
@@ -14,6 +15,8 @@ pub fn add_routes(edit router: http.Router<Text>) { router.read("GET /calls/:id"
 data CallView {
   id: Text,
   booking: Text?,
+  reason: Reason?,
+  outcome: Outcome?,
   agent: Name,
   team: Team,
   minutes: Minutes,
@@ -26,6 +29,8 @@ fn call_view(call: Call) -> CallView {
   CallView {
     id: call.id,
     booking: call.booking.map(it => Text(it)),
+    reason: call.reason,
+    outcome: call.outcome,
     agent: call.last_leg.agent,
     team: call.last_leg.team,
     minutes: units.minutes(call.handle_time()),

@@ -1,6 +1,7 @@
 // These tests run the real server on a simulated network, disk and clock.
 import json
-import server/scenarios { TestClient, anonymous, as_user, power_loss, start }
+import tasks
+import server/scenarios { Reply, TestClient, anonymous, as_user, power_loss, start }
 
 with scenarios
 
@@ -124,5 +125,57 @@ test "a call takes 100 transfers, and none from the future" {
 
     expect phones.put("/calls/c1/transfers/t101", transfer).status() == 409
     expect phones.put("/calls/c1/transfers/t100", transfer).status() == 204
+  })
+}
+
+// Sends one of the five things that are posted about the call c1.
+fn post_part(phones: TestClient, part: Int) -> Reply {
+  match part {
+    0 => phones.put("/calls/c1/reason", `{"reason":"refund"}`)
+    1 => phones.put("/calls/c1/outcome", `{"outcome":"told_to_wait"}`)
+    2 => phones.put(
+      "/calls/c1",
+      leg("ann", "red", february(1, "10:00"), february(1, "10:05")).finish(),
+    )
+    else => {
+      transfer = leg("agent{part}", "red", february(1, "10:05"), february(1, "10:0{part + 3}"))
+      phones.put("/calls/c1/transfers/t{part}", transfer.finish())
+    }
+  }
+}
+
+fn expect_whole_call(shown: Reply) {
+  expect shown.text_at("reason") == "refund" and shown.text_at("outcome") == "told_to_wait"
+  expect shown.int_at("legs.size") == 3 and shown.json_at("minutes") == "8.0"
+}
+
+test "parts of one call that are posted at the same time are all kept" {
+  with_server(() => {
+    (phones, sue) = (with_key("feed", "phones"), with_key("supervisor", "sue"))
+    statuses =
+      simulate(only: [], () => tasks.map_index(5, part => post_part(phones, part).status()))
+    expect statuses.all(status => status == 204)
+    expect_whole_call(sue.get("/calls/c1"))
+  })
+}
+
+test "whatever fails, what was acknowledged is kept, and a retry counts once" {
+  set_time_limit(120s)
+  with_server(() => {
+    (phones, sue) = (with_key("feed", "phones"), with_key("supervisor", "sue"))
+    replies = simulate(() => tasks.map_index(5, part => post_part(phones, part)))
+    for part, reply in replies {
+      if reply.end is not :status(204) { expect post_part(phones, part).status() == 204 }
+    }
+
+    expect_whole_call(sue.get("/calls/c1"))
+  })
+}
+
+test "an unknown reason or outcome is refused" {
+  with_server(() => {
+    phones = with_key("feed", "phones")
+    expect phones.put("/calls/c1/reason", `{"reason":"weather"}`).status() == 400
+    expect phones.put("/calls/c1/outcome", `{"outcome":"resolved"}`).status() == 400
   })
 }
