@@ -1,0 +1,85 @@
+// How a booking's calls are chained into problems, and when a problem is resolved.
+import json { Json }
+import ./calls { Call }
+
+// How long after a call the customer's next one still counts as ringing again.
+pub data Window { length: Duration }
+
+// Whether a call that ended at `ended_at` is too long ago for one at `at` to follow it up.
+fn Window.has_passed(self, ended_at: Moment, at: Moment) -> Bool { at - ended_at > @length }
+
+// `calls` are in the order that they began. They can overlap, as when two passengers on a booking
+// ring at once, so the problem doesn't always end with its last call.
+pub type Problem { pub readonly calls: List<Call>, pub readonly ended_at: Moment }
+  claim @calls.size >= 1
+  claim every call in @calls { call.ended_at() <= @ended_at }
+  claim any call in @calls { call.ended_at() == @ended_at }
+
+fn Problem.new(first: Call) -> Problem { Problem { calls: [first], ended_at: first.ended_at() } }
+
+fn Problem.add(edit self, call: Call) {
+  @ended_at = max(@ended_at, call.ended_at())
+  @calls.push(call)
+}
+
+pub fn Problem.first_call(self) -> read Call { @calls[0] }
+
+// Without a booking and a reason, nothing can be linked to a call.
+fn is_tracked(call: Call) -> Bool { call.booking is not none and call.reason is not none }
+
+fn are_related(a: Call, b: Call) -> Bool {
+  is_tracked(a) and a.booking == b.booking and a.reason?.topic == b.reason?.topic
+}
+
+fn Problem.is_followed_up_by(self, call: Call, window: Window) -> Bool {
+  are_related(@first_call(), call) and not window.has_passed(@ended_at, call.started_at)
+}
+
+// Chains one booking's calls, which may be in any order. The problems come back topic by topic.
+pub fn chain(calls: [Call], window: Window) -> List<Problem> {
+  // Every call belongs to exactly one problem.
+  claim is_permutation(result.flat_map(problem => problem.calls), calls)
+
+  // Calls are only linked if they share a booking and a topic.
+  claim every problem in result {
+    every i in 1..problem.calls.size {
+      problem.calls[i].booking is not none
+        and problem.calls[i].booking == problem.calls[0].booking
+        and problem.calls[i].reason is not none
+        and problem.calls[i].reason?.topic == problem.calls[0].reason?.topic
+    }
+  }
+
+  // In this order, a call can only follow up the latest problem.
+  ordered =
+    calls.sorted_by(call => (topic_number(call), call.started_at, call.ended_at(), call.id[..]))
+  var problems = List<Problem>()
+  for done, call in ordered {
+    invariant problems.flat_map(problem => problem.calls) == ordered[..done]
+    if problems.last() is some(latest) and latest.is_followed_up_by(call, window) {
+      problems[problems.size - 1].add(call)
+    } else {
+      problems.push(Problem(call))
+    }
+  }
+
+  problems
+}
+
+fn topic_number(call: Call) -> Int {
+  if call.reason is some(reason) { Int(reason.topic) } else { -1 }
+}
+
+pub type Status = open | resolved | untracked
+pub Status is Json
+
+pub fn Problem.status(self, window: Window, now: Moment) -> Status {
+  // No problem is called resolved until the window has passed since every one of its calls.
+  claim (result is :resolved)
+    == (@calls[0].booking is not none
+      and @calls[0].reason is not none
+      and every call in @calls { now - call.ended_at() > window.length })
+
+  if not is_tracked(@first_call()) { return :untracked }
+  if window.has_passed(@ended_at, now) { :resolved } else { :open }
+}

@@ -1,0 +1,83 @@
+import ./codes { Reason }
+import ./samples { at, call, week }
+
+// Each problem as its calls' ids, such as "a b".
+fn ids(problems: [Problem]) -> List<Text> {
+  problems.map(problem => problem.calls.map(call => call.id).join(" ")).sorted()
+}
+
+test "related reasons are chained, past a call about something else" {
+  calls = [call("c", :voucher, 9), call("a", :refund, 0), call("b", :seat, 5)]
+  expect ids(chain(calls, week)) == ["a c", "b"]
+}
+
+test "the window runs from the end of a call, and each call starts it again" {
+  first = call("a", :refund, 0)
+  expect ids(chain([first, call("b", :refund, 169), call("c", :refund, 338)], week)) == ["a b c"]
+  expect ids(chain([first, call("b", :refund, 170)], week)) == ["a", "b"]
+}
+
+test "where calls overlap, the window runs from the one that ended last" {
+  calls = [call("a", :refund, 0, 9h), call("b", :refund, 1)]
+  expect chain(calls, week)[0].status(week, at(177)) == :open
+  expect ids(chain(calls + [call("c", :refund, 177)], week)) == ["a b c"]
+}
+
+test "a call with no booking or no reason is a problem by itself, and is never resolved" {
+  no_booking =
+    [call("a", :refund, 0), call("b", :refund, 2)].map(it => Call { ..it, booking: none })
+  problems = chain(
+    if each(true, false) { no_booking } else { [call("a", none, 0), call("b", none, 2)] },
+    week,
+  )
+  expect ids(problems) == ["a", "b"]
+  expect problems.all(problem => problem.status(week, at(9000)) == :untracked)
+}
+
+test "a problem is open for as long as a call could still follow it up" {
+  problem = chain([call("a", :refund, 0)], week)[0]
+  expect problem.status(week, at(each(-9000, 0, 1, 169))) == :open
+  expect problem.status(week, at(169) + 1us) == :resolved
+}
+
+expect chain([], week).is_empty()
+
+// A plain model, which calls nothing of the code's. Its times are few, so that ties are common.
+type Hour = Int where 0 <= it <= 20
+type Hours = Int where 0 <= it <= 4
+type Subject = refund | voucher | seat | unknown
+data Ring { subject: Subject, hour: Hour, hours: Hours }
+
+fn Ring.is_related_to(self, other: Ring) -> Bool {
+  match (@subject, other.subject) {
+    (:refund | :voucher, :refund | :voucher) | (:seat, :seat) => true
+    else => false
+  }
+}
+
+// A call joins the problem of any earlier related call that ended at most three hours before it.
+fn model(rings: [Ring]) -> List<Text> {
+  var groups = List<List<Int>>()
+  for i in range_of(rings).sorted_by(i => (rings[i].hour, rings[i].hours, i)) {
+    ring = rings[i]
+    found = groups.find_where(group => group.any(earlier => {
+      before = rings[earlier]
+      before.is_related_to(ring) and ring.hour <= before.hour + before.hours + 3
+    }))
+
+    if found is some(position) { groups[position].push(i) } else { groups.push([i]) }
+  }
+
+  groups.map(group => group.map(i => i.zero_pad(6)).join(" ")).sorted()
+}
+
+fn range_of(rings: [Ring]) -> List<Int> { List.filled_by(rings.size, i => i) }
+
+test "chaining agrees with a plain model, in either order" (rings: List<Ring>) {
+  calls = range_of(rings).map(i => {
+    call(i.zero_pad(6), Reason.from_name(rings[i].subject.name), rings[i].hour, rings[i].hours * 1h)
+  })
+
+  expect ids(chain(calls, Window { length: 3h })) == model(rings)
+  expect ids(chain(calls.reversed(), Window { length: 3h })) == model(rings)
+}
