@@ -1,16 +1,23 @@
-// The routes by which a supervisor looks at single calls.
+// The routes by which a supervisor looks at single calls and problems.
 import error
 import json { Json }
+import settings
 import server/http { Request }
 import server/verbs { Verbs }
 import ./access { Supervisor }
 import ./calls { Call, Leg }
 import ./units { Minutes }
 import ./codes { Outcome, Reason }
-import ./names { Name, Team }
+import ./history
+import ./names { Name, Reference, Team }
+import ./problems { Problem, Status, Window }
 import ./state { database }
 
-pub fn add_routes(edit router: http.Router<Text>) { router.read("GET /calls/:id", show_call) }
+pub fn add_routes(edit router: http.Router<Text>) {
+  router.read("GET /calls/:id", show_call)
+  router.read("GET /calls/:id/problem", show_problem)
+  router.read("GET /bookings/:reference/problems", list_for_booking)
+}
 
 data CallView {
   id: Text,
@@ -40,4 +47,35 @@ fn call_view(call: Call) -> CallView {
 
 fn show_call(_: Supervisor, request: Request, id: Name) -> CallView {
   database.read(request, state => call_view(error.found(state.call(id))))
+}
+
+// A problem's id is that of its first call.
+data ProblemView { id: Text, status: Status, minutes: Minutes, calls: List<CallView> }
+ProblemView is Json { writes_null = true }
+
+fn problem_view(problem: Problem, window: Window, now: Moment) -> ProblemView {
+  ProblemView {
+    id: problem.first_call().id,
+    status: problem.status(window, now),
+    minutes: units.minutes(problem.handle_time()),
+    calls: problem.calls.map(call => call_view(call)),
+  }
+}
+
+fn show_problem(_: Supervisor, request: Request, id: Name) -> ProblemView {
+  (window, now) = (settings.Given<Window>.get().value, Clock.now())
+  database.read(request, state => {
+    problem_view(history.problem_with(state, error.found(state.call(id)), window), window, now)
+  })
+}
+
+data BookingView is Json { problems: List<ProblemView> }
+
+fn list_for_booking(_: Supervisor, request: Request, reference: Reference) -> BookingView {
+  (window, now) = (settings.Given<Window>.get().value, Clock.now())
+  database.read(request, state => {
+    var found = history.problems_of(state, names.booking(reference), window)
+    found.sort_by(problem => problem.first_call().started_at)
+    BookingView { problems: found.map(problem => problem_view(problem, window, now)) }
+  })
 }

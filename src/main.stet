@@ -10,6 +10,7 @@ import server/saved_state
 import ./feed
 import ./keys
 import ./lookups
+import ./problems { Window }
 import ./state { database }
 
 fn add_routes(edit router: http.Router<Text>) {
@@ -24,11 +25,13 @@ fn main() {
   host = settings.host("HOST") else "127.0.0.1"
   port = settings.port("PORT") else 8080
   admins = config.tokens_from_env("ADMIN_TOKENS")
+  follow_up_days = settings.int("FOLLOW_UP_DAYS", 1, 365) else 7
+  window = Window { length: follow_up_days * 24h }
   http_config = http.Config { max_body: 65_536 }
 
   // Check the settings first, since opening the data may upgrade it, and that can't be undone.
   http_config.validate(host)
-  with saved_state.Store = database.open() {
+  with saved_state.Store = database.open(), settings.Given = settings.give(window) {
     cores.each(config.core_count(port), _ => {
       http.serve(
         host,

@@ -1,7 +1,7 @@
 // These tests run the real server on a simulated network, disk and clock.
 import json
 import tasks
-import server/scenarios { Reply, TestClient, anonymous, as_user, power_loss, start }
+import server/scenarios { Reply, TestClient, anonymous, as_user, power_loss, start, wait }
 
 with scenarios
 
@@ -177,5 +177,53 @@ test "an unknown reason or outcome is refused" {
     phones = with_key("feed", "phones")
     expect phones.put("/calls/c1/reason", `{"reason":"weather"}`).status() == 400
     expect phones.put("/calls/c1/outcome", `{"outcome":"resolved"}`).status() == 400
+  })
+}
+
+// Posts a whole call that the red team's Ann took, with its reason.
+fn post_call(phones: TestClient, id: Str, booking: Str, reason: Str, from: Str, to: Str) {
+  call = leg("ann", "red", from, to).put("booking", booking).finish()
+  expect phones.put("/calls/{id}", call).status() == 204
+  expect phones.put("/calls/{id}/reason", json.object().put("reason", reason).finish()).status()
+    == 204
+}
+
+test "a booking's calls are chained, and chained again when one is late or corrected" {
+  with_server(() => {
+    (phones, sue) = (with_key("feed", "phones"), with_key("supervisor", "sue"))
+    post_call(phones, "c3", "ABC123", "refund", february(11, "10:00"), february(11, "10:10"))
+    post_call(phones, "c1", "abc123", "refund", february(1, "10:00"), february(1, "10:04"))
+    expect sue.get("/bookings/abc123/problems").int_at("problems.size") == 2
+
+    post_call(phones, "c2", "ABC123", "voucher", february(6, "10:00"), february(6, "10:01"))
+    problem = sue.get("/calls/c3/problem")
+    expect problem.text_at("id") == "c1" and problem.int_at("calls.size") == 3
+    expect problem.json_at("minutes") == "15.0" and problem.text_at("status") == "resolved"
+
+    post_call(phones, "c2", "XYZ789", "voucher", february(6, "10:00"), february(6, "10:01"))
+    for id in ["c1", "c2", "c3"] { expect sue.get("/calls/{id}/problem").text_at("id") == id }
+  })
+}
+
+test "a problem isn't resolved until the window has passed, whatever the agent recorded" {
+  (setting, days) = each(("FOLLOW_UP_DAYS=2", 2), ("UNUSED=1", 7))
+  scenarios.run(main, settings: ["ADMIN_TOKENS=root:{admin_token}", setting], () => {
+    (phones, sue) = (with_key("feed", "phones"), with_key("supervisor", "sue"))
+    post_call(phones, "c1", "ABC123", "refund", "2027-03-01T08:00:00Z", "2027-03-01T09:00:00Z")
+    expect phones.put("/calls/c1/outcome", `{"outcome":"completed"}`).status() == 204
+
+    wait(days * 24h - 2m)
+    expect sue.get("/calls/c1/problem").text_at("status") == "open"
+    wait(2m)
+    expect sue.get("/calls/c1/problem").text_at("status") == "resolved"
+  })
+}
+
+test "a call with no booking has a problem of its own" {
+  with_server(() => {
+    (phones, sue) = (with_key("feed", "phones"), with_key("supervisor", "sue"))
+    for part in 0..5 { expect post_part(phones, part).status() == 204 }
+    problem = sue.get("/calls/c1/problem")
+    expect problem.text_at("status") == "untracked" and problem.int_at("calls.size") == 1
   })
 }

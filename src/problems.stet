@@ -56,6 +56,7 @@ pub fn chain(calls: [Call], window: Window) -> List<Problem> {
   var problems = List<Problem>()
   for done, call in ordered {
     invariant problems.flat_map(problem => problem.calls) == ordered[..done]
+
     if problems.last() is some(latest) and latest.is_followed_up_by(call, window) {
       problems[problems.size - 1].add(call)
     } else {
@@ -69,6 +70,9 @@ pub fn chain(calls: [Call], window: Window) -> List<Problem> {
 fn topic_number(call: Call) -> Int {
   if call.reason is some(reason) { Int(reason.topic) } else { -1 }
 }
+
+// The time that agents have spent on it so far.
+pub fn Problem.handle_time(self) -> Duration { @calls.sum(call => call.handle_time()) }
 
 pub type Status = open | resolved | untracked
 pub Status is Json

@@ -15,10 +15,21 @@ pub KeyIndexes is store.Indexes<Text, IssuedKey> {
   fn add_keys(edit self, _holder: Text, key: IssuedKey) { @hash.add_unique(key.hash) }
 }
 
+pub data CallIndexes { booking: store.Index<Text> }
+
+pub CallIndexes is store.Indexes<Text, Posted> {
+  fn add_keys(edit self, _id: Text, posted: Posted) {
+    if posted.first_leg is none { return }
+    if posted.booking is some(booking) { @booking.add(Text(booking)) }
+  }
+}
+
 pub type State {
   // By `access.holder_id`.
   pub keys: store.Table<Text, IssuedKey, store.InMemory, KeyIndexes> = store.Table(),
-  pub calls: store.Table<Text, Posted> = store.Table(),  // by the phone system's id
+
+  // By the phone system's id.
+  pub calls: store.Table<Text, Posted, store.InMemory, CallIndexes> = store.Table(),
 }
 
 pub State is store.Tables
