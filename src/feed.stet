@@ -8,6 +8,7 @@ import server/verbs { Verbs }
 import ./access { Feed }
 import ./calls { Leg, Posted }
 import ./codes { Outcome, Reason }
+import ./flights { FlightChange }
 import ./names { Name, Reference, Team }
 import ./state { database, State }
 
@@ -16,6 +17,9 @@ pub fn add_routes(edit router: http.Router<Text>) {
   router.write("PUT /calls/:id/transfers/:transfer_id", put_transfer)
   router.write("PUT /calls/:id/reason", put_reason)
   router.write("PUT /calls/:id/outcome", put_outcome)
+
+  // allow(mass-assignment): every field of a flight change is the booking system's to set
+  router.write("PUT /bookings/:reference/flight-changes/:id", put_flight_change)
 }
 
 // How far a sender's clock may be ahead of ours.
@@ -83,6 +87,20 @@ data NewOutcome is Json { outcome: Outcome }
 fn put_outcome(feed: Feed, request: Request, id: Name, new: NewOutcome) -> Response {
   database.write(request, feed.caller, (state, _) => {
     update_call(edit state, id, posted => posted.outcome = new.outcome)
+    http.empty(204)
+  })
+}
+
+fn put_flight_change(
+  feed: Feed,
+  request: Request,
+  reference: Reference,
+  id: Name,
+  change: FlightChange,
+) -> Response {
+  database.write(request, feed.caller, (state, tx) => {
+    refuse_future("announced_at", change.announced_at, tx.now)
+    state.flight_changes.put((Text(names.booking(reference)), id), change)
     http.empty(204)
   })
 }

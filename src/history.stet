@@ -7,7 +7,8 @@ import ./state { State }
 
 pub fn problems_of(state: State, booking: Booking, window: Window) -> List<Problem> {
   rows = state.calls.all_with_key(it => it.booking, Text(booking))
-  problems.chain(rows.map(row => indexed_call(row.key(), row.value())), window)
+  changes = state.flight_changes.all().under(Text(booking)).values()
+  problems.chain(rows.map(row => indexed_call(row.key(), row.value())), changes, window)
 }
 
 fn indexed_call(id: Str, posted: calls.Posted) -> Call {
@@ -16,7 +17,7 @@ fn indexed_call(id: Str, posted: calls.Posted) -> Call {
 
 // The problems of the call's booking, or just its own if it has no booking.
 fn problems_around(state: State, call: Call, window: Window) -> List<Problem> {
-  booking = call.booking else return problems.chain([call], window)
+  booking = call.booking else return problems.chain([call], [], window)
   problems_of(state, booking, window)
 }
 

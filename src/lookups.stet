@@ -8,6 +8,7 @@ import ./access { Supervisor }
 import ./calls { Call, Leg }
 import ./units { Minutes }
 import ./codes { Outcome, Reason }
+import ./flights { FlightChange }
 import ./history
 import ./names { Name, Reference, Team }
 import ./problems { Problem, Status, Window }
@@ -50,13 +51,21 @@ fn show_call(_: Supervisor, request: Request, id: Name) -> CallView {
 }
 
 // A problem's id is that of its first call.
-data ProblemView { id: Text, status: Status, minutes: Minutes, calls: List<CallView> }
+data ProblemView {
+  id: Text,
+  status: Status,
+  disruption: FlightChange?,
+  minutes: Minutes,
+  calls: List<CallView>,
+}
+
 ProblemView is Json { writes_null = true }
 
 fn problem_view(problem: Problem, window: Window, now: Moment) -> ProblemView {
   ProblemView {
     id: problem.first_call().id,
     status: problem.status(window, now),
+    disruption: problem.disruption,
     minutes: units.minutes(problem.handle_time()),
     calls: problem.calls.map(call => call_view(call)),
   }

@@ -227,3 +227,23 @@ test "a call with no booking has a problem of its own" {
     expect problem.text_at("status") == "untracked" and problem.int_at("calls.size") == 1
   })
 }
+
+fn cancel_flight(bookings: TestClient, booking: Str, at: Str) -> Reply {
+  change = json.object().put("flight", "XY12").put("kind", "cancellation").put("announced_at", at)
+  bookings.put("/bookings/{booking}/flight-changes/f1", change.finish())
+}
+
+test "a cancellation that's posted late still starts a new problem, on its own booking" {
+  with_server(() => {
+    (feed, sue) = (with_key("feed", "bookings"), with_key("supervisor", "sue"))
+    post_call(feed, "c1", "ABC123", "change_flight", february(1, "10:00"), february(1, "10:04"))
+    post_call(feed, "c2", "ABC123", "rebooking", february(3, "10:00"), february(3, "10:10"))
+    expect cancel_flight(feed, "ABC1234", february(2, "10:00")).status() == 204
+    expect cancel_flight(feed, "ABC123", "2027-04-01T10:00:00Z").status() == 400
+    expect sue.get("/calls/c2/problem").text_at("id") == "c1"
+
+    expect cancel_flight(feed, "abc123", february(2, "10:00")).status() == 204
+    problem = sue.get("/calls/c2/problem")
+    expect problem.text_at("id") == "c2" and problem.text_at("disruption.kind") == "cancellation"
+  })
+}

@@ -1,21 +1,39 @@
 // How a booking's calls are chained into problems, and when a problem is resolved.
 import json { Json }
 import ./calls { Call }
+import ./flights { FlightChange }
 
 // How long after a call the customer's next one still counts as ringing again.
 pub data Window { length: Duration }
 
-// Whether a call that ended at `ended_at` is too long ago for one at `at` to follow it up.
-fn Window.has_passed(self, ended_at: Moment, at: Moment) -> Bool { at - ended_at > @length }
+// A call at the very last moment of a window is still in it.
+fn Window.has_passed(self, since: Moment, at: Moment) -> Bool { at - since > @length }
 
 // `calls` are in the order that they began. They can overlap, as when two passengers on a booking
-// ring at once, so the problem doesn't always end with its last call.
-pub type Problem { pub readonly calls: List<Call>, pub readonly ended_at: Moment }
+// ring at once, so the problem doesn't always end with its last call. `disruption` is the one that
+// is taken to have prompted it.
+pub type Problem {
+  pub readonly calls: List<Call>,
+  pub readonly ended_at: Moment,
+  pub readonly disruption: FlightChange?,
+}
   claim @calls.size >= 1
   claim every call in @calls { call.ended_at() <= @ended_at }
   claim any call in @calls { call.ended_at() == @ended_at }
 
-fn Problem.new(first: Call) -> Problem { Problem { calls: [first], ended_at: first.ended_at() } }
+fn Problem.new(first: Call, changes: [FlightChange], window: Window) -> Problem {
+  recent = changes.filter(change => {
+    change.kind.is_disruption
+      and change.announced_at <= first.started_at
+      and not window.has_passed(change.announced_at, first.started_at)
+  })
+
+  Problem {
+    calls: [first],
+    ended_at: first.ended_at(),
+    disruption: recent.max_by(change => change.announced_at),
+  }
+}
 
 fn Problem.add(edit self, call: Call) {
   @ended_at = max(@ended_at, call.ended_at())
@@ -31,12 +49,16 @@ fn are_related(a: Call, b: Call) -> Bool {
   is_tracked(a) and a.booking == b.booking and a.reason?.topic == b.reason?.topic
 }
 
-fn Problem.is_followed_up_by(self, call: Call, window: Window) -> Bool {
-  are_related(@first_call(), call) and not window.has_passed(@ended_at, call.started_at)
+fn Problem.is_followed_up_by(self, call: Call, changes: [FlightChange], window: Window) -> Bool {
+  first = @first_call()
+  are_related(first, call)
+    and not window.has_passed(@ended_at, call.started_at)
+    and not changes.any(change => change.intervenes(first.started_at, call.started_at))
 }
 
-// Chains one booking's calls, which may be in any order. The problems come back topic by topic.
-pub fn chain(calls: [Call], window: Window) -> List<Problem> {
+// Chains one booking's calls, given the changes to its flights. Both may be in any order. The
+// problems come back topic by topic.
+pub fn chain(calls: [Call], changes: [FlightChange], window: Window) -> List<Problem> {
   // Every call belongs to exactly one problem.
   claim is_permutation(result.flat_map(problem => problem.calls), calls)
 
@@ -50,6 +72,18 @@ pub fn chain(calls: [Call], window: Window) -> List<Problem> {
     }
   }
 
+  // Calls on either side of a cancellation are never in the same problem.
+  claim every problem in result {
+    every change in changes {
+      every earlier in problem.calls {
+        every later in problem.calls {
+          not (change.kind is :cancellation
+            and earlier.started_at < change.announced_at <= later.started_at)
+        }
+      }
+    }
+  }
+
   // In this order, a call can only follow up the latest problem.
   ordered =
     calls.sorted_by(call => (topic_number(call), call.started_at, call.ended_at(), call.id[..]))
@@ -57,10 +91,10 @@ pub fn chain(calls: [Call], window: Window) -> List<Problem> {
   for done, call in ordered {
     invariant problems.flat_map(problem => problem.calls) == ordered[..done]
 
-    if problems.last() is some(latest) and latest.is_followed_up_by(call, window) {
+    if problems.last() is some(latest) and latest.is_followed_up_by(call, changes, window) {
       problems[problems.size - 1].add(call)
     } else {
-      problems.push(Problem(call))
+      problems.push(Problem(call, changes, window))
     }
   }
 

@@ -1,5 +1,6 @@
 import ./codes { Reason }
-import ./samples { at, call, week }
+import ./flights { ChangeKind }
+import ./samples { at, call, change, week }
 
 // Each problem as its calls' ids, such as "a b".
 fn ids(problems: [Problem]) -> List<Text> {
@@ -8,19 +9,20 @@ fn ids(problems: [Problem]) -> List<Text> {
 
 test "related reasons are chained, past a call about something else" {
   calls = [call("c", :voucher, 9), call("a", :refund, 0), call("b", :seat, 5)]
-  expect ids(chain(calls, week)) == ["a c", "b"]
+  expect ids(chain(calls, [], week)) == ["a c", "b"]
 }
 
 test "the window runs from the end of a call, and each call starts it again" {
   first = call("a", :refund, 0)
-  expect ids(chain([first, call("b", :refund, 169), call("c", :refund, 338)], week)) == ["a b c"]
-  expect ids(chain([first, call("b", :refund, 170)], week)) == ["a", "b"]
+  expect ids(chain([first, call("b", :refund, 169), call("c", :refund, 338)], [], week))
+    == ["a b c"]
+  expect ids(chain([first, call("b", :refund, 170)], [], week)) == ["a", "b"]
 }
 
 test "where calls overlap, the window runs from the one that ended last" {
   calls = [call("a", :refund, 0, 9h), call("b", :refund, 1)]
-  expect chain(calls, week)[0].status(week, at(177)) == :open
-  expect ids(chain(calls + [call("c", :refund, 177)], week)) == ["a b c"]
+  expect chain(calls, [], week)[0].status(week, at(177)) == :open
+  expect ids(chain(calls + [call("c", :refund, 177)], [], week)) == ["a b c"]
 }
 
 test "a call with no booking or no reason is a problem by itself, and is never resolved" {
@@ -28,6 +30,7 @@ test "a call with no booking or no reason is a problem by itself, and is never r
     [call("a", :refund, 0), call("b", :refund, 2)].map(it => Call { ..it, booking: none })
   problems = chain(
     if each(true, false) { no_booking } else { [call("a", none, 0), call("b", none, 2)] },
+    [],
     week,
   )
   expect ids(problems) == ["a", "b"]
@@ -35,12 +38,38 @@ test "a call with no booking or no reason is a problem by itself, and is never r
 }
 
 test "a problem is open for as long as a call could still follow it up" {
-  problem = chain([call("a", :refund, 0)], week)[0]
+  problem = chain([call("a", :refund, 0)], [], week)[0]
   expect problem.status(week, at(each(-9000, 0, 1, 169))) == :open
   expect problem.status(week, at(169) + 1us) == :resolved
 }
 
-expect chain([], week).is_empty()
+test "a disruption between two calls starts a new problem, which later calls follow up" {
+  calls = [call("a", :rebooking, 0), call("b", :rebooking, 5), call("c", :rebooking, 9)]
+  disruption = change(each(:cancellation, :delay, :diversion, :schedule_change), 3)
+  problems = chain(calls, [disruption], week)
+  expect ids(problems) == ["a", "b c"]
+  expect problems.map(problem => problem.disruption) == [none, disruption]
+}
+
+test "a disruption is fresh if it's announced after one call began, and by the start of the next" {
+  calls = [call("a", :refund, 10, 3h), call("b", :refund, 20)]
+  expect ids(chain(calls, [change(:cancellation, each(11, 13, 20))], week)) == ["a", "b"]
+  expect ids(chain(calls, [change(:cancellation, each(9, 10, 21))], week)) == ["a b"]
+}
+
+test "a change that the customer asked for doesn't start a problem" {
+  calls = [call("a", :change_flight, 1), call("b", :change_flight, 5)]
+  problems = chain(calls, [change(:requested, 0), change(:requested, 3)], week)
+  expect ids(problems) == ["a b"] and problems[0].disruption is none
+}
+
+test "a problem is put down to the latest disruption in the window before it" {
+  changes = [change(:delay, 2), change(:cancellation, 4), change(:delay, 3), change(:delay, 500)]
+  expect chain([call("a", :refund, each(4, 172))], changes, week)[0].disruption == changes[1]
+  expect chain([call("a", :refund, each(1, 173))], changes, week)[0].disruption is none
+}
+
+expect chain([], [], week).is_empty()
 
 // A plain model, which calls nothing of the code's. Its times are few, so that ties are common.
 type Hour = Int where 0 <= it <= 20
@@ -55,14 +84,19 @@ fn Ring.is_related_to(self, other: Ring) -> Bool {
   }
 }
 
-// A call joins the problem of any earlier related call that ended at most three hours before it.
-fn model(rings: [Ring]) -> List<Text> {
+// A call joins the problem of any earlier related call that ended at most three hours before it,
+// unless the airline changed a flight in between.
+fn model(rings: [Ring], changes: [(ChangeKind, Hour)]) -> List<Text> {
   var groups = List<List<Int>>()
   for i in range_of(rings).sorted_by(i => (rings[i].hour, rings[i].hours, i)) {
     ring = rings[i]
     found = groups.find_where(group => group.any(earlier => {
       before = rings[earlier]
-      before.is_related_to(ring) and ring.hour <= before.hour + before.hours + 3
+      before.is_related_to(ring)
+        and ring.hour <= before.hour + before.hours + 3
+        and not changes.any(
+          ((kind, hour)) => kind != :requested and before.hour < hour <= ring.hour
+        )
     }))
 
     if found is some(position) { groups[position].push(i) } else { groups.push([i]) }
@@ -73,11 +107,16 @@ fn model(rings: [Ring]) -> List<Text> {
 
 fn range_of(rings: [Ring]) -> List<Int> { List.filled_by(rings.size, i => i) }
 
-test "chaining agrees with a plain model, in either order" (rings: List<Ring>) {
+test "chaining agrees with a plain model, in either order" (
+  rings: List<Ring>,
+  announced: List<(ChangeKind, Hour)>,
+) {
   calls = range_of(rings).map(i => {
     call(i.zero_pad(6), Reason.from_name(rings[i].subject.name), rings[i].hour, rings[i].hours * 1h)
   })
 
-  expect ids(chain(calls, Window { length: 3h })) == model(rings)
-  expect ids(chain(calls.reversed(), Window { length: 3h })) == model(rings)
+  changes = announced.map(((kind, hour)) => change(kind, hour))
+  expected = model(rings, announced)
+  expect ids(chain(calls, changes, Window { length: 3h })) == expected
+  expect ids(chain(calls.reversed(), changes, Window { length: 3h })) == expected
 }

@@ -1,6 +1,7 @@
 // Short ways to write calls in tests. Times are whole hours from the start of 1970.
 import ./calls { Call, Leg }
 import ./codes { Reason }
+import ./flights { ChangeKind, FlightChange }
 import ./names
 import ./problems { Window }
 
@@ -21,4 +22,8 @@ pub fn call(id: Str, reason: Reason?, hour: Int, length: Duration = 1h) -> Call 
     legs: [leg],
     last_leg: leg,
   }
+}
+
+pub fn change(kind: ChangeKind, hour: Int) -> FlightChange {
+  FlightChange { flight: "XY12", kind, announced_at: at(hour) }
 }

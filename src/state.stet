@@ -4,6 +4,7 @@ import server/saved_state { Tx }
 import server/store
 import ./access { Role }
 import ./calls { Call, Posted }
+import ./flights { FlightChange }
 import ./names { Name }
 
 // The key itself is never stored. `hash` is its SHA-256 hash, in hex.
@@ -30,6 +31,9 @@ pub type State {
 
   // By the phone system's id.
   pub calls: store.Table<Text, Posted, store.InMemory, CallIndexes> = store.Table(),
+
+  // By the booking, and the booking system's id for the change.
+  pub flight_changes: store.Table<(Text, Text), FlightChange> = store.Table(),
 }
 
 pub State is store.Tables
@@ -42,7 +46,7 @@ pub State is saved_state.Stored {
   // This runs after every change, whichever route made it. If a rule is broken, nothing is saved.
   fn rules(before: State, after: State, edit tx: Tx) {
     // A new table won't compile until it's listed here.
-    State { keys, calls } = after
+    State { keys, calls, flight_changes } = after
 
     by_admin = keys.all_changes(before.keys, (_, _, _) => tx.role == access.admin_code)
     tx.guard_rule("only an admin changes keys", by_admin)
@@ -51,6 +55,11 @@ pub State is saved_state.Stored {
     tx.guard_rule(
       "only a feed changes calls",
       calls.all_changes(before.calls, (_, _, _) => is_feed),
+    )
+
+    tx.guard_rule(
+      "only a feed changes flights",
+      flight_changes.all_changes(before.flight_changes, (_, _, _) => is_feed),
     )
   }
 

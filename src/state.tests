@@ -20,3 +20,10 @@ test "only a feed changes calls" {
   code = each(0..=access.admin_code)
   expect is_allowed(code, state => state.calls.put("c1", Posted {})) == (code == Role.feed.code)
 }
+
+test "only a feed changes flights" {
+  code = each(0..=access.admin_code)
+  change = FlightChange { flight: "XY12", kind: :cancellation, announced_at: Moment.epoch() }
+  allowed = is_allowed(code, state => state.flight_changes.put(("ABC123", "f1"), change))
+  expect allowed == (code == Role.feed.code)
+}
