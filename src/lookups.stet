@@ -1,10 +1,12 @@
 // The routes by which a supervisor looks at single calls and problems.
 import error
+import format
 import json { Json }
 import settings
 import server/http { Request }
 import server/verbs { Verbs }
 import ./access { Supervisor }
+import ./answers { Verdict }
 import ./calls { Call, Leg }
 import ./units { Minutes }
 import ./codes { Outcome, Reason }
@@ -50,24 +52,30 @@ fn show_call(_: Supervisor, request: Request, id: Name) -> CallView {
   database.read(request, state => call_view(error.found(state.call(id))))
 }
 
+data JudgedCall is Json { call: format.Flat<CallView>, verdict: Verdict }
+
 // A problem's id is that of its first call.
 data ProblemView {
   id: Text,
   status: Status,
   disruption: FlightChange?,
   minutes: Minutes,
-  calls: List<CallView>,
+  calls: List<JudgedCall>,
 }
 
 ProblemView is Json { writes_null = true }
 
 fn problem_view(problem: Problem, window: Window, now: Moment) -> ProblemView {
+  judged = answers.answers_in(problem, window, now)
   ProblemView {
     id: problem.first_call().id,
     status: problem.status(window, now),
     disruption: problem.disruption,
     minutes: units.minutes(problem.handle_time()),
-    calls: problem.calls.map(call => call_view(call)),
+    calls: List.filled_by(judged.size, i => JudgedCall {
+      call: format.Flat(call_view(problem.calls[i])),
+      verdict: judged[i].verdict,
+    }),
   }
 }
 

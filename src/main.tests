@@ -199,6 +199,9 @@ test "a booking's calls are chained, and chained again when one is late or corre
     problem = sue.get("/calls/c3/problem")
     expect problem.text_at("id") == "c1" and problem.int_at("calls.size") == 3
     expect problem.json_at("minutes") == "15.0" and problem.text_at("status") == "resolved"
+    expect problem.text_at("calls.1.id") == "c2"
+    expect problem.text_at("calls.1.verdict") == "called_again"
+    expect problem.text_at("calls.2.verdict") == "settled"
 
     post_call(phones, "c2", "XYZ789", "voucher", february(6, "10:00"), february(6, "10:01"))
     for id in ["c1", "c2", "c3"] { expect sue.get("/calls/{id}/problem").text_at("id") == id }

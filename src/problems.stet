@@ -7,7 +7,7 @@ import ./flights { FlightChange }
 pub data Window { length: Duration }
 
 // A call at the very last moment of a window is still in it.
-fn Window.has_passed(self, since: Moment, at: Moment) -> Bool { at - since > @length }
+pub fn Window.has_passed(self, since: Moment, at: Moment) -> Bool { at - since > @length }
 
 // `calls` are in the order that they began. They can overlap, as when two passengers on a booking
 // ring at once, so the problem doesn't always end with its last call. `disruption` is the one that
