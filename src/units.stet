@@ -1,9 +1,24 @@
-// The units that figures are shown in. Totals are kept exactly, and are rounded only here.
+// The units that figures are shown in.
 
 pub type Minutes = Decimal(1)
+pub type Percent = Decimal(1)
 
 pub fn minutes(time: Duration) -> Minutes {
   Minutes.from_ratio(time.micros(), 1m.micros(), :half_up) else panic("any Duration fits")
 }
 
+// Returns none if `count` is 0.
+pub fn mean_minutes(total_ms: Int, count: Int) -> Minutes? {
+  Minutes.from_ratio(total_ms, count * 1m.ms(), :half_up)
+}
+
+// Returns none if `whole` is 0. A tie is rounded to even, so that a percentage and its opposite
+// always add up to 100.
+pub fn percent(part: Int, whole: Int) -> Percent? {
+  Percent.from_ratio(part * 100, whole, :half_even)
+}
+
 expect minutes(89s) == 1.5 and minutes(2s) == 0 and minutes(3s) == 0.1
+expect mean_minutes(180_000, 2) == 1.5 and mean_minutes(0, 0) is none
+expect percent(2, 3) == 66.7 and percent(0, 0) is none
+expect percent(1, 16) == 6.2 and percent(15, 16) == 93.8
