@@ -2,6 +2,7 @@
 // corrected is taken into account at the next read, and the order of arrival can't matter.
 import ./calls { Call }
 import ./names { Booking }
+import ./periods { Period }
 import ./problems { Problem, Window }
 import ./state { State }
 
@@ -25,4 +26,24 @@ pub fn problem_with(state: State, call: Call, window: Window) -> Problem {
   around = problems_around(state, call, window)
   around.first_where(problem => problem.calls.any(other => other.id == call.id))
     else panic("every call belongs to a problem")
+}
+
+// The ids of the calls that began in the period.
+pub fn calls_in(state: State, period: Period) -> List<Text> {
+  state.calls.all_by(it => it.started_at).from(period.start()).before(period.end()).keys()
+}
+
+// Visits each problem that has one of these calls, once and whole. It also visits their bookings'
+// other problems, so `visit` has to pick out what it wants.
+pub fn each_problem(state: State, call_ids: [Text], window: Window, visit: fn(Problem)) {
+  var seen = Set<Booking>()
+  for id in call_ids {
+    call = state.call(id) else panic("only a call that has been posted is in an index")
+    if call.booking is some(booking) {
+      if seen.has(booking) { continue }
+      seen.add(booking)
+    }
+
+    for problem in problems_around(state, call, window) { visit(problem) }
+  }
 }

@@ -11,12 +11,14 @@ import ./feed
 import ./keys
 import ./lookups
 import ./problems { Window }
+import ./reports
 import ./state { database }
 
 fn add_routes(edit router: http.Router<Text>) {
   keys.add_routes(edit router)
   feed.add_routes(edit router)
   lookups.add_routes(edit router)
+  reports.add_routes(edit router)
   router.health("/healthz", () => true)
 }
 

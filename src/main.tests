@@ -250,3 +250,69 @@ test "a cancellation that's posted late still starts a new problem, on its own b
     expect problem.text_at("id") == "c2" and problem.text_at("disruption.kind") == "cancellation"
   })
 }
+
+// Red's calls are short, but two of its three customers ring again.
+fn post_february(feed: TestClient) {
+  for number, (day, booking, reason, team, minutes, outcome) in [
+    (1, "A", "refund", "red", 2, "told_to_wait"),
+    (3, "A", "refund", "blue", 10, "completed"),
+    (1, "B", "refund", "red", 2, "told_to_wait"),
+    (2, "B", "voucher", "red", 3, "told_to_wait"),
+    (4, "B", "refund", "blue", 9, "completed"),
+    (2, "C", "refund", "blue", 8, "completed"),
+    (2, "D", "change_flight", "red", 5, "completed"),
+    (5, "D", "rebooking", "blue", 20, "completed"),  // after the cancellation
+    (27, "E", "seat", "blue", 4, "refused"),         // in its window still
+  ] {
+    agent = if team == "red" { "ann" } else { "bo" }
+    call = leg(agent, team, february(day, "10:00"), february(day, "10:{minutes.zero_pad(2)}"))
+    path = "/calls/c{number}"
+    expect feed.put(path, call.put("booking", booking).finish()).status() == 204
+    expect feed.put("{path}/reason", json.object().put("reason", reason).finish()).status() == 204
+    expect feed.put("{path}/outcome", json.object().put("outcome", outcome).finish()).status()
+      == 204
+  }
+
+  expect cancel_flight(feed, "D", february(4, "18:00")).status() == 204
+}
+
+// The JSON of some fields of one object in a reply, with spaces between.
+fn fields(reply: Reply, object: Str, names: [Str]) -> Text {
+  names.map(name => reply.json_at("{object}.{name}")).join(" ")
+}
+
+test "a supervisor gets each team's figures beside what its problems would predict" {
+  with_server(() => {
+    post_february(with_key("feed", "phones"))
+    report = with_key("supervisor", "sue").get("/reports/teams")
+    counts = ["problems", "resolved_first_call", "called_again", "pending", "untracked"]
+    rates = ["first_call_resolution_percent", "minutes_per_first_call", "minutes_per_problem"]
+    expected = ["expected_first_call_resolution_percent", "expected_minutes_per_problem"]
+    expect fields(report, "center", counts) == "6 3 2 1 0"
+    expect fields(report, "center", rates) == "60.0 7.4 11.8"
+
+    expect report.text_at("teams.0.team") == "blue" and report.text_at("teams.1.team") == "red"
+    expect fields(report, "teams.0", rates) == "100.0 14.0 14.0"
+    expect fields(report, "teams.0", expected) == "66.7 15.7"
+    expect fields(report, "teams.1", rates) == "33.3 3.0 10.3"
+    expect fields(report, "teams.1", expected) == "55.6 9.2"
+
+    kind = ["reason", "after_disruption", "first_call_resolution_percent"]
+    expect fields(report, "kinds.1", kind) == `"rebooking" true 100.0`
+    expect fields(report, "kinds.3", kind) == `"seat" false null`
+  })
+}
+
+test "a problem is reported whole, in the period in which it began" {
+  with_server(() => {
+    post_february(with_key("feed", "phones"))
+    sue = with_key("supervisor", "sue")
+    shown = ["problems", "minutes_per_problem"]
+    expect fields(sue.get("/reports/teams?to=2027-02-01"), "center", shown) == "2 13.0"
+    expect fields(sue.get("/reports/teams?from=2027-02-02&to=2027-02-04"), "center", shown)
+      == "2 6.5"
+    expect fields(sue.get("/reports/teams?from=2027-02-28"), "center", shown) == "0 null"
+    expect sue.get("/reports/teams?from=2027-02-02&to=2027-02-01").status() == 400
+    expect sue.get("/reports/teams?from=2027-02-30").status() == 400
+  })
+}

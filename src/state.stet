@@ -16,11 +16,12 @@ pub KeyIndexes is store.Indexes<Text, IssuedKey> {
   fn add_keys(edit self, _holder: Text, key: IssuedKey) { @hash.add_unique(key.hash) }
 }
 
-pub data CallIndexes { booking: store.Index<Text> }
+pub data CallIndexes { booking: store.Index<Text>, started_at: store.Index<Moment> }
 
 pub CallIndexes is store.Indexes<Text, Posted> {
   fn add_keys(edit self, _id: Text, posted: Posted) {
-    if posted.first_leg is none { return }
+    first = posted.first_leg else return
+    @started_at.add(first.started_at)
     if posted.booking is some(booking) { @booking.add(Text(booking)) }
   }
 }

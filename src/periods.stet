@@ -1,0 +1,18 @@
+// The days that a report covers.
+import time { Date }
+import server/http
+
+// Whole days in UTC, including both ends. An end that's left out is open.
+pub data Period {
+  from: Date = Date { year: 0, month: 1, day: 1 },
+  to: Date = Date { year: 9999, month: 12, day: 31 },
+} where from <= to, "`from` can't be after `to`"
+
+pub Period is http.Query
+
+pub fn Period.start(self) -> Moment { @from.start_of_day() }
+
+// The first moment after it.
+pub fn Period.end(self) -> Moment { @to.start_of_day() + 24h }
+
+pub fn Period.has(self, at: Moment) -> Bool { @start() <= at < @end() }

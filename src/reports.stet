@@ -1,0 +1,21 @@
+// The routes for reports.
+import settings
+import server/http { Request }
+import server/verbs { Verbs }
+import ./access { Supervisor }
+import ./periods { Period }
+import ./problems { Window }
+import ./state { database }
+import ./team_report { TeamReport }
+
+pub fn add_routes(edit router: http.Router<Text>) {
+  // A report goes through every call in its period.
+  router.with(http.Options { cpu: 60s, time_limit: 120s, memory: 2 << 30 }, group => {
+    group.read("GET /reports/teams", teams)
+  })
+}
+
+fn teams(_: Supervisor, request: Request, period: Period) -> TeamReport {
+  (window, now) = (settings.Given<Window>.get().value, Clock.now())
+  database.read(request, state => team_report.report(state, period, window, now))
+}

@@ -1,0 +1,89 @@
+// First-call resolution and minutes per problem, for the center and for each team. A problem is in
+// the period in which it began, and belongs to the team that finished its first call.
+import format { Flat }
+import json { Json }
+import ./answers
+import ./codes { Reason }
+import ./figures { Mix, Tally }
+import ./history
+import ./periods { Period }
+import ./problems { Window }
+import ./state { State }
+import ./units { Minutes, Percent }
+
+pub data ProblemFigures {
+  problems: Int,
+  resolved_first_call: Int,
+  called_again: Int,
+  pending: Int,
+  untracked: Int,
+  first_call_resolution_percent: Percent?,
+  minutes_per_first_call: Minutes?,
+  minutes_per_problem: Minutes?,
+}
+
+pub ProblemFigures is Json { writes_null = true }
+
+// `first_calls` has the answer to each problem's first call.
+pub fn problem_figures(first_calls: Tally) -> ProblemFigures {
+  ProblemFigures {
+    problems: first_calls.count(),
+    resolved_first_call: first_calls.settled,
+    called_again: first_calls.called_again,
+    pending: first_calls.pending,
+    untracked: first_calls.untracked,
+    first_call_resolution_percent: first_calls.settled_percent(),
+    minutes_per_first_call: first_calls.mean_call_minutes(),
+    minutes_per_problem: first_calls.mean_total_minutes(),
+  }
+}
+
+pub data TeamRow {
+  team: Text,
+  figures: Flat<ProblemFigures>,
+  expected_first_call_resolution_percent: Percent?,
+  expected_minutes_per_problem: Minutes?,
+}
+
+pub data KindRow { reason: Reason?, after_disruption: Bool, figures: Flat<ProblemFigures> }
+
+// `kinds` has the averages that the teams' expectations come from.
+pub data TeamReport { center: ProblemFigures, teams: List<TeamRow>, kinds: List<KindRow> }
+
+pub TeamReport is Json { writes_null = true }
+
+pub fn report(state: State, period: Period, window: Window, now: Moment) -> TeamReport {
+  var center = Mix {}, by_team = Map<Text, Mix>()
+  history.each_problem(state, history.calls_in(state, period), window, problem => {
+    first = problem.first_call()
+    if period.has(first.started_at) {
+      answer = answers.answers_in(problem, window, now)[0]
+      center.add(answer)
+      by_team.get_or_insert(first.last_leg.team, Mix {}).add(answer)
+    }
+  })
+
+  teams = by_team.map((team, mix) => {
+    expected = mix.expected(center)
+    TeamRow {
+      team,
+      figures: Flat(problem_figures(mix.all)),
+      expected_first_call_resolution_percent: expected.settled_percent,
+      expected_minutes_per_problem: expected.mean_total_minutes,
+    }
+  })
+
+  kinds = center.by_kind.map((kind, tally) => {
+    KindRow {
+      reason: kind.reason,
+      after_disruption: kind.after_disruption,
+      figures: Flat(problem_figures(tally)),
+    }
+  })
+
+  TeamReport {
+    center: problem_figures(center.all),
+    teams: teams.sorted_by(row => row.team[..]),
+    kinds: kinds.sorted_by(row => (row.reason?.name else "", row.after_disruption)),
+  }
+}
