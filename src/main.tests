@@ -312,7 +312,28 @@ test "a problem is reported whole, in the period in which it began" {
     expect fields(sue.get("/reports/teams?from=2027-02-02&to=2027-02-04"), "center", shown)
       == "2 6.5"
     expect fields(sue.get("/reports/teams?from=2027-02-28"), "center", shown) == "0 null"
+    pending = sue.get("/reports/teams?from=2027-02-27")
+    expect pending.json_at("teams.0.expected_minutes_per_problem") == "null"
     expect sue.get("/reports/teams?from=2027-02-02&to=2027-02-01").status() == 400
     expect sue.get("/reports/teams?from=2027-02-30").status() == 400
+  })
+}
+
+test "the answers that lead to another call come first, with what they cost in the end" {
+  with_server(() => {
+    post_february(with_key("feed", "phones"))
+    sue = with_key("supervisor", "sue")
+    report = sue.get("/reports/answers")
+    rates = ["outcome", "calls", "called_again_percent", "expected_called_again_percent"]
+    minutes = ["minutes_per_call", "minutes_with_later_calls"]
+    expect fields(report, "answers.0", rates) == `"told_to_wait" 3 100.0 60.0`
+    expect fields(report, "answers.0", minutes) == "2.3 12.7"
+    expect fields(report, "answers.1", rates) == `"completed" 5 0.0 24.0`
+    expect fields(report, "answers.1", minutes) == "10.4 10.4"
+    expect fields(report, "answers.2", rates) == `"refused" 1 null null`
+
+    // The call that followed this one is after the period, and still counts.
+    one_day = sue.get("/reports/answers?from=2027-02-02&to=2027-02-02")
+    expect fields(one_day, "answers.0", rates) == `"told_to_wait" 1 100.0 100.0`
   })
 }

@@ -3,6 +3,7 @@ import settings
 import server/http { Request }
 import server/verbs { Verbs }
 import ./access { Supervisor }
+import ./answer_report { AnswerReport }
 import ./periods { Period }
 import ./problems { Window }
 import ./state { database }
@@ -12,10 +13,16 @@ pub fn add_routes(edit router: http.Router<Text>) {
   // A report goes through every call in its period.
   router.with(http.Options { cpu: 60s, time_limit: 120s, memory: 2 << 30 }, group => {
     group.read("GET /reports/teams", teams)
+    group.read("GET /reports/answers", answers)
   })
 }
 
 fn teams(_: Supervisor, request: Request, period: Period) -> TeamReport {
   (window, now) = (settings.Given<Window>.get().value, Clock.now())
   database.read(request, state => team_report.report(state, period, window, now))
+}
+
+fn answers(_: Supervisor, request: Request, period: Period) -> AnswerReport {
+  (window, now) = (settings.Given<Window>.get().value, Clock.now())
+  database.read(request, state => answer_report.report(state, period, window, now))
 }

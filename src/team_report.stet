@@ -45,12 +45,13 @@ pub data TeamRow {
   expected_minutes_per_problem: Minutes?,
 }
 
+pub TeamRow is Json { writes_null = true }
+
 pub data KindRow { reason: Reason?, after_disruption: Bool, figures: Flat<ProblemFigures> }
+pub KindRow is Json { writes_null = true }
 
 // `kinds` has the averages that the teams' expectations come from.
-pub data TeamReport { center: ProblemFigures, teams: List<TeamRow>, kinds: List<KindRow> }
-
-pub TeamReport is Json { writes_null = true }
+pub data TeamReport is Json { center: ProblemFigures, teams: List<TeamRow>, kinds: List<KindRow> }
 
 pub fn report(state: State, period: Period, window: Window, now: Moment) -> TeamReport {
   var center = Mix {}, by_team = Map<Text, Mix>()
