@@ -3,6 +3,7 @@ import error
 import json { Json }
 import server/http { SignedIn }
 import server/verbs { NoDatabase }
+import ./names { Name }
 
 // What an issued key is for. `code` is the caller's role to the server library. Codes aren't
 // ranks, so a supervisor can't post calls, and a phone system can't read figures.
@@ -56,5 +57,19 @@ pub Supervisor is verbs.Caller<Text> {
   fn admit(take by: SignedIn<Text>, _given: (), edit _tx: NoDatabase) -> Supervisor {
     permit(by.role == Role.supervisor.code)
     Supervisor { caller: by }
+  }
+}
+
+// Someone who may see the figures of `agent`, who is the one named in the path.
+pub check FiguresOf { pub agent: Name }
+
+pub data AgentInPath { agent: Name }
+
+pub FiguresOf is verbs.Caller<Text> {
+  checks = ["that agent or a supervisor"]
+  fn admit(take by: SignedIn<Text>, given: AgentInPath, edit _tx: NoDatabase) -> FiguresOf {
+    is_own = by.role == Role.agent.code and by.id == holder_id(:agent, given.agent)
+    permit(is_own or by.role == Role.supervisor.code)
+    FiguresOf { agent: given.agent }
   }
 }

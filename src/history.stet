@@ -33,6 +33,15 @@ pub fn calls_in(state: State, period: Period) -> List<Text> {
   state.calls.all_by(it => it.started_at).from(period.start()).before(period.end()).keys()
 }
 
+// Those of them that the agent was on.
+pub fn calls_with(state: State, agent: Str, period: Period) -> List<Text> {
+  state.calls
+    .all_by(it => it.agent_and_start)
+    .from((agent, period.start()))
+    .before((agent, period.end()))
+    .keys()
+}
+
 // Visits each problem that has one of these calls, once and whole. It also visits their bookings'
 // other problems, so `visit` has to pick out what it wants.
 pub fn each_problem(state: State, call_ids: [Text], window: Window, visit: fn(Problem)) {

@@ -337,3 +337,64 @@ test "the answers that lead to another call come first, with what they cost in t
     expect fields(one_day, "answers.0", rates) == `"told_to_wait" 1 100.0 100.0`
   })
 }
+
+test "an agent sees their own figures, and a cancellation isn't held against them" {
+  with_server(() => {
+    post_february(with_key("feed", "phones"))
+    ann = with_key("agent", "ann")
+    own = ann.get("/reports/agents/ann")
+    expect own.int_at("calls_handled") == 4 and own.json_at("minutes_handled") == "12.0"
+    shown = ["problems", "resolved_first_call", "called_again"]
+    expect fields(own, "first_calls", shown) == "3 1 2"
+    expect fields(own, "answers.0", ["outcome", "called_again"]) == `"told_to_wait" 3`
+
+    // Her call on booking D was followed by one after its flight was canceled.
+    one_day = ann.get("/reports/agents/ann?from=2027-02-02&to=2027-02-02")
+    expect fields(one_day, "first_calls", shown) == "1 1 0"
+
+    expect with_key("supervisor", "sue").get("/reports/agents/ann").body == own.body
+  })
+}
+
+test "each role can use its own routes, and no others" {
+  with_server(() => {
+    feed = with_key("feed", "phones")
+    post_february(feed)
+    call = leg("ann", "red", february(1, "10:00"), february(1, "10:05")).finish()
+    change = `{"flight":"XY12","kind":"delay","announced_at":"2027-02-01T10:00:00Z"}`
+
+    // The feed that's named "bo" shows that a name is not enough to see Bo's figures.
+    callers = [
+      ("admin", admin()),
+      ("feed", with_key("feed", "bo")),
+      ("supervisor", with_key("supervisor", "sue")),
+      ("ann", with_key("agent", "ann")),
+      ("bo", with_key("agent", "bo")),
+    ]
+
+    for (allowed, method, path, body) in [
+      ("admin", "POST", "/keys", `{"role":"agent","name":"cy"}`),
+      ("admin", "GET", "/keys", ""),
+      ("admin", "DELETE", "/keys/agent/cy", ""),
+      ("feed", "PUT", "/calls/c1", call),
+      ("feed", "PUT", "/calls/c1/transfers/t1", call),
+      ("feed", "PUT", "/calls/c1/reason", `{"reason":"seat"}`),
+      ("feed", "PUT", "/calls/c1/outcome", `{"outcome":"refused"}`),
+      ("feed", "PUT", "/bookings/A/flight-changes/f1", change),
+      ("supervisor", "GET", "/calls/c1", ""),
+      ("supervisor", "GET", "/calls/c1/problem", ""),
+      ("supervisor", "GET", "/bookings/A/problems", ""),
+      ("supervisor", "GET", "/reports/teams", ""),
+      ("supervisor", "GET", "/reports/answers", ""),
+      ("supervisor ann", "GET", "/reports/agents/ann", ""),
+      ("supervisor bo", "GET", "/reports/agents/bo", ""),
+      ("supervisor", "GET", "/reports/agents/Ann", ""),
+    ] {
+      expect anonymous().call(method, path, body).status() == 401
+      for (who, client) in callers {
+        status = client.call(method, path, body).status()
+        expect if allowed.words().has(who) { 200 <= status <= 204 } else { status == 403 }
+      }
+    }
+  })
+}

@@ -2,7 +2,8 @@
 import settings
 import server/http { Request }
 import server/verbs { Verbs }
-import ./access { Supervisor }
+import ./access { FiguresOf, Supervisor }
+import ./agent_report { AgentReport }
 import ./answer_report { AnswerReport }
 import ./periods { Period }
 import ./problems { Window }
@@ -14,6 +15,7 @@ pub fn add_routes(edit router: http.Router<Text>) {
   router.with(http.Options { cpu: 60s, time_limit: 120s, memory: 2 << 30 }, group => {
     group.read("GET /reports/teams", teams)
     group.read("GET /reports/answers", answers)
+    group.read("GET /reports/agents/:agent", agent)
   })
 }
 
@@ -25,4 +27,9 @@ fn teams(_: Supervisor, request: Request, period: Period) -> TeamReport {
 fn answers(_: Supervisor, request: Request, period: Period) -> AnswerReport {
   (window, now) = (settings.Given<Window>.get().value, Clock.now())
   database.read(request, state => answer_report.report(state, period, window, now))
+}
+
+fn agent(figures_of: FiguresOf, request: Request, period: Period) -> AgentReport {
+  (window, now) = (settings.Given<Window>.get().value, Clock.now())
+  database.read(request, state => agent_report.report(state, figures_of.agent, period, window, now))
 }

@@ -16,12 +16,18 @@ pub KeyIndexes is store.Indexes<Text, IssuedKey> {
   fn add_keys(edit self, _holder: Text, key: IssuedKey) { @hash.add_unique(key.hash) }
 }
 
-pub data CallIndexes { booking: store.Index<Text>, started_at: store.Index<Moment> }
+pub data CallIndexes {
+  booking: store.Index<Text>,
+  started_at: store.Index<Moment>,
+  agent_and_start: store.Index<(Text, Moment)>,
+}
 
 pub CallIndexes is store.Indexes<Text, Posted> {
   fn add_keys(edit self, _id: Text, posted: Posted) {
     first = posted.first_leg else return
     @started_at.add(first.started_at)
+    agents = Set.of([first.agent] + posted.transfers.map((_, leg) => leg.agent))
+    for agent in agents { @agent_and_start.add((agent, first.started_at)) }
     if posted.booking is some(booking) { @booking.add(Text(booking)) }
   }
 }
