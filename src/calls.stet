@@ -19,6 +19,13 @@ pub data Posted {
   outcome: Outcome? = none,
 }
 
+pub fn Posted.has_parts_of(self, other: Posted) -> Bool {
+  (other.first_leg is none or @first_leg is not none)
+    and (other.reason is none or @reason is not none)
+    and (other.outcome is none or @outcome is not none)
+    and other.transfers.all((id, _) => @transfers.has(id))
+}
+
 // One call from a customer, however many agents it passed through. The agent of `last_leg` gave
 // the answer, and the call ends when that leg does.
 pub data Call {

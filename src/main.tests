@@ -1,6 +1,8 @@
 // These tests run the real server on a simulated network, disk and clock.
 import json
 import tasks
+import server/access_test { Customer }
+import server/request_search
 import server/scenarios { Reply, TestClient, anonymous, as_user, power_loss, start, wait }
 
 with scenarios
@@ -397,4 +399,26 @@ test "each role can use its own routes, and no others" {
       }
     }
   })
+}
+
+// There's one airline, so everything is shared, and only the roles differ.
+fn set_up_center(name: Str) -> Customer {
+  feed = with_key("feed", name)
+  post_call(feed, name, name, "refund", february(1, "10:00"), february(1, "10:04"))
+  transfer = leg(name, name, february(1, "10:04"), february(1, "10:09")).finish()
+  expect feed.put("/calls/{name}/transfers/t1", transfer).status() == 204
+  expect feed.put("/calls/{name}/outcome", `{"outcome":"refused"}`).status() == 204
+  expect cancel_flight(feed, name, february(2, "10:00")).status() == 204
+
+  (supervisor, agent) = (with_key("supervisor", name), with_key("agent", name))
+  expect agent.get("/reports/agents/{name}").status() == 200
+  expect supervisor.get("/bookings/{name}/problems").status() == 200
+  expect supervisor.get("/calls/{name}/problem").status() == 200
+  Customer { people: [admin(), feed, supervisor, agent] }
+}
+
+// This sends thousands of generated requests, and fails if one breaks a rule in state.stet, causes
+// a panic or gets a 500.
+test "no sequence of requests breaks a rule" (seed: request_search.Seed) {
+  request_search.run(with_server, seed, set_up_center)
 }

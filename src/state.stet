@@ -68,6 +68,12 @@ pub State is saved_state.Stored {
       "only a feed changes flights",
       flight_changes.all_changes(before.flight_changes, (_, _, _) => is_feed),
     )
+
+    nothing_lost = calls.all_changes(before.calls, (_, was, now) => {
+      was is not some(earlier) or (now is some(later) and later.has_parts_of(earlier))
+    })
+
+    tx.guard_rule("a part of a call may be corrected, but is never lost", nothing_lost)
   }
 
   // A key may be revoked while a request that used it is still running.

@@ -2,8 +2,7 @@
 // would notice if a rule were weakened or removed.
 
 // Returns whether the rules let a caller with this role code make the edit.
-fn is_allowed(code: Int, make_edit: fn(edit State)) -> Bool {
-  before = State {}
+fn is_allowed(code: Int, make_edit: fn(edit State), before: State = State {}) -> Bool {
   var after = copy before, tx = saved_state.fake_tx("someone", Moment.epoch(), code)
   make_edit(edit after)
   saved_state.run_rules(before, after, edit tx)
@@ -26,4 +25,39 @@ test "only a feed changes flights" {
   change = FlightChange { flight: "XY12", kind: :cancellation, announced_at: Moment.epoch() }
   allowed = is_allowed(code, state => state.flight_changes.put(("ABC123", "f1"), change))
   expect allowed == (code == Role.feed.code)
+}
+
+test "a part of a call may be corrected, but is never lost" {
+  leg = calls.Leg {
+    agent: "ann",
+    team: "red",
+    started_at: Moment.epoch(),
+    ended_at: Moment.epoch(),
+  }
+
+  whole = Posted {
+    first_leg: leg,
+    transfers: Map.of_pairs([("t1", leg)]),
+    reason: :seat,
+    outcome: :refused,
+  }
+
+  var before = State {}
+  before.calls.put("c1", whole)
+
+  feed = Role.feed.code
+  expect is_allowed(
+    feed,
+    state => state.calls.put("c1", Posted { ..whole, reason: :refund }),
+    before,
+  )
+  expect not is_allowed(feed, state => state.calls.remove("c1"), before)
+  for less in [
+    Posted { ..whole, first_leg: none },
+    Posted { ..whole, transfers: Map() },
+    Posted { ..whole, reason: none },
+    Posted { ..whole, outcome: none },
+  ] {
+    expect not is_allowed(feed, state => state.calls.put("c1", less), before)
+  }
 }
