@@ -30,7 +30,7 @@ pub fn report(
 ) -> AgentReport {
   var calls_handled = 0, time_handled = 0s
   var first_calls = Tally {}, by_outcome = Map<Outcome?, Tally>()
-  history.each_problem(state, history.calls_with(state, agent, period), window, problem => {
+  history.each_problem_with(state, agent, period, window, problem => {
     for position, answer in answers.answers_in(problem, window, now) {
       call = problem.calls[position]
       own_legs = call.legs.filter(leg => leg.agent == agent)

@@ -52,7 +52,7 @@ pub data AnswerReport is Json { answers: List<AnswerRow> }
 
 pub fn report(state: State, period: Period, window: Window, now: Moment) -> AnswerReport {
   var center = Mix {}, by_outcome = Map<Outcome?, Mix>()
-  history.each_problem(state, history.calls_in(state, period), window, problem => {
+  history.each_problem(state, period, window, problem => {
     for position, answer in answers.answers_in(problem, window, now) {
       call = problem.calls[position]
       if not period.has(call.started_at) { continue }

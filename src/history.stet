@@ -1,6 +1,7 @@
 // Finds problems in the stored calls. Problems aren't stored, so whatever is posted late or
 // corrected is taken into account at the next read, and the order of arrival can't matter.
-import ./calls { Call }
+import server/store
+import ./calls { Call, Posted }
 import ./names { Booking }
 import ./periods { Period }
 import ./problems { Problem, Window }
@@ -12,7 +13,7 @@ pub fn problems_of(state: State, booking: Booking, window: Window) -> List<Probl
   problems.chain(rows.map(row => indexed_call(row.key(), row.value())), changes, window)
 }
 
-fn indexed_call(id: Str, posted: calls.Posted) -> Call {
+fn indexed_call(id: Str, posted: Posted) -> Call {
   posted.call(id) else panic("only a call that has been posted is in an index")
 }
 
@@ -28,31 +29,47 @@ pub fn problem_with(state: State, call: Call, window: Window) -> Problem {
     else panic("every call belongs to a problem")
 }
 
-// The ids of the calls that began in the period.
-pub fn calls_in(state: State, period: Period) -> List<Text> {
-  state.calls.all_by(it => it.started_at).from(period.start()).before(period.end()).keys()
-}
-
-// Those of them that the agent was on.
-pub fn calls_with(state: State, agent: Str, period: Period) -> List<Text> {
-  state.calls
-    .all_by(it => it.agent_and_start)
-    .from((agent, period.start()))
-    .before((agent, period.end()))
-    .keys()
-}
+type Walk<K: store.SavedKey> = store.Iter<Text, Posted, store.InMemory, store.ByIndex<K>>
 
 // Visits each problem that has one of these calls, once and whole. It also visits their bookings'
 // other problems, so `visit` has to pick out what it wants.
-pub fn each_problem(state: State, call_ids: [Text], window: Window, visit: fn(Problem)) {
+fn each_problem_around<K: store.SavedKey>(
+  state: State,
+  take rows: Walk<K>,
+  window: Window,
+  visit: fn(Problem),
+) {
   var seen = Set<Booking>()
-  for id in call_ids {
-    call = state.call(id) else panic("only a call that has been posted is in an index")
-    if call.booking is some(booking) {
+  for row in take rows {
+    posted = row.value()
+    if posted.booking is some(booking) {
       if seen.has(booking) { continue }
       seen.add(booking)
     }
 
-    for problem in problems_around(state, call, window) { visit(problem) }
+    for problem in problems_around(state, indexed_call(row.key(), posted), window) {
+      visit(problem)
+    }
   }
+}
+
+// Visits at least the problems that have a call which began in the period.
+pub fn each_problem(state: State, period: Period, window: Window, visit: fn(Problem)) {
+  rows = state.calls.all_by(it => it.started_at).from(period.start()).before(period.end())
+  each_problem_around(state, rows, window, visit)
+}
+
+// The same, for just the calls that the agent was on.
+pub fn each_problem_with(
+  state: State,
+  agent: Str,
+  period: Period,
+  window: Window,
+  visit: fn(Problem),
+) {
+  rows = state.calls
+    .all_by(it => it.agent_and_start)
+    .from((agent, period.start()))
+    .before((agent, period.end()))
+  each_problem_around(state, rows, window, visit)
 }

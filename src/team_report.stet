@@ -55,7 +55,7 @@ pub data TeamReport is Json { center: ProblemFigures, teams: List<TeamRow>, kind
 
 pub fn report(state: State, period: Period, window: Window, now: Moment) -> TeamReport {
   var center = Mix {}, by_team = Map<Text, Mix>()
-  history.each_problem(state, history.calls_in(state, period), window, problem => {
+  history.each_problem(state, period, window, problem => {
     first = problem.first_call()
     if period.has(first.started_at) {
       answer = answers.answers_in(problem, window, now)[0]
