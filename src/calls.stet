@@ -10,20 +10,29 @@ pub data Leg { agent: Name, team: Team, started_at: Moment, ended_at: Moment }
 
 pub Leg is Json
 
+// `id` is the phone system's.
+pub data Transfer { id: Name, leg: Leg }
+
 // What has been posted about one call. Its parts may arrive in any order, so any may be missing.
 pub data Posted {
   first_leg: Leg? = none,
   booking: Booking? = none,
-  transfers: Map<Name, Leg> = Map(),  // by the phone system's id
+  transfers: List<Transfer> = [],  // A Map would double the memory that a stored row takes.
   reason: Reason? = none,
   outcome: Outcome? = none,
+}
+
+// Adds a transfer, or replaces the one that has its id.
+pub fn Posted.put_transfer(edit self, transfer: Transfer) {
+  @transfers.retain(other => other.id != transfer.id)
+  @transfers.push(transfer)
 }
 
 pub fn Posted.has_parts_of(self, other: Posted) -> Bool {
   (other.first_leg is none or @first_leg is not none)
     and (other.reason is none or @reason is not none)
     and (other.outcome is none or @outcome is not none)
-    and other.transfers.all((id, _) => @transfers.has(id))
+    and other.transfers.all(theirs => @transfers.any(ours => ours.id == theirs.id))
 }
 
 // One call from a customer, however many agents it passed through. The agent of `last_leg` gave
@@ -47,7 +56,7 @@ pub fn Posted.call(self, id: Str) -> Call? {
       and call.reason == @reason
       and call.outcome == @outcome
       and call.started_at == first.started_at
-      and is_permutation(call.legs, [first] + @transfers.values())
+      and is_permutation(call.legs, [first] + @transfers.map(transfer => transfer.leg))
   }
 
   claim if result is some(call) {
@@ -55,7 +64,8 @@ pub fn Posted.call(self, id: Str) -> Call? {
   }
 
   first = try @first_leg
-  transfers = @transfers.values()
+  transfers = @transfers
+    .map(transfer => transfer.leg)
     .sorted_by(leg => (leg.started_at, leg.ended_at, leg.agent[..], leg.team[..]))
   legs = [first] + transfers
   var last_leg = first

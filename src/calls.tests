@@ -5,7 +5,7 @@ fn leg(agent: Name, from_minute: Int, to_minute: Int) -> Leg {
 
 fn call_with(first_leg: Leg, transfers: [Leg]) -> Call {
   var posted = Posted { first_leg }
-  for number, transfer in transfers { posted.transfers["t{number}"] = transfer }
+  for number, next in transfers { posted.put_transfer(Transfer { id: "t{number}", leg: next }) }
   posted.call("c1") else panic("it has a first leg")
 }
 
@@ -28,5 +28,5 @@ test "if two agents stay to the end, the one who joined later answers for the ca
 }
 
 test "a transfer isn't a call by itself" {
-  expect Posted { transfers: Map.of_pairs([("t1", leg("bo", 0, 1))]) }.call("c1") is none
+  expect Posted { transfers: [Transfer { id: "t1", leg: leg("bo", 0, 1) }] }.call("c1") is none
 }

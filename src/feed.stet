@@ -6,7 +6,7 @@ import json { Json }
 import server/http { Request, Response }
 import server/verbs { Verbs }
 import ./access { Feed }
-import ./calls { Leg, Posted }
+import ./calls { Leg, Posted, Transfer }
 import ./codes { Outcome, Reason }
 import ./flights { FlightChange }
 import ./names { Name, Reference, Team }
@@ -60,7 +60,7 @@ fn put_transfer(feed: Feed, request: Request, id: Name, transfer_id: Name, leg: 
   database.write(request, feed.caller, (state, tx) => {
     refuse_future("ended_at", leg.ended_at, tx.now)
     update_call(edit state, id, posted => {
-      posted.transfers[transfer_id] = leg
+      posted.put_transfer(Transfer { id: transfer_id, leg })
       if posted.transfers.size > max_transfers {
         fail error.conflict(
           "A call can have {max_transfers} transfers.",

@@ -1,6 +1,6 @@
 // Compares the three reports with a plain model, which calls nothing of the code's.
 import time { Date }
-import ./calls { Leg, Posted }
+import ./calls { Leg, Posted, Transfer }
 import ./codes
 import ./flights { FlightChange }
 import ./names
@@ -102,7 +102,7 @@ fn World.stored(self) -> State {
     }
 
     if ring.transferred_to is some(next) {
-      posted.transfers["t1"] = leg(next, @start(i) + ring.minutes, 3)
+      posted.transfers = [Transfer { id: "t1", leg: leg(next, @start(i) + ring.minutes, 3) }]
     }
 
     state.calls.put("c{i}", posted)

@@ -26,7 +26,7 @@ pub CallIndexes is store.Indexes<Text, Posted> {
   fn add_keys(edit self, _id: Text, posted: Posted) {
     first = posted.first_leg else return
     @started_at.add(first.started_at)
-    agents = Set.of([first.agent] + posted.transfers.map((_, leg) => leg.agent))
+    agents = Set.of([first.agent] + posted.transfers.map(transfer => transfer.leg.agent))
     for agent in agents { @agent_and_start.add((agent, first.started_at)) }
     if posted.booking is some(booking) { @booking.add(Text(booking)) }
   }

@@ -37,7 +37,7 @@ test "a part of a call may be corrected, but is never lost" {
 
   whole = Posted {
     first_leg: leg,
-    transfers: Map.of_pairs([("t1", leg)]),
+    transfers: [calls.Transfer { id: "t1", leg }],
     reason: :seat,
     outcome: :refused,
   }
@@ -54,7 +54,7 @@ test "a part of a call may be corrected, but is never lost" {
   expect not is_allowed(feed, state => state.calls.remove("c1"), before)
   for less in [
     Posted { ..whole, first_leg: none },
-    Posted { ..whole, transfers: Map() },
+    Posted { ..whole, transfers: [] },
     Posted { ..whole, reason: none },
     Posted { ..whole, outcome: none },
   ] {
