@@ -1,0 +1,108 @@
+// Runs the built server on real sockets and files, with the largest call that its limits allow and
+// a few thousand ordinary ones, and kills it before reading the reports.
+import exec
+import json
+import settings
+import tasks
+import web
+
+const admin_token: Literal = "an-admin-token-for-this-script"
+const bookings = 2000
+const senders = 20
+
+// Starts the server, and waits until it says that it's ready.
+fn start() -> exec.Child {
+  program = settings.program("PROGRAM") else panic("PROGRAM isn't set")
+  options = exec.Start {
+    output: :pipe,
+    settings: [exec.EnvVar { name: "ADMIN_TOKENS", value: "root:{admin_token}" }],
+    overrides: exec.any_environment(),
+  }
+
+  :started(server) = exec.start(program, options) else panic("the server didn't start")
+  if Exec.stream(server, :output)?.next() is none { panic("the server didn't start") }
+  server
+}
+
+fn client(token: Str) -> web.Client {
+  url = settings.url("URL") else panic("URL isn't set")
+  web.Client { site: web.site(url), auth: web.bearer_from_secret(copy token, url) }
+}
+
+data Issued is json.Json { key: Text }
+
+fn with_key(role: Str, name: Str) -> web.Client {
+  holder = json.object().put("role", role).put("name", name).finish()
+  client(client(admin_token).post_json<Issued>("/keys", holder).key)
+}
+
+fn put(feed: web.Client, path: Url, take body: json.Writer) {
+  _ = feed.request(path, web.Request { method: "PUT", body: :json(body.finish()) })
+}
+
+fn leg(name: Str, day: Int, length: Duration) -> json.Writer {
+  started_at = Moment.epoch() + day * 24h
+  json.object()
+    .put("agent", name)
+    .put("team", name)
+    .put("started_at", started_at)
+    .put("ended_at", started_at + length)
+}
+
+fn put_call(feed: web.Client, id: Str, booking: Str, take first_leg: json.Writer) {
+  put(feed, "/calls/{id}", first_leg.put("booking", booking))
+  put(feed, "/calls/{id}/reason", json.object().put("reason", "refund"))
+  put(feed, "/calls/{id}/outcome", json.object().put("outcome", "told_to_wait"))
+}
+
+// Every customer rings twice, and one in four has a flight canceled in between.
+fn put_booking(feed: web.Client, number: Int) {
+  for day in [1, 3] {
+    put_call(feed, "c{number}-{day}", "B{number}", leg("ann", day, 5m))
+  }
+
+  if number % 4 == 0 {
+    change = json.object().put("flight", "XY12").put("kind", "cancellation")
+    put(
+      feed,
+      "/bookings/B{number}/flight-changes/f1",
+      change.put("announced_at", Moment.epoch() + 48h),
+    )
+  }
+}
+
+fn check(what: Str, found: Int, wanted: Int) {
+  if found != wanted { panic("{what} is {found}, and should be {wanted}") }
+}
+
+fn main() {
+  var server = start()
+  (feed, sue) = (with_key("feed", "phones"), with_key("supervisor", "sue"))
+  longest = "x".repeat(128)
+  put_call(feed, longest, longest, leg(longest, 1, 24h))
+  for number in 0..100 {
+    put(feed, "/calls/{longest}/transfers/{number.zero_pad(128)}", leg(longest, 2 + number, 24h))
+  }
+
+  _ = tasks.map_index(senders, sender => {
+    for number in sender..bookings by senders { put_booking(feed, number) }
+  })
+
+  _ = exec.stop(server, :kill, 0s)
+  server = start()
+
+  problem = json.parse(sue.get("/calls/{longest}/problem").body)
+  check("the largest call's legs", problem.at("calls").item(0).at("legs").items().count(), 101)
+
+  teams = json.parse(sue.get("/reports/teams").body)
+  check("problems", teams.at("center").at("problems").int(), bookings + bookings / 4 + 1)
+  check("repeats", teams.at("center").at("called_again").int(), bookings - bookings / 4)
+
+  answers = json.parse(sue.get("/reports/answers").body)
+  check("calls", answers.at("answers").item(0).at("calls").int(), 2 * bookings + 1)
+
+  own = json.parse(with_key("agent", "ann").get("/reports/agents/ann").body)
+  check("Ann's calls", own.at("calls_handled").int(), 2 * bookings)
+
+  if exec.stop(server, :term, 10s) is not :exited(0) { panic("the server didn't stop cleanly") }
+}
