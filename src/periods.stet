@@ -6,7 +6,7 @@ import server/http
 pub data Period {
   from: Date = Date { year: 0, month: 1, day: 1 },
   to: Date = Date { year: 9999, month: 12, day: 31 },
-} where from <= to, "`from` can't be after `to`"
+} where from <= to, "can't end before it starts"
 
 pub Period is http.Query
 
