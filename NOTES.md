@@ -27,3 +27,24 @@ SPEC.md is silent on these. Each says what the service does until the owner deci
 6. Nothing that was posted is lost or counted twice, in whatever order it arrives.
 7. An agent sees their own figures and nobody else's, and only the phone and booking systems can
    change what the figures are made from.
+
+## Other rules
+- A call that starts at the very last moment of a window follows up the one before it.
+- Related calls that overlap are one problem, and the one that began first counts as `called_again`.
+- A call's minutes are the sum of its legs, so two agents who are on at once both count, and time
+  between legs doesn't. A transfer's times aren't checked against its call's.
+- If two agents stay to the end of a call, the one who joined later answers for it.
+- A transfer, reason or outcome whose call hasn't been posted is kept, and is shown nowhere until it is.
+- Figures always come from what's stored now. A late post, a correction or a new FOLLOW_UP_DAYS
+  changes past reports, and can reopen a problem or change its id, which is that of its first call.
+- Nothing that was posted can be deleted. To withdraw a disruption, post it again as `requested`.
+- Posting a call again without its `booking` clears the booking.
+- A time more than 10 minutes ahead of the server's clock gets 400, as does a leg of over 24 hours.
+  A call's 101st transfer gets 409.
+- Ids, booking references, flights and the names of agents and key holders are 1 to 128 ASCII
+  letters, digits or `-_.@`, and don't begin with a dot. A path with any other gets 404. Only booking
+  references ignore case. A team is any 1 to 128 bytes.
+- A holder has one key, and issuing another ends it. A supervisor sees every team.
+- An agent's report has no expected figures, since those come from other people's calls.
+- Rates and minutes are rounded to one decimal place.
+- A report may use 60 seconds of CPU time. Past that it fails, and needs a shorter period.

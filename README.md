@@ -1,4 +1,110 @@
 # Calls That Didn't Settle It
 
 An HTTP service that links an airline's customer calls into underlying problems, and shows which
-kinds of answer lead to another call. SPEC.md is the brief, and NOTES.md has the rules.
+kinds of answer lead to another call. Calls are one problem if they share a booking and a topic,
+each begins within the follow-up window of those before it, and no fresh disruption comes between
+them. NOTES.md has the rules, and the choices that were made where SPEC.md is silent.
+
+## Running it
+
+    stet build
+    export ADMIN=$(openssl rand -hex 24)
+    ADMIN_TOKENS=root:$ADMIN tmp/main &
+
+| Setting | Default | |
+|-|-|-|
+| ADMIN_TOKENS | required | `name:token` pairs with commas between, for those who manage keys |
+| FOLLOW_UP_DAYS | 7 | The follow-up window, from 1 to 365 |
+| HOST, PORT | 127.0.0.1, 8080 | Where it listens |
+| DATA | data | The folder for its data |
+
+Issue two keys, post a short call and the long one that followed it, and read the figures:
+
+    api() { curl -s -H "Authorization: Bearer $1" -X "$2" "127.0.0.1:8080$3" ${4:+--json "$4"}; }
+    key() { api $ADMIN POST /keys "$1" | sed 's/.*"key":"\([^"]*\)".*/\1/'; }
+    FEED=$(key '{"role": "feed", "name": "phones"}')
+    SUE=$(key '{"role": "supervisor", "name": "sue"}')
+
+    api $FEED PUT /calls/c1 '{"booking": "ABC123", "agent": "ann", "team": "red",
+      "started_at": "2026-11-02T10:00:00Z", "ended_at": "2026-11-02T10:02:00Z"}'
+    api $FEED PUT /calls/c1/reason '{"reason": "refund"}'
+    api $FEED PUT /calls/c1/outcome '{"outcome": "told_to_wait"}'
+    api $FEED PUT /calls/c2 '{"booking": "ABC123", "agent": "bo", "team": "blue",
+      "started_at": "2026-11-04T15:00:00Z", "ended_at": "2026-11-04T15:12:00Z"}'
+    api $FEED PUT /calls/c2/reason '{"reason": "voucher"}'
+    api $FEED PUT /calls/c2/outcome '{"outcome": "completed"}'
+
+    api $SUE GET /calls/c2/problem
+    api $SUE GET '/reports/teams?from=2026-11-01&to=2026-11-30'
+    api $SUE GET /reports/answers
+
+The red team's two-minute call turns out to be a fourteen-minute problem.
+
+## Routes
+
+| Who | Route | Body or reply |
+|-|-|-|
+| admin | `POST /keys` | `role` (`feed`, `supervisor` or `agent`) and `name`. The `key` is shown once |
+| admin | `GET /keys`, `DELETE /keys/:role/:name` | Lists the holders, or revokes a key |
+| feed | `PUT /calls/:id` | The first agent's leg: `agent`, `team`, `started_at`, `ended_at`, and the `booking` if there is one |
+| feed | `PUT /calls/:id/transfers/:transfer_id` | A further leg: `agent`, `team`, `started_at`, `ended_at` |
+| feed | `PUT /calls/:id/reason` | `reason` |
+| feed | `PUT /calls/:id/outcome` | `outcome` |
+| feed | `PUT /bookings/:reference/flight-changes/:id` | `flight`, `kind`, `announced_at` |
+| supervisor | `GET /calls/:id` | The call and its legs |
+| supervisor | `GET /calls/:id/problem`, `GET /bookings/:reference/problems` | Problems, with their status, minutes and calls |
+| supervisor | `GET /reports/teams` | First-call resolution and minutes per problem, for the center, each team and each kind of problem |
+| supervisor | `GET /reports/answers` | For each outcome, how often the customer rang again, worst first |
+| that agent, or a supervisor | `GET /reports/agents/:agent` | One agent's figures. An agent's key has the name that the phone system gives them |
+| anyone | `GET /healthz` | |
+
+A feed may post in any order. Posting to the same path again replaces what was there, so it's safe
+to retry, and is how to correct a mistake. Reports take `from` and `to`, which are optional days in
+UTC, both included.
+
+| Topic | Reasons |
+|-|-|
+| booking | `new_booking`, `name_correction` |
+| travel | `change_flight`, `rebooking`, `missed_connection`, `flight_status` |
+| money | `cancel_booking`, `refund`, `voucher`, `wrong_charge`, `compensation` |
+| baggage | `bag_allowance`, `delayed_bag`, `damaged_bag` |
+| seating | `seat`, `upgrade` |
+| each on its own | `special_assistance`, `loyalty`, `other` |
+
+The outcomes are `completed`, `explained`, `refused`, `told_to_wait`, `callback_promised`,
+`sent_to_website`, `referred_elsewhere` and `disconnected`. A flight change is a `cancellation`,
+`delay`, `diversion` or `schedule_change`, which are disruptions, or was `requested` by the customer.
+
+## Reading the figures
+
+- A call is `pending` until its window has passed, and is then `settled` or `called_again`. Only
+  those two are in the rates and the mean minutes, which are null if there are none. A call with no
+  booking or no reason is `untracked`.
+- First-call resolution is the share of problems whose first call was settled. A problem belongs to
+  the period in which it began and to the team that finished its first call, along with all of its
+  minutes so far.
+- A problem's kind is its first reason, and whether the booking had a disruption in the window before
+  it. A team's `expected_…` figures are what it would have if each of its problems went like the
+  center's average for that kind, in the same period. An outcome's is worked out in the same way.
+
+The data is kept in memory, and journaled to disk. On four cores, a million calls took about 400 MB,
+and a report on all of them took 6 seconds. A report on a seventh of them took about one.
+
+## What's proved, and what's tested
+
+Proved, of the code that chains a booking's calls and judges them:
+- Each call that it's given ends up in exactly one problem, and calls are only linked if they share
+  a booking and a topic.
+- A call is made of its first leg and all of its stored transfers, and doesn't end until they all have.
+- Two calls are never in the same problem if a cancellation that it's given was announced after one
+  began, and by the time the other did. Only a later call in the same problem counts against an agent.
+- A problem is resolved exactly when it has a booking and a reason, and the window has passed since
+  the end of each of its calls. A call is only settled if its problem is resolved.
+
+Only tested: finding a booking's calls and flight changes, that no link is missed, that calls further
+apart than the window aren't linked, the reports' arithmetic, who may use each route, and that
+crashes, retries and simultaneous posts lose nothing. Chaining and the reports' counts and minutes
+are compared with plain models on generated calls.
+
+Checked on every write: only a feed changes calls and flights, only an admin changes keys, and no
+stored leg, reason or outcome is removed.
