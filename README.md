@@ -87,8 +87,8 @@ The outcomes are `completed`, `explained`, `refused`, `told_to_wait`, `callback_
   it. A team's `expected_…` figures are what it would have if each of its problems went like the
   center's average for that kind, in the same period. An outcome's is worked out in the same way.
 
-The data is kept in memory, and journaled to disk. On four cores, a million calls took about 400 MB,
-and a report on all of them took 6 seconds. A report on a seventh of them took about one.
+The data is kept in memory, and journaled to disk. On four cores, a million calls took about 200 MB,
+and a report on all of them took 5 seconds. A report on a seventh of them took about one.
 
 ## What's proved, and what's tested
 
