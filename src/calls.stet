@@ -45,7 +45,7 @@ pub data Call {
   started_at: Moment,
   legs: List<Leg>,
   last_leg: Leg,
-}
+} where started_at <= last_leg.ended_at
 
 // Returns none until the call itself has been posted.
 pub fn Posted.call(self, id: Str) -> Call? {

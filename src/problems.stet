@@ -1,10 +1,12 @@
 // How a booking's calls are chained into problems, and when a problem is resolved.
+part links, proofs/problems
+
 import json { Json }
 import ./calls { Call }
 import ./flights { FlightChange }
 
 // How long after a call the customer's next one still counts as ringing again.
-pub data Window { length: Duration }
+pub data Window { length: Duration } where length >= 0s
 
 // A call at the very last moment of a window is still in it.
 pub fn Window.has_passed(self, since: Moment, at: Moment) -> Bool { at - since > @length }
@@ -22,6 +24,8 @@ pub type Problem {
   claim any call in @calls { call.ended_at() == @ended_at }
 
 fn Problem.new(first: Call, changes: [FlightChange], window: Window) -> Problem {
+  claim result.calls == [first] and result.has_right_cause(changes, window)
+
   recent = changes.filter(change => {
     change.kind.is_disruption
       and change.announced_at <= first.started_at
@@ -72,33 +76,106 @@ pub fn chain(calls: [Call], changes: [FlightChange], window: Window) -> List<Pro
     }
   }
 
-  // Calls on either side of a cancellation are never in the same problem.
+  // Calls on either side of a cancellation, or any other disruption, are never in the same problem.
   claim every problem in result {
     every change in changes {
       every earlier in problem.calls {
         every later in problem.calls {
-          not (change.kind is :cancellation
+          not (change.kind is not :requested
             and earlier.started_at < change.announced_at <= later.started_at)
         }
       }
     }
   }
 
-  // In this order, a call can only follow up the latest problem.
-  ordered =
-    calls.sorted_by(call => (topic_number(call), call.started_at, call.ended_at(), call.id[..]))
-  var problems = List<Problem>()
-  for done, call in ordered {
-    invariant problems.flat_map(problem => problem.calls) == ordered[..done]
-
-    if problems.last() is some(latest) and latest.is_followed_up_by(call, changes, window) {
-      problems[problems.size - 1].add(call)
-    } else {
-      problems.push(Problem(call, changes, window))
+  // A problem's calls are in the order that they began.
+  claim every problem in result {
+    every i in 1..problem.calls.size {
+      problem.calls[i - 1].started_at <= problem.calls[i].started_at
     }
   }
 
+  // A call is only linked to those before it if it follows one of them up.
+  claim every problem in result { problem.is_linked(changes, window) }
+
+  // No link is missed.
+  claim if every call in calls { call.booking == calls[0].booking } {
+    every j in 0..result.size {
+      every i in 0..j { result[i].is_apart_from(result[j], changes, window) }
+    }
+  }
+
+  // A problem is put down to a disruption exactly if there was one in the window before it.
+  claim every problem in result { problem.has_right_cause(changes, window) }
+
+  // In this order, a call can only follow up the latest problem.
+  ordered =
+    calls.sorted_by(call => (topic_number(call), call.started_at, call.ended_at(), call.id[..]))
+  spec is_one_booking = every call in calls { call.booking == calls[0].booking }
+  var problems = List<Problem>()
+  for done, call in ordered {
+    invariant problems.flat_map(problem => problem.calls) == ordered[..done]
+    invariant every problem in problems { problem.is_whole(changes) }
+    invariant every problem in problems { problem.is_linked(changes, window) }
+    invariant every problem in problems { problem.has_right_cause(changes, window) }
+    invariant if problems.last() is some(latest) and done < ordered.size {
+      latest.comes_before(ordered[done])
+    }
+
+    invariant if is_one_booking { are_cut_off(problems, changes, window) }
+    invariant if is_one_booking and problems.last() is some(latest) {
+      latest.calls[0].booking == calls[0].booking
+    }
+
+    prove if done + 1 < ordered.size { comes_before(call, ordered[done + 1]) }
+    prove if is_one_booking { call.booking == calls[0].booking }
+    add_next(edit problems, call, changes, window)
+  }
+
+  proof if is_one_booking { cut_off_is_apart(problems, changes, window) }
   problems
+}
+
+// Adds the call to the latest problem, or starts a new one with it.
+fn add_next(edit problems: List<Problem>, call: Call, changes: [FlightChange], window: Window) {
+  proved require every problem in problems { problem.is_whole(changes) }
+  proved require every problem in problems { problem.is_linked(changes, window) }
+  proved require if problems.last() is some(latest) { latest.comes_before(call) }
+
+  claim problems.flat_map(it => it.calls) == (old problems).flat_map(it => it.calls) + [call]
+  claim every problem in problems { problem.is_whole(changes) }
+  claim every problem in problems { problem.is_linked(changes, window) }
+  claim if every problem in old problems { problem.has_right_cause(changes, window) } {
+    every problem in problems { problem.has_right_cause(changes, window) }
+  }
+
+  claim problems.last() is some(latest)
+    and latest.comes_before(call)
+    and latest.calls[0].booking == call.booking
+  claim if are_cut_off(old problems, changes, window)
+      and ((old problems).last() is not some(latest) or latest.calls[0].booking == call.booking) {
+    are_cut_off(problems, changes, window)
+  }
+
+  spec was = problems
+  if problems.last() is some(latest) {
+    proof follow_up_is_of_a_call(latest, call, changes, window)
+    proof if are_cut_off(problems, changes, window) and latest.calls[0].booking == call.booking {
+      prove every i in 0..problems.size - 1 {
+        problems[i].is_cut_off_from(call, changes, window)
+      } by {
+        stays_cut_off(problems[i], latest.calls[0], call, changes, window)
+      }
+    }
+  }
+
+  if problems.last() is some(latest) and latest.is_followed_up_by(call, changes, window) {
+    spec before = latest
+    problems[problems.size - 1].add(call)
+    proof stays_linked(before, problems[problems.size - 1], call, changes, window)
+  } else {
+    problems.push(Problem(call, changes, window))
+  }
 }
 
 fn topic_number(call: Call) -> Int {

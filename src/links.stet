@@ -1,0 +1,60 @@
+// What it means for one call to follow up another, for claims to use. Nothing here calls the code's
+// own tests, so a slip in one of those can't change both.
+part of problems
+
+spec fn share_a_matter(a: Call, b: Call) -> Bool {
+  a.booking is not none
+    and a.booking == b.booking
+    and a.reason is not none
+    and a.reason?.topic == b.reason?.topic
+}
+
+// Whether the airline changed a flight after `earlier` began, and by the time that `later` did.
+spec fn is_disrupted(earlier: Call, later: Call, changes: [FlightChange]) -> Bool {
+  any change in changes {
+    change.kind is not :requested and earlier.started_at < change.announced_at <= later.started_at
+  }
+}
+
+// Whether `later` is the customer ringing again about `earlier`.
+pub spec fn follows_up(
+  later: Call,
+  earlier: Call,
+  changes: [FlightChange],
+  window: Window,
+) -> Bool {
+  share_a_matter(earlier, later)
+    and earlier.started_at <= later.started_at
+    and later.started_at - earlier.ended_at() <= window.length
+    and not is_disrupted(earlier, later, changes)
+}
+
+// Each call but the first follows up one that comes before it.
+pub spec fn Problem.is_linked(self, changes: [FlightChange], window: Window) -> Bool {
+  every i in 1..@calls.size {
+    any j in 0..i { follows_up(@calls[i], @calls[j], changes, window) }
+  }
+}
+
+// Neither problem has a call that follows up one of the other's.
+pub spec fn Problem.is_apart_from(
+  self,
+  other: Problem,
+  changes: [FlightChange],
+  window: Window,
+) -> Bool {
+  every ours in @calls {
+    every theirs in other.calls {
+      not follows_up(ours, theirs, changes, window)
+        and not follows_up(theirs, ours, changes, window)
+    }
+  }
+}
+
+// It has a disruption exactly if the airline changed a flight in the window before its first call.
+pub spec fn Problem.has_right_cause(self, changes: [FlightChange], window: Window) -> Bool {
+  began = @calls[0].started_at
+  (@disruption is not none) == any change in changes {
+    change.kind is not :requested and 0s <= began - change.announced_at <= window.length
+  }
+}
