@@ -2,29 +2,78 @@
 // corrected is taken into account at the next read, and the order of arrival can't matter.
 import server/store
 import ./calls { Call, Posted }
+import ./flights { FlightChange }
 import ./names { Booking }
 import ./periods { Period }
 import ./problems { Problem, Window }
 import ./state { State }
 
-pub fn problems_of(state: State, booking: Booking, window: Window) -> List<Problem> {
-  rows = state.calls.all_with_key(it => it.booking, Text(booking))
-  changes = state.flight_changes.all().under(Text(booking)).values()
-  problems.chain(rows.map(row => indexed_call(row.key(), row.value())), changes, window)
+// The calls that might be linked: all of a booking's, or one that has no booking.
+pub type Group = on(Booking) | lone(id: Text)
+
+pub fn group_of(call: Call) -> Group {
+  if call.booking is some(booking) { :on(booking) } else { :lone(call.id) }
+}
+
+pub fn problems_in(state: State, group: Group, window: Window) -> List<Problem> {
+  spec chained = result.flat_map(problem => problem.calls)
+  spec changes = changes_in(state, group)
+
+  // Each of the group's stored calls is in exactly one problem, and no other call is in any.
+  claim every call: Call {
+    chained.has(call) == (state.has_call(call) and group_of(call) == group)
+  }
+
+  claim chained.all_distinct(call => call.id)
+
+  // They're linked as `chain` says, given all of the booking's stored flight changes.
+  claim every problem in result {
+    problem.is_unbroken(changes)
+      and problem.is_linked(changes, window)
+      and problem.has_right_cause(changes, window)
+  }
+
+  claim every j in 0..result.size {
+    every i in 0..j { result[i].is_apart_from(result[j], changes, window) }
+  }
+
+  calls = calls_in(state, group)
+  prove every call in calls { call.booking == calls[0].booking }
+  problems.chain(calls, changes_in(state, group), window)
+}
+
+fn calls_in(state: State, group: Group) -> List<Call> {
+  claim every call: Call {
+    result.has(call) == (state.has_call(call) and group_of(call) == group)
+  }
+
+  claim result.all_distinct(call => call.id)
+
+  match group {
+    :on(booking) => {
+      rows = state.calls.all_with_key(it => it.booking, Text(booking)).to_list()
+      rows.map(((id, posted)) => indexed_call(id, posted))
+    }
+    :lone(id) => if state.call(id) is some(call) and call.booking is none { [call] } else { [] }
+  }
+}
+
+fn changes_in(state: State, group: Group) -> List<FlightChange> {
+  // These are all of the booking's stored flight changes, and no other booking's.
+  claim every change: FlightChange {
+    result.has(change) == (group is :on(booking) and state.has_change(booking, change))
+  }
+
+  :on(booking) = group else return []
+  state.flight_changes.all().under(Text(booking)).values()
 }
 
 fn indexed_call(id: Str, posted: Posted) -> Call {
   posted.call(id) else panic("only a call that has been posted is in an index")
 }
 
-// The problems of the call's booking, or just its own if it has no booking.
-fn problems_around(state: State, call: Call, window: Window) -> List<Problem> {
-  booking = call.booking else return problems.chain([call], [], window)
-  problems_of(state, booking, window)
-}
-
 pub fn problem_with(state: State, call: Call, window: Window) -> Problem {
-  around = problems_around(state, call, window)
+  around = problems_in(state, group_of(call), window)
   around.first_where(problem => problem.calls.any(other => other.id == call.id))
     else panic("every call belongs to a problem")
 }
@@ -47,7 +96,7 @@ fn each_problem_around<K: store.SavedKey>(
       seen.add(booking)
     }
 
-    for problem in problems_around(state, indexed_call(row.key(), posted), window) {
+    for problem in problems_in(state, group_of(indexed_call(row.key(), posted)), window) {
       visit(problem)
     }
   }

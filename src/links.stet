@@ -2,7 +2,7 @@
 // own tests, so a slip in one of those can't change both.
 part of problems
 
-spec fn share_a_matter(a: Call, b: Call) -> Bool {
+pub spec fn share_a_matter(a: Call, b: Call) -> Bool {
   a.booking is not none
     and a.booking == b.booking
     and a.reason is not none
@@ -10,7 +10,7 @@ spec fn share_a_matter(a: Call, b: Call) -> Bool {
 }
 
 // Whether the airline changed a flight after `earlier` began, and by the time that `later` did.
-spec fn is_disrupted(earlier: Call, later: Call, changes: [FlightChange]) -> Bool {
+pub spec fn is_disrupted(earlier: Call, later: Call, changes: [FlightChange]) -> Bool {
   any change in changes {
     change.kind is not :requested and earlier.started_at < change.announced_at <= later.started_at
   }
@@ -27,6 +27,18 @@ pub spec fn follows_up(
     and earlier.started_at <= later.started_at
     and later.started_at - earlier.ended_at() <= window.length
     and not is_disrupted(earlier, later, changes)
+}
+
+// Its calls are about one matter, and are in the order that they began, with no disruption between
+// any two of them.
+pub spec fn Problem.is_unbroken(self, changes: [FlightChange]) -> Bool {
+  every j in 0..@calls.size {
+    every i in 0..j {
+      share_a_matter(@calls[i], @calls[j])
+        and @calls[i].started_at <= @calls[j].started_at
+        and not is_disrupted(@calls[i], @calls[j], changes)
+    }
+  }
 }
 
 // Each call but the first follows up one that comes before it.

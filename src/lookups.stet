@@ -91,7 +91,7 @@ data BookingView is Json { problems: List<ProblemView> }
 fn list_for_booking(_: Supervisor, request: Request, reference: Reference) -> BookingView {
   (window, now) = (settings.Given<Window>.get().value, Clock.now())
   database.read(request, state => {
-    var found = history.problems_of(state, names.booking(reference), window)
+    var found = history.problems_in(state, :on(names.booking(reference)), window)
     found.sort_by(problem => problem.first_call().started_at)
     BookingView { problems: found.map(problem => problem_view(problem, window, now)) }
   })

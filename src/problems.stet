@@ -88,12 +88,8 @@ pub fn chain(calls: [Call], changes: [FlightChange], window: Window) -> List<Pro
     }
   }
 
-  // A problem's calls are in the order that they began.
-  claim every problem in result {
-    every i in 1..problem.calls.size {
-      problem.calls[i - 1].started_at <= problem.calls[i].started_at
-    }
-  }
+  // Those two hold of any two calls in a problem, which are in the order that they began.
+  claim every problem in result { problem.is_unbroken(changes) }
 
   // A call is only linked to those before it if it follows one of them up.
   claim every problem in result { problem.is_linked(changes, window) }
@@ -115,7 +111,7 @@ pub fn chain(calls: [Call], changes: [FlightChange], window: Window) -> List<Pro
   var problems = List<Problem>()
   for done, call in ordered {
     invariant problems.flat_map(problem => problem.calls) == ordered[..done]
-    invariant every problem in problems { problem.is_whole(changes) }
+    invariant every problem in problems { problem.is_unbroken(changes) }
     invariant every problem in problems { problem.is_linked(changes, window) }
     invariant every problem in problems { problem.has_right_cause(changes, window) }
     invariant if problems.last() is some(latest) and done < ordered.size {
@@ -138,12 +134,12 @@ pub fn chain(calls: [Call], changes: [FlightChange], window: Window) -> List<Pro
 
 // Adds the call to the latest problem, or starts a new one with it.
 fn add_next(edit problems: List<Problem>, call: Call, changes: [FlightChange], window: Window) {
-  proved require every problem in problems { problem.is_whole(changes) }
+  proved require every problem in problems { problem.is_unbroken(changes) }
   proved require every problem in problems { problem.is_linked(changes, window) }
   proved require if problems.last() is some(latest) { latest.comes_before(call) }
 
   claim problems.flat_map(it => it.calls) == (old problems).flat_map(it => it.calls) + [call]
-  claim every problem in problems { problem.is_whole(changes) }
+  claim every problem in problems { problem.is_unbroken(changes) }
   claim every problem in problems { problem.is_linked(changes, window) }
   claim if every problem in old problems { problem.has_right_cause(changes, window) } {
     every problem in problems { problem.has_right_cause(changes, window) }
@@ -157,7 +153,6 @@ fn add_next(edit problems: List<Problem>, call: Call, changes: [FlightChange], w
     are_cut_off(problems, changes, window)
   }
 
-  spec was = problems
   if problems.last() is some(latest) {
     proof follow_up_is_of_a_call(latest, call, changes, window)
     proof if are_cut_off(problems, changes, window) and latest.calls[0].booking == call.booking {

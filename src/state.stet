@@ -5,7 +5,7 @@ import server/store
 import ./access { Role }
 import ./calls { Call, Posted }
 import ./flights { FlightChange }
-import ./names { Name }
+import ./names { Booking, Name }
 
 // The key itself is never stored. `hash` is its SHA-256 hash, in hex.
 pub data IssuedKey { role: Role, name: Name, hash: Text }
@@ -24,10 +24,44 @@ pub data CallIndexes {
 
 pub CallIndexes is store.Indexes<Text, Posted> {
   fn add_keys(edit self, _id: Text, posted: Posted) {
+    // A call is found by its booking, its start and each of its agents, once it has been posted.
+    claim every key: Text {
+      @booking.has(key)
+        == ((old @booking).has(key)
+          or (posted.first_leg is not none
+            and posted.booking is some(booking)
+            and Text(booking) == key))
+    }
+
+    claim every key: Moment {
+      @started_at.has(key) == ((old @started_at).has(key) or posted.first_leg?.started_at == key)
+    }
+
+    claim every key: (Text, Moment) {
+      @agent_and_start.has(key)
+        == ((old @agent_and_start).has(key)
+          or (posted.first_leg is some(first)
+            and first.started_at == key.1
+            and (first.agent == key.0 or posted.transfers.any(it => it.leg.agent == key.0))))
+    }
+
     first = posted.first_leg else return
     @started_at.add(first.started_at)
     agents = Set.of([first.agent] + posted.transfers.map(transfer => transfer.leg.agent))
-    for agent in agents { @agent_and_start.add((agent, first.started_at)) }
+    prove every name: Text {
+      agents.has(name) == (first.agent == name or posted.transfers.any(it => it.leg.agent == name))
+    }
+
+    for agent in agents {
+      invariant every key: (Text, Moment) {
+        @agent_and_start.has(key)
+          == ((old @agent_and_start).has(key)
+            or (key.1 == first.started_at and agents.has(key.0) and not _rest.has(key.0)))
+      }
+
+      @agent_and_start.add((agent, first.started_at))
+    }
+
     if posted.booking is some(booking) { @booking.add(Text(booking)) }
   }
 }
@@ -48,6 +82,17 @@ pub State is store.Tables
 pub const database = saved_state.Database<State>.new()
 
 pub fn State.call(self, id: Str) -> Call? { (try @calls.get(id)).call(id) }
+
+// Whether this is what's stored under its id.
+pub spec fn State.has_call(self, call: Call) -> Bool {
+  @calls.row(call.id) is some(posted) and posted.call(call.id) == call
+}
+
+pub spec fn State.has_change(self, booking: Booking, change: FlightChange) -> Bool {
+  any key: (Text, Text) {
+    key.0 == Text(booking) and @flight_changes.row(key) == change
+  }
+}
 
 pub State is saved_state.Stored {
   // This runs after every change, whichever route made it. If a rule is broken, nothing is saved.

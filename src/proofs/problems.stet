@@ -11,16 +11,6 @@ spec fn Problem.comes_before(self, call: Call) -> Bool {
   every ours in @calls { comes_before(ours, call) }
 }
 
-// Each call is about the same matter as the first, with no disruption since.
-spec fn Problem.is_whole(self, changes: [FlightChange]) -> Bool {
-  every i in 1..@calls.size {
-    share_a_matter(@calls[0], @calls[i])
-      and @calls[0].started_at <= @calls[i].started_at
-      and @calls[i - 1].started_at <= @calls[i].started_at
-      and not is_disrupted(@calls[0], @calls[i], changes)
-  }
-}
-
 // `chain` is past the problem when it reaches `call`, which follows up none of its calls.
 spec fn Problem.is_cut_off_from(self, call: Call, changes: [FlightChange], window: Window) -> Bool {
   every ours in @calls {
@@ -44,15 +34,17 @@ proof fn follow_up_is_of_a_call(
   changes: [FlightChange],
   window: Window,
 ) {
-  require problem.is_whole(changes), problem.comes_before(call)
+  require problem.is_unbroken(changes), problem.comes_before(call)
   claim if problem.is_followed_up_by(call, changes, window) {
     any earlier in problem.calls { follows_up(call, earlier, changes, window) }
   }
 
   claim if problem.is_followed_up_by(call, changes, window) {
-    share_a_matter(problem.calls[0], call)
-      and problem.calls[0].started_at <= call.started_at
-      and not is_disrupted(problem.calls[0], call, changes)
+    every earlier in problem.calls {
+      share_a_matter(earlier, call)
+        and earlier.started_at <= call.started_at
+        and not is_disrupted(earlier, call, changes)
+    }
   }
 
   claim if not problem.is_followed_up_by(call, changes, window) {
