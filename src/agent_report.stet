@@ -1,7 +1,7 @@
 // One agent's own figures. It names no other agent, no customer and no booking.
 import json { Json }
 import ./answer_report { AnswerFigures }
-import ./answers
+import ./answers { JudgedCall }
 import ./codes { Outcome }
 import ./figures { Tally }
 import ./history
@@ -30,19 +30,19 @@ pub fn report(
 ) -> AgentReport {
   var calls_handled = 0, time_handled = 0s
   var first_calls = Tally {}, by_outcome = Map<Outcome?, Tally>()
-  history.each_problem_with(state, agent, period, window, problem => {
-    for position, answer in answers.answers_in(problem, window, now) {
-      call = problem.calls[position]
+  for group in history.groups_with(state, agent, period) {
+    for judged in history.judged_in(state, group, window, now) {
+      JudgedCall { call, is_first, answer } = judged
       own_legs = call.legs.filter(leg => leg.agent == agent)
       if own_legs.is_empty() or not period.has(call.started_at) { continue }
       calls_handled += 1
       time_handled += own_legs.sum(leg => leg.length())
 
       if call.last_leg.agent != agent { continue }
-      if position == 0 { first_calls.add(answer) }
+      if is_first { first_calls.add(answer) }
       by_outcome.get_or_insert(call.outcome, Tally {}).add(answer)
     }
-  })
+  }
 
   rows = by_outcome.map((outcome, tally) => answer_report.answer_figures(outcome, tally))
   AgentReport {

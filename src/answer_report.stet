@@ -2,7 +2,6 @@
 // just the first of each problem.
 import format { Flat }
 import json { Json }
-import ./answers
 import ./codes { Outcome }
 import ./figures { Mix, Tally }
 import ./history
@@ -52,14 +51,13 @@ pub data AnswerReport is Json { answers: List<AnswerRow> }
 
 pub fn report(state: State, period: Period, window: Window, now: Moment) -> AnswerReport {
   var center = Mix {}, by_outcome = Map<Outcome?, Mix>()
-  history.each_problem(state, period, window, problem => {
-    for position, answer in answers.answers_in(problem, window, now) {
-      call = problem.calls[position]
-      if not period.has(call.started_at) { continue }
-      center.add(answer)
-      by_outcome.get_or_insert(call.outcome, Mix {}).add(answer)
+  for group in history.groups_in(state, period) {
+    for judged in history.judged_in(state, group, window, now) {
+      if not period.has(judged.call.started_at) { continue }
+      center.add(judged.answer)
+      by_outcome.get_or_insert(judged.call.outcome, Mix {}).add(judged.answer)
     }
-  })
+  }
 
   rows = by_outcome.map((outcome, mix) => AnswerRow {
     figures: Flat(answer_figures(outcome, mix.all)),

@@ -1,5 +1,6 @@
 // What came of the answer that each call got.
 import json { Json }
+import ./calls { Call }
 import ./codes { Reason }
 import ./problems { Problem, Window }
 
@@ -30,6 +31,15 @@ fn verdict(problem: Problem, position: Size, window: Window, now: Moment) -> Ver
     now - problem.calls[position].ended_at() > window.length
   }
 
+  // A call that led to another is judged as soon as it has, and only one that can't be followed is
+  // untracked.
+  spec is_tracked = problem.calls[0].booking is not none and problem.calls[0].reason is not none
+  claim (result is :untracked) == not is_tracked
+  claim (result is :called_again)
+    == (is_tracked
+      and position + 1 < problem.calls.size
+      and now - problem.calls[position].ended_at() > window.length)
+
   is_last = position + 1 == problem.calls.size
   match problem.status(window, now) {
     :untracked => :untracked
@@ -47,6 +57,10 @@ fn verdict(problem: Problem, position: Size, window: Window, now: Moment) -> Ver
 pub fn answers_in(problem: Problem, window: Window, now: Moment) -> List<Answer> {
   claim result.size == problem.calls.size
   claim every i in 0..result.size { result[i].verdict == verdict(problem, i, window, now) }
+  claim every i in 0..result.size {
+    result[i].kind.reason == problem.calls[i].reason
+      and result[i].kind.after_disruption == (problem.disruption is not none)
+  }
 
   var answers = List<Answer>(), total_time = problem.handle_time()
   for position, call in problem.calls {
@@ -63,4 +77,67 @@ pub fn answers_in(problem: Problem, window: Window, now: Moment) -> List<Answer>
   }
 
   answers
+}
+
+// A call, and what came of it. `is_first` says whether it began its problem.
+pub data JudgedCall { call: Call, is_first: Bool, answer: Answer }
+
+// Whether this is the problem's call at that position, with its verdict and its kind.
+pub spec fn JudgedCall.is_at(
+  self,
+  problem: Problem,
+  position: Int,
+  window: Window,
+  now: Moment,
+) -> Bool {
+  0 <= position < problem.calls.size
+    and @call == problem.calls[position]
+    and @is_first == (position == 0)
+    and @answer.verdict == verdict(problem, position, window, now)
+    and @answer.kind.reason == @call.reason
+    and @answer.kind.after_disruption == (problem.disruption is not none)
+}
+
+pub fn judge(take chained: List<Problem>, window: Window, now: Moment) -> List<JudgedCall> {
+  // Each call is judged once, as its place in its problem says.
+  claim result.map(it => it.call) == (old chained).flat_map(problem => problem.calls)
+  claim every judged in result {
+    any problem in old chained {
+      any position in 0..problem.calls.size { judged.is_at(problem, position, window, now) }
+    }
+  }
+
+  var all = List<JudgedCall>()
+  for done, problem in take chained {
+    invariant all.map(it => it.call) == (old chained)[..done].flat_map(it => it.calls)
+    invariant every judged in all {
+      any earlier in old chained {
+        any position in 0..earlier.calls.size { judged.is_at(earlier, position, window, now) }
+      }
+    }
+
+    add_judged(edit all, problem, window, now)
+  }
+
+  all
+}
+
+fn add_judged(edit all: List<JudgedCall>, take problem: Problem, window: Window, now: Moment) {
+  claim all.map(it => it.call) == (old all).map(it => it.call) + (old problem).calls
+  claim all.size == old all.size + (old problem).calls.size and all[..old all.size] == old all
+  claim every i in (old all.size)..all.size {
+    all[i].is_at(old problem, i - old all.size, window, now)
+  }
+
+  answers = answers_in(problem, window, now)
+  for position, call in take problem.into_calls() {
+    invariant all.size == old all.size + position and all[..old all.size] == old all
+    invariant all.map(it => it.call)
+      == (old all).map(it => it.call) + (old problem).calls[..position]
+    invariant every i in (old all.size)..all.size {
+      all[i].is_at(old problem, i - old all.size, window, now)
+    }
+
+    all.push(JudgedCall { call, is_first: position == 0, answer: answers[position] })
+  }
 }

@@ -1,4 +1,3 @@
-import ./calls { Call }
 import ./flights { FlightChange }
 import ./samples { at, call, change, week }
 

@@ -1,6 +1,9 @@
 // Finds problems in the stored calls. Problems aren't stored, so whatever is posted late or
 // corrected is taken into account at the next read, and the order of arrival can't matter.
+part fairness, proofs/history
+
 import server/store
+import ./answers { JudgedCall }
 import ./calls { Call, Posted }
 import ./flights { FlightChange }
 import ./names { Booking }
@@ -42,6 +45,27 @@ pub fn problems_in(state: State, group: Group, window: Window) -> List<Problem> 
   problems.chain(calls, changes_in(state, group), window)
 }
 
+pub fn judged_in(state: State, group: Group, window: Window, now: Moment) -> List<JudgedCall> {
+  // Each of the group's stored calls is judged once, and no other is.
+  spec calls = result.map(it => it.call)
+  claim every call: Call {
+    calls.has(call) == (state.has_call(call) and group_of(call) == group)
+  }
+
+  claim calls.all_distinct(call => call.id)
+
+  claim every judged in result { is_fair(judged, state, window, now) }
+
+  chained = problems_in(state, group, window)
+  spec found = chained
+  spec changes = changes_in(state, group)
+  prove are_changes_of(changes, state, group)
+  prove are_problems_of(found, state, group, changes, window)
+  all = answers.judge(chained, window, now)
+  proof calls_are_fair(all, found, state, group, changes, window, now)
+  all
+}
+
 fn calls_in(state: State, group: Group) -> List<Call> {
   claim every call: Call {
     result.has(call) == (state.has_call(call) and group_of(call) == group)
@@ -80,45 +104,22 @@ pub fn problem_with(state: State, call: Call, window: Window) -> Problem {
 
 type Walk<K: store.SavedKey> = store.Iter<Text, Posted, store.InMemory, store.ByIndex<K>>
 
-// Visits each problem that has one of these calls, once and whole. It also visits their bookings'
-// other problems, so `visit` has to pick out what it wants.
-fn each_problem_around<K: store.SavedKey>(
-  state: State,
-  take rows: Walk<K>,
-  window: Window,
-  visit: fn(Problem),
-) {
-  var seen = Set<Booking>()
-  for row in take rows {
-    posted = row.value()
-    if posted.booking is some(booking) {
-      if seen.has(booking) { continue }
-      seen.add(booking)
-    }
-
-    for problem in problems_in(state, group_of(indexed_call(row.key(), posted)), window) {
-      visit(problem)
-    }
-  }
-}
-
-// Visits at least the problems that have a call which began in the period.
-pub fn each_problem(state: State, period: Period, window: Window, visit: fn(Problem)) {
-  rows = state.calls.all_by(it => it.started_at).from(period.start()).before(period.end())
-  each_problem_around(state, rows, window, visit)
+// The groups that have a call which began in the period. They may have other calls too.
+pub fn groups_in(state: State, period: Period) -> List<Group> {
+  groups_of(state.calls.all_by(it => it.started_at).from(period.start()).before(period.end()))
 }
 
 // The same, for just the calls that the agent was on.
-pub fn each_problem_with(
-  state: State,
-  agent: Str,
-  period: Period,
-  window: Window,
-  visit: fn(Problem),
-) {
-  rows = state.calls
-    .all_by(it => it.agent_and_start)
-    .from((agent, period.start()))
-    .before((agent, period.end()))
-  each_problem_around(state, rows, window, visit)
+pub fn groups_with(state: State, agent: Str, period: Period) -> List<Group> {
+  rows = state.calls.all_by(it => it.agent_and_start)
+  groups_of(rows.from((agent, period.start())).before((agent, period.end())))
+}
+
+fn groups_of<K: store.SavedKey>(take rows: Walk<K>) -> List<Group> {
+  var groups = Set<Group>()
+  for row in take rows {
+    groups.add(if row.value().booking is some(booking) { :on(booking) } else { :lone(row.key()) })
+  }
+
+  groups.keys()
 }

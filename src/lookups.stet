@@ -52,7 +52,7 @@ fn show_call(_: Supervisor, request: Request, id: Name) -> CallView {
   database.read(request, state => call_view(error.found(state.call(id))))
 }
 
-data JudgedCall is Json { call: format.Flat<CallView>, verdict: Verdict }
+data JudgedCallView is Json { call: format.Flat<CallView>, verdict: Verdict }
 
 // A problem's id is that of its first call.
 data ProblemView {
@@ -60,7 +60,7 @@ data ProblemView {
   status: Status,
   disruption: FlightChange?,
   minutes: Minutes,
-  calls: List<JudgedCall>,
+  calls: List<JudgedCallView>,
 }
 
 ProblemView is Json { writes_null = true }
@@ -72,7 +72,7 @@ fn problem_view(problem: Problem, window: Window, now: Moment) -> ProblemView {
     status: problem.status(window, now),
     disruption: problem.disruption,
     minutes: units.minutes(problem.handle_time()),
-    calls: List.filled_by(judged.size, i => JudgedCall {
+    calls: List.filled_by(judged.size, i => JudgedCallView {
       call: format.Flat(call_view(problem.calls[i])),
       verdict: judged[i].verdict,
     }),

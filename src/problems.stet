@@ -46,6 +46,8 @@ fn Problem.add(edit self, call: Call) {
 
 pub fn Problem.first_call(self) -> read Call { @calls[0] }
 
+pub fn Problem.into_calls(take self) -> List<Call> { take @calls }
+
 // Without a booking and a reason, nothing can be linked to a call.
 fn is_tracked(call: Call) -> Bool { call.booking is not none and call.reason is not none }
 

@@ -2,7 +2,6 @@
 // the period in which it began, and belongs to the team that finished its first call.
 import format { Flat }
 import json { Json }
-import ./answers
 import ./codes { Reason }
 import ./figures { Mix, Tally }
 import ./history
@@ -55,14 +54,13 @@ pub data TeamReport is Json { center: ProblemFigures, teams: List<TeamRow>, kind
 
 pub fn report(state: State, period: Period, window: Window, now: Moment) -> TeamReport {
   var center = Mix {}, by_team = Map<Text, Mix>()
-  history.each_problem(state, period, window, problem => {
-    first = problem.first_call()
-    if period.has(first.started_at) {
-      answer = answers.answers_in(problem, window, now)[0]
-      center.add(answer)
-      by_team.get_or_insert(first.last_leg.team, Mix {}).add(answer)
+  for group in history.groups_in(state, period) {
+    for judged in history.judged_in(state, group, window, now) {
+      if not judged.is_first or not period.has(judged.call.started_at) { continue }
+      center.add(judged.answer)
+      by_team.get_or_insert(judged.call.last_leg.team, Mix {}).add(judged.answer)
     }
-  })
+  }
 
   teams = by_team.map((team, mix) => {
     expected = mix.expected(center)

@@ -1,0 +1,60 @@
+// What a verdict means in terms of the stored rows alone, for claims to use. It says nothing of
+// problems or of how they're found, so it doesn't share a mistake in either.
+part of history
+
+// Whether `later` is another stored call about the same matter, with no stored disruption between.
+spec fn is_repeat(later: Call, earlier: Call, state: State) -> Bool {
+  state.has_call(earlier)
+    and state.has_call(later)
+    and later.id != earlier.id
+    and problems.share_a_matter(earlier, later)
+    and earlier.started_at <= later.started_at
+    and every change: FlightChange {
+      not (earlier.booking is some(booking)
+        and state.has_change(booking, change)
+        and change.kind is not :requested
+        and earlier.started_at < change.announced_at <= later.started_at)
+    }
+}
+
+spec fn is_prompt_repeat(later: Call, earlier: Call, state: State, window: Window) -> Bool {
+  is_repeat(later, earlier, state) and later.started_at - earlier.ended_at() <= window.length
+}
+
+// A call only counts against its agent if the customer rang again with no new cancellation, or
+// other disruption, to prompt them.
+spec fn blames_fairly(judged: JudgedCall, state: State) -> Bool {
+  if judged.answer.verdict is :called_again {
+    any later: Call { is_repeat(later, judged.call, state) }
+  }
+}
+
+// A call is only settled once its window has passed, and if the customer didn't ring again in it.
+spec fn credits_fairly(judged: JudgedCall, state: State, window: Window, now: Moment) -> Bool {
+  if judged.answer.verdict is :settled {
+    now - judged.call.ended_at() > window.length and every later: Call {
+      not (is_prompt_repeat(later, judged.call, state, window)
+        and later.started_at > judged.call.started_at)
+    }
+  }
+}
+
+// A call begins a problem unless it's the customer ringing again. Of two that began at the same
+// moment, either may be the first.
+spec fn begins_fairly(judged: JudgedCall, state: State, window: Window) -> Bool {
+  if judged.is_first {
+    every earlier: Call {
+      not (is_prompt_repeat(judged.call, earlier, state, window)
+        and earlier.started_at < judged.call.started_at)
+    }
+  } else {
+    any earlier: Call { is_prompt_repeat(judged.call, earlier, state, window) }
+  }
+}
+
+pub spec fn is_fair(judged: JudgedCall, state: State, window: Window, now: Moment) -> Bool {
+  opaque
+  blames_fairly(judged, state)
+    and credits_fairly(judged, state, window, now)
+    and begins_fairly(judged, state, window)
+}

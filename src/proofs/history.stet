@@ -1,0 +1,168 @@
+// Why a call's place in its problem gives it a fair verdict.
+part of history
+
+// What `problems_in` and `changes_in` claim of their results.
+spec fn are_problems_of(
+  found: [Problem],
+  state: State,
+  group: Group,
+  changes: [FlightChange],
+  window: Window,
+) -> Bool {
+  chained = found.flat_map(problem => problem.calls)
+  (every call: Call {
+    chained.has(call) == (state.has_call(call) and group_of(call) == group)
+  })
+    and chained.all_distinct(call => call.id)
+    and are_changes_of(changes, state, group)
+    and (every problem in found {
+      problem.is_unbroken(changes) and problem.is_linked(changes, window)
+    })
+    and every j in 0..found.size {
+      every i in 0..j { found[i].is_apart_from(found[j], changes, window) }
+    }
+}
+
+spec fn are_changes_of(changes: [FlightChange], state: State, group: Group) -> Bool {
+  every change: FlightChange {
+    changes.has(change) == (group is :on(booking) and state.has_change(booking, change))
+  }
+}
+
+// The problem's calls are different stored ones, and it has every call that's linked to one of
+// them.
+spec fn is_stored_problem(problem: Problem, state: State, window: Window) -> Bool {
+  opaque
+  (every j in 0..problem.calls.size {
+    every i in 0..j { is_repeat(problem.calls[j], problem.calls[i], state) }
+  })
+    and (every j in 1..problem.calls.size {
+      any i in 0..j {
+        is_prompt_repeat(problem.calls[j], problem.calls[i], state, window)
+      }
+    })
+    and every call in problem.calls {
+      every other: Call {
+        if is_prompt_repeat(other, call, state, window)
+            or is_prompt_repeat(call, other, state, window) {
+          problem.calls.has(other)
+        }
+      }
+    }
+}
+
+proof fn repeat_is_as_chained(
+  later: Call,
+  earlier: Call,
+  state: State,
+  group: Group,
+  changes: [FlightChange],
+) {
+  require are_changes_of(changes, state, group), group_of(earlier) == group
+  claim is_repeat(later, earlier, state)
+    == (state.has_call(earlier)
+      and state.has_call(later)
+      and later.id != earlier.id
+      and problems.share_a_matter(earlier, later)
+      and earlier.started_at <= later.started_at
+      and not problems.is_disrupted(earlier, later, changes))
+}
+
+proof fn each_has_distinct_calls(found: [Problem]) {
+  require found.flat_map(problem => problem.calls).all_distinct(call => call.id)
+  claim every problem in found { problem.calls.all_distinct(call => call.id) }
+
+  if found.size > 0 { each_has_distinct_calls(found[..found.size - 1]) }
+}
+
+proof fn problem_is_stored(
+  found: [Problem],
+  at: Int,
+  state: State,
+  group: Group,
+  changes: [FlightChange],
+  window: Window,
+) {
+  require are_problems_of(found, state, group, changes, window), 0 <= at < found.size
+  claim is_stored_problem(found[at], state, window)
+
+  calls = found[at].calls
+  each_has_distinct_calls(found)
+  prove every call in calls { state.has_call(call) and group_of(call) == group }
+  prove every j in 0..calls.size {
+    every i in 0..j { is_repeat(calls[j], calls[i], state) }
+  } by {
+    repeat_is_as_chained(calls[j], calls[i], state, group, changes)
+  }
+
+  prove found[at].is_linked(changes, window)
+  prove every j in 1..calls.size {
+    any i in 0..j { is_prompt_repeat(calls[j], calls[i], state, window) }
+  }
+
+  prove every call in calls {
+    every other: Call {
+      if is_prompt_repeat(other, call, state, window)
+          or is_prompt_repeat(call, other, state, window) {
+        calls.has(other)
+      }
+    }
+  } by {
+    prove group_of(other) == group and state.has_call(other)
+    repeat_is_as_chained(other, call, state, group, changes)
+    repeat_is_as_chained(call, other, state, group, changes)
+    prove problems.follows_up(other, call, changes, window)
+      or problems.follows_up(call, other, changes, window)
+    prove any problem in found { problem.calls.has(other) }
+  }
+}
+
+proof fn call_is_fair(
+  judged: JudgedCall,
+  problem: Problem,
+  position: Int,
+  state: State,
+  window: Window,
+  now: Moment,
+) {
+  require is_stored_problem(problem, state, window), judged.is_at(problem, position, window, now)
+  claim is_fair(judged, state, window, now)
+
+  prove if position + 1 < problem.calls.size {
+    is_repeat(problem.calls[position + 1], judged.call, state)
+  }
+
+  prove blames_fairly(judged, state)
+  prove credits_fairly(judged, state, window, now)
+  prove begins_fairly(judged, state, window)
+}
+
+proof fn calls_are_fair(
+  all: [JudgedCall],
+  found: [Problem],
+  state: State,
+  group: Group,
+  changes: [FlightChange],
+  window: Window,
+  now: Moment,
+) {
+  require are_problems_of(found, state, group, changes, window)
+  require every judged in all {
+    any problem in found {
+      any position in 0..problem.calls.size { judged.is_at(problem, position, window, now) }
+    }
+  }
+
+  claim every judged in all { is_fair(judged, state, window, now) }
+
+  prove every judged in all { is_fair(judged, state, window, now) } by {
+    prove every at in 0..found.size {
+      every position in 0..found[at].calls.size {
+        if judged.is_at(found[at], position, window, now) { is_fair(judged, state, window, now) }
+      }
+    } by {
+      problem_is_stored(found, at, state, group, changes, window)
+      call_is_fair(judged, found[at], position, state, window, now)
+    }
+  }
+}
