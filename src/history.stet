@@ -2,7 +2,6 @@
 // corrected is taken into account at the next read, and the order of arrival can't matter.
 part fairness, proofs/history
 
-import server/store
 import ./answers { JudgedCall }
 import ./calls { Call, Posted }
 import ./flights { FlightChange }
@@ -14,9 +13,11 @@ import ./state { State }
 // The calls that might be linked: all of a booking's, or one that has no booking.
 pub type Group = on(Booking) | lone(id: Text)
 
-pub fn group_of(call: Call) -> Group {
-  if call.booking is some(booking) { :on(booking) } else { :lone(call.id) }
+fn group_with(id: Str, booking: Booking?) -> Group {
+  if booking is some(known) { :on(known) } else { :lone(id) }
 }
+
+pub fn group_of(call: Call) -> Group { group_with(call.id, call.booking) }
 
 pub fn problems_in(state: State, group: Group, window: Window) -> List<Problem> {
   spec chained = result.flat_map(problem => problem.calls)
@@ -102,24 +103,75 @@ pub fn problem_with(state: State, call: Call, window: Window) -> Problem {
     else panic("every call belongs to a problem")
 }
 
-type Walk<K: store.SavedKey> = store.Iter<Text, Posted, store.InMemory, store.ByIndex<K>>
-
 // The groups that have a call which began in the period. They may have other calls too.
 pub fn groups_in(state: State, period: Period) -> List<Group> {
-  groups_of(state.calls.all_by(it => it.started_at).from(period.start()).before(period.end()))
+  claim result.all_distinct(group => group)
+  claim every call: Call {
+    if state.has_call(call) and period.has(call.started_at) { result.has(group_of(call)) }
+  }
+
+  var groups = Set<Group>()
+  for row in state.calls.all_by(it => it.started_at).from(period.start()).before(period.end()) {
+    invariant every id: Text {
+      if state.calls.row(id) is some(posted)
+          and posted.first_leg is some(first)
+          and period.has(first.started_at) {
+        groups.has(group_with(id, posted.booking)) or _rest.rows_left().has(id)
+      }
+    }
+
+    groups.add(group_with(row.key(), row.value().booking))
+  }
+
+  groups.keys()
 }
 
 // The same, for just the calls that the agent was on.
 pub fn groups_with(state: State, agent: Str, period: Period) -> List<Group> {
-  rows = state.calls.all_by(it => it.agent_and_start)
-  groups_of(rows.from((agent, period.start())).before((agent, period.end())))
+  claim result.all_distinct(group => group)
+
+  rows = state.calls
+    .all_by(it => it.agent_and_start)
+    .from((agent, period.start()))
+    .before((agent, period.end()))
+  var groups = Set<Group>()
+  for row in take rows { groups.add(group_with(row.key(), row.value().booking)) }
+  groups.keys()
 }
 
-fn groups_of<K: store.SavedKey>(take rows: Walk<K>) -> List<Group> {
-  var groups = Set<Group>()
-  for row in take rows {
-    groups.add(if row.value().booking is some(booking) { :on(booking) } else { :lone(row.key()) })
+// The judged calls of all these groups, one group after another.
+pub spec fn judged_in_all(
+  state: State,
+  groups: [Group],
+  window: Window,
+  now: Moment,
+) -> [JudgedCall] {
+  groups.flat_map(group => judged_in(state, group, window, now))
+}
+
+// The calls that the supervisors' reports are proved to add up.
+pub spec fn judged_in_period(
+  state: State,
+  period: Period,
+  window: Window,
+  now: Moment,
+) -> [JudgedCall] {
+  judged_in_all(state, groups_in(state, period), window, now)
+    .filter(it => period.has(it.call.started_at))
+}
+
+pub proof fn period_has_each_call_once(state: State, period: Period, window: Window, now: Moment) {
+  require groups_in(state, period) returns _
+  require every group in groups_in(state, period) { judged_in(state, group, window, now) returns _ }
+
+  // They're the stored calls that began in the period, each once, and each with a fair verdict.
+  spec all = judged_in_period(state, period, window, now)
+  claim every call: Call {
+    all.any(it => it.call == call) == (state.has_call(call) and period.has(call.started_at))
   }
 
-  groups.keys()
+  claim all.all_distinct(it => it.call.id)
+  claim every judged in all { is_fair(judged, state, window, now) }
+
+  groups_have_each_call_once(state, groups_in(state, period), window, now)
 }

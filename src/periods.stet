@@ -15,4 +15,8 @@ pub fn Period.start(self) -> Moment { @from.start_of_day() }
 // The first moment after it.
 pub fn Period.end(self) -> Moment { @to.start_of_day() + 24h }
 
-pub fn Period.has(self, at: Moment) -> Bool { @start() <= at < @end() }
+pub fn Period.has(self, at: Moment) -> Bool {
+  claim result == (0s <= at - @from.start_of_day() and at - @to.start_of_day() < 24h)
+
+  @start() <= at < @end()
+}

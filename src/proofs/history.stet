@@ -166,3 +166,35 @@ proof fn calls_are_fair(
     }
   }
 }
+
+pub proof fn groups_have_each_call_once(
+  state: State,
+  groups: [Group],
+  window: Window,
+  now: Moment,
+) {
+  require groups.all_distinct(group => group)
+  require every group in groups { judged_in(state, group, window, now) returns _ }
+
+  spec all = judged_in_all(state, groups, window, now)
+  claim every call: Call {
+    all.any(it => it.call == call) == (state.has_call(call) and groups.has(group_of(call)))
+  }
+
+  claim all.all_distinct(it => it.call.id)
+  claim every judged in all { is_fair(judged, state, window, now) }
+
+  if groups.last() is some(last) {
+    groups_have_each_call_once(state, groups[..groups.size - 1], window, now)
+    before = judged_in_all(state, groups[..groups.size - 1], window, now)
+    added = judged_in(state, last, window, now)
+    prove all == before + added
+    prove every judged in before {
+      state.has_call(judged.call) and group_of(judged.call) != last
+    }
+
+    prove every judged in added {
+      state.has_call(judged.call) and group_of(judged.call) == last
+    }
+  }
+}
