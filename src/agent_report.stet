@@ -29,7 +29,7 @@ pub fn report(
   now: Moment,
 ) -> AgentReport {
   var calls_handled = 0, time_handled = 0s
-  var first_calls = Tally {}, by_outcome = Map<Outcome?, Tally>()
+  var first_calls = Tally(), by_outcome = Map<Outcome?, Tally>()
   for group in history.groups_with(state, agent, period) {
     for judged in history.judged_in(state, group, window, now) {
       JudgedCall { call, is_first, answer } = judged
@@ -40,7 +40,7 @@ pub fn report(
 
       if call.last_leg.agent != agent { continue }
       if is_first { first_calls.add(answer) }
-      by_outcome.get_or_insert(call.outcome, Tally {}).add(answer)
+      by_outcome.get_or_insert(call.outcome, Tally()).add(answer)
     }
   }
 

@@ -3,7 +3,7 @@
 import format { Flat }
 import json { Json }
 import ./codes { Outcome }
-import ./figures { Mix, Tally }
+import ./figures { Breakdown, Tally }
 import ./history
 import ./periods { Period }
 import ./problems { Window }
@@ -50,18 +50,18 @@ pub AnswerRow is Json { writes_null = true }
 pub data AnswerReport is Json { answers: List<AnswerRow> }
 
 pub fn report(state: State, period: Period, window: Window, now: Moment) -> AnswerReport {
-  var center = Mix {}, by_outcome = Map<Outcome?, Mix>()
+  var by_outcome = Breakdown<Outcome?>()
   for group in history.groups_in(state, period) {
     for judged in history.judged_in(state, group, window, now) {
       if not period.has(judged.call.started_at) { continue }
-      center.add(judged.answer)
-      by_outcome.get_or_insert(judged.call.outcome, Mix {}).add(judged.answer)
+      by_outcome.add(judged.call.outcome, judged.answer)
     }
   }
 
-  rows = by_outcome.map((outcome, mix) => AnswerRow {
+  rows = by_outcome.parts.map((outcome, mix) => AnswerRow {
     figures: Flat(answer_figures(outcome, mix.all)),
-    expected_called_again_percent: mix.expected(center).settled_percent.map(it => 100 - it),
+    expected_called_again_percent: mix.expected(by_outcome.center).settled_percent
+      .map(it => 100 - it),
   })
 
   AnswerReport { answers: rows.sorted_by(row => row.figures.value.rank()) }

@@ -1,4 +1,3 @@
-import ./answers { Verdict }
 import ./codes { Reason }
 
 fn answer(

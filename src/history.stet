@@ -149,23 +149,22 @@ pub spec fn judged_in_all(
   groups.flat_map(group => judged_in(state, group, window, now))
 }
 
-// The calls that the supervisors' reports are proved to add up.
-pub spec fn judged_in_period(
+// The supervisors' reports are proved to add up those of these calls that began in the period.
+pub spec fn judged_around(
   state: State,
   period: Period,
   window: Window,
   now: Moment,
 ) -> [JudgedCall] {
   judged_in_all(state, groups_in(state, period), window, now)
-    .filter(it => period.has(it.call.started_at))
 }
 
 pub proof fn period_has_each_call_once(state: State, period: Period, window: Window, now: Moment) {
   require groups_in(state, period) returns _
   require every group in groups_in(state, period) { judged_in(state, group, window, now) returns _ }
 
-  // They're the stored calls that began in the period, each once, and each with a fair verdict.
-  spec all = judged_in_period(state, period, window, now)
+  // Those are the stored calls that began in the period, each once, and each with a fair verdict.
+  spec all = judged_around(state, period, window, now).filter(it => period.has(it.call.started_at))
   claim every call: Call {
     all.any(it => it.call == call) == (state.has_call(call) and period.has(call.started_at))
   }

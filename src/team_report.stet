@@ -2,8 +2,9 @@
 // the period in which it began, and belongs to the team that finished its first call.
 import format { Flat }
 import json { Json }
+import ./answers { Answer, JudgedCall, Kind }
 import ./codes { Reason }
-import ./figures { Mix, Tally }
+import ./figures { Breakdown, Mix, Tally }
 import ./history
 import ./periods { Period }
 import ./problems { Window }
@@ -23,8 +24,31 @@ pub data ProblemFigures {
 
 pub ProblemFigures is Json { writes_null = true }
 
+// Whether these are the figures for the problems whose first calls got these answers.
+pub spec fn ProblemFigures.add_up(self, first_calls: [Answer]) -> Bool {
+  judged = figures.count_judged(first_calls)
+  @problems == first_calls.size
+    and @resolved_first_call == figures.count_with(first_calls, :settled)
+    and @called_again == figures.count_with(first_calls, :called_again)
+    and @pending == figures.count_with(first_calls, :pending)
+    and @untracked == figures.count_with(first_calls, :untracked)
+    and units.is_rounded(@first_call_resolution_percent?.units, 100 * @resolved_first_call, judged)
+    and units.is_rounded(
+      @minutes_per_first_call?.units,
+      figures.call_ms_of(first_calls),
+      judged * 60_000,
+    )
+    and units.is_rounded(
+      @minutes_per_problem?.units,
+      figures.total_ms_of(first_calls),
+      judged * 60_000,
+    )
+}
+
 // `first_calls` has the answer to each problem's first call.
 pub fn problem_figures(first_calls: Tally) -> ProblemFigures {
+  claim result.add_up(first_calls.answers)
+
   ProblemFigures {
     problems: first_calls.count(),
     resolved_first_call: first_calls.settled,
@@ -52,37 +76,120 @@ pub KindRow is Json { writes_null = true }
 // `kinds` has the averages that the teams' expectations come from.
 pub data TeamReport is Json { center: ProblemFigures, teams: List<TeamRow>, kinds: List<KindRow> }
 
+// The answers to the first calls of the problems that began in the period.
+spec fn first_answers(calls: [JudgedCall], period: Period) -> [Answer] {
+  calls.filter(it => it.is_first and period.has(it.call.started_at)).map(it => it.answer)
+}
+
+// The same, for just those that the team finished.
+spec fn first_answers_of(team: Str, calls: [JudgedCall], period: Period) -> [Answer] {
+  calls
+    .filter(it => it.is_first and period.has(it.call.started_at) and it.call.last_leg.team == team)
+    .map(it => it.answer)
+}
+
 pub fn report(state: State, period: Period, window: Window, now: Moment) -> TeamReport {
-  var center = Mix {}, by_team = Map<Text, Mix>()
-  for group in history.groups_in(state, period) {
-    for judged in history.judged_in(state, group, window, now) {
-      if not judged.is_first or not period.has(judged.call.started_at) { continue }
-      center.add(judged.answer)
-      by_team.get_or_insert(judged.call.last_leg.team, Mix {}).add(judged.answer)
-    }
+  spec calls = history.judged_around(state, period, window, now)
+  spec all = first_answers(calls, period)
+
+  // Each problem is counted once for the center,
+  claim result.center.add_up(all)
+
+  // once for its team,
+  claim every row in result.teams {
+    row.figures.value.add_up(first_answers_of(row.team, calls, period))
   }
 
-  teams = by_team.map((team, mix) => {
-    expected = mix.expected(center)
-    TeamRow {
-      team,
-      figures: Flat(problem_figures(mix.all)),
-      expected_first_call_resolution_percent: expected.settled_percent,
-      expected_minutes_per_problem: expected.mean_total_minutes,
-    }
-  })
+  claim every team: Text {
+    if first_answers_of(team, calls, period).size > 0 { result.teams.any(row => row.team == team) }
+  }
 
-  kinds = center.by_kind.map((kind, tally) => {
-    KindRow {
-      reason: kind.reason,
-      after_disruption: kind.after_disruption,
-      figures: Flat(problem_figures(tally)),
-    }
-  })
+  claim result.teams.all_distinct(row => row.team)
 
+  // and once for its kind.
+  claim every row in result.kinds { row.figures.value.add_up(figures.of_kind(all, row.kind())) }
+  claim every answer in all { result.kinds.any(row => row.kind() == answer.kind) }
+  claim result.kinds.all_distinct(row => row.kind())
+
+  by_team = add_up_by_team(state, period, window, now)
   TeamReport {
-    center: problem_figures(center.all),
-    teams: teams.sorted_by(row => row.team[..]),
-    kinds: kinds.sorted_by(row => (row.reason?.name else "", row.after_disruption)),
+    center: problem_figures(by_team.center.all),
+    teams: team_rows(by_team),
+    kinds: kind_rows(by_team.center),
   }
+}
+
+spec fn has_first_answers(by_team: Breakdown<Text>, calls: [JudgedCall], period: Period) -> Bool {
+  by_team.center.all.answers == first_answers(calls, period)
+    and every team: Text { by_team.under(team) == first_answers_of(team, calls, period) }
+}
+
+fn add_up_by_team(state: State, period: Period, window: Window, now: Moment) -> Breakdown<Text> {
+  claim has_first_answers(result, history.judged_around(state, period, window, now), period)
+
+  var by_team = Breakdown<Text>()
+  groups = history.groups_in(state, period)
+  for done, group in groups {
+    spec before = history.judged_in_all(state, groups[..done], window, now)
+
+    invariant has_first_answers(by_team, before, period)
+
+    calls = history.judged_in(state, group, window, now)
+    for position, judged in calls {
+      invariant has_first_answers(by_team, before + calls[..position], period)
+
+      if judged.is_first and period.has(judged.call.started_at) {
+        by_team.add(judged.call.last_leg.team, judged.answer)
+      }
+    }
+  }
+
+  by_team
+}
+
+fn team_rows(by_team: Breakdown<Text>) -> List<TeamRow> {
+  claim every row in result { row.figures.value.add_up(by_team.under(row.team)) }
+  claim every team: Text {
+    if by_team.parts.has(team) { result.any(row => row.team == team) }
+  }
+
+  claim result.all_distinct(row => row.team)
+
+  rows = by_team.parts.map((team, mix) => team_row(team, mix, by_team.center))
+  prove rows.map(row => row.team) == by_team.parts.keys()
+  prove rows.all_distinct(row => row.team)
+  rows.sorted_by(row => row.team[..])
+}
+
+fn team_row(team: Str, mix: Mix, center: Mix) -> TeamRow {
+  claim result.team == team and result.figures.value.add_up(mix.all.answers)
+
+  expected = mix.expected(center)
+  TeamRow {
+    team,
+    figures: Flat(problem_figures(mix.all)),
+    expected_first_call_resolution_percent: expected.settled_percent,
+    expected_minutes_per_problem: expected.mean_total_minutes,
+  }
+}
+
+spec fn KindRow.kind(self) -> Kind {
+  Kind { reason: @reason, after_disruption: @after_disruption }
+}
+
+fn kind_rows(center: Mix) -> List<KindRow> {
+  claim every row in result {
+    row.figures.value.add_up(figures.of_kind(center.all.answers, row.kind()))
+  }
+
+  claim every answer in center.all.answers { result.any(row => row.kind() == answer.kind) }
+  claim result.all_distinct(row => row.kind())
+
+  rows = center.by_kind.map((kind, tally) => KindRow {
+    reason: kind.reason,
+    after_disruption: kind.after_disruption,
+    figures: Flat(problem_figures(tally)),
+  })
+
+  rows.sorted_by(row => (row.reason?.name else "", row.after_disruption))
 }
