@@ -2,8 +2,9 @@
 // just the first of each problem.
 import format { Flat }
 import json { Json }
+import ./answers { Answer, JudgedCall }
 import ./codes { Outcome }
-import ./figures { Breakdown, Tally }
+import ./figures { Breakdown, Mix, Tally }
 import ./history
 import ./periods { Period }
 import ./problems { Window }
@@ -25,7 +26,26 @@ pub data AnswerFigures {
 
 pub AnswerFigures is Json { writes_null = true }
 
+// Whether these are the figures for the calls that got these answers.
+pub spec fn AnswerFigures.add_up(self, given: [Answer]) -> Bool {
+  judged = figures.count_judged(given)
+  @calls == given.size
+    and @settled == figures.count_with(given, :settled)
+    and @called_again == figures.count_with(given, :called_again)
+    and @pending == figures.count_with(given, :pending)
+    and @untracked == figures.count_with(given, :untracked)
+    and units.is_rounded(@called_again_percent?.units, 100 * @called_again, judged)
+    and units.is_rounded(@minutes_per_call?.units, figures.call_ms_of(given), judged * 60_000)
+    and units.is_rounded(
+      @minutes_with_later_calls?.units,
+      figures.total_ms_of(given),
+      judged * 60_000,
+    )
+}
+
 pub fn answer_figures(outcome: Outcome?, tally: Tally) -> AnswerFigures {
+  claim result.outcome == outcome and result.add_up(tally.answers)
+
   AnswerFigures {
     outcome,
     calls: tally.count(),
@@ -49,20 +69,90 @@ pub AnswerRow is Json { writes_null = true }
 
 pub data AnswerReport is Json { answers: List<AnswerRow> }
 
+// The answers to the calls that began in the period.
+spec fn all_answers(calls: [JudgedCall], period: Period) -> [Answer] {
+  calls.filter(it => period.has(it.call.started_at)).map(it => it.answer)
+}
+
+// The same, for just those that had the outcome.
+spec fn answers_with(outcome: Outcome?, calls: [JudgedCall], period: Period) -> [Answer] {
+  calls
+    .filter(it => period.has(it.call.started_at) and it.call.outcome == outcome)
+    .map(it => it.answer)
+}
+
+spec fn AnswerRow.outcome(self) -> Outcome? { @figures.value.outcome }
+
 pub fn report(state: State, period: Period, window: Window, now: Moment) -> AnswerReport {
-  var by_outcome = Breakdown<Outcome?>()
-  for group in history.groups_in(state, period) {
-    for judged in history.judged_in(state, group, window, now) {
-      if not period.has(judged.call.started_at) { continue }
-      by_outcome.add(judged.call.outcome, judged.answer)
+  spec calls = history.judged_around(state, period, window, now)
+
+  // Each call is counted once, under its outcome.
+  claim every row in result.answers {
+    row.figures.value.add_up(answers_with(row.outcome(), calls, period))
+  }
+
+  claim every outcome: Outcome? {
+    if answers_with(outcome, calls, period).size > 0 {
+      result.answers.any(row => row.outcome() == outcome)
     }
   }
 
-  rows = by_outcome.parts.map((outcome, mix) => AnswerRow {
-    figures: Flat(answer_figures(outcome, mix.all)),
-    expected_called_again_percent: mix.expected(by_outcome.center).settled_percent
-      .map(it => 100 - it),
-  })
+  claim result.answers.all_distinct(row => row.outcome())
 
-  AnswerReport { answers: rows.sorted_by(row => row.figures.value.rank()) }
+  AnswerReport { answers: answer_rows(add_up_by_outcome(state, period, window, now)) }
+}
+
+spec fn has_answers(by_outcome: Breakdown<Outcome?>, calls: [JudgedCall], period: Period) -> Bool {
+  by_outcome.center.all.answers == all_answers(calls, period) and every outcome: Outcome? {
+    by_outcome.under(outcome) == answers_with(outcome, calls, period)
+  }
+}
+
+fn add_up_by_outcome(
+  state: State,
+  period: Period,
+  window: Window,
+  now: Moment,
+) -> Breakdown<Outcome?> {
+  claim has_answers(result, history.judged_around(state, period, window, now), period)
+
+  var by_outcome = Breakdown<Outcome?>()
+  groups = history.groups_in(state, period)
+  for done, group in groups {
+    spec before = history.judged_in_all(state, groups[..done], window, now)
+
+    invariant has_answers(by_outcome, before, period)
+
+    calls = history.judged_in(state, group, window, now)
+    for position, judged in calls {
+      invariant has_answers(by_outcome, before + calls[..position], period)
+
+      if period.has(judged.call.started_at) { by_outcome.add(judged.call.outcome, judged.answer) }
+    }
+  }
+
+  by_outcome
+}
+
+fn answer_rows(by_outcome: Breakdown<Outcome?>) -> List<AnswerRow> {
+  claim every row in result { row.figures.value.add_up(by_outcome.under(row.outcome())) }
+  claim every outcome: Outcome? {
+    if by_outcome.parts.has(outcome) { result.any(row => row.outcome() == outcome) }
+  }
+
+  claim result.all_distinct(row => row.outcome())
+
+  rows = by_outcome.parts.map((outcome, mix) => answer_row(outcome, mix, by_outcome.center))
+  prove rows.map(row => row.outcome()) == by_outcome.parts.keys()
+  prove rows.all_distinct(row => row.outcome())
+  rows.sorted_by(row => row.figures.value.rank())
+}
+
+fn answer_row(outcome: Outcome?, mix: Mix, center: Mix) -> AnswerRow {
+  claim result.outcome() == outcome and result.figures.value.add_up(mix.all.answers)
+
+  AnswerRow {
+    figures: Flat(answer_figures(outcome, mix.all)),
+    expected_called_again_percent: mix.expected(center).settled_percent.map(it => 100 - it),
+  }
 }
