@@ -67,6 +67,16 @@ pub fn AnswerFigures.rank(self) -> (Int, Text) {
 pub data AnswerRow { figures: Flat<AnswerFigures>, expected_called_again_percent: Percent? }
 pub AnswerRow is Json { writes_null = true }
 
+// Whether the expected rate is the opposite of the share that these answers' mix would settle.
+spec fn AnswerRow.compares_fairly(self, own: [Answer], center: [Answer]) -> Bool {
+  opaque
+  if @expected_called_again_percent is some(rate) {
+    figures.is_expected_rate(1000 - rate.units, own, center)
+  } else {
+    figures.count_judged(own) == 0
+  }
+}
+
 pub data AnswerReport is Json { answers: List<AnswerRow> }
 
 // The answers to the calls that began in the period.
@@ -98,6 +108,10 @@ pub fn report(state: State, period: Period, window: Window, now: Moment) -> Answ
   }
 
   claim result.answers.all_distinct(row => row.outcome())
+
+  claim every row in result.answers {
+    row.compares_fairly(answers_with(row.outcome(), calls, period), all_answers(calls, period))
+  }
 
   AnswerReport { answers: answer_rows(add_up_by_outcome(state, period, window, now)) }
 }
@@ -136,6 +150,10 @@ fn add_up_by_outcome(
 
 fn answer_rows(by_outcome: Breakdown<Outcome?>) -> List<AnswerRow> {
   claim every row in result { row.figures.value.add_up(by_outcome.under(row.outcome())) }
+  claim every row in result {
+    row.compares_fairly(by_outcome.under(row.outcome()), by_outcome.center.all.answers)
+  }
+
   claim every outcome: Outcome? {
     if by_outcome.parts.has(outcome) { result.any(row => row.outcome() == outcome) }
   }
@@ -150,6 +168,7 @@ fn answer_rows(by_outcome: Breakdown<Outcome?>) -> List<AnswerRow> {
 
 fn answer_row(outcome: Outcome?, mix: Mix, center: Mix) -> AnswerRow {
   claim result.outcome() == outcome and result.figures.value.add_up(mix.all.answers)
+  claim result.compares_fairly(mix.all.answers, center.all.answers)
 
   AnswerRow {
     figures: Flat(answer_figures(outcome, mix.all)),

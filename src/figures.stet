@@ -1,4 +1,6 @@
 // Adding up answers, and what a mix of them would be expected to come to.
+part expected, proofs/expected
+
 import ./answers { Answer, Kind, Verdict }
 import ./units { Minutes, Percent }
 
@@ -99,32 +101,4 @@ pub fn Breakdown.add(edit self, key: K, answer: Answer) {
 
   @center.add(answer)
   @parts.get_or_insert(key, Mix {}).add(answer)
-}
-
-pub data Expected { settled_percent: Percent?, mean_total_minutes: Minutes? }
-
-// Expected counts have fractions, so they're added up in these parts of an answer.
-const parts = 1_000_000
-
-// What these answers would come to if each did as well as the average of its kind in `center`,
-// which has to include them.
-pub fn Mix.expected(self, center: Mix) -> Expected {
-  var settled_parts = 0, total_ms = 0
-  for kind, own in @by_kind {
-    if own.judged() == 0 { continue }
-    usual = center.by_kind.get(kind) else panic("the center includes these answers")
-    settled_parts += share(usual.settled * parts, own.judged(), usual.judged())
-    total_ms += share(usual.total_ms, own.judged(), usual.judged())
-  }
-
-  Expected {
-    settled_percent: units.percent(settled_parts, @all.judged() * parts),
-    mean_total_minutes: units.mean_minutes(total_ms, @all.judged()),
-  }
-}
-
-fn share(amount: Int, part: Int, whole: Int) -> Int {
-  require 0 < part <= whole
-
-  amount.mul_div(part, whole, :half_up) else panic("a share is no more than the amount")
 }

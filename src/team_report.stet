@@ -70,6 +70,21 @@ pub data TeamRow {
 
 pub TeamRow is Json { writes_null = true }
 
+// Whether the row has what the team's mix would predict, given its own answers and the center's. If
+// the team does as well as the center at each kind of problem, the row doesn't make it look worse.
+spec fn TeamRow.compares_fairly(self, own: [Answer], center: [Answer]) -> Bool {
+  opaque
+  (rate, minutes) =
+    (@expected_first_call_resolution_percent?.units, @expected_minutes_per_problem?.units)
+  actual = @figures.value
+  figures.is_expected_rate(rate, own, center)
+    and figures.is_expected_minutes(minutes, own, center)
+    and (not figures.is_as_high_at_each_kind(own, center, :settled_parts)
+      or (actual.first_call_resolution_percent?.units else 0) >= (rate else 0))
+    and (not figures.is_as_high_at_each_kind(center, own, :total_ms)
+      or (actual.minutes_per_problem?.units else 0) <= (minutes else 0))
+}
+
 pub data KindRow { reason: Reason?, after_disruption: Bool, figures: Flat<ProblemFigures> }
 pub KindRow is Json { writes_null = true }
 
@@ -111,6 +126,11 @@ pub fn report(state: State, period: Period, window: Window, now: Moment) -> Team
   claim every answer in all { result.kinds.any(row => row.kind() == answer.kind) }
   claim result.kinds.all_distinct(row => row.kind())
 
+  // A team is compared with what its own mix of problems would predict.
+  claim every row in result.teams {
+    row.compares_fairly(first_answers_of(row.team, calls, period), all)
+  }
+
   by_team = add_up_by_team(state, period, window, now)
   TeamReport {
     center: problem_figures(by_team.center.all),
@@ -149,6 +169,10 @@ fn add_up_by_team(state: State, period: Period, window: Window, now: Moment) -> 
 
 fn team_rows(by_team: Breakdown<Text>) -> List<TeamRow> {
   claim every row in result { row.figures.value.add_up(by_team.under(row.team)) }
+  claim every row in result {
+    row.compares_fairly(by_team.under(row.team), by_team.center.all.answers)
+  }
+
   claim every team: Text {
     if by_team.parts.has(team) { result.any(row => row.team == team) }
   }
@@ -163,6 +187,7 @@ fn team_rows(by_team: Breakdown<Text>) -> List<TeamRow> {
 
 fn team_row(team: Str, mix: Mix, center: Mix) -> TeamRow {
   claim result.team == team and result.figures.value.add_up(mix.all.answers)
+  claim result.compares_fairly(mix.all.answers, center.all.answers)
 
   expected = mix.expected(center)
   TeamRow {

@@ -13,6 +13,15 @@ pub spec fn is_rounded(tenths: Int?, top: Int, bottom: Int) -> Bool {
   }
 }
 
+// The same, for a `top` that's only known to be from `low` to `high`.
+pub spec fn is_rounded_between(tenths: Int?, low: Int, high: Int, bottom: Int) -> Bool {
+  if tenths is some(shown) {
+    bottom > 0 and 20 * low - bottom <= 2 * shown * bottom <= 20 * high + bottom
+  } else {
+    bottom == 0
+  }
+}
+
 pub fn minutes(time: Duration) -> Minutes {
   Minutes.from_ratio(time.micros(), 1m.micros(), :half_up) else panic("any Duration fits")
 }
