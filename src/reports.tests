@@ -2,24 +2,28 @@
 import time { Date }
 import ./calls { Leg, Posted, Transfer }
 import ./codes
-import ./flights { FlightChange }
+import ./flights { ChangeKind, FlightChange }
 import ./names
 import ./state { State }
-import ./units
+import ./units { Minutes, Percent }
 
 type Day = Int where 0 <= it <= 6
 type Length = Int where 1 <= it <= 5
-type Person = ann | bo
-type Subject = refund | seat
+type Subject = refund | voucher | seat
 type Response = completed | refused
 type Trip = a | b
 
-// Each person is a team of one, with the same name.
+table Person | team: Str {
+  ann        | "red"
+  bo         | "blue"
+  cy         | "red"
+}
+
 data Ring {
   day: Day,
   trip: Trip?,
   subject: Subject?,
-  response: Response,
+  response: Response?,
   minutes: Length,
   taker: Person,
   transferred_to: Person?,
@@ -27,8 +31,8 @@ data Ring {
 
 type Rings = List<Ring> where it.size <= 60
 
-// Flights are canceled at 23:00. The window is two days, and it's midnight at the start of day 7.
-data World { rings: Rings, canceled: List<(Trip, Day)> }
+// Flights are changed at 23:00. The window is two days, and it's midnight at the start of day 7.
+data World { rings: Rings, changed: List<(Trip, Day, ChangeKind)> }
 
 const window = Window { length: 48h }
 const now_minute = 7 * 1440
@@ -46,15 +50,28 @@ fn Ring.finisher(self) -> Person { @transferred_to else @taker }
 
 fn World.positions(self) -> List<Int> { List.filled_by(@rings.size, i => i) }
 
+fn Ring.is_tracked(self) -> Bool { @trip is not none and @subject is not none }
+
+// Whether the airline changed one of the trip's flights on a day from `first` to `last`.
+fn World.is_disrupted(self, trip: Trip?, first: Int, last: Int) -> Bool {
+  @changed.any(
+    ((changed, day, kind)) => changed == trip and kind != :requested and first <= day <= last
+  )
+}
+
 fn World.follow_up(self, i: Int) -> Int? {
   ring = @rings[i]
-  if ring.trip is none or ring.subject is none { return none }
   later = @positions().filter(j => {
-    @rings[j].trip == ring.trip and @rings[j].subject == ring.subject and @start(j) > @start(i)
+    other = @rings[j]
+    ring.is_tracked()
+      and other.is_tracked()
+      and other.trip == ring.trip
+      and (other.subject == :seat) == (ring.subject == :seat)
+      and @start(j) > @start(i)
   })
 
   next = try later.min_by(j => @start(j))
-  excused = @canceled.any(((trip, day)) => trip == ring.trip and ring.day <= day < @rings[next].day)
+  excused = @is_disrupted(ring.trip, ring.day, @rings[next].day - 1)
   if excused or @start(next) > @start(i) + ring.length() + 2880 { none } else { next }
 }
 
@@ -62,26 +79,86 @@ fn World.minutes_from(self, i: Int) -> Int {
   @rings[i].length() + if @follow_up(i) is some(next) { @minutes_from(next) } else { 0 }
 }
 
-fn World.is_judged(self, i: Int) -> Bool {
-  ring = @rings[i]
-  ring.trip is not none
-    and ring.subject is not none
-    and @start(i) + ring.length() + 2880 < now_minute
+// What came of one call. `kind` is its reason, and whether its problem began after a disruption.
+data Fate {
+  ring: Ring,
+  is_first: Bool,
+  kind: (Text, Bool),
+  is_judged: Bool,
+  is_followed: Bool,
+  total_minutes: Int,
 }
 
-// For these calls: how many there are, how many were settled, how many led to another, and the mean
-// minutes from each to the end of its problem.
-fn World.summary(self, chosen: [Int]) -> (Int, Int, Int, units.Minutes?) {
-  judged = chosen.filter(i => @is_judged(i))
-  again = judged.count(i => @follow_up(i) is not none)
-  mean = units.Minutes.from_ratio(judged.sum(i => @minutes_from(i)), judged.size, :half_up)
-  (chosen.size, judged.size - again, again, mean)
+fn World.fates(self) -> List<Fate> {
+  follow_ups = @positions().map(i => @follow_up(i))
+  @positions().map(i => {
+    var first = i
+    while follow_ups.find(first) is some(earlier) { first = earlier }
+    (ring, began) = (@rings[i], @rings[first].day)
+    Fate {
+      ring,
+      is_first: first == i,
+      kind: (ring.subject?.name else "", @is_disrupted(ring.trip, began - 2, began - 1)),
+      is_judged: ring.is_tracked() and @start(i) + ring.length() + 2880 < now_minute,
+      is_followed: follow_ups[i] is not none,
+      total_minutes: @minutes_from(i),
+    }
+  })
+}
+
+// The figures that every row of a report has.
+data Summary {
+  calls: Int,
+  settled: Int,
+  called_again: Int,
+  pending: Int,
+  untracked: Int,
+  settled_percent: Percent?,
+  call_minutes: Minutes?,
+  total_minutes: Minutes?,
+}
+
+fn summary(fates: [Fate]) -> Summary {
+  judged = fates.filter(it => it.is_judged)
+  settled = judged.count(it => not it.is_followed)
+  Summary {
+    calls: fates.size,
+    settled,
+    called_again: judged.count(it => it.is_followed),
+    pending: fates.count(it => it.ring.is_tracked() and not it.is_judged),
+    untracked: fates.count(it => not it.ring.is_tracked()),
+    settled_percent: Percent.from_ratio(100 * settled, judged.size, :half_even),
+    call_minutes: Minutes.from_ratio(judged.sum(it => it.ring.length()), judged.size, :half_up),
+    total_minutes: Minutes.from_ratio(judged.sum(it => it.total_minutes), judged.size, :half_up),
+  }
+}
+
+fn mean(values: [F64]) -> F64? {
+  if values.is_empty() { none } else { values.sum() / F64(values.size) }
+}
+
+// Gives each of `own` the center's mean score for its kind, and takes the mean of those.
+fn expected(own: [Fate], center: [Fate], score: fn(Fate) -> Int) -> F64? {
+  usual = own.filter(it => it.is_judged).filter_map(fate => {
+    mean(center.filter(it => it.is_judged and it.kind == fate.kind).map(it => F64(score(it))))
+  })
+
+  mean(usual)
+}
+
+// A figure is shown to the nearest tenth, from shares that were rounded to a millionth of a call or
+// to a millisecond. So one that's all but halfway may go either way.
+fn is_shown_as(exact: F64?, tenths: Int?) -> Bool {
+  match (exact, tenths) {
+    (some(value), some(shown)) => (F64(shown) - 10.0 * value).abs() <= 0.501
+    else => exact is none and tenths is none
+  }
 }
 
 fn leg(person: Person, start: Int, minutes: Int) -> Leg {
   Leg {
     agent: person.name,
-    team: person.name,
+    team: person.team,
     started_at: moment(start),
     ended_at: moment(start + minutes),
   }
@@ -98,7 +175,7 @@ fn World.stored(self) -> State {
       } else {
         none
       },
-      outcome: codes.Outcome.from_name(ring.response.name),
+      outcome: codes.Outcome.from_name(ring.response?.name else ""),
     }
 
     if ring.transferred_to is some(next) {
@@ -108,62 +185,124 @@ fn World.stored(self) -> State {
     state.calls.put("c{i}", posted)
   }
 
-  for (trip, day) in @canceled {
-    change = FlightChange {
-      flight: "XY12",
-      kind: :cancellation,
-      announced_at: moment(day * 1440 + 1380),
-    }
+  for i, (trip, day, kind) in @changed {
+    change = FlightChange { flight: "XY12", kind, announced_at: moment(day * 1440 + 1380) }
 
-    state.flight_changes.put((trip.name.upper_ascii(), "f{day}"), change)
+    state.flight_changes.put((trip.name.upper_ascii(), "f{i}"), change)
   }
 
   state
 }
 
-fn of_problems(row: team_report.ProblemFigures) -> (Int, Int, Int, units.Minutes?) {
-  (row.problems, row.resolved_first_call, row.called_again, row.minutes_per_problem)
+fn of_problems(row: team_report.ProblemFigures) -> Summary {
+  Summary {
+    calls: row.problems,
+    settled: row.resolved_first_call,
+    called_again: row.called_again,
+    pending: row.pending,
+    untracked: row.untracked,
+    settled_percent: row.first_call_resolution_percent,
+    call_minutes: row.minutes_per_first_call,
+    total_minutes: row.minutes_per_problem,
+  }
 }
 
-fn of_answers(row: answer_report.AnswerFigures) -> (Int, Int, Int, units.Minutes?) {
-  (row.calls, row.settled, row.called_again, row.minutes_with_later_calls)
+fn of_answers(row: answer_report.AnswerFigures) -> Summary {
+  Summary {
+    calls: row.calls,
+    settled: row.settled,
+    called_again: row.called_again,
+    pending: row.pending,
+    untracked: row.untracked,
+    settled_percent: row.called_again_percent.map(it => 100 - it),
+    call_minutes: row.minutes_per_call,
+    total_minutes: row.minutes_with_later_calls,
+  }
+}
+
+fn expect_team_report(report: TeamReport, in_period: [Fate]) {
+  firsts = in_period.filter(it => it.is_first)
+  expect of_problems(report.center) == summary(firsts)
+
+  teams = Set.of(firsts.map(it => Text(it.ring.finisher().team))).keys().sorted()
+  expect report.teams.map(row => row.team) == teams
+  for row in report.teams {
+    own = firsts.filter(it => it.ring.finisher().team == row.team)
+    expect of_problems(row.figures.value) == summary(own)
+
+    rate = expected(own, firsts, it => if it.is_followed { 0 } else { 100 })
+    expect is_shown_as(rate, row.expected_first_call_resolution_percent?.units)
+    minutes = expected(own, firsts, it => it.total_minutes)
+    expect is_shown_as(minutes, row.expected_minutes_per_problem?.units)
+  }
+
+  kinds = Set.of(firsts.map(it => it.kind)).keys().sorted()
+  expect report.kinds.map(row => (Text(row.reason?.name else ""), row.after_disruption)) == kinds
+  for position, kind in kinds {
+    expect of_problems(report.kinds[position].figures.value)
+      == summary(firsts.filter(it => it.kind == kind))
+  }
+}
+
+fn with_outcome(fates: [Fate], row: answer_report.AnswerFigures) -> List<Fate> {
+  fates.filter(it => it.ring.response?.name == row.outcome?.name)
+}
+
+fn expect_answers(rows: [answer_report.AnswerFigures], fates: [Fate]) {
+  expect rows.sum(row => row.calls) == fates.size and rows.all(row => row.calls > 0)
+  for row in rows { expect of_answers(row) == summary(with_outcome(fates, row)) }
+
+  // The worst come first, and those with no rate last.
+  expect rows.map(row => row.called_again_percent?.units else -1).reversed().is_sorted()
+}
+
+fn expect_answer_report(report: AnswerReport, in_period: [Fate]) {
+  expect_answers(report.answers.map(row => row.figures.value), in_period)
+  for row in report.answers {
+    own = with_outcome(in_period, row.figures.value)
+    rate = expected(own, in_period, it => if it.is_followed { 100 } else { 0 })
+    expect is_shown_as(rate, row.expected_called_again_percent?.units)
+  }
+}
+
+fn expect_agent_report(report: AgentReport, person: Person, in_period: [Fate]) {
+  rings = in_period.map(it => it.ring)
+  taken = rings.filter(it => it.taker == person).sum(it => it.minutes)
+  received = 3 * rings.count(it => it.transferred_to == person)
+  expect report.calls_handled
+    == rings.count(it => it.taker == person or it.transferred_to == person)
+  expect report.minutes_handled.units == 10 * (taken + received)
+
+  finished = in_period.filter(it => it.ring.finisher() == person)
+  expect of_problems(report.first_calls) == summary(finished.filter(it => it.is_first))
+  expect_answers(report.answers, finished)
 }
 
 test "the reports agree with a plain model" (world: World, days_left_out: (Bool, Bool)) {
   (first_day, last_day) = (if days_left_out.0 { 2 } else { 0 }, if days_left_out.1 { 3 } else { 6 })
   period = Period { from: Date.from_day_number(first_day), to: Date.from_day_number(last_day) }
-  (state, now, rings) = (world.stored(), moment(now_minute), world.rings)
-  in_period = world.positions().filter(i => first_day <= rings[i].day <= last_day)
-  follow_ups = world.positions().filter_map(i => world.follow_up(i))
-  firsts = in_period.filter(i => not follow_ups.has(i))
+  (state, now) = (world.stored(), moment(now_minute))
+  in_period = world.fates().filter(it => first_day <= it.ring.day <= last_day)
 
-  by_team = team_report.report(state, period, window, now)
-  expect of_problems(by_team.center) == world.summary(firsts)
-  expect by_team.teams.sum(row => row.figures.value.problems) == firsts.size
-  for row in by_team.teams {
-    own = firsts.filter(i => rings[i].finisher().name == row.team)
-    expect of_problems(row.figures.value) == world.summary(own)
+  expect_team_report(team_report.report(state, period, window, now), in_period)
+  expect_answer_report(answer_report.report(state, period, window, now), in_period)
+  for person in Person.all {
+    report = agent_report.report(state, person.name, period, window, now)
+    expect_agent_report(report, person, in_period)
   }
+}
 
-  by_answer = answer_report.report(state, period, window, now).answers.map(row => row.figures.value)
-  expect by_answer.sum(row => row.calls) == in_period.size
-  for row in by_answer {
-    expect of_answers(row)
-      == world.summary(in_period.filter(i => rings[i].response.name == row.outcome?.name))
-  }
+test "a period has the first and last moments of its days, and no others" {
+  day = Date.from_day_number(3)
+  (period, now) = (Period { from: day, to: day }, moment(now_minute))
+  (offset, count) = each((-1us, 0), (0s, 1), (24h - 1us, 1), (24h, 0))
+  at = moment(3 * 1440) + offset
+  var state = State {}
+  state.calls.put("c1", Posted {
+    first_leg: Leg { ..leg(:ann, 0, 0), started_at: at, ended_at: at + 1m },
+  })
 
-  anns = agent_report.report(state, "ann", period, window, now)
-  taken = in_period.filter(i => rings[i].taker == :ann)
-  received = in_period.filter(i => rings[i].transferred_to == :ann)
-  expect anns.calls_handled == Set.of(taken + received).size
-  expect anns.minutes_handled.units == 10 * (taken.sum(i => rings[i].minutes) + 3 * received.size)
-  expect of_problems(anns.first_calls)
-    == world.summary(firsts.filter(i => rings[i].finisher() == :ann))
-
-  finished = in_period.filter(i => rings[i].finisher() == :ann)
-  expect anns.answers.sum(row => row.calls) == finished.size
-  for row in anns.answers {
-    expect of_answers(row)
-      == world.summary(finished.filter(i => rings[i].response.name == row.outcome?.name))
-  }
+  expect team_report.report(state, period, window, now).center.problems == count
+  expect answer_report.report(state, period, window, now).answers.size == count
+  expect agent_report.report(state, "ann", period, window, now).calls_handled == count
 }
