@@ -35,6 +35,12 @@ pub fn Posted.has_parts_of(self, other: Posted) -> Bool {
     and other.transfers.all(theirs => @transfers.any(ours => ours.id == theirs.id))
 }
 
+pub fn Posted.repeats_a_transfer(self) -> Bool {
+  any j in 0..@transfers.size {
+    any i in 0..j { @transfers[i].id == @transfers[j].id }
+  }
+}
+
 // One call from a customer, however many agents it passed through. The agent of `last_leg` gave
 // the answer, and the call ends when that leg does.
 pub data Call {

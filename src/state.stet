@@ -118,7 +118,27 @@ pub State is saved_state.Stored {
       was is not some(earlier) or (now is some(later) and later.has_parts_of(earlier))
     })
 
-    tx.guard_rule("a part of a call may be corrected, but is never lost", nothing_lost)
+    keeps_calls =
+      tx.keeps_rule("a part of a call may be corrected, but is never lost", nothing_lost)
+    proved require keeps_calls
+
+    // A call that a lost cancellation had prompted would count against the previous agent.
+    none_removed = flight_changes.all_changes(
+      before.flight_changes,
+      (_, was, now) => was is none or now is not none,
+    )
+    keeps_flights =
+      tx.keeps_rule("a flight change may be corrected, but is never lost", none_removed)
+    proved require keeps_flights
+
+    no_repeats = calls.all_changes(before.calls, (_, was, now) => {
+      now is not some(later)
+        or not later.repeats_a_transfer()
+        or (was is some(earlier) and earlier.repeats_a_transfer())
+    })
+
+    keeps_transfers_apart = tx.keeps_rule("a transfer is never stored twice", no_repeats)
+    proved require keeps_transfers_apart
   }
 
   // A key may be revoked while a request that used it is still running.

@@ -61,3 +61,34 @@ test "a part of a call may be corrected, but is never lost" {
     expect not is_allowed(feed, state => state.calls.put("c1", less), before)
   }
 }
+
+test "a flight change may be corrected, but is never lost" {
+  key: (Text, Text) = ("ABC123", "f1")
+  feed = Role.feed.code
+  change = FlightChange {
+    flight: "XY12",
+    kind: each(flights.ChangeKind.all),
+    announced_at: Moment.epoch(),
+  }
+
+  var before = State {}
+  before.flight_changes.put(key, change)
+
+  withdrawn = FlightChange { ..change, kind: :requested }
+  expect is_allowed(feed, state => state.flight_changes.put(key, withdrawn), before)
+  expect not is_allowed(feed, state => state.flight_changes.remove(key), before)
+  expect not is_allowed(feed, state => state.flight_changes.clear(), before)
+}
+
+test "a transfer is never stored twice" {
+  leg = calls.Leg {
+    agent: "ann",
+    team: "red",
+    started_at: Moment.epoch(),
+    ended_at: Moment.epoch(),
+  }
+
+  ids: List<Name> = ["t1", "t2", each("t1", "t2", "t3")]
+  posted = Posted { transfers: ids.map(id => calls.Transfer { id, leg }) }
+  expect is_allowed(Role.feed.code, state => state.calls.put("c1", posted)) == (ids[2] == "t3")
+}
