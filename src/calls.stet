@@ -24,6 +24,11 @@ pub data Posted {
 
 // Adds a transfer, or replaces the one that has its id.
 pub fn Posted.put_transfer(edit self, transfer: Transfer) {
+  claim every other: Transfer {
+    @transfers.has(other)
+      == if other.id == transfer.id { other == transfer } else { (old @transfers).has(other) }
+  }
+
   @transfers.retain(other => other.id != transfer.id)
   @transfers.push(transfer)
 }
@@ -69,16 +74,22 @@ pub fn Posted.call(self, id: Str) -> Call? {
     call.legs.has(call.last_leg) and every leg in call.legs { leg.ended_at <= call.ended_at() }
   }
 
-  first = try @first_leg
-  transfers = @transfers
-    .map(transfer => transfer.leg)
-    .sorted_by(leg => (leg.started_at, leg.ended_at, leg.agent[..], leg.team[..]))
-  legs = [first] + transfers
-  var last_leg = first
-  for leg in legs {
-    if leg.ended_at >= last_leg.ended_at { last_leg = leg }
+  claim if result is some(call) and @first_leg is some(first) {
+    call.legs == [first] + legs_of(@transfers) and call.is_finished_by_last_leg()
   }
 
+  first = try @first_leg
+  legs = [first] + legs_of(@transfers)
+  var last = 0
+  for position, leg in legs {
+    invariant last < legs.size and last <= position
+    invariant every i in 0..position { legs[i].ended_at <= legs[last].ended_at }
+    invariant every i in last + 1..position { legs[i].ended_at < legs[last].ended_at }
+
+    if leg.ended_at >= legs[last].ended_at { last = position }
+  }
+
+  last_leg = legs[last]
   Call {
     id,
     booking: @booking,
@@ -88,6 +99,44 @@ pub fn Posted.call(self, id: Str) -> Call? {
     legs,
     last_leg,
   }
+}
+
+// The order has no ties, other than between legs that are the same.
+fn legs_of(transfers: [Transfer]) -> List<Leg> {
+  transfers
+    .map(transfer => transfer.leg)
+    .sorted_by(leg => (leg.started_at, leg.ended_at, leg.agent[..], leg.team[..]))
+}
+
+// Of the agents who stayed to the end, the one who answers for the call is the last in `legs`.
+spec fn Call.is_finished_by_last_leg(self) -> Bool {
+  any last in 0..@legs.size {
+    @legs[last] == @last_leg
+      and every i in last + 1..@legs.size { @legs[i].ended_at < @last_leg.ended_at }
+  }
+}
+
+proof fn legs_have_one_order(transfers: [Transfer], others: [Transfer]) {
+  require is_permutation(transfers, others)
+  claim legs_of(transfers) == legs_of(others)
+
+  permutation_map(transfers, others, transfer => transfer.leg)
+  prove is_permutation(legs_of(transfers), legs_of(others))
+  permutation_sorted(
+    legs_of(transfers),
+    legs_of(others),
+    (a, b) => (a.started_at, a.ended_at, a.agent[..], a.team[..])
+      < (b.started_at, b.ended_at, b.agent[..], b.team[..]),
+  )
+}
+
+// A call is the same in whatever order its transfers arrived.
+pub proof fn order_of_transfers_is_ignored(posted: Posted, other: Posted, id: Str) {
+  require other == Posted { ..posted, transfers: other.transfers }
+  require is_permutation(posted.transfers, other.transfers)
+  claim if posted.call(id) is some(call) and other.call(id) is some(same) { call == same }
+
+  legs_have_one_order(posted.transfers, other.transfers)
 }
 
 pub fn Call.ended_at(self) -> Moment { @last_leg.ended_at }

@@ -1,9 +1,11 @@
 // These tests run the real server on a simulated network, disk and clock.
 import json
+import random
 import tasks
 import server/access_test { Customer }
 import server/request_search
 import server/scenarios { Reply, TestClient, anonymous, as_user, power_loss, start, wait }
+import ./flights { ChangeKind }
 
 with scenarios
 
@@ -399,6 +401,121 @@ test "each role can use its own routes, and no others" {
       }
     }
   })
+}
+
+// What the feeds have to say about a call. Values are few, so that links and ties are common.
+type Trip = a | b
+type Person = ann | bo
+type Subject = refund | voucher | seat
+type Response = completed | refused
+type Week = Int where 0 <= it <= 3
+type Length = Int where 1 <= it <= 2
+data Stint { agent: Person, team: Person, minutes: Length }
+
+data Story {
+  trip: Trip?,
+  week: Week,
+  first: Stint,
+  transfers: [Stint; 2],
+  subject: Subject,
+  response: Response,
+}
+
+data Stories { calls: [Story; 4], changes: [(Week, ChangeKind); 3] }
+
+// The path and body of each post that tells the stories. The paths are the same for any stories.
+fn Stories.posts(self) -> List<(Text, Text)> {
+  var posts = List<(Text, Text)>()
+  for number, story in @calls {
+    (path, day) = ("/calls/c{number}", 5 + 7 * story.week)
+    call = story.first.leg(day, 0)
+    posts.push(
+      (
+        path,
+        if story.trip is some(trip) {
+          call.put("booking", trip.name).finish()
+        } else {
+          call.finish()
+        },
+      )
+    )
+    posts.push(("{path}/reason", json.object().put("reason", story.subject.name).finish()))
+    posts.push(("{path}/outcome", json.object().put("outcome", story.response.name).finish()))
+    for position, transfer in story.transfers.first_items(number) {
+      posts.push(("{path}/transfers/t{position}", transfer.leg(day, 1).finish()))
+    }
+  }
+
+  for number, (week, kind) in @changes {
+    change = json.object()
+      .put("flight", "XY{number}")
+      .put("kind", kind.name)
+      .put("announced_at", february(2 + 7 * week, "10:00"))
+    posts.push(("/bookings/{Trip.all[number / 2].name}/flight-changes/f{number}", change.finish()))
+  }
+
+  posts
+}
+
+fn Stint.leg(self, day: Int, minute: Int) -> json.Writer {
+  leg(
+    @agent.name,
+    @team.name,
+    february(day, "10:0{minute}"),
+    february(day, "10:0{minute + @minutes}"),
+  )
+}
+
+// Sends each post up to three times, in any order. Only the last for each path has to be right.
+fn jumbled(right: [(Text, Text)], wrong: [(Text, Text)], seed: u64) -> List<(Text, Text)> {
+  var rng = random.new(seed), order = List<Int>()
+  for i in 0..right.size { order.grow_by(1 + rng.below(3), i) }
+  rng.shuffle(edit order)
+
+  var posts = List<(Text, Text)>()
+  for position, i in order {
+    is_mistake = order[position + 1..].has(i) and rng.below(3) > 0
+    posts.push(if is_mistake { wrong[i] } else { right[i] })
+  }
+
+  posts
+}
+
+// Every report and every problem, as a new server shows them after these posts.
+fn shown_after(posts: [(Text, Text)], restarts: Bool) -> List<Text> {
+  var shown = List<Text>()
+  with_server(() => {
+    (feed, sue) = (with_key("feed", "phones"), with_key("supervisor", "sue"))
+    for (path, body) in posts { expect feed.put(path, body).status() == 204 }
+    if restarts {
+      power_loss()
+      start([])
+    }
+
+    reports = ["teams", "answers", "agents/ann", "agents/bo"].flat_map(name => [
+      "/reports/{name}",
+      "/reports/{name}?from=2027-02-12&to=2027-02-19",
+    ])
+    bookings = Trip.all.map(trip => "/bookings/{trip.name}/problems")
+    for path in reports + bookings + List.filled_by(4, number => "/calls/c{number}/problem") {
+      reply = sue.get(path)
+      expect reply.status() == 200
+      shown.push(reply.body)
+    }
+  })
+
+  shown
+}
+
+test "the order of posts, retries and corrections makes no difference to any reply" (
+  truth: Stories,
+  mistakes: Stories,
+  seed: u64,
+  restarts: Bool,
+) {
+  set_time_limit(120s)
+  posts = truth.posts()
+  expect shown_after(jumbled(posts, mistakes.posts(), seed), restarts) == shown_after(posts, false)
 }
 
 // There's one airline, so everything is shared, and only the roles differ.
