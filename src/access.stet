@@ -18,6 +18,11 @@ pub Role is Json
 // Admins are named in the setting ADMIN_TOKENS, so no issued key has this code.
 pub const admin_code = 4
 
+// No role can pass for another.
+claim every role: Role {
+  role.code != admin_code and every other: Role { other == role or other.code != role.code }
+}
+
 // The id that a key's holder is signed in with.
 pub fn holder_id(role: Role, name: Str) -> Text { "{role.name}:{name}" }
 
@@ -33,6 +38,8 @@ pub check Admin { pub caller: SignedIn<Text> }
 pub Admin is verbs.Caller<Text> {
   checks = ["admin"]
   fn admit(take by: SignedIn<Text>, _given: (), edit _tx: NoDatabase) -> Admin {
+    claim succeeds == (old by.role == admin_code)
+
     permit(by.role == admin_code)
     Admin { caller: by }
   }
@@ -44,6 +51,8 @@ pub check Feed { pub caller: SignedIn<Text> }
 pub Feed is verbs.Caller<Text> {
   checks = ["feed"]
   fn admit(take by: SignedIn<Text>, _given: (), edit _tx: NoDatabase) -> Feed {
+    claim succeeds == (old by.role == Role.feed.code)
+
     permit(by.role == Role.feed.code)
     Feed { caller: by }
   }
@@ -55,19 +64,26 @@ pub check Supervisor { caller: SignedIn<Text> }
 pub Supervisor is verbs.Caller<Text> {
   checks = ["supervisor"]
   fn admit(take by: SignedIn<Text>, _given: (), edit _tx: NoDatabase) -> Supervisor {
+    claim succeeds == (old by.role == Role.supervisor.code)
+
     permit(by.role == Role.supervisor.code)
     Supervisor { caller: by }
   }
 }
 
 // Someone who may see the figures of `agent`, who is the one named in the path.
-pub check FiguresOf { pub agent: Name }
+pub check FiguresOf { pub readonly agent: Name }
 
 pub data AgentInPath { agent: Name }
 
 pub FiguresOf is verbs.Caller<Text> {
   checks = ["that agent or a supervisor"]
   fn admit(take by: SignedIn<Text>, given: AgentInPath, edit _tx: NoDatabase) -> FiguresOf {
+    claim succeeds
+      == (old by.role == Role.supervisor.code
+        or (old by.role == Role.agent.code and old by.id == "agent:{given.agent}"))
+    claim if succeeds { result.agent == given.agent }
+
     is_own = by.role == Role.agent.code and by.id == holder_id(:agent, given.agent)
     permit(is_own or by.role == Role.supervisor.code)
     FiguresOf { agent: given.agent }

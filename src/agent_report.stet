@@ -1,9 +1,9 @@
 // One agent's own figures. It names no other agent, no customer and no booking.
 import json { Json }
 import ./answer_report { AnswerFigures }
-import ./answers { JudgedCall }
+import ./answers { Answer, JudgedCall }
 import ./codes { Outcome }
-import ./figures { Tally }
+import ./figures { Breakdown, Tally }
 import ./history
 import ./periods { Period }
 import ./problems { Window }
@@ -21,6 +21,11 @@ pub data AgentReport is Json {
   answers: List<AnswerFigures>,
 }
 
+// All that the report may know of a call that the agent was on. `time` is their own time on it, and
+// `finished` is none if someone else gave the answer.
+data OwnCall { time: Duration, finished: Finished? }
+data Finished { is_first: Bool, outcome: Outcome?, answer: Answer }
+
 pub fn report(
   state: State,
   agent: Str,
@@ -28,28 +33,117 @@ pub fn report(
   window: Window,
   now: Moment,
 ) -> AgentReport {
-  var calls_handled = 0, time_handled = 0s
-  var first_calls = Tally(), by_outcome = Map<Outcome?, Tally>()
-  for group in history.groups_with(state, agent, period) {
-    for judged in history.judged_in(state, group, window, now) {
-      JudgedCall { call, is_first, answer } = judged
-      own_legs = call.legs.filter(leg => leg.agent == agent)
-      if own_legs.is_empty() or not period.has(call.started_at) { continue }
-      calls_handled += 1
-      time_handled += own_legs.sum(leg => leg.length())
+  // It's made from the agent's own calls, by a function that's given nothing else.
+  claim any own: List<OwnCall> {
+    own == own_calls(
+      history.judged_in_all(state, history.groups_with(state, agent, period), window, now),
+      agent,
+      period,
+    ) and result == summarize(agent, own)
+  }
 
-      if call.last_leg.agent != agent { continue }
-      if is_first { first_calls.add(answer) }
-      by_outcome.get_or_insert(call.outcome, Tally()).add(answer)
+  var own = List<OwnCall>()
+  groups = history.groups_with(state, agent, period)
+  for done, group in groups {
+    spec before = history.judged_in_all(state, groups[..done], window, now)
+
+    invariant own == own_calls(before, agent, period)
+
+    calls = history.judged_in(state, group, window, now)
+    for position, judged in calls {
+      invariant own == own_calls(before + calls[..position], agent, period)
+
+      if judged.call.legs.any(leg => leg.agent == agent) and period.has(judged.call.started_at) {
+        own.push(own_call(judged, agent))
+      }
     }
   }
 
-  rows = by_outcome.map((outcome, tally) => answer_report.answer_figures(outcome, tally))
+  summarize(agent, own)
+}
+
+spec fn own_calls(calls: [JudgedCall], agent: Str, period: Period) -> [OwnCall] {
+  calls
+    .filter(it => it.call.legs.any(leg => leg.agent == agent) and period.has(it.call.started_at))
+    .map(it => own_call(it, agent))
+}
+
+fn own_call(judged: JudgedCall, agent: Str) -> OwnCall {
+  // An agent learns what came of a call exactly if they finished it.
+  claim if result.finished is some(finished) {
+    judged.call.last_leg.agent == agent
+      and finished == Finished {
+        is_first: judged.is_first,
+        outcome: judged.call.outcome,
+        answer: judged.answer,
+      }
+  } else {
+    judged.call.last_leg.agent != agent
+  }
+
+  JudgedCall { call, is_first, answer } = judged
+  OwnCall {
+    time: call.legs.sum(leg => if leg.agent == agent { leg.length() } else { 0s }),
+    finished: if call.last_leg.agent == agent {
+      Finished { is_first, outcome: call.outcome, answer }
+    } else {
+      none
+    },
+  }
+}
+
+spec fn first_answers(finished: [Finished]) -> [Answer] {
+  finished.filter(it => it.is_first).map(it => it.answer)
+}
+
+spec fn answers_with(outcome: Outcome?, finished: [Finished]) -> [Answer] {
+  finished.filter(it => it.outcome == outcome).map(it => it.answer)
+}
+
+fn summarize(agent: Str, own: [OwnCall]) -> AgentReport uses nothing {
+  // Each call that they finished is counted once, with its verdict.
+  spec all = own.filter_map(it => it.finished)
+  claim result.calls_handled == own.size
+  claim result.first_calls.add_up(first_answers(all))
+  claim every row in result.answers { row.add_up(answers_with(row.outcome, all)) }
+  claim every it in all { result.answers.any(row => row.outcome == it.outcome) }
+  claim result.answers.all_distinct(row => row.outcome)
+
+  finished = own.filter_map(it => it.finished)
+  var first_calls = Tally(), by_outcome = Breakdown<Outcome?>()
+  for done, call in finished {
+    invariant first_calls.answers == first_answers(finished[..done])
+    invariant every outcome: Outcome? {
+      by_outcome.under(outcome) == answers_with(outcome, finished[..done])
+    }
+
+    if call.is_first { first_calls.add(call.answer) }
+    by_outcome.add(call.outcome, call.answer)
+  }
+
+  prove every it in finished { by_outcome.parts.has(it.outcome) } by {
+    prove answers_with(it.outcome, finished).size > 0
+  }
+
   AgentReport {
     agent,
-    calls_handled,
-    minutes_handled: units.minutes(time_handled),
+    calls_handled: own.size,
+    minutes_handled: units.minutes(own.sum(it => it.time)),
     first_calls: team_report.problem_figures(first_calls),
-    answers: rows.sorted_by(row => row.rank()),
+    answers: answer_rows(by_outcome),
   }
+}
+
+fn answer_rows(by_outcome: Breakdown<Outcome?>) -> List<AnswerFigures> {
+  claim every row in result { row.add_up(by_outcome.under(row.outcome)) }
+  claim every outcome: Outcome? {
+    if by_outcome.parts.has(outcome) { result.any(row => row.outcome == outcome) }
+  }
+
+  claim result.all_distinct(row => row.outcome)
+
+  rows = by_outcome.parts.map((outcome, mix) => answer_report.answer_figures(outcome, mix.all))
+  prove rows.map(row => row.outcome) == by_outcome.parts.keys()
+  prove rows.all_distinct(row => row.outcome)
+  rows.sorted_by(row => row.rank())
 }
