@@ -5,6 +5,7 @@ import tasks
 import server/access_test { Customer }
 import server/request_search
 import server/scenarios { Reply, TestClient, anonymous, as_user, power_loss, start, wait }
+import server/two_worlds
 import ./flights { ChangeKind }
 
 with scenarios
@@ -357,6 +358,53 @@ test "an agent sees their own figures, and a cancellation isn't held against the
     expect fields(one_day, "first_calls", shown) == "1 1 0"
 
     expect with_key("supervisor", "sue").get("/reports/agents/ann").body == own.body
+  })
+}
+
+// Something about Bo that's none of Ann's business. In `post_february` he took c1, which followed
+// up her c0, and c5, which was for the same reason as hers.
+type Secret =
+  | takes_another_call
+  | takes_a_call_on_her_booking
+  | is_rung_again
+  | talks_for_longer
+  | gives_another_answer
+  | was_someone_else
+  | has_a_flight_canceled
+
+fn post_secret(feed: TestClient, secret: Secret) -> Reply {
+  (id, booking, agent, day, until) = match secret {
+    :takes_another_call => ("extra", "Z", "bo", 2, "10:07")
+    :takes_a_call_on_her_booking => ("other_topic", "A", "bo", 2, "10:07")
+    :is_rung_again => ("extra", "C", "cy", 3, "10:07")
+    :talks_for_longer => ("c5", "C", "bo", 2, "10:50")
+    :was_someone_else => ("c1", "A", "cy", 3, "10:10")
+    :gives_another_answer => return feed.put("/calls/c1/outcome", `{"outcome":"refused"}`)
+    :has_a_flight_canceled => return cancel_flight(feed, "C", february(1, "10:00"))
+  }
+
+  call = leg(agent, "green", february(day, "10:00"), february(day, until))
+  feed.put("/calls/{id}", call.put("booking", booking).finish())
+}
+
+test "nothing that an agent can ask for gives away another agent's figures" {
+  set_time_limit(120s)
+  secret = each(Secret.all)
+  two_worlds.run(with_server, worlds => {
+    (feed, sue, ann) =
+      (with_key("feed", "phones"), with_key("supervisor", "sue"), with_key("agent", "ann"))
+    post_february(feed)
+    expect feed.put("/calls/extra/reason", `{"reason":"refund"}`).status() == 204
+    expect feed.put("/calls/other_topic/reason", `{"reason":"seat"}`).status() == 204
+    _ = worlds.secretly(owner: sue, outsiders: [ann, anonymous()], () => post_secret(feed, secret))
+
+    expect ann.get("/reports/agents/ann").int_at("calls_handled") == 4
+    worlds.also_get([
+      "/reports/teams",
+      "/reports/agents/bo",
+      "/reports/agents/cy",
+      "/reports/agents/ann?from=2027-02-02&to=2027-02-02",
+    ])
   })
 }
 

@@ -1,4 +1,5 @@
 // Compares the three reports with a plain model, which calls nothing of the code's.
+import json
 import time { Date }
 import ./calls { Leg, Posted, Transfer }
 import ./codes
@@ -290,6 +291,42 @@ test "the reports agree with a plain model" (world: World, days_left_out: (Bool,
     report = agent_report.report(state, person.name, period, window, now)
     expect_agent_report(report, person, in_period)
   }
+}
+
+fn Person.disguised(self, hides: Bool) -> Person {
+  if self == :ann or not hides { self } else if self == :bo { :cy } else { :bo }
+}
+
+test "an agent's reply doesn't depend on who else took calls, or on what they said or did elsewhere" (
+  world: World,
+  swaps: List<(Bool, Response?)>,
+  elsewhere: Rings,
+) {
+  var other = copy world
+  for i, (hides, response) in swaps.first_items(other.rings.size) {
+    edit ring = other.rings[i]
+    ring.taker = ring.taker.disguised(hides)
+    ring.transferred_to = ring.transferred_to.map(person => person.disguised(hides))
+    if ring.finisher() != :ann { ring.response = response }
+  }
+
+  // Other agents' calls, on bookings that Ann has nothing to do with.
+  var state = other.stored()
+  strangers = World {
+    ..world,
+    rings: elsewhere.filter(it => it.taker != :ann and it.transferred_to != :ann),
+  }
+
+  for (id, posted) in strangers.stored().calls.all().to_list() {
+    booking = posted.booking.map(it => names.booking("other{Text(it)}"))
+    state.calls.put("other{id}", Posted { ..posted, booking })
+  }
+
+  expect anns_reply(state) == anns_reply(world.stored())
+}
+
+fn anns_reply(state: State) -> Text {
+  json.encode(agent_report.report(state, "ann", Period {}, window, moment(now_minute)))
 }
 
 test "a period has the first and last moments of its days, and no others" {
