@@ -39,8 +39,8 @@ SPEC.md is silent on these. Each says what the service does until the owner deci
   changes past reports, and can reopen a problem or change its id, which is that of its first call.
 - Nothing that was posted can be deleted. To withdraw a disruption, post it again as `requested`.
 - Posting a call again without its `booking` clears the booking.
-- A time more than 10 minutes ahead of the server's clock gets 400, as does a leg of over 24 hours.
-  A call's 101st transfer gets 409.
+- A time more than 10 minutes ahead of the server's clock gets 400, as does a leg of over 24 hours,
+  or a call that began before the year 0 in UTC. A call's 101st transfer gets 409.
 - Ids, booking references, flights and the names of agents and key holders are 1 to 128 ASCII
   letters, digits or `-_.@`, and don't begin with a dot. A path with any other gets 404. Only booking
   references ignore case. A team is any 1 to 128 bytes.

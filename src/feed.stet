@@ -10,6 +10,7 @@ import ./calls { Leg, Posted, Transfer }
 import ./codes { Outcome, Reason }
 import ./flights { FlightChange }
 import ./names { Name, Reference, Team }
+import ./periods { Period }
 import ./state { database, State }
 
 pub fn add_routes(edit router: http.Router<Text>) {
@@ -33,6 +34,16 @@ fn refuse_future(field: Str, at: Moment, now: Moment) {
   }
 }
 
+// A report with no `from` starts with the year 0, so an earlier call would be in none.
+fn refuse_before_reports(started_at: Moment) {
+  if started_at < Period {}.start() {
+    fail error.with_field(
+      error.bad_request("is before the year 0", code: "too_early"),
+      "started_at",
+    )
+  }
+}
+
 // Changes one part of a call, and keeps whatever else has been posted about it.
 fn update_call<E>(edit state: State, id: Str, change: fn(edit Posted) fails E) {
   var posted = state.calls.get(id) else Posted {}
@@ -44,6 +55,7 @@ data NewCall is Json { booking: Reference?, leg: format.Flat<Leg> }
 
 fn put_call(feed: Feed, request: Request, id: Name, new: NewCall) -> Response {
   database.write(request, feed.caller, (state, tx) => {
+    refuse_before_reports(new.leg.value.started_at)
     refuse_future("ended_at", new.leg.value.ended_at, tx.now)
     update_call(edit state, id, posted => {
       posted.first_leg = new.leg.value

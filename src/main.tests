@@ -99,6 +99,19 @@ test "a call with impossible times is refused" {
   })
 }
 
+test "a call that no report could count is refused" {
+  with_server(() => {
+    (phones, sue) = (with_key("feed", "phones"), with_key("supervisor", "sue"))
+    for (id, zone, status) in [("c1", "+00:01", 400), ("c2", "Z", 204)] {
+      call = leg("ann", "red", "0000-01-01T00:00:00{zone}", "0000-01-01T00:05:00Z")
+      expect phones.put("/calls/{id}", call.finish()).status() == status
+    }
+
+    expect sue.get("/calls/c1").status() == 404
+    expect sue.get("/reports/teams").int_at("center.problems") == 1
+  })
+}
+
 test "a transfer is part of its call, even if it's posted first, or twice" {
   with_server(() => {
     (phones, sue) = (with_key("feed", "phones"), with_key("supervisor", "sue"))
