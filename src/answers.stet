@@ -16,7 +16,7 @@ pub data Kind { reason: Reason?, after_disruption: Bool }
 // `total_time` is that of this call and all the later ones in its problem.
 pub data Answer { kind: Kind, verdict: Verdict, call_time: Duration, total_time: Duration }
 
-fn verdict(problem: Problem, position: Size, window: Window, now: Moment) -> Verdict {
+pub fn verdict(problem: Problem, position: Size, window: Window, now: Moment) -> Verdict {
   require position < problem.calls.size
 
   // Only a later call in the same problem counts against an agent.

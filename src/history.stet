@@ -98,6 +98,9 @@ fn indexed_call(id: Str, posted: Posted) -> Call {
 }
 
 pub fn problem_with(state: State, call: Call, window: Window) -> Problem {
+  claim problems_in(state, group_of(call), window).has(result)
+  claim result.calls.any(other => other.id == call.id)
+
   around = problems_in(state, group_of(call), window)
   around.first_where(problem => problem.calls.any(other => other.id == call.id))
     else panic("every call belongs to a problem")

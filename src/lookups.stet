@@ -66,6 +66,14 @@ data ProblemView {
 ProblemView is Json { writes_null = true }
 
 fn problem_view(problem: Problem, window: Window, now: Moment) -> ProblemView {
+  // What a supervisor is shown is the problem's own status, and each of its calls with its verdict.
+  claim result.status == problem.status(window, now)
+  claim result.calls.size == problem.calls.size
+  claim every i in 0..result.calls.size {
+    result.calls[i].call.value.id == problem.calls[i].id
+      and result.calls[i].verdict == answers.verdict(problem, i, window, now)
+  }
+
   judged = answers.answers_in(problem, window, now)
   ProblemView {
     id: problem.first_call().id,

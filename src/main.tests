@@ -234,10 +234,20 @@ test "a problem isn't resolved until the window has passed, whatever the agent r
     expect phones.put("/calls/c1/outcome", `{"outcome":"completed"}`).status() == 204
 
     wait(days * 24h - 2m)
-    expect sue.get("/calls/c1/problem").text_at("status") == "open"
+    expect_only_call_is(sue, resolved: false)
     wait(2m)
-    expect sue.get("/calls/c1/problem").text_at("status") == "resolved"
+    expect_only_call_is(sue, resolved: true)
   })
+}
+
+// Each of these routes reads the window and the clock for itself.
+fn expect_only_call_is(sue: TestClient, resolved: Bool) {
+  (status, settled) = if resolved { ("resolved", 1) } else { ("open", 0) }
+  expect sue.get("/calls/c1/problem").text_at("status") == status
+  expect sue.get("/bookings/ABC123/problems").text_at("problems.0.status") == status
+  expect sue.get("/reports/teams").int_at("center.resolved_first_call") == settled
+  expect sue.get("/reports/answers").int_at("answers.0.settled") == settled
+  expect sue.get("/reports/agents/ann").int_at("first_calls.resolved_first_call") == settled
 }
 
 test "a call with no booking has a problem of its own" {
