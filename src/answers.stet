@@ -53,6 +53,13 @@ pub fn verdict(problem: Problem, position: Size, window: Window, now: Moment) ->
   }
 }
 
+// Whether it has the time of the call at that position, and for a first call, that of them all.
+spec fn Answer.has_times_of(self, problem: Problem, position: Int) -> Bool {
+  0 <= position < problem.calls.size
+    and @call_time == problem.calls[position].handle_time()
+    and (position > 0 or @total_time == problem.calls.sum(call => call.handle_time()))
+}
+
 // Returns an answer for each of the problem's calls, in their order.
 pub fn answers_in(problem: Problem, window: Window, now: Moment) -> List<Answer> {
   claim result.size == problem.calls.size
@@ -62,8 +69,12 @@ pub fn answers_in(problem: Problem, window: Window, now: Moment) -> List<Answer>
       and result[i].kind.after_disruption == (problem.disruption is not none)
   }
 
+  claim every i in 0..result.size { result[i].has_times_of(problem, i) }
+
   var answers = List<Answer>(), total_time = problem.handle_time()
   for position, call in problem.calls {
+    invariant position > 0 or total_time == problem.handle_time()
+
     kind = Kind { reason: call.reason, after_disruption: problem.disruption is not none }
     call_time = call.handle_time()
     answers.push(Answer {
@@ -82,7 +93,7 @@ pub fn answers_in(problem: Problem, window: Window, now: Moment) -> List<Answer>
 // A call, and what came of it. `is_first` says whether it began its problem.
 pub data JudgedCall { call: Call, is_first: Bool, answer: Answer }
 
-// Whether this is the problem's call at that position, with its verdict and its kind.
+// Whether this is the problem's call at that position, with its verdict, its times and its kind.
 pub spec fn JudgedCall.is_at(
   self,
   problem: Problem,
@@ -94,6 +105,7 @@ pub spec fn JudgedCall.is_at(
     and @call == problem.calls[position]
     and @is_first == (position == 0)
     and @answer.verdict == verdict(problem, position, window, now)
+    and @answer.has_times_of(problem, position)
     and @answer.kind.reason == @call.reason
     and @answer.kind.after_disruption == (problem.disruption is not none)
 }

@@ -46,6 +46,19 @@ pub fn problems_in(state: State, group: Group, window: Window) -> List<Problem> 
   problems.chain(calls, changes_in(state, group), window)
 }
 
+// Whether it has the verdict, the kind and the times that its place in a stored problem gives it.
+pub spec fn is_judged_in_its_problem(
+  judged: JudgedCall,
+  state: State,
+  window: Window,
+  now: Moment,
+) -> Bool {
+  opaque
+  any problem in problems_in(state, group_of(judged.call), window) {
+    any position in 0..problem.calls.size { judged.is_at(problem, position, window, now) }
+  }
+}
+
 pub fn judged_in(state: State, group: Group, window: Window, now: Moment) -> List<JudgedCall> {
   // Each of the group's stored calls is judged once, and no other is.
   spec calls = result.map(it => it.call)
@@ -55,6 +68,7 @@ pub fn judged_in(state: State, group: Group, window: Window, now: Moment) -> Lis
 
   claim calls.all_distinct(call => call.id)
 
+  claim every judged in result { is_judged_in_its_problem(judged, state, window, now) }
   claim every judged in result { is_fair(judged, state, window, now) }
 
   chained = problems_in(state, group, window)
@@ -63,6 +77,7 @@ pub fn judged_in(state: State, group: Group, window: Window, now: Moment) -> Lis
   prove are_changes_of(changes, state, group)
   prove are_problems_of(found, state, group, changes, window)
   all = answers.judge(chained, window, now)
+  prove every judged in all { group_of(judged.call) == group }
   proof calls_are_fair(all, found, state, group, changes, window, now)
   all
 }
@@ -126,7 +141,7 @@ pub fn groups_in(state: State, period: Period) -> List<Group> {
     groups.add(group_with(row.key(), row.value().booking))
   }
 
-  groups.keys()
+  groups.into_list()
 }
 
 // The same, for just the calls that the agent was on.
@@ -139,7 +154,7 @@ pub fn groups_with(state: State, agent: Str, period: Period) -> List<Group> {
     .before((agent, period.end()))
   var groups = Set<Group>()
   for row in take rows { groups.add(group_with(row.key(), row.value().booking)) }
-  groups.keys()
+  groups.into_list()
 }
 
 // The judged calls of all these groups, one group after another.
@@ -173,6 +188,7 @@ pub proof fn period_has_each_call_once(state: State, period: Period, window: Win
   }
 
   claim all.all_distinct(it => it.call.id)
+  claim every judged in all { is_judged_in_its_problem(judged, state, window, now) }
   claim every judged in all { is_fair(judged, state, window, now) }
 
   groups_have_each_call_once(state, groups_in(state, period), window, now)

@@ -182,6 +182,7 @@ pub proof fn groups_have_each_call_once(
   }
 
   claim all.all_distinct(it => it.call.id)
+  claim every judged in all { is_judged_in_its_problem(judged, state, window, now) }
   claim every judged in all { is_fair(judged, state, window, now) }
 
   if groups.last() is some(last) {
