@@ -90,12 +90,50 @@ fn calls_in(state: State, group: Group) -> List<Call> {
   claim result.all_distinct(call => call.id)
 
   match group {
-    :on(booking) => {
-      rows = state.calls.all_with_key(it => it.booking, Text(booking)).to_list()
-      rows.map(((id, posted)) => indexed_call(id, posted))
-    }
+    :on(booking) => calls_on(state, booking)
     :lone(id) => if state.call(id) is some(call) and call.booking is none { [call] } else { [] }
   }
+}
+
+fn calls_on(state: State, booking: Booking) -> List<Call> {
+  claim every call in result { state.has_call(call) and call.booking == booking }
+  claim every call: Call {
+    if state.has_call(call) and call.booking == booking { result.has(call) }
+  }
+
+  claim result.all_distinct(call => call.id)
+
+  rows = state.calls.all_with_key(it => it.booking, Text(booking)).to_list()
+  prove rows.all_distinct(row => row.0)
+  prove every (id, posted) in rows { state.calls.row(id) == posted and posted.booking == booking }
+  calls = calls_from(rows)
+  prove every call: Call {
+    if state.has_call(call) and call.booking == booking { calls.has(call) }
+  } by {
+    prove state.calls.row(call.id) is some(posted)
+      and posted.first_leg is not none
+      and posted.booking == booking
+    prove rows.any(row => row.0 == call.id)
+    prove every i in 0..rows.size {
+      if rows[i].0 == call.id { calls[i] == call }
+    }
+  }
+
+  calls
+}
+
+fn calls_from(rows: [(Text, Posted)]) -> List<Call> {
+  claim result.size == rows.size
+  claim every i, (id, posted) in rows {
+    posted.call(id) == result[i] and result[i].id == id and result[i].booking == posted.booking
+  }
+
+  var calls = List<Call>()
+  for (id, posted) in rows {
+    calls.push(posted.call(id) else panic("only a call that has been posted is in an index"))
+  }
+
+  calls
 }
 
 fn changes_in(state: State, group: Group) -> List<FlightChange> {
@@ -106,10 +144,6 @@ fn changes_in(state: State, group: Group) -> List<FlightChange> {
 
   :on(booking) = group else return []
   state.flight_changes.all().under(Text(booking)).values()
-}
-
-fn indexed_call(id: Str, posted: Posted) -> Call {
-  posted.call(id) else panic("only a call that has been posted is in an index")
 }
 
 pub fn problem_with(state: State, call: Call, window: Window) -> Problem {

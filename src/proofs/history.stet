@@ -29,26 +29,38 @@ spec fn are_changes_of(changes: [FlightChange], state: State, group: Group) -> B
   }
 }
 
-// The problem's calls are different stored ones, and it has every call that's linked to one of
-// them.
-spec fn is_stored_problem(problem: Problem, state: State, window: Window) -> Bool {
+// The calls are different stored ones, and each repeats all of those before it.
+spec fn are_repeats(calls: [Call], state: State) -> Bool {
   opaque
-  (every j in 0..problem.calls.size {
-    every i in 0..j { is_repeat(problem.calls[j], problem.calls[i], state) }
-  })
-    and (every j in 1..problem.calls.size {
-      any i in 0..j {
-        is_prompt_repeat(problem.calls[j], problem.calls[i], state, window)
-      }
-    })
-    and every call in problem.calls {
-      every other: Call {
-        if is_prompt_repeat(other, call, state, window)
-            or is_prompt_repeat(call, other, state, window) {
-          problem.calls.has(other)
-        }
+  every j in 0..calls.size {
+    every i in 0..j { is_repeat(calls[j], calls[i], state) }
+  }
+}
+
+spec fn are_prompt(calls: [Call], state: State, window: Window) -> Bool {
+  opaque
+  every j in 1..calls.size {
+    any i in 0..j { is_prompt_repeat(calls[j], calls[i], state, window) }
+  }
+}
+
+// They include every stored call that's linked to one of them.
+spec fn are_complete(calls: [Call], state: State, window: Window) -> Bool {
+  opaque
+  every call in calls {
+    every other: Call {
+      if is_prompt_repeat(other, call, state, window)
+          or is_prompt_repeat(call, other, state, window) {
+        calls.has(other)
       }
     }
+  }
+}
+
+spec fn is_stored_problem(problem: Problem, state: State, window: Window) -> Bool {
+  are_repeats(problem.calls, state)
+    and are_prompt(problem.calls, state, window)
+    and are_complete(problem.calls, state, window)
 }
 
 proof fn repeat_is_as_chained(
@@ -86,20 +98,45 @@ proof fn problem_is_stored(
   require are_problems_of(found, state, group, changes, window), 0 <= at < found.size
   claim is_stored_problem(found[at], state, window)
 
-  calls = found[at].calls
   each_has_distinct_calls(found)
-  prove every call in calls { state.has_call(call) and group_of(call) == group }
+  prove every call in found[at].calls { state.has_call(call) and group_of(call) == group }
+  calls_are_repeats(found[at], state, group, changes, window)
+  calls_are_complete(found, at, state, group, changes, window)
+}
+
+proof fn calls_are_repeats(
+  problem: Problem,
+  state: State,
+  group: Group,
+  changes: [FlightChange],
+  window: Window,
+) {
+  require are_changes_of(changes, state, group), problem.calls.all_distinct(call => call.id)
+  require every call in problem.calls { state.has_call(call) and group_of(call) == group }
+  require problem.is_unbroken(changes), problem.is_linked(changes, window)
+  claim are_repeats(problem.calls, state) and are_prompt(problem.calls, state, window)
+
+  calls = problem.calls
   prove every j in 0..calls.size {
     every i in 0..j { is_repeat(calls[j], calls[i], state) }
   } by {
     repeat_is_as_chained(calls[j], calls[i], state, group, changes)
   }
+}
 
-  prove found[at].is_linked(changes, window)
-  prove every j in 1..calls.size {
-    any i in 0..j { is_prompt_repeat(calls[j], calls[i], state, window) }
-  }
+proof fn calls_are_complete(
+  found: [Problem],
+  at: Int,
+  state: State,
+  group: Group,
+  changes: [FlightChange],
+  window: Window,
+) {
+  require are_problems_of(found, state, group, changes, window), 0 <= at < found.size
+  claim are_complete(found[at].calls, state, window)
 
+  calls = found[at].calls
+  prove every call in calls { state.has_call(call) and group_of(call) == group }
   prove every call in calls {
     every other: Call {
       if is_prompt_repeat(other, call, state, window)
