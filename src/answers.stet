@@ -120,16 +120,7 @@ pub fn judge(take chained: List<Problem>, window: Window, now: Moment) -> List<J
   }
 
   var all = List<JudgedCall>()
-  for done, problem in take chained {
-    invariant all.map(it => it.call) == (old chained)[..done].flat_map(it => it.calls)
-    invariant every judged in all {
-      any earlier in old chained {
-        any position in 0..earlier.calls.size { judged.is_at(earlier, position, window, now) }
-      }
-    }
-
-    add_judged(edit all, problem, window, now)
-  }
+  for problem in take chained { add_judged(edit all, problem, window, now) }
 
   all
 }
@@ -143,13 +134,6 @@ fn add_judged(edit all: List<JudgedCall>, take problem: Problem, window: Window,
 
   answers = answers_in(problem, window, now)
   for position, call in take problem.into_calls() {
-    invariant all.size == old all.size + position and all[..old all.size] == old all
-    invariant all.map(it => it.call)
-      == (old all).map(it => it.call) + (old problem).calls[..position]
-    invariant every i in (old all.size)..all.size {
-      all[i].is_at(old problem, i - old all.size, window, now)
-    }
-
     all.push(JudgedCall { call, is_first: position == 0, answer: answers[position] })
   }
 }

@@ -83,7 +83,6 @@ pub fn Posted.call(self, id: Str) -> Call? {
   var last = 0
   for position, leg in legs {
     invariant last < legs.size and last <= position
-    invariant every i in 0..position { legs[i].ended_at <= legs[last].ended_at }
     invariant every i in last + 1..position { legs[i].ended_at < legs[last].ended_at }
 
     if leg.ended_at >= legs[last].ended_at { last = position }
@@ -121,7 +120,6 @@ proof fn legs_have_one_order(transfers: [Transfer], others: [Transfer]) {
   claim legs_of(transfers) == legs_of(others)
 
   permutation_map(transfers, others, transfer => transfer.leg)
-  prove is_permutation(legs_of(transfers), legs_of(others))
   permutation_sorted(
     legs_of(transfers),
     legs_of(others),

@@ -74,10 +74,7 @@ pub fn judged_in(state: State, group: Group, window: Window, now: Moment) -> Lis
   chained = problems_in(state, group, window)
   spec found = chained
   spec changes = changes_in(state, group)
-  prove are_changes_of(changes, state, group)
-  prove are_problems_of(found, state, group, changes, window)
   all = answers.judge(chained, window, now)
-  prove every judged in all { group_of(judged.call) == group }
   proof calls_are_fair(all, found, state, group, changes, window, now)
   all
 }
@@ -104,19 +101,11 @@ fn calls_on(state: State, booking: Booking) -> List<Call> {
   claim result.all_distinct(call => call.id)
 
   rows = state.calls.all_with_key(it => it.booking, Text(booking)).to_list()
-  prove rows.all_distinct(row => row.0)
-  prove every (id, posted) in rows { state.calls.row(id) == posted and posted.booking == booking }
   calls = calls_from(rows)
   prove every call: Call {
     if state.has_call(call) and call.booking == booking { calls.has(call) }
   } by {
-    prove state.calls.row(call.id) is some(posted)
-      and posted.first_leg is not none
-      and posted.booking == booking
     prove rows.any(row => row.0 == call.id)
-    prove every i in 0..rows.size {
-      if rows[i].0 == call.id { calls[i] == call }
-    }
   }
 
   calls

@@ -113,20 +113,16 @@ pub fn chain(calls: [Call], changes: [FlightChange], window: Window) -> List<Pro
   var problems = List<Problem>()
   for done, call in ordered {
     invariant problems.flat_map(problem => problem.calls) == ordered[..done]
-    invariant every problem in problems { problem.is_unbroken(changes) }
-    invariant every problem in problems { problem.is_linked(changes, window) }
-    invariant every problem in problems { problem.has_right_cause(changes, window) }
     invariant if problems.last() is some(latest) and done < ordered.size {
       latest.comes_before(ordered[done])
     }
 
+    // No call follows up a problem that was left behind before it was reached.
     invariant if is_one_booking { are_cut_off(problems, changes, window) }
     invariant if is_one_booking and problems.last() is some(latest) {
       latest.calls[0].booking == calls[0].booking
     }
 
-    prove if done + 1 < ordered.size { comes_before(call, ordered[done + 1]) }
-    prove if is_one_booking { call.booking == calls[0].booking }
     add_next(edit problems, call, changes, window)
   }
 

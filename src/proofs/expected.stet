@@ -62,8 +62,9 @@ proof fn share_is_near_average(portion: Int, amount: Int, part: Int, whole: Int)
   claim amount.floor_div(whole) * part <= portion <= amount.floor_div(whole) * part + part
 
   average = amount.floor_div(whole)
-  prove average * whole <= amount <= average * whole + whole
   prove average * whole * part <= amount * part <= (average * whole + whole) * part
+
+  // The exact share is between these two whole numbers, so rounding can't take it past either.
   share_keeps_order(portion, amount, part, whole, average * part)
   share_keeps_order(portion, amount, part, whole, average * part + part)
 }

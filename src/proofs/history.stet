@@ -99,7 +99,6 @@ proof fn problem_is_stored(
   claim is_stored_problem(found[at], state, window)
 
   each_has_distinct_calls(found)
-  prove every call in found[at].calls { state.has_call(call) and group_of(call) == group }
   calls_are_repeats(found[at], state, group, changes, window)
   calls_are_complete(found, at, state, group, changes, window)
 }
