@@ -16,6 +16,9 @@ SPEC.md is silent on these. Each says what the service does until the owner deci
 - **Who answers for a transferred call?** The agent who was on it last, and their team at the time.
 - **What about a call with no booking, or no reason?** It's a problem by itself, and is shown as
   untracked. It's in no rate, since nobody can tell whether that customer rang again.
+- **Are the minutes of an agent's problems their own figures?** We say yes, though they include
+  colleagues' time on transfers and later calls. So an agent who asks about a day with one problem can
+  work out how long the rest of it took, but not who took those calls or what they answered.
 
 ## Rules that must always hold
 1. Every call belongs to exactly one problem.
@@ -33,7 +36,8 @@ SPEC.md is silent on these. Each says what the service does until the owner deci
 - Related calls that overlap are one problem, and the one that began first counts as `called_again`.
 - A call's minutes are the sum of its legs, so two agents who are on at once both count, and time
   between legs doesn't. A transfer's times aren't checked against its call's.
-- If two agents stay to the end of a call, the one who joined later answers for it.
+- If two agents stay to the end of a call, the one who joined later answers for it. If two transfers
+  have just the same times, it's the agent whose name sorts last.
 - A transfer, reason or outcome whose call hasn't been posted is kept, and is shown nowhere until it is.
 - Figures always come from what's stored now. A late post, a correction or a new FOLLOW_UP_DAYS
   changes past reports, and can reopen a problem or change its id, which is that of its first call.

@@ -92,19 +92,52 @@ and a report on all of them took 5 seconds. A report on a seventh of them took a
 
 ## What's proved, and what's tested
 
-Proved, of the code that chains a booking's calls and judges them:
-- Each call that it's given ends up in exactly one problem, and calls are only linked if they share
-  a booking and a topic.
-- A call is made of its first leg and all of its stored transfers, and doesn't end until they all have.
-- Two calls are never in the same problem if a cancellation that it's given was announced after one
-  began, and by the time the other did. Only a later call in the same problem counts against an agent.
-- A problem is resolved exactly when it has a booking and a reason, and the window has passed since
-  the end of each of its calls. A call is only settled if its problem is resolved.
+The numbers are those of the rules in NOTES.md. `stet prove --list-claims` prints the claims.
 
-Only tested: finding a booking's calls and flight changes, that no link is missed, that calls further
-apart than the window aren't linked, the reports' arithmetic, who may use each route, and that
-crashes, retries and simultaneous posts lose nothing. Chaining and the reports' counts and minutes
-are compared with plain models on generated calls.
+### Proved
+- **Problems (1).** Each stored call is in exactly one problem. A call follows up another if they
+  share a booking and a topic, it began by the end of the other's window, and no stored disruption
+  came between their starts. Two such calls are always in the same problem, and a call is never
+  added to a problem unless it follows up one of its calls.
+- **Transfers (2).** A call is made of its first leg and all of its stored transfers, in whatever
+  order they arrived. It doesn't end until they all have, and the last agent on it answers for it.
+- **Cancellations (3).** Two calls are never in the same problem if a stored cancellation, or other
+  disruption, was announced after one began and by the time the other did. A call only counts
+  against its agent if a further stored call has its booking and topic, with no such disruption
+  between the two.
+- **The window (4).** A problem is resolved exactly when it has a booking and a reason, and the
+  window has passed since the end of each of its calls. A call is settled exactly if it's the last of
+  a resolved problem, and is `called_again` exactly if it isn't the last and its own window has passed.
+- **The supervisors' reports (1, 6).** The team report counts each problem that began in the period
+  once for the center, once for its team and once for its kind. The answer report counts each call
+  once, under its outcome. Each is counted with its verdict, and the rates and mean minutes are those
+  of the judged ones, to the nearest tenth.
+- **Expected figures (5).** A team's are the mean, over its judged problems, of the center's average
+  for each one's kind, apart from rounding, and so is an outcome's rate. A team that does as well as
+  the center at each kind is never shown as worse than expected. A problem is `after_disruption`
+  exactly if a stored disruption was announced in the window before it began.
+- **Writes (6).** No route removes a stored leg, reason, outcome or flight change, or stores a
+  transfer's id twice in one call. That's also checked on every write.
+- **Agents (7).** The check on an agent's report admits exactly that agent and supervisors. The report
+  is made only from calls that they were on, and counts none twice. Its outcomes and verdicts are
+  only those of the calls that they finished.
 
-Checked on every write: only a feed changes calls and flights, only an admin changes keys, and no
-stored leg, reason or outcome is removed.
+The proofs start at the stored rows and end at the records that are sent as JSON. They take the
+store's word for its tables and indexes, and say nothing of a request that panics or runs out of time.
+
+### Only tested
+- That each route uses the right check, key holder, period, window and time, and stores what was sent.
+- That an agent's report finds all of their calls, since the prover can't follow that index.
+- Adding up a call's minutes and an agent's, and `minutes_with_later_calls` for a call that isn't
+  the first of its problem. Also the order of a report's rows, and which reasons have which topic.
+- That the order of posts, retries and corrections changes no reply. Two servers are given the same
+  generated facts in different ways, and compared.
+- That crashes and simultaneous posts lose nothing.
+- That no reply to an agent, even a refusal, gives away another agent's figures. The whole server is
+  run with and without each of seven secrets, and the report is compared on generated ones. Timing
+  isn't tested, and NOTES.md says what an agent can work out from their own problems.
+
+Chaining and every figure of the three reports are also compared with plain models, on generated calls.
+
+### Checked on every write
+Only a feed changes calls and flights, and only an admin changes keys.
