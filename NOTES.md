@@ -36,8 +36,9 @@ SPEC.md is silent on these. Each says what the service does until the owner deci
 - Related calls that overlap are one problem, and the one that began first counts as `called_again`.
 - A call's minutes are the sum of its legs, so two agents who are on at once both count, and time
   between legs doesn't. A transfer's times aren't checked against its call's.
-- If two agents stay to the end of a call, the one who joined later answers for it. If two transfers
-  have just the same times, it's the agent whose name sorts last.
+- If two agents stay to the end of a call, the one who joined later answers for it. A transfer always
+  counts as joining after the first agent, whatever its times say. If two transfers have just the
+  same times, it's the agent whose name sorts last.
 - A transfer, reason or outcome whose call hasn't been posted is kept, and is shown nowhere until it is.
 - Figures always come from what's stored now. A late post, a correction or a new FOLLOW_UP_DAYS
   changes past reports, and can reopen a problem or change its id, which is that of its first call.

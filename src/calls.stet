@@ -78,6 +78,16 @@ pub fn Posted.call(self, id: Str) -> Call? {
     call.legs == [first] + legs_of(@transfers) and call.is_finished_by_last_leg()
   }
 
+  // If a transfer lasts to the end of the call, the latest such one to begin answers for it.
+  claim if result is some(call) {
+    every transfer in @transfers {
+      if transfer.leg.ended_at >= call.last_leg.ended_at {
+        @transfers.any(it => it.leg == call.last_leg)
+          and transfer.leg.started_at <= call.last_leg.started_at
+      }
+    }
+  }
+
   first = try @first_leg
   legs = [first] + legs_of(@transfers)
   var last = 0

@@ -24,7 +24,12 @@ test "an agent who consults another and comes back still answers for the call" {
 }
 
 test "if two agents stay to the end, the one who joined later answers for the call" {
-  expect call_with(leg("ann", 0, 9), [leg("cy", 5, 9), leg("bo", 2, 9)]).last_leg.agent == "cy"
+  (later, earlier) = each(("cy", "bo"), ("bo", "cy"))
+  expect call_with(leg("ann", 0, 9), [leg(later, 5, 9), leg(earlier, 2, 9)]).last_leg.agent == later
+}
+
+test "a transfer joins after the first agent, even if its clock says otherwise" {
+  expect call_with(leg("cy", 1, 9), [leg("bo", each(0, 1), 9)]).last_leg.agent == "bo"
 }
 
 test "a transfer isn't a call by itself" {
