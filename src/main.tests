@@ -226,6 +226,42 @@ test "a booking's calls are chained, and chained again when one is late or corre
   })
 }
 
+test "a booking's problems are listed in the order that they began, whatever their topics" {
+  with_server(() => {
+    (phones, sue) = (with_key("feed", "phones"), with_key("supervisor", "sue"))
+    for (id, reason, day) in [("c1", "refund", 20), ("c2", "seat", 2), ("c3", "refund", 1)] {
+      post_call(phones, id, "ABC123", reason, february(day, "10:00"), february(day, "10:05"))
+    }
+
+    listed = sue.get("/bookings/ABC123/problems")
+    expect List.filled_by(listed.int_at("problems.size"), i => listed.text_at("problems.{i}.id"))
+      == ["c3", "c2", "c1"]
+  })
+}
+
+test "every leg's minutes count for its agent and its problem, even one in the middle of a call" {
+  with_server(() => {
+    (phones, sue) = (with_key("feed", "phones"), with_key("supervisor", "sue"))
+    post_call(phones, "c1", "ABC123", "refund", february(1, "10:00"), february(1, "10:01"))
+    for number, (agent, from, to) in [
+      ("bo", "10:01", "10:03"),
+      ("ann", "10:03", "10:07"),
+      ("cy", "10:07", "10:15"),
+    ] {
+      transfer = leg(agent, "blue", february(1, from), february(1, to)).finish()
+      expect phones.put("/calls/c1/transfers/t{number}", transfer).status() == 204
+    }
+
+    expect sue.get("/calls/c1/problem").json_at("minutes") == "15.0"
+    expect sue.get("/reports/teams").json_at("center.minutes_per_problem") == "15.0"
+    for (agent, minutes, finished) in [("ann", "5.0", 0), ("bo", "2.0", 0), ("cy", "8.0", 1)] {
+      own = sue.get("/reports/agents/{agent}")
+      expect own.int_at("calls_handled") == 1 and own.json_at("minutes_handled") == minutes
+      expect own.int_at("first_calls.problems") == finished
+    }
+  })
+}
+
 test "a problem isn't resolved until the window has passed, whatever the agent recorded" {
   (setting, days) = each(("FOLLOW_UP_DAYS=2", 2), ("UNUSED=1", 7))
   scenarios.run(main, settings: ["ADMIN_TOKENS=root:{admin_token}", setting], () => {

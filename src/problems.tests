@@ -12,6 +12,26 @@ test "related reasons are chained, past a call about something else" {
   expect ids(chain(calls, [], week)) == ["a c", "b"]
 }
 
+// The rows of README.md's table.
+const topics: List<Text> = [
+  "new_booking name_correction",
+  "change_flight rebooking missed_connection flight_status",
+  "cancel_booking refund voucher wrong_charge compensation",
+  "bag_allowance delayed_bag damaged_bag",
+  "seat upgrade",
+  "special_assistance",
+  "loyalty",
+  "other",
+]
+
+test "two reasons are chained exactly if README.md gives them the same topic" {
+  (first, second) = (each(Reason.all), each(Reason.all))
+  are_listed_together =
+    topics.any(topic => topic.words().has(first.name) and topic.words().has(second.name))
+  expect ids(chain([call("a", first, 0), call("b", second, 5)], [], week))
+    == if are_listed_together { ["a b"] } else { ["a", "b"] }
+}
+
 test "the window runs from the end of a call, and each call starts it again" {
   first = call("a", :refund, 0)
   expect ids(chain([first, call("b", :refund, 169), call("c", :refund, 338)], [], week))
