@@ -177,6 +177,29 @@ test "parts of one call that are posted at the same time are all kept" {
   })
 }
 
+test "a post that's still arriving when its key is replaced or revoked saves nothing" {
+  is_replaced = each(true, false)
+
+  // `State.check_caller` refuses a quick post. The server library refuses a slow one before that.
+  (arrives_in, status) = each((500ms, 401), (10s, 503))
+  with_server(() => {
+    (phones, sue) = (with_key("feed", "phones"), with_key("supervisor", "sue"))
+    (posted, _) = tasks.all(
+      () => post_part(phones.with_slow_body(arrives_in), 2),
+      () => {
+        wait(arrives_in / 2)
+        if is_replaced {
+          _ = with_key("feed", "phones")
+        } else {
+          expect admin().delete("/keys/feed/phones").status() == 204
+        }
+      },
+    )
+
+    expect posted.status() == status and sue.get("/calls/c1").status() == 404
+  })
+}
+
 test "whatever fails, what was acknowledged is kept, and a retry counts once" {
   set_time_limit(120s)
   with_server(() => {
