@@ -58,9 +58,18 @@ The red team's two-minute call turns out to be a fourteen-minute problem.
 | that agent, or a supervisor | `GET /reports/agents/:agent` | One agent's figures. An agent's key has the name that the phone system gives them |
 | anyone | `GET /healthz` | |
 
-A feed may post in any order. Posting to the same path again replaces what was there, so it's safe
-to retry, and is how to correct a mistake. Reports take `from` and `to`, which are optional days in
-UTC, both included.
+A feed may post to different paths in any order. Posting to the same path again replaces all that
+was there, which is how to correct a mistake, and the last post to arrive wins. So:
+
+- A retry never counts twice, but one that arrives after a correction undoes it. To prevent that,
+  give each post an `Idempotency-Key` header of its own, and send the same one with its retries.
+  Each is remembered for a day, in about 400 bytes of memory.
+- Give each announcement its own id, even for the same flight. A cancellation that's replaced by a
+  later change no longer excuses the call that it prompted.
+- Leave `booking` out if it isn't known. A stand-in such as `UNKNOWN` chains strangers' calls together.
+
+Reports take `from` and `to`, which are optional days in UTC, both included. Any other parameter is
+ignored.
 
 | Topic | Reasons |
 |-|-|
@@ -101,6 +110,7 @@ The numbers are those of the rules in NOTES.md. `stet prove --list-claims` print
   added to a problem unless it follows up one of its calls.
 - **Transfers (2).** A call is made of its first leg and all of its stored transfers, in whatever
   order they arrived. It doesn't end until they all have, and the last agent on it answers for it.
+  If several stay to the end, that's the one whose transfer began last.
 - **Cancellations (3).** Two calls are never in the same problem if a stored cancellation, or other
   disruption, was announced after one began and by the time the other did. A call only counts
   against its agent if a further stored call has its booking and topic, with no such disruption
@@ -117,22 +127,26 @@ The numbers are those of the rules in NOTES.md. `stet prove --list-claims` print
   the center at each kind is never shown as worse than expected. A problem is `after_disruption`
   exactly if a stored disruption was announced in the window before it began.
 - **Writes (6).** No route removes a stored leg, reason, outcome or flight change, or stores a
-  transfer's id twice in one call. That's also checked on every write.
+  transfer's id twice in one call. That's also checked on every write. A later post can still replace
+  any of them, or clear a call's booking.
 - **Agents (7).** The check on an agent's report admits exactly that agent and supervisors. The report
   is made only from calls that they were on, and counts none twice. Its outcomes and verdicts are
   only those of the calls that they finished.
 
-The proofs start at the stored rows and end at the records that are sent as JSON. They take the
-store's word for its tables and indexes, and say nothing of a request that panics or runs out of time.
+The proofs start at the stored rows and end at the reports' records, before they're written as JSON.
+They take the store's word for its tables and indexes, and say nothing of a request that panics or
+runs out of time.
 
 ### Only tested
 - That each route uses the right check, key holder, period, window and time, and stores what was sent.
+- What a lookup of a call, a problem or a booking shows, apart from a problem's status, its calls'
+  ids and their verdicts, which are proved.
 - That an agent's report finds all of their calls, since the prover can't follow that index.
 - Adding up a call's minutes and an agent's, and `minutes_with_later_calls` for a call that isn't
   the first of its problem. Also the order of a report's rows, and which reasons have which topic.
-- That the order of posts, retries and corrections changes no reply. Two servers are given the same
-  generated facts in different ways, and compared.
-- That crashes and simultaneous posts lose nothing.
+- That replies depend only on the last post to each path, whatever came before it and in whatever
+  order. Two servers are given the same generated facts in different ways, and compared.
+- That crashes and simultaneous posts lose nothing, and that a key which ends during a post saves nothing.
 - That no reply to an agent, even a refusal, gives away another agent's figures. The whole server is
   run with and without each of seven secrets, and the report is compared on generated ones. Timing
   isn't tested, and NOTES.md says what an agent can work out from their own problems.
