@@ -9,16 +9,37 @@ SPEC.md is silent on these. Each says what the service does until the owner deci
   So a call for a refund doesn't follow up a call to rebook.
 - **How do we know that a cancellation prompted a call?** We can't, so the agent gets the benefit of
   the doubt. Any disruption to the booking that's announced after one call began, and by the time
-  the next began, makes the next a new problem, whatever it's about.
+  the next began, makes the next a new problem, whatever it's about. So a short delay excuses a
+  second call about a lost bag. But a cancellation that's announced a minute into the second call
+  excuses nothing, though the customer may have heard at the gate. We could count those too.
 - **What becomes of the problem that a disruption cut short?** It's resolved when its own window
   has passed, as if the later call had never been made. Leaving it out of the rates would lower the
   previous agent's, which rule 3 forbids.
 - **Who answers for a transferred call?** The agent who was on it last, and their team at the time.
+  A problem's kind doesn't say whether it was transferred, so a team that's handed the hard refunds
+  is compared with all refunds and looks bad, while the team that hands them on looks good. Making
+  that part of the kind would be closer to rule 5, but would hide the cost of needless transfers.
+- **Should a team's own problems be in the average that it's compared with?** They are, so a team
+  that's alone in handling a kind always does just as expected at it. The alternative is to show
+  no expectation for those.
+- **Who is blamed when related calls overlap?** They're one problem, and the one that began first is
+  `called_again`. So if a short call falls inside a long one, the short one's answer is `settled`,
+  and the long one's is said to have led to another call, though none came after it. We could leave
+  such calls out of the rates.
+- **Should posting a call again without its `booking` clear it?** It does, since the last post wins.
+  So if two systems post the same call and only one knows the booking, the order matters, in spite
+  of rule 6, and a repeat call can vanish from its problem. We could clear it only for `null`.
+- **How long after a call can its transfer be?** A transfer's times aren't checked against its
+  call's, since either may arrive first. One that's posted weeks later under the wrong id takes over
+  the call and extends its window, which can join two problems. With a limit, we could set it aside.
 - **What about a call with no booking, or no reason?** It's a problem by itself, and is shown as
-  untracked. It's in no rate, since nobody can tell whether that customer rang again.
+  untracked. It's in no rate, since nobody can tell whether that customer rang again. Nor does it
+  count against the booking's previous call, so leaving out reasons can raise a rate.
 - **Are the minutes of an agent's problems their own figures?** We say yes, though they include
   colleagues' time on transfers and later calls. So an agent who asks about a day with one problem can
-  work out how long the rest of it took, but not who took those calls or what they answered.
+  work out how long the rest of it took, but not who took those calls or what they answered. They
+  may know who passed them a call, and so learn that colleague's time on it. We could show agents
+  only their own minutes.
 
 ## Rules that must always hold
 1. Every call belongs to exactly one problem.
@@ -33,9 +54,8 @@ SPEC.md is silent on these. Each says what the service does until the owner deci
 
 ## Other rules
 - A call that starts at the very last moment of a window follows up the one before it.
-- Related calls that overlap are one problem, and the one that began first counts as `called_again`.
 - A call's minutes are the sum of its legs, so two agents who are on at once both count, and time
-  between legs doesn't. A transfer's times aren't checked against its call's.
+  between legs doesn't.
 - If two agents stay to the end of a call, the one who joined later answers for it. A transfer always
   counts as joining after the first agent, whatever its times say. If two transfers have just the
   same times, it's the agent whose name sorts last.
@@ -43,7 +63,6 @@ SPEC.md is silent on these. Each says what the service does until the owner deci
 - Figures always come from what's stored now. A late post, a correction or a new FOLLOW_UP_DAYS
   changes past reports, and can reopen a problem or change its id, which is that of its first call.
 - Nothing that was posted can be deleted. To withdraw a disruption, post it again as `requested`.
-- Posting a call again without its `booking` clears the booking.
 - A time more than 10 minutes ahead of the server's clock gets 400, as does a leg of over 24 hours,
   or a call that began before the year 0 in UTC. A call's 101st transfer gets 409.
 - Ids, booking references, flights and the names of agents and key holders are 1 to 128 ASCII
