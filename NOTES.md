@@ -3,43 +3,21 @@
 ## Open questions for the owner
 SPEC.md is silent on these. Each says what the service does until the owner decides.
 
-- **How long is the follow-up window?** Seven days from the end of a call, unless the setting
-  FOLLOW_UP_DAYS says otherwise. Each further call starts it again.
-- **Which reasons are related?** Those with the same topic, in a fixed list that README.md gives.
-  So a call for a refund doesn't follow up a call to rebook.
 - **How do we know that a cancellation prompted a call?** We can't, so the agent gets the benefit of
   the doubt. Any disruption to the booking that's announced after one call began, and by the time
   the next began, makes the next a new problem, whatever it's about. So a short delay excuses a
   second call about a lost bag. But a cancellation that's announced a minute into the second call
   excuses nothing, though the customer may have heard at the gate. We could count those too.
-- **What becomes of the problem that a disruption cut short?** It's resolved when its own window
-  has passed, as if the later call had never been made. Leaving it out of the rates would lower the
-  previous agent's, which rule 3 forbids.
 - **Who answers for a transferred call?** The agent who was on it last, and their team at the time.
   A problem's kind doesn't say whether it was transferred, so a team that's handed the hard refunds
   is compared with all refunds and looks bad, while the team that hands them on looks good. Making
   that part of the kind would be closer to rule 5, but would hide the cost of needless transfers.
-- **Should a team's own problems be in the average that it's compared with?** They are, so a team
-  that's alone in handling a kind always does just as expected at it. The alternative is to show
-  no expectation for those.
-- **Who is blamed when related calls overlap?** They're one problem, and the one that began first is
-  `called_again`. So if a short call falls inside a long one, the short one's answer is `settled`,
-  and the long one's is said to have led to another call, though none came after it. We could leave
-  such calls out of the rates.
 - **Should posting a call again without its `booking` clear it?** It does, since the last post wins.
   So if two systems post the same call and only one knows the booking, the order matters, in spite
   of rule 6, and a repeat call can vanish from its problem. We could clear it only for `null`.
 - **How long after a call can its transfer be?** A transfer's times aren't checked against its
   call's, since either may arrive first. One that's posted weeks later under the wrong id takes over
   the call and extends its window, which can join two problems. With a limit, we could set it aside.
-- **What about a call with no booking, or no reason?** It's a problem by itself, and is shown as
-  untracked. It's in no rate, since nobody can tell whether that customer rang again. Nor does it
-  count against the booking's previous call, so leaving out reasons can raise a rate.
-- **Are the minutes of an agent's problems their own figures?** We say yes, though they include
-  colleagues' time on transfers and later calls. So an agent who asks about a day with one problem can
-  work out how long the rest of it took, but not who took those calls or what they answered. They
-  may know who passed them a call, and so learn that colleague's time on it. We could show agents
-  only their own minutes.
 
 ## Rules that must always hold
 1. Every call belongs to exactly one problem.
@@ -53,7 +31,23 @@ SPEC.md is silent on these. Each says what the service does until the owner deci
    change what the figures are made from.
 
 ## Other rules
-- A call that starts at the very last moment of a window follows up the one before it.
+- The follow-up window is seven days from the end of a call, unless the setting FOLLOW_UP_DAYS says
+  otherwise. Each further call starts it again, even one that begins at its very last moment.
+- Reasons are related if they have the same topic, in a fixed list that README.md gives. So a call
+  for a refund doesn't follow up a call to rebook.
+- Any disruption between two calls separates them, whatever they're about. So a short delay excuses
+  a second call about a lost bag.
+- A problem that a disruption cut short is resolved when its own window has passed, as if the later
+  call had never been made.
+- Related calls that overlap are one problem, and the one that began first is `called_again`, even
+  if it ended last.
+- A call with no booking or no reason is a problem by itself, is shown as untracked, and is in no
+  rate. It doesn't count against the booking's previous call.
+- A team's own problems are in the average that it's compared with, so a team that's alone in
+  handling a kind always does just as expected at it.
+- The minutes of an agent's problems are their own figures, though they include colleagues' time on
+  transfers and later calls. So an agent can work out how long the rest of a problem took. They
+  aren't shown who took those calls, or what they answered.
 - A call's minutes are the sum of its legs, so two agents who are on at once both count, and time
   between legs doesn't.
 - If two agents stay to the end of a call, the one who joined later answers for it. A transfer always
