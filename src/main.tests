@@ -443,6 +443,47 @@ test "an agent sees their own figures, and a cancellation isn't held against the
   })
 }
 
+// A time in November 2026, given as "10:00" or as "10:00:01".
+fn november(day: Int, time_of_day: Str) -> Text {
+  "2026-11-{day.zero_pad(2)}T{time_of_day}{if time_of_day.size == 5 { ":00" } else { "" }}Z"
+}
+
+// Posts a call that Ann takes on that day in November, from 10:00 to 10:05.
+fn ring(phones: TestClient, id: Str, booking: Str, day: Int, reason: Str = "refund") {
+  post_call(phones, id, booking, reason, november(day, "10:00"), november(day, "10:05"))
+}
+
+// The id and verdict of each of a booking's calls, problem by problem.
+fn verdicts(sue: TestClient, booking: Str) -> List<Text> {
+  listed = json.parse(sue.get("/bookings/{booking}/problems").body)
+  listed.at("problems").items().map(problem => {
+    problem.at("calls")
+      .items()
+      .map(call => "{call.at("id").text()} {call.at("verdict").text()}")
+      .join(", ")
+  })
+}
+
+test "a call that's posted again without its booking stays in its problem, and null clears it" {
+  with_server(() => {
+    (phones, sue) = (with_key("feed", "phones"), with_key("supervisor", "sue"))
+    ring(phones, "c1", "A", 2)
+    ring(phones, "c2", "A", 4)
+
+    longer = leg("ann", "red", november(4, "10:00"), november(4, "10:06"))
+    without_booking = longer.finish()
+    expect phones.put("/calls/c2", without_booking).status() == 204
+    expect verdicts(sue, "A") == ["c1 called_again, c2 settled"]
+    expect sue.get("/calls/c1/problem").json_at("minutes") == "11.0"
+
+    for body in [longer.raw("booking", "null").finish(), without_booking] {
+      expect phones.put("/calls/c2", body).status() == 204
+      expect verdicts(sue, "A") == ["c1 settled"]
+      expect sue.get("/calls/c2/problem").text_at("calls.0.verdict") == "untracked"
+    }
+  })
+}
+
 // Something about Bo that's none of Ann's business. In `post_february` he took c1, which followed
 // up her c0, and c5, which was for the same reason as hers.
 type Secret =
