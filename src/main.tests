@@ -689,6 +689,62 @@ test "the order of posts, retries and corrections makes no difference to any rep
   expect shown_after(jumbled(posts, mistakes.posts(), seed), restarts) == shown_after(posts, false)
 }
 
+// A post about the call c1. Only the last two say anything of its booking.
+type Post = another_part(Part) | no_booking(Stint) | null_booking(Stint) | booking(Stint, Trip)
+type Part = Int where 0 <= it <= 4
+
+test "a call keeps its booking until a post gives another, or null" (posts: [Post; 24]) {
+  with_server(() => {
+    (phones, sue) = (with_key("feed", "phones"), with_key("supervisor", "sue"))
+    expect post_part(phones, 2).status() == 204
+
+    var on: Trip? = none
+    for post in posts {
+      reply = match post {
+        :another_part(part) => post_part(phones, part)
+        :no_booking(stint) => phones.put("/calls/c1", stint.leg(1, 0).finish())
+        :null_booking(stint) => {
+          on = none
+          phones.put("/calls/c1", stint.leg(1, 0).raw("booking", "null").finish())
+        }
+        :booking(stint, trip) => {
+          on = trip
+          phones.put("/calls/c1", stint.leg(1, 0).put("booking", trip.name).finish())
+        }
+      }
+
+      expect reply.status() == 204
+      shown = sue.get("/calls/c1")
+      expect shown.json_at("booking") == json.encode(on.map(trip => trip.name.upper_ascii()))
+      for trip in Trip.all {
+        expect verdicts(sue, trip.name).size == if on == trip { 1 } else { 0 }
+      }
+
+      // The rest of the post replaces what was there.
+      if post is :no_booking(stint) | :null_booking(stint) | :booking(stint, _) {
+        expect shown.json_at("legs.0") == stint.leg(1, 0).finish().replace(":00Z", ":00.000Z")
+      }
+    }
+  })
+}
+
+test "if two systems post a call at the same time, and one knows its booking, it has that booking" {
+  with_server(() => {
+    (phones, bookings) = (with_key("feed", "phones"), with_key("feed", "bookings"))
+    call = leg("ann", "red", february(1, "10:00"), february(1, "10:05"))
+    statuses = simulate(
+      only: [],
+      () => tasks.all(
+        () => bookings.put("/calls/c1", call.put("booking", "A").finish()).status(),
+        () => phones.put("/calls/c1", call.finish()).status(),
+      ),
+    )
+
+    expect statuses == (204, 204)
+    expect with_key("supervisor", "sue").get("/calls/c1").json_at("booking") == `"A"`
+  })
+}
+
 // There's one airline, so everything is shared, and only the roles differ.
 fn set_up_center(name: Str) -> Customer {
   feed = with_key("feed", name)
