@@ -12,9 +12,6 @@ SPEC.md is silent on these. Each says what the service does until the owner deci
   A problem's kind doesn't say whether it was transferred, so a team that's handed the hard refunds
   is compared with all refunds and looks bad, while the team that hands them on looks good. Making
   that part of the kind would be closer to rule 5, but would hide the cost of needless transfers.
-- **Should posting a call again without its `booking` clear it?** It does, since the last post wins.
-  So if two systems post the same call and only one knows the booking, the order matters, in spite
-  of rule 6, and a repeat call can vanish from its problem. We could clear it only for `null`.
 - **How long after a call can its transfer be?** A transfer's times aren't checked against its
   call's, since either may arrive first. One that's posted weeks later under the wrong id takes over
   the call and extends its window, which can join two problems. With a limit, we could set it aside.
@@ -29,6 +26,7 @@ SPEC.md is silent on these. Each says what the service does until the owner deci
 6. Nothing that was posted is lost or counted twice, in whatever order it arrives.
 7. An agent sees their own figures and nobody else's, and only the phone and booking systems can
    change what the figures are made from.
+8. A call keeps its booking until a post gives another, or `null`.
 
 ## Other rules
 - The follow-up window is seven days from the end of a call, unless the setting FOLLOW_UP_DAYS says

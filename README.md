@@ -46,7 +46,7 @@ The red team's two-minute call turns out to be a fourteen-minute problem.
 |-|-|-|
 | admin | `POST /keys` | `role` (`feed`, `supervisor` or `agent`) and `name`. The `key` is shown once |
 | admin | `GET /keys`, `DELETE /keys/:role/:name` | Lists the holders, or revokes a key |
-| feed | `PUT /calls/:id` | The first agent's leg: `agent`, `team`, `started_at`, `ended_at`, and the `booking` if there is one |
+| feed | `PUT /calls/:id` | The first agent's leg: `agent`, `team`, `started_at`, `ended_at`, and the `booking` if it's known |
 | feed | `PUT /calls/:id/transfers/:transfer_id` | A further leg: `agent`, `team`, `started_at`, `ended_at` |
 | feed | `PUT /calls/:id/reason` | `reason` |
 | feed | `PUT /calls/:id/outcome` | `outcome` |
@@ -59,7 +59,8 @@ The red team's two-minute call turns out to be a fourteen-minute problem.
 | anyone | `GET /healthz` | |
 
 A feed may post to different paths in any order. Posting to the same path again replaces all that
-was there, which is how to correct a mistake, and the last post to arrive wins. So:
+was there, which is how to correct a mistake, and the last post to arrive wins. The exception is a
+call's `booking`, which is kept if it's left out, and is cleared by `"booking": null`. So:
 
 - A retry never counts twice, but one that arrives after a correction undoes it. To prevent that,
   give each post an `Idempotency-Key` header of its own, and send the same one with its retries.
@@ -144,8 +145,9 @@ runs out of time.
 - That an agent's report finds all of their calls, since the prover can't follow that index.
 - Adding up a call's minutes and an agent's, and `minutes_with_later_calls` for a call that isn't
   the first of its problem. Also the order of a report's rows, and which reasons have which topic.
-- That replies depend only on the last post to each path, whatever came before it and in whatever
-  order. Two servers are given the same generated facts in different ways, and compared.
+- That a call keeps its booking until a post gives another, or `null` (8), on generated posts.
+- That replies otherwise depend only on the last post to each path, whatever came before it and in
+  whatever order. Two servers are given the same generated facts in different ways, and compared.
 - That crashes and simultaneous posts lose nothing, and that a key which ends during a post saves nothing.
 - That no reply to an agent, even a refusal, gives away another agent's figures. The whole server is
   run with and without each of seven secrets, and the report is compared on generated ones. Timing

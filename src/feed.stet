@@ -51,7 +51,8 @@ fn update_call<E>(edit state: State, id: Str, change: fn(edit Posted) fails E) {
   state.calls.put(id, posted)
 }
 
-data NewCall is Json { booking: Reference?, leg: format.Flat<Leg> }
+// A sender that doesn't know the booking leaves it out, which keeps the stored one. Null clears it.
+data NewCall is Json { booking: Reference??, leg: format.Flat<Leg> }
 
 fn put_call(feed: Feed, request: Request, id: Name, new: NewCall) -> Response {
   database.write(request, feed.caller, (state, tx) => {
@@ -59,7 +60,7 @@ fn put_call(feed: Feed, request: Request, id: Name, new: NewCall) -> Response {
     refuse_future("ended_at", new.leg.value.ended_at, tx.now)
     update_call(edit state, id, posted => {
       posted.first_leg = new.leg.value
-      posted.booking = new.booking.map(it => names.booking(it))
+      if new.booking is some(given) { posted.booking = given.map(it => names.booking(it)) }
     })
 
     http.empty(204)

@@ -599,17 +599,7 @@ fn Stories.posts(self) -> List<(Text, Text)> {
   var posts = List<(Text, Text)>()
   for number, story in @calls {
     (path, day) = ("/calls/c{number}", 5 + 7 * story.week)
-    call = story.first.leg(day, 0)
-    posts.push(
-      (
-        path,
-        if story.trip is some(trip) {
-          call.put("booking", trip.name).finish()
-        } else {
-          call.finish()
-        },
-      )
-    )
+    posts.push((path, story.first.leg(day, 0).put("booking", story.trip?.name).finish()))
     posts.push(("{path}/reason", json.object().put("reason", story.subject.name).finish()))
     posts.push(("{path}/outcome", json.object().put("outcome", story.response.name).finish()))
     for position, transfer in story.transfers.first_items(number) {
