@@ -484,6 +484,47 @@ test "a call that's posted again without its booking stays in its problem, and n
   })
 }
 
+test "a cancellation that's announced up to 30 minutes after a call began has prompted it" {
+  with_server(() => {
+    (feed, sue) = (with_key("feed", "bookings"), with_key("supervisor", "sue"))
+    ring(feed, "d1", "B", 2, "change_flight")
+    ring(feed, "d2", "B", 4, "rebooking")
+    for at in ["10:01:00", "10:30:00"] {
+      expect cancel_flight(feed, "B", november(4, at)).status() == 204
+      expect verdicts(sue, "B") == ["d1 settled", "d2 settled"]
+      expect sue.get("/calls/d1/problem").json_at("disruption") == "null"
+      expect sue.get("/calls/d2/problem").text_at("disruption.announced_at")
+        == "2026-11-04T{at}.000Z"
+    }
+
+    for (kind, at) in [
+      ("cancellation", "10:30:01"),
+      ("delay", "10:01:00"),
+      ("diversion", "10:01:00"),
+      ("schedule_change", "10:01:00"),
+    ] {
+      change =
+        json.object().put("flight", "XY12").put("kind", kind).put("announced_at", november(4, at))
+      expect feed.put("/bookings/B/flight-changes/f1", change.finish()).status() == 204
+      expect verdicts(sue, "B") == ["d1 called_again, d2 settled"]
+    }
+  })
+}
+
+test "a cancellation just after the first of two calls began is the disruption of both problems" {
+  with_server(() => {
+    (feed, sue) = (with_key("feed", "bookings"), with_key("supervisor", "sue"))
+    ring(feed, "d1", "B", 2, "change_flight")
+    ring(feed, "d2", "B", 4, "rebooking")
+    expect cancel_flight(feed, "B", november(2, "10:20")).status() == 204
+    expect verdicts(sue, "B") == ["d1 settled", "d2 settled"]
+
+    (report, kind) = (sue.get("/reports/teams"), ["reason", "after_disruption", "problems"])
+    expect fields(report, "kinds.0", kind) == `"change_flight" true 1`
+    expect fields(report, "kinds.1", kind) == `"rebooking" true 1`
+  })
+}
+
 // Something about Bo that's none of Ann's business. In `post_february` he took c1, which followed
 // up her c0, and c5, which was for the same reason as hers.
 type Secret =
