@@ -12,8 +12,8 @@ spec fn is_repeat(later: Call, earlier: Call, state: State) -> Bool {
     and every change: FlightChange {
       not (earlier.booking is some(booking)
         and state.has_change(booking, change)
-        and change.kind is not :requested
-        and earlier.started_at < change.announced_at <= later.started_at)
+        and earlier.started_at < change.announced_at
+        and problems.is_in_time_for(change, later))
     }
 }
 

@@ -9,10 +9,18 @@ pub spec fn share_a_matter(a: Call, b: Call) -> Bool {
     and a.reason?.topic == b.reason?.topic
 }
 
-// Whether the airline changed a flight after `earlier` began, and by the time that `later` did.
+// Whether the airline changed a flight in time to prompt the call. That's by the time it began, or
+// for a cancellation, up to 30 minutes later.
+pub spec fn is_in_time_for(change: FlightChange, call: Call) -> Bool {
+  change.kind is not :requested
+    and (change.announced_at <= call.started_at
+      or (change.kind is :cancellation and change.announced_at - call.started_at <= 30m))
+}
+
+// Whether the airline changed a flight after `earlier` began, and in time to prompt `later`.
 pub spec fn is_disrupted(earlier: Call, later: Call, changes: [FlightChange]) -> Bool {
   any change in changes {
-    change.kind is not :requested and earlier.started_at < change.announced_at <= later.started_at
+    earlier.started_at < change.announced_at and is_in_time_for(change, later)
   }
 }
 
@@ -63,10 +71,11 @@ pub spec fn Problem.is_apart_from(
   }
 }
 
-// It has a disruption exactly if the airline changed a flight in the window before its first call.
+// It has a disruption exactly if the airline changed a flight in time to prompt its first call, and
+// no more than a window before it.
 pub spec fn Problem.has_right_cause(self, changes: [FlightChange], window: Window) -> Bool {
-  began = @calls[0].started_at
+  first = @calls[0]
   (@disruption is not none) == any change in changes {
-    change.kind is not :requested and 0s <= began - change.announced_at <= window.length
+    is_in_time_for(change, first) and first.started_at - change.announced_at <= window.length
   }
 }

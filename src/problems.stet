@@ -90,7 +90,22 @@ pub fn chain(calls: [Call], changes: [FlightChange], window: Window) -> List<Pro
     }
   }
 
-  // Those two hold of any two calls in a problem, which are in the order that they began.
+  // A call that began up to 30 minutes before a cancellation was announced is never in a problem
+  // with another that began before the announcement, so it can't count against that one's agent.
+  claim every problem in result {
+    every change in changes {
+      every i, prompted in problem.calls {
+        every j, other in problem.calls {
+          not (i != j
+            and change.kind is :cancellation
+            and 0s <= change.announced_at - prompted.started_at <= 30m
+            and other.started_at < change.announced_at)
+        }
+      }
+    }
+  }
+
+  // Those three hold of any two calls in a problem, which are in the order that they began.
   claim every problem in result { problem.is_unbroken(changes) }
 
   // A call is only linked to those before it if it follows one of them up.
@@ -103,7 +118,7 @@ pub fn chain(calls: [Call], changes: [FlightChange], window: Window) -> List<Pro
     }
   }
 
-  // A problem is put down to a disruption exactly if there was one in the window before it.
+  // A problem is put down to a disruption exactly if there was a recent one in time to prompt it.
   claim every problem in result { problem.has_right_cause(changes, window) }
 
   // In this order, a call can only follow up the latest problem.

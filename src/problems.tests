@@ -1,6 +1,6 @@
 import ./codes { Reason }
 import ./flights { ChangeKind }
-import ./samples { at, call, change, week }
+import ./samples { at, call, call_at, change, change_at, week }
 
 // Each problem as its calls' ids, such as "a b".
 fn ids(problems: [Problem]) -> List<Text> {
@@ -77,6 +77,14 @@ test "a disruption is fresh if it's announced after one call began, and by the s
   expect ids(chain(calls, [change(:cancellation, each(9, 10, 21))], week)) == ["a b"]
 }
 
+test "calls in the 30 minutes before a cancellation are each a problem, even if they're tied" {
+  calls = [call("a", :refund, 1), call_at("b", :refund, at(1) + each(0s, 10m), 5m)]
+  cancellation = change_at(:cancellation, at(1) + 30m)
+  problems = chain(calls + [call("c", :refund, 2)], [cancellation], week)
+  expect ids(problems) == ["a", "b", "c"]
+  expect problems.all(problem => problem.disruption == cancellation)
+}
+
 test "a change that the customer asked for doesn't start a problem" {
   calls = [call("a", :change_flight, 1), call("b", :change_flight, 5)]
   problems = chain(calls, [change(:requested, 0), change(:requested, 3)], week)
@@ -89,13 +97,19 @@ test "a problem is put down to the latest disruption in the window before it" {
   expect chain([call("a", :refund, each(1, 173))], changes, week)[0].disruption is none
 }
 
+test "of a delay just before a call and a cancellation just after, the later is its disruption" {
+  changes = [change_at(:cancellation, at(4) + 1m), change(:delay, 4), change_at(:delay, at(4) + 2m)]
+  expect chain([call("a", :refund, 4)], changes, week)[0].disruption == changes[0]
+}
+
 expect chain([], [], week).is_empty()
 
-// A plain model, which calls nothing of the code's. Its times are few, so that ties are common.
-type Hour = Int where 0 <= it <= 20
-type Hours = Int where 0 <= it <= 4
+// A plain model, which calls nothing of the code's. Its times are a few quarters of an hour, so
+// that ties are common.
+type Quarter = Int where 0 <= it <= 20
+type Quarters = Int where 0 <= it <= 4
 type Subject = refund | voucher | seat | unknown
-data Ring { subject: Subject, hour: Hour, hours: Hours }
+data Ring { subject: Subject, start: Quarter, length: Quarters }
 
 fn Ring.is_related_to(self, other: Ring) -> Bool {
   match (@subject, other.subject) {
@@ -104,19 +118,21 @@ fn Ring.is_related_to(self, other: Ring) -> Bool {
   }
 }
 
-// A call joins the problem of any earlier related call that ended at most three hours before it,
-// unless the airline changed a flight in between.
-fn model(rings: [Ring], changes: [(ChangeKind, Hour)]) -> List<Text> {
+// A call joins the problem of any earlier related call that ended at most three quarters before it,
+// unless the airline changed a flight in between, or canceled one in the next two quarters.
+fn model(rings: [Ring], changes: [(ChangeKind, Quarter)]) -> List<Text> {
   var groups = List<List<Int>>()
-  for i in range_of(rings).sorted_by(i => (rings[i].hour, rings[i].hours, i)) {
+  for i in range_of(rings).sorted_by(i => (rings[i].start, rings[i].length, i)) {
     ring = rings[i]
     found = groups.find_where(group => group.any(earlier => {
       before = rings[earlier]
       before.is_related_to(ring)
-        and ring.hour <= before.hour + before.hours + 3
-        and not changes.any(
-          ((kind, hour)) => kind != :requested and before.hour < hour <= ring.hour
-        )
+        and ring.start <= before.start + before.length + 3
+        and not changes.any(((kind, announced)) => match kind {
+          :requested => false
+          :cancellation => before.start < announced <= ring.start + 2
+          else => before.start < announced <= ring.start
+        })
     }))
 
     if found is some(position) { groups[position].push(i) } else { groups.push([i]) }
@@ -129,14 +145,15 @@ fn range_of(rings: [Ring]) -> List<Int> { List.filled_by(rings.size, i => i) }
 
 test "chaining agrees with a plain model, in either order" (
   rings: List<Ring>,
-  announced: List<(ChangeKind, Hour)>,
+  announced: List<(ChangeKind, Quarter)>,
 ) {
   calls = range_of(rings).map(i => {
-    call(i.zero_pad(6), Reason.from_name(rings[i].subject.name), rings[i].hour, rings[i].hours * 1h)
+    Ring { subject, start, length } = rings[i]
+    call_at(i.zero_pad(6), Reason.from_name(subject.name), at(0) + start * 15m, length * 15m)
   })
 
-  changes = announced.map(((kind, hour)) => change(kind, hour))
+  changes = announced.map(((kind, quarter)) => change_at(kind, at(0) + quarter * 15m))
   expected = model(rings, announced)
-  expect ids(chain(calls, changes, Window { length: 3h })) == expected
-  expect ids(chain(calls.reversed(), changes, Window { length: 3h })) == expected
+  expect ids(chain(calls, changes, Window { length: 45m })) == expected
+  expect ids(chain(calls.reversed(), changes, Window { length: 45m })) == expected
 }

@@ -32,8 +32,14 @@ data Ring {
 
 type Rings = List<Ring> where it.size <= 60
 
-// Flights are changed at 23:00. The window is two days, and it's midnight at the start of day 7.
-data World { rings: Rings, changed: List<(Trip, Day, ChangeKind)> }
+// A flight is changed at 23:00, or else in one of the day's first slots, among the calls.
+type Slot = Int where 0 <= it <= 12
+data Change { trip: Trip, day: Day, slot: Slot?, kind: ChangeKind }
+
+fn Change.minute(self) -> Int { @day * 1440 + 10 * (@slot else 138) }
+
+// The window is two days, and it's midnight at the start of day 7.
+data World { rings: Rings, changed: List<Change> }
 
 const window = Window { length: 48h }
 const now_minute = 7 * 1440
@@ -53,11 +59,13 @@ fn World.positions(self) -> List<Int> { List.filled_by(@rings.size, i => i) }
 
 fn Ring.is_tracked(self) -> Bool { @trip is not none and @subject is not none }
 
-// Whether the airline changed one of the trip's flights on a day from `first` to `last`.
+// Whether the airline changed one of the trip's flights in a minute from `first` to `last`, or
+// canceled one in the next 30.
 fn World.is_disrupted(self, trip: Trip?, first: Int, last: Int) -> Bool {
-  @changed.any(
-    ((changed, day, kind)) => changed == trip and kind != :requested and first <= day <= last
-  )
+  @changed.any(change => {
+    until = if change.kind == :cancellation { last + 30 } else { last }
+    change.trip == trip and change.kind != :requested and first <= change.minute() <= until
+  })
 }
 
 fn World.follow_up(self, i: Int) -> Int? {
@@ -72,7 +80,7 @@ fn World.follow_up(self, i: Int) -> Int? {
   })
 
   next = try later.min_by(j => @start(j))
-  excused = @is_disrupted(ring.trip, ring.day, @rings[next].day - 1)
+  excused = @is_disrupted(ring.trip, @start(i) + 1, @start(next))
   if excused or @start(next) > @start(i) + ring.length() + 2880 { none } else { next }
 }
 
@@ -95,11 +103,11 @@ fn World.fates(self) -> List<Fate> {
   @positions().map(i => {
     var first = i
     while follow_ups.find(first) is some(earlier) { first = earlier }
-    (ring, began) = (@rings[i], @rings[first].day)
+    (ring, began) = (@rings[i], @start(first))
     Fate {
       ring,
       is_first: first == i,
-      kind: (ring.subject?.name else "", @is_disrupted(ring.trip, began - 2, began - 1)),
+      kind: (ring.subject?.name else "", @is_disrupted(ring.trip, began - 2880, began)),
       is_judged: ring.is_tracked() and @start(i) + ring.length() + 2880 < now_minute,
       is_followed: follow_ups[i] is not none,
       total_minutes: @minutes_from(i),
@@ -186,10 +194,9 @@ fn World.stored(self) -> State {
     state.calls.put("c{i}", posted)
   }
 
-  for i, (trip, day, kind) in @changed {
-    change = FlightChange { flight: "XY12", kind, announced_at: moment(day * 1440 + 1380) }
-
-    state.flight_changes.put((trip.name.upper_ascii(), "f{i}"), change)
+  for i, it in @changed {
+    change = FlightChange { flight: "XY12", kind: it.kind, announced_at: moment(it.minute()) }
+    state.flight_changes.put((it.trip.name.upper_ascii(), "f{i}"), change)
   }
 
   state
