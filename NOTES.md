@@ -3,11 +3,6 @@
 ## Open questions for the owner
 SPEC.md is silent on these. Each says what the service does until the owner decides.
 
-- **How do we know that a cancellation prompted a call?** We can't, so the agent gets the benefit of
-  the doubt. Any disruption to the booking that's announced after one call began, and by the time
-  the next began, makes the next a new problem, whatever it's about. So a short delay excuses a
-  second call about a lost bag. But a cancellation that's announced a minute into the second call
-  excuses nothing, though the customer may have heard at the gate. We could count those too.
 - **Who answers for a transferred call?** The agent who was on it last, and their team at the time.
   A problem's kind doesn't say whether it was transferred, so a team that's handed the hard refunds
   is compared with all refunds and looks bad, while the team that hands them on looks good. Making
@@ -19,7 +14,9 @@ SPEC.md is silent on these. Each says what the service does until the owner deci
 ## Rules that must always hold
 1. Every call belongs to exactly one problem.
 2. A transfer is part of the same call, and is never taken for the customer ringing again.
-3. A call prompted by a new flight cancellation never counts against the previous agent.
+3. A call prompted by a new flight cancellation never counts against the previous agent. So one
+   that began no more than 30 minutes before a cancellation was announced never counts against the
+   agent of a call that began before that announcement.
 4. No problem is called resolved until its follow-up window has passed.
 5. A team is compared with what its own mix of problems would predict, so hard problems don't make
    it look bad.
@@ -33,8 +30,13 @@ SPEC.md is silent on these. Each says what the service does until the owner deci
   otherwise. Each further call starts it again, even one that begins at its very last moment.
 - Reasons are related if they have the same topic, in a fixed list that README.md gives. So a call
   for a refund doesn't follow up a call to rebook.
+- A disruption separates two calls if it was announced after the earlier one began, and by the time
+  the later one did. A cancellation may be up to 30 minutes later than that, so each call in the 30
+  minutes before one is a problem by itself.
 - Any disruption between two calls separates them, whatever they're about. So a short delay excuses
   a second call about a lost bag.
+- A problem's `disruption` is the latest one announced in the window before its first call began, or
+  for a cancellation, up to 30 minutes after.
 - A problem that a disruption cut short is resolved when its own window has passed, as if the later
   call had never been made.
 - Related calls that overlap are one problem, and the one that began first is `called_again`, even

@@ -94,7 +94,7 @@ The outcomes are `completed`, `explained`, `refused`, `told_to_wait`, `callback_
   the period in which it began and to the team that finished its first call, along with all of its
   minutes so far.
 - A problem's kind is its first reason, and whether the booking had a disruption in the window before
-  it. A team's `expected_…` figures are what it would have if each of its problems went like the
+  it, or a cancellation in its first 30 minutes. A team's `expected_…` figures are what it would have if each of its problems went like the
   center's average for that kind, in the same period. An outcome's is worked out in the same way.
 
 The data is kept in memory, and journaled to disk. On four cores, a million calls took about 200 MB,
@@ -107,15 +107,16 @@ The numbers are those of the rules in NOTES.md. `stet prove --list-claims` print
 ### Proved
 - **Problems (1).** Each stored call is in exactly one problem. A call follows up another if they
   share a booking and a topic, it began by the end of the other's window, and no stored disruption
-  came between their starts. Two such calls are always in the same problem, and a call is never
+  separates them. Two such calls are always in the same problem, and a call is never
   added to a problem unless it follows up one of its calls.
 - **Transfers (2).** A call is made of its first leg and all of its stored transfers, in whatever
   order they arrived. It doesn't end until they all have, and the last agent on it answers for it.
   If several stay to the end, that's the one whose transfer began last.
-- **Cancellations (3).** Two calls are never in the same problem if a stored cancellation, or other
-  disruption, was announced after one began and by the time the other did. A call only counts
-  against its agent if a further stored call has its booking and topic, with no such disruption
-  between the two.
+- **Cancellations (3).** A stored disruption separates two calls if it was announced after one began
+  and by the time the other did, or for a cancellation, up to 30 minutes later. Two such calls are
+  never in the same problem. So a call that began up to 30 minutes before a cancellation was announced
+  shares no problem with another that began before the announcement. A call only counts against its
+  agent if a further stored call has its booking and topic, and nothing separates the two.
 - **The window (4).** A problem is resolved exactly when it has a booking and a reason, and the
   window has passed since the end of each of its calls. A call is settled exactly if it's the last of
   a resolved problem, and is `called_again` exactly if it isn't the last and its own window has passed.
@@ -126,7 +127,8 @@ The numbers are those of the rules in NOTES.md. `stet prove --list-claims` print
 - **Expected figures (5).** A team's are the mean, over its judged problems, of the center's average
   for each one's kind, apart from rounding, and so is an outcome's rate. A team that does as well as
   the center at each kind is never shown as worse than expected. A problem is `after_disruption`
-  exactly if a stored disruption was announced in the window before it began.
+  exactly if a stored disruption was announced in the window before it began, or a cancellation up
+  to 30 minutes after.
 - **Writes (6).** No route removes a stored leg, reason, outcome or flight change, or stores a
   transfer's id twice in one call. That's also checked on every write. A later post can still replace
   any of them, or clear a call's booking.

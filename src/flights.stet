@@ -15,7 +15,16 @@ pub table ChangeKind | is_disruption: Bool {
 // `announced_at` is when the change was made known, and not when the flight was to leave.
 pub data FlightChange is Json { flight: Name, kind: ChangeKind, announced_at: Moment }
 
-// Whether this is a disruption that was known at one of the two times, and not at the other.
-pub fn FlightChange.intervenes(self, a: Moment, b: Moment) -> Bool {
-  @kind.is_disruption and (@announced_at <= a) != (@announced_at <= b)
+// Customers hear of a cancellation at the gate, up to this long before the booking system does.
+const cancellation_head_start = 30m
+
+// Whether this is a disruption that a customer who rang at that time could have heard of.
+pub fn FlightChange.could_prompt(self, rang_at: Moment) -> Bool {
+  head_start = if @kind is :cancellation { cancellation_head_start } else { 0s }
+  @kind.is_disruption and @announced_at - rang_at <= head_start
+}
+
+// Whether it was announced after the earlier of two calls began, and could have prompted the later.
+pub fn FlightChange.intervenes(self, earlier: Moment, later: Moment) -> Bool {
+  earlier < @announced_at and @could_prompt(later)
 }

@@ -27,8 +27,7 @@ fn Problem.new(first: Call, changes: [FlightChange], window: Window) -> Problem 
   claim result.calls == [first] and result.has_right_cause(changes, window)
 
   recent = changes.filter(change => {
-    change.kind.is_disruption
-      and change.announced_at <= first.started_at
+    change.could_prompt(first.started_at)
       and not window.has_passed(change.announced_at, first.started_at)
   })
 
