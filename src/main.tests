@@ -525,6 +525,60 @@ test "a cancellation just after the first of two calls began is the disruption o
   })
 }
 
+// Ten customers ring on the 2nd. Red completes six calls, and hands h0 to h3 to Cy of blue, who
+// tells those customers to wait. Two of them ring again.
+fn post_hard_refunds(phones: TestClient) {
+  to_cy = leg("cy", "blue", november(2, "10:05"), november(2, "10:15")).finish()
+  for number in 0..12 {
+    ring(phones, "h{number}", "B{number % 10}", if number < 10 { 2 } else { 4 })
+    if number < 4 {
+      expect phones.put("/calls/h{number}/transfers/t1", to_cy).status() == 204
+    }
+
+    outcome = json.object().put("outcome", if number < 4 { "told_to_wait" } else { "completed" })
+    expect phones.put("/calls/h{number}/outcome", outcome.finish()).status() == 204
+  }
+}
+
+const resolution: List<Str> = [
+  "team", "first_call_resolution_percent", "expected_first_call_resolution_percent",
+]
+
+test "a team that's handed the hard calls is compared with other calls that were handed over" {
+  with_server(() => {
+    post_hard_refunds(with_key("feed", "phones"))
+    sue = with_key("supervisor", "sue")
+    report = sue.get("/reports/teams")
+    shown = resolution + ["minutes_per_problem", "expected_minutes_per_problem"]
+    expect fields(report, "teams.0", shown) == `"blue" 50.0 50.0 17.5 17.5`
+    expect fields(report, "teams.1", shown) == `"red" 100.0 100.0 5.0 5.0`
+    expect report.json_at("center.first_call_resolution_percent") == "80.0"
+    expect report.int_at("kinds.size") == 2
+    expect fields(report, "kinds.0", ["problems", "handed_over"]) == "6 false"
+    expect fields(report, "kinds.1", ["problems", "handed_over"]) == "4 true"
+
+    answers = sue.get("/reports/answers")
+    rates = ["outcome", "called_again_percent", "expected_called_again_percent"]
+    expect fields(answers, "answers.0", rates) == `"told_to_wait" 50.0 50.0`
+    expect fields(answers, "answers.1", rates) == `"completed" 0.0 0.0`
+  })
+}
+
+test "a call that comes back to its first team wasn't handed over" {
+  with_server(() => {
+    phones = with_key("feed", "phones")
+    post_hard_refunds(phones)
+    to_bo = leg("bo", "red", november(2, "10:15"), november(2, "10:20")).finish()
+    expect phones.put("/calls/h0/transfers/t2", to_bo).status() == 204
+
+    report = with_key("supervisor", "sue").get("/reports/teams")
+    expect fields(report, "teams.0", resolution) == `"blue" 66.7 66.7`
+    expect fields(report, "teams.1", resolution) == `"red" 85.7 85.7`
+    expect fields(report, "kinds.0", ["problems", "handed_over"]) == "7 false"
+    expect fields(report, "kinds.1", ["problems", "handed_over"]) == "3 true"
+  })
+}
+
 // Something about Bo that's none of Ann's business. In `post_february` he took c1, which followed
 // up her c0, and c5, which was for the same reason as hers.
 type Secret =
