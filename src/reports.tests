@@ -20,6 +20,9 @@ table Person | team: Str {
   cy         | "red"
 }
 
+// Each transfer takes two minutes.
+type Transferees = List<Person> where it.size <= 2
+
 data Ring {
   day: Day,
   trip: Trip?,
@@ -27,7 +30,7 @@ data Ring {
   response: Response?,
   minutes: Length,
   taker: Person,
-  transferred_to: Person?,
+  transferred_to: Transferees,
 }
 
 type Rings = List<Ring> where it.size <= 60
@@ -49,11 +52,11 @@ fn moment(minute: Int) -> Moment { Moment.epoch() + minute * 1m }
 // Each call has a slot of its own, so none overlap. problems.tests covers those that do.
 fn World.start(self, i: Int) -> Int { @rings[i].day * 1440 + i * 10 }
 
-fn Ring.length(self) -> Int {
-  @minutes + if @transferred_to is none { 0 } else { 3 }
-}
+fn Ring.length(self) -> Int { @minutes + 2 * @transferred_to.size }
 
-fn Ring.finisher(self) -> Person { @transferred_to else @taker }
+fn Ring.finisher(self) -> Person { @transferred_to.last() else @taker }
+
+fn Ring.involves(self, person: Person) -> Bool { @taker == person or @transferred_to.has(person) }
 
 fn World.positions(self) -> List<Int> { List.filled_by(@rings.size, i => i) }
 
@@ -88,11 +91,12 @@ fn World.minutes_from(self, i: Int) -> Int {
   @rings[i].length() + if @follow_up(i) is some(next) { @minutes_from(next) } else { 0 }
 }
 
-// What came of one call. `kind` is its reason, and whether its problem began after a disruption.
+// What came of one call. `kind` is its reason, whether its problem began after a disruption, and
+// whether it ended with another team than the one that took it.
 data Fate {
   ring: Ring,
   is_first: Bool,
-  kind: (Text, Bool),
+  kind: (Text, Bool, Bool),
   is_judged: Bool,
   is_followed: Bool,
   total_minutes: Int,
@@ -107,7 +111,11 @@ fn World.fates(self) -> List<Fate> {
     Fate {
       ring,
       is_first: first == i,
-      kind: (ring.subject?.name else "", @is_disrupted(ring.trip, began - 2880, began)),
+      kind: (
+        ring.subject?.name else "",
+        @is_disrupted(ring.trip, began - 2880, began),
+        ring.finisher().team != ring.taker.team,
+      ),
       is_judged: ring.is_tracked() and @start(i) + ring.length() + 2880 < now_minute,
       is_followed: follow_ups[i] is not none,
       total_minutes: @minutes_from(i),
@@ -187,8 +195,9 @@ fn World.stored(self) -> State {
       outcome: codes.Outcome.from_name(ring.response?.name else ""),
     }
 
-    if ring.transferred_to is some(next) {
-      posted.transfers = [Transfer { id: "t1", leg: leg(next, @start(i) + ring.minutes, 3) }]
+    for number, next in ring.transferred_to {
+      start = @start(i) + ring.minutes + 2 * number
+      posted.transfers.push(Transfer { id: "t{number}", leg: leg(next, start, 2) })
     }
 
     state.calls.put("c{i}", posted)
@@ -245,7 +254,8 @@ fn expect_team_report(report: TeamReport, in_period: [Fate]) {
   }
 
   kinds = Set.of(firsts.map(it => it.kind)).keys().sorted()
-  expect report.kinds.map(row => (Text(row.reason?.name else ""), row.after_disruption)) == kinds
+  expect report.kinds.map(row => (Text(row.reason?.name else ""), row.after_disruption))
+    == kinds.map(kind => (kind.0, kind.1))
   for position, kind in kinds {
     expect of_problems(report.kinds[position].figures.value)
       == summary(firsts.filter(it => it.kind == kind))
@@ -276,9 +286,8 @@ fn expect_answer_report(report: AnswerReport, in_period: [Fate]) {
 fn expect_agent_report(report: AgentReport, person: Person, in_period: [Fate]) {
   rings = in_period.map(it => it.ring)
   taken = rings.filter(it => it.taker == person).sum(it => it.minutes)
-  received = 3 * rings.count(it => it.transferred_to == person)
-  expect report.calls_handled
-    == rings.count(it => it.taker == person or it.transferred_to == person)
+  received = 2 * rings.sum(it => it.transferred_to.count(next => next == person))
+  expect report.calls_handled == rings.count(it => it.involves(person))
   expect report.minutes_handled.units == 10 * (taken + received)
 
   finished = in_period.filter(it => it.ring.finisher() == person)
@@ -319,10 +328,7 @@ test "an agent's reply doesn't depend on who else took calls, or on what they sa
 
   // Other agents' calls, on bookings that Ann has nothing to do with.
   var state = other.stored()
-  strangers = World {
-    ..world,
-    rings: elsewhere.filter(it => it.taker != :ann and it.transferred_to != :ann),
-  }
+  strangers = World { ..world, rings: elsewhere.filter(it => not it.involves(:ann)) }
 
   for (id, posted) in strangers.stored().calls.all().to_list() {
     booking = posted.booking.map(it => names.booking("other{Text(it)}"))
