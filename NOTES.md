@@ -3,10 +3,6 @@
 ## Open questions for the owner
 SPEC.md is silent on these. Each says what the service does until the owner decides.
 
-- **Who answers for a transferred call?** The agent who was on it last, and their team at the time.
-  A problem's kind doesn't say whether it was transferred, so a team that's handed the hard refunds
-  is compared with all refunds and looks bad, while the team that hands them on looks good. Making
-  that part of the kind would be closer to rule 5, but would hide the cost of needless transfers.
 - **How long after a call can its transfer be?** A transfer's times aren't checked against its
   call's, since either may arrive first. One that's posted weeks later under the wrong id takes over
   the call and extends its window, which can join two problems. With a limit, we could set it aside.
@@ -50,6 +46,7 @@ SPEC.md is silent on these. Each says what the service does until the owner deci
   aren't shown who took those calls, or what they answered.
 - A call's minutes are the sum of its legs, so two agents who are on at once both count, and time
   between legs doesn't.
+- The agent who was on a call last answers for it, with their team at the time.
 - If two agents stay to the end of a call, the one who joined later answers for it. A transfer always
   counts as joining after the first agent, whatever its times say. If two transfers have just the
   same times, it's the agent whose name sorts last.

@@ -93,9 +93,12 @@ The outcomes are `completed`, `explained`, `refused`, `told_to_wait`, `callback_
 - First-call resolution is the share of problems whose first call was settled. A problem belongs to
   the period in which it began and to the team that finished its first call, along with all of its
   minutes so far.
-- A problem's kind is its first reason, and whether the booking had a disruption in the window before
-  it, or a cancellation in its first 30 minutes. A team's `expected_…` figures are what it would have if each of its problems went like the
-  center's average for that kind, in the same period. An outcome's is worked out in the same way.
+- A problem's kind is its first reason, whether the booking had a disruption in the window before it
+  or a cancellation in its first 30 minutes, and whether its first call was `handed_over`. A call is
+  handed over if the team that answers for it isn't the team of its first leg.
+- A team's `expected_…` figures are what it would have if each of its problems went like the center's
+  average for that kind, in the same period. An outcome's is worked out in the same way, with each
+  call going by its own reason, and by whether it was itself handed over.
 
 The data is kept in memory, and journaled to disk. On four cores, a million calls took about 200 MB,
 and a report on all of them took 5 seconds. A report on a seventh of them took about one.
@@ -128,7 +131,8 @@ The numbers are those of the rules in NOTES.md. `stet prove --list-claims` print
   for each one's kind, apart from rounding, and so is an outcome's rate. A team that does as well as
   the center at each kind is never shown as worse than expected. A problem is `after_disruption`
   exactly if a stored disruption was announced in the window before it began, or a cancellation up
-  to 30 minutes after.
+  to 30 minutes after. A call is `handed_over` exactly if the team that answers for it isn't that of
+  its first leg.
 - **Writes (6).** No route removes a stored leg, reason, outcome or flight change, or stores a
   transfer's id twice in one call. That's also checked on every write. A later post can still replace
   any of them, or clear a call's booking.

@@ -11,7 +11,7 @@ pub type Verdict = settled | called_again | pending | untracked
 pub Verdict is Json
 
 // What a call is compared with: others for the same reason, in the same circumstances.
-pub data Kind { reason: Reason?, after_disruption: Bool }
+pub data Kind { reason: Reason?, after_disruption: Bool, handed_over: Bool }
 
 // `total_time` is that of this call and all the later ones in its problem.
 pub data Answer { kind: Kind, verdict: Verdict, call_time: Duration, total_time: Duration }
@@ -67,6 +67,7 @@ pub fn answers_in(problem: Problem, window: Window, now: Moment) -> List<Answer>
   claim every i in 0..result.size {
     result[i].kind.reason == problem.calls[i].reason
       and result[i].kind.after_disruption == (problem.disruption is not none)
+      and result[i].kind.handed_over == problem.calls[i].is_handed_over()
   }
 
   claim every i in 0..result.size { result[i].has_times_of(problem, i) }
@@ -75,7 +76,12 @@ pub fn answers_in(problem: Problem, window: Window, now: Moment) -> List<Answer>
   for position, call in problem.calls {
     invariant position > 0 or total_time == problem.handle_time()
 
-    kind = Kind { reason: call.reason, after_disruption: problem.disruption is not none }
+    kind = Kind {
+      reason: call.reason,
+      after_disruption: problem.disruption is not none,
+      handed_over: call.is_handed_over(),
+    }
+
     call_time = call.handle_time()
     answers.push(Answer {
       kind,
@@ -108,6 +114,7 @@ pub spec fn JudgedCall.is_at(
     and @answer.has_times_of(problem, position)
     and @answer.kind.reason == @call.reason
     and @answer.kind.after_disruption == (problem.disruption is not none)
+    and @answer.kind.handed_over == (@call.last_leg.team != @call.legs[0].team)
 }
 
 pub fn judge(take chained: List<Problem>, window: Window, now: Moment) -> List<JudgedCall> {

@@ -46,8 +46,8 @@ pub fn Posted.repeats_a_transfer(self) -> Bool {
   }
 }
 
-// One call from a customer, however many agents it passed through. The agent of `last_leg` gave
-// the answer, and the call ends when that leg does.
+// One call from a customer, however many agents it passed through. `legs` begins with its first
+// leg. The agent of `last_leg` gave the answer, and the call ends when that leg does.
 pub data Call {
   id: Text,
   booking: Booking?,
@@ -56,7 +56,7 @@ pub data Call {
   started_at: Moment,
   legs: List<Leg>,
   last_leg: Leg,
-} where started_at <= last_leg.ended_at
+} where legs.size >= 1, started_at <= last_leg.ended_at
 
 // Returns none until the call itself has been posted.
 pub fn Posted.call(self, id: Str) -> Call? {
@@ -148,6 +148,9 @@ pub proof fn order_of_transfers_is_ignored(posted: Posted, other: Posted, id: St
 }
 
 pub fn Call.ended_at(self) -> Moment { @last_leg.ended_at }
+
+// A transfer within a team, or one that comes back to the first team, isn't a handover.
+pub fn Call.is_handed_over(self) -> Bool { @last_leg.team != @legs[0].team }
 
 pub fn Leg.length(self) -> Duration { @ended_at - @started_at }
 

@@ -6,7 +6,8 @@ fn answer(
   total_time: Duration,
   after_disruption: Bool = false,
 ) -> Answer {
-  Answer { kind: Kind { reason, after_disruption }, verdict, call_time: 2m, total_time }
+  kind = Kind { reason, after_disruption, handed_over: false }
+  Answer { kind, verdict, call_time: 2m, total_time }
 }
 
 fn mix_of(answers: [Answer]) -> Mix {

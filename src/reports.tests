@@ -254,8 +254,9 @@ fn expect_team_report(report: TeamReport, in_period: [Fate]) {
   }
 
   kinds = Set.of(firsts.map(it => it.kind)).keys().sorted()
-  expect report.kinds.map(row => (Text(row.reason?.name else ""), row.after_disruption))
-    == kinds.map(kind => (kind.0, kind.1))
+  expect report.kinds.map(
+    row => (Text(row.reason?.name else ""), row.after_disruption, row.handed_over)
+  ) == kinds
   for position, kind in kinds {
     expect of_problems(report.kinds[position].figures.value)
       == summary(firsts.filter(it => it.kind == kind))

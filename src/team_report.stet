@@ -85,7 +85,13 @@ spec fn TeamRow.compares_fairly(self, own: [Answer], center: [Answer]) -> Bool {
       or (actual.minutes_per_problem?.units else 0) <= (minutes else 0))
 }
 
-pub data KindRow { reason: Reason?, after_disruption: Bool, figures: Flat<ProblemFigures> }
+pub data KindRow {
+  reason: Reason?,
+  after_disruption: Bool,
+  handed_over: Bool,
+  figures: Flat<ProblemFigures>,
+}
+
 pub KindRow is Json { writes_null = true }
 
 // `kinds` has the averages that the teams' expectations come from.
@@ -199,7 +205,7 @@ fn team_row(team: Str, mix: Mix, center: Mix) -> TeamRow {
 }
 
 spec fn KindRow.kind(self) -> Kind {
-  Kind { reason: @reason, after_disruption: @after_disruption }
+  Kind { reason: @reason, after_disruption: @after_disruption, handed_over: @handed_over }
 }
 
 fn kind_rows(center: Mix) -> List<KindRow> {
@@ -213,8 +219,9 @@ fn kind_rows(center: Mix) -> List<KindRow> {
   rows = center.by_kind.map((kind, tally) => KindRow {
     reason: kind.reason,
     after_disruption: kind.after_disruption,
+    handed_over: kind.handed_over,
     figures: Flat(problem_figures(tally)),
   })
 
-  rows.sorted_by(row => (row.reason?.name else "", row.after_disruption))
+  rows.sorted_by(row => (row.reason?.name else "", row.after_disruption, row.handed_over))
 }
