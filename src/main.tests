@@ -579,6 +579,65 @@ test "a call that comes back to its first team wasn't handed over" {
   })
 }
 
+test "a transfer that's dated weeks from its call is set aside, until the call is corrected" {
+  arrives_first = each(true, false)
+  with_server(() => {
+    (phones, sue) = (with_key("feed", "phones"), with_key("supervisor", "sue"))
+    to_cy = leg("cy", "blue", november(22, "10:00"), november(22, "10:10")).finish()
+    if arrives_first {
+      expect phones.put("/calls/e1/transfers/t", to_cy).status() == 204
+    }
+
+    ring(phones, "e1", "C", 2)
+    ring(phones, "e2", "C", 17)
+    if not arrives_first {
+      expect phones.put("/calls/e1/transfers/t", to_cy).status() == 204
+    }
+
+    expect verdicts(sue, "C") == ["e1 settled", "e2 settled"]
+    set_aside = `[{"id":"t","agent":"cy","team":"blue",`
+      + `"started_at":"2026-11-22T10:00:00.000Z","ended_at":"2026-11-22T10:10:00.000Z"}]`
+    for (path, call) in [
+      ("/calls/e1", ""),
+      ("/calls/e1/problem", "calls.0."),
+      ("/bookings/C/problems", "problems.0.calls.0."),
+    ] {
+      shown = sue.get(path)
+      expect shown.text_at("{call}agent") == "ann" and shown.json_at("{call}minutes") == "5.0"
+      expect shown.int_at("{call}legs.size") == 1 and shown.json_at("{call}set_aside") == set_aside
+    }
+
+    own = with_key("agent", "cy").get("/reports/agents/cy")
+    expect own.int_at("calls_handled") == 0 and own.json_at("minutes_handled") == "0.0"
+
+    moved = leg("ann", "red", november(22, "09:55"), november(22, "10:00"))
+    expect phones.put("/calls/e1", moved.finish()).status() == 204
+    shown = sue.get("/calls/e1")
+    expect shown.text_at("agent") == "cy" and shown.json_at("minutes") == "15.0"
+    expect shown.json_at("set_aside") == "[]"
+    expect sue.get("/reports/agents/cy").json_at("minutes_handled") == "10.0"
+  })
+}
+
+test "a transfer is part of its call if it begins within 24 hours of it, before or after" {
+  with_server(() => {
+    (phones, sue) = (with_key("feed", "phones"), with_key("supervisor", "sue"))
+    ring(phones, "e1", "C", 2)
+    for (day, from, to, agent, minutes, set_aside) in [
+      (3, "10:00:01", "10:10:01", "ann", "5.0", 1),
+      (3, "10:00:00", "10:10:00", "cy", "15.0", 0),
+      (1, "09:59:59", "10:09:59", "ann", "5.0", 1),
+      (1, "10:00:00", "10:10:00", "ann", "15.0", 0),
+    ] {
+      to_cy = leg("cy", "blue", november(day, from), november(day, to)).finish()
+      expect phones.put("/calls/e1/transfers/t", to_cy).status() == 204
+      shown = sue.get("/calls/e1")
+      expect shown.text_at("agent") == agent and shown.json_at("minutes") == minutes
+      expect shown.int_at("set_aside.size") == set_aside
+    }
+  })
+}
+
 // Something about Bo that's none of Ann's business. In `post_february` he took c1, which followed
 // up her c0, and c5, which was for the same reason as hers.
 type Secret =
