@@ -58,6 +58,11 @@ pub data Call {
   last_leg: Leg,
 } where legs.size >= 1, started_at <= last_leg.ended_at
 
+// The transfers that began within 24 hours of the first leg, before or after.
+spec fn near(first: Leg, transfers: [Transfer]) -> [Transfer] {
+  transfers.filter(it => -24h <= it.leg.started_at - first.started_at <= 24h)
+}
+
 // Returns none until the call itself has been posted.
 pub fn Posted.call(self, id: Str) -> Call? {
   claim (result is none) == (@first_leg is none)
@@ -67,7 +72,7 @@ pub fn Posted.call(self, id: Str) -> Call? {
       and call.reason == @reason
       and call.outcome == @outcome
       and call.started_at == first.started_at
-      and is_permutation(call.legs, [first] + @transfers.map(transfer => transfer.leg))
+      and is_permutation(call.legs, [first] + near(first, @transfers).map(transfer => transfer.leg))
   }
 
   claim if result is some(call) {
@@ -75,18 +80,21 @@ pub fn Posted.call(self, id: Str) -> Call? {
   }
 
   claim if result is some(call) and @first_leg is some(first) {
-    call.legs == [first] + legs_of(@transfers) and call.is_finished_by_last_leg()
+    call.legs == [first] + legs_of(near(first, @transfers)) and call.is_finished_by_last_leg()
   }
 
   // If a transfer lasts to the end of the call, the latest such one to begin answers for it.
-  claim if result is some(call) {
-    every transfer in @transfers {
+  claim if result is some(call) and @first_leg is some(first) {
+    every transfer in near(first, @transfers) {
       if transfer.leg.ended_at >= call.last_leg.ended_at {
         @transfers.any(it => it.leg == call.last_leg)
           and transfer.leg.started_at <= call.last_leg.started_at
       }
     }
   }
+
+  // Whatever is posted under its id, a call can't be stretched over weeks.
+  claim if result is some(call) { call.ended_at() - call.started_at <= 48h }
 
   first = try @first_leg
   legs = [first] + legs_of(@transfers)
@@ -138,13 +146,14 @@ proof fn legs_have_one_order(transfers: [Transfer], others: [Transfer]) {
   )
 }
 
-// A call is the same in whatever order its transfers arrived.
-pub proof fn order_of_transfers_is_ignored(posted: Posted, other: Posted, id: Str) {
-  require other == Posted { ..posted, transfers: other.transfers }
-  require is_permutation(posted.transfers, other.transfers)
+// A call is the same in whatever order its transfers arrived, and whatever others were posted that
+// are over 24 hours from it. Figures are made from calls, so those others change none.
+pub proof fn only_near_transfers_matter(posted: Posted, other: Posted, first: Leg, id: Str) {
+  require posted.first_leg == first, other == Posted { ..posted, transfers: other.transfers }
+  require is_permutation(near(first, posted.transfers), near(first, other.transfers))
   claim if posted.call(id) is some(call) and other.call(id) is some(same) { call == same }
 
-  legs_have_one_order(posted.transfers, other.transfers)
+  legs_have_one_order(near(first, posted.transfers), near(first, other.transfers))
 }
 
 pub fn Call.ended_at(self) -> Moment { @last_leg.ended_at }

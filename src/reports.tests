@@ -23,6 +23,16 @@ table Person | team: Str {
 // Each transfer takes two minutes.
 type Transferees = List<Person> where it.size <= 2
 
+// A transfer that was posted under the wrong id. The model takes no notice of these.
+data Stray { to: Person, distance: Distance }
+
+table Distance | minutes: Int {
+  weeks_before | -30_000
+  just_before  | -1441
+  just_after   | 1441
+  days_after   | 4000
+}
+
 data Ring {
   day: Day,
   trip: Trip?,
@@ -31,6 +41,7 @@ data Ring {
   minutes: Length,
   taker: Person,
   transferred_to: Transferees,
+  stray: Stray?,
 }
 
 type Rings = List<Ring> where it.size <= 60
@@ -198,6 +209,11 @@ fn World.stored(self) -> State {
     for number, next in ring.transferred_to {
       start = @start(i) + ring.minutes + 2 * number
       posted.transfers.push(Transfer { id: "t{number}", leg: leg(next, start, 2) })
+    }
+
+    if ring.stray is some(stray) {
+      start = @start(i) + stray.distance.minutes
+      posted.transfers.push(Transfer { id: "stray", leg: leg(stray.to, start, 2) })
     }
 
     state.calls.put("c{i}", posted)
