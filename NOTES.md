@@ -1,15 +1,12 @@
 # Notes
 
 ## Open questions for the owner
-SPEC.md is silent on these. Each says what the service does until the owner decides.
-
-- **How long after a call can its transfer be?** A transfer's times aren't checked against its
-  call's, since either may arrive first. One that's posted weeks later under the wrong id takes over
-  the call and extends its window, which can join two problems. With a limit, we could set it aside.
+None.
 
 ## Rules that must always hold
 1. Every call belongs to exactly one problem.
-2. A transfer is part of the same call, and is never taken for the customer ringing again.
+2. A transfer is part of the same call unless it's set aside, and is never taken for the customer
+   ringing again.
 3. A call prompted by a new flight cancellation never counts against the previous agent. So one
    that began no more than 30 minutes before a cancellation was announced never counts against the
    agent of a call that began before that announcement.
@@ -20,6 +17,7 @@ SPEC.md is silent on these. Each says what the service does until the owner deci
 7. An agent sees their own figures and nobody else's, and only the phone and booking systems can
    change what the figures are made from.
 8. A call keeps its booking until a post gives another, or `null`.
+9. A transfer that's set aside changes no figure, and is never lost, whichever post arrived first.
 
 ## Other rules
 - The follow-up window is seven days from the end of a call, unless the setting FOLLOW_UP_DAYS says
@@ -51,6 +49,9 @@ SPEC.md is silent on these. Each says what the service does until the owner deci
   counts as joining after the first agent, whatever its times say. If two transfers have just the
   same times, it's the agent whose name sorts last.
 - A transfer, reason or outcome whose call hasn't been posted is kept, and is shown nowhere until it is.
+- A transfer is set aside if it begins more than 24 hours before or after its call's first leg began,
+  even if other legs fill the time between. It still counts toward the call's 100. `set_aside` is in
+  the order that they began, and then by id.
 - Figures always come from what's stored now. A late post, a correction or a new FOLLOW_UP_DAYS
   changes past reports, and can reopen a problem or change its id, which is that of its first call.
 - Nothing that was posted can be deleted. To withdraw a disruption, post it again as `requested`.

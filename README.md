@@ -51,7 +51,7 @@ The red team's two-minute call turns out to be a fourteen-minute problem.
 | feed | `PUT /calls/:id/reason` | `reason` |
 | feed | `PUT /calls/:id/outcome` | `outcome` |
 | feed | `PUT /bookings/:reference/flight-changes/:id` | `flight`, `kind`, `announced_at` |
-| supervisor | `GET /calls/:id` | The call and its legs |
+| supervisor | `GET /calls/:id` | The call, its `legs`, and the transfers that are `set_aside` |
 | supervisor | `GET /calls/:id/problem`, `GET /bookings/:reference/problems` | Problems, with their status, minutes and calls |
 | supervisor | `GET /reports/teams` | First-call resolution and minutes per problem, for the center, each team and each kind of problem |
 | supervisor | `GET /reports/answers` | For each outcome, how often the customer rang again, worst first |
@@ -68,6 +68,10 @@ call's `booking`, which is kept if it's left out, and is cleared by `"booking": 
 - Give each announcement its own id, even for the same flight. A cancellation that's replaced by a
   later change no longer excuses the call that it prompted.
 - Leave `booking` out if it isn't known. A stand-in such as `UNKNOWN` chains strangers' calls together.
+
+A transfer that begins more than 24 hours from the start of its call is stored, but is in no figure.
+Wherever a supervisor sees the call's `legs`, it's listed in `set_aside` with its `id`. Correcting
+either post can bring it back.
 
 Reports take `from` and `to`, which are optional days in UTC, both included. Any other parameter is
 ignored.
@@ -112,9 +116,11 @@ The numbers are those of the rules in NOTES.md. `stet prove --list-claims` print
   share a booking and a topic, it began by the end of the other's window, and no stored disruption
   separates them. Two such calls are always in the same problem, and a call is never
   added to a problem unless it follows up one of its calls.
-- **Transfers (2).** A call is made of its first leg and all of its stored transfers, in whatever
-  order they arrived. It doesn't end until they all have, and the last agent on it answers for it.
-  If several stay to the end, that's the one whose transfer began last.
+- **Transfers (2, 9).** A call is made of its first leg and all of its stored transfers that began
+  within 24 hours of that, in whatever order they arrived. It doesn't end until they all have, and the
+  last agent on it answers for it. If several stay to the end, that's the one whose transfer began
+  last. The other transfers make no difference to the call, which is what figures are made from, and
+  are exactly the ones that are set aside.
 - **Cancellations (3).** A stored disruption separates two calls if it was announced after one began
   and by the time the other did, or for a cancellation, up to 30 minutes later. Two such calls are
   never in the same problem. So a call that began up to 30 minutes before a cancellation was announced
@@ -146,8 +152,8 @@ runs out of time.
 
 ### Only tested
 - That each route uses the right check, key holder, period, window and time, and stores what was sent.
-- What a lookup of a call, a problem or a booking shows, apart from a problem's status, its calls'
-  ids and their verdicts, which are proved.
+- What a lookup of a call, a problem or a booking shows, including `set_aside` and which disruption it
+  names. A problem's status, its calls' ids and their verdicts are proved.
 - That an agent's report finds all of their calls, since the prover can't follow that index.
 - Adding up a call's minutes and an agent's, and `minutes_with_later_calls` for a call that isn't
   the first of its problem. Also the order of a report's rows, and which reasons have which topic.

@@ -58,6 +58,14 @@ pub data Call {
   last_leg: Leg,
 } where legs.size >= 1, started_at <= last_leg.ended_at
 
+// A transfer that begins further than this from its call's first leg is set aside, since it was
+// probably posted under the wrong id.
+const transfer_reach = 24h
+
+fn Transfer.is_near(self, first: Leg) -> Bool {
+  -transfer_reach <= @leg.started_at - first.started_at <= transfer_reach
+}
+
 // The transfers that began within 24 hours of the first leg, before or after.
 spec fn near(first: Leg, transfers: [Transfer]) -> [Transfer] {
   transfers.filter(it => -24h <= it.leg.started_at - first.started_at <= 24h)
@@ -87,7 +95,7 @@ pub fn Posted.call(self, id: Str) -> Call? {
   claim if result is some(call) and @first_leg is some(first) {
     every transfer in near(first, @transfers) {
       if transfer.leg.ended_at >= call.last_leg.ended_at {
-        @transfers.any(it => it.leg == call.last_leg)
+        near(first, @transfers).any(it => it.leg == call.last_leg)
           and transfer.leg.started_at <= call.last_leg.started_at
       }
     }
@@ -97,7 +105,9 @@ pub fn Posted.call(self, id: Str) -> Call? {
   claim if result is some(call) { call.ended_at() - call.started_at <= 48h }
 
   first = try @first_leg
-  legs = [first] + legs_of(@transfers)
+  joined = @transfers.filter(transfer => transfer.is_near(first))
+  prove joined == near(first, @transfers)
+  legs = [first] + legs_of(joined)
   var last = 0
   for position, leg in legs {
     invariant last < legs.size and last <= position
@@ -116,6 +126,20 @@ pub fn Posted.call(self, id: Str) -> Call? {
     legs,
     last_leg,
   }
+}
+
+// The transfers that have no part in the call, in the order that they began. They're kept out of
+// `Call`, so that no figure can be made from them.
+pub fn Posted.set_aside(self) -> List<Transfer> {
+  // Each stored transfer is either in the call or listed here.
+  claim if @first_leg is some(first) {
+    is_permutation(near(first, @transfers) + result, @transfers)
+  }
+
+  first = @first_leg else return []
+  @transfers
+    .filter(transfer => not transfer.is_near(first))
+    .sorted_by(transfer => (transfer.leg.started_at, transfer.id[..]))
 }
 
 // The order has no ties, other than between legs that are the same.

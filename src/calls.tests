@@ -32,6 +32,17 @@ test "a transfer joins after the first agent, even if its clock says otherwise" 
   expect call_with(leg("cy", 1, 9), [leg("bo", each(0, 1), 9)]).last_leg.agent == "bo"
 }
 
+test "transfers that are set aside are listed as they began, and then by id" {
+  transfers = [
+    Transfer { id: "t3", leg: leg("bo", -1441, -1430) },
+    Transfer { id: "t1", leg: leg("cy", 1441, 1450) },
+    Transfer { id: "t2", leg: leg("bo", 1441, 1445) },
+  ]
+
+  arrived = if each(true, false) { transfers.reversed() } else { copy transfers[..] }
+  expect Posted { first_leg: leg("ann", 0, 5), transfers: arrived }.set_aside() == transfers
+}
+
 test "a transfer isn't a call by itself" {
   expect Posted { transfers: [Transfer { id: "t1", leg: leg("bo", 0, 1) }] }.call("c1") is none
 }

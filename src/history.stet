@@ -167,7 +167,7 @@ pub fn groups_in(state: State, period: Period) -> List<Group> {
   groups.into_list()
 }
 
-// The same, for just the calls that the agent was on.
+// The same, for just the calls that name the agent, even if only in a transfer that's set aside.
 pub fn groups_with(state: State, agent: Str, period: Period) -> List<Group> {
   claim result.all_distinct(group => group)
 

@@ -14,13 +14,15 @@ import ./flights { FlightChange }
 import ./history
 import ./names { Name, Reference, Team }
 import ./problems { Problem, Status, Window }
-import ./state { database }
+import ./state { database, State }
 
 pub fn add_routes(edit router: http.Router<Text>) {
   router.read("GET /calls/:id", show_call)
   router.read("GET /calls/:id/problem", show_problem)
   router.read("GET /bookings/:reference/problems", list_for_booking)
 }
+
+data TransferView is Json { id: Name, leg: format.Flat<Leg> }
 
 data CallView {
   id: Text,
@@ -31,11 +33,12 @@ data CallView {
   team: Team,
   minutes: Minutes,
   legs: List<Leg>,
+  set_aside: List<TransferView>,
 }
 
 CallView is Json { writes_null = true }
 
-fn call_view(call: Call) -> CallView {
+fn call_view(state: State, call: Call) -> CallView {
   CallView {
     id: call.id,
     booking: call.booking.map(it => Text(it)),
@@ -45,11 +48,13 @@ fn call_view(call: Call) -> CallView {
     team: call.last_leg.team,
     minutes: units.minutes(call.handle_time()),
     legs: call.legs,
+    set_aside: state.set_aside(call)
+      .map(it => TransferView { id: it.id, leg: format.Flat(it.leg) }),
   }
 }
 
 fn show_call(_: Supervisor, request: Request, id: Name) -> CallView {
-  database.read(request, state => call_view(error.found(state.call(id))))
+  database.read(request, state => call_view(state, error.found(state.call(id))))
 }
 
 data JudgedCallView is Json { call: format.Flat<CallView>, verdict: Verdict }
@@ -65,7 +70,7 @@ data ProblemView {
 
 ProblemView is Json { writes_null = true }
 
-fn problem_view(problem: Problem, window: Window, now: Moment) -> ProblemView {
+fn problem_view(state: State, problem: Problem, window: Window, now: Moment) -> ProblemView {
   // What a supervisor is shown is the problem's own status, and each of its calls with its verdict.
   claim result.status == problem.status(window, now)
   claim result.calls.size == problem.calls.size
@@ -81,7 +86,7 @@ fn problem_view(problem: Problem, window: Window, now: Moment) -> ProblemView {
     disruption: problem.disruption,
     minutes: units.minutes(problem.handle_time()),
     calls: List.filled_by(judged.size, i => JudgedCallView {
-      call: format.Flat(call_view(problem.calls[i])),
+      call: format.Flat(call_view(state, problem.calls[i])),
       verdict: judged[i].verdict,
     }),
   }
@@ -90,7 +95,8 @@ fn problem_view(problem: Problem, window: Window, now: Moment) -> ProblemView {
 fn show_problem(_: Supervisor, request: Request, id: Name) -> ProblemView {
   (window, now) = (settings.Given<Window>.get().value, Clock.now())
   database.read(request, state => {
-    problem_view(history.problem_with(state, error.found(state.call(id)), window), window, now)
+    problem = history.problem_with(state, error.found(state.call(id)), window)
+    problem_view(state, problem, window, now)
   })
 }
 
@@ -101,6 +107,6 @@ fn list_for_booking(_: Supervisor, request: Request, reference: Reference) -> Bo
   database.read(request, state => {
     var found = history.problems_in(state, :on(names.booking(reference)), window)
     found.sort_by(problem => problem.first_call().started_at)
-    BookingView { problems: found.map(problem => problem_view(problem, window, now)) }
+    BookingView { problems: found.map(problem => problem_view(state, problem, window, now)) }
   })
 }

@@ -130,9 +130,14 @@ test "a transfer is part of its call, even if it's posted first, or twice" {
   })
 }
 
-test "a call takes 100 transfers, and none from the future" {
+test "a call takes 100 transfers, even if they're set aside, and none from the future" {
+  call_day = each(none, 1, 20)
   with_server(() => {
     phones = with_key("feed", "phones")
+    if call_day is some(day) {
+      post_call(phones, "c1", "ABC123", "refund", february(day, "10:00"), february(day, "10:05"))
+    }
+
     early = leg("bo", "blue", "2027-03-01T10:00:00Z", "2027-03-01T10:05:00Z").finish()
     expect phones.put("/calls/c1/transfers/t1", early).status() == 400
 
@@ -742,6 +747,7 @@ data Story {
   week: Week,
   first: Stint,
   transfers: [Stint; 2],
+  is_misdated: [Bool; 2],
   subject: Subject,
   response: Response,
 }
@@ -757,7 +763,8 @@ fn Stories.posts(self) -> List<(Text, Text)> {
     posts.push(("{path}/reason", json.object().put("reason", story.subject.name).finish()))
     posts.push(("{path}/outcome", json.object().put("outcome", story.response.name).finish()))
     for position, transfer in story.transfers.first_items(number) {
-      posts.push(("{path}/transfers/t{position}", transfer.leg(day, 1).finish()))
+      dated = if story.is_misdated[position] { day - 2 } else { day }
+      posts.push(("{path}/transfers/t{position}", transfer.leg(dated, 1).finish()))
     }
   }
 

@@ -3,7 +3,7 @@ import error
 import server/saved_state { Tx }
 import server/store
 import ./access { Role }
-import ./calls { Call, Posted }
+import ./calls { Call, Posted, Transfer }
 import ./flights { FlightChange }
 import ./names { Booking, Name }
 
@@ -82,6 +82,10 @@ pub State is store.Tables
 pub const database = saved_state.Database<State>.new()
 
 pub fn State.call(self, id: Str) -> Call? { (try @calls.get(id)).call(id) }
+
+pub fn State.set_aside(self, call: Call) -> List<Transfer> {
+  (@calls.get(call.id) else panic("a call is made from a stored row")).set_aside()
+}
 
 // Whether this is what's stored under its id.
 pub spec fn State.has_call(self, call: Call) -> Bool {

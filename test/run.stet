@@ -1,4 +1,4 @@
-// Runs the built server on real sockets and files, with the largest call that its limits allow and
+// Runs the built server on real sockets and files, with the largest calls that its limits allow and
 // a few thousand ordinary ones, and kills it before reading the reports.
 import exec
 import json
@@ -80,8 +80,10 @@ fn main() {
   (feed, sue) = (with_key("feed", "phones"), with_key("supervisor", "sue"))
   longest = "x".repeat(128)
   put_call(feed, longest, longest, leg(longest, 1, 24h))
+  put_call(feed, "misdated", longest, leg(longest, 1, 24h))
   for number in 0..100 {
-    put(feed, "/calls/{longest}/transfers/{number.zero_pad(128)}", leg(longest, 2 + number, 24h))
+    put(feed, "/calls/{longest}/transfers/{number.zero_pad(128)}", leg(longest, 2, 24h))
+    put(feed, "/calls/misdated/transfers/{number.zero_pad(128)}", leg(longest, 3 + number, 24h))
   }
 
   _ = tasks.map_index(senders, sender => {
@@ -91,15 +93,17 @@ fn main() {
   _ = exec.stop(server, :kill, 0s)
   server = start()
 
+  // The misdated call is the first of the two, since it ends sooner.
   problem = json.parse(sue.get("/calls/{longest}/problem").body)
-  check("the largest call's legs", problem.at("calls").item(0).at("legs").items().count(), 101)
+  check("transfers set aside", problem.at("calls").item(0).at("set_aside").items().count(), 100)
+  check("the largest call's legs", problem.at("calls").item(1).at("legs").items().count(), 101)
 
   teams = json.parse(sue.get("/reports/teams").body)
   check("problems", teams.at("center").at("problems").int(), bookings + bookings / 4 + 1)
-  check("repeats", teams.at("center").at("called_again").int(), bookings - bookings / 4)
+  check("repeats", teams.at("center").at("called_again").int(), bookings - bookings / 4 + 1)
 
   answers = json.parse(sue.get("/reports/answers").body)
-  check("calls", answers.at("answers").item(0).at("calls").int(), 2 * bookings + 1)
+  check("calls", answers.at("answers").item(0).at("calls").int(), 2 * bookings + 2)
 
   own = json.parse(with_key("agent", "ann").get("/reports/agents/ann").body)
   check("Ann's calls", own.at("calls_handled").int(), 2 * bookings)
