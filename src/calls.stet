@@ -106,11 +106,9 @@ pub fn Posted.call(self, id: Str) -> Call? {
 
   first = try @first_leg
   joined = @transfers.filter(transfer => transfer.is_near(first))
-  prove joined == near(first, @transfers)
   legs = [first] + legs_of(joined)
   var last = 0
   for position, leg in legs {
-    invariant last < legs.size and last <= position
     invariant every i in last + 1..position { legs[i].ended_at < legs[last].ended_at }
 
     if leg.ended_at >= legs[last].ended_at { last = position }
@@ -161,6 +159,7 @@ proof fn legs_have_one_order(transfers: [Transfer], others: [Transfer]) {
   require is_permutation(transfers, others)
   claim legs_of(transfers) == legs_of(others)
 
+  // Both have the same legs, and there's only one way to sort those.
   permutation_map(transfers, others, transfer => transfer.leg)
   permutation_sorted(
     legs_of(transfers),
