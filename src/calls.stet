@@ -169,14 +169,25 @@ proof fn legs_have_one_order(transfers: [Transfer], others: [Transfer]) {
   )
 }
 
-// A call is the same in whatever order its transfers arrived, and whatever others were posted that
-// are over 24 hours from it. Figures are made from calls, so those others change none.
+// A call is the same whatever transfers were posted that are over 24 hours from it. Figures are
+// made from calls, so those transfers change none.
 pub proof fn only_near_transfers_matter(posted: Posted, other: Posted, first: Leg, id: Str) {
   require posted.first_leg == first, other == Posted { ..posted, transfers: other.transfers }
   require is_permutation(near(first, posted.transfers), near(first, other.transfers))
   claim if posted.call(id) is some(call) and other.call(id) is some(same) { call == same }
 
   legs_have_one_order(near(first, posted.transfers), near(first, other.transfers))
+}
+
+// A call is the same in whatever order its transfers arrived.
+pub proof fn order_of_transfers_is_ignored(posted: Posted, other: Posted, id: Str) {
+  require other == Posted { ..posted, transfers: other.transfers }
+  require is_permutation(posted.transfers, other.transfers)
+  claim if posted.call(id) is some(call) and other.call(id) is some(same) { call == same }
+
+  if posted.first_leg is some(first) {
+    legs_have_one_order(near(first, posted.transfers), near(first, other.transfers))
+  }
 }
 
 pub fn Call.ended_at(self) -> Moment { @last_leg.ended_at }
