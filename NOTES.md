@@ -1,7 +1,12 @@
 # Notes
 
 ## Open questions for the owner
-None.
+SPEC.md is silent on this. It says what the service does until the owner decides.
+
+- **How is a transfer that was posted under the wrong call taken back?** It can't be, since nothing is
+  deleted. Once it's posted under the right call, the stray stays in the wrong one's `set_aside`, and
+  counts toward its 100. If it began within 24 hours of the wrong call, it counts in both until it's
+  posted there again with a distant date. We could let a feed withdraw one.
 
 ## Rules that must always hold
 1. Every call belongs to exactly one problem.
@@ -26,7 +31,7 @@ None.
   for a refund doesn't follow up a call to rebook.
 - A disruption separates two calls if it was announced after the earlier one began, and by the time
   the later one did. A cancellation may be up to 30 minutes later than that, so each call in the 30
-  minutes before one is a problem by itself.
+  minutes before one is a problem by itself, and ends up settled even if the customer rings again.
 - Any disruption between two calls separates them, whatever they're about. So a short delay excuses
   a second call about a lost bag.
 - A problem's `disruption` is the latest one announced in the window before its first call began, or

@@ -60,7 +60,7 @@ The red team's two-minute call turns out to be a fourteen-minute problem.
 
 A feed may post to different paths in any order. Posting to the same path again replaces all that
 was there, which is how to correct a mistake, and the last post to arrive wins. The exception is a
-call's `booking`, which is kept if it's left out, and is cleared by `"booking": null`. So:
+call's `booking`, which is kept if it's left out, and is cleared by `"booking": null`.
 
 - A retry never counts twice, but one that arrives after a correction undoes it. To prevent that,
   give each post an `Idempotency-Key` header of its own, and send the same one with its retries.
@@ -114,8 +114,8 @@ The numbers are those of the rules in NOTES.md. `stet prove --list-claims` print
 ### Proved
 - **Problems (1).** Each stored call is in exactly one problem. A call follows up another if they
   share a booking and a topic, it began by the end of the other's window, and no stored disruption
-  separates them. Two such calls are always in the same problem, and a call is never
-  added to a problem unless it follows up one of its calls.
+  separates them. Two such calls are always in the same problem, and a call is never added to a
+  problem unless it follows up one of its calls.
 - **Transfers (2, 9).** A call is made of its first leg and all of its stored transfers that began
   within 24 hours of that, in whatever order they arrived. It doesn't end until they all have, and the
   last agent on it answers for it. If several stay to the end, that's the one whose transfer began
@@ -141,7 +141,7 @@ The numbers are those of the rules in NOTES.md. `stet prove --list-claims` print
   its first leg.
 - **Writes (6).** No route removes a stored leg, reason, outcome or flight change, or stores a
   transfer's id twice in one call. That's also checked on every write. A later post can still replace
-  any of them, or clear a call's booking.
+  any of them, or replace or clear a call's booking.
 - **Agents (7).** The check on an agent's report admits exactly that agent and supervisors. The report
   is made only from calls that they were on, and counts none twice. Its outcomes and verdicts are
   only those of the calls that they finished.
