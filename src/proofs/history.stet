@@ -170,7 +170,22 @@ proof fn call_is_fair(
 
   prove blames_fairly(judged, state)
   prove credits_fairly(judged, state, window, now)
-  prove begins_fairly(judged, state, window)
+
+  call_begins_fairly(judged, problem.calls, position, state, window)
+}
+
+// This is a lemma of its own because the proof is slow with a verdict's facts in view.
+proof fn call_begins_fairly(
+  judged: JudgedCall,
+  calls: [Call],
+  position: Int,
+  state: State,
+  window: Window,
+) {
+  require are_repeats(calls, state), are_prompt(calls, state, window)
+  require are_complete(calls, state, window), 0 <= position < calls.size
+  require judged.call == calls[position], judged.is_first == (position == 0)
+  claim begins_fairly(judged, state, window)
 }
 
 proof fn calls_are_fair(
