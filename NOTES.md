@@ -3,10 +3,11 @@
 ## Open questions for the owner
 SPEC.md is silent on this. It says what the service does until the owner decides.
 
-- **How is a transfer that was posted under the wrong call taken back?** It can't be, since nothing is
-  deleted. Once it's posted under the right call, the stray stays in the wrong one's `set_aside`, and
-  counts toward its 100. If it began within 24 hours of the wrong call, it counts in both until it's
-  posted there again with a distant date. We could let a feed withdraw one.
+- **May an id settle an exact tie in an agent's list?** If two related calls on a booking begin and end
+  at the very same moments, the one whose id sorts first comes first in their problem, as it does in
+  every report. So an agent who knew of such a tie could tell from `first` or `rang_again` whether the
+  other call's id sorts before their own. That's the one exception to rule 12. Ending it would change
+  today's reports, or else break rule 10.
 
 ## Rules that must always hold
 1. Every call belongs to exactly one problem.
@@ -23,6 +24,11 @@ SPEC.md is silent on this. It says what the service does until the owner decides
    change what the figures are made from.
 8. A call keeps its booking until a post gives another, or `null`.
 9. A transfer that's set aside changes no figure, and is never lost, whichever post arrived first.
+10. Every report's count of problems, or of an outcome's calls, is the `total` of the list of calls
+    with the matching filters. A team's agents add up to the team.
+11. Paging never skips or repeats a call that keeps its start and matches throughout, even across new
+    posts, corrections and restarts.
+12. An agent's list gives away nothing about the id, agent or outcome of anyone else's call.
 
 ## Other rules
 - The follow-up window is seven days from the end of a call, unless the setting FOLLOW_UP_DAYS says
@@ -57,6 +63,9 @@ SPEC.md is silent on this. It says what the service does until the owner decides
 - A transfer is set aside if it begins more than 24 hours before or after its call's first leg began,
   even if other legs fill the time between. It still counts toward the call's 100. `set_aside` is in
   the order that they began, and then by id.
+- A transfer that was posted under the wrong call can't be withdrawn, only re-dated. It stays in that
+  call's `set_aside`, and counts toward its 100. If it began within 24 hours of the wrong call, it
+  counts there until it's posted there again with a distant date.
 - Figures always come from what's stored now. A late post, a correction or a new FOLLOW_UP_DAYS
   changes past reports, and can reopen a problem or change its id, which is that of its first call.
 - Nothing that was posted can be deleted. To withdraw a disruption, post it again as `requested`.
@@ -67,5 +76,12 @@ SPEC.md is silent on this. It says what the service does until the owner decides
   references ignore case. A team is any 1 to 128 bytes.
 - A holder has one key, and issuing another ends it. A supervisor sees every team.
 - An agent's report has no expected figures, since those come from other people's calls.
+- Filters and periods only choose a list's rows, and never change what a row says. A row may name a
+  problem or a next call that's outside the period.
+- `after` is a place in the order of calls, and never expires. It doesn't hold the filters, so they
+  have to be sent with each page. A call whose start is corrected between pages may be missed, or
+  shown twice.
+- On `/reports/agents` and the two lists of calls, an empty value is a bad one, as is a `team` or an
+  `agent` that no post could have named.
 - Rates and minutes are rounded to one decimal place.
 - A report may use 60 seconds of CPU time. Past that it fails, and needs a shorter period.
