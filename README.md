@@ -55,6 +55,7 @@ The red team's two-minute call turns out to be a fourteen-minute problem.
 | supervisor | `GET /calls/:id/problem`, `GET /bookings/:reference/problems` | Problems, with their status, minutes and calls |
 | supervisor | `GET /reports/teams` | First-call resolution and minutes per problem, for the center, each team and each kind of problem |
 | supervisor | `GET /reports/answers` | For each outcome, how often the customer rang again, worst first |
+| supervisor | `GET /reports/agents` | A row like a team's for each team and `agent`, sorted by both. `team` keeps one team's rows |
 | that agent, or a supervisor | `GET /reports/agents/:agent` | One agent's figures. An agent's key has the name that the phone system gives them |
 | anyone | `GET /healthz` | |
 

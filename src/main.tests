@@ -311,6 +311,7 @@ fn expect_only_call_is(sue: TestClient, resolved: Bool) {
   expect sue.get("/bookings/ABC123/problems").text_at("problems.0.status") == status
   expect sue.get("/reports/teams").int_at("center.resolved_first_call") == settled
   expect sue.get("/reports/answers").int_at("answers.0.settled") == settled
+  expect sue.get("/reports/agents").int_at("agents.0.resolved_first_call") == settled
   expect sue.get("/reports/agents/ann").int_at("first_calls.resolved_first_call") == settled
 }
 
@@ -643,6 +644,111 @@ test "a transfer is part of its call if it begins within 24 hours of it, before 
   })
 }
 
+// The ticket's nine calls. Each begins at 10:00 on a day in November, with a leg of five minutes.
+fn post_nine_calls(feed: TestClient) {
+  for (id, booking, day, agent, team, reason, outcome) in [
+    ("a1", "A", 2, "ann", "red", "refund", "told_to_wait"),
+    ("a2", "A", 4, "bo", "blue", "voucher", "told_to_wait"),
+    ("a3", "A", 6, "ann", "red", "refund", "completed"),
+    ("b1", "B", 2, "cy", "red", "refund", "completed"),
+    ("c1", "C", 3, "ann", "red", "change_flight", "explained"),
+    ("c2", "C", 5, "bo", "blue", "rebooking", "completed"),
+    ("e1", "E", 5, "ann", "red", "refund", "refused"),
+    ("f1", "F", 7, "ann", "blue", "refund", "completed"),
+  ] {
+    call = five_minutes(agent, team, day).put("booking", booking)
+    post_all(feed, [
+      ("/calls/{id}", call),
+      ("/calls/{id}/reason", json.object().put("reason", reason)),
+      ("/calls/{id}/outcome", json.object().put("outcome", outcome)),
+    ])
+  }
+
+  post_all(feed, [
+    ("/calls/d1", five_minutes("ann", "red", 3)),
+    ("/calls/e1/transfers/t1", leg("bo", "blue", november(5, "10:05"), november(5, "10:15"))),
+  ])
+
+  expect cancel_flight(feed, "C", november(4, "10:00")).status() == 204
+}
+
+fn five_minutes(agent: Str, team: Str, day: Int) -> json.Writer {
+  leg(agent, team, november(day, "10:00"), november(day, "10:05"))
+}
+
+fn post_all(feed: TestClient, posts: [(Text, json.Writer)]) {
+  for (path, body) in posts { expect feed.put(path, body.finish()).status() == 204 }
+}
+
+test "each team's agents are compared with the whole center, even if one team is asked for" {
+  with_server(() => {
+    post_nine_calls(with_key("feed", "phones"))
+    sue = with_key("supervisor", "sue")
+    report = sue.get("/reports/agents")
+    shown = ["agent", "problems"] + resolution
+    expect List.filled_by(report.int_at("agents.size"), i => fields(report, "agents.{i}", shown))
+      == [
+        `"ann" 1 "blue" 100.0 66.7`,
+        `"bo" 2 "blue" 100.0 100.0`,
+        `"ann" 3 "red" 50.0 83.3`,
+        `"cy" 1 "red" 100.0 66.7`,
+      ]
+
+    counts = ["resolved_first_call", "called_again", "pending", "untracked"]
+    minutes = ["minutes_per_first_call", "minutes_per_problem", "expected_minutes_per_problem"]
+    expect fields(report, "agents.2", counts[..] + minutes) == "1 1 0 1 5.0 10.0 6.7"
+
+    expect sue.get("/reports/agents?team=red").json_at("agents")
+      == "[{report.json_at("agents.2")},{report.json_at("agents.3")}]"
+    expect sue.get("/reports/agents?team=green").body == `{"agents":[]}`
+
+    last_day = sue.get("/reports/agents?from=2026-11-07&to=2026-11-07")
+    expect last_day.int_at("agents.size") == 1
+    expect fields(last_day, "agents.0", shown) == `"ann" 1 "blue" 100.0 100.0`
+  })
+}
+
+test "a team's name is decoded from the query" {
+  with_server(() => {
+    post_all(with_key("feed", "phones"), [("/calls/c1", five_minutes("ann", "é & a+b=c?", 2))])
+    sue = with_key("supervisor", "sue")
+    for query in ["team=%C3%A9+%26+a%2Bb%3Dc%3F", "&t%65am=%c3%a9%20%26%20a%2bb=c?&"] {
+      expect sue.get("/reports/agents?{query}").int_at("agents.size") == 1
+    }
+  })
+}
+
+fn expect_refused(reply: Reply, parameter: Str) {
+  expect reply.status() == 400 and reply.text_at("message").starts_with("{parameter}: ")
+}
+
+test "an unknown or repeated parameter, or a bad value, is refused by name" {
+  with_server(() => {
+    sue = with_key("supervisor", "sue")
+    for (query, parameter) in [
+      ("taem=red", "taem"),
+      ("Team=red", "Team"),
+      ("team=red&team=blue", "team"),
+      ("team=red&t%65am=red", "team"),
+      ("team=", "team"),
+      ("team", "team"),
+      ("team=%ff", "team"),
+      ("from=2026-02-30", "from"),
+      ("to=", "to"),
+      ("from=2026-11-02&to=2026-11-01", "to"),
+      ("verdict=open", "verdict"),
+    ] {
+      expect_refused(sue.get("/reports/agents?{query}"), parameter)
+    }
+
+    expect_refused(sue.get("/reports/agents?team={"x".repeat(129)}"), "team")
+    expect_refused(sue.get("/reports/agents?verdict=settled"), "verdict")
+    for name in ["teams", "answers", "agents/ann"] {
+      expect sue.get("/reports/{name}?taem=red").status() == 200
+    }
+  })
+}
+
 // Something about Bo that's none of Ann's business. In `post_february` he took c1, which followed
 // up her c0, and c5, which was for the same reason as hers.
 type Secret =
@@ -720,6 +826,7 @@ test "each role can use its own routes, and no others" {
       ("supervisor", "GET", "/bookings/A/problems", ""),
       ("supervisor", "GET", "/reports/teams", ""),
       ("supervisor", "GET", "/reports/answers", ""),
+      ("supervisor", "GET", "/reports/agents", ""),
       ("supervisor ann", "GET", "/reports/agents/ann", ""),
       ("supervisor bo", "GET", "/reports/agents/bo", ""),
       ("supervisor", "GET", "/reports/agents/Ann", ""),
@@ -814,7 +921,7 @@ fn shown_after(posts: [(Text, Text)], restarts: Bool) -> List<Text> {
       start([])
     }
 
-    reports = ["teams", "answers", "agents/ann", "agents/bo"].flat_map(name => [
+    reports = ["teams", "answers", "agents", "agents/ann", "agents/bo"].flat_map(name => [
       "/reports/{name}",
       "/reports/{name}?from=2027-02-12&to=2027-02-19",
     ])

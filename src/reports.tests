@@ -1,4 +1,4 @@
-// Compares the three reports with a plain model, which calls nothing of the code's.
+// Compares the reports with a plain model, which calls nothing of the code's.
 import json
 import time { Date }
 import ./calls { Leg, Posted, Transfer }
@@ -253,6 +253,15 @@ fn of_answers(row: answer_report.AnswerFigures) -> Summary {
   }
 }
 
+fn expect_team_row(row: team_report.TeamRow, own: [Fate], firsts: [Fate]) {
+  expect of_problems(row.figures.value) == summary(own)
+
+  rate = expected(own, firsts, it => if it.is_followed { 0 } else { 100 })
+  expect is_shown_as(rate, row.expected_first_call_resolution_percent?.units)
+  minutes = expected(own, firsts, it => it.total_minutes)
+  expect is_shown_as(minutes, row.expected_minutes_per_problem?.units)
+}
+
 fn expect_team_report(report: TeamReport, in_period: [Fate]) {
   firsts = in_period.filter(it => it.is_first)
   expect of_problems(report.center) == summary(firsts)
@@ -260,13 +269,7 @@ fn expect_team_report(report: TeamReport, in_period: [Fate]) {
   teams = Set.of(firsts.map(it => Text(it.ring.finisher().team))).keys().sorted()
   expect report.teams.map(row => row.team) == teams
   for row in report.teams {
-    own = firsts.filter(it => it.ring.finisher().team == row.team)
-    expect of_problems(row.figures.value) == summary(own)
-
-    rate = expected(own, firsts, it => if it.is_followed { 0 } else { 100 })
-    expect is_shown_as(rate, row.expected_first_call_resolution_percent?.units)
-    minutes = expected(own, firsts, it => it.total_minutes)
-    expect is_shown_as(minutes, row.expected_minutes_per_problem?.units)
+    expect_team_row(row, firsts.filter(it => it.ring.finisher().team == row.team), firsts)
   }
 
   kinds = Set.of(firsts.map(it => it.kind)).keys().sorted()
@@ -276,6 +279,18 @@ fn expect_team_report(report: TeamReport, in_period: [Fate]) {
   for position, kind in kinds {
     expect of_problems(report.kinds[position].figures.value)
       == summary(firsts.filter(it => it.kind == kind))
+  }
+}
+
+// `people` are those who may have a row, in order.
+fn expect_team_agents(report: TeamAgents, people: [Person], in_period: [Fate]) {
+  firsts = in_period.filter(it => it.is_first)
+  shown = people.filter(person => firsts.any(it => it.ring.finisher() == person))
+  expect report.agents.size == shown.size
+  for i, person in shown {
+    row = report.agents[i]
+    expect row.agent == person.name and row.in_team.value.team == person.team
+    expect_team_row(row.in_team.value, firsts.filter(it => it.ring.finisher() == person), firsts)
   }
 }
 
@@ -319,6 +334,12 @@ test "the reports agree with a plain model" (world: World, days_left_out: (Bool,
   in_period = world.fates().filter(it => first_day <= it.ring.day <= last_day)
 
   expect_team_report(team_report.report(state, period, window, now), in_period)
+  expect_team_agents(
+    team_report.agents(state, none, period, window, now),
+    [:bo, :ann, :cy],
+    in_period,
+  )
+  expect_team_agents(team_report.agents(state, "red", period, window, now), [:ann, :cy], in_period)
   expect_answer_report(answer_report.report(state, period, window, now), in_period)
   for person in Person.all {
     report = agent_report.report(state, person.name, period, window, now)

@@ -1,11 +1,15 @@
 // First-call resolution and minutes per problem, for the center and for each team. A problem is in
 // the period in which it began, and belongs to the team that finished its first call.
+part team_agents
+
 import format { Flat }
 import json { Json }
 import ./answers { Answer, JudgedCall, Kind }
+import ./calls { Leg }
 import ./codes { Reason }
 import ./figures { Breakdown, Mix, Tally }
 import ./history
+import ./names { Team }
 import ./periods { Period }
 import ./problems { Window }
 import ./state { State }
@@ -137,7 +141,7 @@ pub fn report(state: State, period: Period, window: Window, now: Moment) -> Team
     row.compares_fairly(first_answers_of(row.team, calls, period), all)
   }
 
-  by_team = add_up_by_team(state, period, window, now)
+  by_team = add_up_by(state, period, window, now, leg => Text(leg.team))
   TeamReport {
     center: problem_figures(by_team.center.all),
     teams: team_rows(by_team),
@@ -145,32 +149,50 @@ pub fn report(state: State, period: Period, window: Window, now: Moment) -> Team
   }
 }
 
-spec fn has_first_answers(by_team: Breakdown<Text>, calls: [JudgedCall], period: Period) -> Bool {
-  by_team.center.all.answers == first_answers(calls, period)
-    and every team: Text { by_team.under(team) == first_answers_of(team, calls, period) }
+spec fn has_first_answers<K: Key + Copy + Owned>(
+  split: Breakdown<K>,
+  calls: [JudgedCall],
+  period: Period,
+  key_of: fn(Leg) -> K,
+) -> Bool {
+  split.center.all.answers == first_answers(calls, period) and every key: K {
+    split.under(key)
+      == calls
+        .filter(
+          it => it.is_first and period.has(it.call.started_at) and key_of(it.call.last_leg) == key
+        )
+        .map(it => it.answer)
+  }
 }
 
-fn add_up_by_team(state: State, period: Period, window: Window, now: Moment) -> Breakdown<Text> {
-  claim has_first_answers(result, history.judged_around(state, period, window, now), period)
+// Adds up the period's problems, each under the key of the leg that finished its first call.
+fn add_up_by<K: Key + Copy + Owned>(
+  state: State,
+  period: Period,
+  window: Window,
+  now: Moment,
+  key_of: pure fn(Leg) -> K,
+) -> Breakdown<K> {
+  claim has_first_answers(result, history.judged_around(state, period, window, now), period, key_of)
 
-  var by_team = Breakdown<Text>()
+  var split = Breakdown<K>()
   groups = history.groups_in(state, period)
   for done, group in groups {
     spec before = history.judged_in_all(state, groups[..done], window, now)
 
-    invariant has_first_answers(by_team, before, period)
+    invariant has_first_answers(split, before, period, key_of)
 
     calls = history.judged_in(state, group, window, now)
     for position, judged in calls {
-      invariant has_first_answers(by_team, before + calls[..position], period)
+      invariant has_first_answers(split, before + calls[..position], period, key_of)
 
       if judged.is_first and period.has(judged.call.started_at) {
-        by_team.add(judged.call.last_leg.team, judged.answer)
+        split.add(key_of(judged.call.last_leg), judged.answer)
       }
     }
   }
 
-  by_team
+  split
 }
 
 fn team_rows(by_team: Breakdown<Text>) -> List<TeamRow> {
