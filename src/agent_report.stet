@@ -81,7 +81,7 @@ fn own_call(judged: JudgedCall, agent: Str) -> OwnCall {
     judged.call.last_leg.agent != agent
   }
 
-  JudgedCall { call, is_first, answer } = judged
+  JudgedCall { call, is_first, answer, .. } = judged
   OwnCall {
     time: call.legs.sum(leg => if leg.agent == agent { leg.length() } else { 0s }),
     finished: if call.last_leg.agent == agent {

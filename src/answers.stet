@@ -96,8 +96,9 @@ pub fn answers_in(problem: Problem, window: Window, now: Moment) -> List<Answer>
   answers
 }
 
-// A call, and what came of it. `is_first` says whether it began its problem.
-pub data JudgedCall { call: Call, is_first: Bool, answer: Answer }
+// A call, and what came of it. `is_first` says whether it began its problem, and `rang_again`
+// whether that has a later call, even if the verdict is still pending.
+pub data JudgedCall { call: Call, is_first: Bool, rang_again: Bool, answer: Answer }
 
 // Whether this is the problem's call at that position, with its verdict, its times and its kind.
 pub spec fn JudgedCall.is_at(
@@ -110,6 +111,7 @@ pub spec fn JudgedCall.is_at(
   0 <= position < problem.calls.size
     and @call == problem.calls[position]
     and @is_first == (position == 0)
+    and @rang_again == (position + 1 < problem.calls.size)
     and @answer.verdict == verdict(problem, position, window, now)
     and @answer.has_times_of(problem, position)
     and @answer.kind.reason == @call.reason
@@ -141,6 +143,11 @@ fn add_judged(edit all: List<JudgedCall>, take problem: Problem, window: Window,
 
   answers = answers_in(problem, window, now)
   for position, call in take problem.into_calls() {
-    all.push(JudgedCall { call, is_first: position == 0, answer: answers[position] })
+    all.push(JudgedCall {
+      call,
+      is_first: position == 0,
+      rang_again: position + 1 < answers.size,
+      answer: answers[position],
+    })
   }
 }

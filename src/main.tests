@@ -311,6 +311,7 @@ fn expect_only_call_is(sue: TestClient, resolved: Bool) {
   expect sue.get("/bookings/ABC123/problems").text_at("problems.0.status") == status
   expect sue.get("/reports/teams").int_at("center.resolved_first_call") == settled
   expect sue.get("/reports/answers").int_at("answers.0.settled") == settled
+  expect sue.get("/reports/calls?verdict=settled").int_at("total") == settled
   expect sue.get("/reports/agents").int_at("agents.0.resolved_first_call") == settled
   expect sue.get("/reports/agents/ann").int_at("first_calls.resolved_first_call") == settled
 }
@@ -718,6 +719,144 @@ test "a team's name is decoded from the query" {
   })
 }
 
+// The ids on a page of calls, with spaces between.
+fn ids(page: Reply) -> Text {
+  List.filled_by(page.int_at("calls.size"), i => page.text_at("calls.{i}.id")).join(" ")
+}
+
+test "the period's calls are listed newest first, each with what came of it" {
+  with_server(() => {
+    post_nine_calls(with_key("feed", "phones"))
+    listed = with_key("supervisor", "sue").get("/reports/calls")
+    expect listed.int_at("total") == 9 and listed.json_at("next") == "null"
+    expect ids(listed) == "f1 a3 c2 e1 a2 c1 d1 a1 b1"
+    expect listed.json_at("calls.4")
+      == `{"id":"a2","booking":"A",`
+        + `"started_at":"2026-11-04T10:00:00.000Z","agent":"bo","team":"blue","reason":"voucher",`
+        + `"outcome":"told_to_wait","minutes":5.0,"verdict":"called_again","first":false,`
+        + `"after_disruption":false,"handed_over":false,"rang_again":true,"problem":"a1",`
+        + `"minutes_with_later_calls":10.0,"next_call":{"id":"a3",`
+        + `"started_at":"2026-11-06T10:00:00.000Z","agent":"ann","reason":"refund"}}`
+    expect fields(listed, "calls.5", ["verdict", "rang_again", "next_call"])
+      == `"settled" false null`
+    expect fields(listed, "calls.3", ["agent", "team", "minutes"]) == `"bo" "blue" 15.0`
+    expect fields(listed, "calls.6", [
+      "verdict", "first", "problem", "booking", "reason", "outcome",
+    ]) == `"untracked" true "d1" null null null`
+  })
+}
+
+test "filters and periods choose rows, and don't change what a row says" {
+  with_server(() => {
+    post_nine_calls(with_key("feed", "phones"))
+    sue = with_key("supervisor", "sue")
+    for (query, wanted) in [
+      ("team=red&first=true", "c1 d1 a1 b1"),
+      ("outcome=told_to_wait&verdict=called_again", "a2 a1"),
+      ("after_disruption=true", "c2"),
+      ("handed_over=true", "e1"),
+      ("reason=none", "d1"),
+      ("outcome=none", "d1"),
+      ("reason=voucher", "a2"),
+      ("agent=ann", "f1 a3 c1 d1 a1"),
+      ("agent=di", ""),
+      ("first=false&rang_again=false", "a3"),
+      ("team=blue&after_disruption=false&handed_over=false", "f1 a2"),
+    ] {
+      listed = sue.get("/reports/calls?{query}")
+      expect ids(listed) == wanted and listed.int_at("total") == wanted.words().count()
+    }
+
+    expect fields(sue.get("/reports/teams"), "teams.1", ["team", "problems"]) == `"red" 4`
+    expect sue.get("/reports/calls?team=green").body == `{"total":0,"calls":[],"next":null}`
+    expect sue.get("/reports/calls?agent=bo&from=2026-11-04&to=2026-11-04").json_at("calls")
+      == "[{sue.get("/reports/calls").json_at("calls.4")}]"
+  })
+}
+
+test "paging goes on from where it was, after a correction, new posts and a restart" {
+  with_server(() => {
+    (feed, sue) = (with_key("feed", "phones"), with_key("supervisor", "sue"))
+    post_nine_calls(feed)
+    var page = sue.get("/reports/calls?limit=3")
+    expect ids(page) == "f1 a3 c2" and page.int_at("total") == 9
+
+    post_all(feed, [
+      ("/calls/c2", five_minutes("bo", "blue", 9)),
+      ("/calls/z", five_minutes("ann", "red", 8)),
+      ("/calls/y", five_minutes("ann", "red", 1)),
+    ])
+
+    power_loss()
+    start([])
+    for wanted in ["e1 a2 c1", "d1 a1 b1", "y"] {
+      page = sue.get("/reports/calls?limit=3&after={page.text_at("next")}")
+      expect ids(page) == wanted and page.int_at("total") == 11
+    }
+
+    expect page.json_at("next") == "null"
+    expect sue.get("/reports/calls?limit=11").json_at("next") == "null"
+  })
+}
+
+test "paging neither skips nor repeats a call while others are being posted" {
+  with_server(() => {
+    (feed, sue) = (with_key("feed", "phones"), with_key("supervisor", "sue"))
+    post_nine_calls(feed)
+    (shown, _) = simulate(
+      only: [],
+      () => tasks.all(
+        () => ids_on_all_pages(sue, "/reports/calls?limit=2"),
+        () => for day in 2..8 {
+          post_all(feed, [("/calls/b{day}", five_minutes("di", "red", day))])
+        },
+      ),
+    )
+
+    expect Set.of(shown).size == shown.size
+    expect shown.filter(id => id == "b1" or not id.starts_with("b")).join(" ")
+      == "f1 a3 c2 e1 a2 c1 d1 a1 b1"
+  })
+}
+
+fn ids_on_all_pages(client: TestClient, path: Str) -> List<Text> {
+  var shown = List<Text>(), page = client.get(path)
+  loop {
+    for id in ids(page).words() { shown.push(id) }
+    if page.json_at("next") == "null" { return shown }
+    page = client.get("{path}&after={page.text_at("next")}")
+  }
+}
+
+test "paging tells apart calls that began a microsecond apart" {
+  with_server(() => {
+    (feed, sue) = (with_key("feed", "phones"), with_key("supervisor", "sue"))
+    for (id, micros) in [("a", 1), ("B", 2), ("a@b", 2), ("c", 3)] {
+      call = leg("ann", "red", november(2, "10:00:00.00000{micros}"), november(2, "10:05"))
+      post_all(feed, [("/calls/{id}", call)])
+    }
+
+    expect ids_on_all_pages(sue, "/reports/calls?limit=1") == ["c", "B", "a@b", "a"]
+  })
+}
+
+test "a customer who rang again shows at once, while the verdict is pending" {
+  with_server(() => {
+    (feed, sue) = (with_key("feed", "phones"), with_key("supervisor", "sue"))
+    post_nine_calls(feed)
+    for (id, agent, hour) in [("g1", "ann", 7), ("g2", "cy", 8)] {
+      call = leg(agent, "red", "2027-03-01T0{hour}:00:00Z", "2027-03-01T0{hour}:05:00Z")
+      post_all(feed, [
+        ("/calls/{id}", call.put("booking", "G")),
+        ("/calls/{id}/reason", json.object().put("reason", "seat")),
+      ])
+    }
+
+    listed = sue.get("/reports/calls?verdict=pending&rang_again=true")
+    expect ids(listed) == "g1" and listed.text_at("calls.0.next_call.id") == "g2"
+  })
+}
+
 fn expect_refused(reply: Reply, parameter: Str) {
   expect reply.status() == 400 and reply.text_at("message").starts_with("{parameter}: ")
 }
@@ -737,8 +876,21 @@ test "an unknown or repeated parameter, or a bad value, is refused by name" {
       ("to=", "to"),
       ("from=2026-11-02&to=2026-11-01", "to"),
       ("verdict=open", "verdict"),
+      ("agent=a/b", "agent"),
+      ("reason=weather", "reason"),
+      ("outcome=", "outcome"),
+      ("first=yes", "first"),
+      ("after_disruption=1", "after_disruption"),
+      ("handed_over=TRUE", "handed_over"),
+      ("rang_again", "rang_again"),
+      ("limit=0", "limit"),
+      ("limit=501", "limit"),
+      ("after=nonsense", "after"),
+      ("after=", "after"),
     ] {
-      expect_refused(sue.get("/reports/agents?{query}"), parameter)
+      for name in ["agents", "calls"] {
+        expect_refused(sue.get("/reports/{name}?{query}"), parameter)
+      }
     }
 
     expect_refused(sue.get("/reports/agents?team={"x".repeat(129)}"), "team")
@@ -827,6 +979,7 @@ test "each role can use its own routes, and no others" {
       ("supervisor", "GET", "/reports/teams", ""),
       ("supervisor", "GET", "/reports/answers", ""),
       ("supervisor", "GET", "/reports/agents", ""),
+      ("supervisor", "GET", "/reports/calls?agent=ann", ""),
       ("supervisor ann", "GET", "/reports/agents/ann", ""),
       ("supervisor bo", "GET", "/reports/agents/bo", ""),
       ("supervisor", "GET", "/reports/agents/Ann", ""),
@@ -921,7 +1074,7 @@ fn shown_after(posts: [(Text, Text)], restarts: Bool) -> List<Text> {
       start([])
     }
 
-    reports = ["teams", "answers", "agents", "agents/ann", "agents/bo"].flat_map(name => [
+    reports = ["teams", "answers", "agents", "agents/ann", "agents/bo", "calls"].flat_map(name => [
       "/reports/{name}",
       "/reports/{name}?from=2027-02-12&to=2027-02-19",
     ])

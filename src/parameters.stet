@@ -60,3 +60,18 @@ fn Parameters.day(edit self, name: Str) -> Date? {
 pub fn Parameters.team(edit self) -> Team? {
   @get("team", "must be 1 to 128 bytes", text => Team.of(text))
 }
+
+pub fn Parameters.flag(edit self, name: Str) -> Bool? {
+  @get(name, "must be true or false", text => match text {
+    "true" => true
+    "false" => false
+    else => none
+  })
+}
+
+// Reads a code that a call may lack. The word "none" gives `some(none)`.
+pub fn Parameters.code_or_none<T: Owned>(edit self, name: Str, parse: fn(Str) -> T?) -> T?? {
+  @get<T?>(name, "must be one of its codes, or none", text => {
+    if text == "none" { some(none) } else { some(some(try parse(text))) }
+  })
+}

@@ -5,7 +5,12 @@ import server/verbs { Verbs }
 import ./access { FiguresOf, Supervisor }
 import ./agent_report { AgentReport }
 import ./answer_report { AnswerReport }
-import ./parameters
+import ./answers { Verdict }
+import ./call_list { CallList, Filter, Query }
+import ./codes { Outcome, Reason }
+import ./names { Name }
+import ./paging { Limit }
+import ./parameters { Parameters }
 import ./periods { Period }
 import ./problems { Window }
 import ./state { database }
@@ -18,6 +23,7 @@ pub fn add_routes(edit router: http.Router<Text>) {
     group.read("GET /reports/answers", answers)
     group.read("GET /reports/agents", agents)
     group.read("GET /reports/agents/:agent", agent)
+    group.read("GET /reports/calls", calls)
   })
 }
 
@@ -40,4 +46,40 @@ fn agents(_: Supervisor, request: Request) -> TeamAgents {
 fn agent(figures_of: FiguresOf, request: Request, period: Period) -> AgentReport {
   (window, now) = (settings.Given<Window>.get().value, Clock.now())
   database.read(request, state => agent_report.report(state, figures_of.agent, period, window, now))
+}
+
+fn calls(_: Supervisor, request: Request) -> CallList<call_list.Row> {
+  query = parameters.read_all(request, given => {
+    name = given.get("agent", "isn't a name that an agent can have", text => Name.of(text))
+    list_query(edit given, name)
+  })
+
+  (window, now) = (settings.Given<Window>.get().value, Clock.now())
+  database.read(request, state => call_list.list(state, query, window, now))
+}
+
+const default_limit = 100
+
+fn list_query(edit given: Parameters, agent_name: Name?) -> Query {
+  filter = Filter {
+    period: given.period(),
+    team: given.team(),
+    agent: agent_name,
+    reason: given.code_or_none("reason", text => Reason.from_name(text)),
+    outcome: given.code_or_none("outcome", text => Outcome.from_name(text)),
+    verdict: given.get(
+      "verdict",
+      "must be settled, called_again, pending or untracked",
+      text => Verdict.from_name(text),
+    ),
+    first: given.flag("first"),
+    after_disruption: given.flag("after_disruption"),
+    handed_over: given.flag("handed_over"),
+    rang_again: given.flag("rang_again"),
+  }
+
+  after =
+    given.get("after", "must be the next of an earlier page", text => paging.from_cursor(text))
+  limit = given.get("limit", "must be 1 to 500", text => Limit.of(try text.to_int()))
+  Query { filter, after, limit: limit else default_limit }
 }

@@ -103,9 +103,13 @@ fn World.minutes_from(self, i: Int) -> Int {
 }
 
 // What came of one call. `kind` is its reason, whether its problem began after a disruption, and
-// whether it ended with another team than the one that took it.
+// whether it ended with another team than the one that took it. `position`, `problem` and
+// `follow_up` are positions in the world's calls.
 data Fate {
   ring: Ring,
+  position: Int,
+  problem: Int,
+  follow_up: Int?,
   is_first: Bool,
   kind: (Text, Bool, Bool),
   is_judged: Bool,
@@ -121,6 +125,9 @@ fn World.fates(self) -> List<Fate> {
     (ring, began) = (@rings[i], @start(first))
     Fate {
       ring,
+      position: i,
+      problem: first,
+      follow_up: follow_ups[i],
       is_first: first == i,
       kind: (
         ring.subject?.name else "",
@@ -344,6 +351,166 @@ test "the reports agree with a plain model" (world: World, days_left_out: (Bool,
   for person in Person.all {
     report = agent_report.report(state, person.name, period, window, now)
     expect_agent_report(report, person, in_period)
+  }
+}
+
+// One of a list's filters. Only a few are drawn at once, so that some calls match them all.
+type Pick =
+  | day(Day)
+  | team_of(Person)
+  | agent(Person)
+  | reason(Subject?)
+  | outcome(Response?)
+  | verdict(Verdict)
+  | first(Bool)
+  | after_disruption(Bool)
+  | handed_over(Bool)
+  | rang_again(Bool)
+
+fn Fate.verdict(self) -> Verdict {
+  if not @ring.is_tracked() { return :untracked }
+  if not @is_judged { return :pending }
+  if @is_followed { :called_again } else { :settled }
+}
+
+fn Fate.fits(self, pick: Pick) -> Bool {
+  match pick {
+    :day(day) => @ring.day == day
+    :team_of(person) => @ring.finisher().team == person.team
+    :agent(person) => @ring.finisher() == person
+    :reason(subject) => @ring.subject == subject
+    :outcome(response) => @ring.response == response
+    :verdict(verdict) => @verdict() == verdict
+    :first(wanted) => @is_first == wanted
+    :after_disruption(wanted) => @kind.1 == wanted
+    :handed_over(wanted) => @kind.2 == wanted
+    :rang_again(wanted) => @is_followed == wanted
+  }
+}
+
+fn filter_of(picks: [Pick]) -> Filter {
+  var filter = Filter {}
+  for pick in picks {
+    match pick {
+      :day(day) => filter.period = Period {
+        from: Date.from_day_number(day),
+        to: Date.from_day_number(day),
+      }
+      :team_of(person) => filter.team = person.team
+      :agent(person) => filter.agent = person.name
+      :reason(subject) => filter.reason = some(Reason.from_name(subject?.name else ""))
+      :outcome(response) => filter.outcome = some(Outcome.from_name(response?.name else ""))
+      :verdict(verdict) => filter.verdict = verdict
+      :first(wanted) => filter.first = wanted
+      :after_disruption(wanted) => filter.after_disruption = wanted
+      :handed_over(wanted) => filter.handed_over = wanted
+      :rang_again(wanted) => filter.rang_again = wanted
+    }
+  }
+
+  filter
+}
+
+// Leaves out a second pick of the same filter, which a query can't have.
+fn compatible(picks: (Pick?, Pick?)) -> List<Pick> {
+  (some(first), some(second)) = picks else return [picks.0, picks.1].filter_map(it => it)
+  if filter_of([first, second]) == filter_of([second]) { [second] } else { [first, second] }
+}
+
+fn World.expect_row(self, row: call_list.Row, fate: Fate) {
+  (own, ring) = (row.own.value, fate.ring)
+  expect own.id == "c{fate.position}" and own.started_at == moment(@start(fate.position))
+  expect own.booking == ring.trip.map(trip => trip.name.upper_ascii())
+  expect own.agent == ring.finisher().name and own.team == ring.finisher().team
+  expect own.reason?.name == ring.subject?.name and own.outcome?.name == ring.response?.name
+  expect own.minutes.units == 10 * ring.length() and own.verdict == fate.verdict()
+  expect (own.first, own.after_disruption, own.handed_over, own.rang_again)
+    == (fate.is_first, fate.kind.1, fate.kind.2, fate.is_followed)
+  expect row.problem == "c{fate.problem}"
+  expect row.minutes_with_later_calls.units == 10 * fate.total_minutes
+  expect row.next_call == fate.follow_up.map(next => call_list.NextCall {
+    id: "c{next}",
+    started_at: moment(@start(next)),
+    agent: @rings[next].finisher().name,
+    reason: Reason.from_name(@rings[next].subject?.name else ""),
+  })
+}
+
+type PageSize = Int where 1 <= it <= 20
+
+test "the list of calls agrees with a plain model" (
+  world: World,
+  drawn: (Pick?, Pick?),
+  limit: PageSize,
+) {
+  (state, picks) = (world.stored(), compatible(drawn))
+  wanted = world.fates()
+    .filter(fate => picks.all(pick => fate.fits(pick)))
+    .sorted_by(fate => -world.start(fate.position))
+
+  var query = Query { filter: filter_of(picks), after: none, limit }
+  for from in 0..max(wanted.size, 1) by limit {
+    page = call_list.list(state, query, window, moment(now_minute))
+    expect page.total == wanted.size and page.calls.size == min(limit, wanted.size - from)
+    for i, row in page.calls { world.expect_row(row, wanted[from + i]) }
+    expect (page.next is none) == (from + limit >= wanted.size)
+    query.after = paging.from_cursor(page.next else "")
+  }
+}
+
+fn total(state: State, filter: Filter) -> Int {
+  call_list.list(state, Query { filter, after: none, limit: 1 }, window, moment(now_minute)).total
+}
+
+// The counts of a report's row, in the order of `Verdict.all`, and then in all.
+fn Summary.counts(self) -> List<Int> { [@settled, @called_again, @pending, @untracked, @calls] }
+
+fn expect_totals(state: State, row: Summary, filter: Filter) {
+  by_verdict = Verdict.all.map(verdict => total(state, Filter { ..filter, verdict }))
+  expect row.counts() == by_verdict + [total(state, filter)]
+}
+
+test "each count in a report is the total of a list, and a team's agents add up to it" (
+  world: World,
+  first_day: Day,
+) {
+  (state, now) = (world.stored(), moment(now_minute))
+  period = Period { from: Date.from_day_number(first_day) }
+  (all, firsts) = (Filter { period }, Filter { period, first: true })
+
+  report = team_report.report(state, period, window, now)
+  expect_totals(state, of_problems(report.center), firsts)
+  for row in report.kinds {
+    team_report.KindRow { reason, after_disruption, handed_over, figures } = row
+    of_kind = Filter { ..firsts, reason: some(reason), after_disruption, handed_over }
+    expect_totals(state, of_problems(figures.value), of_kind)
+  }
+
+  for row in report.teams {
+    (whole, of_team) = (of_problems(row.figures.value), Filter { ..firsts, team: row.team })
+    expect_totals(state, whole, of_team)
+
+    members = team_report.agents(state, row.team, period, window, now).agents
+    parts = members.map(member => of_problems(member.in_team.value.figures.value))
+    for i, count in whole.counts() { expect parts.sum(it => it.counts()[i]) == count }
+    for i, member in members {
+      expect_totals(state, parts[i], Filter { ..of_team, agent: member.agent })
+    }
+  }
+
+  for row in answer_report.report(state, period, window, now).answers {
+    figures = row.figures.value
+    expect_totals(state, of_answers(figures), Filter { ..all, outcome: some(figures.outcome) })
+  }
+
+  own = agent_report.report(state, "ann", period, window, now)
+  expect_totals(state, of_problems(own.first_calls), Filter { ..firsts, agent: "ann" })
+  for row in own.answers {
+    expect_totals(state, of_answers(row), Filter {
+      ..all,
+      agent: "ann",
+      outcome: some(row.outcome),
+    })
   }
 }
 
