@@ -58,6 +58,7 @@ The red team's two-minute call turns out to be a fourteen-minute problem.
 | supervisor | `GET /reports/agents` | A row like a team's for each team and `agent`, sorted by both. `team` keeps one team's rows |
 | that agent, or a supervisor | `GET /reports/agents/:agent` | One agent's figures. An agent's key has the name that the phone system gives them |
 | supervisor | `GET /reports/calls` | The period's calls, newest first, a page at a time |
+| that agent, or a supervisor | `GET /reports/agents/:agent/calls` | The same, for just the calls that the agent answers for |
 | anyone | `GET /healthz` | |
 
 A feed may post to different paths in any order. Posting to the same path again replaces all that

@@ -5,7 +5,7 @@ import json { Json }
 import ./answers { JudgedCall, Verdict }
 import ./calls { Call }
 import ./codes { Outcome, Reason }
-import ./history
+import ./history { Group }
 import ./names { Name, Team }
 import ./paging { Limit, Page, Place }
 import ./periods { Period }
@@ -117,7 +117,7 @@ pub CallList<T: Json> is Json { writes_null = true }
 
 pub fn list(state: State, query: Query, window: Window, now: Moment) -> CallList<Row> {
   var page = Page<Row>(query.after, query.limit)
-  for group in history.groups_in(state, query.filter.period) {
+  for group in groups_for(state, query.filter) {
     add_matches(edit page, history.judged_in(state, group, window, now), query.filter)
   }
 
@@ -125,6 +125,28 @@ pub fn list(state: State, query: Query, window: Window, now: Moment) -> CallList
     total: page.total,
     calls: page.entries.map(entry => entry.row.value),
     next: page.next().map(place => place.cursor()),
+  }
+}
+
+// Only the calls that the agent answers for, whatever agent the query names. `next` is the place of
+// one of those too.
+pub fn own_list(
+  state: State,
+  agent: Name,
+  query: Query,
+  window: Window,
+  now: Moment,
+) -> CallList<OwnRow> {
+  theirs = list(state, Query { ..query, filter: Filter { ..query.filter, agent } }, window, now)
+  CallList { total: theirs.total, calls: theirs.calls.map(it => it.own.value), next: theirs.next }
+}
+
+// The groups that may have a match.
+fn groups_for(state: State, filter: Filter) -> List<Group> {
+  if filter.agent is some(agent) {
+    history.groups_with(state, agent, filter.period)
+  } else {
+    history.groups_in(state, filter.period)
   }
 }
 

@@ -312,6 +312,7 @@ fn expect_only_call_is(sue: TestClient, resolved: Bool) {
   expect sue.get("/reports/teams").int_at("center.resolved_first_call") == settled
   expect sue.get("/reports/answers").int_at("answers.0.settled") == settled
   expect sue.get("/reports/calls?verdict=settled").int_at("total") == settled
+  expect sue.get("/reports/agents/ann/calls?verdict=settled").int_at("total") == settled
   expect sue.get("/reports/agents").int_at("agents.0.resolved_first_call") == settled
   expect sue.get("/reports/agents/ann").int_at("first_calls.resolved_first_call") == settled
 }
@@ -854,6 +855,37 @@ test "a customer who rang again shows at once, while the verdict is pending" {
 
     listed = sue.get("/reports/calls?verdict=pending&rang_again=true")
     expect ids(listed) == "g1" and listed.text_at("calls.0.next_call.id") == "g2"
+
+    ann = with_key("agent", "ann")
+    expect ids(ann.get("/reports/agents/ann/calls?verdict=pending&rang_again=true")) == "g1"
+  })
+}
+
+test "an agent's list has the calls that they answer for, and nothing of anyone else's" {
+  with_server(() => {
+    (feed, ann) = (with_key("feed", "phones"), with_key("agent", "ann"))
+    post_nine_calls(feed)
+    path = "/reports/agents/ann/calls"
+    own = ann.get(path)
+    expect own.int_at("total") == 5 and ids(own) == "f1 a3 c1 d1 a1"
+    expect own.json_at("calls.4")
+      == `{"id":"a1","booking":"A",`
+        + `"started_at":"2026-11-02T10:00:00.000Z","agent":"ann","team":"red","reason":"refund",`
+        + `"outcome":"told_to_wait","minutes":5.0,"verdict":"called_again","first":true,`
+        + `"after_disruption":false,"handed_over":false,"rang_again":true}`
+    for field in ["problem", "minutes_with_later_calls", "next_call"] {
+      expect not own.body.contains(field)
+    }
+
+    expect ids_on_all_pages(ann, "{path}?team=red&limit=1").join(" ") == "a3 c1 d1 a1"
+
+    post_all(feed, [
+      ("/calls/a2", leg("di", "blue", november(4, "10:00"), november(4, "10:09"))),
+      ("/calls/a2/outcome", json.object().put("outcome", "refused")),
+    ])
+
+    expect ann.get(path).body == own.body
+    expect with_key("supervisor", "sue").get(path).body == own.body
   })
 }
 
@@ -888,13 +920,14 @@ test "an unknown or repeated parameter, or a bad value, is refused by name" {
       ("after=nonsense", "after"),
       ("after=", "after"),
     ] {
-      for name in ["agents", "calls"] {
+      for name in ["agents", "calls", "agents/ann/calls"] {
         expect_refused(sue.get("/reports/{name}?{query}"), parameter)
       }
     }
 
     expect_refused(sue.get("/reports/agents?team={"x".repeat(129)}"), "team")
     expect_refused(sue.get("/reports/agents?verdict=settled"), "verdict")
+    expect_refused(sue.get("/reports/agents/ann/calls?agent=bo"), "agent")
     for name in ["teams", "answers", "agents/ann"] {
       expect sue.get("/reports/{name}?taem=red").status() == 200
     }
@@ -944,6 +977,8 @@ test "nothing that an agent can ask for gives away another agent's figures" {
       "/reports/agents/bo",
       "/reports/agents/cy",
       "/reports/agents/ann?from=2027-02-02&to=2027-02-02",
+      "/reports/agents/ann/calls?limit=1",
+      "/reports/agents/bo/calls",
     ])
   })
 }
@@ -983,6 +1018,8 @@ test "each role can use its own routes, and no others" {
       ("supervisor ann", "GET", "/reports/agents/ann", ""),
       ("supervisor bo", "GET", "/reports/agents/bo", ""),
       ("supervisor", "GET", "/reports/agents/Ann", ""),
+      ("supervisor ann", "GET", "/reports/agents/ann/calls", ""),
+      ("supervisor bo", "GET", "/reports/agents/bo/calls", ""),
     ] {
       expect anonymous().call(method, path, body).status() == 401
       for (who, client) in callers {
@@ -1074,10 +1111,9 @@ fn shown_after(posts: [(Text, Text)], restarts: Bool) -> List<Text> {
       start([])
     }
 
-    reports = ["teams", "answers", "agents", "agents/ann", "agents/bo", "calls"].flat_map(name => [
-      "/reports/{name}",
-      "/reports/{name}?from=2027-02-12&to=2027-02-19",
-    ])
+    reports = [
+      "teams", "answers", "agents", "agents/ann", "agents/bo", "agents/ann/calls", "calls",
+    ].flat_map(name => ["/reports/{name}", "/reports/{name}?from=2027-02-12&to=2027-02-19"])
     bookings = Trip.all.map(trip => "/bookings/{trip.name}/problems")
     for path in reports + bookings + List.filled_by(4, number => "/calls/c{number}/problem") {
       reply = sue.get(path)

@@ -23,6 +23,7 @@ pub fn add_routes(edit router: http.Router<Text>) {
     group.read("GET /reports/answers", answers)
     group.read("GET /reports/agents", agents)
     group.read("GET /reports/agents/:agent", agent)
+    group.read("GET /reports/agents/:agent/calls", own_calls)
     group.read("GET /reports/calls", calls)
   })
 }
@@ -56,6 +57,12 @@ fn calls(_: Supervisor, request: Request) -> CallList<call_list.Row> {
 
   (window, now) = (settings.Given<Window>.get().value, Clock.now())
   database.read(request, state => call_list.list(state, query, window, now))
+}
+
+fn own_calls(figures_of: FiguresOf, request: Request) -> CallList<call_list.OwnRow> {
+  query = parameters.read_all(request, given => list_query(edit given, none))
+  (window, now) = (settings.Given<Window>.get().value, Clock.now())
+  database.read(request, state => call_list.own_list(state, figures_of.agent, query, window, now))
 }
 
 const default_limit = 100

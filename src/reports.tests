@@ -547,6 +547,46 @@ fn anns_reply(state: State) -> Text {
   json.encode(agent_report.report(state, "ann", Period {}, window, moment(now_minute)))
 }
 
+// What Ann mustn't learn of a call that she doesn't answer for. Its id is always changed.
+data Disguise { sorts_first: Bool, hides: Bool, response: Response? }
+
+test "an agent's list doesn't depend on the id, agent or outcome of anyone else's call" (
+  world: World,
+  disguises: [Disguise; 8],
+  drawn: (Pick?, Pick?),
+  limit: PageSize,
+) {
+  var other = copy world
+  for i, edit ring in other.rings {
+    disguise = disguises[i % 8]
+    if ring.finisher() == :ann { continue }
+    ring.taker = ring.taker.disguised(disguise.hides)
+    ring.transferred_to = ring.transferred_to.map(person => person.disguised(disguise.hides))
+    ring.response = disguise.response
+  }
+
+  var state = other.stored()
+  for i, ring in other.rings {
+    if ring.finisher() == :ann { continue }
+    posted = state.calls.get("c{i}") else panic("every call was stored")
+    state.calls.remove("c{i}")
+    state.calls.put("{if disguises[i % 8].sorts_first { "a" } else { "z" }}{i}", posted)
+  }
+
+  query = Query { filter: filter_of(compatible(drawn)), after: none, limit }
+  expect anns_pages(state, query) == anns_pages(world.stored(), query)
+}
+
+fn anns_pages(state: State, take query: Query) -> List<Text> {
+  var pages = List<Text>()
+  loop {
+    page = call_list.own_list(state, "ann", query, window, moment(now_minute))
+    expect page.calls.all(row => row.agent == "ann")
+    pages.push(json.encode(page))
+    query.after = paging.from_cursor(page.next else return pages)
+  }
+}
+
 test "a period has the first and last moments of its days, and no others" {
   day = Date.from_day_number(3)
   (period, now) = (Period { from: day, to: day }, moment(now_minute))
@@ -560,4 +600,6 @@ test "a period has the first and last moments of its days, and no others" {
   expect team_report.report(state, period, window, now).center.problems == count
   expect answer_report.report(state, period, window, now).answers.size == count
   expect agent_report.report(state, "ann", period, window, now).calls_handled == count
+  expect total(state, Filter { period }) == count
+  expect total(state, Filter { period, agent: "ann" }) == count
 }
