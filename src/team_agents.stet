@@ -4,6 +4,19 @@ part of team_report
 pub data AgentRow is Json { agent: Text, in_team: Flat<TeamRow> }
 pub data TeamAgents is Json { agents: List<AgentRow> }
 
+// The answers to the first calls of the period's problems that the agent finished while in the
+// team.
+spec fn first_answers_by(key: (Text, Text), calls: [JudgedCall], period: Period) -> [Answer] {
+  calls
+    .filter(
+      it => it.is_first
+        and period.has(it.call.started_at)
+        and it.call.last_leg.team == key.0
+        and it.call.last_leg.agent == key.1
+    )
+    .map(it => it.answer)
+}
+
 // If there's a `team`, only its rows are kept. They're still compared with the whole center.
 pub fn agents(
   state: State,
@@ -12,17 +25,87 @@ pub fn agents(
   window: Window,
   now: Moment,
 ) -> TeamAgents {
+  spec calls = history.judged_around(state, period, window, now)
+
+  // Each of the team's problems is counted once, for the agent who finished its first call.
+  claim every row in result.agents {
+    (team is none or row.key().0 == team)
+      and row.in_team.value.figures.value.add_up(first_answers_by(row.key(), calls, period))
+  }
+
+  claim every key: (Text, Text) {
+    if (team is none or key.0 == team) and first_answers_by(key, calls, period).size > 0 {
+      result.agents.any(row => row.key() == key)
+    }
+  }
+
+  claim result.agents.all_distinct(row => row.key())
+
+  // An agent is compared with the whole center, whatever team was asked for.
+  claim every row in result.agents {
+    row.in_team.value.compares_fairly(
+      first_answers_by(row.key(), calls, period),
+      first_answers(calls, period),
+    )
+  }
+
   by_agent = add_up_by(state, period, window, now, leg => (Text(leg.team), Text(leg.agent)))
+  prove every key: (Text, Text) { by_agent.under(key) == first_answers_by(key, calls, period) }
+  prove by_agent.center.all.answers == first_answers(calls, period)
   TeamAgents { agents: agent_rows(by_agent).filter(row => team is none or row.key().0 == team) }
 }
 
 fn AgentRow.key(self) -> (Text, Text) { (@in_team.value.team, @agent) }
 
 fn agent_rows(by_agent: Breakdown<(Text, Text)>) -> List<AgentRow> {
+  claim every row in result {
+    row.in_team.value.figures.value.add_up(by_agent.under(row.key()))
+  }
+
+  claim every row in result {
+    row.in_team.value.compares_fairly(by_agent.under(row.key()), by_agent.center.all.answers)
+  }
+
+  claim every key: (Text, Text) {
+    if by_agent.parts.has(key) { result.any(row => row.key() == key) }
+  }
+
+  claim result.all_distinct(row => row.key())
+
   rows = by_agent.parts.map((key, mix) => AgentRow {
     agent: key.1,
     in_team: Flat(team_row(key.0, mix, by_agent.center)),
   })
 
+  prove rows.map(row => row.key()) == by_agent.parts.keys()
+  prove rows.all_distinct(row => row.key())
   rows.sorted_by(row => row.key())
+}
+
+// A team's agents add up to the team, in all and for each verdict.
+pub proof fn agents_add_up(
+  state: State,
+  whole: TeamRow,
+  team: Team,
+  verdict: Verdict?,
+  period: Period,
+  window: Window,
+  now: Moment,
+) {
+  require report(state, period, window, now).teams.has(whole), whole.team == team
+  require agents(state, team, period, window, now) returns _
+  claim agents(state, team, period, window, now).agents
+      .sum(row => row.in_team.value.figures.value.count(verdict))
+    == whole.figures.value.count(verdict)
+
+  rows = agents(state, team, period, window, now).agents
+  calls = history.judged_around(state, period, window, now)
+  prove whole.figures.value.count(verdict)
+    == count_of(first_answers_of(team, calls, period), verdict)
+  prove every row in rows {
+    row.in_team.value.figures.value.count(verdict)
+      == count_of(first_answers_by(row.key(), calls, period), verdict)
+  }
+
+  rows_add_up(rows, team, calls, period, verdict)
 }

@@ -1,10 +1,10 @@
 // First-call resolution and minutes per problem, for the center and for each team. A problem is in
 // the period in which it began, and belongs to the team that finished its first call.
-part team_agents
+part team_agents, proofs/team_agents
 
 import format { Flat }
 import json { Json }
-import ./answers { Answer, JudgedCall, Kind }
+import ./answers { Answer, JudgedCall, Kind, Verdict }
 import ./calls { Leg }
 import ./codes { Reason }
 import ./figures { Breakdown, Mix, Tally }
@@ -27,6 +27,17 @@ pub data ProblemFigures {
 }
 
 pub ProblemFigures is Json { writes_null = true }
+
+// The problems whose first call has the verdict, or with none, all of them.
+pub spec fn ProblemFigures.count(self, verdict: Verdict?) -> Int {
+  wanted = verdict else return @problems
+  match wanted {
+    :settled => @resolved_first_call
+    :called_again => @called_again
+    :pending => @pending
+    :untracked => @untracked
+  }
+}
 
 // Whether these are the figures for the problems whose first calls got these answers.
 pub spec fn ProblemFigures.add_up(self, first_calls: [Answer]) -> Bool {
