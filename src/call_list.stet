@@ -112,7 +112,7 @@ fn row(judged: JudgedCall, problem: Str, next: read Call?) -> Row {
 }
 
 // `total` counts the matches on all pages.
-pub data CallList<T> { total: Int, calls: List<T>, next: Text? }
+pub data CallList<T> { total: Int, calls: List<T>, next: Place? }
 pub CallList<T: Json> is Json { writes_null = true }
 
 pub fn list(state: State, query: Query, window: Window, now: Moment) -> CallList<Row> {
@@ -124,7 +124,7 @@ pub fn list(state: State, query: Query, window: Window, now: Moment) -> CallList
   CallList {
     total: page.total,
     calls: page.entries.map(entry => entry.row.value),
-    next: page.next().map(place => place.cursor()),
+    next: page.next(),
   }
 }
 

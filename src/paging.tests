@@ -1,13 +1,13 @@
 test "a cursor is safe in a URL and reads back, unless it was cut short" (started_at: Moment) {
   place = Place { started_at, id: each("a", "ann.lee@air-line_2", "z".repeat(128)) }
-  cursor = place.cursor()
+  cursor = place.text()
   expect cursor.percent_encode() == cursor
-  expect from_cursor(cursor) == place
-  for size in 0..cursor.size { expect from_cursor(cursor[..size]) is none }
+  expect Place.read(cursor) == place
+  for size in 0..cursor.size { expect Place.read(cursor[..size]) is none }
 }
 
-expect from_cursor(each("nonsense", "0", "é")) is none
-expect from_cursor(codec.base64_url(each(`[0,""]`, `[0]`, `[9223372036854775807,"a"]`))) is none
+expect Place.read(each("nonsense", "0", "é")) is none
+expect Place.read(codec.base64_url(each(`[0,""]`, `[0]`, `[9223372036854775807,"a"]`))) is none
 
 // Values are few, so that ties are common.
 type Id = Int where 0 <= it <= 12

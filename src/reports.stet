@@ -9,7 +9,7 @@ import ./answers { Verdict }
 import ./call_list { CallList, Filter, Query }
 import ./codes { Outcome, Reason }
 import ./names { Name }
-import ./paging { Limit }
+import ./paging { Limit, Place }
 import ./parameters { Parameters }
 import ./periods { Period }
 import ./problems { Window }
@@ -85,8 +85,7 @@ fn list_query(edit given: Parameters, agent_name: Name?) -> Query {
     rang_again: given.flag("rang_again"),
   }
 
-  after =
-    given.get("after", "must be the next of an earlier page", text => paging.from_cursor(text))
+  after = given.get("after", "must be the next of an earlier page", text => Place.read(text))
   limit = given.get("limit", "must be 1 to 500", text => Limit.of(try text.to_int()))
   Query { filter, after, limit: limit else default_limit }
 }

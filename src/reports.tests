@@ -454,7 +454,7 @@ test "the list of calls agrees with a plain model" (
     expect page.total == wanted.size and page.calls.size == min(limit, wanted.size - from)
     for i, row in page.calls { world.expect_row(row, wanted[from + i]) }
     expect (page.next is none) == (from + limit >= wanted.size)
-    query.after = paging.from_cursor(page.next else "")
+    query.after = page.next
   }
 }
 
@@ -583,7 +583,7 @@ fn anns_pages(state: State, take query: Query) -> List<Text> {
     page = call_list.own_list(state, "ann", query, window, moment(now_minute))
     expect page.calls.all(row => row.agent == "ann")
     pages.push(json.encode(page))
-    query.after = paging.from_cursor(page.next else return pages)
+    query.after = page.next else return pages
   }
 }
 
