@@ -1,5 +1,7 @@
 // The calls behind the figures, a page at a time. They're the same judged calls that the reports
 // add up.
+part proofs/call_list
+
 import format { Flat }
 import json { Json }
 import ./answers { JudgedCall, Verdict }
@@ -28,7 +30,25 @@ pub data Filter {
   rang_again: Bool? = none,
 }
 
+// What the filters mean, for claims to use.
+spec fn Filter.chooses(self, it: JudgedCall) -> Bool {
+  @period.has(it.call.started_at)
+    and (@team is none or @team == it.call.last_leg.team)
+    and (@agent is none or @agent == it.call.last_leg.agent)
+    and (@reason is not some(reason) or reason == it.call.reason)
+    and (@outcome is not some(outcome) or outcome == it.call.outcome)
+    and (@verdict is none or @verdict == it.answer.verdict)
+    and (@first is none or @first == it.is_first)
+    and (@after_disruption is none or @after_disruption == it.answer.kind.after_disruption)
+    and (@handed_over is none or @handed_over == it.answer.kind.handed_over)
+    and (@rang_again is none or @rang_again == it.rang_again)
+}
+
+spec fn Filter.keep(self, calls: [JudgedCall]) -> [JudgedCall] { calls.filter(it => @chooses(it)) }
+
 fn Filter.matches(self, judged: JudgedCall) -> Bool {
+  claim result == @chooses(judged)
+
   JudgedCall { call, is_first, rang_again, answer } = judged
   @period.has(call.started_at)
     and allows(@team, call.last_leg.team)
@@ -65,7 +85,25 @@ pub data OwnRow {
 
 pub OwnRow is Json { writes_null = true }
 
+// Whether it's the row for that call. No filter or period has a say in this.
+spec fn OwnRow.describes(self, it: JudgedCall) -> Bool {
+  @id == it.call.id
+    and @booking == it.call.booking.map(booking => Text(booking))
+    and @started_at == it.call.started_at
+    and @agent == it.call.last_leg.agent
+    and @team == it.call.last_leg.team
+    and @reason == it.call.reason
+    and @outcome == it.call.outcome
+    and @verdict == it.answer.verdict
+    and @first == it.is_first
+    and @after_disruption == it.answer.kind.after_disruption
+    and @handed_over == it.answer.kind.handed_over
+    and @rang_again == it.rang_again
+}
+
 fn own_row(judged: JudgedCall) -> OwnRow {
+  claim result.describes(judged)
+
   JudgedCall { call, is_first, rang_again, answer } = judged
   OwnRow {
     id: call.id,
@@ -115,21 +153,39 @@ fn row(judged: JudgedCall, problem: Str, next: read Call?) -> Row {
 pub data CallList<T> { total: Int, calls: List<T>, next: Place? }
 pub CallList<T: Json> is Json { writes_null = true }
 
-pub fn list(state: State, query: Query, window: Window, now: Moment) -> CallList<Row> {
-  var page = Page<Row>(query.after, query.limit)
-  for group in groups_for(state, query.filter) {
-    add_matches(edit page, history.judged_in(state, group, window, now), query.filter)
-  }
+fn place_of(call: Call) -> Place { Place { started_at: call.started_at, id: call.id } }
 
-  CallList {
-    total: page.total,
-    calls: page.entries.map(entry => entry.row.value),
-    next: page.next(),
-  }
+spec fn OwnRow.place(self) -> Place { Place { started_at: @started_at, id: @id } }
+
+// All the calls that match. With no agent, they're among those of `history.judged_around`.
+spec fn all_matches(state: State, filter: Filter, window: Window, now: Moment) -> [JudgedCall] {
+  filter.keep(history.judged_in_all(state, groups_for(state, filter), window, now))
 }
 
-// Only the calls that the agent answers for, whatever agent the query names. `next` is the place of
-// one of those too.
+// Whether these rows are the query's page of the matches. Each is made from its own call alone.
+spec fn Query.is_answered_by(self, rows: [OwnRow], next: Place?, matches: [JudgedCall]) -> Bool {
+  paging.is_page(
+    rows.map(it => it.place()),
+    next,
+    matches.map(it => place_of(it.call)),
+    @after,
+    @limit,
+  ) and every shown in rows { matches.any(it => shown.describes(it)) }
+}
+
+pub fn list(state: State, query: Query, window: Window, now: Moment) -> CallList<Row> {
+  spec matches = all_matches(state, query.filter, window, now)
+  claim result.total == matches.size
+  claim query.is_answered_by(result.calls.map(it => it.own.value), result.next, matches)
+
+  page = find_page(state, query, window, now)
+  calls = page.entries.map(entry => entry.row.value)
+  prove calls.map(it => it.own.value).map(it => it.place())
+    == page.entries.map(entry => entry.place)
+  CallList { total: page.total, calls, next: page.next() }
+}
+
+// Only the calls that the agent answers for, whatever agent the query names.
 pub fn own_list(
   state: State,
   agent: Name,
@@ -137,8 +193,53 @@ pub fn own_list(
   window: Window,
   now: Moment,
 ) -> CallList<OwnRow> {
+  spec matches = all_matches(state, Filter { ..query.filter, agent }, window, now)
+  claim result.total == matches.size and query.is_answered_by(result.calls, result.next, matches)
+
+  // No row or cursor names anyone else's call.
+  claim every shown in result.calls { shown.agent == agent }
+  claim result.next is none or result.calls.any(it => it.place() == result.next)
+
   theirs = list(state, Query { ..query, filter: Filter { ..query.filter, agent } }, window, now)
   CallList { total: theirs.total, calls: theirs.calls.map(it => it.own.value), next: theirs.next }
+}
+
+fn find_page(state: State, query: Query, window: Window, now: Moment) -> Page<Row> {
+  claim was_given(result, all_matches(state, query.filter, window, now))
+  claim result.added.all_distinct(place => place)
+  claim result.after == query.after and result.limit == query.limit
+
+  filter = query.filter
+  var page = Page<Row>(query.after, query.limit)
+  groups = groups_for(state, filter)
+  for done, group in groups {
+    spec before = history.judged_in_all(state, groups[..done], window, now)
+
+    invariant was_given(page, filter.keep(before))
+    invariant every earlier in groups[..done] {
+      history.judged_in(state, earlier, window, now) returns _
+    }
+
+    // These come problem by problem, each in its own order.
+    calls = history.judged_in(state, group, window, now)
+    var first = 0
+    for position, judged in calls {
+      invariant was_given(page, filter.keep(before + calls[..position]))
+
+      if judged.is_first { first = position }
+      if filter.matches(judged) {
+        next: read Call? = if judged.rang_again { calls[position + 1].call } else { none }
+        spec seen = filter.keep(before + calls[..position])
+        page.add(place_of(judged.call), row(judged, calls[first].call.id, next))
+        prove filter.keep(before + calls[..position + 1]) == seen + [judged]
+        prove was_given(page, seen + [judged])
+      }
+    }
+  }
+
+  proof history.groups_have_each_call_once(state, groups, window, now)
+  proof places_are_distinct(history.judged_in_all(state, groups, window, now), filter)
+  page
 }
 
 // The groups that may have a match.
@@ -147,18 +248,5 @@ fn groups_for(state: State, filter: Filter) -> List<Group> {
     history.groups_with(state, agent, filter.period)
   } else {
     history.groups_in(state, filter.period)
-  }
-}
-
-// `calls` has whole problems, one after another.
-fn add_matches(edit page: Page<Row>, calls: [JudgedCall], filter: Filter) {
-  var first = 0
-  for position, judged in calls {
-    if judged.is_first { first = position }
-    if filter.matches(judged) {
-      next: read Call? = if judged.rang_again { calls[position + 1].call } else { none }
-      place = Place { started_at: judged.call.started_at, id: judged.call.id }
-      page.add(place, row(judged, calls[first].call.id, next))
-    }
   }
 }

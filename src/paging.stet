@@ -78,6 +78,10 @@ pub fn Page.new<T>(after: Place?, limit: Limit) -> Page<T> { Page { after, limit
 
 pub fn Page.add(edit self, take place: Place, take row: T) {
   claim @added == old @added + [old place] and @after == old @after and @limit == old @limit
+  claim every entry in @entries {
+    (old @entries).any(kept => identical(kept, entry))
+      or (entry.place == old place and identical(entry.row.value, old row))
+  }
 
   @added = proof_only(@added + [place])
   @total += 1

@@ -1,0 +1,15 @@
+// Why a list's rows are a page of its matches.
+part of call_list
+
+// Whether just these calls were added to the page, each with its own row.
+spec fn was_given(page: Page<Row>, calls: [JudgedCall]) -> Bool {
+  page.added == calls.map(it => place_of(it.call)) and every entry in page.entries {
+    entry.place == entry.row.value.own.value.place()
+      and calls.any(it => entry.row.value.own.value.describes(it))
+  }
+}
+
+proof fn places_are_distinct(calls: [JudgedCall], filter: Filter) {
+  require calls.all_distinct(it => it.call.id)
+  claim filter.keep(calls).map(it => place_of(it.call)).all_distinct(place => place)
+}
