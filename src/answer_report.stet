@@ -2,7 +2,7 @@
 // just the first of each problem.
 import format { Flat }
 import json { Json }
-import ./answers { Answer, JudgedCall }
+import ./answers { Answer, JudgedCall, Verdict }
 import ./codes { Outcome }
 import ./figures { Breakdown, Mix, Tally }
 import ./history
@@ -25,6 +25,17 @@ pub data AnswerFigures {
 }
 
 pub AnswerFigures is Json { writes_null = true }
+
+// The calls that have the verdict, or with none, all of them.
+pub spec fn AnswerFigures.count(self, verdict: Verdict?) -> Int {
+  wanted = verdict else return @calls
+  match wanted {
+    :settled => @settled
+    :called_again => @called_again
+    :pending => @pending
+    :untracked => @untracked
+  }
+}
 
 // Whether these are the figures for the calls that got these answers.
 pub spec fn AnswerFigures.add_up(self, given: [Answer]) -> Bool {
@@ -85,7 +96,7 @@ spec fn all_answers(calls: [JudgedCall], period: Period) -> [Answer] {
 }
 
 // The same, for just those that had the outcome.
-spec fn answers_with(outcome: Outcome?, calls: [JudgedCall], period: Period) -> [Answer] {
+pub spec fn answers_with(outcome: Outcome?, calls: [JudgedCall], period: Period) -> [Answer] {
   calls
     .filter(it => period.has(it.call.started_at) and it.call.outcome == outcome)
     .map(it => it.answer)

@@ -1,18 +1,21 @@
 // The calls behind the figures, a page at a time. They're the same judged calls that the reports
 // add up.
-part proofs/call_list
+part totals, proofs/call_list
 
 import format { Flat }
 import json { Json }
-import ./answers { JudgedCall, Verdict }
+import ./answer_report { AnswerRow }
+import ./answers { JudgedCall, Kind, Verdict }
 import ./calls { Call }
 import ./codes { Outcome, Reason }
+import ./figures { count_of }
 import ./history { Group }
 import ./names { Name, Team }
 import ./paging { Limit, Page, Place }
 import ./periods { Period }
 import ./problems { Window }
 import ./state { State }
+import ./team_report { KindRow, TeamRow }
 import ./units { Minutes }
 
 // A field that's none matches any call. A reason or an outcome of `some(none)` matches the calls

@@ -8,6 +8,11 @@ pub spec fn count_with(answers: [Answer], verdict: Verdict) -> Int {
   answers.count(it => it.verdict == verdict)
 }
 
+// With no verdict, this counts them all.
+pub spec fn count_of(answers: [Answer], verdict: Verdict?) -> Int {
+  if verdict is some(wanted) { count_with(answers, wanted) } else { answers.size }
+}
+
 pub spec fn count_judged(answers: [Answer]) -> Int {
   count_with(answers, :settled) + count_with(answers, :called_again)
 }

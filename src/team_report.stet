@@ -7,7 +7,7 @@ import json { Json }
 import ./answers { Answer, JudgedCall, Kind, Verdict }
 import ./calls { Leg }
 import ./codes { Reason }
-import ./figures { Breakdown, Mix, Tally }
+import ./figures { Breakdown, Mix, Tally, count_of }
 import ./history
 import ./names { Team }
 import ./periods { Period }
@@ -113,12 +113,12 @@ pub KindRow is Json { writes_null = true }
 pub data TeamReport is Json { center: ProblemFigures, teams: List<TeamRow>, kinds: List<KindRow> }
 
 // The answers to the first calls of the problems that began in the period.
-spec fn first_answers(calls: [JudgedCall], period: Period) -> [Answer] {
+pub spec fn first_answers(calls: [JudgedCall], period: Period) -> [Answer] {
   calls.filter(it => it.is_first and period.has(it.call.started_at)).map(it => it.answer)
 }
 
 // The same, for just those that the team finished.
-spec fn first_answers_of(team: Str, calls: [JudgedCall], period: Period) -> [Answer] {
+pub spec fn first_answers_of(team: Str, calls: [JudgedCall], period: Period) -> [Answer] {
   calls
     .filter(it => it.is_first and period.has(it.call.started_at) and it.call.last_leg.team == team)
     .map(it => it.answer)
@@ -237,7 +237,7 @@ fn team_row(team: Str, mix: Mix, center: Mix) -> TeamRow {
   }
 }
 
-spec fn KindRow.kind(self) -> Kind {
+pub spec fn KindRow.kind(self) -> Kind {
   Kind { reason: @reason, after_disruption: @after_disruption, handed_over: @handed_over }
 }
 

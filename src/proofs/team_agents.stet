@@ -1,11 +1,6 @@
 // Why a team's agents add up to the team. Each of its problems is in just one agent's row.
 part of team_report
 
-// With no verdict, this counts them all.
-spec fn count_of(answers: [Answer], verdict: Verdict?) -> Int {
-  if verdict is some(wanted) { figures.count_with(answers, wanted) } else { answers.size }
-}
-
 proof fn rows_add_up(
   rows: [AgentRow],
   team: Str,
