@@ -75,6 +75,24 @@ fn check(what: Str, found: Int, wanted: Int) {
   if found != wanted { panic("{what} is {found}, and should be {wanted}") }
 }
 
+// Follows `next` through the largest pages, and returns how many different calls they showed.
+fn count_listed(reader: web.Client, path: Url) -> Int {
+  var ids = Set<Text>(), page = json.parse(reader.get("{path}?limit=500").body)
+  loop {
+    for call in page.at("calls").items() {
+      id = call.at("id").text()
+      if ids.has(id) { panic("a call is on two pages") }
+      ids.add(id)
+    }
+
+    next = page.at("next").opt_text() else break
+    page = json.parse(reader.get("{path}?limit=500&after={next}").body)
+  }
+
+  check("a list's total", page.at("total").int(), ids.size)
+  ids.size
+}
+
 fn main() {
   var server = start()
   (feed, sue) = (with_key("feed", "phones"), with_key("supervisor", "sue"))
@@ -105,8 +123,18 @@ fn main() {
   answers = json.parse(sue.get("/reports/answers").body)
   check("calls", answers.at("answers").item(0).at("calls").int(), 2 * bookings + 2)
 
-  own = json.parse(with_key("agent", "ann").get("/reports/agents/ann").body)
+  ann = with_key("agent", "ann")
+  own = json.parse(ann.get("/reports/agents/ann").body)
   check("Ann's calls", own.at("calls_handled").int(), 2 * bookings)
+
+  agents = json.parse(sue.get("/reports/agents?team={longest}").body)
+  check("the longest name's problems", agents.at("agents").item(0).at("problems").int(), 1)
+
+  check("calls listed", count_listed(sue, "/reports/calls"), 2 * bookings + 2)
+  check("Ann's calls listed", count_listed(ann, "/reports/agents/ann/calls"), 2 * bookings)
+  check("the largest calls listed", count_listed(sue, "/reports/agents/{longest}/calls"), 2)
+  first_page = json.parse(sue.get("/reports/calls").body)
+  check("a page's default size", first_page.at("calls").items().count(), 100)
 
   if exec.stop(server, :term, 10s) is not :exited(0) { panic("the server didn't stop cleanly") }
 }
