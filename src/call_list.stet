@@ -4,7 +4,7 @@ part totals, proofs/call_list
 
 import format { Flat }
 import json { Json }
-import ./answer_report { AnswerRow }
+import ./answer_report
 import ./answers { JudgedCall, Kind, Verdict }
 import ./calls { Call }
 import ./codes { Outcome, Reason }
@@ -15,7 +15,7 @@ import ./paging { Limit, Page, Place }
 import ./periods { Period }
 import ./problems { Window }
 import ./state { State }
-import ./team_report { KindRow, TeamRow }
+import ./team_report
 import ./units { Minutes }
 
 // A field that's none matches any call. A reason or an outcome of `some(none)` matches the calls
