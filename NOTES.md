@@ -51,8 +51,9 @@ SPEC.md is silent on this. It says what the service does until the owner decides
 - A team's own problems are in the average that it's compared with, so a team that's alone in
   handling a kind always does just as expected at it.
 - The minutes of an agent's problems are their own figures, though they include colleagues' time on
-  transfers and later calls. So an agent can work out how long the rest of a problem took. They
-  aren't shown who took those calls, or what they answered.
+  transfers and later calls. So an agent can work out how long the rest of a problem took, and
+  their list shows which customers rang again. They aren't shown who took those calls, or what they
+  answered.
 - A call's minutes are the sum of its legs, so two agents who are on at once both count, and time
   between legs doesn't.
 - The agent who was on a call last answers for it, with their team at the time.

@@ -38,7 +38,14 @@ Issue two keys, post a short call and the long one that followed it, and read th
     api $SUE GET '/reports/teams?from=2026-11-01&to=2026-11-30'
     api $SUE GET /reports/answers
 
-The red team's two-minute call turns out to be a fourteen-minute problem.
+The red team's two-minute call turns out to be a fourteen-minute problem. To get from that figure
+to the problem, see which of the team's agents are behind it, list the first calls that didn't settle
+it, and look up the `problem` of one of them:
+
+    NOV='from=2026-11-01&to=2026-11-30'
+    api $SUE GET "/reports/agents?$NOV&team=red"
+    api $SUE GET "/reports/calls?$NOV&team=red&agent=ann&first=true&verdict=called_again"
+    api $SUE GET /calls/c1/problem
 
 ## Routes
 
@@ -76,8 +83,9 @@ A transfer that begins more than 24 hours from the start of its call is stored, 
 Wherever a supervisor sees the call's `legs`, it's listed in `set_aside` with its `id`. Correcting
 either post can bring it back.
 
-Reports take `from` and `to`, which are optional days in UTC, both included. Any other parameter is
-ignored.
+Reports take `from` and `to`, which are optional days in UTC, both included. On `/reports/agents` and
+the two lists of calls, an unknown or repeated parameter, or a bad value, gets 400 with a message that
+names it. The other reports ignore a parameter that they don't know.
 
 | Topic | Reasons |
 |-|-|
@@ -91,6 +99,38 @@ ignored.
 The outcomes are `completed`, `explained`, `refused`, `told_to_wait`, `callback_promised`,
 `sent_to_website`, `referred_elsewhere` and `disconnected`. A flight change is a `cancellation`,
 `delay`, `diversion` or `schedule_change`, which are disruptions, or was `requested` by the customer.
+
+## Lists of calls
+
+A list has `total`, which counts the matches on all pages, `calls` and `next`. Calls are newest first,
+with ties in ascending order of id. `limit` is the size of a page, from 1 to 500, and 100 by default.
+Unless `next` is null, send it as `after`, with the same filters, to get the next page. That still
+works after new posts, corrections or a restart.
+
+| A row has | Which is |
+|-|-|
+| `id`, `booking`, `started_at`, `reason`, `outcome`, `minutes`, `verdict`, `handed_over` | The call's own |
+| `agent`, `team` | Those that answer for it |
+| `first` | Whether it begins its problem |
+| `after_disruption` | Its problem's |
+| `rang_again` | Whether its problem has a later call. It shows at once, while the verdict is `pending` |
+| `problem` | Its problem's id |
+| `minutes_with_later_calls` | Its minutes and those of its problem's later calls |
+| `next_call` | The `id`, `started_at`, `agent` and `reason` of the call that follows it in its problem, or null |
+
+The filters are `team`, `agent`, `reason`, `outcome` and `verdict`, and `first`, `after_disruption`,
+`handed_over` and `rang_again`, which take `true` or `false`. A call has to match all that are given.
+`reason=none` and `outcome=none` match calls that have none. An agent's list has no `agent` filter, and
+leaves out the table's last three fields, whoever asks.
+
+A report's count is the `total` of the list for the same period with these filters. Add `verdict` for
+one of its parts, where `resolved_first_call` is `settled`.
+
+| The count | Filters |
+|-|-|
+| The center's, a team's or an agent's `problems` | `first=true`, and the row's `team` and `agent` if it has them |
+| A kind's `problems` | `first=true`, `reason`, `after_disruption` and `handed_over` |
+| An outcome's `calls` | `outcome`, and `agent` if it's from an agent's report |
 
 ## Reading the figures
 
@@ -108,7 +148,8 @@ The outcomes are `completed`, `explained`, `refused`, `told_to_wait`, `callback_
   call going by its own reason, and by whether it was itself handed over.
 
 The data is kept in memory, and journaled to disk. On four cores, a million calls took about 200 MB,
-and a report on all of them took 5 seconds. A report on a seventh of them took about one.
+and a report on all of them took 5 seconds. A report on a seventh of them took about one. A page of a list
+takes about as long as the team report for its period, or much less if it's for one agent.
 
 ## What's proved, and what's tested
 
@@ -142,10 +183,21 @@ The numbers are those of the rules in NOTES.md. `stet prove --list-claims` print
   exactly if a stored disruption was announced in the window before it began, or a cancellation up
   to 30 minutes after. A call is `handed_over` exactly if the team that answers for it isn't that of
   its first leg.
+- **A team's agents (5, 10).** `/reports/agents` counts each problem once, for the team and agent that
+  finished its first call, with expected figures from the whole center. A team's rows add up to its
+  problems in the team report, in all and for each verdict.
+- **Lists (10).** With no `agent`, a list's `total` counts each of the period's calls that matches its
+  filters once. Each count in the team report and the answer report is the `total` of its list. With an
+  `agent`, the matches are counted among the calls that were found for them.
+- **Paging (11).** A page has exactly the matches from `after` to `next`, in order, and `next` is null
+  only if none follows. So a call that keeps its start and matches throughout is on exactly one page,
+  whatever else changes between pages.
+- **An agent's list (12).** Its rows, and the place that `next` stands for, are only those of calls that
+  the agent answers for.
 - **Writes (6).** No route removes a stored leg, reason, outcome or flight change, or stores a
   transfer's id twice in one call. That's also checked on every write. A later post can still replace
   any of them, or replace or clear a call's booking.
-- **Agents (7).** The check on an agent's report admits exactly that agent and supervisors. The report
+- **Agents (7).** The check on an agent's report and list admits exactly that agent and supervisors. The report
   is made only from calls that they were on, and counts none twice. Its outcomes and verdicts are
   only those of the calls that they finished.
 
@@ -157,9 +209,17 @@ runs out of time.
 - That each route uses the right check, key holder, period, window and time, and stores what was sent.
 - What a lookup of a call, a problem or a booking shows, including `set_aside` and which disruption it
   names. A problem's status, its calls' ids and their verdicts are proved.
-- That an agent's report finds all of their calls, since the prover can't follow that index.
+- That an agent's report, or a list for one agent, finds all of their calls, since the prover can't
+  follow that index. So it's only tested that an agent's counts are the totals of their lists (10).
+- Reading a query's parameters, and that `next` reads back as the place that it stands for, even after a
+  restart (11).
+- A listed call's `problem`, `next_call`, `minutes` and `minutes_with_later_calls`. Its other fields are
+  proved to be those of the call that the reports count.
+- That an agent's list stays the same when the ids, agents and outcomes of other people's calls change
+  (12), on generated calls. None of those begin at the same moment, and NOTES.md has the exception for
+  an exact tie.
 - Adding up a call's minutes and an agent's, and `minutes_with_later_calls` for a call that isn't
-  the first of its problem. Also the order of a report's rows, and which reasons have which topic.
+  the first of its problem. Also the order of a report's rows, other than a list's, and which reasons have which topic.
 - That a call keeps its booking until a post gives another, or `null` (8), on generated posts.
 - That replies otherwise depend only on the last post to each path, whatever came before it and in
   whatever order. Two servers are given the same generated facts in different ways, and compared.
@@ -168,7 +228,8 @@ runs out of time.
   run with and without each of seven secrets, and the report is compared on generated ones. Timing
   isn't tested, and NOTES.md says what an agent can work out from their own problems.
 
-Chaining and every figure of the three reports are also compared with plain models, on generated calls.
+Chaining, every figure of the reports and every field of a list are also compared with plain models, on
+generated calls.
 
 ### Checked on every write
 Only a feed changes calls and flights, and only an admin changes keys.
