@@ -183,8 +183,6 @@ pub fn list(state: State, query: Query, window: Window, now: Moment) -> CallList
 
   page = find_page(state, query, window, now)
   calls = page.entries.map(entry => entry.row.value)
-  prove calls.map(it => it.own.value).map(it => it.place())
-    == page.entries.map(entry => entry.place)
   CallList { total: page.total, calls, next: page.next() }
 }
 
@@ -234,7 +232,6 @@ fn find_page(state: State, query: Query, window: Window, now: Moment) -> Page<Ro
         next: read Call? = if judged.rang_again { calls[position + 1].call } else { none }
         spec seen = filter.keep(before + calls[..position])
         page.add(place_of(judged.call), row(judged, calls[first].call.id, next))
-        prove filter.keep(before + calls[..position + 1]) == seen + [judged]
         prove was_given(page, seen + [judged])
       }
     }

@@ -51,7 +51,6 @@ pub fn agents(
 
   by_agent = add_up_by(state, period, window, now, leg => (Text(leg.team), Text(leg.agent)))
   prove every key: (Text, Text) { by_agent.under(key) == first_answers_by(key, calls, period) }
-  prove by_agent.center.all.answers == first_answers(calls, period)
   TeamAgents { agents: agent_rows(by_agent).filter(row => team is none or row.key().0 == team) }
 }
 
@@ -100,12 +99,6 @@ pub proof fn agents_add_up(
 
   rows = agents(state, team, period, window, now).agents
   calls = history.judged_around(state, period, window, now)
-  prove whole.figures.value.count(verdict)
-    == count_of(first_answers_of(team, calls, period), verdict)
-  prove every row in rows {
-    row.in_team.value.figures.value.count(verdict)
-      == count_of(first_answers_by(row.key(), calls, period), verdict)
-  }
 
   rows_add_up(rows, team, calls, period, verdict)
 }

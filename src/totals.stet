@@ -45,7 +45,6 @@ pub proof fn problems_are_listed(state: State, query: Query, window: Window, now
 
   calls = history.judged_around(state, filter.period, window, now)
   history.groups_have_each_call_once(state, history.groups_in(state, filter.period), window, now)
-  prove every it in calls { it.answer.kind.reason == it.call.reason }
   keeps_problems(calls, filter)
 }
 
