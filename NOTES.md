@@ -3,11 +3,10 @@
 ## Open questions for the owner
 SPEC.md is silent on this. It says what the service does until the owner decides.
 
-- **May an id settle an exact tie in an agent's list?** If two related calls on a booking begin and end
-  at the very same moments, the one whose id sorts first comes first in their problem, as it does in
-  every report. So an agent who knew of such a tie could tell from `first` or `rang_again` whether the
-  other call's id sorts before their own. That's the one exception to rule 12. Ending it would change
-  today's reports, or else break rule 10.
+- **Should a `voucher` call wait for an earlier payment call's window before it's `called_again`?**
+  Today it only waits for its own. But it can't be `settled` until its whole problem is resolved, so
+  for such calls a failure is counted sooner than a success. That can make the last few weeks look a
+  little worse in the answer report. First-call resolution isn't affected.
 
 ## Rules that must always hold
 1. Every call belongs to exactly one problem.
@@ -16,7 +15,7 @@ SPEC.md is silent on this. It says what the service does until the owner decides
 3. A call prompted by a new flight cancellation never counts against the previous agent. So one
    that began no more than 30 minutes before a cancellation was announced never counts against the
    agent of a call that began before that announcement.
-4. No problem is called resolved until its follow-up window has passed.
+4. No problem is called resolved until the follow-up window of each of its calls has passed.
 5. A team is compared with what its own mix of problems would predict, so hard problems don't make
    it look bad.
 6. Nothing that was posted is lost or counted twice, in whatever order it arrives.
@@ -28,24 +27,35 @@ SPEC.md is silent on this. It says what the service does until the owner decides
     with the matching filters. A team's agents add up to the team.
 11. Paging never skips or repeats a call that keeps its start and matches throughout, even across new
     posts, corrections and restarts.
-12. An agent's list gives away nothing about the id, agent or outcome of anyone else's call.
+12. An agent's list gives away nothing about the id, agent or outcome of anyone else's call, except that
+    ids may settle an exact tie.
+13. PAYMENT_FOLLOW_UP_DAYS changes no problem outside the money topic.
 
 ## Other rules
-- The follow-up window is seven days from the end of a call, unless the setting FOLLOW_UP_DAYS says
-  otherwise. Each further call starts it again, even one that begins at its very last moment.
+- A call's follow-up window runs from its end, and includes its very last moment. It lasts for
+  PAYMENT_FOLLOW_UP_DAYS after a payment call, whose reason is `cancel_booking`, `refund`,
+  `wrong_charge` or `compensation`, and for FOLLOW_UP_DAYS after any other.
+- A related call joins a problem if it begins in the window of any of its calls, whatever its own
+  reason. So a `voucher` call doesn't cut an earlier refund's window short, and is `called_again` if a
+  later call joins the problem, even after its own window.
+- A payment call is `pending` for the whole of its longer window, even if the customer has rung again.
+  A problem's last call is `pending` until the problem is resolved.
 - Reasons are related if they have the same topic, in a fixed list that README.md gives. So a call
   for a refund doesn't follow up a call to rebook.
 - A disruption separates two calls if it was announced after the earlier one began, and by the time
   the later one did. A cancellation may be up to 30 minutes later than that, so each call in the 30
   minutes before one is a problem by itself, and ends up settled even if the customer rings again.
 - Any disruption between two calls separates them, whatever they're about. So a short delay excuses
-  a second call about a lost bag.
-- A problem's `disruption` is the latest one announced in the window before its first call began, or
-  for a cancellation, up to 30 minutes after.
+  a second call about a lost bag, or about a refund that's still in its longer window.
+- A problem's `disruption` is the latest one announced in the FOLLOW_UP_DAYS before its first call
+  began, even if that's a payment call, or for a cancellation, up to 30 minutes after.
 - A problem that a disruption cut short is resolved when its own window has passed, as if the later
   call had never been made.
 - Related calls that overlap are one problem, and the one that began first is `called_again`, even
   if it ended last.
+- If two related calls begin and end at the very same moments, the one whose id sorts first comes
+  first in their problem, in an agent's list too. So an agent who knows of such a tie can tell whether
+  the other call's id sorts before their own.
 - A call with no booking or no reason is a problem by itself, is shown as untracked, and is in no
   rate. It doesn't count against the booking's previous call.
 - A team's own problems are in the average that it's compared with, so a team that's alone in
@@ -67,8 +77,9 @@ SPEC.md is silent on this. It says what the service does until the owner decides
 - A transfer that was posted under the wrong call can't be withdrawn, only re-dated. It stays in that
   call's `set_aside`, and counts toward its 100. If it began within 24 hours of the wrong call, it
   counts there until it's posted there again with a distant date.
-- Figures always come from what's stored now. A late post, a correction or a new FOLLOW_UP_DAYS
-  changes past reports, and can reopen a problem or change its id, which is that of its first call.
+- Figures always come from what's stored now. A late post, a correction, or a new FOLLOW_UP_DAYS or
+  PAYMENT_FOLLOW_UP_DAYS changes past reports, and can reopen a problem or change its id, which is that
+  of its first call.
 - Nothing that was posted can be deleted. To withdraw a disruption, post it again as `requested`.
 - A time more than 10 minutes ahead of the server's clock gets 400, as does a leg of over 24 hours,
   or a call that began before the year 0 in UTC. A call's 101st transfer gets 409.
