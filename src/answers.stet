@@ -28,7 +28,7 @@ pub fn verdict(problem: Problem, position: Size, window: Window, now: Moment) ->
 
   // No call is judged either way until its window has passed.
   claim if result is :settled | :called_again {
-    now - problem.calls[position].ended_at() > window.length
+    now - problem.calls[position].ended_at() > window.length_after(problem.calls[position])
   }
 
   // A call that led to another is judged as soon as it has, and only one that can't be followed is
@@ -38,14 +38,14 @@ pub fn verdict(problem: Problem, position: Size, window: Window, now: Moment) ->
   claim (result is :called_again)
     == (is_tracked
       and position + 1 < problem.calls.size
-      and now - problem.calls[position].ended_at() > window.length)
+      and now - problem.calls[position].ended_at() > window.length_after(problem.calls[position]))
 
   is_last = position + 1 == problem.calls.size
   match problem.status(window, now) {
     :untracked => :untracked
     :resolved if is_last => :settled
     :open if is_last => :pending
-    :resolved | :open => if window.has_passed(problem.calls[position].ended_at(), now) {
+    :resolved | :open => if window.has_passed(problem.calls[position], now) {
       :called_again
     } else {
       :pending

@@ -1,5 +1,5 @@
 import ./flights { FlightChange }
-import ./samples { at, call, change, week }
+import ./samples { at, call, change, slow_payments, week }
 
 // The answers in the earliest problem, as of this hour.
 fn answers_at(hour: Int, calls: [Call], changes: [FlightChange] = []) -> List<Answer> {
@@ -11,6 +11,20 @@ test "each call is judged once its own window has passed" {
   expect answers_at(169, calls).map(it => it.verdict) == [:pending, :pending]
   expect answers_at(170, calls).map(it => it.verdict) == [:called_again, :pending]
   expect answers_at(220, calls).map(it => it.verdict) == [:called_again, :settled]
+}
+
+test "a payment call is pending for its longer window, and so is the last call of its problem" {
+  calls = [call("a", :refund, 0), call("b", :voucher, 50), call("c", :voucher, 300)]
+  problem = problems.chain(calls, [], slow_payments)[0]
+  for (hour, verdicts) in [
+    (219, "pending pending pending"),
+    (220, "pending called_again pending"),
+    (505, "pending called_again pending"),
+    (506, "called_again called_again settled"),
+  ] {
+    expect answers_in(problem, slow_payments, at(hour)).map(it => it.verdict.name).join(" ")
+      == verdicts
+  }
 }
 
 test "an answer costs its own call and all the later ones" {

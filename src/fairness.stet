@@ -18,7 +18,8 @@ spec fn is_repeat(later: Call, earlier: Call, state: State) -> Bool {
 }
 
 spec fn is_prompt_repeat(later: Call, earlier: Call, state: State, window: Window) -> Bool {
-  is_repeat(later, earlier, state) and later.started_at - earlier.ended_at() <= window.length
+  is_repeat(later, earlier, state)
+    and later.started_at - earlier.ended_at() <= window.length_after(earlier)
 }
 
 // A call only counts against its agent if the customer rang again with no new cancellation, or
@@ -32,7 +33,7 @@ spec fn blames_fairly(judged: JudgedCall, state: State) -> Bool {
 // A call is only settled once its window has passed, and if the customer didn't ring again in it.
 spec fn credits_fairly(judged: JudgedCall, state: State, window: Window, now: Moment) -> Bool {
   if judged.answer.verdict is :settled {
-    now - judged.call.ended_at() > window.length and every later: Call {
+    now - judged.call.ended_at() > window.length_after(judged.call) and every later: Call {
       not (is_prompt_repeat(later, judged.call, state, window)
         and later.started_at > judged.call.started_at)
     }

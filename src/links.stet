@@ -9,6 +9,15 @@ pub spec fn share_a_matter(a: Call, b: Call) -> Bool {
     and a.reason?.topic == b.reason?.topic
 }
 
+spec fn is_about_payment(call: Call) -> Bool {
+  call.reason is some(:cancel_booking | :refund | :wrong_charge | :compensation)
+}
+
+// How far ahead the call reaches, from its end.
+pub spec fn Window.length_after(self, call: Call) -> Duration {
+  if is_about_payment(call) { @payment_length } else { @length }
+}
+
 // Whether the airline changed a flight in time to prompt the call. That's by the time it began, or
 // for a cancellation, up to 30 minutes later.
 pub spec fn is_in_time_for(change: FlightChange, call: Call) -> Bool {
@@ -33,7 +42,7 @@ pub spec fn follows_up(
 ) -> Bool {
   share_a_matter(earlier, later)
     and earlier.started_at <= later.started_at
-    and later.started_at - earlier.ended_at() <= window.length
+    and later.started_at - earlier.ended_at() <= window.length_after(earlier)
     and not is_disrupted(earlier, later, changes)
 }
 
@@ -72,7 +81,7 @@ pub spec fn Problem.is_apart_from(
 }
 
 // It has a disruption exactly if the airline changed a flight in time to prompt its first call, and
-// no more than a window before it.
+// no more than the ordinary window before it, even if that's a payment call.
 pub spec fn Problem.has_right_cause(self, changes: [FlightChange], window: Window) -> Bool {
   first = @calls[0]
   (@disruption is not none) == any change in changes {

@@ -5,42 +5,66 @@ import json { Json }
 import ./calls { Call }
 import ./flights { FlightChange }
 
-// How long after a call the customer's next one still counts as ringing again.
-pub data Window { length: Duration } where length >= 0s
+// How long after a call the customer's next one still counts as ringing again. That's
+// `payment_length` after a payment call, and `length` after any other.
+pub data Window { length: Duration, payment_length: Duration } where 0s <= length <= payment_length
 
 // A call at the very last moment of a window is still in it.
-pub fn Window.has_passed(self, since: Moment, at: Moment) -> Bool { at - since > @length }
+pub fn Window.has_passed(self, call: Call, at: Moment) -> Bool {
+  at - call.ended_at() > if call.is_payment() { @payment_length } else { @length }
+}
 
 // `calls` are in the order that they began. They can overlap, as when two passengers on a booking
-// ring at once, so the problem doesn't always end with its last call. `disruption` is the one that
-// is taken to have prompted it.
+// ring at once, so the problem doesn't always end with its last call. `payments_ended_at` is when
+// the last of its payment calls ended. `disruption` is the one that is taken to have prompted it.
 pub type Problem {
   pub readonly calls: List<Call>,
   pub readonly ended_at: Moment,
+  pub readonly payments_ended_at: Moment?,
   pub readonly disruption: FlightChange?,
 }
   claim @calls.size >= 1
   claim every call in @calls { call.ended_at() <= @ended_at }
   claim any call in @calls { call.ended_at() == @ended_at }
+  claim every call in @calls {
+    if is_about_payment(call) { @payments_ended_at is some(end) and call.ended_at() <= end }
+  }
+
+  claim if @payments_ended_at is some(end) {
+    any call in @calls { is_about_payment(call) and call.ended_at() == end }
+  }
 
 fn Problem.new(first: Call, changes: [FlightChange], window: Window) -> Problem {
   claim result.calls == [first] and result.has_right_cause(changes, window)
 
   recent = changes.filter(change => {
     change.could_prompt(first.started_at)
-      and not window.has_passed(change.announced_at, first.started_at)
+      and first.started_at - change.announced_at <= window.length
   })
 
   Problem {
     calls: [first],
     ended_at: first.ended_at(),
+    payments_ended_at: if first.is_payment() { first.ended_at() } else { none },
     disruption: recent.max_by(change => change.announced_at),
   }
 }
 
 fn Problem.add(edit self, call: Call) {
   @ended_at = max(@ended_at, call.ended_at())
+  if call.is_payment() {
+    @payments_ended_at = max(@payments_ended_at else call.ended_at(), call.ended_at())
+  }
+
   @calls.push(call)
+}
+
+// Whether the window of each of its calls has passed.
+fn Problem.has_lapsed(self, window: Window, at: Moment) -> Bool {
+  claim result == every call in @calls { at - call.ended_at() > window.length_after(call) }
+
+  at - @ended_at > window.length
+    and (@payments_ended_at is not some(end) or at - end > window.payment_length)
 }
 
 pub fn Problem.first_call(self) -> read Call { @calls[0] }
@@ -57,7 +81,7 @@ fn are_related(a: Call, b: Call) -> Bool {
 fn Problem.is_followed_up_by(self, call: Call, changes: [FlightChange], window: Window) -> Bool {
   first = @first_call()
   are_related(first, call)
-    and not window.has_passed(@ended_at, call.started_at)
+    and not @has_lapsed(window, call.started_at)
     and not changes.any(change => change.intervenes(first.started_at, call.started_at))
 }
 
@@ -196,12 +220,12 @@ pub type Status = open | resolved | untracked
 pub Status is Json
 
 pub fn Problem.status(self, window: Window, now: Moment) -> Status {
-  // No problem is called resolved until the window has passed since every one of its calls.
+  // No problem is called resolved until the window of every one of its calls has passed.
   claim (result is :resolved)
     == (@calls[0].booking is not none
       and @calls[0].reason is not none
-      and every call in @calls { now - call.ended_at() > window.length })
+      and every call in @calls { now - call.ended_at() > window.length_after(call) })
 
   if not is_tracked(@first_call()) { return :untracked }
-  if window.has_passed(@ended_at, now) { :resolved } else { :open }
+  if @has_lapsed(window, now) { :resolved } else { :open }
 }

@@ -1,6 +1,6 @@
 import ./codes { Reason }
 import ./flights { ChangeKind }
-import ./samples { at, call, call_at, change, change_at, week }
+import ./samples { at, call, call_at, change, change_at, slow_payments, week }
 
 // Each problem as its calls' ids, such as "a b".
 fn ids(problems: [Problem]) -> List<Text> {
@@ -102,6 +102,40 @@ test "of a delay just before a call and a cancellation just after, the later is 
   expect chain([call("a", :refund, 4)], changes, week)[0].disruption == changes[0]
 }
 
+test "the earlier call's reason says how far it reaches, up to the very last moment" {
+  (first, second) = (each(Reason.all), each(Reason.all))
+  is_payment = "cancel_booking refund wrong_charge compensation".words().has(first.name)
+  last_moment = at(1) + if is_payment { 21 * 24h } else { 7 * 24h }
+  for late_by in [0s, 1us] {
+    calls = [call("a", first, 0), call_at("b", second, last_moment + late_by, 5m)]
+    expect ids(chain(calls, [], slow_payments))
+      == if first.topic == second.topic and late_by == 0s { ["a b"] } else { ["a", "b"] }
+  }
+}
+
+test "a problem is open until the last of its calls' windows has passed" {
+  (calls, last_hour) = each(
+    ([call("a", :refund, 0), call("b", :voucher, 48)], 505),
+    ([call("a", :refund, 0), call("b", :voucher, 500)], 669),
+    ([call("a", :voucher, 0), call("b", :refund, 48)], 553),
+    ([call("a", :refund, 0, 9h), call("b", :refund, 1)], 513),
+    ([call("a", :voucher, 0, 9h), call("b", :refund, 1)], 506),
+  )
+
+  problem = chain(calls, [], slow_payments)[0]
+  expect problem.status(slow_payments, at(last_hour)) == :open
+  expect problem.status(slow_payments, at(last_hour) + 1us) == :resolved
+  expect ids(chain(calls + [call("c", :voucher, last_hour)], [], slow_payments)) == ["a b c"]
+  expect ids(chain(calls + [call("c", :refund, last_hour + 1)], [], slow_payments)) == ["a b", "c"]
+}
+
+test "a disruption separates calls in a payment's window, but only marks those in the week after" {
+  disruption = change(each(:cancellation, :delay), 10)
+  (hour, cause) = each((178, some(disruption)), (179, none))
+  problems = chain([call("a", :refund, 0), call("b", :refund, hour)], [disruption], slow_payments)
+  expect ids(problems) == ["a", "b"] and problems[1].disruption == cause
+}
+
 expect chain([], [], week).is_empty()
 
 // A plain model, which calls nothing of the code's. Its times are a few quarters of an hour, so
@@ -119,15 +153,17 @@ fn Ring.is_related_to(self, other: Ring) -> Bool {
 }
 
 // A call joins the problem of any earlier related call that ended at most three quarters before it,
-// unless the airline changed a flight in between, or canceled one in the next two quarters.
-fn model(rings: [Ring], changes: [(ChangeKind, Quarter)]) -> List<Text> {
+// or `extra` more for a refund, unless the airline changed a flight in between, or canceled one in
+// the next two quarters.
+fn model(rings: [Ring], changes: [(ChangeKind, Quarter)], extra: Int) -> List<Text> {
   var groups = List<List<Int>>()
   for i in range_of(rings).sorted_by(i => (rings[i].start, rings[i].length, i)) {
     ring = rings[i]
     found = groups.find_where(group => group.any(earlier => {
       before = rings[earlier]
+      reach = if before.subject == :refund { 3 + extra } else { 3 }
       before.is_related_to(ring)
-        and ring.start <= before.start + before.length + 3
+        and ring.start <= before.start + before.length + reach
         and not changes.any(((kind, announced)) => match kind {
           :requested => false
           :cancellation => before.start < announced <= ring.start + 2
@@ -153,7 +189,10 @@ test "chaining agrees with a plain model, in either order" (
   })
 
   changes = announced.map(((kind, quarter)) => change_at(kind, at(0) + quarter * 15m))
-  expected = model(rings, announced)
-  expect ids(chain(calls, changes, Window { length: 45m })) == expected
-  expect ids(chain(calls.reversed(), changes, Window { length: 45m })) == expected
+  for extra in [0, 1, 6] {
+    window = Window { length: 45m, payment_length: 45m + extra * 15m }
+    expected = model(rings, announced, extra)
+    expect ids(chain(calls, changes, window)) == expected
+    expect ids(chain(calls.reversed(), changes, window)) == expected
+  }
 }

@@ -5,6 +5,7 @@ import ./calls { Leg, Posted, Transfer }
 import ./codes
 import ./flights { ChangeKind, FlightChange }
 import ./names
+import ./samples
 import ./state { State }
 import ./units { Minutes, Percent }
 
@@ -52,11 +53,13 @@ data Change { trip: Trip, day: Day, slot: Slot?, kind: ChangeKind }
 
 fn Change.minute(self) -> Int { @day * 1440 + 10 * (@slot else 138) }
 
-// The window is two days, and it's midnight at the start of day 7.
-data World { rings: Rings, changed: List<Change> }
+// The window is two days, or `payment_days` after a refund. It's midnight at the start of day 7.
+type PaymentDays = Int where 2 <= it <= 4
+data World { rings: Rings, changed: List<Change>, payment_days: PaymentDays }
 
-const window = Window { length: 48h }
 const now_minute = 7 * 1440
+
+fn World.window(self) -> Window { Window { length: 48h, payment_length: @payment_days * 24h } }
 
 fn moment(minute: Int) -> Moment { Moment.epoch() + minute * 1m }
 
@@ -82,20 +85,30 @@ fn World.is_disrupted(self, trip: Trip?, first: Int, last: Int) -> Bool {
   })
 }
 
+// The last minute of the call's window.
+fn World.reach(self, i: Int) -> Int {
+  days = if @rings[i].subject == :refund { @payment_days } else { 2 }
+  @start(i) + @rings[i].length() + days * 1440
+}
+
+// The next related call, if it's in the window of this one or of any before it.
 fn World.follow_up(self, i: Int) -> Int? {
   ring = @rings[i]
-  later = @positions().filter(j => {
+  related = @positions().filter(j => {
     other = @rings[j]
     ring.is_tracked()
       and other.is_tracked()
       and other.trip == ring.trip
       and (other.subject == :seat) == (ring.subject == :seat)
-      and @start(j) > @start(i)
   })
 
-  next = try later.min_by(j => @start(j))
-  excused = @is_disrupted(ring.trip, @start(i) + 1, @start(next))
-  if excused or @start(next) > @start(i) + ring.length() + 2880 { none } else { next }
+  next = try related.filter(j => @start(j) > @start(i)).min_by(j => @start(j))
+  is_reached = related.any(j => {
+    @start(j) < @start(next) <= @reach(j)
+      and not @is_disrupted(ring.trip, @start(j) + 1, @start(next))
+  })
+
+  if is_reached { next } else { none }
 }
 
 fn World.minutes_from(self, i: Int) -> Int {
@@ -120,8 +133,13 @@ data Fate {
 fn World.fates(self) -> List<Fate> {
   follow_ups = @positions().map(i => @follow_up(i))
   @positions().map(i => {
-    var first = i
-    while follow_ups.find(first) is some(earlier) { first = earlier }
+    var first = i, problem_reach = @reach(i)
+    while follow_ups.find(first) is some(earlier) {
+      first = earlier
+      problem_reach = max(problem_reach, @reach(earlier))
+    }
+
+    pending_until = if follow_ups[i] is none { problem_reach } else { @reach(i) }
     (ring, began) = (@rings[i], @start(first))
     Fate {
       ring,
@@ -134,7 +152,7 @@ fn World.fates(self) -> List<Fate> {
         @is_disrupted(ring.trip, began - 2880, began),
         ring.finisher().team != ring.taker.team,
       ),
-      is_judged: ring.is_tracked() and @start(i) + ring.length() + 2880 < now_minute,
+      is_judged: ring.is_tracked() and pending_until < now_minute,
       is_followed: follow_ups[i] is not none,
       total_minutes: @minutes_from(i),
     }
@@ -337,7 +355,7 @@ fn expect_agent_report(report: AgentReport, person: Person, in_period: [Fate]) {
 test "the reports agree with a plain model" (world: World, days_left_out: (Bool, Bool)) {
   (first_day, last_day) = (if days_left_out.0 { 2 } else { 0 }, if days_left_out.1 { 3 } else { 6 })
   period = Period { from: Date.from_day_number(first_day), to: Date.from_day_number(last_day) }
-  (state, now) = (world.stored(), moment(now_minute))
+  (state, window, now) = (world.stored(), world.window(), moment(now_minute))
   in_period = world.fates().filter(it => first_day <= it.ring.day <= last_day)
 
   expect_team_report(team_report.report(state, period, window, now), in_period)
@@ -450,7 +468,7 @@ test "the list of calls agrees with a plain model" (
 
   var query = Query { filter: filter_of(picks), after: none, limit }
   for from in 0..max(wanted.size, 1) by limit {
-    page = call_list.list(state, query, window, moment(now_minute))
+    page = call_list.list(state, query, world.window(), moment(now_minute))
     expect page.total == wanted.size and page.calls.size == min(limit, wanted.size - from)
     for i, row in page.calls { world.expect_row(row, wanted[from + i]) }
     expect (page.next is none) == (from + limit >= wanted.size)
@@ -458,55 +476,58 @@ test "the list of calls agrees with a plain model" (
   }
 }
 
-fn total(state: State, filter: Filter) -> Int {
+fn total(state: State, window: Window, filter: Filter) -> Int {
   call_list.list(state, Query { filter, after: none, limit: 1 }, window, moment(now_minute)).total
 }
 
 // The counts of a report's row, in the order of `Verdict.all`, and then in all.
 fn Summary.counts(self) -> List<Int> { [@settled, @called_again, @pending, @untracked, @calls] }
 
-fn expect_totals(state: State, row: Summary, filter: Filter) {
-  by_verdict = Verdict.all.map(verdict => total(state, Filter { ..filter, verdict }))
-  expect row.counts() == by_verdict + [total(state, filter)]
+fn expect_totals(state: State, window: Window, row: Summary, filter: Filter) {
+  by_verdict = Verdict.all.map(verdict => total(state, window, Filter { ..filter, verdict }))
+  expect row.counts() == by_verdict + [total(state, window, filter)]
 }
 
 test "each count in a report is the total of a list, and a team's agents add up to it" (
   world: World,
   first_day: Day,
 ) {
-  (state, now) = (world.stored(), moment(now_minute))
+  (state, window, now) = (world.stored(), world.window(), moment(now_minute))
   period = Period { from: Date.from_day_number(first_day) }
   (all, firsts) = (Filter { period }, Filter { period, first: true })
 
   report = team_report.report(state, period, window, now)
-  expect_totals(state, of_problems(report.center), firsts)
+  expect_totals(state, window, of_problems(report.center), firsts)
   for row in report.kinds {
     team_report.KindRow { reason, after_disruption, handed_over, figures } = row
     of_kind = Filter { ..firsts, reason: some(reason), after_disruption, handed_over }
-    expect_totals(state, of_problems(figures.value), of_kind)
+    expect_totals(state, window, of_problems(figures.value), of_kind)
   }
 
   for row in report.teams {
     (whole, of_team) = (of_problems(row.figures.value), Filter { ..firsts, team: row.team })
-    expect_totals(state, whole, of_team)
+    expect_totals(state, window, whole, of_team)
 
     members = team_report.agents(state, row.team, period, window, now).agents
     parts = members.map(member => of_problems(member.in_team.value.figures.value))
     for i, count in whole.counts() { expect parts.sum(it => it.counts()[i]) == count }
     for i, member in members {
-      expect_totals(state, parts[i], Filter { ..of_team, agent: member.agent })
+      expect_totals(state, window, parts[i], Filter { ..of_team, agent: member.agent })
     }
   }
 
   for row in answer_report.report(state, period, window, now).answers {
     figures = row.figures.value
-    expect_totals(state, of_answers(figures), Filter { ..all, outcome: some(figures.outcome) })
+    expect_totals(state, window, of_answers(figures), Filter {
+      ..all,
+      outcome: some(figures.outcome),
+    })
   }
 
   own = agent_report.report(state, "ann", period, window, now)
-  expect_totals(state, of_problems(own.first_calls), Filter { ..firsts, agent: "ann" })
+  expect_totals(state, window, of_problems(own.first_calls), Filter { ..firsts, agent: "ann" })
   for row in own.answers {
-    expect_totals(state, of_answers(row), Filter {
+    expect_totals(state, window, of_answers(row), Filter {
       ..all,
       agent: "ann",
       outcome: some(row.outcome),
@@ -540,10 +561,10 @@ test "an agent's reply doesn't depend on who else took calls, or on what they sa
     state.calls.put("other{id}", Posted { ..posted, booking })
   }
 
-  expect anns_reply(state) == anns_reply(world.stored())
+  expect anns_reply(state, world.window()) == anns_reply(world.stored(), world.window())
 }
 
-fn anns_reply(state: State) -> Text {
+fn anns_reply(state: State, window: Window) -> Text {
   json.encode(agent_report.report(state, "ann", Period {}, window, moment(now_minute)))
 }
 
@@ -574,10 +595,11 @@ test "an agent's list doesn't depend on the id, agent or outcome of anyone else'
   }
 
   query = Query { filter: filter_of(compatible(drawn)), after: none, limit }
-  expect anns_pages(state, query) == anns_pages(world.stored(), query)
+  expect anns_pages(state, world.window(), query)
+    == anns_pages(world.stored(), world.window(), query)
 }
 
-fn anns_pages(state: State, take query: Query) -> List<Text> {
+fn anns_pages(state: State, window: Window, take query: Query) -> List<Text> {
   var pages = List<Text>()
   loop {
     page = call_list.own_list(state, "ann", query, window, moment(now_minute))
@@ -589,7 +611,7 @@ fn anns_pages(state: State, take query: Query) -> List<Text> {
 
 test "a period has the first and last moments of its days, and no others" {
   day = Date.from_day_number(3)
-  (period, now) = (Period { from: day, to: day }, moment(now_minute))
+  (period, window, now) = (Period { from: day, to: day }, samples.week, moment(now_minute))
   (offset, count) = each((-1us, 0), (0s, 1), (24h - 1us, 1), (24h, 0))
   at = moment(3 * 1440) + offset
   var state = State {}
@@ -600,6 +622,6 @@ test "a period has the first and last moments of its days, and no others" {
   expect team_report.report(state, period, window, now).center.problems == count
   expect answer_report.report(state, period, window, now).answers.size == count
   expect agent_report.report(state, "ann", period, window, now).calls_handled == count
-  expect total(state, Filter { period }) == count
-  expect total(state, Filter { period, agent: "ann" }) == count
+  expect total(state, window, Filter { period }) == count
+  expect total(state, window, Filter { period, agent: "ann" }) == count
 }
