@@ -15,6 +15,7 @@ them. NOTES.md has the rules, and the choices that were made where SPEC.md is si
 |-|-|-|
 | ADMIN_TOKENS | required | `name:token` pairs with commas between, for those who manage keys |
 | FOLLOW_UP_DAYS | 7 | The follow-up window, from 1 to 365 |
+| PAYMENT_FOLLOW_UP_DAYS | FOLLOW_UP_DAYS | The follow-up window after a payment call, from FOLLOW_UP_DAYS to 365 |
 | HOST, PORT | 127.0.0.1, 8080 | Where it listens |
 | DATA | data | The folder for its data |
 
@@ -95,6 +96,9 @@ names it. The other reports ignore a parameter that they don't know.
 | baggage | `bag_allowance`, `delayed_bag`, `damaged_bag` |
 | seating | `seat`, `upgrade` |
 | each on its own | `special_assistance`, `loyalty`, `other` |
+
+A payment call is one whose reason is `cancel_booking`, `refund`, `wrong_charge` or `compensation`.
+Its window is PAYMENT_FOLLOW_UP_DAYS, whatever the related call that follows it is for.
 
 The outcomes are `completed`, `explained`, `refused`, `told_to_wait`, `callback_promised`,
 `sent_to_website`, `referred_elsewhere` and `disconnected`. A flight change is a `cancellation`,

@@ -28,7 +28,8 @@ fn main() {
   port = settings.port("PORT") else 8080
   admins = config.tokens_from_env("ADMIN_TOKENS")
   follow_up_days = settings.int("FOLLOW_UP_DAYS", 1, 365) else 7
-  window = Window { length: follow_up_days * 24h, payment_length: follow_up_days * 24h }
+  payment_days = settings.int("PAYMENT_FOLLOW_UP_DAYS", follow_up_days, 365) else follow_up_days
+  window = Window { length: follow_up_days * 24h, payment_length: payment_days * 24h }
   http_config = http.Config { max_body: 65_536 }
 
   // Check the settings first, since opening the data may upgrade it, and that can't be undone.

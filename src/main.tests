@@ -291,17 +291,27 @@ test "every leg's minutes count for its agent and its problem, even one in the m
 }
 
 test "a problem isn't resolved until the window has passed, whatever the agent recorded" {
-  (setting, days) = each(("FOLLOW_UP_DAYS=2", 2), ("UNUSED=1", 7))
-  scenarios.run(main, settings: ["ADMIN_TOKENS=root:{admin_token}", setting], () => {
-    (phones, sue) = (with_key("feed", "phones"), with_key("supervisor", "sue"))
-    post_call(phones, "c1", "ABC123", "refund", "2027-03-01T08:00:00Z", "2027-03-01T09:00:00Z")
-    expect phones.put("/calls/c1/outcome", `{"outcome":"completed"}`).status() == 204
+  (setting, payment_setting, days) = each(
+    ("FOLLOW_UP_DAYS=2", "UNUSED=1", 2),
+    ("FOLLOW_UP_DAYS=2", "PAYMENT_FOLLOW_UP_DAYS=", 2),
+    ("FOLLOW_UP_DAYS=2", "PAYMENT_FOLLOW_UP_DAYS=3", 3),
+    ("UNUSED=1", "UNUSED_TOO=1", 7),
+  )
 
-    wait(days * 24h - 2m)
-    expect_only_call_is(sue, resolved: false)
-    wait(2m)
-    expect_only_call_is(sue, resolved: true)
-  })
+  scenarios.run(
+    main,
+    settings: ["ADMIN_TOKENS=root:{admin_token}", setting, payment_setting],
+    () => {
+      (phones, sue) = (with_key("feed", "phones"), with_key("supervisor", "sue"))
+      post_call(phones, "c1", "ABC123", "refund", "2027-03-01T08:00:00Z", "2027-03-01T09:00:00Z")
+      expect phones.put("/calls/c1/outcome", `{"outcome":"completed"}`).status() == 204
+
+      wait(days * 24h - 2m)
+      expect_only_call_is(sue, resolved: false)
+      wait(2m)
+      expect_only_call_is(sue, resolved: true)
+    },
+  )
 }
 
 // Each of these routes reads the window and the clock for itself.
@@ -891,6 +901,163 @@ test "an agent's list has the calls that they answer for, and nothing of anyone 
 
 fn expect_refused(reply: Reply, parameter: Str) {
   expect reply.status() == 400 and reply.text_at("message").starts_with("{parameter}: ")
+}
+
+// Runs a scene with a feed and a supervisor, on a server whose payment window is 21 days.
+fn with_slow_payments(scene: fn(TestClient, TestClient)) {
+  scenarios.run(
+    main,
+    settings: ["ADMIN_TOKENS=root:{admin_token}", "PAYMENT_FOLLOW_UP_DAYS=21"],
+    () => {
+      scene(with_key("feed", "phones"), with_key("supervisor", "sue"))
+    },
+  )
+}
+
+fn october(day: Int, time_of_day: Str) -> Text { "2026-10-{day.zero_pad(2)}T{time_of_day}Z" }
+
+// Posts five-minute calls, each an id, a reason and a day. An id's letter is the call's booking.
+fn post_october(feed: TestClient, calls: [(Str, Str, Int)]) {
+  for (id, reason, day) in calls {
+    post_call(
+      feed,
+      id,
+      id.first_bytes(1),
+      reason,
+      october(day, "10:00:00"),
+      october(day, "10:05:00"),
+    )
+  }
+}
+
+// The booking's problems, each as its calls' ids, such as "a1 a2".
+fn problems_on(sue: TestClient, booking: Str) -> List<Text> {
+  listed = sue.get("/bookings/{booking}/problems")
+  List.filled_by(listed.int_at("problems.size"), i => {
+    calls = "problems.{i}.calls"
+    List.filled_by(listed.int_at("{calls}.size"), j => listed.text_at("{calls}.{j}.id")).join(" ")
+  })
+}
+
+fn post_late_refund(feed: TestClient) {
+  post_october(feed, [("a1", "refund", 1), ("a2", "refund", 13)])
+  post_all(feed, [
+    ("/calls/a1/outcome", json.object().put("outcome", "told_to_wait")),
+    ("/calls/a2/outcome", json.object().put("outcome", "completed")),
+  ])
+}
+
+fn expect_late_refund_is_linked(sue: TestClient) {
+  problem = sue.get("/calls/a2/problem")
+  expect problems_on(sue, "a") == ["a1 a2"] and problem.json_at("minutes") == "10.0"
+  expect problem.text_at("calls.0.verdict") == "called_again"
+  expect problem.text_at("calls.1.verdict") == "settled"
+
+  expect fields(sue.get("/reports/teams"), "center", ["problems", "first_call_resolution_percent"])
+    == "1 0.0"
+  expect fields(sue.get("/reports/answers"), "answers.0", ["outcome", "called_again_percent"])
+    == `"told_to_wait" 100.0`
+  expect fields(sue.get("/reports/calls"), "calls.1", ["id", "next_call.id"]) == `"a1" "a2"`
+
+  one_day = "from=2026-10-13&to=2026-10-13"
+  listed = sue.get("/reports/calls?{one_day}")
+  expect ids(listed) == "a2" and listed.json_at("calls.0.first") == "false"
+  expect sue.get("/reports/teams?{one_day}").int_at("center.problems") == 0
+}
+
+test "a customer who rings twelve days later about a refund is ringing again" {
+  with_slow_payments((feed, sue) => {
+    post_late_refund(feed)
+    expect_late_refund_is_linked(sue)
+  })
+}
+
+test "the payment window applies to calls that are already stored" {
+  with_server(() => {
+    sue = with_key("supervisor", "sue")
+    post_late_refund(with_key("feed", "phones"))
+    expect problems_on(sue, "a") == ["a1", "a2"]
+    expect ids(sue.get("/reports/calls?verdict=settled")) == "a2 a1"
+
+    start(["PAYMENT_FOLLOW_UP_DAYS=21"])
+    expect_late_refund_is_linked(sue)
+  })
+}
+
+test "the very last moment of the payment window counts" {
+  with_slow_payments((feed, sue) => {
+    post_october(feed, [("b1", "cancel_booking", 1)])
+    post_call(feed, "b2", "b", "refund", october(22, "10:05:00"), october(22, "10:10:00"))
+    expect problems_on(sue, "b") == ["b1 b2"]
+
+    post_call(feed, "b2", "b", "refund", october(22, "10:05:01"), october(22, "10:10:00"))
+    expect problems_on(sue, "b") == ["b1", "b2"]
+  })
+}
+
+test "it's the earlier call that has to be a payment call" {
+  with_slow_payments((feed, sue) => {
+    post_october(feed, [("c1", "voucher", 1), ("c2", "refund", 13)])
+    expect problems_on(sue, "c") == ["c1", "c2"]
+
+    expect feed.put("/calls/c1/reason", `{"reason":"wrong_charge"}`).status() == 204
+    expect problems_on(sue, "c") == ["c1 c2"]
+
+    post_october(feed, [("d1", "compensation", 1), ("d2", "voucher", 13)])
+    expect problems_on(sue, "d") == ["d1 d2"]
+  })
+}
+
+test "a payment call reaches past the calls in between, which don't take on its window" {
+  with_slow_payments((feed, sue) => {
+    post_october(feed, [
+      ("e1", "refund", 1),
+      ("e2", "voucher", 3),
+      ("e3", "voucher", 20),
+      ("e4", "voucher", 29),
+    ])
+    expect problems_on(sue, "e") == ["e1 e2 e3", "e4"]
+    expect sue.get("/calls/e1/problem").json_at("minutes") == "15.0"
+  })
+}
+
+test "a payment call doesn't chain calls about something else" {
+  with_slow_payments((feed, sue) => {
+    post_october(feed, [("f1", "refund", 1), ("f2", "seat", 2), ("f3", "seat", 13)])
+    expect problems_on(sue, "f") == ["f1", "f2", "f3"]
+  })
+}
+
+test "a disruption marks a payment call's problem for no longer than any other" {
+  with_slow_payments((feed, sue) => {
+    change = json.object().put("flight", "XY12").put("kind", "schedule_change")
+    post_all(feed, [
+      ("/bookings/G/flight-changes/f1", change.put("announced_at", october(1, "10:00:00"))),
+    ])
+    post_october(feed, [("g1", "refund", 11)])
+    expect sue.get("/calls/g1/problem").json_at("disruption") == "null"
+    expect sue.get("/reports/calls").json_at("calls.0.after_disruption") == "false"
+  })
+}
+
+test "a payment window that isn't a whole number from FOLLOW_UP_DAYS to 365 is refused by name" {
+  (days, payment_days) = each(("", "6"), ("", "366"), ("", "soon"), ("", "21.5"), ("30", "21"))
+  given = [
+    "ADMIN_TOKENS=root:{admin_token}",
+    "FOLLOW_UP_DAYS={days}",
+    "PAYMENT_FOLLOW_UP_DAYS={payment_days}",
+  ]
+  scenarios.run(main, autostart: false, settings: given.map(it => it[..]), () => {
+    ended = scenarios.run_command("")
+    expect ended.exit_code == 2 and ended.stderr.contains("PAYMENT_FOLLOW_UP_DAYS")
+  })
+}
+
+test "the payment window may be as short as FOLLOW_UP_DAYS, or as long as a year" {
+  with_server(() => {
+    start(["PAYMENT_FOLLOW_UP_DAYS={each(7, 365)}"])
+    expect anonymous().get("/healthz").status() == 200
+  })
 }
 
 test "an unknown or repeated parameter, or a bad value, is refused by name" {
