@@ -192,7 +192,7 @@ pub proof fn order_of_transfers_is_ignored(posted: Posted, other: Posted, id: St
 
 pub fn Call.ended_at(self) -> Moment { @last_leg.ended_at }
 
-pub fn Call.is_payment(self) -> Bool { @reason is some(reason) and reason.is_payment }
+pub fn Call.is_payment(self) -> Bool { @reason is some(reason) and reason.is_payment() }
 
 // A transfer within a team, or one that comes back to the first team, isn't a handover.
 pub fn Call.is_handed_over(self) -> Bool { @last_leg.team != @legs[0].team }

@@ -4,28 +4,31 @@ import json { Json }
 // Two reasons are related if they have the same topic.
 pub type Topic = booking | travel | money | baggage | seating | assistance | loyalty | other
 
-// After a payment call, the customer may have to wait for money to reach them. A voucher is issued
-// on the spot.
-pub table Reason     | topic: Topic | is_payment: Bool {
-  new_booking        | :booking     | false
-  name_correction    | :booking     | false
-  change_flight      | :travel      | false
-  rebooking          | :travel      | false
-  missed_connection  | :travel      | false
-  flight_status      | :travel      | false
-  cancel_booking     | :money       | true
-  refund             | :money       | true
-  voucher            | :money       | false
-  wrong_charge       | :money       | true
-  compensation       | :money       | true
-  bag_allowance      | :baggage     | false
-  delayed_bag        | :baggage     | false
-  damaged_bag        | :baggage     | false
-  seat               | :seating     | false
-  upgrade            | :seating     | false
-  special_assistance | :assistance  | false
-  loyalty            | :loyalty     | false
-  other              | :other       | false
+pub table Reason     | topic: Topic {
+  new_booking        | :booking
+  name_correction    | :booking
+  change_flight      | :travel
+  rebooking          | :travel
+  missed_connection  | :travel
+  flight_status      | :travel
+  cancel_booking     | :money
+  refund             | :money
+  voucher            | :money
+  wrong_charge       | :money
+  compensation       | :money
+  bag_allowance      | :baggage
+  delayed_bag        | :baggage
+  damaged_bag        | :baggage
+  seat               | :seating
+  upgrade            | :seating
+  special_assistance | :assistance
+  loyalty            | :loyalty
+  other              | :other
+}
+
+// Whether the customer may have to wait for money to reach them. A voucher is issued on the spot.
+pub fn Reason.is_payment(self) -> Bool {
+  self is :cancel_booking | :refund | :wrong_charge | :compensation
 }
 
 // The kind of answer that ended a call. `completed` is only what the agent recorded, and doesn't
