@@ -2,6 +2,7 @@
 import json { Json }
 import ./calls { Call }
 import ./codes { Reason }
+import ./flights { FlightChange }
 import ./problems { Problem, Window }
 
 // A call is `pending` until its window has passed, even if the customer has already rung again.
@@ -50,6 +51,34 @@ pub fn verdict(problem: Problem, position: Size, window: Window, now: Moment) ->
     } else {
       :pending
     }
+  }
+}
+
+// Outside the money topic, the payment window has no say in anything that makes a problem: which
+// calls are in it, its disruption, its status or its verdicts.
+pub proof fn only_money_has_a_payment_window(
+  problem: Problem,
+  changes: [FlightChange],
+  window: Window,
+  other: Window,
+  now: Moment,
+) {
+  require problem.is_unbroken(changes), problem.calls[0].reason?.topic != :money
+  require window.length == other.length
+
+  claim every ours in problem.calls {
+    every call: Call {
+      problems.follows_up(call, ours, changes, window)
+          == problems.follows_up(call, ours, changes, other)
+        and problems.follows_up(ours, call, changes, window)
+          == problems.follows_up(ours, call, changes, other)
+    }
+  }
+
+  claim problem.has_right_cause(changes, window) == problem.has_right_cause(changes, other)
+  claim problem.status(window, now) == problem.status(other, now)
+  claim every i in 0..problem.calls.size {
+    verdict(problem, i, window, now) == verdict(problem, i, other, now)
   }
 }
 

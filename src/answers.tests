@@ -1,4 +1,3 @@
-import ./flights { FlightChange }
 import ./samples { at, call, change, slow_payments, week }
 
 // The answers in the earliest problem, as of this hour.

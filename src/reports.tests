@@ -535,6 +535,18 @@ test "each count in a report is the total of a list, and a team's agents add up 
   }
 }
 
+fn rows_outside_money(state: State, window: Window) -> Text {
+  query = Query { filter: Filter {}, after: none, limit: 500 }
+  rows = call_list.list(state, query, window, moment(now_minute)).calls
+  json.encode(rows.filter(row => row.own.value.reason?.topic != :money))
+}
+
+test "the payment window changes no row outside the money topic" (world: World) {
+  (state, window) = (world.stored(), world.window())
+  expect rows_outside_money(state, Window { ..window, payment_length: 365 * 24h })
+    == rows_outside_money(state, window)
+}
+
 fn Person.disguised(self, hides: Bool) -> Person {
   if self == :ann or not hides { self } else if self == :bo { :cy } else { :bo }
 }
