@@ -3,6 +3,7 @@
 import exec
 import json
 import settings
+import system
 import tasks
 import web
 
@@ -11,17 +12,24 @@ const bookings = 2000
 const senders = 20
 
 // Starts the server, and waits until it says that it's ready.
-fn start() -> exec.Child {
+fn start(payment_days: system.Setting = "") -> exec.Child {
   program = settings.program("PROGRAM") else panic("PROGRAM isn't set")
   options = exec.Start {
     output: :pipe,
-    settings: [exec.EnvVar { name: "ADMIN_TOKENS", value: "root:{admin_token}" }],
+    settings: [
+      exec.EnvVar { name: "ADMIN_TOKENS", value: "root:{admin_token}" },
+      exec.EnvVar { name: "PAYMENT_FOLLOW_UP_DAYS", value: payment_days },
+    ],
     overrides: exec.any_environment(),
   }
 
   :started(server) = exec.start(program, options) else panic("the server didn't start")
   if Exec.stream(server, :output)?.next() is none { panic("the server didn't start") }
   server
+}
+
+fn stop(server: exec.Child) {
+  if exec.stop(server, :term, 10s) is not :exited(0) { panic("the server didn't stop cleanly") }
 }
 
 fn client(token: Str) -> web.Client {
@@ -73,6 +81,10 @@ fn put_booking(feed: web.Client, number: Int) {
 
 fn check(what: Str, found: Int, wanted: Int) {
   if found != wanted { panic("{what} is {found}, and should be {wanted}") }
+}
+
+fn count_problems(reader: web.Client) -> Int {
+  json.parse(reader.get("/reports/teams").body).at("center").at("problems").int()
 }
 
 // Follows `next` through the largest pages, and returns how many different calls they showed.
@@ -136,5 +148,18 @@ fn main() {
   first_page = json.parse(sue.get("/reports/calls").body)
   check("a page's default size", first_page.at("calls").items().count(), 100)
 
-  if exec.stop(server, :term, 10s) is not :exited(0) { panic("the server didn't stop cleanly") }
+  // A year later, every customer rings a third time. Only the longest payment window links that.
+  _ = tasks.map_index(senders, sender => {
+    for number in sender..bookings by senders {
+      put_call(feed, "c{number}-late", "B{number}", leg("ann", 3 + 365, 5m))
+    }
+  })
+
+  problems = teams.at("center").at("problems").int()
+  check("problems with the late calls", count_problems(sue), problems + bookings)
+  stop(server)
+  server = start(payment_days: "365")
+  check("problems with the longest payment window", count_problems(sue), problems)
+  check("calls listed with that window", count_listed(sue, "/reports/calls"), 3 * bookings + 2)
+  stop(server)
 }
