@@ -2,7 +2,7 @@
 
 An HTTP service that links an airline's customer calls into underlying problems, and shows which
 kinds of answer lead to another call. Calls are one problem if they share a booking and a topic,
-each begins within the follow-up window of those before it, and no fresh disruption comes between
+each begins within the follow-up window of one before it, and no fresh disruption comes between
 them. NOTES.md has the rules, and the choices that were made where SPEC.md is silent.
 
 ## Running it
@@ -139,14 +139,15 @@ one of its parts, where `resolved_first_call` is `settled`.
 ## Reading the figures
 
 - A call is `pending` until its window has passed, and is then `settled` or `called_again`. Only
-  those two are in the rates and the mean minutes, which are null if there are none. A call with no
-  booking or no reason is `untracked`.
+  those two are in the rates and the mean minutes, which are null if there are none. A problem's last
+  call also waits for the windows of those before it. A call with no booking or no reason is
+  `untracked`.
 - First-call resolution is the share of problems whose first call was settled. A problem belongs to
   the period in which it began and to the team that finished its first call, along with all of its
   minutes so far.
-- A problem's kind is its first reason, whether the booking had a disruption in the window before it
-  or a cancellation in its first 30 minutes, and whether its first call was `handed_over`. A call is
-  handed over if the team that answers for it isn't the team of its first leg.
+- A problem's kind is its first reason, whether the booking had a disruption in the FOLLOW_UP_DAYS
+  before it or a cancellation in its first 30 minutes, and whether its first call was `handed_over`. A
+  call is handed over if the team that answers for it isn't the team of its first leg.
 - A team's `expected_…` figures are what it would have if each of its problems went like the center's
   average for that kind, in the same period. An outcome's is worked out in the same way, with each
   call going by its own reason, and by whether it was itself handed over.
@@ -163,7 +164,8 @@ The numbers are those of the rules in NOTES.md. `stet prove --list-claims` print
 - **Problems (1).** Each stored call is in exactly one problem. A call follows up another if they
   share a booking and a topic, it began by the end of the other's window, and no stored disruption
   separates them. Two such calls are always in the same problem, and a call is never added to a
-  problem unless it follows up one of its calls.
+  problem unless it follows up one of its calls. The window is the payment one exactly if the earlier
+  call has one of the four payment reasons.
 - **Transfers (2, 9).** A call is made of its first leg and all of its stored transfers that began
   within 24 hours of that, in whatever order they arrived. It doesn't end until they all have, and the
   last agent on it answers for it. If several stay to the end, that's the one whose transfer began
@@ -174,9 +176,11 @@ The numbers are those of the rules in NOTES.md. `stet prove --list-claims` print
   never in the same problem. So a call that began up to 30 minutes before a cancellation was announced
   shares no problem with another that began before the announcement. A call only counts against its
   agent if a further stored call has its booking and topic, and nothing separates the two.
-- **The window (4).** A problem is resolved exactly when it has a booking and a reason, and the
-  window has passed since the end of each of its calls. A call is settled exactly if it's the last of
-  a resolved problem, and is `called_again` exactly if it isn't the last and its own window has passed.
+- **The window (4).** A problem is resolved exactly when it has a booking and a reason, and each
+  of its calls' own windows has passed. A call is settled exactly if it's the last of a resolved
+  problem, and is `called_again` exactly if it isn't the last and its own window has passed.
+- **Other topics (13).** Outside the money topic, the payment window makes no difference to whether
+  one call follows up another, to whether a problem is `after_disruption`, or to its status and verdicts.
 - **The supervisors' reports (1, 6).** The team report counts each problem that began in the period
   once for the center, once for its team and once for its kind. The answer report counts each call
   once, under its outcome. Each is counted with its verdict, and the rates and mean minutes are those
@@ -184,9 +188,9 @@ The numbers are those of the rules in NOTES.md. `stet prove --list-claims` print
 - **Expected figures (5).** A team's are the mean, over its judged problems, of the center's average
   for each one's kind, apart from rounding, and so is an outcome's rate. A team that does as well as
   the center at each kind is never shown as worse than expected. A problem is `after_disruption`
-  exactly if a stored disruption was announced in the window before it began, or a cancellation up
-  to 30 minutes after. A call is `handed_over` exactly if the team that answers for it isn't that of
-  its first leg.
+  exactly if a stored disruption was announced in the FOLLOW_UP_DAYS before it began, or a
+  cancellation up to 30 minutes after. A call is `handed_over` exactly if the team that answers for it
+  isn't that of its first leg.
 - **A team's agents (5, 10).** `/reports/agents` counts each problem once, for the team and agent that
   finished its first call, with expected figures from the whole center. A team's rows add up to its
   problems in the team report, in all and for each verdict.
@@ -211,6 +215,8 @@ runs out of time.
 
 ### Only tested
 - That each route uses the right check, key holder, period, window and time, and stores what was sent.
+- Reading the two settings for the windows, and that the payment window changes no listed row outside
+  the money topic (13), on generated calls.
 - What a lookup of a call, a problem or a booking shows, including `set_aside` and which disruption it
   names. A problem's status, its calls' ids and their verdicts are proved.
 - That an agent's report, or a list for one agent, finds all of their calls, since the prover can't
@@ -220,8 +226,7 @@ runs out of time.
 - A listed call's `problem`, `next_call`, `minutes` and `minutes_with_later_calls`. Its other fields are
   proved to be those of the call that the reports count.
 - That an agent's list stays the same when the ids, agents and outcomes of other people's calls change
-  (12), on generated calls. None of those begin at the same moment, and NOTES.md has the exception for
-  an exact tie.
+  (12), on generated calls. None of those begin at the same moment, since ids may settle an exact tie.
 - Adding up a call's minutes and an agent's, and `minutes_with_later_calls` for a call that isn't
   the first of its problem. Also the order of a report's rows, other than a list's, and which reasons have which topic.
 - That a call keeps its booking until a post gives another, or `null` (8), on generated posts.
