@@ -145,6 +145,9 @@ proof fn calls_are_complete(
     }
   } by {
     prove group_of(other) == group and state.has_call(other)
+
+    // Whichever came first, `chain` takes the two for a follow-up, so it can't have kept them
+    // apart.
     repeat_is_as_chained(other, call, state, group, changes)
     repeat_is_as_chained(call, other, state, group, changes)
     prove problems.follows_up(other, call, changes, window)
@@ -167,9 +170,6 @@ proof fn call_is_fair(
   prove if position + 1 < problem.calls.size {
     is_repeat(problem.calls[position + 1], judged.call, state)
   }
-
-  prove blames_fairly(judged, state)
-  prove credits_fairly(judged, state, window, now)
 
   call_begins_fairly(judged, problem.calls, position, state, window)
 }
