@@ -161,16 +161,15 @@ takes about as long as the team report for its period, or much less if it's for 
 The numbers are those of the rules in NOTES.md. `stet prove --list-claims` prints the claims.
 
 ### Proved
-- **Problems (1).** Each stored call is in exactly one problem. A call follows up another if they
-  share a booking and a topic, it began by the end of the other's window, and no stored disruption
-  separates them. Two such calls are always in the same problem, and a call is never added to a
-  problem unless it follows up one of its calls. The window is the payment one exactly if the earlier
-  call has one of the four payment reasons.
+- **Problems (1).** Each stored call is in exactly one problem. A later call follows up an earlier one
+  if they share a booking and a topic, it began by the end of the earlier one's window, and no stored
+  disruption separates them. Two such calls are always in the same problem, and a call only joins a
+  problem by following up one of its calls. The window is PAYMENT_FOLLOW_UP_DAYS after a payment call,
+  and FOLLOW_UP_DAYS after any other.
 - **Transfers (2, 9).** A call is made of its first leg and all of its stored transfers that began
   within 24 hours of that, in whatever order they arrived. It doesn't end until they all have, and the
   last agent on it answers for it. If several stay to the end, that's the one whose transfer began
-  last. The other transfers make no difference to the call, which is what figures are made from, and
-  are exactly the ones that are set aside.
+  last. All other transfers are set aside, and change nothing about the call, so they're in no figure.
 - **Cancellations (3).** A stored disruption separates two calls if it was announced after one began
   and by the time the other did, or for a cancellation, up to 30 minutes later. Two such calls are
   never in the same problem. So a call that began up to 30 minutes before a cancellation was announced
@@ -182,60 +181,61 @@ The numbers are those of the rules in NOTES.md. `stet prove --list-claims` print
 - **Other topics (13).** Outside the money topic, the payment window makes no difference to whether
   one call follows up another, to whether a problem is `after_disruption`, or to its status and verdicts.
 - **The supervisors' reports (1, 6).** The team report counts each problem that began in the period
-  once for the center, once for its team and once for its kind. The answer report counts each call
-  once, under its outcome. Each is counted with its verdict, and the rates and mean minutes are those
-  of the judged ones, to the nearest tenth.
-- **Expected figures (5).** A team's are the mean, over its judged problems, of the center's average
-  for each one's kind, apart from rounding, and so is an outcome's rate. A team that does as well as
-  the center at each kind is never shown as worse than expected. A problem is `after_disruption`
-  exactly if a stored disruption was announced in the FOLLOW_UP_DAYS before it began, or a
-  cancellation up to 30 minutes after. A call is `handed_over` exactly if the team that answers for it
-  isn't that of its first leg.
+  once for the center, once for its team and once for its kind. The answer report counts each of the
+  period's calls once, under its outcome. Each is counted with its verdict. Rates and mean minutes
+  come from just those that are `settled` or `called_again`, and are right to the nearest tenth.
+- **Expected figures (5).** Apart from rounding, a team's are what it would have if each problem in its
+  rate went like the center's average for that kind. An outcome's expected rate is worked out in the
+  same way. A team that does as well as the center at each kind is never shown as worse than expected.
+- **Kinds (5).** A problem is `after_disruption` exactly if a stored disruption was announced in the
+  FOLLOW_UP_DAYS before it began, or a cancellation up to 30 minutes after. A call is `handed_over`
+  exactly if the team that answers for it isn't that of its first leg.
 - **A team's agents (5, 10).** `/reports/agents` counts each problem once, for the team and agent that
   finished its first call, with expected figures from the whole center. A team's rows add up to its
   problems in the team report, in all and for each verdict.
-- **Lists (10).** With no `agent`, a list's `total` counts each of the period's calls that matches its
-  filters once. Each count in the team report and the answer report is the `total` of its list. With an
-  `agent`, the matches are counted among the calls that were found for them.
-- **Paging (11).** A page has exactly the matches from `after` to `next`, in order, and `next` is null
-  only if none follows. So a call that keeps its start and matches throughout is on exactly one page,
-  whatever else changes between pages.
-- **An agent's list (12).** Its rows, and the place that `next` stands for, are only those of calls that
-  the agent answers for.
+- **Lists (10).** Each count in the team report and the answer report is the `total` of its list. With
+  any filters, a list has only calls that match them, and counts none twice.
+- **Paging (11).** Of the matching calls that are found, a page has exactly those from `after` to `next`,
+  in order, and `next` is null only if none follows. So a call that's found throughout, and keeps its
+  start, is on exactly one page, whatever else changes between pages.
+- **An agent's list (12).** Its rows, and its `next`, name only calls that the agent answers for.
 - **Writes (6).** No route removes a stored leg, reason, outcome or flight change, or stores a
   transfer's id twice in one call. That's also checked on every write. A later post can still replace
   any of them, or replace or clear a call's booking.
-- **Agents (7).** The check on an agent's report and list admits exactly that agent and supervisors. The report
-  is made only from calls that they were on, and counts none twice. Its outcomes and verdicts are
-  only those of the calls that they finished.
+- **Agents (7).** The check on an agent's report and list admits exactly that agent and supervisors. The
+  report counts only calls that they were on, and none twice. Its outcomes and verdicts are only those
+  of the calls that they finished. But its minutes include colleagues' time on the same problems, and
+  NOTES.md says what an agent can work out from that.
 
-The proofs start at the stored rows and end at the reports' records, before they're written as JSON.
-They take the store's word for its tables and indexes, and say nothing of a request that panics or
-runs out of time.
+The proofs start at what's stored, and end before a reply is written as JSON. They trust the store's
+tables and indexes, and say nothing of a request that panics, or runs out of time or memory.
 
 ### Only tested
-- That each route uses the right check, key holder, period, window and time, and stores what was sent.
+- That a list or an agent's report finds every call that it should (10, 11). That's only proved for the
+  lists behind the counts in the team and answer reports. So it's only tested that an agent's counts are
+  the totals of their lists.
+- That a key signs in its own holder. That each route uses the right check, period, window and time, and
+  stores what was sent, with booking references in either case taken as one.
 - Reading the two settings for the windows, and that the payment window changes no listed row outside
   the money topic (13), on generated calls.
 - What a lookup of a call, a problem or a booking shows, including `set_aside` and which disruption it
   names. A problem's status, its calls' ids and their verdicts are proved.
-- That an agent's report, or a list for one agent, finds all of their calls, since the prover can't
-  follow that index. So it's only tested that an agent's counts are the totals of their lists (10).
-- Reading a query's parameters, and that `next` reads back as the place that it stands for, even after a
-  restart (11).
+- Reading a query's parameters, and that sending `next` as `after` goes on from the same place, even
+  after a restart (11).
 - A listed call's `problem`, `next_call`, `minutes` and `minutes_with_later_calls`. Its other fields are
   proved to be those of the call that the reports count.
 - That an agent's list stays the same when the ids, agents and outcomes of other people's calls change
   (12), on generated calls. None of those begin at the same moment, since ids may settle an exact tie.
 - Adding up a call's minutes and an agent's, and `minutes_with_later_calls` for a call that isn't
-  the first of its problem. Also the order of a report's rows, other than a list's, and which reasons have which topic.
+  the first of its problem.
+- Which reasons have which topic, and the order of a report's rows. A list's order is proved.
 - That a call keeps its booking until a post gives another, or `null` (8), on generated posts.
 - That replies otherwise depend only on the last post to each path, whatever came before it and in
   whatever order. Two servers are given the same generated facts in different ways, and compared.
 - That crashes and simultaneous posts lose nothing, and that a key which ends during a post saves nothing.
-- That no reply to an agent, even a refusal, gives away another agent's figures. The whole server is
-  run with and without each of seven secrets, and the report is compared on generated ones. Timing
-  isn't tested, and NOTES.md says what an agent can work out from their own problems.
+- That no reply to an agent, even a refusal, gives away another agent's figures, apart from the minutes
+  above. Their replies are compared with and without each of seven changes to other people's calls and
+  flights, and their report is compared on generated changes. How long a reply takes isn't tested.
 
 Chaining, every figure of the reports and every field of a list are also compared with plain models, on
 generated calls.
