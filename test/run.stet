@@ -2,59 +2,15 @@
 // a few thousand ordinary ones, and kills it before reading the reports.
 import exec
 import json
-import settings
-import system
 import tasks
 import web
+import ./harness { check, leg, start, stop, with_key }
 
-const admin_token: Literal = "an-admin-token-for-this-script"
 const bookings = 2000
 const senders = 20
 
-// Starts the server, and waits until it says that it's ready.
-fn start(payment_days: system.Setting = "") -> exec.Child {
-  program = settings.program("PROGRAM") else panic("PROGRAM isn't set")
-  options = exec.Start {
-    output: :pipe,
-    settings: [
-      exec.EnvVar { name: "ADMIN_TOKENS", value: "root:{admin_token}" },
-      exec.EnvVar { name: "PAYMENT_FOLLOW_UP_DAYS", value: payment_days },
-    ],
-    overrides: exec.any_environment(),
-  }
-
-  :started(server) = exec.start(program, options) else panic("the server didn't start")
-  if Exec.stream(server, :output)?.next() is none { panic("the server didn't start") }
-  server
-}
-
-fn stop(server: exec.Child) {
-  if exec.stop(server, :term, 10s) is not :exited(0) { panic("the server didn't stop cleanly") }
-}
-
-fn client(token: Str) -> web.Client {
-  url = settings.url("URL") else panic("URL isn't set")
-  web.Client { site: web.site(url), auth: web.bearer_from_secret(copy token, url) }
-}
-
-data Issued is json.Json { key: Text }
-
-fn with_key(role: Str, name: Str) -> web.Client {
-  holder = json.object().put("role", role).put("name", name).finish()
-  client(client(admin_token).post_json<Issued>("/keys", holder).key)
-}
-
 fn put(feed: web.Client, path: Url, take body: json.Writer) {
   _ = feed.request(path, web.Request { method: "PUT", body: :json(body.finish()) })
-}
-
-fn leg(name: Str, day: Int, length: Duration) -> json.Writer {
-  started_at = Moment.epoch() + day * 24h
-  json.object()
-    .put("agent", name)
-    .put("team", name)
-    .put("started_at", started_at)
-    .put("ended_at", started_at + length)
 }
 
 fn put_call(feed: web.Client, id: Str, booking: Str, take first_leg: json.Writer) {
@@ -77,10 +33,6 @@ fn put_booking(feed: web.Client, number: Int) {
       change.put("announced_at", Moment.epoch() + 48h),
     )
   }
-}
-
-fn check(what: Str, found: Int, wanted: Int) {
-  if found != wanted { panic("{what} is {found}, and should be {wanted}") }
 }
 
 fn count_problems(reader: web.Client) -> Int {
