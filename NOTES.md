@@ -30,6 +30,8 @@ SPEC.md is silent on this. It says what the service does until the owner decides
 12. An agent's list gives away nothing about the id, agent or outcome of anyone else's call, except that
     ids may settle an exact tie.
 13. PAYMENT_FOLLOW_UP_DAYS changes no problem outside the money topic.
+14. A feed is never refused for the number of Idempotency-Keys that it has used, while there's memory
+    to hold them. Each protects its retries for a day.
 
 ## Other rules
 - A call's follow-up window runs from its end, and includes its very last moment. It lasts for

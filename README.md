@@ -75,7 +75,7 @@ call's `booking`, which is kept if it's left out, and is cleared by `"booking": 
 
 - A retry never counts twice, but one that arrives after a correction undoes it. To prevent that,
   give each post an `Idempotency-Key` header of its own, and send the same one with its retries.
-  Each is remembered for a day, in about 400 bytes of memory.
+  Each is remembered for a day, in about 400 bytes of memory. Only memory limits how many there are.
 - Give each announcement its own id, even for the same flight. A cancellation that's replaced by a
   later change no longer excuses the call that it prompted.
 - Leave `booking` out if it isn't known. A stand-in such as `UNKNOWN` chains strangers' calls together.
@@ -233,6 +233,8 @@ tables and indexes, and say nothing of a request that panics, or runs out of tim
 - That replies otherwise depend only on the last post to each path, whatever came before it and in
   whatever order. Two servers are given the same generated facts in different ways, and compared.
 - That crashes and simultaneous posts lose nothing, and that a key which ends during a post saves nothing.
+- That a feed can use 150,000 Idempotency-Keys in a day, and that a key protects its retries for a day,
+  even after a restart (14).
 - That no reply to an agent, even a refusal, gives away another agent's figures, apart from the minutes
   above. Their replies are compared with and without each of seven changes to other people's calls and
   flights, and their report is compared on generated changes. How long a reply takes isn't tested.

@@ -32,9 +32,13 @@ fn main() {
   window = Window { length: follow_up_days * 24h, payment_length: payment_days * 24h }
   http_config = http.Config { max_body: 65_536 }
 
+  // A feed may give every post a key of its own, and a call that's refused is missing from the
+  // figures.
+  store_options = saved_state.Options { max_idempotency_keys_per_caller: system.no_limit }
+
   // Check the settings first, since opening the data may upgrade it, and that can't be undone.
   http_config.validate(host)
-  with saved_state.Store = database.open(), settings.Given = settings.give(window) {
+  with saved_state.Store = database.open(store_options), settings.Given = settings.give(window) {
     cores.each(config.core_count(port), _ => {
       http.serve(
         host,

@@ -218,6 +218,22 @@ test "whatever fails, what was acknowledged is kept, and a retry counts once" {
   })
 }
 
+test "an Idempotency-Key keeps a retry from undoing a correction for a day, even after a restart" {
+  with_server(() => {
+    (phones, sue) = (with_key("feed", "phones"), with_key("supervisor", "sue"))
+    original = phones.with_header("idempotency-key", "original")
+    expect post_part(phones, 2).status() == 204 and post_part(original, 0).status() == 204
+
+    correction = phones.with_header("idempotency-key", "correction")
+    expect correction.put("/calls/c1/reason", `{"reason":"seat"}`).status() == 204
+    power_loss()
+    start([])
+    wait(24h - 1m)
+    expect post_part(original, 0).status() == 204
+    expect sue.get("/calls/c1").text_at("reason") == "seat"
+  })
+}
+
 test "an unknown reason or outcome is refused" {
   with_server(() => {
     phones = with_key("feed", "phones")
