@@ -26,6 +26,16 @@ test "a payment call is pending for its longer window, and so is the last call o
   }
 }
 
+test "a call that ended during a longer one is judged by its own window" {
+  calls = [call("a", :seat, 0, 9h), call("b", :seat, 1)]
+  expect answers_at(170, calls).map(it => it.verdict) == [:pending, :pending]
+  expect answers_at(171, calls).map(it => it.verdict) == [:pending, :settled]
+  for (hour, wanted) in [(170, Verdict.called_again), (171, :settled)] {
+    expect answers_at(900, calls + [call("c", :seat, hour)]).map(it => it.verdict)
+      == [:called_again, wanted, :settled]
+  }
+}
+
 test "an answer costs its own call and all the later ones" {
   calls = [call("a", :refund, 0, 2m), call("b", :voucher, 5, 10m), call("c", :refund, 9, 30m)]
   times = answers_at(900, calls).map(it => (it.call_time, it.total_time))

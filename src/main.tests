@@ -1037,6 +1037,51 @@ test "a payment call reaches past the calls in between, which don't take on its 
   })
 }
 
+test "a voucher call isn't blamed for a call that only an earlier refund's window reaches" {
+  with_slow_payments((feed, sue) => {
+    post_october(feed, [("a1", "refund", 1), ("a2", "voucher", 3), ("a3", "refund", 20)])
+    post_all(feed, [
+      ("/calls/a2", leg("bo", "red", october(3, "10:00:00"), october(3, "10:05:00"))),
+      ("/calls/a1/outcome", json.object().put("outcome", "told_to_wait")),
+      ("/calls/a2/outcome", json.object().put("outcome", "completed")),
+      ("/calls/a3/outcome", json.object().put("outcome", "explained")),
+    ])
+
+    expect verdicts(sue, "A") == ["a1 called_again, a2 settled, a3 settled"]
+    expect fields(sue.get("/bookings/A/problems"), "problems.0", ["status", "minutes"])
+      == `"resolved" 15.0`
+    expect fields(sue.get("/reports/teams"), "center", [
+      "problems", "first_call_resolution_percent",
+    ]) == "1 0.0"
+
+    rate = ["outcome", "called_again_percent"]
+    expect fields(sue.get("/reports/answers"), "answers.1", rate) == `"completed" 0.0`
+    expect fields(sue.get("/reports/agents/bo"), "answers.0", rate) == `"completed" 0.0`
+
+    row = ["id", "rang_again", "next_call.id", "minutes_with_later_calls"]
+    expect fields(sue.get("/reports/calls"), "calls.1", row) == `"a2" true "a3" 10.0`
+
+    for (from, verdict) in [("10:05:00", "called_again"), ("10:05:01", "settled")] {
+      post_call(feed, "a3", "A", "refund", october(10, from), october(10, "10:10:00"))
+      expect verdicts(sue, "A") == ["a1 called_again, a2 {verdict}, a3 settled"]
+    }
+  })
+}
+
+test "a voucher call is settled as soon as it could fail, while its problem is still open" {
+  with_slow_payments((feed, sue) => {
+    // These are 15, 14 and 13 days before the scene.
+    for (id, reason, day) in [("b1", "refund", 14), ("b2", "voucher", 15), ("b3", "voucher", 16)] {
+      post_call(feed, id, "B", reason, february(day, "10:00"), february(day, "10:05"))
+    }
+
+    expect verdicts(sue, "B") == ["b1 pending, b2 called_again, b3 settled"]
+    expect sue.get("/calls/b3/problem").text_at("status") == "open"
+    shown = ["problems", "pending", "first_call_resolution_percent"]
+    expect fields(sue.get("/reports/teams"), "center", shown) == "1 1 null"
+  })
+}
+
 test "a payment call doesn't chain calls about something else" {
   with_slow_payments((feed, sue) => {
     post_october(feed, [("f1", "refund", 1), ("f2", "seat", 2), ("f3", "seat", 13)])
