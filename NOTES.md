@@ -15,7 +15,8 @@ SPEC.md is silent on this. It says what the service does until the owner decides
 3. A call prompted by a new flight cancellation never counts against the previous agent. So one
    that began no more than 30 minutes before a cancellation was announced never counts against the
    agent of a call that began before that announcement.
-4. No problem is called resolved until the follow-up window of each of its calls has passed.
+4. No problem is called resolved, or counted as resolved on its first call, until the follow-up window
+   of each of its calls has passed.
 5. A team is compared with what its own mix of problems would predict, so hard problems don't make
    it look bad.
 6. Nothing that was posted is lost or counted twice, in whatever order it arrives.
@@ -32,6 +33,7 @@ SPEC.md is silent on this. It says what the service does until the owner decides
 13. PAYMENT_FOLLOW_UP_DAYS changes no problem outside the money topic.
 14. A feed is never refused for the number of Idempotency-Keys that it has used, while there's memory
     to hold them. Each protects its retries for a day.
+15. A call never counts against its agent because of one that began after its own window.
 
 ## Other rules
 - A call's follow-up window runs from its end, and includes its very last moment. It lasts for

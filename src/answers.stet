@@ -54,6 +54,19 @@ pub fn verdict(problem: Problem, position: Size, window: Window, now: Moment) ->
   }
 }
 
+// The reports count a problem as resolved on its first call if that call is settled. That's exactly
+// if it's the only one, and the problem is resolved.
+pub proof fn settled_first_call_resolves_its_problem(
+  problem: Problem,
+  changes: [FlightChange],
+  window: Window,
+  now: Moment,
+) {
+  require problem.is_linked(changes, window)
+  claim (verdict(problem, 0, window, now) is :settled)
+    == (problem.calls.size == 1 and problem.status(window, now) is :resolved)
+}
+
 // Outside the money topic, the payment window has no say in anything that makes a problem: which
 // calls are in it, its disruption, its status or its verdicts.
 pub proof fn only_money_has_a_payment_window(

@@ -22,12 +22,20 @@ spec fn is_prompt_repeat(later: Call, earlier: Call, state: State, window: Windo
     and later.started_at - earlier.ended_at() <= window.length_after(earlier)
 }
 
-// A call only counts against its agent if the customer rang again with no new cancellation, or
-// other disruption, to prompt them.
-spec fn blames_fairly(judged: JudgedCall, state: State) -> Bool {
+// A call only counts against its agent if the customer rang again in its own window, with no new
+// cancellation, or other disruption, to prompt them.
+spec fn blames_fairly(judged: JudgedCall, state: State, window: Window) -> Bool {
   if judged.answer.verdict is :called_again {
-    any later: Call { is_repeat(later, judged.call, state) }
+    any later: Call { is_prompt_repeat(later, judged.call, state, window) }
   }
+}
+
+// A success is known just as soon as a failure, which is when the call's own window has passed.
+spec fn waits_fairly(judged: JudgedCall, window: Window, now: Moment) -> Bool {
+  (judged.answer.verdict is :settled | :called_again)
+    == (judged.call.booking is not none
+      and judged.call.reason is not none
+      and now - judged.call.ended_at() > window.length_after(judged.call))
 }
 
 // A call is only settled once its window has passed, and if the customer didn't ring again in it.
@@ -55,7 +63,8 @@ spec fn begins_fairly(judged: JudgedCall, state: State, window: Window) -> Bool 
 
 pub spec fn is_fair(judged: JudgedCall, state: State, window: Window, now: Moment) -> Bool {
   opaque
-  blames_fairly(judged, state)
+  blames_fairly(judged, state, window)
+    and waits_fairly(judged, window, now)
     and credits_fairly(judged, state, window, now)
     and begins_fairly(judged, state, window)
 }

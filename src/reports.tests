@@ -117,7 +117,8 @@ fn World.minutes_from(self, i: Int) -> Int {
 
 // What came of one call. `kind` is its reason, whether its problem began after a disruption, and
 // whether it ended with another team than the one that took it. `position`, `problem` and
-// `follow_up` are positions in the world's calls.
+// `follow_up` are positions in the world's calls. `is_followed` says whether the follow-up began in
+// the call's own window.
 data Fate {
   ring: Ring,
   position: Int,
@@ -133,13 +134,9 @@ data Fate {
 fn World.fates(self) -> List<Fate> {
   follow_ups = @positions().map(i => @follow_up(i))
   @positions().map(i => {
-    var first = i, problem_reach = @reach(i)
-    while follow_ups.find(first) is some(earlier) {
-      first = earlier
-      problem_reach = max(problem_reach, @reach(earlier))
-    }
+    var first = i
+    while follow_ups.find(first) is some(earlier) { first = earlier }
 
-    pending_until = if follow_ups[i] is none { problem_reach } else { @reach(i) }
     (ring, began) = (@rings[i], @start(first))
     Fate {
       ring,
@@ -152,8 +149,8 @@ fn World.fates(self) -> List<Fate> {
         @is_disrupted(ring.trip, began - 2880, began),
         ring.finisher().team != ring.taker.team,
       ),
-      is_judged: ring.is_tracked() and pending_until < now_minute,
-      is_followed: follow_ups[i] is not none,
+      is_judged: ring.is_tracked() and @reach(i) < now_minute,
+      is_followed: follow_ups[i] is some(next) and @start(next) <= @reach(i),
       total_minutes: @minutes_from(i),
     }
   })
@@ -402,7 +399,7 @@ fn Fate.fits(self, pick: Pick) -> Bool {
     :first(wanted) => @is_first == wanted
     :after_disruption(wanted) => @kind.1 == wanted
     :handed_over(wanted) => @kind.2 == wanted
-    :rang_again(wanted) => @is_followed == wanted
+    :rang_again(wanted) => (@follow_up is not none) == wanted
   }
 }
 
@@ -443,7 +440,7 @@ fn World.expect_row(self, row: call_list.Row, fate: Fate) {
   expect own.reason?.name == ring.subject?.name and own.outcome?.name == ring.response?.name
   expect own.minutes.units == 10 * ring.length() and own.verdict == fate.verdict()
   expect (own.first, own.after_disruption, own.handed_over, own.rang_again)
-    == (fate.is_first, fate.kind.1, fate.kind.2, fate.is_followed)
+    == (fate.is_first, fate.kind.1, fate.kind.2, fate.follow_up is not none)
   expect row.problem == "c{fate.problem}"
   expect row.minutes_with_later_calls.units == 10 * fate.total_minutes
   expect row.next_call == fate.follow_up.map(next => call_list.NextCall {
