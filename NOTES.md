@@ -1,12 +1,7 @@
 # Notes
 
 ## Open questions for the owner
-SPEC.md is silent on this. It says what the service does until the owner decides.
-
-- **Should a `voucher` call wait for an earlier payment call's window before it's `called_again`?**
-  Today it only waits for its own. But it can't be `settled` until its whole problem is resolved, so
-  for such calls a failure is counted sooner than a success. That can make the last few weeks look a
-  little worse in the answer report. First-call resolution isn't affected.
+None.
 
 ## Rules that must always hold
 1. Every call belongs to exactly one problem.
@@ -40,10 +35,11 @@ SPEC.md is silent on this. It says what the service does until the owner decides
   PAYMENT_FOLLOW_UP_DAYS after a payment call, whose reason is `cancel_booking`, `refund`,
   `wrong_charge` or `compensation`, and for FOLLOW_UP_DAYS after any other.
 - A related call joins a problem if it begins in the window of any of its calls, whatever its own
-  reason. So a `voucher` call doesn't cut an earlier refund's window short, and is `called_again` if a
-  later call joins the problem, even after its own window.
-- A payment call is `pending` for the whole of its longer window, even if the customer has rung again.
-  A problem's last call is `pending` until the problem is resolved.
+  reason. So a `voucher` call doesn't cut an earlier refund's window short.
+- Each tracked call is judged by its own window alone, even one that ended during a longer call. It's
+  `pending` until that has passed, even if the customer has rung again. It's then `called_again` if the
+  next call in its problem began in that window. Otherwise it's `settled`, even if its problem is still
+  open or has a later call.
 - Reasons are related if they have the same topic, in a fixed list that README.md gives. So a call
   for a refund doesn't follow up a call to rebook.
 - A disruption separates two calls if it was announced after the earlier one began, and by the time

@@ -117,7 +117,7 @@ works after new posts, corrections or a restart.
 | `agent`, `team` | Those that answer for it |
 | `first` | Whether it begins its problem |
 | `after_disruption` | Its problem's |
-| `rang_again` | Whether its problem has a later call. It shows at once, while the verdict is `pending` |
+| `rang_again` | Whether its problem has a later call. It shows at once, and may be true of a `pending` or a `settled` call |
 | `problem` | Its problem's id |
 | `minutes_with_later_calls` | Its minutes and those of its problem's later calls |
 | `next_call` | The `id`, `started_at`, `agent` and `reason` of the call that follows it in its problem, or null |
@@ -138,10 +138,10 @@ one of its parts, where `resolved_first_call` is `settled`.
 
 ## Reading the figures
 
-- A call is `pending` until its window has passed, and is then `settled` or `called_again`. Only
-  those two are in the rates and the mean minutes, which are null if there are none. A problem's last
-  call also waits for the windows of those before it. A call with no booking or no reason is
-  `untracked`.
+- A call is `pending` until its own window has passed. It's then `called_again` if the next call in its
+  problem began in that window, and otherwise `settled`, even if the problem is still open or has a later
+  call. Only those two are in the rates and the mean minutes, which are null if there are none. A call
+  with no booking or no reason is `untracked`.
 - First-call resolution is the share of problems whose first call was settled. A problem belongs to
   the period in which it began and to the team that finished its first call, along with all of its
   minutes so far.
@@ -175,9 +175,11 @@ The numbers are those of the rules in NOTES.md. `stet prove --list-claims` print
   never in the same problem. So a call that began up to 30 minutes before a cancellation was announced
   shares no problem with another that began before the announcement. A call only counts against its
   agent if a further stored call has its booking and topic, and nothing separates the two.
-- **The window (4).** A problem is resolved exactly when it has a booking and a reason, and each
-  of its calls' own windows has passed. A call is settled exactly if it's the last of a resolved
-  problem, and is `called_again` exactly if it isn't the last and its own window has passed.
+- **The window (4, 15).** A problem is resolved exactly when it has a booking and a reason, and each
+  of its calls' own windows has passed. Its first call is `settled` exactly if it's resolved and has no
+  other call. A call with a booking and a reason is `pending` until its own window has passed. It's then
+  `called_again` if the next call in its problem began in that window, and otherwise `settled`. So a
+  call never counts against its agent unless a further stored call began in its own window.
 - **Other topics (13).** Outside the money topic, the payment window makes no difference to whether
   one call follows up another, to whether a problem is `after_disruption`, or to its status and verdicts.
 - **The supervisors' reports (1, 6).** The team report counts each problem that began in the period

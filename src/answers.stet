@@ -5,7 +5,7 @@ import ./codes { Reason }
 import ./flights { FlightChange }
 import ./problems { Problem, Window }
 
-// A call is `pending` until its window has passed, even if the customer has already rung again.
+// A call is `pending` until its own window has passed, even if the customer has already rung again.
 // Failures are known sooner than successes, so counting them at once would make every recent
 // period look bad.
 pub type Verdict = settled | called_again | pending | untracked
@@ -20,38 +20,25 @@ pub data Answer { kind: Kind, verdict: Verdict, call_time: Duration, total_time:
 pub fn verdict(problem: Problem, position: Size, window: Window, now: Moment) -> Verdict {
   require position < problem.calls.size
 
-  // Only a later call in the same problem counts against an agent.
-  claim if result is :called_again { position + 1 < problem.calls.size }
-
-  // An agent gets credit exactly for the last call of a problem that's resolved.
-  claim (result is :settled)
-    == (position + 1 == problem.calls.size and problem.status(window, now) is :resolved)
-
-  // No call is judged either way until its window has passed.
-  claim if result is :settled | :called_again {
-    now - problem.calls[position].ended_at() > window.length_after(problem.calls[position])
-  }
-
-  // A call that led to another is judged as soon as it has, and only one that can't be followed is
-  // untracked.
+  spec own = problem.calls[position]
   spec is_tracked = problem.calls[0].booking is not none and problem.calls[0].reason is not none
-  claim (result is :untracked) == not is_tracked
-  claim (result is :called_again)
-    == (is_tracked
-      and position + 1 < problem.calls.size
-      and now - problem.calls[position].ended_at() > window.length_after(problem.calls[position]))
 
-  is_last = position + 1 == problem.calls.size
-  match problem.status(window, now) {
-    :untracked => :untracked
-    :resolved if is_last => :settled
-    :open if is_last => :pending
-    :resolved | :open => if window.has_passed(problem.calls[position], now) {
-      :called_again
-    } else {
-      :pending
-    }
+  // Only a call that can't be followed is untracked. Any other waits for just its own window.
+  claim (result is :untracked) == not is_tracked
+  claim (result is :pending) == (is_tracked and now - own.ended_at() <= window.length_after(own))
+
+  // It then counts against its agent exactly if the problem's next call began in that window.
+  claim if result is :settled | :called_again {
+    (result is :called_again)
+      == (position + 1 < problem.calls.size
+        and problem.calls[position + 1].started_at - own.ended_at() <= window.length_after(own))
   }
+
+  call = problem.calls[position]
+  if problem.status(window, now) is :untracked { return :untracked }
+  if not window.has_passed(call, now) { return :pending }
+  next = problem.calls.get(position + 1) else return :settled
+  if window.has_passed(call, next.started_at) { :settled } else { :called_again }
 }
 
 // The reports count a problem as resolved on its first call if that call is settled. That's exactly
@@ -139,7 +126,7 @@ pub fn answers_in(problem: Problem, window: Window, now: Moment) -> List<Answer>
 }
 
 // A call, and what came of it. `is_first` says whether it began its problem, and `rang_again`
-// whether that has a later call, even if the verdict is still pending.
+// whether that has a later call, whatever the verdict is.
 pub data JudgedCall { call: Call, is_first: Bool, rang_again: Bool, answer: Answer }
 
 // Whether this is the problem's call at that position, with its verdict, its times and its kind.

@@ -12,14 +12,16 @@ test "each call is judged once its own window has passed" {
   expect answers_at(220, calls).map(it => it.verdict) == [:called_again, :settled]
 }
 
-test "a payment call is pending for its longer window, and so is the last call of its problem" {
+test "a payment call is pending for its longer window, and the other calls in its problem aren't" {
   calls = [call("a", :refund, 0), call("b", :voucher, 50), call("c", :voucher, 300)]
   problem = problems.chain(calls, [], slow_payments)[0]
   for (hour, verdicts) in [
     (219, "pending pending pending"),
-    (220, "pending called_again pending"),
-    (505, "pending called_again pending"),
-    (506, "called_again called_again settled"),
+    (220, "pending settled pending"),
+    (469, "pending settled pending"),
+    (470, "pending settled settled"),
+    (505, "pending settled settled"),
+    (506, "called_again settled settled"),
   ] {
     expect answers_in(problem, slow_payments, at(hour)).map(it => it.verdict.name).join(" ")
       == verdicts
