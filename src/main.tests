@@ -1082,6 +1082,42 @@ test "a voucher call is settled as soon as it could fail, while its problem is s
   })
 }
 
+test "a transfer that never connected is set aside, until it's corrected" {
+  arrives_first = each(true, false)
+  with_slow_payments((feed, sue) => {
+    (path, at) = ("/calls/c1/transfers/t1", october(1, "10:05:00"))
+    if arrives_first { post_all(feed, [(path, leg("bo", "blue", at, at))]) }
+    post_october(feed, [("c1", "refund", 1), ("c2", "refund", 2)])
+    if not arrives_first { post_all(feed, [(path, leg("bo", "blue", at, at))]) }
+    power_loss()
+    start([])
+
+    row = ["id", "agent", "verdict", "handed_over"]
+    expect fields(sue.get("/reports/calls"), "calls.1", row) == `"c1" "ann" "called_again" false`
+    shown = sue.get("/calls/c1")
+    expect shown.int_at("legs.size") == 1 and shown.text_at("set_aside.0.id") == "t1"
+    expect sue.get("/reports/agents/bo").int_at("calls_handled") == 0
+    expect sue.get("/reports/agents/bo/calls").body == `{"total":0,"calls":[],"next":null}`
+    report = sue.get("/reports/teams")
+    expect report.int_at("teams.size") == 1 and report.text_at("teams.0.team") == "red"
+
+    post_all(feed, [(path, leg("bo", "blue", at, october(1, "10:05:01")))])
+    expect fields(sue.get("/reports/calls"), "calls.1", row) == `"c1" "bo" "called_again" true`
+    expect sue.get("/calls/c1").json_at("set_aside") == "[]"
+  })
+}
+
+test "a first leg of no length is still a call, though a transfer of none is set aside" {
+  with_slow_payments((feed, sue) => {
+    (began, transferred) = (october(1, "10:00:00"), october(1, "10:02:00"))
+    post_call(feed, "d1", "D", "seat", began, began)
+    post_all(feed, [("/calls/d1/transfers/t1", leg("bo", "blue", transferred, transferred))])
+
+    shown = ["agent", "minutes", "verdict", "set_aside.0.id"]
+    expect fields(sue.get("/calls/d1/problem"), "calls.0", shown) == `"ann" 0.0 "settled" "t1"`
+  })
+}
+
 test "a payment call doesn't chain calls about something else" {
   with_slow_payments((feed, sue) => {
     post_october(feed, [("f1", "refund", 1), ("f2", "seat", 2), ("f3", "seat", 13)])
