@@ -101,6 +101,11 @@ pub fn Posted.call(self, id: Str) -> Call? {
     }
   }
 
+  // An agent who never spoke to the customer has no part in a call that was transferred to them.
+  claim if result is some(call) {
+    every i in 1..call.legs.size { call.legs[i].started_at < call.legs[i].ended_at }
+  }
+
   // Whatever is posted under its id, a call can't be stretched over weeks.
   claim if result is some(call) { call.ended_at() - call.started_at <= 48h }
 

@@ -1300,7 +1300,7 @@ type Person = ann | bo
 type Subject = refund | voucher | seat
 type Response = completed | refused
 type Week = Int where 0 <= it <= 3
-type Length = Int where 1 <= it <= 2
+type Length = Int where 0 <= it <= 2
 data Stint { agent: Person, team: Person, minutes: Length }
 
 data Story {

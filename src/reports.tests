@@ -24,14 +24,17 @@ table Person | team: Str {
 // Each transfer takes two minutes.
 type Transferees = List<Person> where it.size <= 2
 
-// A transfer that was posted under the wrong id. The model takes no notice of these.
-data Stray { to: Person, distance: Distance }
+// A transfer that was posted under the wrong id, or never connected. The model takes no notice of
+// these. It begins `after` the start of its call, and both columns are in minutes.
+data Stray { to: Person, flaw: Flaw }
 
-table Distance | minutes: Int {
-  weeks_before | -30_000
-  just_before  | -1441
-  just_after   | 1441
-  days_after   | 4000
+table Flaw       | after: Int | minutes: Int {
+  weeks_before   | -30_000    | 2
+  just_before    | -1441      | 2
+  just_after     | 1441       | 2
+  days_after     | 4000       | 2
+  dropped_during | 1          | 0
+  dropped_after  | 9          | 0
 }
 
 data Ring {
@@ -234,8 +237,8 @@ fn World.stored(self) -> State {
     }
 
     if ring.stray is some(stray) {
-      start = @start(i) + stray.distance.minutes
-      posted.transfers.push(Transfer { id: "stray", leg: leg(stray.to, start, 2) })
+      start = @start(i) + stray.flaw.after
+      posted.transfers.push(Transfer { id: "stray", leg: leg(stray.to, start, stray.flaw.minutes) })
     }
 
     state.calls.put("c{i}", posted)
