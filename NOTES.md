@@ -71,12 +71,13 @@ None.
   counts as joining after the first agent, whatever its times say. If two transfers have just the
   same times, it's the agent whose name sorts last.
 - A transfer, reason or outcome whose call hasn't been posted is kept, and is shown nowhere until it is.
-- A transfer is set aside if it begins more than 24 hours before or after its call's first leg began,
-  even if other legs fill the time between. It still counts toward the call's 100. `set_aside` is in
-  the order that they began, and then by id.
-- A transfer that was posted under the wrong call can't be withdrawn, only re-dated. It stays in that
+- A transfer is set aside if it ends at the very moment that it begins, or if it begins more than 24
+  hours before or after its call's first leg began, even if other legs fill the time between. It still
+  counts toward the call's 100. `set_aside` is in the order that they began, and then by id. A first
+  leg of no length is still a call.
+- A transfer that was posted under the wrong call can't be withdrawn, only corrected. It stays in that
   call's `set_aside`, and counts toward its 100. If it began within 24 hours of the wrong call, it
-  counts there until it's posted there again with a distant date.
+  counts there until it's posted there again with a distant date, or with no length.
 - Figures always come from what's stored now. A late post, a correction, or a new FOLLOW_UP_DAYS or
   PAYMENT_FOLLOW_UP_DAYS changes past reports, and can reopen a problem or change its id, which is that
   of its first call.

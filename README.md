@@ -80,9 +80,9 @@ call's `booking`, which is kept if it's left out, and is cleared by `"booking": 
   later change no longer excuses the call that it prompted.
 - Leave `booking` out if it isn't known. A stand-in such as `UNKNOWN` chains strangers' calls together.
 
-A transfer that begins more than 24 hours from the start of its call is stored, but is in no figure.
-Wherever a supervisor sees the call's `legs`, it's listed in `set_aside` with its `id`. Correcting
-either post can bring it back.
+A transfer that begins more than 24 hours from the start of its call, or ends at the very moment that
+it begins, is stored, but is in no figure. Wherever a supervisor sees the call's `legs`, it's listed in
+`set_aside` with its `id`. Correcting its times, or the call's if it's too far off, can bring it back.
 
 Reports take `from` and `to`, which are optional days in UTC, both included. On `/reports/agents` and
 the two lists of calls, an unknown or repeated parameter, or a bad value, gets 400 with a message that
@@ -166,10 +166,10 @@ The numbers are those of the rules in NOTES.md. `stet prove --list-claims` print
   disruption separates them. Two such calls are always in the same problem, and a call only joins a
   problem by following up one of its calls. The window is PAYMENT_FOLLOW_UP_DAYS after a payment call,
   and FOLLOW_UP_DAYS after any other.
-- **Transfers (2, 9).** A call is made of its first leg and all of its stored transfers that began
-  within 24 hours of that, in whatever order they arrived. It doesn't end until they all have, and the
-  last agent on it answers for it. If several stay to the end, that's the one whose transfer began
-  last. All other transfers are set aside, and change nothing about the call, so they're in no figure.
+- **Transfers (2, 9).** A call is made of its first leg and all of its stored transfers that had some
+  length and began within 24 hours of that, in whatever order they arrived. It doesn't end until they all
+  have, and the last agent on it answers for it. If several stay to the end, that's the one whose transfer
+  began last. All other transfers are set aside, and change nothing about the call, so they're in no figure.
 - **Cancellations (3).** A stored disruption separates two calls if it was announced after one began
   and by the time the other did, or for a cancellation, up to 30 minutes later. Two such calls are
   never in the same problem. So a call that began up to 30 minutes before a cancellation was announced

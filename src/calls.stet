@@ -62,13 +62,16 @@ pub data Call {
 // probably posted under the wrong id.
 const transfer_reach = 24h
 
-fn Transfer.is_near(self, first: Leg) -> Bool {
-  -transfer_reach <= @leg.started_at - first.started_at <= transfer_reach
+// One that ends at the moment that it begins never connected, and is set aside too.
+fn Transfer.joins(self, first: Leg) -> Bool {
+  @leg.length() > 0s and -transfer_reach <= @leg.started_at - first.started_at <= transfer_reach
 }
 
-// The transfers that began within 24 hours of the first leg, before or after.
-spec fn near(first: Leg, transfers: [Transfer]) -> [Transfer] {
-  transfers.filter(it => -24h <= it.leg.started_at - first.started_at <= 24h)
+// The transfers that had some length, and began within 24 hours of the first leg, before or after.
+spec fn joining(first: Leg, transfers: [Transfer]) -> [Transfer] {
+  transfers.filter(it => {
+    it.leg.started_at != it.leg.ended_at and -24h <= it.leg.started_at - first.started_at <= 24h
+  })
 }
 
 // Returns none until the call itself has been posted.
@@ -80,7 +83,10 @@ pub fn Posted.call(self, id: Str) -> Call? {
       and call.reason == @reason
       and call.outcome == @outcome
       and call.started_at == first.started_at
-      and is_permutation(call.legs, [first] + near(first, @transfers).map(transfer => transfer.leg))
+      and is_permutation(
+        call.legs,
+        [first] + joining(first, @transfers).map(transfer => transfer.leg),
+      )
   }
 
   claim if result is some(call) {
@@ -88,14 +94,14 @@ pub fn Posted.call(self, id: Str) -> Call? {
   }
 
   claim if result is some(call) and @first_leg is some(first) {
-    call.legs == [first] + legs_of(near(first, @transfers)) and call.is_finished_by_last_leg()
+    call.legs == [first] + legs_of(joining(first, @transfers)) and call.is_finished_by_last_leg()
   }
 
   // If a transfer lasts to the end of the call, the latest such one to begin answers for it.
   claim if result is some(call) and @first_leg is some(first) {
-    every transfer in near(first, @transfers) {
+    every transfer in joining(first, @transfers) {
       if transfer.leg.ended_at >= call.last_leg.ended_at {
-        near(first, @transfers).any(it => it.leg == call.last_leg)
+        joining(first, @transfers).any(it => it.leg == call.last_leg)
           and transfer.leg.started_at <= call.last_leg.started_at
       }
     }
@@ -110,7 +116,7 @@ pub fn Posted.call(self, id: Str) -> Call? {
   claim if result is some(call) { call.ended_at() - call.started_at <= 48h }
 
   first = try @first_leg
-  joined = @transfers.filter(transfer => transfer.is_near(first))
+  joined = @transfers.filter(transfer => transfer.joins(first))
   legs = [first] + legs_of(joined)
   var last = 0
   for position, leg in legs {
@@ -136,12 +142,12 @@ pub fn Posted.call(self, id: Str) -> Call? {
 pub fn Posted.set_aside(self) -> List<Transfer> {
   // Each stored transfer is either in the call or listed here.
   claim if @first_leg is some(first) {
-    is_permutation(near(first, @transfers) + result, @transfers)
+    is_permutation(joining(first, @transfers) + result, @transfers)
   }
 
   first = @first_leg else return []
   @transfers
-    .filter(transfer => not transfer.is_near(first))
+    .filter(transfer => not transfer.joins(first))
     .sorted_by(transfer => (transfer.leg.started_at, transfer.id[..]))
 }
 
@@ -174,14 +180,14 @@ proof fn legs_have_one_order(transfers: [Transfer], others: [Transfer]) {
   )
 }
 
-// A call is the same whatever transfers were posted that are over 24 hours from it. Figures are
-// made from calls, so those transfers change none.
-pub proof fn only_near_transfers_matter(posted: Posted, other: Posted, first: Leg, id: Str) {
+// A call is the same whatever transfers were posted that are set aside. Figures are made from
+// calls, so those transfers change none.
+pub proof fn only_joining_transfers_matter(posted: Posted, other: Posted, first: Leg, id: Str) {
   require posted.first_leg == first, other == Posted { ..posted, transfers: other.transfers }
-  require is_permutation(near(first, posted.transfers), near(first, other.transfers))
+  require is_permutation(joining(first, posted.transfers), joining(first, other.transfers))
   claim if posted.call(id) is some(call) and other.call(id) is some(same) { call == same }
 
-  legs_have_one_order(near(first, posted.transfers), near(first, other.transfers))
+  legs_have_one_order(joining(first, posted.transfers), joining(first, other.transfers))
 }
 
 // A call is the same in whatever order its transfers arrived.
@@ -191,7 +197,7 @@ pub proof fn order_of_transfers_is_ignored(posted: Posted, other: Posted, id: St
   claim if posted.call(id) is some(call) and other.call(id) is some(same) { call == same }
 
   if posted.first_leg is some(first) {
-    legs_have_one_order(near(first, posted.transfers), near(first, other.transfers))
+    legs_have_one_order(joining(first, posted.transfers), joining(first, other.transfers))
   }
 }
 

@@ -35,6 +35,7 @@ test "a transfer joins after the first agent, even if its clock says otherwise" 
 test "transfers that are set aside are listed as they began, and then by id" {
   transfers = [
     Transfer { id: "t3", leg: leg("bo", -1441, -1430) },
+    Transfer { id: "t4", leg: leg("bo", 5, 5) },
     Transfer { id: "t1", leg: leg("cy", 1441, 1450) },
     Transfer { id: "t2", leg: leg("bo", 1441, 1445) },
   ]

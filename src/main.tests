@@ -131,7 +131,7 @@ test "a transfer is part of its call, even if it's posted first, or twice" {
 }
 
 test "a call takes 100 transfers, even if they're set aside, and none from the future" {
-  call_day = each(none, 1, 20)
+  (call_day, until) = each((none, "10:20"), (1, "10:20"), (20, "10:20"), (1, "10:05"))
   with_server(() => {
     phones = with_key("feed", "phones")
     if call_day is some(day) {
@@ -141,7 +141,7 @@ test "a call takes 100 transfers, even if they're set aside, and none from the f
     early = leg("bo", "blue", "2027-03-01T10:00:00Z", "2027-03-01T10:05:00Z").finish()
     expect phones.put("/calls/c1/transfers/t1", early).status() == 400
 
-    transfer = leg("bo", "blue", february(1, "10:05"), february(1, "10:20")).finish()
+    transfer = leg("bo", "blue", february(1, "10:05"), february(1, until)).finish()
     for n in 1..=100 {
       expect phones.put("/calls/c1/transfers/t{n}", transfer).status() == 204
     }
