@@ -1192,8 +1192,21 @@ test "an unknown or repeated parameter, or a bad value, is refused by name" {
     expect_refused(sue.get("/reports/agents?team={"x".repeat(129)}"), "team")
     expect_refused(sue.get("/reports/agents?verdict=settled"), "verdict")
     expect_refused(sue.get("/reports/agents/ann/calls?agent=bo"), "agent")
-    for name in ["teams", "answers", "agents/ann"] {
-      expect sue.get("/reports/{name}?taem=red").status() == 200
+  })
+}
+
+test "a report that only takes a period refuses any other filter, once its caller is allowed" {
+  with_server(() => {
+    (sue, ann) = (with_key("supervisor", "sue"), with_key("agent", "ann"))
+    expect_refused(sue.get("/reports/teams?form=2027-01-01"), "form")
+    expect_refused(sue.get("/reports/answers?team=blue"), "team")
+    expect_refused(sue.get("/reports/agents/ann?from=2026-10-01&limit=5"), "limit")
+    expect_refused(ann.get("/reports/agents/ann?form=2027-01-01"), "form")
+    for name in ["teams", "answers", "agents/bo"] {
+      expect sue.get("/reports/{name}").status() == 200
+      expect sue.get("/reports/{name}?from=2026-10-01&to=2026-10-31").status() == 200
+      expect ann.get("/reports/{name}?form=2027-01-01").status() == 403
+      expect anonymous().get("/reports/{name}?form=2027-01-01").status() == 401
     }
   })
 }
