@@ -7,6 +7,7 @@ import server/request_search
 import server/scenarios { Reply, TestClient, anonymous, as_user, power_loss, start, wait }
 import server/two_worlds
 import ./flights { ChangeKind }
+import ./names { Name }
 
 with scenarios
 
@@ -1207,6 +1208,38 @@ test "a report that only takes a period refuses any other filter, once its calle
       expect sue.get("/reports/{name}?from=2026-10-01&to=2026-10-31").status() == 200
       expect ann.get("/reports/{name}?form=2027-01-01").status() == 403
       expect anonymous().get("/reports/{name}?form=2027-01-01").status() == 401
+    }
+  })
+}
+
+const list_parameters = "from to team reason outcome verdict first after_disruption handed_over "
+  + "rang_again after limit"
+
+// Each report, and the parameters that README.md gives it.
+const report_parameters: List<(Text, Text)> = [
+  ("teams", "from to"),
+  ("answers", "from to"),
+  ("agents", "from to team"),
+  ("agents/ann", "from to"),
+  ("agents/ann/calls", list_parameters),
+  ("calls", "{list_parameters} agent"),
+]
+
+test "no report ignores a parameter, whether it's another report's or is made up" (
+  made_up: Name,
+  value: Text,
+  period: (Bool, Bool),
+) {
+  before = if period.0 { "from=2026-10-01&" } else { "" }
+  after = if period.1 { "&to=2026-10-31" } else { "" }
+  with_server(() => {
+    sue = with_key("supervisor", "sue")
+    for (report, known) in report_parameters {
+      for name in "{list_parameters} agent {made_up}".words() {
+        if known.words().has(name) { continue }
+        query = "{before}{name}={value.percent_encode()}{after}"
+        expect_refused(sue.get("/reports/{report}?{query}"), name)
+      }
     }
   })
 }
