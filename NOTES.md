@@ -94,7 +94,7 @@ None.
 - `after` is a place in the order of calls, and never expires. It doesn't hold the filters, so they
   have to be sent with each page. A call whose start is corrected between pages may be missed, or
   shown twice.
-- On `/reports/agents` and the two lists of calls, an empty value is a bad one, as is a `team` or an
-  `agent` that no post could have named.
+- In the query of a report or a list, an empty value is a bad one, as is a `team` or an `agent` that no
+  post could have named.
 - Rates and minutes are rounded to one decimal place.
 - A report may use 60 seconds of CPU time. Past that it fails, and needs a shorter period.

@@ -84,9 +84,9 @@ A transfer that begins more than 24 hours from the start of its call, or ends at
 it begins, is stored, but is in no figure. Wherever a supervisor sees the call's `legs`, it's listed in
 `set_aside` with its `id`. Correcting its times, or the call's if it's too far off, can bring it back.
 
-Reports take `from` and `to`, which are optional days in UTC, both included. On `/reports/agents` and
-the two lists of calls, an unknown or repeated parameter, or a bad value, gets 400 with a message that
-names it. The other reports ignore a parameter that they don't know.
+Reports take `from` and `to`, which are optional days in UTC, both included. On every report and list of
+calls, an unknown or repeated parameter, or a bad value, gets 400 with a message that names it. A caller
+who isn't allowed the report is refused for that first.
 
 | Topic | Reasons |
 |-|-|
@@ -222,8 +222,8 @@ tables and indexes, and say nothing of a request that panics, or runs out of tim
   the money topic (13), on generated calls.
 - What a lookup of a call, a problem or a booking shows, including `set_aside` and which disruption it
   names. A problem's status, its calls' ids and their verdicts are proved.
-- Reading a query's parameters, and that sending `next` as `after` goes on from the same place, even
-  after a restart (11).
+- Reading a query's parameters, that no report ignores one, and that sending `next` as `after` goes on
+  from the same place, even after a restart (11).
 - A listed call's `problem`, `next_call`, `minutes` and `minutes_with_later_calls`. Its other fields are
   proved to be those of the call that the reports count.
 - That an agent's list stays the same when the ids, agents and outcomes of other people's calls change

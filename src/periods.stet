@@ -1,14 +1,11 @@
 // The days that a report covers.
 import time { Date }
-import server/http
 
 // Whole days in UTC, including both ends. An end that's left out is open.
 pub data Period {
   from: Date = Date { year: 0, month: 1, day: 1 },
   to: Date = Date { year: 9999, month: 12, day: 31 },
-} where from <= to, "can't end before it starts"
-
-pub Period is http.Query
+} where from <= to
 
 pub fn Period.start(self) -> Moment { @from.start_of_day() }
 

@@ -28,12 +28,14 @@ pub fn add_routes(edit router: http.Router<Text>) {
   })
 }
 
-fn teams(_: Supervisor, request: Request, period: Period) -> TeamReport {
+fn teams(_: Supervisor, request: Request) -> TeamReport {
+  period = parameters.read_all(request, given => given.period())
   (window, now) = (settings.Given<Window>.get().value, Clock.now())
   database.read(request, state => team_report.report(state, period, window, now))
 }
 
-fn answers(_: Supervisor, request: Request, period: Period) -> AnswerReport {
+fn answers(_: Supervisor, request: Request) -> AnswerReport {
+  period = parameters.read_all(request, given => given.period())
   (window, now) = (settings.Given<Window>.get().value, Clock.now())
   database.read(request, state => answer_report.report(state, period, window, now))
 }
@@ -44,7 +46,8 @@ fn agents(_: Supervisor, request: Request) -> TeamAgents {
   database.read(request, state => team_report.agents(state, team, period, window, now))
 }
 
-fn agent(figures_of: FiguresOf, request: Request, period: Period) -> AgentReport {
+fn agent(figures_of: FiguresOf, request: Request) -> AgentReport {
+  period = parameters.read_all(request, given => given.period())
   (window, now) = (settings.Given<Window>.get().value, Clock.now())
   database.read(request, state => agent_report.report(state, figures_of.agent, period, window, now))
 }
