@@ -1138,6 +1138,57 @@ test "a disruption marks a payment call's problem for no longer than any other" 
   })
 }
 
+fn flight_change(kind: Str, announced_at: Str) -> json.Writer {
+  json.object().put("flight", "XY12").put("kind", kind).put("announced_at", announced_at)
+}
+
+// The id and kind of each of a booking's flight changes.
+fn changes_on(sue: TestClient, booking: Str) -> List<Text> {
+  listed = json.parse(sue.get("/bookings/{booking}/problems").body)
+  listed.at("flight_changes").items().map(it => "{it.at("id").text()} {it.at("kind").text()}")
+}
+
+test "a booking's flight changes show why two calls weren't linked" {
+  with_slow_payments((feed, sue) => {
+    (path, fourth) = ("/bookings/E/flight-changes", october(4, "10:00:00"))
+    post_october(feed, [("e1", "refund", 1), ("e2", "refund", 13)])
+    post_all(feed, [("{path}/x2", flight_change("schedule_change", fourth))])
+
+    shown = sue.get("/bookings/E/problems")
+    expect problems_on(sue, "E") == ["e1", "e2"]
+    expect fields(shown, "problems", ["0.disruption", "1.disruption"]) == "null null"
+    expect shown.json_at("flight_changes")
+      == `[{"id":"x2","flight":"XY12","kind":"schedule_change",`
+        + `"announced_at":"2026-10-04T10:00:00.000Z"}]`
+
+    post_all(feed, [
+      ("{path}/x1", flight_change("requested", fourth)),
+      ("{path}/x3", flight_change("requested", october(2, "10:00:00"))),
+    ])
+
+    for booking in ["E", "e"] {
+      expect changes_on(sue, booking) == ["x3 requested", "x1 requested", "x2 schedule_change"]
+    }
+
+    post_all(feed, [("{path}/x2", flight_change("requested", fourth))])
+    expect changes_on(sue, "E") == ["x3 requested", "x1 requested", "x2 requested"]
+    expect problems_on(sue, "E") == ["e1 e2"]
+  })
+}
+
+test "a booking with no calls still shows its flight changes, and only to a supervisor" {
+  with_slow_payments((feed, sue) => {
+    expect cancel_flight(feed, "F", october(1, "10:00:00")).status() == 204
+    expect problems_on(sue, "F").is_empty() and changes_on(sue, "F") == ["f1 cancellation"]
+    expect sue.get("/bookings/G/problems").body == `{"problems":[],"flight_changes":[]}`
+
+    ann = with_key("agent", "ann")
+    for booking in ["F", "G"] {
+      expect ann.get("/bookings/{booking}/problems").status() == 403
+    }
+  })
+}
+
 test "a payment window that isn't a whole number from FOLLOW_UP_DAYS to 365 is refused by name" {
   (days, payment_days) = each(("", "6"), ("", "366"), ("", "soon"), ("", "21.5"), ("30", "21"))
   given = [
