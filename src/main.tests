@@ -1497,6 +1497,43 @@ test "the order of posts, retries and corrections makes no difference to any rep
   expect shown_after(jumbled(posts, mistakes.posts(), seed), restarts) == shown_after(posts, false)
 }
 
+// A post of a flight change. One booking's reference begins with the other's, and few ids and days
+// make corrections and ties common.
+data Announcement { is_longer: Bool, in_capitals: Bool, id: ChangeId, kind: ChangeKind, week: Week }
+type ChangeId = x9 | x10 | y
+
+test "a booking shows each of its own flight changes once, as last posted, in order" (
+  posts: [Announcement; 12],
+  has_call: Bool,
+) {
+  with_server(() => {
+    (feed, sue) = (with_key("feed", "bookings"), with_key("supervisor", "sue"))
+    if has_call { ring(feed, "c1", "A", 10) }
+
+    var last_posted = Map<(Text, Text), (Week, Text)>()
+    for number, post in posts {
+      booking: Text = if post.is_longer { "ab" } else { "a" }
+      reference = if post.in_capitals { booking.upper_ascii() } else { booking }
+      change = json.object()
+        .put("flight", "XY{number}")
+        .put("kind", post.kind.name)
+        .put("announced_at", november(1 + 7 * post.week, "10:00:00.000"))
+        .finish()
+      expect feed.put("/bookings/{reference}/flight-changes/{post.id.name}", change).status() == 204
+      last_posted[(booking, post.id.name)] =
+        (post.week, "\{\"id\":\"{post.id.name}\",{change[1..]}")
+    }
+
+    for booking in ["a", "ab"] {
+      wanted = last_posted.entry_list()
+        .filter(it => it.key.0 == booking)
+        .sorted_by(it => (it.value.0, it.key.1[..]))
+      expect sue.get("/bookings/{booking}/problems").json_at("flight_changes")
+        == "[{wanted.map(it => it.value.1).join(",")}]"
+    }
+  })
+}
+
 // A post about the call c1. Only the last two say anything of its booking.
 type Post = another_part(Part) | no_booking(Stint) | null_booking(Stint) | booking(Stint, Trip)
 type Part = Int where 0 <= it <= 4
