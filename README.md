@@ -60,7 +60,8 @@ it, and look up the `problem` of one of them:
 | feed | `PUT /calls/:id/outcome` | `outcome` |
 | feed | `PUT /bookings/:reference/flight-changes/:id` | `flight`, `kind`, `announced_at` |
 | supervisor | `GET /calls/:id` | The call, its `legs`, and the transfers that are `set_aside` |
-| supervisor | `GET /calls/:id/problem`, `GET /bookings/:reference/problems` | Problems, with their status, minutes and calls |
+| supervisor | `GET /calls/:id/problem` | The call's problem, with its status, minutes and calls |
+| supervisor | `GET /bookings/:reference/problems` | The booking's `problems`, and its `flight_changes` |
 | supervisor | `GET /reports/teams` | First-call resolution and minutes per problem, for the center, each team and each kind of problem |
 | supervisor | `GET /reports/answers` | For each outcome, how often the customer rang again, worst first |
 | supervisor | `GET /reports/agents` | A row like a team's for each team and `agent`, sorted by both. `team` keeps one team's rows |
@@ -83,6 +84,11 @@ call's `booking`, which is kept if it's left out, and is cleared by `"booking": 
 A transfer that begins more than 24 hours from the start of its call, or ends at the very moment that
 it begins, is stored, but is in no figure. Wherever a supervisor sees the call's `legs`, it's listed in
 `set_aside` with its `id`. Correcting its times, or the call's if it's too far off, can bring it back.
+
+A booking's `flight_changes` has every change that's stored for it, as last posted, even if it was
+`requested` or the booking has no calls. Each has `id`, `flight`, `kind` and `announced_at`. They're
+oldest first, and then in order of id. Look there to see why two calls weren't linked, since the change
+that separates them isn't always a problem's `disruption`.
 
 Reports take `from` and `to`, which are optional days in UTC, both included. On every report and list of
 calls, an unknown or repeated parameter, or a bad value, gets 400 with a message that names it. A caller
@@ -201,6 +207,8 @@ The numbers are those of the rules in NOTES.md. `stet prove --list-claims` print
   in order, and `next` is null only if none follows. So a call that's found throughout, and keeps its
   start, is on exactly one page, whatever else changes between pages.
 - **An agent's list (12).** Its rows, and its `next`, name only calls that the agent answers for.
+- **Flight changes.** A booking's `flight_changes` has each of its stored changes once, with its id, and
+  no others. They're oldest first, and then in order of id.
 - **Writes (6).** No route removes a stored leg, reason, outcome or flight change, or stores a
   transfer's id twice in one call. That's also checked on every write. A later post can still replace
   any of them, or replace or clear a call's booking.

@@ -1,4 +1,4 @@
-// The routes by which a supervisor looks at single calls and problems.
+// The routes by which a supervisor looks at single calls, problems and bookings.
 import error
 import format
 import json { Json }
@@ -12,7 +12,7 @@ import ./units { Minutes }
 import ./codes { Outcome, Reason }
 import ./flights { FlightChange }
 import ./history
-import ./names { Name, Reference, Team }
+import ./names { Booking, Name, Reference, Team }
 import ./problems { Problem, Status, Window }
 import ./state { database, State }
 
@@ -100,13 +100,39 @@ fn show_problem(_: Supervisor, request: Request, id: Name) -> ProblemView {
   })
 }
 
-data BookingView is Json { problems: List<ProblemView> }
+data ChangeView is Json { id: Text, change: format.Flat<FlightChange> }
+
+fn change_views(state: State, booking: Booking) -> List<ChangeView> {
+  // These are all of the booking's stored flight changes, each with its id, and no other booking's.
+  claim every shown in result {
+    state.flight_changes.row((Text(booking), shown.id)) == shown.change.value
+  }
+
+  claim every id: Text {
+    if state.flight_changes.row((Text(booking), id)) is not none { result.any(it => it.id == id) }
+  }
+
+  // Each is there once, oldest first, and then by id.
+  claim result.all_distinct(it => it.id)
+  claim result.map(it => (it.change.value.announced_at, it.id)).is_sorted()
+
+  rows = state.flight_changes.all().under(Text(booking)).to_list()
+  var views = rows.map(((key, change)) => ChangeView { id: key.1, change: format.Flat(change) })
+  views.sort_by(view => (view.change.value.announced_at, view.id[..]))
+  views
+}
+
+data BookingView is Json { problems: List<ProblemView>, flight_changes: List<ChangeView> }
 
 fn list_for_booking(_: Supervisor, request: Request, reference: Reference) -> BookingView {
   (window, now) = (settings.Given<Window>.get().value, Clock.now())
+  booking = names.booking(reference)
   database.read(request, state => {
-    var found = history.problems_in(state, :on(names.booking(reference)), window)
+    var found = history.problems_in(state, :on(booking), window)
     found.sort_by(problem => problem.first_call().started_at)
-    BookingView { problems: found.map(problem => problem_view(state, problem, window, now)) }
+    BookingView {
+      problems: found.map(problem => problem_view(state, problem, window, now)),
+      flight_changes: change_views(state, booking),
+    }
   })
 }

@@ -69,7 +69,15 @@ fn main() {
   }
 
   _ = tasks.map_index(senders, sender => {
-    for number in sender..bookings by senders { put_booking(feed, number) }
+    for number in sender..bookings by senders {
+      put_booking(feed, number)
+      change = json.object().put("flight", longest).put("kind", "requested")
+      put(
+        feed,
+        "/bookings/{longest}/flight-changes/{number.zero_pad(128)}",
+        change.put("announced_at", Moment.epoch()),
+      )
+    }
   })
 
   _ = exec.stop(server, :kill, 0s)
@@ -79,6 +87,9 @@ fn main() {
   problem = json.parse(sue.get("/calls/{longest}/problem").body)
   check("transfers set aside", problem.at("calls").item(0).at("set_aside").items().count(), 100)
   check("the largest call's legs", problem.at("calls").item(1).at("legs").items().count(), 101)
+
+  booking = json.parse(sue.get("/bookings/{longest}/problems").body)
+  check("flight changes", booking.at("flight_changes").items().count(), bookings)
 
   teams = json.parse(sue.get("/reports/teams").body)
   check("problems", teams.at("center").at("problems").int(), bookings + bookings / 4 + 1)
