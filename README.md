@@ -77,6 +77,7 @@ call's `booking`, which is kept if it's left out, and is cleared by `"booking": 
 - A retry never counts twice, but one that arrives after a correction undoes it. To prevent that,
   give each post an `Idempotency-Key` header of its own, and send the same one with its retries.
   Each is remembered for a day, in about 400 bytes of memory. Only memory limits how many there are.
+  Once that's full, posts get 507.
 - Give each announcement its own id, even for the same flight. A cancellation that's replaced by a
   later change no longer excuses the call that it prompted.
 - Leave `booking` out if it isn't known. A stand-in such as `UNKNOWN` chains strangers' calls together.

@@ -1,5 +1,8 @@
 # Reviews
 
+The owner has since decided on the points below. The second review's 1 and 5, and the first's 2, 3 and 9,
+are fixed. The others stay as the service behaves.
+
 ## 2027-01-09, a second review, of 00a6154
 **No bug was found.** The code is that of 8169b37, so this looked where the review below didn't.
 
