@@ -170,8 +170,10 @@ proof fn legs_have_one_order(transfers: [Transfer], others: [Transfer]) {
   require is_permutation(transfers, others)
   claim legs_of(transfers) == legs_of(others)
 
-  // Both have the same legs, and there's only one way to sort those.
+  // Both have the same legs.
   permutation_map(transfers, others, transfer => transfer.leg)
+
+  // There's only one way to sort those.
   permutation_sorted(
     legs_of(transfers),
     legs_of(others),

@@ -62,10 +62,14 @@ proof fn share_is_near_average(portion: Int, amount: Int, part: Int, whole: Int)
   claim amount.floor_div(whole) * part <= portion <= amount.floor_div(whole) * part + part
 
   average = amount.floor_div(whole)
+
+  // The exact share is between two whole numbers.
   prove average * whole * part <= amount * part <= (average * whole + whole) * part
 
-  // The exact share is between these two whole numbers, so rounding can't take it past either.
+  // So rounding can't take it below the first.
   share_keeps_order(portion, amount, part, whole, average * part)
+
+  // Nor above the second.
   share_keeps_order(portion, amount, part, whole, average * part + part)
 }
 

@@ -146,9 +146,11 @@ proof fn calls_are_complete(
   } by {
     prove group_of(other) == group and state.has_call(other)
 
-    // Whichever came first, `chain` takes the two for a follow-up, so it can't have kept them
+    // If `call` came first, `chain` takes the two for a follow-up, so it can't have kept them
     // apart.
     repeat_is_as_chained(other, call, state, group, changes)
+
+    // The same goes if `other` did.
     repeat_is_as_chained(call, other, state, group, changes)
     prove problems.follows_up(other, call, changes, window)
       or problems.follows_up(call, other, changes, window)
