@@ -230,7 +230,8 @@ tables and indexes, and say nothing of a request that panics, or runs out of tim
 - Reading the two settings for the windows, and that the payment window changes no listed row outside
   the money topic (13), on generated calls.
 - What a lookup of a call, a problem or a booking shows, including `set_aside` and which disruption it
-  names. A problem's status, its calls' ids and their verdicts are proved.
+  names. A problem's status, its calls' ids and their verdicts are proved. So is the list of flight
+  changes, though putting it in the right booking's reply is only tested.
 - Reading a query's parameters, that no report ignores one, and that sending `next` as `after` goes on
   from the same place, even after a restart (11).
 - A listed call's `problem`, `next_call`, `minutes` and `minutes_with_later_calls`. Its other fields are
