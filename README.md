@@ -86,6 +86,8 @@ A transfer that begins more than 24 hours from the start of its call, or ends at
 it begins, is stored, but is in no figure. Wherever a supervisor sees the call's `legs`, it's listed in
 `set_aside` with its `id`. Correcting its times, or the call's if it's too far off, can bring it back.
 
+Nothing that was posted can be deleted. To withdraw a disruption, post it again as `requested`.
+
 A booking's `flight_changes` has every change that's stored for it, as last posted, even if it was
 `requested` or the booking has no calls. Each has `id`, `flight`, `kind` and `announced_at`. They're
 oldest first, and then in order of id. Look there to see why two calls weren't linked, since the change
@@ -173,7 +175,7 @@ The numbers are those of the rules in NOTES.md. `stet prove --list-claims` print
   disruption separates them. Two such calls are always in the same problem, and a call only joins a
   problem by following up one of its calls. The window is PAYMENT_FOLLOW_UP_DAYS after a payment call,
   and FOLLOW_UP_DAYS after any other.
-- **Transfers (2, 9).** A call is made of its first leg and all of its stored transfers that had some
+- **Transfers (2).** A call is made of its first leg and all of its stored transfers that had some
   length and began within 24 hours of that, in whatever order they arrived. It doesn't end until they all
   have, and the last agent on it answers for it. If several stay to the end, that's the one whose transfer
   began last. All other transfers are set aside, and change nothing about the call, so they're in no figure.
@@ -182,12 +184,12 @@ The numbers are those of the rules in NOTES.md. `stet prove --list-claims` print
   never in the same problem. So a call that began up to 30 minutes before a cancellation was announced
   shares no problem with another that began before the announcement. A call only counts against its
   agent if a further stored call has its booking and topic, and nothing separates the two.
-- **The window (4, 15).** A problem is resolved exactly when it has a booking and a reason, and each
+- **The window (4).** A problem is resolved exactly when it has a booking and a reason, and each
   of its calls' own windows has passed. Its first call is `settled` exactly if it's resolved and has no
   other call. A call with a booking and a reason is `pending` until its own window has passed. It's then
   `called_again` if the next call in its problem began in that window, and otherwise `settled`. So a
   call never counts against its agent unless a further stored call began in its own window.
-- **Other topics (13).** Outside the money topic, the payment window makes no difference to whether
+- **Other topics (11).** Outside the money topic, the payment window makes no difference to whether
   one call follows up another, to whether a problem is `after_disruption`, or to its status and verdicts.
 - **The supervisors' reports (1, 6).** The team report counts each problem that began in the period
   once for the center, once for its team and once for its kind. The answer report counts each of the
@@ -199,15 +201,15 @@ The numbers are those of the rules in NOTES.md. `stet prove --list-claims` print
 - **Kinds (5).** A problem is `after_disruption` exactly if a stored disruption was announced in the
   FOLLOW_UP_DAYS before it began, or a cancellation up to 30 minutes after. A call is `handed_over`
   exactly if the team that answers for it isn't that of its first leg.
-- **A team's agents (5, 10).** `/reports/agents` counts each problem once, for the team and agent that
+- **A team's agents (5, 9).** `/reports/agents` counts each problem once, for the team and agent that
   finished its first call, with expected figures from the whole center. A team's rows add up to its
   problems in the team report, in all and for each verdict.
-- **Lists (10).** Each count in the team report and the answer report is the `total` of its list. With
+- **Lists (9).** Each count in the team report and the answer report is the `total` of its list. With
   any filters, a list has only calls that match them, and counts none twice.
-- **Paging (11).** Of the matching calls that are found, a page has exactly those from `after` to `next`,
+- **Paging (10).** Of the matching calls that are found, a page has exactly those from `after` to `next`,
   in order, and `next` is null only if none follows. So a call that's found throughout, and keeps its
   start, is on exactly one page, whatever else changes between pages.
-- **An agent's list (12).** Its rows, and its `next`, name only calls that the agent answers for.
+- **An agent's list (7).** Its rows, and its `next`, name only calls that the agent answers for.
 - **Flight changes.** A booking's `flight_changes` has each of its stored changes once, with its id, and
   no others. They're oldest first, and then in order of id.
 - **Writes (6).** No route removes a stored leg, reason, outcome or flight change, or stores a
@@ -222,31 +224,31 @@ The proofs start at what's stored, and end before a reply is written as JSON. Th
 tables and indexes, and say nothing of a request that panics, or runs out of time or memory.
 
 ### Only tested
-- That a list or an agent's report finds every call that it should (10, 11). That's only proved for the
+- That a list or an agent's report finds every call that it should (9, 10). That's only proved for the
   lists behind the counts in the team and answer reports. So it's only tested that an agent's counts are
   the totals of their lists.
 - That a key signs in its own holder. That each route uses the right check, period, window and time, and
   stores what was sent, with booking references in either case taken as one.
 - Reading the two settings for the windows, and that the payment window changes no listed row outside
-  the money topic (13), on generated calls.
+  the money topic (11), on generated calls.
 - What a lookup of a call, a problem or a booking shows, including `set_aside` and which disruption it
   names. A problem's status, its calls' ids and their verdicts are proved. So is the list of flight
   changes, though putting it in the right booking's reply is only tested.
 - Reading a query's parameters, that no report ignores one, and that sending `next` as `after` goes on
-  from the same place, even after a restart (11).
+  from the same place, even after a restart (10).
 - A listed call's `problem`, `next_call`, `minutes` and `minutes_with_later_calls`. Its other fields are
   proved to be those of the call that the reports count.
 - That an agent's list stays the same when the ids, agents and outcomes of other people's calls change
-  (12), on generated calls. None of those begin at the same moment, since ids may settle an exact tie.
+  (7), on generated calls. None of those begin at the same moment, since ids may settle an exact tie.
 - Adding up a call's minutes and an agent's, and `minutes_with_later_calls` for a call that isn't
   the first of its problem.
 - Which reasons have which topic, and the order of a report's rows. A list's order is proved.
-- That a call keeps its booking until a post gives another, or `null` (8), on generated posts.
+- That a call keeps its booking until a post gives another, or `null` (6), on generated posts.
 - That replies otherwise depend only on the last post to each path, whatever came before it and in
   whatever order. Two servers are given the same generated facts in different ways, and compared.
 - That crashes and simultaneous posts lose nothing, and that a key which ends during a post saves nothing.
 - That a feed can use 150,000 Idempotency-Keys in a day, and that a key protects its retries for a day,
-  even after a restart (14).
+  even after a restart (12).
 - That no reply to an agent, even a refusal, gives away another agent's figures, apart from the minutes
   above. Their replies are compared with and without each of seven changes to other people's calls and
   flights, and their report is compared on generated changes. How long a reply takes isn't tested.
@@ -255,4 +257,4 @@ Chaining, every figure of the reports and every field of a list are also compare
 generated calls.
 
 ### Checked on every write
-Only a feed changes calls and flights, and only an admin changes keys.
+Only a feed changes calls and flights (8), and only an admin changes keys.
