@@ -8,23 +8,9 @@ import server/scenarios { Reply, TestClient, anonymous, as_user, power_loss, sta
 import server/two_worlds
 import ./flights { ChangeKind }
 import ./names { Name }
+import ./scenes/helpers { admin, slow_payments, with_center, with_key, with_server }
 
 with scenarios
-
-const admin_token = "an-admin-token-for-tests"
-
-fn with_server(scene: fn()) {
-  scenarios.run(main, settings: ["ADMIN_TOKENS=root:{admin_token}"], scene)
-}
-
-fn admin() -> TestClient {
-  as_user("root").with_header("authorization", "Bearer {admin_token}")
-}
-
-fn with_key(role: Str, name: Str) -> TestClient {
-  issued = admin().post("/keys", json.object().put("role", role).put("name", name).finish())
-  as_user(name).with_header("authorization", "Bearer {issued.text_at("key")}")
-}
 
 test "only an admin issues keys, and never another admin's" {
   with_server(() => {
@@ -66,11 +52,10 @@ fn leg(agent: Str, team: Str, started_at: Str, ended_at: Str) -> json.Writer {
 }
 
 test "a call is stored, corrected by posting it again, and kept through a power failure" {
-  with_server(() => {
-    (phones, sue) = (with_key("feed", "phones"), with_key("supervisor", "sue"))
+  with_center((feed, sue) => {
     for agent in ["bo", "ann"] {
       call = leg(agent, "red", "2027-02-01T11:00:00+01:00", february(1, "10:05"))
-      expect phones.put("/calls/c1", call.put("booking", "abc123").finish()).status() == 204
+      expect feed.put("/calls/c1", call.put("booking", "abc123").finish()).status() == 204
     }
 
     power_loss()
@@ -85,7 +70,7 @@ test "a call is stored, corrected by posting it again, and kept through a power 
 
 test "a call with impossible times is refused" {
   with_server(() => {
-    phones = with_key("feed", "phones")
+    feed = with_key("feed", "phones")
     for (started_at, ended_at, status, message) in [
       (february(1, "10:00"), february(1, "10:00"), 204, ""),
       (february(1, "10:00"), february(1, "09:59"), 400, "can't end before it starts"),
@@ -94,18 +79,17 @@ test "a call with impossible times is refused" {
       ("2027-03-01T09:00:00Z", "2027-03-01T09:09:00Z", 204, ""),
       ("2027-03-01T09:00:00Z", "2027-03-01T09:12:00Z", 400, "is in the future"),
     ] {
-      reply = phones.put("/calls/c1", leg("ann", "red", started_at, ended_at).finish())
+      reply = feed.put("/calls/c1", leg("ann", "red", started_at, ended_at).finish())
       expect reply.status() == status and reply.contains(message)
     }
   })
 }
 
 test "a call that no report could count is refused" {
-  with_server(() => {
-    (phones, sue) = (with_key("feed", "phones"), with_key("supervisor", "sue"))
+  with_center((feed, sue) => {
     for (id, zone, status) in [("c1", "+00:01", 400), ("c2", "Z", 204)] {
       call = leg("ann", "red", "0000-01-01T00:00:00{zone}", "0000-01-01T00:05:00Z")
-      expect phones.put("/calls/{id}", call.finish()).status() == status
+      expect feed.put("/calls/{id}", call.finish()).status() == status
     }
 
     expect sue.get("/calls/c1").status() == 404
@@ -114,17 +98,16 @@ test "a call that no report could count is refused" {
 }
 
 test "a transfer is part of its call, even if it's posted first, or twice" {
-  with_server(() => {
-    (phones, sue) = (with_key("feed", "phones"), with_key("supervisor", "sue"))
+  with_center((feed, sue) => {
     transfer = leg("bo", "blue", february(1, "10:05"), february(1, "10:20")).finish()
-    expect phones.put("/calls/c1/transfers/t1", transfer).status() == 204
+    expect feed.put("/calls/c1/transfers/t1", transfer).status() == 204
     expect sue.get("/calls/c1").status() == 404
 
     call = leg("ann", "red", february(1, "10:00"), february(1, "10:05")).finish()
-    expect phones.put("/calls/c1", call).status() == 204
+    expect feed.put("/calls/c1", call).status() == 204
     expect sue.get("/calls/c1").int_at("legs.size") == 2
 
-    expect phones.put("/calls/c1/transfers/t1", transfer).status() == 204
+    expect feed.put("/calls/c1/transfers/t1", transfer).status() == 204
     shown = sue.get("/calls/c1")
     expect shown.text_at("agent") == "bo" and shown.text_at("team") == "blue"
     expect shown.int_at("legs.size") == 2 and shown.json_at("minutes") == "20.0"
@@ -134,36 +117,36 @@ test "a transfer is part of its call, even if it's posted first, or twice" {
 test "a call takes 100 transfers, even if they're set aside, and none from the future" {
   (call_day, until) = each((none, "10:20"), (1, "10:20"), (20, "10:20"), (1, "10:05"))
   with_server(() => {
-    phones = with_key("feed", "phones")
+    feed = with_key("feed", "phones")
     if call_day is some(day) {
-      post_call(phones, "c1", "ABC123", "refund", february(day, "10:00"), february(day, "10:05"))
+      post_call(feed, "c1", "ABC123", "refund", february(day, "10:00"), february(day, "10:05"))
     }
 
     early = leg("bo", "blue", "2027-03-01T10:00:00Z", "2027-03-01T10:05:00Z").finish()
-    expect phones.put("/calls/c1/transfers/t1", early).status() == 400
+    expect feed.put("/calls/c1/transfers/t1", early).status() == 400
 
     transfer = leg("bo", "blue", february(1, "10:05"), february(1, until)).finish()
     for n in 1..=100 {
-      expect phones.put("/calls/c1/transfers/t{n}", transfer).status() == 204
+      expect feed.put("/calls/c1/transfers/t{n}", transfer).status() == 204
     }
 
-    expect phones.put("/calls/c1/transfers/t101", transfer).status() == 409
-    expect phones.put("/calls/c1/transfers/t100", transfer).status() == 204
+    expect feed.put("/calls/c1/transfers/t101", transfer).status() == 409
+    expect feed.put("/calls/c1/transfers/t100", transfer).status() == 204
   })
 }
 
 // Sends one of the five things that are posted about the call c1.
-fn post_part(phones: TestClient, part: Int) -> Reply {
+fn post_part(feed: TestClient, part: Int) -> Reply {
   match part {
-    0 => phones.put("/calls/c1/reason", `{"reason":"refund"}`)
-    1 => phones.put("/calls/c1/outcome", `{"outcome":"told_to_wait"}`)
-    2 => phones.put(
+    0 => feed.put("/calls/c1/reason", `{"reason":"refund"}`)
+    1 => feed.put("/calls/c1/outcome", `{"outcome":"told_to_wait"}`)
+    2 => feed.put(
       "/calls/c1",
       leg("ann", "red", february(1, "10:00"), february(1, "10:05")).finish(),
     )
     else => {
       transfer = leg("agent{part}", "red", february(1, "10:05"), february(1, "10:0{part + 3}"))
-      phones.put("/calls/c1/transfers/t{part}", transfer.finish())
+      feed.put("/calls/c1/transfers/t{part}", transfer.finish())
     }
   }
 }
@@ -174,10 +157,8 @@ fn expect_whole_call(shown: Reply) {
 }
 
 test "parts of one call that are posted at the same time are all kept" {
-  with_server(() => {
-    (phones, sue) = (with_key("feed", "phones"), with_key("supervisor", "sue"))
-    statuses =
-      simulate(only: [], () => tasks.map_index(5, part => post_part(phones, part).status()))
+  with_center((feed, sue) => {
+    statuses = simulate(only: [], () => tasks.map_index(5, part => post_part(feed, part).status()))
     expect statuses.all(status => status == 204)
     expect_whole_call(sue.get("/calls/c1"))
   })
@@ -188,10 +169,9 @@ test "a post that's still arriving when its key is replaced or revoked saves not
 
   // `State.check_caller` refuses a quick post. The server library refuses a slow one before that.
   (arrives_in, status) = each((500ms, 401), (10s, 503))
-  with_server(() => {
-    (phones, sue) = (with_key("feed", "phones"), with_key("supervisor", "sue"))
+  with_center((feed, sue) => {
     (posted, _) = tasks.all(
-      () => post_part(phones.with_slow_body(arrives_in), 2),
+      () => post_part(feed.with_slow_body(arrives_in), 2),
       () => {
         wait(arrives_in / 2)
         if is_replaced {
@@ -208,11 +188,10 @@ test "a post that's still arriving when its key is replaced or revoked saves not
 
 test "whatever fails, what was acknowledged is kept, and a retry counts once" {
   set_time_limit(120s)
-  with_server(() => {
-    (phones, sue) = (with_key("feed", "phones"), with_key("supervisor", "sue"))
-    replies = simulate(() => tasks.map_index(5, part => post_part(phones, part)))
+  with_center((feed, sue) => {
+    replies = simulate(() => tasks.map_index(5, part => post_part(feed, part)))
     for part, reply in replies {
-      if reply.end is not :status(204) { expect post_part(phones, part).status() == 204 }
+      if reply.end is not :status(204) { expect post_part(feed, part).status() == 204 }
     }
 
     expect_whole_call(sue.get("/calls/c1"))
@@ -220,12 +199,11 @@ test "whatever fails, what was acknowledged is kept, and a retry counts once" {
 }
 
 test "an Idempotency-Key keeps a retry from undoing a correction for a day, even after a restart" {
-  with_server(() => {
-    (phones, sue) = (with_key("feed", "phones"), with_key("supervisor", "sue"))
-    original = phones.with_header("idempotency-key", "original")
-    expect post_part(phones, 2).status() == 204 and post_part(original, 0).status() == 204
+  with_center((feed, sue) => {
+    original = feed.with_header("idempotency-key", "original")
+    expect post_part(feed, 2).status() == 204 and post_part(original, 0).status() == 204
 
-    correction = phones.with_header("idempotency-key", "correction")
+    correction = feed.with_header("idempotency-key", "correction")
     expect correction.put("/calls/c1/reason", `{"reason":"seat"}`).status() == 204
     power_loss()
     start([])
@@ -237,28 +215,27 @@ test "an Idempotency-Key keeps a retry from undoing a correction for a day, even
 
 test "an unknown reason or outcome is refused" {
   with_server(() => {
-    phones = with_key("feed", "phones")
-    expect phones.put("/calls/c1/reason", `{"reason":"weather"}`).status() == 400
-    expect phones.put("/calls/c1/outcome", `{"outcome":"resolved"}`).status() == 400
+    feed = with_key("feed", "phones")
+    expect feed.put("/calls/c1/reason", `{"reason":"weather"}`).status() == 400
+    expect feed.put("/calls/c1/outcome", `{"outcome":"resolved"}`).status() == 400
   })
 }
 
 // Posts a whole call that the red team's Ann took, with its reason.
-fn post_call(phones: TestClient, id: Str, booking: Str, reason: Str, from: Str, to: Str) {
+fn post_call(feed: TestClient, id: Str, booking: Str, reason: Str, from: Str, to: Str) {
   call = leg("ann", "red", from, to).put("booking", booking).finish()
-  expect phones.put("/calls/{id}", call).status() == 204
-  expect phones.put("/calls/{id}/reason", json.object().put("reason", reason).finish()).status()
+  expect feed.put("/calls/{id}", call).status() == 204
+  expect feed.put("/calls/{id}/reason", json.object().put("reason", reason).finish()).status()
     == 204
 }
 
 test "a booking's calls are chained, and chained again when one is late or corrected" {
-  with_server(() => {
-    (phones, sue) = (with_key("feed", "phones"), with_key("supervisor", "sue"))
-    post_call(phones, "c3", "ABC123", "refund", february(11, "10:00"), february(11, "10:10"))
-    post_call(phones, "c1", "abc123", "refund", february(1, "10:00"), february(1, "10:04"))
+  with_center((feed, sue) => {
+    post_call(feed, "c3", "ABC123", "refund", february(11, "10:00"), february(11, "10:10"))
+    post_call(feed, "c1", "abc123", "refund", february(1, "10:00"), february(1, "10:04"))
     expect sue.get("/bookings/abc123/problems").int_at("problems.size") == 2
 
-    post_call(phones, "c2", "ABC123", "voucher", february(6, "10:00"), february(6, "10:01"))
+    post_call(feed, "c2", "ABC123", "voucher", february(6, "10:00"), february(6, "10:01"))
     problem = sue.get("/calls/c3/problem")
     expect problem.text_at("id") == "c1" and problem.int_at("calls.size") == 3
     expect problem.json_at("minutes") == "15.0" and problem.text_at("status") == "resolved"
@@ -266,16 +243,15 @@ test "a booking's calls are chained, and chained again when one is late or corre
     expect problem.text_at("calls.1.verdict") == "called_again"
     expect problem.text_at("calls.2.verdict") == "settled"
 
-    post_call(phones, "c2", "XYZ789", "voucher", february(6, "10:00"), february(6, "10:01"))
+    post_call(feed, "c2", "XYZ789", "voucher", february(6, "10:00"), february(6, "10:01"))
     for id in ["c1", "c2", "c3"] { expect sue.get("/calls/{id}/problem").text_at("id") == id }
   })
 }
 
 test "a booking's problems are listed in the order that they began, whatever their topics" {
-  with_server(() => {
-    (phones, sue) = (with_key("feed", "phones"), with_key("supervisor", "sue"))
+  with_center((feed, sue) => {
     for (id, reason, day) in [("c1", "refund", 20), ("c2", "seat", 2), ("c3", "refund", 1)] {
-      post_call(phones, id, "ABC123", reason, february(day, "10:00"), february(day, "10:05"))
+      post_call(feed, id, "ABC123", reason, february(day, "10:00"), february(day, "10:05"))
     }
 
     listed = sue.get("/bookings/ABC123/problems")
@@ -285,16 +261,15 @@ test "a booking's problems are listed in the order that they began, whatever the
 }
 
 test "every leg's minutes count for its agent and its problem, even one in the middle of a call" {
-  with_server(() => {
-    (phones, sue) = (with_key("feed", "phones"), with_key("supervisor", "sue"))
-    post_call(phones, "c1", "ABC123", "refund", february(1, "10:00"), february(1, "10:01"))
+  with_center((feed, sue) => {
+    post_call(feed, "c1", "ABC123", "refund", february(1, "10:00"), february(1, "10:01"))
     for number, (agent, from, to) in [
       ("bo", "10:01", "10:03"),
       ("ann", "10:03", "10:07"),
       ("cy", "10:07", "10:15"),
     ] {
       transfer = leg(agent, "blue", february(1, from), february(1, to)).finish()
-      expect phones.put("/calls/c1/transfers/t{number}", transfer).status() == 204
+      expect feed.put("/calls/c1/transfers/t{number}", transfer).status() == 204
     }
 
     expect sue.get("/calls/c1/problem").json_at("minutes") == "15.0"
@@ -315,20 +290,15 @@ test "a problem isn't resolved until the window has passed, whatever the agent r
     ("UNUSED=1", "UNUSED_TOO=1", 7),
   )
 
-  scenarios.run(
-    main,
-    settings: ["ADMIN_TOKENS=root:{admin_token}", setting, payment_setting],
-    () => {
-      (phones, sue) = (with_key("feed", "phones"), with_key("supervisor", "sue"))
-      post_call(phones, "c1", "ABC123", "refund", "2027-03-01T08:00:00Z", "2027-03-01T09:00:00Z")
-      expect phones.put("/calls/c1/outcome", `{"outcome":"completed"}`).status() == 204
+  with_center([setting, payment_setting], (feed, sue) => {
+    post_call(feed, "c1", "ABC123", "refund", "2027-03-01T08:00:00Z", "2027-03-01T09:00:00Z")
+    expect feed.put("/calls/c1/outcome", `{"outcome":"completed"}`).status() == 204
 
-      wait(days * 24h - 2m)
-      expect_only_call_is(sue, resolved: false)
-      wait(2m)
-      expect_only_call_is(sue, resolved: true)
-    },
-  )
+    wait(days * 24h - 2m)
+    expect_only_call_is(sue, resolved: false)
+    wait(2m)
+    expect_only_call_is(sue, resolved: true)
+  })
 }
 
 // Each of these routes reads the window and the clock for itself.
@@ -345,9 +315,8 @@ fn expect_only_call_is(sue: TestClient, resolved: Bool) {
 }
 
 test "a call with no booking has a problem of its own" {
-  with_server(() => {
-    (phones, sue) = (with_key("feed", "phones"), with_key("supervisor", "sue"))
-    for part in 0..5 { expect post_part(phones, part).status() == 204 }
+  with_center((feed, sue) => {
+    for part in 0..5 { expect post_part(feed, part).status() == 204 }
     problem = sue.get("/calls/c1/problem")
     expect problem.text_at("status") == "untracked" and problem.int_at("calls.size") == 1
   })
@@ -359,8 +328,7 @@ fn cancel_flight(bookings: TestClient, booking: Str, at: Str) -> Reply {
 }
 
 test "a cancellation that's posted late still starts a new problem, on its own booking" {
-  with_server(() => {
-    (feed, sue) = (with_key("feed", "bookings"), with_key("supervisor", "sue"))
+  with_center((feed, sue) => {
     post_call(feed, "c1", "ABC123", "change_flight", february(1, "10:00"), february(1, "10:04"))
     post_call(feed, "c2", "ABC123", "rebooking", february(3, "10:00"), february(3, "10:10"))
     expect cancel_flight(feed, "ABC1234", february(2, "10:00")).status() == 204
@@ -404,9 +372,9 @@ fn fields(reply: Reply, object: Str, names: [Str]) -> Text {
 }
 
 test "a supervisor gets each team's figures beside what its problems would predict" {
-  with_server(() => {
-    post_february(with_key("feed", "phones"))
-    report = with_key("supervisor", "sue").get("/reports/teams")
+  with_center((feed, sue) => {
+    post_february(feed)
+    report = sue.get("/reports/teams")
     counts = ["problems", "resolved_first_call", "called_again", "pending", "untracked"]
     rates = ["first_call_resolution_percent", "minutes_per_first_call", "minutes_per_problem"]
     expected = ["expected_first_call_resolution_percent", "expected_minutes_per_problem"]
@@ -426,9 +394,8 @@ test "a supervisor gets each team's figures beside what its problems would predi
 }
 
 test "a problem is reported whole, in the period in which it began" {
-  with_server(() => {
-    post_february(with_key("feed", "phones"))
-    sue = with_key("supervisor", "sue")
+  with_center((feed, sue) => {
+    post_february(feed)
     shown = ["problems", "minutes_per_problem"]
     expect fields(sue.get("/reports/teams?to=2027-02-01"), "center", shown) == "2 13.0"
     expect fields(sue.get("/reports/teams?from=2027-02-02&to=2027-02-04"), "center", shown)
@@ -442,9 +409,8 @@ test "a problem is reported whole, in the period in which it began" {
 }
 
 test "the answers that lead to another call come first, with what they cost in the end" {
-  with_server(() => {
-    post_february(with_key("feed", "phones"))
-    sue = with_key("supervisor", "sue")
+  with_center((feed, sue) => {
+    post_february(feed)
     report = sue.get("/reports/answers")
     rates = ["outcome", "calls", "called_again_percent", "expected_called_again_percent"]
     minutes = ["minutes_per_call", "minutes_with_later_calls"]
@@ -461,8 +427,8 @@ test "the answers that lead to another call come first, with what they cost in t
 }
 
 test "an agent sees their own figures, and a cancellation isn't held against them" {
-  with_server(() => {
-    post_february(with_key("feed", "phones"))
+  with_center((feed, sue) => {
+    post_february(feed)
     ann = with_key("agent", "ann")
     own = ann.get("/reports/agents/ann")
     expect own.int_at("calls_handled") == 4 and own.json_at("minutes_handled") == "12.0"
@@ -474,7 +440,7 @@ test "an agent sees their own figures, and a cancellation isn't held against the
     one_day = ann.get("/reports/agents/ann?from=2027-02-02&to=2027-02-02")
     expect fields(one_day, "first_calls", shown) == "1 1 0"
 
-    expect with_key("supervisor", "sue").get("/reports/agents/ann").body == own.body
+    expect sue.get("/reports/agents/ann").body == own.body
   })
 }
 
@@ -484,8 +450,8 @@ fn november(day: Int, time_of_day: Str) -> Text {
 }
 
 // Posts a call that Ann takes on that day in November, from 10:00 to 10:05.
-fn ring(phones: TestClient, id: Str, booking: Str, day: Int, reason: Str = "refund") {
-  post_call(phones, id, booking, reason, november(day, "10:00"), november(day, "10:05"))
+fn ring(feed: TestClient, id: Str, booking: Str, day: Int, reason: Str = "refund") {
+  post_call(feed, id, booking, reason, november(day, "10:00"), november(day, "10:05"))
 }
 
 // The id and verdict of each of a booking's calls, problem by problem.
@@ -500,19 +466,18 @@ fn verdicts(sue: TestClient, booking: Str) -> List<Text> {
 }
 
 test "a call that's posted again without its booking stays in its problem, and null clears it" {
-  with_server(() => {
-    (phones, sue) = (with_key("feed", "phones"), with_key("supervisor", "sue"))
-    ring(phones, "c1", "A", 2)
-    ring(phones, "c2", "A", 4)
+  with_center((feed, sue) => {
+    ring(feed, "c1", "A", 2)
+    ring(feed, "c2", "A", 4)
 
     longer = leg("ann", "red", november(4, "10:00"), november(4, "10:06"))
     without_booking = longer.finish()
-    expect phones.put("/calls/c2", without_booking).status() == 204
+    expect feed.put("/calls/c2", without_booking).status() == 204
     expect verdicts(sue, "A") == ["c1 called_again, c2 settled"]
     expect sue.get("/calls/c1/problem").json_at("minutes") == "11.0"
 
     for body in [longer.raw("booking", "null").finish(), without_booking] {
-      expect phones.put("/calls/c2", body).status() == 204
+      expect feed.put("/calls/c2", body).status() == 204
       expect verdicts(sue, "A") == ["c1 settled"]
       expect sue.get("/calls/c2/problem").text_at("calls.0.verdict") == "untracked"
     }
@@ -520,8 +485,7 @@ test "a call that's posted again without its booking stays in its problem, and n
 }
 
 test "a cancellation that's announced up to 30 minutes after a call began has prompted it" {
-  with_server(() => {
-    (feed, sue) = (with_key("feed", "bookings"), with_key("supervisor", "sue"))
+  with_center((feed, sue) => {
     ring(feed, "d1", "B", 2, "change_flight")
     ring(feed, "d2", "B", 4, "rebooking")
     for at in ["10:01:00", "10:30:00"] {
@@ -547,8 +511,7 @@ test "a cancellation that's announced up to 30 minutes after a call began has pr
 }
 
 test "a cancellation just after the first of two calls began is the disruption of both problems" {
-  with_server(() => {
-    (feed, sue) = (with_key("feed", "bookings"), with_key("supervisor", "sue"))
+  with_center((feed, sue) => {
     ring(feed, "d1", "B", 2, "change_flight")
     ring(feed, "d2", "B", 4, "rebooking")
     expect cancel_flight(feed, "B", november(2, "10:20")).status() == 204
@@ -562,16 +525,16 @@ test "a cancellation just after the first of two calls began is the disruption o
 
 // Ten customers ring on the 2nd. Red completes six calls, and hands h0 to h3 to Cy of blue, who
 // tells those customers to wait. Two of them ring again.
-fn post_hard_refunds(phones: TestClient) {
+fn post_hard_refunds(feed: TestClient) {
   to_cy = leg("cy", "blue", november(2, "10:05"), november(2, "10:15")).finish()
   for number in 0..12 {
-    ring(phones, "h{number}", "B{number % 10}", if number < 10 { 2 } else { 4 })
+    ring(feed, "h{number}", "B{number % 10}", if number < 10 { 2 } else { 4 })
     if number < 4 {
-      expect phones.put("/calls/h{number}/transfers/t1", to_cy).status() == 204
+      expect feed.put("/calls/h{number}/transfers/t1", to_cy).status() == 204
     }
 
     outcome = json.object().put("outcome", if number < 4 { "told_to_wait" } else { "completed" })
-    expect phones.put("/calls/h{number}/outcome", outcome.finish()).status() == 204
+    expect feed.put("/calls/h{number}/outcome", outcome.finish()).status() == 204
   }
 }
 
@@ -580,9 +543,8 @@ const resolution: List<Str> = [
 ]
 
 test "a team that's handed the hard calls is compared with other calls that were handed over" {
-  with_server(() => {
-    post_hard_refunds(with_key("feed", "phones"))
-    sue = with_key("supervisor", "sue")
+  with_center((feed, sue) => {
+    post_hard_refunds(feed)
     report = sue.get("/reports/teams")
     shown = resolution + ["minutes_per_problem", "expected_minutes_per_problem"]
     expect fields(report, "teams.0", shown) == `"blue" 50.0 50.0 17.5 17.5`
@@ -600,13 +562,12 @@ test "a team that's handed the hard calls is compared with other calls that were
 }
 
 test "a call that comes back to its first team wasn't handed over" {
-  with_server(() => {
-    phones = with_key("feed", "phones")
-    post_hard_refunds(phones)
+  with_center((feed, sue) => {
+    post_hard_refunds(feed)
     to_bo = leg("bo", "red", november(2, "10:15"), november(2, "10:20")).finish()
-    expect phones.put("/calls/h0/transfers/t2", to_bo).status() == 204
+    expect feed.put("/calls/h0/transfers/t2", to_bo).status() == 204
 
-    report = with_key("supervisor", "sue").get("/reports/teams")
+    report = sue.get("/reports/teams")
     expect fields(report, "teams.0", resolution) == `"blue" 66.7 66.7`
     expect fields(report, "teams.1", resolution) == `"red" 85.7 85.7`
     expect fields(report, "kinds.0", ["problems", "handed_over"]) == "7 false"
@@ -616,17 +577,16 @@ test "a call that comes back to its first team wasn't handed over" {
 
 test "a transfer that's dated weeks from its call is set aside, until the call is corrected" {
   arrives_first = each(true, false)
-  with_server(() => {
-    (phones, sue) = (with_key("feed", "phones"), with_key("supervisor", "sue"))
+  with_center((feed, sue) => {
     to_cy = leg("cy", "blue", november(22, "10:00"), november(22, "10:10")).finish()
     if arrives_first {
-      expect phones.put("/calls/e1/transfers/t", to_cy).status() == 204
+      expect feed.put("/calls/e1/transfers/t", to_cy).status() == 204
     }
 
-    ring(phones, "e1", "C", 2)
-    ring(phones, "e2", "C", 17)
+    ring(feed, "e1", "C", 2)
+    ring(feed, "e2", "C", 17)
     if not arrives_first {
-      expect phones.put("/calls/e1/transfers/t", to_cy).status() == 204
+      expect feed.put("/calls/e1/transfers/t", to_cy).status() == 204
     }
 
     expect verdicts(sue, "C") == ["e1 settled", "e2 settled"]
@@ -646,7 +606,7 @@ test "a transfer that's dated weeks from its call is set aside, until the call i
     expect own.int_at("calls_handled") == 0 and own.json_at("minutes_handled") == "0.0"
 
     moved = leg("ann", "red", november(22, "09:55"), november(22, "10:00"))
-    expect phones.put("/calls/e1", moved.finish()).status() == 204
+    expect feed.put("/calls/e1", moved.finish()).status() == 204
     shown = sue.get("/calls/e1")
     expect shown.text_at("agent") == "cy" and shown.json_at("minutes") == "15.0"
     expect shown.json_at("set_aside") == "[]"
@@ -655,9 +615,8 @@ test "a transfer that's dated weeks from its call is set aside, until the call i
 }
 
 test "a transfer is part of its call if it begins within 24 hours of it, before or after" {
-  with_server(() => {
-    (phones, sue) = (with_key("feed", "phones"), with_key("supervisor", "sue"))
-    ring(phones, "e1", "C", 2)
+  with_center((feed, sue) => {
+    ring(feed, "e1", "C", 2)
     for (day, from, to, agent, minutes, set_aside) in [
       (3, "10:00:01", "10:10:01", "ann", "5.0", 1),
       (3, "10:00:00", "10:10:00", "cy", "15.0", 0),
@@ -665,7 +624,7 @@ test "a transfer is part of its call if it begins within 24 hours of it, before 
       (1, "10:00:00", "10:10:00", "ann", "15.0", 0),
     ] {
       to_cy = leg("cy", "blue", november(day, from), november(day, to)).finish()
-      expect phones.put("/calls/e1/transfers/t", to_cy).status() == 204
+      expect feed.put("/calls/e1/transfers/t", to_cy).status() == 204
       shown = sue.get("/calls/e1")
       expect shown.text_at("agent") == agent and shown.json_at("minutes") == minutes
       expect shown.int_at("set_aside.size") == set_aside
@@ -710,9 +669,8 @@ fn post_all(feed: TestClient, posts: [(Text, json.Writer)]) {
 }
 
 test "each team's agents are compared with the whole center, even if one team is asked for" {
-  with_server(() => {
-    post_nine_calls(with_key("feed", "phones"))
-    sue = with_key("supervisor", "sue")
+  with_center((feed, sue) => {
+    post_nine_calls(feed)
     report = sue.get("/reports/agents")
     shown = ["agent", "problems"] + resolution
     expect List.filled_by(report.int_at("agents.size"), i => fields(report, "agents.{i}", shown))
@@ -738,9 +696,8 @@ test "each team's agents are compared with the whole center, even if one team is
 }
 
 test "a team's name is decoded from the query" {
-  with_server(() => {
-    post_all(with_key("feed", "phones"), [("/calls/c1", five_minutes("ann", "é & a+b=c?", 2))])
-    sue = with_key("supervisor", "sue")
+  with_center((feed, sue) => {
+    post_all(feed, [("/calls/c1", five_minutes("ann", "é & a+b=c?", 2))])
     for query in ["team=%C3%A9+%26+a%2Bb%3Dc%3F", "&t%65am=%c3%a9%20%26%20a%2bb=c?&"] {
       expect sue.get("/reports/agents?{query}").int_at("agents.size") == 1
     }
@@ -753,9 +710,9 @@ fn ids(page: Reply) -> Text {
 }
 
 test "the period's calls are listed newest first, each with what came of it" {
-  with_server(() => {
-    post_nine_calls(with_key("feed", "phones"))
-    listed = with_key("supervisor", "sue").get("/reports/calls")
+  with_center((feed, sue) => {
+    post_nine_calls(feed)
+    listed = sue.get("/reports/calls")
     expect listed.int_at("total") == 9 and listed.json_at("next") == "null"
     expect ids(listed) == "f1 a3 c2 e1 a2 c1 d1 a1 b1"
     expect listed.json_at("calls.4")
@@ -775,9 +732,8 @@ test "the period's calls are listed newest first, each with what came of it" {
 }
 
 test "filters and periods choose rows, and don't change what a row says" {
-  with_server(() => {
-    post_nine_calls(with_key("feed", "phones"))
-    sue = with_key("supervisor", "sue")
+  with_center((feed, sue) => {
+    post_nine_calls(feed)
     for (query, wanted) in [
       ("team=red&first=true", "c1 d1 a1 b1"),
       ("outcome=told_to_wait&verdict=called_again", "a2 a1"),
@@ -803,8 +759,7 @@ test "filters and periods choose rows, and don't change what a row says" {
 }
 
 test "paging goes on from where it was, after a correction, new posts and a restart" {
-  with_server(() => {
-    (feed, sue) = (with_key("feed", "phones"), with_key("supervisor", "sue"))
+  with_center((feed, sue) => {
     post_nine_calls(feed)
     var page = sue.get("/reports/calls?limit=3")
     expect ids(page) == "f1 a3 c2" and page.int_at("total") == 9
@@ -828,8 +783,7 @@ test "paging goes on from where it was, after a correction, new posts and a rest
 }
 
 test "paging neither skips nor repeats a call while others are being posted" {
-  with_server(() => {
-    (feed, sue) = (with_key("feed", "phones"), with_key("supervisor", "sue"))
+  with_center((feed, sue) => {
     post_nine_calls(feed)
     (shown, _) = simulate(
       only: [],
@@ -857,8 +811,7 @@ fn ids_on_all_pages(client: TestClient, path: Str) -> List<Text> {
 }
 
 test "paging tells apart calls that began a microsecond apart" {
-  with_server(() => {
-    (feed, sue) = (with_key("feed", "phones"), with_key("supervisor", "sue"))
+  with_center((feed, sue) => {
     for (id, micros) in [("a", 1), ("B", 2), ("a@b", 2), ("c", 3)] {
       call = leg("ann", "red", november(2, "10:00:00.00000{micros}"), november(2, "10:05"))
       post_all(feed, [("/calls/{id}", call)])
@@ -869,8 +822,7 @@ test "paging tells apart calls that began a microsecond apart" {
 }
 
 test "a customer who rang again shows at once, while the verdict is pending" {
-  with_server(() => {
-    (feed, sue) = (with_key("feed", "phones"), with_key("supervisor", "sue"))
+  with_center((feed, sue) => {
     post_nine_calls(feed)
     for (id, agent, hour) in [("g1", "ann", 7), ("g2", "cy", 8)] {
       call = leg(agent, "red", "2027-03-01T0{hour}:00:00Z", "2027-03-01T0{hour}:05:00Z")
@@ -889,8 +841,8 @@ test "a customer who rang again shows at once, while the verdict is pending" {
 }
 
 test "an agent's list has the calls that they answer for, and nothing of anyone else's" {
-  with_server(() => {
-    (feed, ann) = (with_key("feed", "phones"), with_key("agent", "ann"))
+  with_center((feed, sue) => {
+    ann = with_key("agent", "ann")
     post_nine_calls(feed)
     path = "/reports/agents/ann/calls"
     own = ann.get(path)
@@ -912,23 +864,12 @@ test "an agent's list has the calls that they answer for, and nothing of anyone 
     ])
 
     expect ann.get(path).body == own.body
-    expect with_key("supervisor", "sue").get(path).body == own.body
+    expect sue.get(path).body == own.body
   })
 }
 
 fn expect_refused(reply: Reply, parameter: Str) {
   expect reply.status() == 400 and reply.text_at("message").starts_with("{parameter}: ")
-}
-
-// Runs a scene with a feed and a supervisor, on a server whose payment window is 21 days.
-fn with_slow_payments(scene: fn(TestClient, TestClient)) {
-  scenarios.run(
-    main,
-    settings: ["ADMIN_TOKENS=root:{admin_token}", "PAYMENT_FOLLOW_UP_DAYS=21"],
-    () => {
-      scene(with_key("feed", "phones"), with_key("supervisor", "sue"))
-    },
-  )
 }
 
 fn october(day: Int, time_of_day: Str) -> Text { "2026-10-{day.zero_pad(2)}T{time_of_day}Z" }
@@ -983,16 +924,15 @@ fn expect_late_refund_is_linked(sue: TestClient) {
 }
 
 test "a customer who rings twelve days later about a refund is ringing again" {
-  with_slow_payments((feed, sue) => {
+  with_center(slow_payments, (feed, sue) => {
     post_late_refund(feed)
     expect_late_refund_is_linked(sue)
   })
 }
 
 test "the payment window applies to calls that are already stored" {
-  with_server(() => {
-    sue = with_key("supervisor", "sue")
-    post_late_refund(with_key("feed", "phones"))
+  with_center((feed, sue) => {
+    post_late_refund(feed)
     expect problems_on(sue, "a") == ["a1", "a2"]
     expect ids(sue.get("/reports/calls?verdict=settled")) == "a2 a1"
 
@@ -1002,7 +942,7 @@ test "the payment window applies to calls that are already stored" {
 }
 
 test "the very last moment of the payment window counts" {
-  with_slow_payments((feed, sue) => {
+  with_center(slow_payments, (feed, sue) => {
     post_october(feed, [("b1", "cancel_booking", 1)])
     post_call(feed, "b2", "b", "refund", october(22, "10:05:00"), october(22, "10:10:00"))
     expect problems_on(sue, "b") == ["b1 b2"]
@@ -1013,7 +953,7 @@ test "the very last moment of the payment window counts" {
 }
 
 test "it's the earlier call that has to be a payment call" {
-  with_slow_payments((feed, sue) => {
+  with_center(slow_payments, (feed, sue) => {
     post_october(feed, [("c1", "voucher", 1), ("c2", "refund", 13)])
     expect problems_on(sue, "c") == ["c1", "c2"]
 
@@ -1026,7 +966,7 @@ test "it's the earlier call that has to be a payment call" {
 }
 
 test "a payment call reaches past the calls in between, which don't take on its window" {
-  with_slow_payments((feed, sue) => {
+  with_center(slow_payments, (feed, sue) => {
     post_october(feed, [
       ("e1", "refund", 1),
       ("e2", "voucher", 3),
@@ -1039,7 +979,7 @@ test "a payment call reaches past the calls in between, which don't take on its 
 }
 
 test "a voucher call isn't blamed for a call that only an earlier refund's window reaches" {
-  with_slow_payments((feed, sue) => {
+  with_center(slow_payments, (feed, sue) => {
     post_october(feed, [("a1", "refund", 1), ("a2", "voucher", 3), ("a3", "refund", 20)])
     post_all(feed, [
       ("/calls/a2", leg("bo", "red", october(3, "10:00:00"), october(3, "10:05:00"))),
@@ -1070,7 +1010,7 @@ test "a voucher call isn't blamed for a call that only an earlier refund's windo
 }
 
 test "a voucher call is settled as soon as it could fail, while its problem is still open" {
-  with_slow_payments((feed, sue) => {
+  with_center(slow_payments, (feed, sue) => {
     // These are 15, 14 and 13 days before the scene.
     for (id, reason, day) in [("b1", "refund", 14), ("b2", "voucher", 15), ("b3", "voucher", 16)] {
       post_call(feed, id, "B", reason, february(day, "10:00"), february(day, "10:05"))
@@ -1085,7 +1025,7 @@ test "a voucher call is settled as soon as it could fail, while its problem is s
 
 test "a transfer that never connected is set aside, until it's corrected" {
   arrives_first = each(true, false)
-  with_slow_payments((feed, sue) => {
+  with_center(slow_payments, (feed, sue) => {
     (path, at) = ("/calls/c1/transfers/t1", october(1, "10:05:00"))
     if arrives_first { post_all(feed, [(path, leg("bo", "blue", at, at))]) }
     post_october(feed, [("c1", "refund", 1), ("c2", "refund", 2)])
@@ -1109,7 +1049,7 @@ test "a transfer that never connected is set aside, until it's corrected" {
 }
 
 test "a first leg of no length is still a call, though a transfer of none is set aside" {
-  with_slow_payments((feed, sue) => {
+  with_center(slow_payments, (feed, sue) => {
     (began, transferred) = (october(1, "10:00:00"), october(1, "10:02:00"))
     post_call(feed, "d1", "D", "seat", began, began)
     post_all(feed, [("/calls/d1/transfers/t1", leg("bo", "blue", transferred, transferred))])
@@ -1120,14 +1060,14 @@ test "a first leg of no length is still a call, though a transfer of none is set
 }
 
 test "a payment call doesn't chain calls about something else" {
-  with_slow_payments((feed, sue) => {
+  with_center(slow_payments, (feed, sue) => {
     post_october(feed, [("f1", "refund", 1), ("f2", "seat", 2), ("f3", "seat", 13)])
     expect problems_on(sue, "f") == ["f1", "f2", "f3"]
   })
 }
 
 test "a disruption marks a payment call's problem for no longer than any other" {
-  with_slow_payments((feed, sue) => {
+  with_center(slow_payments, (feed, sue) => {
     change = json.object().put("flight", "XY12").put("kind", "schedule_change")
     post_all(feed, [
       ("/bookings/G/flight-changes/f1", change.put("announced_at", october(1, "10:00:00"))),
@@ -1149,7 +1089,7 @@ fn changes_on(sue: TestClient, booking: Str) -> List<Text> {
 }
 
 test "a booking's flight changes show why two calls weren't linked" {
-  with_slow_payments((feed, sue) => {
+  with_center(slow_payments, (feed, sue) => {
     (path, fourth) = ("/bookings/E/flight-changes", october(4, "10:00:00"))
     post_october(feed, [("e1", "refund", 1), ("e2", "refund", 13)])
     post_all(feed, [("{path}/x2", flight_change("schedule_change", fourth))])
@@ -1177,7 +1117,7 @@ test "a booking's flight changes show why two calls weren't linked" {
 }
 
 test "a booking with no calls still shows its flight changes, and only to a supervisor" {
-  with_slow_payments((feed, sue) => {
+  with_center(slow_payments, (feed, sue) => {
     expect cancel_flight(feed, "F", october(1, "10:00:00")).status() == 204
     expect problems_on(sue, "F").is_empty() and changes_on(sue, "F") == ["f1 cancellation"]
     expect sue.get("/bookings/G/problems").body == `{"problems":[],"flight_changes":[]}`
@@ -1191,12 +1131,8 @@ test "a booking with no calls still shows its flight changes, and only to a supe
 
 test "a payment window that isn't a whole number from FOLLOW_UP_DAYS to 365 is refused by name" {
   (days, payment_days) = each(("", "6"), ("", "366"), ("", "soon"), ("", "21.5"), ("30", "21"))
-  given = [
-    "ADMIN_TOKENS=root:{admin_token}",
-    "FOLLOW_UP_DAYS={days}",
-    "PAYMENT_FOLLOW_UP_DAYS={payment_days}",
-  ]
-  scenarios.run(main, autostart: false, settings: given.map(it => it[..]), () => {
+  given = ["FOLLOW_UP_DAYS={days}", "PAYMENT_FOLLOW_UP_DAYS={payment_days}"]
+  with_server(given.map(it => it[..]), autostart: false, () => {
     ended = scenarios.run_command("")
     expect ended.exit_code == 2 and ended.stderr.contains("PAYMENT_FOLLOW_UP_DAYS")
   })
@@ -1324,24 +1260,31 @@ fn post_secret(feed: TestClient, secret: Secret) -> Reply {
 test "nothing that an agent can ask for gives away another agent's figures" {
   set_time_limit(120s)
   secret = each(Secret.all)
-  two_worlds.run(with_server, worlds => {
-    (feed, sue, ann) =
-      (with_key("feed", "phones"), with_key("supervisor", "sue"), with_key("agent", "ann"))
-    post_february(feed)
-    expect feed.put("/calls/extra/reason", `{"reason":"refund"}`).status() == 204
-    expect feed.put("/calls/other_topic/reason", `{"reason":"seat"}`).status() == 204
-    _ = worlds.secretly(owner: sue, outsiders: [ann, anonymous()], () => post_secret(feed, secret))
+  two_worlds.run(
+    scene => with_server(scene),
+    worlds => {
+      (feed, sue, ann) =
+        (with_key("feed", "phones"), with_key("supervisor", "sue"), with_key("agent", "ann"))
+      post_february(feed)
+      expect feed.put("/calls/extra/reason", `{"reason":"refund"}`).status() == 204
+      expect feed.put("/calls/other_topic/reason", `{"reason":"seat"}`).status() == 204
+      _ = worlds.secretly(
+        owner: sue,
+        outsiders: [ann, anonymous()],
+        () => post_secret(feed, secret),
+      )
 
-    expect ann.get("/reports/agents/ann").int_at("calls_handled") == 4
-    worlds.also_get([
-      "/reports/teams",
-      "/reports/agents/bo",
-      "/reports/agents/cy",
-      "/reports/agents/ann?from=2027-02-02&to=2027-02-02",
-      "/reports/agents/ann/calls?limit=1",
-      "/reports/agents/bo/calls",
-    ])
-  })
+      expect ann.get("/reports/agents/ann").int_at("calls_handled") == 4
+      worlds.also_get([
+        "/reports/teams",
+        "/reports/agents/bo",
+        "/reports/agents/cy",
+        "/reports/agents/ann?from=2027-02-02&to=2027-02-02",
+        "/reports/agents/ann/calls?limit=1",
+        "/reports/agents/bo/calls",
+      ])
+    },
+  )
 }
 
 test "each role can use its own routes, and no others" {
@@ -1464,8 +1407,7 @@ fn jumbled(right: [(Text, Text)], wrong: [(Text, Text)], seed: u64) -> List<(Tex
 // Every report and every problem, as a new server shows them after these posts.
 fn shown_after(posts: [(Text, Text)], restarts: Bool) -> List<Text> {
   var shown = List<Text>()
-  with_server(() => {
-    (feed, sue) = (with_key("feed", "phones"), with_key("supervisor", "sue"))
+  with_center((feed, sue) => {
     for (path, body) in posts { expect feed.put(path, body).status() == 204 }
     if restarts {
       power_loss()
@@ -1506,8 +1448,7 @@ test "a booking shows each of its own flight changes once, as last posted, in or
   posts: [Announcement; 12],
   has_call: Bool,
 ) {
-  with_server(() => {
-    (feed, sue) = (with_key("feed", "bookings"), with_key("supervisor", "sue"))
+  with_center((feed, sue) => {
     if has_call { ring(feed, "c1", "A", 10) }
 
     var last_posted = Map<(Text, Text), (Week, Text)>()
@@ -1539,22 +1480,21 @@ type Post = another_part(Part) | no_booking(Stint) | null_booking(Stint) | booki
 type Part = Int where 0 <= it <= 4
 
 test "a call keeps its booking until a post gives another, or null" (posts: [Post; 24]) {
-  with_server(() => {
-    (phones, sue) = (with_key("feed", "phones"), with_key("supervisor", "sue"))
-    expect post_part(phones, 2).status() == 204
+  with_center((feed, sue) => {
+    expect post_part(feed, 2).status() == 204
 
     var on: Trip? = none
     for post in posts {
       reply = match post {
-        :another_part(part) => post_part(phones, part)
-        :no_booking(stint) => phones.put("/calls/c1", stint.leg(1, 0).finish())
+        :another_part(part) => post_part(feed, part)
+        :no_booking(stint) => feed.put("/calls/c1", stint.leg(1, 0).finish())
         :null_booking(stint) => {
           on = none
-          phones.put("/calls/c1", stint.leg(1, 0).raw("booking", "null").finish())
+          feed.put("/calls/c1", stint.leg(1, 0).raw("booking", "null").finish())
         }
         :booking(stint, trip) => {
           on = trip
-          phones.put("/calls/c1", stint.leg(1, 0).put("booking", trip.name).finish())
+          feed.put("/calls/c1", stint.leg(1, 0).put("booking", trip.name).finish())
         }
       }
 
@@ -1574,19 +1514,19 @@ test "a call keeps its booking until a post gives another, or null" (posts: [Pos
 }
 
 test "if two systems post a call at the same time, and one knows its booking, it has that booking" {
-  with_server(() => {
-    (phones, bookings) = (with_key("feed", "phones"), with_key("feed", "bookings"))
+  with_center((feed, sue) => {
+    bookings = with_key("feed", "bookings")
     call = leg("ann", "red", february(1, "10:00"), february(1, "10:05"))
     statuses = simulate(
       only: [],
       () => tasks.all(
         () => bookings.put("/calls/c1", call.put("booking", "A").finish()).status(),
-        () => phones.put("/calls/c1", call.finish()).status(),
+        () => feed.put("/calls/c1", call.finish()).status(),
       ),
     )
 
     expect statuses == (204, 204)
-    expect with_key("supervisor", "sue").get("/calls/c1").json_at("booking") == `"A"`
+    expect sue.get("/calls/c1").json_at("booking") == `"A"`
   })
 }
 
@@ -1609,5 +1549,5 @@ fn set_up_center(name: Str) -> Customer {
 // This sends thousands of generated requests, and fails if one breaks a rule in state.stet, causes
 // a panic or gets a 500.
 test "no sequence of requests breaks a rule" (seed: request_search.Seed) {
-  request_search.run(with_server, seed, set_up_center)
+  request_search.run(scene => with_server(scene), seed, set_up_center)
 }
