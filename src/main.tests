@@ -8,7 +8,9 @@ import server/scenarios { Reply, TestClient, anonymous, as_user, power_loss, sta
 import server/two_worlds
 import ./flights { ChangeKind }
 import ./names { Name }
-import ./scenes/helpers { admin, slow_payments, with_center, with_key, with_server }
+import ./scenes/helpers {
+  Day, admin, at, leg, leg_between, slow_payments, with_center, with_key, with_server,
+}
 
 with scenarios
 
@@ -40,21 +42,10 @@ test "a key works until it's replaced or revoked" {
   })
 }
 
-// A scene starts on 2027-03-01 just after 09:00. This is a time in the month before.
-fn february(day: Int, time_of_day: Str) -> Text { "2027-02-{day.zero_pad(2)}T{time_of_day}:00Z" }
-
-fn leg(agent: Str, team: Str, started_at: Str, ended_at: Str) -> json.Writer {
-  json.object()
-    .put("agent", agent)
-    .put("team", team)
-    .put("started_at", started_at)
-    .put("ended_at", ended_at)
-}
-
 test "a call is stored, corrected by posting it again, and kept through a power failure" {
   with_center((feed, sue) => {
     for agent in ["bo", "ann"] {
-      call = leg(agent, "red", "2027-02-01T11:00:00+01:00", february(1, "10:05"))
+      call = leg_between(agent, "red", "2027-02-01T11:00:00+01:00", at(:february(1), "10:05"))
       expect feed.put("/calls/c1", call.put("booking", "abc123").finish()).status() == 204
     }
 
@@ -72,14 +63,14 @@ test "a call with impossible times is refused" {
   with_server(() => {
     feed = with_key("feed", "phones")
     for (started_at, ended_at, status, message) in [
-      (february(1, "10:00"), february(1, "10:00"), 204, ""),
-      (february(1, "10:00"), february(1, "09:59"), 400, "can't end before it starts"),
-      (february(1, "10:00"), february(2, "10:00"), 204, ""),
-      (february(1, "10:00"), february(2, "10:01"), 400, "can't last more than a day"),
-      ("2027-03-01T09:00:00Z", "2027-03-01T09:09:00Z", 204, ""),
-      ("2027-03-01T09:00:00Z", "2027-03-01T09:12:00Z", 400, "is in the future"),
+      (at(:february(1), "10:00"), at(:february(1), "10:00"), 204, ""),
+      (at(:february(1), "10:00"), at(:february(1), "09:59"), 400, "can't end before it starts"),
+      (at(:february(1), "10:00"), at(:february(2), "10:00"), 204, ""),
+      (at(:february(1), "10:00"), at(:february(2), "10:01"), 400, "can't last more than a day"),
+      (at(:march(1), "09:00"), at(:march(1), "09:09"), 204, ""),
+      (at(:march(1), "09:00"), at(:march(1), "09:12"), 400, "is in the future"),
     ] {
-      reply = feed.put("/calls/c1", leg("ann", "red", started_at, ended_at).finish())
+      reply = feed.put("/calls/c1", leg_between("ann", "red", started_at, ended_at).finish())
       expect reply.status() == status and reply.contains(message)
     }
   })
@@ -88,7 +79,7 @@ test "a call with impossible times is refused" {
 test "a call that no report could count is refused" {
   with_center((feed, sue) => {
     for (id, zone, status) in [("c1", "+00:01", 400), ("c2", "Z", 204)] {
-      call = leg("ann", "red", "0000-01-01T00:00:00{zone}", "0000-01-01T00:05:00Z")
+      call = leg_between("ann", "red", "0000-01-01T00:00:00{zone}", "0000-01-01T00:05:00Z")
       expect feed.put("/calls/{id}", call.finish()).status() == status
     }
 
@@ -99,11 +90,11 @@ test "a call that no report could count is refused" {
 
 test "a transfer is part of its call, even if it's posted first, or twice" {
   with_center((feed, sue) => {
-    transfer = leg("bo", "blue", february(1, "10:05"), february(1, "10:20")).finish()
+    transfer = leg("bo", "blue", :february(1), "10:05", "10:20").finish()
     expect feed.put("/calls/c1/transfers/t1", transfer).status() == 204
     expect sue.get("/calls/c1").status() == 404
 
-    call = leg("ann", "red", february(1, "10:00"), february(1, "10:05")).finish()
+    call = leg("ann", "red", :february(1)).finish()
     expect feed.put("/calls/c1", call).status() == 204
     expect sue.get("/calls/c1").int_at("legs.size") == 2
 
@@ -118,14 +109,12 @@ test "a call takes 100 transfers, even if they're set aside, and none from the f
   (call_day, until) = each((none, "10:20"), (1, "10:20"), (20, "10:20"), (1, "10:05"))
   with_server(() => {
     feed = with_key("feed", "phones")
-    if call_day is some(day) {
-      post_call(feed, "c1", "ABC123", "refund", february(day, "10:00"), february(day, "10:05"))
-    }
+    if call_day is some(day) { post_call(feed, "c1", "ABC123", "refund", :february(day)) }
 
-    early = leg("bo", "blue", "2027-03-01T10:00:00Z", "2027-03-01T10:05:00Z").finish()
+    early = leg("bo", "blue", :march(1)).finish()
     expect feed.put("/calls/c1/transfers/t1", early).status() == 400
 
-    transfer = leg("bo", "blue", february(1, "10:05"), february(1, until)).finish()
+    transfer = leg("bo", "blue", :february(1), "10:05", until).finish()
     for n in 1..=100 {
       expect feed.put("/calls/c1/transfers/t{n}", transfer).status() == 204
     }
@@ -140,12 +129,9 @@ fn post_part(feed: TestClient, part: Int) -> Reply {
   match part {
     0 => feed.put("/calls/c1/reason", `{"reason":"refund"}`)
     1 => feed.put("/calls/c1/outcome", `{"outcome":"told_to_wait"}`)
-    2 => feed.put(
-      "/calls/c1",
-      leg("ann", "red", february(1, "10:00"), february(1, "10:05")).finish(),
-    )
+    2 => feed.put("/calls/c1", leg("ann", "red", :february(1)).finish())
     else => {
-      transfer = leg("agent{part}", "red", february(1, "10:05"), february(1, "10:0{part + 3}"))
+      transfer = leg("agent{part}", "red", :february(1), "10:05", "10:0{part + 3}")
       feed.put("/calls/c1/transfers/t{part}", transfer.finish())
     }
   }
@@ -222,8 +208,16 @@ test "an unknown reason or outcome is refused" {
 }
 
 // Posts a whole call that the red team's Ann took, with its reason.
-fn post_call(feed: TestClient, id: Str, booking: Str, reason: Str, from: Str, to: Str) {
-  call = leg("ann", "red", from, to).put("booking", booking).finish()
+fn post_call(
+  feed: TestClient,
+  id: Str,
+  booking: Str,
+  reason: Str,
+  day: Day,
+  from: Str = "10:00",
+  to: Str = "10:05",
+) {
+  call = leg("ann", "red", day, from, to).put("booking", booking).finish()
   expect feed.put("/calls/{id}", call).status() == 204
   expect feed.put("/calls/{id}/reason", json.object().put("reason", reason).finish()).status()
     == 204
@@ -231,11 +225,11 @@ fn post_call(feed: TestClient, id: Str, booking: Str, reason: Str, from: Str, to
 
 test "a booking's calls are chained, and chained again when one is late or corrected" {
   with_center((feed, sue) => {
-    post_call(feed, "c3", "ABC123", "refund", february(11, "10:00"), february(11, "10:10"))
-    post_call(feed, "c1", "abc123", "refund", february(1, "10:00"), february(1, "10:04"))
+    post_call(feed, "c3", "ABC123", "refund", :february(11), "10:00", "10:10")
+    post_call(feed, "c1", "abc123", "refund", :february(1), "10:00", "10:04")
     expect sue.get("/bookings/abc123/problems").int_at("problems.size") == 2
 
-    post_call(feed, "c2", "ABC123", "voucher", february(6, "10:00"), february(6, "10:01"))
+    post_call(feed, "c2", "ABC123", "voucher", :february(6), "10:00", "10:01")
     problem = sue.get("/calls/c3/problem")
     expect problem.text_at("id") == "c1" and problem.int_at("calls.size") == 3
     expect problem.json_at("minutes") == "15.0" and problem.text_at("status") == "resolved"
@@ -243,7 +237,7 @@ test "a booking's calls are chained, and chained again when one is late or corre
     expect problem.text_at("calls.1.verdict") == "called_again"
     expect problem.text_at("calls.2.verdict") == "settled"
 
-    post_call(feed, "c2", "XYZ789", "voucher", february(6, "10:00"), february(6, "10:01"))
+    post_call(feed, "c2", "XYZ789", "voucher", :february(6), "10:00", "10:01")
     for id in ["c1", "c2", "c3"] { expect sue.get("/calls/{id}/problem").text_at("id") == id }
   })
 }
@@ -251,7 +245,7 @@ test "a booking's calls are chained, and chained again when one is late or corre
 test "a booking's problems are listed in the order that they began, whatever their topics" {
   with_center((feed, sue) => {
     for (id, reason, day) in [("c1", "refund", 20), ("c2", "seat", 2), ("c3", "refund", 1)] {
-      post_call(feed, id, "ABC123", reason, february(day, "10:00"), february(day, "10:05"))
+      post_call(feed, id, "ABC123", reason, :february(day))
     }
 
     listed = sue.get("/bookings/ABC123/problems")
@@ -262,13 +256,13 @@ test "a booking's problems are listed in the order that they began, whatever the
 
 test "every leg's minutes count for its agent and its problem, even one in the middle of a call" {
   with_center((feed, sue) => {
-    post_call(feed, "c1", "ABC123", "refund", february(1, "10:00"), february(1, "10:01"))
+    post_call(feed, "c1", "ABC123", "refund", :february(1), "10:00", "10:01")
     for number, (agent, from, to) in [
       ("bo", "10:01", "10:03"),
       ("ann", "10:03", "10:07"),
       ("cy", "10:07", "10:15"),
     ] {
-      transfer = leg(agent, "blue", february(1, from), february(1, to)).finish()
+      transfer = leg(agent, "blue", :february(1), from, to).finish()
       expect feed.put("/calls/c1/transfers/t{number}", transfer).status() == 204
     }
 
@@ -291,7 +285,7 @@ test "a problem isn't resolved until the window has passed, whatever the agent r
   )
 
   with_center([setting, payment_setting], (feed, sue) => {
-    post_call(feed, "c1", "ABC123", "refund", "2027-03-01T08:00:00Z", "2027-03-01T09:00:00Z")
+    post_call(feed, "c1", "ABC123", "refund", :march(1), "08:00", "09:00")
     expect feed.put("/calls/c1/outcome", `{"outcome":"completed"}`).status() == 204
 
     wait(days * 24h - 2m)
@@ -322,20 +316,23 @@ test "a call with no booking has a problem of its own" {
   })
 }
 
-fn cancel_flight(bookings: TestClient, booking: Str, at: Str) -> Reply {
-  change = json.object().put("flight", "XY12").put("kind", "cancellation").put("announced_at", at)
+fn cancel_flight(bookings: TestClient, booking: Str, announced_at: Str) -> Reply {
+  change = json.object()
+    .put("flight", "XY12")
+    .put("kind", "cancellation")
+    .put("announced_at", announced_at)
   bookings.put("/bookings/{booking}/flight-changes/f1", change.finish())
 }
 
 test "a cancellation that's posted late still starts a new problem, on its own booking" {
   with_center((feed, sue) => {
-    post_call(feed, "c1", "ABC123", "change_flight", february(1, "10:00"), february(1, "10:04"))
-    post_call(feed, "c2", "ABC123", "rebooking", february(3, "10:00"), february(3, "10:10"))
-    expect cancel_flight(feed, "ABC1234", february(2, "10:00")).status() == 204
+    post_call(feed, "c1", "ABC123", "change_flight", :february(1), "10:00", "10:04")
+    post_call(feed, "c2", "ABC123", "rebooking", :february(3), "10:00", "10:10")
+    expect cancel_flight(feed, "ABC1234", at(:february(2), "10:00")).status() == 204
     expect cancel_flight(feed, "ABC123", "2027-04-01T10:00:00Z").status() == 400
     expect sue.get("/calls/c2/problem").text_at("id") == "c1"
 
-    expect cancel_flight(feed, "abc123", february(2, "10:00")).status() == 204
+    expect cancel_flight(feed, "abc123", at(:february(2), "10:00")).status() == 204
     problem = sue.get("/calls/c2/problem")
     expect problem.text_at("id") == "c2" and problem.text_at("disruption.kind") == "cancellation"
   })
@@ -355,7 +352,7 @@ fn post_february(feed: TestClient) {
     (27, "E", "seat", "blue", 4, "refused"),         // in its window still
   ] {
     agent = if team == "red" { "ann" } else { "bo" }
-    call = leg(agent, team, february(day, "10:00"), february(day, "10:{minutes.zero_pad(2)}"))
+    call = leg(agent, team, :february(day), "10:00", "10:{minutes.zero_pad(2)}")
     path = "/calls/c{number}"
     expect feed.put(path, call.put("booking", booking).finish()).status() == 204
     expect feed.put("{path}/reason", json.object().put("reason", reason).finish()).status() == 204
@@ -363,7 +360,7 @@ fn post_february(feed: TestClient) {
       == 204
   }
 
-  expect cancel_flight(feed, "D", february(4, "18:00")).status() == 204
+  expect cancel_flight(feed, "D", at(:february(4), "18:00")).status() == 204
 }
 
 // The JSON of some fields of one object in a reply, with spaces between.
@@ -444,14 +441,9 @@ test "an agent sees their own figures, and a cancellation isn't held against the
   })
 }
 
-// A time in November 2026, given as "10:00" or as "10:00:01".
-fn november(day: Int, time_of_day: Str) -> Text {
-  "2026-11-{day.zero_pad(2)}T{time_of_day}{if time_of_day.size == 5 { ":00" } else { "" }}Z"
-}
-
 // Posts a call that Ann takes on that day in November, from 10:00 to 10:05.
 fn ring(feed: TestClient, id: Str, booking: Str, day: Int, reason: Str = "refund") {
-  post_call(feed, id, booking, reason, november(day, "10:00"), november(day, "10:05"))
+  post_call(feed, id, booking, reason, :november(day))
 }
 
 // The id and verdict of each of a booking's calls, problem by problem.
@@ -470,7 +462,7 @@ test "a call that's posted again without its booking stays in its problem, and n
     ring(feed, "c1", "A", 2)
     ring(feed, "c2", "A", 4)
 
-    longer = leg("ann", "red", november(4, "10:00"), november(4, "10:06"))
+    longer = leg("ann", "red", :november(4), "10:00", "10:06")
     without_booking = longer.finish()
     expect feed.put("/calls/c2", without_booking).status() == 204
     expect verdicts(sue, "A") == ["c1 called_again, c2 settled"]
@@ -488,22 +480,24 @@ test "a cancellation that's announced up to 30 minutes after a call began has pr
   with_center((feed, sue) => {
     ring(feed, "d1", "B", 2, "change_flight")
     ring(feed, "d2", "B", 4, "rebooking")
-    for at in ["10:01:00", "10:30:00"] {
-      expect cancel_flight(feed, "B", november(4, at)).status() == 204
+    for time in ["10:01:00", "10:30:00"] {
+      expect cancel_flight(feed, "B", at(:november(4), time)).status() == 204
       expect verdicts(sue, "B") == ["d1 settled", "d2 settled"]
       expect sue.get("/calls/d1/problem").json_at("disruption") == "null"
       expect sue.get("/calls/d2/problem").text_at("disruption.announced_at")
-        == "2026-11-04T{at}.000Z"
+        == "2026-11-04T{time}.000Z"
     }
 
-    for (kind, at) in [
+    for (kind, time) in [
       ("cancellation", "10:30:01"),
       ("delay", "10:01:00"),
       ("diversion", "10:01:00"),
       ("schedule_change", "10:01:00"),
     ] {
-      change =
-        json.object().put("flight", "XY12").put("kind", kind).put("announced_at", november(4, at))
+      change = json.object()
+        .put("flight", "XY12")
+        .put("kind", kind)
+        .put("announced_at", at(:november(4), time))
       expect feed.put("/bookings/B/flight-changes/f1", change.finish()).status() == 204
       expect verdicts(sue, "B") == ["d1 called_again, d2 settled"]
     }
@@ -514,7 +508,7 @@ test "a cancellation just after the first of two calls began is the disruption o
   with_center((feed, sue) => {
     ring(feed, "d1", "B", 2, "change_flight")
     ring(feed, "d2", "B", 4, "rebooking")
-    expect cancel_flight(feed, "B", november(2, "10:20")).status() == 204
+    expect cancel_flight(feed, "B", at(:november(2), "10:20")).status() == 204
     expect verdicts(sue, "B") == ["d1 settled", "d2 settled"]
 
     (report, kind) = (sue.get("/reports/teams"), ["reason", "after_disruption", "problems"])
@@ -526,7 +520,7 @@ test "a cancellation just after the first of two calls began is the disruption o
 // Ten customers ring on the 2nd. Red completes six calls, and hands h0 to h3 to Cy of blue, who
 // tells those customers to wait. Two of them ring again.
 fn post_hard_refunds(feed: TestClient) {
-  to_cy = leg("cy", "blue", november(2, "10:05"), november(2, "10:15")).finish()
+  to_cy = leg("cy", "blue", :november(2), "10:05", "10:15").finish()
   for number in 0..12 {
     ring(feed, "h{number}", "B{number % 10}", if number < 10 { 2 } else { 4 })
     if number < 4 {
@@ -564,7 +558,7 @@ test "a team that's handed the hard calls is compared with other calls that were
 test "a call that comes back to its first team wasn't handed over" {
   with_center((feed, sue) => {
     post_hard_refunds(feed)
-    to_bo = leg("bo", "red", november(2, "10:15"), november(2, "10:20")).finish()
+    to_bo = leg("bo", "red", :november(2), "10:15", "10:20").finish()
     expect feed.put("/calls/h0/transfers/t2", to_bo).status() == 204
 
     report = sue.get("/reports/teams")
@@ -578,7 +572,7 @@ test "a call that comes back to its first team wasn't handed over" {
 test "a transfer that's dated weeks from its call is set aside, until the call is corrected" {
   arrives_first = each(true, false)
   with_center((feed, sue) => {
-    to_cy = leg("cy", "blue", november(22, "10:00"), november(22, "10:10")).finish()
+    to_cy = leg("cy", "blue", :november(22), "10:00", "10:10").finish()
     if arrives_first {
       expect feed.put("/calls/e1/transfers/t", to_cy).status() == 204
     }
@@ -605,7 +599,7 @@ test "a transfer that's dated weeks from its call is set aside, until the call i
     own = with_key("agent", "cy").get("/reports/agents/cy")
     expect own.int_at("calls_handled") == 0 and own.json_at("minutes_handled") == "0.0"
 
-    moved = leg("ann", "red", november(22, "09:55"), november(22, "10:00"))
+    moved = leg("ann", "red", :november(22), "09:55", "10:00")
     expect feed.put("/calls/e1", moved.finish()).status() == 204
     shown = sue.get("/calls/e1")
     expect shown.text_at("agent") == "cy" and shown.json_at("minutes") == "15.0"
@@ -623,7 +617,7 @@ test "a transfer is part of its call if it begins within 24 hours of it, before 
       (1, "09:59:59", "10:09:59", "ann", "5.0", 1),
       (1, "10:00:00", "10:10:00", "ann", "15.0", 0),
     ] {
-      to_cy = leg("cy", "blue", november(day, from), november(day, to)).finish()
+      to_cy = leg("cy", "blue", :november(day), from, to).finish()
       expect feed.put("/calls/e1/transfers/t", to_cy).status() == 204
       shown = sue.get("/calls/e1")
       expect shown.text_at("agent") == agent and shown.json_at("minutes") == minutes
@@ -644,7 +638,7 @@ fn post_nine_calls(feed: TestClient) {
     ("e1", "E", 5, "ann", "red", "refund", "refused"),
     ("f1", "F", 7, "ann", "blue", "refund", "completed"),
   ] {
-    call = five_minutes(agent, team, day).put("booking", booking)
+    call = leg(agent, team, :november(day)).put("booking", booking)
     post_all(feed, [
       ("/calls/{id}", call),
       ("/calls/{id}/reason", json.object().put("reason", reason)),
@@ -653,15 +647,11 @@ fn post_nine_calls(feed: TestClient) {
   }
 
   post_all(feed, [
-    ("/calls/d1", five_minutes("ann", "red", 3)),
-    ("/calls/e1/transfers/t1", leg("bo", "blue", november(5, "10:05"), november(5, "10:15"))),
+    ("/calls/d1", leg("ann", "red", :november(3))),
+    ("/calls/e1/transfers/t1", leg("bo", "blue", :november(5), "10:05", "10:15")),
   ])
 
-  expect cancel_flight(feed, "C", november(4, "10:00")).status() == 204
-}
-
-fn five_minutes(agent: Str, team: Str, day: Int) -> json.Writer {
-  leg(agent, team, november(day, "10:00"), november(day, "10:05"))
+  expect cancel_flight(feed, "C", at(:november(4), "10:00")).status() == 204
 }
 
 fn post_all(feed: TestClient, posts: [(Text, json.Writer)]) {
@@ -697,7 +687,7 @@ test "each team's agents are compared with the whole center, even if one team is
 
 test "a team's name is decoded from the query" {
   with_center((feed, sue) => {
-    post_all(feed, [("/calls/c1", five_minutes("ann", "é & a+b=c?", 2))])
+    post_all(feed, [("/calls/c1", leg("ann", "é & a+b=c?", :november(2)))])
     for query in ["team=%C3%A9+%26+a%2Bb%3Dc%3F", "&t%65am=%c3%a9%20%26%20a%2bb=c?&"] {
       expect sue.get("/reports/agents?{query}").int_at("agents.size") == 1
     }
@@ -765,9 +755,9 @@ test "paging goes on from where it was, after a correction, new posts and a rest
     expect ids(page) == "f1 a3 c2" and page.int_at("total") == 9
 
     post_all(feed, [
-      ("/calls/c2", five_minutes("bo", "blue", 9)),
-      ("/calls/z", five_minutes("ann", "red", 8)),
-      ("/calls/y", five_minutes("ann", "red", 1)),
+      ("/calls/c2", leg("bo", "blue", :november(9))),
+      ("/calls/z", leg("ann", "red", :november(8))),
+      ("/calls/y", leg("ann", "red", :november(1))),
     ])
 
     power_loss()
@@ -790,7 +780,7 @@ test "paging neither skips nor repeats a call while others are being posted" {
       () => tasks.all(
         () => ids_on_all_pages(sue, "/reports/calls?limit=2"),
         () => for day in 2..8 {
-          post_all(feed, [("/calls/b{day}", five_minutes("di", "red", day))])
+          post_all(feed, [("/calls/b{day}", leg("di", "red", :november(day)))])
         },
       ),
     )
@@ -813,7 +803,7 @@ fn ids_on_all_pages(client: TestClient, path: Str) -> List<Text> {
 test "paging tells apart calls that began a microsecond apart" {
   with_center((feed, sue) => {
     for (id, micros) in [("a", 1), ("B", 2), ("a@b", 2), ("c", 3)] {
-      call = leg("ann", "red", november(2, "10:00:00.00000{micros}"), november(2, "10:05"))
+      call = leg("ann", "red", :november(2), "10:00:00.00000{micros}", "10:05")
       post_all(feed, [("/calls/{id}", call)])
     }
 
@@ -825,7 +815,7 @@ test "a customer who rang again shows at once, while the verdict is pending" {
   with_center((feed, sue) => {
     post_nine_calls(feed)
     for (id, agent, hour) in [("g1", "ann", 7), ("g2", "cy", 8)] {
-      call = leg(agent, "red", "2027-03-01T0{hour}:00:00Z", "2027-03-01T0{hour}:05:00Z")
+      call = leg(agent, "red", :march(1), "0{hour}:00", "0{hour}:05")
       post_all(feed, [
         ("/calls/{id}", call.put("booking", "G")),
         ("/calls/{id}/reason", json.object().put("reason", "seat")),
@@ -859,7 +849,7 @@ test "an agent's list has the calls that they answer for, and nothing of anyone 
     expect ids_on_all_pages(ann, "{path}?team=red&limit=1").join(" ") == "a3 c1 d1 a1"
 
     post_all(feed, [
-      ("/calls/a2", leg("di", "blue", november(4, "10:00"), november(4, "10:09"))),
+      ("/calls/a2", leg("di", "blue", :november(4), "10:00", "10:09")),
       ("/calls/a2/outcome", json.object().put("outcome", "refused")),
     ])
 
@@ -872,19 +862,10 @@ fn expect_refused(reply: Reply, parameter: Str) {
   expect reply.status() == 400 and reply.text_at("message").starts_with("{parameter}: ")
 }
 
-fn october(day: Int, time_of_day: Str) -> Text { "2026-10-{day.zero_pad(2)}T{time_of_day}Z" }
-
 // Posts five-minute calls, each an id, a reason and a day. An id's letter is the call's booking.
 fn post_october(feed: TestClient, calls: [(Str, Str, Int)]) {
   for (id, reason, day) in calls {
-    post_call(
-      feed,
-      id,
-      id.first_bytes(1),
-      reason,
-      october(day, "10:00:00"),
-      october(day, "10:05:00"),
-    )
+    post_call(feed, id, id.first_bytes(1), reason, :october(day))
   }
 }
 
@@ -944,10 +925,10 @@ test "the payment window applies to calls that are already stored" {
 test "the very last moment of the payment window counts" {
   with_center(slow_payments, (feed, sue) => {
     post_october(feed, [("b1", "cancel_booking", 1)])
-    post_call(feed, "b2", "b", "refund", october(22, "10:05:00"), october(22, "10:10:00"))
+    post_call(feed, "b2", "b", "refund", :october(22), "10:05", "10:10")
     expect problems_on(sue, "b") == ["b1 b2"]
 
-    post_call(feed, "b2", "b", "refund", october(22, "10:05:01"), october(22, "10:10:00"))
+    post_call(feed, "b2", "b", "refund", :october(22), "10:05:01", "10:10")
     expect problems_on(sue, "b") == ["b1", "b2"]
   })
 }
@@ -982,7 +963,7 @@ test "a voucher call isn't blamed for a call that only an earlier refund's windo
   with_center(slow_payments, (feed, sue) => {
     post_october(feed, [("a1", "refund", 1), ("a2", "voucher", 3), ("a3", "refund", 20)])
     post_all(feed, [
-      ("/calls/a2", leg("bo", "red", october(3, "10:00:00"), october(3, "10:05:00"))),
+      ("/calls/a2", leg("bo", "red", :october(3))),
       ("/calls/a1/outcome", json.object().put("outcome", "told_to_wait")),
       ("/calls/a2/outcome", json.object().put("outcome", "completed")),
       ("/calls/a3/outcome", json.object().put("outcome", "explained")),
@@ -1003,7 +984,7 @@ test "a voucher call isn't blamed for a call that only an earlier refund's windo
     expect fields(sue.get("/reports/calls"), "calls.1", row) == `"a2" true "a3" 10.0`
 
     for (from, verdict) in [("10:05:00", "called_again"), ("10:05:01", "settled")] {
-      post_call(feed, "a3", "A", "refund", october(10, from), october(10, "10:10:00"))
+      post_call(feed, "a3", "A", "refund", :october(10), from, "10:10")
       expect verdicts(sue, "A") == ["a1 called_again, a2 {verdict}, a3 settled"]
     }
   })
@@ -1013,7 +994,7 @@ test "a voucher call is settled as soon as it could fail, while its problem is s
   with_center(slow_payments, (feed, sue) => {
     // These are 15, 14 and 13 days before the scene.
     for (id, reason, day) in [("b1", "refund", 14), ("b2", "voucher", 15), ("b3", "voucher", 16)] {
-      post_call(feed, id, "B", reason, february(day, "10:00"), february(day, "10:05"))
+      post_call(feed, id, "B", reason, :february(day))
     }
 
     expect verdicts(sue, "B") == ["b1 pending, b2 called_again, b3 settled"]
@@ -1026,10 +1007,10 @@ test "a voucher call is settled as soon as it could fail, while its problem is s
 test "a transfer that never connected is set aside, until it's corrected" {
   arrives_first = each(true, false)
   with_center(slow_payments, (feed, sue) => {
-    (path, at) = ("/calls/c1/transfers/t1", october(1, "10:05:00"))
-    if arrives_first { post_all(feed, [(path, leg("bo", "blue", at, at))]) }
+    (path, dropped) = ("/calls/c1/transfers/t1", leg("bo", "blue", :october(1), "10:05", "10:05"))
+    if arrives_first { post_all(feed, [(path, dropped)]) }
     post_october(feed, [("c1", "refund", 1), ("c2", "refund", 2)])
-    if not arrives_first { post_all(feed, [(path, leg("bo", "blue", at, at))]) }
+    if not arrives_first { post_all(feed, [(path, dropped)]) }
     power_loss()
     start([])
 
@@ -1042,7 +1023,7 @@ test "a transfer that never connected is set aside, until it's corrected" {
     report = sue.get("/reports/teams")
     expect report.int_at("teams.size") == 1 and report.text_at("teams.0.team") == "red"
 
-    post_all(feed, [(path, leg("bo", "blue", at, october(1, "10:05:01")))])
+    post_all(feed, [(path, leg("bo", "blue", :october(1), "10:05", "10:05:01"))])
     expect fields(sue.get("/reports/calls"), "calls.1", row) == `"c1" "bo" "called_again" true`
     expect sue.get("/calls/c1").json_at("set_aside") == "[]"
   })
@@ -1050,9 +1031,8 @@ test "a transfer that never connected is set aside, until it's corrected" {
 
 test "a first leg of no length is still a call, though a transfer of none is set aside" {
   with_center(slow_payments, (feed, sue) => {
-    (began, transferred) = (october(1, "10:00:00"), october(1, "10:02:00"))
-    post_call(feed, "d1", "D", "seat", began, began)
-    post_all(feed, [("/calls/d1/transfers/t1", leg("bo", "blue", transferred, transferred))])
+    post_call(feed, "d1", "D", "seat", :october(1), "10:00", "10:00")
+    post_all(feed, [("/calls/d1/transfers/t1", leg("bo", "blue", :october(1), "10:02", "10:02"))])
 
     shown = ["agent", "minutes", "verdict", "set_aside.0.id"]
     expect fields(sue.get("/calls/d1/problem"), "calls.0", shown) == `"ann" 0.0 "settled" "t1"`
@@ -1070,7 +1050,7 @@ test "a disruption marks a payment call's problem for no longer than any other" 
   with_center(slow_payments, (feed, sue) => {
     change = json.object().put("flight", "XY12").put("kind", "schedule_change")
     post_all(feed, [
-      ("/bookings/G/flight-changes/f1", change.put("announced_at", october(1, "10:00:00"))),
+      ("/bookings/G/flight-changes/f1", change.put("announced_at", at(:october(1), "10:00"))),
     ])
     post_october(feed, [("g1", "refund", 11)])
     expect sue.get("/calls/g1/problem").json_at("disruption") == "null"
@@ -1090,7 +1070,7 @@ fn changes_on(sue: TestClient, booking: Str) -> List<Text> {
 
 test "a booking's flight changes show why two calls weren't linked" {
   with_center(slow_payments, (feed, sue) => {
-    (path, fourth) = ("/bookings/E/flight-changes", october(4, "10:00:00"))
+    (path, fourth) = ("/bookings/E/flight-changes", at(:october(4), "10:00"))
     post_october(feed, [("e1", "refund", 1), ("e2", "refund", 13)])
     post_all(feed, [("{path}/x2", flight_change("schedule_change", fourth))])
 
@@ -1103,7 +1083,7 @@ test "a booking's flight changes show why two calls weren't linked" {
 
     post_all(feed, [
       ("{path}/x1", flight_change("requested", fourth)),
-      ("{path}/x3", flight_change("requested", october(2, "10:00:00"))),
+      ("{path}/x3", flight_change("requested", at(:october(2), "10:00"))),
     ])
 
     for booking in ["E", "e"] {
@@ -1118,7 +1098,7 @@ test "a booking's flight changes show why two calls weren't linked" {
 
 test "a booking with no calls still shows its flight changes, and only to a supervisor" {
   with_center(slow_payments, (feed, sue) => {
-    expect cancel_flight(feed, "F", october(1, "10:00:00")).status() == 204
+    expect cancel_flight(feed, "F", at(:october(1), "10:00")).status() == 204
     expect problems_on(sue, "F").is_empty() and changes_on(sue, "F") == ["f1 cancellation"]
     expect sue.get("/bookings/G/problems").body == `{"problems":[],"flight_changes":[]}`
 
@@ -1250,10 +1230,10 @@ fn post_secret(feed: TestClient, secret: Secret) -> Reply {
     :talks_for_longer => ("c5", "C", "bo", 2, "10:50")
     :was_someone_else => ("c1", "A", "cy", 3, "10:10")
     :gives_another_answer => return feed.put("/calls/c1/outcome", `{"outcome":"refused"}`)
-    :has_a_flight_canceled => return cancel_flight(feed, "C", february(1, "10:00"))
+    :has_a_flight_canceled => return cancel_flight(feed, "C", at(:february(1), "10:00"))
   }
 
-  call = leg(agent, "green", february(day, "10:00"), february(day, until))
+  call = leg(agent, "green", :february(day), "10:00", until)
   feed.put("/calls/{id}", call.put("booking", booking).finish())
 }
 
@@ -1291,7 +1271,7 @@ test "each role can use its own routes, and no others" {
   with_server(() => {
     feed = with_key("feed", "phones")
     post_february(feed)
-    call = leg("ann", "red", february(1, "10:00"), february(1, "10:05")).finish()
+    call = leg("ann", "red", :february(1)).finish()
     change = `{"flight":"XY12","kind":"delay","announced_at":"2027-02-01T10:00:00Z"}`
 
     // The feed that's named "bo" shows that a name is not enough to see Bo's figures.
@@ -1373,7 +1353,7 @@ fn Stories.posts(self) -> List<(Text, Text)> {
     change = json.object()
       .put("flight", "XY{number}")
       .put("kind", kind.name)
-      .put("announced_at", february(2 + 7 * week, "10:00"))
+      .put("announced_at", at(:february(2 + 7 * week), "10:00"))
     posts.push(("/bookings/{Trip.all[number / 2].name}/flight-changes/f{number}", change.finish()))
   }
 
@@ -1381,12 +1361,7 @@ fn Stories.posts(self) -> List<(Text, Text)> {
 }
 
 fn Stint.leg(self, day: Int, minute: Int) -> json.Writer {
-  leg(
-    @agent.name,
-    @team.name,
-    february(day, "10:0{minute}"),
-    february(day, "10:0{minute + @minutes}"),
-  )
+  leg(@agent.name, @team.name, :february(day), "10:0{minute}", "10:0{minute + @minutes}")
 }
 
 // Sends each post up to three times, in any order. Only the last for each path has to be right.
@@ -1458,7 +1433,7 @@ test "a booking shows each of its own flight changes once, as last posted, in or
       change = json.object()
         .put("flight", "XY{number}")
         .put("kind", post.kind.name)
-        .put("announced_at", november(1 + 7 * post.week, "10:00:00.000"))
+        .put("announced_at", at(:november(1 + 7 * post.week), "10:00:00.000"))
         .finish()
       expect feed.put("/bookings/{reference}/flight-changes/{post.id.name}", change).status() == 204
       last_posted[(booking, post.id.name)] =
@@ -1516,7 +1491,7 @@ test "a call keeps its booking until a post gives another, or null" (posts: [Pos
 test "if two systems post a call at the same time, and one knows its booking, it has that booking" {
   with_center((feed, sue) => {
     bookings = with_key("feed", "bookings")
-    call = leg("ann", "red", february(1, "10:00"), february(1, "10:05"))
+    call = leg("ann", "red", :february(1))
     statuses = simulate(
       only: [],
       () => tasks.all(
@@ -1533,11 +1508,11 @@ test "if two systems post a call at the same time, and one knows its booking, it
 // There's one airline, so everything is shared, and only the roles differ.
 fn set_up_center(name: Str) -> Customer {
   feed = with_key("feed", name)
-  post_call(feed, name, name, "refund", february(1, "10:00"), february(1, "10:04"))
-  transfer = leg(name, name, february(1, "10:04"), february(1, "10:09")).finish()
+  post_call(feed, name, name, "refund", :february(1), "10:00", "10:04")
+  transfer = leg(name, name, :february(1), "10:04", "10:09").finish()
   expect feed.put("/calls/{name}/transfers/t1", transfer).status() == 204
   expect feed.put("/calls/{name}/outcome", `{"outcome":"refused"}`).status() == 204
-  expect cancel_flight(feed, name, february(2, "10:00")).status() == 204
+  expect cancel_flight(feed, name, at(:february(2), "10:00")).status() == 204
 
   (supervisor, agent) = (with_key("supervisor", name), with_key("agent", name))
   expect agent.get("/reports/agents/{name}").status() == 200

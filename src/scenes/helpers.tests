@@ -27,3 +27,33 @@ pub fn with_key(role: Str, name: Str) -> TestClient {
   issued = admin().post("/keys", json.object().put("role", role).put("name", name).finish())
   as_user(name).with_header("authorization", "Bearer {issued.text_at("key")}")
 }
+
+// A day of October or November 2026, or of February or March 2027. A scene begins on the 1st of
+// March just after 09:00, so only the windows of February's and March's calls can be open.
+pub type Day = october(Int) | november(Int) | february(Int) | march(Int)
+
+// `time_of_day` is in UTC, and may leave out its seconds, as "10:00" does.
+pub fn at(day: Day, time_of_day: Str) -> Text {
+  date = match day {
+    :october(number) => "2026-10-{number.zero_pad(2)}"
+    :november(number) => "2026-11-{number.zero_pad(2)}"
+    :february(number) => "2027-02-{number.zero_pad(2)}"
+    :march(number) => "2027-03-{number.zero_pad(2)}"
+  }
+
+  "{date}T{time_of_day}{if time_of_day.size == 5 { ":00" } else { "" }}Z"
+}
+
+// The body of a call or a transfer.
+pub fn leg(agent: Str, team: Str, day: Day, from: Str = "10:00", to: Str = "10:05") -> json.Writer {
+  leg_between(agent, team, at(day, from), at(day, to))
+}
+
+// The same, for a leg that runs into another day, or whose times are oddly written.
+pub fn leg_between(agent: Str, team: Str, started_at: Str, ended_at: Str) -> json.Writer {
+  json.object()
+    .put("agent", agent)
+    .put("team", team)
+    .put("started_at", started_at)
+    .put("ended_at", ended_at)
+}
