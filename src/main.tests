@@ -8,8 +8,10 @@ import server/scenarios { Reply, TestClient, anonymous, as_user, power_loss, sta
 import server/two_worlds
 import ./flights { ChangeKind }
 import ./names { Name }
+import ./scenes/centers { load_three_agents, load_two_teams }
 import ./scenes/helpers {
-  Day, admin, at, leg, leg_between, slow_payments, with_center, with_key, with_server,
+  admin, at, flight_change, leg, leg_between, post, post_call, post_outcome, post_reason,
+  slow_payments, with_center, with_key, with_server,
 }
 
 with scenarios
@@ -46,7 +48,7 @@ test "a call is stored, corrected by posting it again, and kept through a power 
   with_center((feed, sue) => {
     for agent in ["bo", "ann"] {
       call = leg_between(agent, "red", "2027-02-01T11:00:00+01:00", at(:february(1), "10:05"))
-      expect feed.put("/calls/c1", call.put("booking", "abc123").finish()).status() == 204
+      post(feed, "/calls/c1", call.put("booking", "abc123"))
     }
 
     power_loss()
@@ -90,15 +92,14 @@ test "a call that no report could count is refused" {
 
 test "a transfer is part of its call, even if it's posted first, or twice" {
   with_center((feed, sue) => {
-    transfer = leg("bo", "blue", :february(1), "10:05", "10:20").finish()
-    expect feed.put("/calls/c1/transfers/t1", transfer).status() == 204
+    transfer = leg("bo", "blue", :february(1), "10:05", "10:20")
+    post(feed, "/calls/c1/transfers/t1", transfer)
     expect sue.get("/calls/c1").status() == 404
 
-    call = leg("ann", "red", :february(1)).finish()
-    expect feed.put("/calls/c1", call).status() == 204
+    post(feed, "/calls/c1", leg("ann", "red", :february(1)))
     expect sue.get("/calls/c1").int_at("legs.size") == 2
 
-    expect feed.put("/calls/c1/transfers/t1", transfer).status() == 204
+    post(feed, "/calls/c1/transfers/t1", transfer)
     shown = sue.get("/calls/c1")
     expect shown.text_at("agent") == "bo" and shown.text_at("team") == "blue"
     expect shown.int_at("legs.size") == 2 and shown.json_at("minutes") == "20.0"
@@ -114,13 +115,11 @@ test "a call takes 100 transfers, even if they're set aside, and none from the f
     early = leg("bo", "blue", :march(1)).finish()
     expect feed.put("/calls/c1/transfers/t1", early).status() == 400
 
-    transfer = leg("bo", "blue", :february(1), "10:05", until).finish()
-    for n in 1..=100 {
-      expect feed.put("/calls/c1/transfers/t{n}", transfer).status() == 204
-    }
+    transfer = leg("bo", "blue", :february(1), "10:05", until)
+    for n in 1..=100 { post(feed, "/calls/c1/transfers/t{n}", transfer) }
 
-    expect feed.put("/calls/c1/transfers/t101", transfer).status() == 409
-    expect feed.put("/calls/c1/transfers/t100", transfer).status() == 204
+    expect feed.put("/calls/c1/transfers/t101", transfer.finish()).status() == 409
+    post(feed, "/calls/c1/transfers/t100", transfer)
   })
 }
 
@@ -190,7 +189,7 @@ test "an Idempotency-Key keeps a retry from undoing a correction for a day, even
     expect post_part(feed, 2).status() == 204 and post_part(original, 0).status() == 204
 
     correction = feed.with_header("idempotency-key", "correction")
-    expect correction.put("/calls/c1/reason", `{"reason":"seat"}`).status() == 204
+    post_reason(correction, "c1", "seat")
     power_loss()
     start([])
     wait(24h - 1m)
@@ -207,29 +206,13 @@ test "an unknown reason or outcome is refused" {
   })
 }
 
-// Posts a whole call that the red team's Ann took, with its reason.
-fn post_call(
-  feed: TestClient,
-  id: Str,
-  booking: Str,
-  reason: Str,
-  day: Day,
-  from: Str = "10:00",
-  to: Str = "10:05",
-) {
-  call = leg("ann", "red", day, from, to).put("booking", booking).finish()
-  expect feed.put("/calls/{id}", call).status() == 204
-  expect feed.put("/calls/{id}/reason", json.object().put("reason", reason).finish()).status()
-    == 204
-}
-
 test "a booking's calls are chained, and chained again when one is late or corrected" {
   with_center((feed, sue) => {
-    post_call(feed, "c3", "ABC123", "refund", :february(11), "10:00", "10:10")
-    post_call(feed, "c1", "abc123", "refund", :february(1), "10:00", "10:04")
+    post_call(feed, "c3", "ABC123", "refund", :february(11), to: "10:10")
+    post_call(feed, "c1", "abc123", "refund", :february(1), to: "10:04")
     expect sue.get("/bookings/abc123/problems").int_at("problems.size") == 2
 
-    post_call(feed, "c2", "ABC123", "voucher", :february(6), "10:00", "10:01")
+    post_call(feed, "c2", "ABC123", "voucher", :february(6), to: "10:01")
     problem = sue.get("/calls/c3/problem")
     expect problem.text_at("id") == "c1" and problem.int_at("calls.size") == 3
     expect problem.json_at("minutes") == "15.0" and problem.text_at("status") == "resolved"
@@ -237,7 +220,7 @@ test "a booking's calls are chained, and chained again when one is late or corre
     expect problem.text_at("calls.1.verdict") == "called_again"
     expect problem.text_at("calls.2.verdict") == "settled"
 
-    post_call(feed, "c2", "XYZ789", "voucher", :february(6), "10:00", "10:01")
+    post_call(feed, "c2", "XYZ789", "voucher", :february(6), to: "10:01")
     for id in ["c1", "c2", "c3"] { expect sue.get("/calls/{id}/problem").text_at("id") == id }
   })
 }
@@ -256,14 +239,14 @@ test "a booking's problems are listed in the order that they began, whatever the
 
 test "every leg's minutes count for its agent and its problem, even one in the middle of a call" {
   with_center((feed, sue) => {
-    post_call(feed, "c1", "ABC123", "refund", :february(1), "10:00", "10:01")
+    post_call(feed, "c1", "ABC123", "refund", :february(1), to: "10:01")
     for number, (agent, from, to) in [
       ("bo", "10:01", "10:03"),
       ("ann", "10:03", "10:07"),
       ("cy", "10:07", "10:15"),
     ] {
-      transfer = leg(agent, "blue", :february(1), from, to).finish()
-      expect feed.put("/calls/c1/transfers/t{number}", transfer).status() == 204
+      transfer = leg(agent, "blue", :february(1), from, to)
+      post(feed, "/calls/c1/transfers/t{number}", transfer)
     }
 
     expect sue.get("/calls/c1/problem").json_at("minutes") == "15.0"
@@ -286,7 +269,7 @@ test "a problem isn't resolved until the window has passed, whatever the agent r
 
   with_center([setting, payment_setting], (feed, sue) => {
     post_call(feed, "c1", "ABC123", "refund", :march(1), "08:00", "09:00")
-    expect feed.put("/calls/c1/outcome", `{"outcome":"completed"}`).status() == 204
+    post_outcome(feed, "c1", "completed")
 
     wait(days * 24h - 2m)
     expect_only_call_is(sue, resolved: false)
@@ -316,51 +299,19 @@ test "a call with no booking has a problem of its own" {
   })
 }
 
-fn cancel_flight(bookings: TestClient, booking: Str, announced_at: Str) -> Reply {
-  change = json.object()
-    .put("flight", "XY12")
-    .put("kind", "cancellation")
-    .put("announced_at", announced_at)
-  bookings.put("/bookings/{booking}/flight-changes/f1", change.finish())
-}
-
 test "a cancellation that's posted late still starts a new problem, on its own booking" {
   with_center((feed, sue) => {
-    post_call(feed, "c1", "ABC123", "change_flight", :february(1), "10:00", "10:04")
-    post_call(feed, "c2", "ABC123", "rebooking", :february(3), "10:00", "10:10")
-    expect cancel_flight(feed, "ABC1234", at(:february(2), "10:00")).status() == 204
-    expect cancel_flight(feed, "ABC123", "2027-04-01T10:00:00Z").status() == 400
+    post_call(feed, "c1", "ABC123", "change_flight", :february(1), to: "10:04")
+    post_call(feed, "c2", "ABC123", "rebooking", :february(3), to: "10:10")
+    post(feed, "/bookings/ABC1234/flight-changes/f1", flight_change("cancellation", :february(2)))
+    early = flight_change("cancellation", :march(31)).finish()
+    expect feed.put("/bookings/ABC123/flight-changes/f1", early).status() == 400
     expect sue.get("/calls/c2/problem").text_at("id") == "c1"
 
-    expect cancel_flight(feed, "abc123", at(:february(2), "10:00")).status() == 204
+    post(feed, "/bookings/abc123/flight-changes/f1", flight_change("cancellation", :february(2)))
     problem = sue.get("/calls/c2/problem")
     expect problem.text_at("id") == "c2" and problem.text_at("disruption.kind") == "cancellation"
   })
-}
-
-// Red's calls are short, but two of its three customers ring again.
-fn post_february(feed: TestClient) {
-  for number, (day, booking, reason, team, minutes, outcome) in [
-    (1, "A", "refund", "red", 2, "told_to_wait"),
-    (3, "A", "refund", "blue", 10, "completed"),
-    (1, "B", "refund", "red", 2, "told_to_wait"),
-    (2, "B", "voucher", "red", 3, "told_to_wait"),
-    (4, "B", "refund", "blue", 9, "completed"),
-    (2, "C", "refund", "blue", 8, "completed"),
-    (2, "D", "change_flight", "red", 5, "completed"),
-    (5, "D", "rebooking", "blue", 20, "completed"),  // after the cancellation
-    (27, "E", "seat", "blue", 4, "refused"),         // in its window still
-  ] {
-    agent = if team == "red" { "ann" } else { "bo" }
-    call = leg(agent, team, :february(day), "10:00", "10:{minutes.zero_pad(2)}")
-    path = "/calls/c{number}"
-    expect feed.put(path, call.put("booking", booking).finish()).status() == 204
-    expect feed.put("{path}/reason", json.object().put("reason", reason).finish()).status() == 204
-    expect feed.put("{path}/outcome", json.object().put("outcome", outcome).finish()).status()
-      == 204
-  }
-
-  expect cancel_flight(feed, "D", at(:february(4), "18:00")).status() == 204
 }
 
 // The JSON of some fields of one object in a reply, with spaces between.
@@ -370,7 +321,7 @@ fn fields(reply: Reply, object: Str, names: [Str]) -> Text {
 
 test "a supervisor gets each team's figures beside what its problems would predict" {
   with_center((feed, sue) => {
-    post_february(feed)
+    load_two_teams(feed)
     report = sue.get("/reports/teams")
     counts = ["problems", "resolved_first_call", "called_again", "pending", "untracked"]
     rates = ["first_call_resolution_percent", "minutes_per_first_call", "minutes_per_problem"]
@@ -392,7 +343,7 @@ test "a supervisor gets each team's figures beside what its problems would predi
 
 test "a problem is reported whole, in the period in which it began" {
   with_center((feed, sue) => {
-    post_february(feed)
+    load_two_teams(feed)
     shown = ["problems", "minutes_per_problem"]
     expect fields(sue.get("/reports/teams?to=2027-02-01"), "center", shown) == "2 13.0"
     expect fields(sue.get("/reports/teams?from=2027-02-02&to=2027-02-04"), "center", shown)
@@ -407,7 +358,7 @@ test "a problem is reported whole, in the period in which it began" {
 
 test "the answers that lead to another call come first, with what they cost in the end" {
   with_center((feed, sue) => {
-    post_february(feed)
+    load_two_teams(feed)
     report = sue.get("/reports/answers")
     rates = ["outcome", "calls", "called_again_percent", "expected_called_again_percent"]
     minutes = ["minutes_per_call", "minutes_with_later_calls"]
@@ -425,7 +376,7 @@ test "the answers that lead to another call come first, with what they cost in t
 
 test "an agent sees their own figures, and a cancellation isn't held against them" {
   with_center((feed, sue) => {
-    post_february(feed)
+    load_two_teams(feed)
     ann = with_key("agent", "ann")
     own = ann.get("/reports/agents/ann")
     expect own.int_at("calls_handled") == 4 and own.json_at("minutes_handled") == "12.0"
@@ -441,11 +392,6 @@ test "an agent sees their own figures, and a cancellation isn't held against the
   })
 }
 
-// Posts a call that Ann takes on that day in November, from 10:00 to 10:05.
-fn ring(feed: TestClient, id: Str, booking: Str, day: Int, reason: Str = "refund") {
-  post_call(feed, id, booking, reason, :november(day))
-}
-
 // The id and verdict of each of a booking's calls, problem by problem.
 fn verdicts(sue: TestClient, booking: Str) -> List<Text> {
   listed = json.parse(sue.get("/bookings/{booking}/problems").body)
@@ -459,17 +405,16 @@ fn verdicts(sue: TestClient, booking: Str) -> List<Text> {
 
 test "a call that's posted again without its booking stays in its problem, and null clears it" {
   with_center((feed, sue) => {
-    ring(feed, "c1", "A", 2)
-    ring(feed, "c2", "A", 4)
+    post_call(feed, "c1", "A", "refund", :november(2))
+    post_call(feed, "c2", "A", "refund", :november(4))
 
-    longer = leg("ann", "red", :november(4), "10:00", "10:06")
-    without_booking = longer.finish()
-    expect feed.put("/calls/c2", without_booking).status() == 204
+    without_booking = leg("ann", "red", :november(4), "10:00", "10:06")
+    post(feed, "/calls/c2", without_booking)
     expect verdicts(sue, "A") == ["c1 called_again, c2 settled"]
     expect sue.get("/calls/c1/problem").json_at("minutes") == "11.0"
 
-    for body in [longer.raw("booking", "null").finish(), without_booking] {
-      expect feed.put("/calls/c2", body).status() == 204
+    for body in [without_booking.raw("booking", "null"), without_booking] {
+      post(feed, "/calls/c2", body)
       expect verdicts(sue, "A") == ["c1 settled"]
       expect sue.get("/calls/c2/problem").text_at("calls.0.verdict") == "untracked"
     }
@@ -478,10 +423,10 @@ test "a call that's posted again without its booking stays in its problem, and n
 
 test "a cancellation that's announced up to 30 minutes after a call began has prompted it" {
   with_center((feed, sue) => {
-    ring(feed, "d1", "B", 2, "change_flight")
-    ring(feed, "d2", "B", 4, "rebooking")
+    post_call(feed, "d1", "B", "change_flight", :november(2))
+    post_call(feed, "d2", "B", "rebooking", :november(4))
     for time in ["10:01:00", "10:30:00"] {
-      expect cancel_flight(feed, "B", at(:november(4), time)).status() == 204
+      post(feed, "/bookings/B/flight-changes/f1", flight_change("cancellation", :november(4), time))
       expect verdicts(sue, "B") == ["d1 settled", "d2 settled"]
       expect sue.get("/calls/d1/problem").json_at("disruption") == "null"
       expect sue.get("/calls/d2/problem").text_at("disruption.announced_at")
@@ -494,11 +439,7 @@ test "a cancellation that's announced up to 30 minutes after a call began has pr
       ("diversion", "10:01:00"),
       ("schedule_change", "10:01:00"),
     ] {
-      change = json.object()
-        .put("flight", "XY12")
-        .put("kind", kind)
-        .put("announced_at", at(:november(4), time))
-      expect feed.put("/bookings/B/flight-changes/f1", change.finish()).status() == 204
+      post(feed, "/bookings/B/flight-changes/f1", flight_change(kind, :november(4), time))
       expect verdicts(sue, "B") == ["d1 called_again, d2 settled"]
     }
   })
@@ -506,9 +447,13 @@ test "a cancellation that's announced up to 30 minutes after a call began has pr
 
 test "a cancellation just after the first of two calls began is the disruption of both problems" {
   with_center((feed, sue) => {
-    ring(feed, "d1", "B", 2, "change_flight")
-    ring(feed, "d2", "B", 4, "rebooking")
-    expect cancel_flight(feed, "B", at(:november(2), "10:20")).status() == 204
+    post_call(feed, "d1", "B", "change_flight", :november(2))
+    post_call(feed, "d2", "B", "rebooking", :november(4))
+    post(
+      feed,
+      "/bookings/B/flight-changes/f1",
+      flight_change("cancellation", :november(2), "10:20"),
+    )
     expect verdicts(sue, "B") == ["d1 settled", "d2 settled"]
 
     (report, kind) = (sue.get("/reports/teams"), ["reason", "after_disruption", "problems"])
@@ -519,16 +464,14 @@ test "a cancellation just after the first of two calls began is the disruption o
 
 // Ten customers ring on the 2nd. Red completes six calls, and hands h0 to h3 to Cy of blue, who
 // tells those customers to wait. Two of them ring again.
-fn post_hard_refunds(feed: TestClient) {
-  to_cy = leg("cy", "blue", :november(2), "10:05", "10:15").finish()
+fn load_hard_refunds(feed: TestClient) {
   for number in 0..12 {
-    ring(feed, "h{number}", "B{number % 10}", if number < 10 { 2 } else { 4 })
+    (id, day) = ("h{number}", if number < 10 { 2 } else { 4 })
+    outcome = if number < 4 { "told_to_wait" } else { "completed" }
+    post_call(feed, id, "B{number % 10}", "refund", :november(day), outcome: outcome)
     if number < 4 {
-      expect feed.put("/calls/h{number}/transfers/t1", to_cy).status() == 204
+      post(feed, "/calls/{id}/transfers/t1", leg("cy", "blue", :november(2), "10:05", "10:15"))
     }
-
-    outcome = json.object().put("outcome", if number < 4 { "told_to_wait" } else { "completed" })
-    expect feed.put("/calls/h{number}/outcome", outcome.finish()).status() == 204
   }
 }
 
@@ -538,7 +481,7 @@ const resolution: List<Str> = [
 
 test "a team that's handed the hard calls is compared with other calls that were handed over" {
   with_center((feed, sue) => {
-    post_hard_refunds(feed)
+    load_hard_refunds(feed)
     report = sue.get("/reports/teams")
     shown = resolution + ["minutes_per_problem", "expected_minutes_per_problem"]
     expect fields(report, "teams.0", shown) == `"blue" 50.0 50.0 17.5 17.5`
@@ -557,9 +500,9 @@ test "a team that's handed the hard calls is compared with other calls that were
 
 test "a call that comes back to its first team wasn't handed over" {
   with_center((feed, sue) => {
-    post_hard_refunds(feed)
-    to_bo = leg("bo", "red", :november(2), "10:15", "10:20").finish()
-    expect feed.put("/calls/h0/transfers/t2", to_bo).status() == 204
+    load_hard_refunds(feed)
+    to_bo = leg("bo", "red", :november(2), "10:15", "10:20")
+    post(feed, "/calls/h0/transfers/t2", to_bo)
 
     report = sue.get("/reports/teams")
     expect fields(report, "teams.0", resolution) == `"blue" 66.7 66.7`
@@ -572,16 +515,12 @@ test "a call that comes back to its first team wasn't handed over" {
 test "a transfer that's dated weeks from its call is set aside, until the call is corrected" {
   arrives_first = each(true, false)
   with_center((feed, sue) => {
-    to_cy = leg("cy", "blue", :november(22), "10:00", "10:10").finish()
-    if arrives_first {
-      expect feed.put("/calls/e1/transfers/t", to_cy).status() == 204
-    }
+    to_cy = leg("cy", "blue", :november(22), "10:00", "10:10")
+    if arrives_first { post(feed, "/calls/e1/transfers/t", to_cy) }
 
-    ring(feed, "e1", "C", 2)
-    ring(feed, "e2", "C", 17)
-    if not arrives_first {
-      expect feed.put("/calls/e1/transfers/t", to_cy).status() == 204
-    }
+    post_call(feed, "e1", "C", "refund", :november(2))
+    post_call(feed, "e2", "C", "refund", :november(17))
+    if not arrives_first { post(feed, "/calls/e1/transfers/t", to_cy) }
 
     expect verdicts(sue, "C") == ["e1 settled", "e2 settled"]
     set_aside = `[{"id":"t","agent":"cy","team":"blue",`
@@ -600,7 +539,7 @@ test "a transfer that's dated weeks from its call is set aside, until the call i
     expect own.int_at("calls_handled") == 0 and own.json_at("minutes_handled") == "0.0"
 
     moved = leg("ann", "red", :november(22), "09:55", "10:00")
-    expect feed.put("/calls/e1", moved.finish()).status() == 204
+    post(feed, "/calls/e1", moved)
     shown = sue.get("/calls/e1")
     expect shown.text_at("agent") == "cy" and shown.json_at("minutes") == "15.0"
     expect shown.json_at("set_aside") == "[]"
@@ -610,15 +549,15 @@ test "a transfer that's dated weeks from its call is set aside, until the call i
 
 test "a transfer is part of its call if it begins within 24 hours of it, before or after" {
   with_center((feed, sue) => {
-    ring(feed, "e1", "C", 2)
+    post_call(feed, "e1", "C", "refund", :november(2))
     for (day, from, to, agent, minutes, set_aside) in [
       (3, "10:00:01", "10:10:01", "ann", "5.0", 1),
       (3, "10:00:00", "10:10:00", "cy", "15.0", 0),
       (1, "09:59:59", "10:09:59", "ann", "5.0", 1),
       (1, "10:00:00", "10:10:00", "ann", "15.0", 0),
     ] {
-      to_cy = leg("cy", "blue", :november(day), from, to).finish()
-      expect feed.put("/calls/e1/transfers/t", to_cy).status() == 204
+      to_cy = leg("cy", "blue", :november(day), from, to)
+      post(feed, "/calls/e1/transfers/t", to_cy)
       shown = sue.get("/calls/e1")
       expect shown.text_at("agent") == agent and shown.json_at("minutes") == minutes
       expect shown.int_at("set_aside.size") == set_aside
@@ -626,41 +565,9 @@ test "a transfer is part of its call if it begins within 24 hours of it, before 
   })
 }
 
-// The ticket's nine calls. Each begins at 10:00 on a day in November, with a leg of five minutes.
-fn post_nine_calls(feed: TestClient) {
-  for (id, booking, day, agent, team, reason, outcome) in [
-    ("a1", "A", 2, "ann", "red", "refund", "told_to_wait"),
-    ("a2", "A", 4, "bo", "blue", "voucher", "told_to_wait"),
-    ("a3", "A", 6, "ann", "red", "refund", "completed"),
-    ("b1", "B", 2, "cy", "red", "refund", "completed"),
-    ("c1", "C", 3, "ann", "red", "change_flight", "explained"),
-    ("c2", "C", 5, "bo", "blue", "rebooking", "completed"),
-    ("e1", "E", 5, "ann", "red", "refund", "refused"),
-    ("f1", "F", 7, "ann", "blue", "refund", "completed"),
-  ] {
-    call = leg(agent, team, :november(day)).put("booking", booking)
-    post_all(feed, [
-      ("/calls/{id}", call),
-      ("/calls/{id}/reason", json.object().put("reason", reason)),
-      ("/calls/{id}/outcome", json.object().put("outcome", outcome)),
-    ])
-  }
-
-  post_all(feed, [
-    ("/calls/d1", leg("ann", "red", :november(3))),
-    ("/calls/e1/transfers/t1", leg("bo", "blue", :november(5), "10:05", "10:15")),
-  ])
-
-  expect cancel_flight(feed, "C", at(:november(4), "10:00")).status() == 204
-}
-
-fn post_all(feed: TestClient, posts: [(Text, json.Writer)]) {
-  for (path, body) in posts { expect feed.put(path, body.finish()).status() == 204 }
-}
-
 test "each team's agents are compared with the whole center, even if one team is asked for" {
   with_center((feed, sue) => {
-    post_nine_calls(feed)
+    load_three_agents(feed)
     report = sue.get("/reports/agents")
     shown = ["agent", "problems"] + resolution
     expect List.filled_by(report.int_at("agents.size"), i => fields(report, "agents.{i}", shown))
@@ -687,7 +594,7 @@ test "each team's agents are compared with the whole center, even if one team is
 
 test "a team's name is decoded from the query" {
   with_center((feed, sue) => {
-    post_all(feed, [("/calls/c1", leg("ann", "é & a+b=c?", :november(2)))])
+    post(feed, "/calls/c1", leg("ann", "é & a+b=c?", :november(2)))
     for query in ["team=%C3%A9+%26+a%2Bb%3Dc%3F", "&t%65am=%c3%a9%20%26%20a%2bb=c?&"] {
       expect sue.get("/reports/agents?{query}").int_at("agents.size") == 1
     }
@@ -701,7 +608,7 @@ fn ids(page: Reply) -> Text {
 
 test "the period's calls are listed newest first, each with what came of it" {
   with_center((feed, sue) => {
-    post_nine_calls(feed)
+    load_three_agents(feed)
     listed = sue.get("/reports/calls")
     expect listed.int_at("total") == 9 and listed.json_at("next") == "null"
     expect ids(listed) == "f1 a3 c2 e1 a2 c1 d1 a1 b1"
@@ -723,7 +630,7 @@ test "the period's calls are listed newest first, each with what came of it" {
 
 test "filters and periods choose rows, and don't change what a row says" {
   with_center((feed, sue) => {
-    post_nine_calls(feed)
+    load_three_agents(feed)
     for (query, wanted) in [
       ("team=red&first=true", "c1 d1 a1 b1"),
       ("outcome=told_to_wait&verdict=called_again", "a2 a1"),
@@ -750,15 +657,13 @@ test "filters and periods choose rows, and don't change what a row says" {
 
 test "paging goes on from where it was, after a correction, new posts and a restart" {
   with_center((feed, sue) => {
-    post_nine_calls(feed)
+    load_three_agents(feed)
     var page = sue.get("/reports/calls?limit=3")
     expect ids(page) == "f1 a3 c2" and page.int_at("total") == 9
 
-    post_all(feed, [
-      ("/calls/c2", leg("bo", "blue", :november(9))),
-      ("/calls/z", leg("ann", "red", :november(8))),
-      ("/calls/y", leg("ann", "red", :november(1))),
-    ])
+    post(feed, "/calls/c2", leg("bo", "blue", :november(9)))
+    post(feed, "/calls/z", leg("ann", "red", :november(8)))
+    post(feed, "/calls/y", leg("ann", "red", :november(1)))
 
     power_loss()
     start([])
@@ -774,13 +679,13 @@ test "paging goes on from where it was, after a correction, new posts and a rest
 
 test "paging neither skips nor repeats a call while others are being posted" {
   with_center((feed, sue) => {
-    post_nine_calls(feed)
+    load_three_agents(feed)
     (shown, _) = simulate(
       only: [],
       () => tasks.all(
         () => ids_on_all_pages(sue, "/reports/calls?limit=2"),
         () => for day in 2..8 {
-          post_all(feed, [("/calls/b{day}", leg("di", "red", :november(day)))])
+          post(feed, "/calls/b{day}", leg("di", "red", :november(day)))
         },
       ),
     )
@@ -804,7 +709,7 @@ test "paging tells apart calls that began a microsecond apart" {
   with_center((feed, sue) => {
     for (id, micros) in [("a", 1), ("B", 2), ("a@b", 2), ("c", 3)] {
       call = leg("ann", "red", :november(2), "10:00:00.00000{micros}", "10:05")
-      post_all(feed, [("/calls/{id}", call)])
+      post(feed, "/calls/{id}", call)
     }
 
     expect ids_on_all_pages(sue, "/reports/calls?limit=1") == ["c", "B", "a@b", "a"]
@@ -813,13 +718,9 @@ test "paging tells apart calls that began a microsecond apart" {
 
 test "a customer who rang again shows at once, while the verdict is pending" {
   with_center((feed, sue) => {
-    post_nine_calls(feed)
+    load_three_agents(feed)
     for (id, agent, hour) in [("g1", "ann", 7), ("g2", "cy", 8)] {
-      call = leg(agent, "red", :march(1), "0{hour}:00", "0{hour}:05")
-      post_all(feed, [
-        ("/calls/{id}", call.put("booking", "G")),
-        ("/calls/{id}/reason", json.object().put("reason", "seat")),
-      ])
+      post_call(feed, id, "G", "seat", :march(1), "0{hour}:00", "0{hour}:05", agent)
     }
 
     listed = sue.get("/reports/calls?verdict=pending&rang_again=true")
@@ -833,7 +734,7 @@ test "a customer who rang again shows at once, while the verdict is pending" {
 test "an agent's list has the calls that they answer for, and nothing of anyone else's" {
   with_center((feed, sue) => {
     ann = with_key("agent", "ann")
-    post_nine_calls(feed)
+    load_three_agents(feed)
     path = "/reports/agents/ann/calls"
     own = ann.get(path)
     expect own.int_at("total") == 5 and ids(own) == "f1 a3 c1 d1 a1"
@@ -848,10 +749,8 @@ test "an agent's list has the calls that they answer for, and nothing of anyone 
 
     expect ids_on_all_pages(ann, "{path}?team=red&limit=1").join(" ") == "a3 c1 d1 a1"
 
-    post_all(feed, [
-      ("/calls/a2", leg("di", "blue", :november(4), "10:00", "10:09")),
-      ("/calls/a2/outcome", json.object().put("outcome", "refused")),
-    ])
+    post(feed, "/calls/a2", leg("di", "blue", :november(4), "10:00", "10:09"))
+    post_outcome(feed, "a2", "refused")
 
     expect ann.get(path).body == own.body
     expect sue.get(path).body == own.body
@@ -860,13 +759,6 @@ test "an agent's list has the calls that they answer for, and nothing of anyone 
 
 fn expect_refused(reply: Reply, parameter: Str) {
   expect reply.status() == 400 and reply.text_at("message").starts_with("{parameter}: ")
-}
-
-// Posts five-minute calls, each an id, a reason and a day. An id's letter is the call's booking.
-fn post_october(feed: TestClient, calls: [(Str, Str, Int)]) {
-  for (id, reason, day) in calls {
-    post_call(feed, id, id.first_bytes(1), reason, :october(day))
-  }
 }
 
 // The booking's problems, each as its calls' ids, such as "a1 a2".
@@ -878,12 +770,9 @@ fn problems_on(sue: TestClient, booking: Str) -> List<Text> {
   })
 }
 
-fn post_late_refund(feed: TestClient) {
-  post_october(feed, [("a1", "refund", 1), ("a2", "refund", 13)])
-  post_all(feed, [
-    ("/calls/a1/outcome", json.object().put("outcome", "told_to_wait")),
-    ("/calls/a2/outcome", json.object().put("outcome", "completed")),
-  ])
+fn load_late_refund(feed: TestClient) {
+  post_call(feed, "a1", "a", "refund", :october(1), outcome: "told_to_wait")
+  post_call(feed, "a2", "a", "refund", :october(13), outcome: "completed")
 }
 
 fn expect_late_refund_is_linked(sue: TestClient) {
@@ -906,14 +795,14 @@ fn expect_late_refund_is_linked(sue: TestClient) {
 
 test "a customer who rings twelve days later about a refund is ringing again" {
   with_center(slow_payments, (feed, sue) => {
-    post_late_refund(feed)
+    load_late_refund(feed)
     expect_late_refund_is_linked(sue)
   })
 }
 
 test "the payment window applies to calls that are already stored" {
   with_center((feed, sue) => {
-    post_late_refund(feed)
+    load_late_refund(feed)
     expect problems_on(sue, "a") == ["a1", "a2"]
     expect ids(sue.get("/reports/calls?verdict=settled")) == "a2 a1"
 
@@ -924,7 +813,7 @@ test "the payment window applies to calls that are already stored" {
 
 test "the very last moment of the payment window counts" {
   with_center(slow_payments, (feed, sue) => {
-    post_october(feed, [("b1", "cancel_booking", 1)])
+    post_call(feed, "b1", "b", "cancel_booking", :october(1))
     post_call(feed, "b2", "b", "refund", :october(22), "10:05", "10:10")
     expect problems_on(sue, "b") == ["b1 b2"]
 
@@ -935,25 +824,25 @@ test "the very last moment of the payment window counts" {
 
 test "it's the earlier call that has to be a payment call" {
   with_center(slow_payments, (feed, sue) => {
-    post_october(feed, [("c1", "voucher", 1), ("c2", "refund", 13)])
+    post_call(feed, "c1", "c", "voucher", :october(1))
+    post_call(feed, "c2", "c", "refund", :october(13))
     expect problems_on(sue, "c") == ["c1", "c2"]
 
-    expect feed.put("/calls/c1/reason", `{"reason":"wrong_charge"}`).status() == 204
+    post_reason(feed, "c1", "wrong_charge")
     expect problems_on(sue, "c") == ["c1 c2"]
 
-    post_october(feed, [("d1", "compensation", 1), ("d2", "voucher", 13)])
+    post_call(feed, "d1", "d", "compensation", :october(1))
+    post_call(feed, "d2", "d", "voucher", :october(13))
     expect problems_on(sue, "d") == ["d1 d2"]
   })
 }
 
 test "a payment call reaches past the calls in between, which don't take on its window" {
   with_center(slow_payments, (feed, sue) => {
-    post_october(feed, [
-      ("e1", "refund", 1),
-      ("e2", "voucher", 3),
-      ("e3", "voucher", 20),
-      ("e4", "voucher", 29),
-    ])
+    post_call(feed, "e1", "e", "refund", :october(1))
+    post_call(feed, "e2", "e", "voucher", :october(3))
+    post_call(feed, "e3", "e", "voucher", :october(20))
+    post_call(feed, "e4", "e", "voucher", :october(29))
     expect problems_on(sue, "e") == ["e1 e2 e3", "e4"]
     expect sue.get("/calls/e1/problem").json_at("minutes") == "15.0"
   })
@@ -961,13 +850,9 @@ test "a payment call reaches past the calls in between, which don't take on its 
 
 test "a voucher call isn't blamed for a call that only an earlier refund's window reaches" {
   with_center(slow_payments, (feed, sue) => {
-    post_october(feed, [("a1", "refund", 1), ("a2", "voucher", 3), ("a3", "refund", 20)])
-    post_all(feed, [
-      ("/calls/a2", leg("bo", "red", :october(3))),
-      ("/calls/a1/outcome", json.object().put("outcome", "told_to_wait")),
-      ("/calls/a2/outcome", json.object().put("outcome", "completed")),
-      ("/calls/a3/outcome", json.object().put("outcome", "explained")),
-    ])
+    post_call(feed, "a1", "a", "refund", :october(1), outcome: "told_to_wait")
+    post_call(feed, "a2", "a", "voucher", :october(3), agent: "bo", outcome: "completed")
+    post_call(feed, "a3", "a", "refund", :october(20), outcome: "explained")
 
     expect verdicts(sue, "A") == ["a1 called_again, a2 settled, a3 settled"]
     expect fields(sue.get("/bookings/A/problems"), "problems.0", ["status", "minutes"])
@@ -1008,9 +893,10 @@ test "a transfer that never connected is set aside, until it's corrected" {
   arrives_first = each(true, false)
   with_center(slow_payments, (feed, sue) => {
     (path, dropped) = ("/calls/c1/transfers/t1", leg("bo", "blue", :october(1), "10:05", "10:05"))
-    if arrives_first { post_all(feed, [(path, dropped)]) }
-    post_october(feed, [("c1", "refund", 1), ("c2", "refund", 2)])
-    if not arrives_first { post_all(feed, [(path, dropped)]) }
+    if arrives_first { post(feed, path, dropped) }
+    post_call(feed, "c1", "c", "refund", :october(1))
+    post_call(feed, "c2", "c", "refund", :october(2))
+    if not arrives_first { post(feed, path, dropped) }
     power_loss()
     start([])
 
@@ -1023,7 +909,7 @@ test "a transfer that never connected is set aside, until it's corrected" {
     report = sue.get("/reports/teams")
     expect report.int_at("teams.size") == 1 and report.text_at("teams.0.team") == "red"
 
-    post_all(feed, [(path, leg("bo", "blue", :october(1), "10:05", "10:05:01"))])
+    post(feed, path, leg("bo", "blue", :october(1), "10:05", "10:05:01"))
     expect fields(sue.get("/reports/calls"), "calls.1", row) == `"c1" "bo" "called_again" true`
     expect sue.get("/calls/c1").json_at("set_aside") == "[]"
   })
@@ -1031,8 +917,8 @@ test "a transfer that never connected is set aside, until it's corrected" {
 
 test "a first leg of no length is still a call, though a transfer of none is set aside" {
   with_center(slow_payments, (feed, sue) => {
-    post_call(feed, "d1", "D", "seat", :october(1), "10:00", "10:00")
-    post_all(feed, [("/calls/d1/transfers/t1", leg("bo", "blue", :october(1), "10:02", "10:02"))])
+    post_call(feed, "d1", "D", "seat", :october(1), to: "10:00")
+    post(feed, "/calls/d1/transfers/t1", leg("bo", "blue", :october(1), "10:02", "10:02"))
 
     shown = ["agent", "minutes", "verdict", "set_aside.0.id"]
     expect fields(sue.get("/calls/d1/problem"), "calls.0", shown) == `"ann" 0.0 "settled" "t1"`
@@ -1041,25 +927,20 @@ test "a first leg of no length is still a call, though a transfer of none is set
 
 test "a payment call doesn't chain calls about something else" {
   with_center(slow_payments, (feed, sue) => {
-    post_october(feed, [("f1", "refund", 1), ("f2", "seat", 2), ("f3", "seat", 13)])
+    post_call(feed, "f1", "f", "refund", :october(1))
+    post_call(feed, "f2", "f", "seat", :october(2))
+    post_call(feed, "f3", "f", "seat", :october(13))
     expect problems_on(sue, "f") == ["f1", "f2", "f3"]
   })
 }
 
 test "a disruption marks a payment call's problem for no longer than any other" {
   with_center(slow_payments, (feed, sue) => {
-    change = json.object().put("flight", "XY12").put("kind", "schedule_change")
-    post_all(feed, [
-      ("/bookings/G/flight-changes/f1", change.put("announced_at", at(:october(1), "10:00"))),
-    ])
-    post_october(feed, [("g1", "refund", 11)])
+    post(feed, "/bookings/G/flight-changes/f1", flight_change("schedule_change", :october(1)))
+    post_call(feed, "g1", "g", "refund", :october(11))
     expect sue.get("/calls/g1/problem").json_at("disruption") == "null"
     expect sue.get("/reports/calls").json_at("calls.0.after_disruption") == "false"
   })
-}
-
-fn flight_change(kind: Str, announced_at: Str) -> json.Writer {
-  json.object().put("flight", "XY12").put("kind", kind).put("announced_at", announced_at)
 }
 
 // The id and kind of each of a booking's flight changes.
@@ -1070,9 +951,10 @@ fn changes_on(sue: TestClient, booking: Str) -> List<Text> {
 
 test "a booking's flight changes show why two calls weren't linked" {
   with_center(slow_payments, (feed, sue) => {
-    (path, fourth) = ("/bookings/E/flight-changes", at(:october(4), "10:00"))
-    post_october(feed, [("e1", "refund", 1), ("e2", "refund", 13)])
-    post_all(feed, [("{path}/x2", flight_change("schedule_change", fourth))])
+    path = "/bookings/E/flight-changes"
+    post_call(feed, "e1", "e", "refund", :october(1))
+    post_call(feed, "e2", "e", "refund", :october(13))
+    post(feed, "{path}/x2", flight_change("schedule_change", :october(4)))
 
     shown = sue.get("/bookings/E/problems")
     expect problems_on(sue, "E") == ["e1", "e2"]
@@ -1081,16 +963,14 @@ test "a booking's flight changes show why two calls weren't linked" {
       == `[{"id":"x2","flight":"XY12","kind":"schedule_change",`
         + `"announced_at":"2026-10-04T10:00:00.000Z"}]`
 
-    post_all(feed, [
-      ("{path}/x1", flight_change("requested", fourth)),
-      ("{path}/x3", flight_change("requested", at(:october(2), "10:00"))),
-    ])
+    post(feed, "{path}/x1", flight_change("requested", :october(4)))
+    post(feed, "{path}/x3", flight_change("requested", :october(2)))
 
     for booking in ["E", "e"] {
       expect changes_on(sue, booking) == ["x3 requested", "x1 requested", "x2 schedule_change"]
     }
 
-    post_all(feed, [("{path}/x2", flight_change("requested", fourth))])
+    post(feed, "{path}/x2", flight_change("requested", :october(4)))
     expect changes_on(sue, "E") == ["x3 requested", "x1 requested", "x2 requested"]
     expect problems_on(sue, "E") == ["e1 e2"]
   })
@@ -1098,7 +978,7 @@ test "a booking's flight changes show why two calls weren't linked" {
 
 test "a booking with no calls still shows its flight changes, and only to a supervisor" {
   with_center(slow_payments, (feed, sue) => {
-    expect cancel_flight(feed, "F", at(:october(1), "10:00")).status() == 204
+    post(feed, "/bookings/F/flight-changes/f1", flight_change("cancellation", :october(1)))
     expect problems_on(sue, "F").is_empty() and changes_on(sue, "F") == ["f1 cancellation"]
     expect sue.get("/bookings/G/problems").body == `{"problems":[],"flight_changes":[]}`
 
@@ -1211,7 +1091,7 @@ test "no report ignores a parameter, whether it's another report's or is made up
   })
 }
 
-// Something about Bo that's none of Ann's business. In `post_february` he took c1, which followed
+// Something about Bo that's none of Ann's business. In `load_two_teams` he took c1, which followed
 // up her c0, and c5, which was for the same reason as hers.
 type Secret =
   | takes_another_call
@@ -1230,7 +1110,10 @@ fn post_secret(feed: TestClient, secret: Secret) -> Reply {
     :talks_for_longer => ("c5", "C", "bo", 2, "10:50")
     :was_someone_else => ("c1", "A", "cy", 3, "10:10")
     :gives_another_answer => return feed.put("/calls/c1/outcome", `{"outcome":"refused"}`)
-    :has_a_flight_canceled => return cancel_flight(feed, "C", at(:february(1), "10:00"))
+    :has_a_flight_canceled => {
+      change = flight_change("cancellation", :february(1))
+      return feed.put("/bookings/C/flight-changes/f1", change.finish())
+    }
   }
 
   call = leg(agent, "green", :february(day), "10:00", until)
@@ -1245,9 +1128,9 @@ test "nothing that an agent can ask for gives away another agent's figures" {
     worlds => {
       (feed, sue, ann) =
         (with_key("feed", "phones"), with_key("supervisor", "sue"), with_key("agent", "ann"))
-      post_february(feed)
-      expect feed.put("/calls/extra/reason", `{"reason":"refund"}`).status() == 204
-      expect feed.put("/calls/other_topic/reason", `{"reason":"seat"}`).status() == 204
+      load_two_teams(feed)
+      post_reason(feed, "extra", "refund")
+      post_reason(feed, "other_topic", "seat")
       _ = worlds.secretly(
         owner: sue,
         outsiders: [ann, anonymous()],
@@ -1270,9 +1153,9 @@ test "nothing that an agent can ask for gives away another agent's figures" {
 test "each role can use its own routes, and no others" {
   with_server(() => {
     feed = with_key("feed", "phones")
-    post_february(feed)
+    load_two_teams(feed)
     call = leg("ann", "red", :february(1)).finish()
-    change = `{"flight":"XY12","kind":"delay","announced_at":"2027-02-01T10:00:00Z"}`
+    change = flight_change("delay", :february(1)).finish()
 
     // The feed that's named "bo" shows that a name is not enough to see Bo's figures.
     callers = [
@@ -1350,10 +1233,7 @@ fn Stories.posts(self) -> List<(Text, Text)> {
   }
 
   for number, (week, kind) in @changes {
-    change = json.object()
-      .put("flight", "XY{number}")
-      .put("kind", kind.name)
-      .put("announced_at", at(:february(2 + 7 * week), "10:00"))
+    change = flight_change(kind.name, :february(2 + 7 * week), flight: "XY{number}")
     posts.push(("/bookings/{Trip.all[number / 2].name}/flight-changes/f{number}", change.finish()))
   }
 
@@ -1424,20 +1304,16 @@ test "a booking shows each of its own flight changes once, as last posted, in or
   has_call: Bool,
 ) {
   with_center((feed, sue) => {
-    if has_call { ring(feed, "c1", "A", 10) }
+    if has_call { post_call(feed, "c1", "A", "refund", :november(10)) }
 
     var last_posted = Map<(Text, Text), (Week, Text)>()
-    for number, post in posts {
-      booking: Text = if post.is_longer { "ab" } else { "a" }
-      reference = if post.in_capitals { booking.upper_ascii() } else { booking }
-      change = json.object()
-        .put("flight", "XY{number}")
-        .put("kind", post.kind.name)
-        .put("announced_at", at(:november(1 + 7 * post.week), "10:00:00.000"))
-        .finish()
-      expect feed.put("/bookings/{reference}/flight-changes/{post.id.name}", change).status() == 204
-      last_posted[(booking, post.id.name)] =
-        (post.week, "\{\"id\":\"{post.id.name}\",{change[1..]}")
+    for number, it in posts {
+      booking: Text = if it.is_longer { "ab" } else { "a" }
+      reference = if it.in_capitals { booking.upper_ascii() } else { booking }
+      change = flight_change(it.kind.name, :november(1 + 7 * it.week), "10:00:00.000", "XY{number}")
+      post(feed, "/bookings/{reference}/flight-changes/{it.id.name}", change)
+      last_posted[(booking, it.id.name)] =
+        (it.week, "\{\"id\":\"{it.id.name}\",{change.finish()[1..]}")
     }
 
     for booking in ["a", "ab"] {
@@ -1459,8 +1335,8 @@ test "a call keeps its booking until a post gives another, or null" (posts: [Pos
     expect post_part(feed, 2).status() == 204
 
     var on: Trip? = none
-    for post in posts {
-      reply = match post {
+    for next in posts {
+      reply = match next {
         :another_part(part) => post_part(feed, part)
         :no_booking(stint) => feed.put("/calls/c1", stint.leg(1, 0).finish())
         :null_booking(stint) => {
@@ -1481,7 +1357,7 @@ test "a call keeps its booking until a post gives another, or null" (posts: [Pos
       }
 
       // The rest of the post replaces what was there.
-      if post is :no_booking(stint) | :null_booking(stint) | :booking(stint, _) {
+      if next is :no_booking(stint) | :null_booking(stint) | :booking(stint, _) {
         expect shown.json_at("legs.0") == stint.leg(1, 0).finish().replace(":00Z", ":00.000Z")
       }
     }
@@ -1508,11 +1384,11 @@ test "if two systems post a call at the same time, and one knows its booking, it
 // There's one airline, so everything is shared, and only the roles differ.
 fn set_up_center(name: Str) -> Customer {
   feed = with_key("feed", name)
-  post_call(feed, name, name, "refund", :february(1), "10:00", "10:04")
-  transfer = leg(name, name, :february(1), "10:04", "10:09").finish()
-  expect feed.put("/calls/{name}/transfers/t1", transfer).status() == 204
-  expect feed.put("/calls/{name}/outcome", `{"outcome":"refused"}`).status() == 204
-  expect cancel_flight(feed, name, at(:february(2), "10:00")).status() == 204
+  post_call(feed, name, name, "refund", :february(1), to: "10:04")
+  transfer = leg(name, name, :february(1), "10:04", "10:09")
+  post(feed, "/calls/{name}/transfers/t1", transfer)
+  post_outcome(feed, name, "refused")
+  post(feed, "/bookings/{name}/flight-changes/f1", flight_change("cancellation", :february(2)))
 
   (supervisor, agent) = (with_key("supervisor", name), with_key("agent", name))
   expect agent.get("/reports/agents/{name}").status() == 200

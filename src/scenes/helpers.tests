@@ -57,3 +57,44 @@ pub fn leg_between(agent: Str, team: Str, started_at: Str, ended_at: Str) -> jso
     .put("started_at", started_at)
     .put("ended_at", ended_at)
 }
+
+// The body of a flight change that's announced at that time.
+pub fn flight_change(
+  kind: Str,
+  day: Day,
+  time_of_day: Str = "10:00",
+  flight: Str = "XY12",
+) -> json.Writer {
+  json.object().put("flight", flight).put("kind", kind).put("announced_at", at(day, time_of_day))
+}
+
+// Sends a post that has to be accepted.
+pub fn post(feed: TestClient, path: Str, body: json.Writer) {
+  expect feed.put(path, body.finish()).status() == 204
+}
+
+pub fn post_reason(feed: TestClient, id: Str, reason: Str) {
+  post(feed, "/calls/{id}/reason", json.object().put("reason", reason))
+}
+
+pub fn post_outcome(feed: TestClient, id: Str, outcome: Str) {
+  post(feed, "/calls/{id}/outcome", json.object().put("outcome", outcome))
+}
+
+// Posts a call's first leg, its reason and any outcome.
+pub fn post_call(
+  feed: TestClient,
+  id: Str,
+  booking: Str,
+  reason: Str,
+  day: Day,
+  from: Str = "10:00",
+  to: Str = "10:05",
+  agent: Str = "ann",
+  team: Str = "red",
+  outcome: Str? = none,
+) {
+  post(feed, "/calls/{id}", leg(agent, team, day, from, to).put("booking", booking))
+  post_reason(feed, id, reason)
+  if outcome is some(given) { post_outcome(feed, id, given) }
+}
