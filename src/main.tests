@@ -10,8 +10,8 @@ import ./flights { ChangeKind }
 import ./names { Name }
 import ./scenes/centers { load_three_agents, load_two_teams }
 import ./scenes/helpers {
-  admin, at, flight_change, leg, leg_between, post, post_call, post_outcome, post_reason,
-  slow_payments, with_center, with_key, with_server,
+  admin, at, fields, flight_change, ids, leg, leg_between, post, post_call, post_outcome,
+  post_reason, slow_payments, verdicts, with_center, with_key, with_server,
 }
 
 with scenarios
@@ -314,11 +314,6 @@ test "a cancellation that's posted late still starts a new problem, on its own b
   })
 }
 
-// The JSON of some fields of one object in a reply, with spaces between.
-fn fields(reply: Reply, object: Str, names: [Str]) -> Text {
-  names.map(name => reply.json_at("{object}.{name}")).join(" ")
-}
-
 test "a supervisor gets each team's figures beside what its problems would predict" {
   with_center((feed, sue) => {
     load_two_teams(feed)
@@ -389,17 +384,6 @@ test "an agent sees their own figures, and a cancellation isn't held against the
     expect fields(one_day, "first_calls", shown) == "1 1 0"
 
     expect sue.get("/reports/agents/ann").body == own.body
-  })
-}
-
-// The id and verdict of each of a booking's calls, problem by problem.
-fn verdicts(sue: TestClient, booking: Str) -> List<Text> {
-  listed = json.parse(sue.get("/bookings/{booking}/problems").body)
-  listed.at("problems").items().map(problem => {
-    problem.at("calls")
-      .items()
-      .map(call => "{call.at("id").text()} {call.at("verdict").text()}")
-      .join(", ")
   })
 }
 
@@ -601,11 +585,6 @@ test "a team's name is decoded from the query" {
   })
 }
 
-// The ids on a page of calls, with spaces between.
-fn ids(page: Reply) -> Text {
-  List.filled_by(page.int_at("calls.size"), i => page.text_at("calls.{i}.id")).join(" ")
-}
-
 test "the period's calls are listed newest first, each with what came of it" {
   with_center((feed, sue) => {
     load_three_agents(feed)
@@ -761,15 +740,6 @@ fn expect_refused(reply: Reply, parameter: Str) {
   expect reply.status() == 400 and reply.text_at("message").starts_with("{parameter}: ")
 }
 
-// The booking's problems, each as its calls' ids, such as "a1 a2".
-fn problems_on(sue: TestClient, booking: Str) -> List<Text> {
-  listed = sue.get("/bookings/{booking}/problems")
-  List.filled_by(listed.int_at("problems.size"), i => {
-    calls = "problems.{i}.calls"
-    List.filled_by(listed.int_at("{calls}.size"), j => listed.text_at("{calls}.{j}.id")).join(" ")
-  })
-}
-
 fn load_late_refund(feed: TestClient) {
   post_call(feed, "a1", "a", "refund", :october(1), outcome: "told_to_wait")
   post_call(feed, "a2", "a", "refund", :october(13), outcome: "completed")
@@ -777,7 +747,8 @@ fn load_late_refund(feed: TestClient) {
 
 fn expect_late_refund_is_linked(sue: TestClient) {
   problem = sue.get("/calls/a2/problem")
-  expect problems_on(sue, "a") == ["a1 a2"] and problem.json_at("minutes") == "10.0"
+  expect verdicts(sue, "a") == ["a1 called_again, a2 settled"]
+  expect problem.json_at("minutes") == "10.0"
   expect problem.text_at("calls.0.verdict") == "called_again"
   expect problem.text_at("calls.1.verdict") == "settled"
 
@@ -803,7 +774,7 @@ test "a customer who rings twelve days later about a refund is ringing again" {
 test "the payment window applies to calls that are already stored" {
   with_center((feed, sue) => {
     load_late_refund(feed)
-    expect problems_on(sue, "a") == ["a1", "a2"]
+    expect verdicts(sue, "a") == ["a1 settled", "a2 settled"]
     expect ids(sue.get("/reports/calls?verdict=settled")) == "a2 a1"
 
     start(["PAYMENT_FOLLOW_UP_DAYS=21"])
@@ -815,10 +786,10 @@ test "the very last moment of the payment window counts" {
   with_center(slow_payments, (feed, sue) => {
     post_call(feed, "b1", "b", "cancel_booking", :october(1))
     post_call(feed, "b2", "b", "refund", :october(22), "10:05", "10:10")
-    expect problems_on(sue, "b") == ["b1 b2"]
+    expect verdicts(sue, "b") == ["b1 called_again, b2 settled"]
 
     post_call(feed, "b2", "b", "refund", :october(22), "10:05:01", "10:10")
-    expect problems_on(sue, "b") == ["b1", "b2"]
+    expect verdicts(sue, "b") == ["b1 settled", "b2 settled"]
   })
 }
 
@@ -826,14 +797,14 @@ test "it's the earlier call that has to be a payment call" {
   with_center(slow_payments, (feed, sue) => {
     post_call(feed, "c1", "c", "voucher", :october(1))
     post_call(feed, "c2", "c", "refund", :october(13))
-    expect problems_on(sue, "c") == ["c1", "c2"]
+    expect verdicts(sue, "c") == ["c1 settled", "c2 settled"]
 
     post_reason(feed, "c1", "wrong_charge")
-    expect problems_on(sue, "c") == ["c1 c2"]
+    expect verdicts(sue, "c") == ["c1 called_again, c2 settled"]
 
     post_call(feed, "d1", "d", "compensation", :october(1))
     post_call(feed, "d2", "d", "voucher", :october(13))
-    expect problems_on(sue, "d") == ["d1 d2"]
+    expect verdicts(sue, "d") == ["d1 called_again, d2 settled"]
   })
 }
 
@@ -843,7 +814,7 @@ test "a payment call reaches past the calls in between, which don't take on its 
     post_call(feed, "e2", "e", "voucher", :october(3))
     post_call(feed, "e3", "e", "voucher", :october(20))
     post_call(feed, "e4", "e", "voucher", :october(29))
-    expect problems_on(sue, "e") == ["e1 e2 e3", "e4"]
+    expect verdicts(sue, "e") == ["e1 called_again, e2 settled, e3 settled", "e4 settled"]
     expect sue.get("/calls/e1/problem").json_at("minutes") == "15.0"
   })
 }
@@ -930,7 +901,7 @@ test "a payment call doesn't chain calls about something else" {
     post_call(feed, "f1", "f", "refund", :october(1))
     post_call(feed, "f2", "f", "seat", :october(2))
     post_call(feed, "f3", "f", "seat", :october(13))
-    expect problems_on(sue, "f") == ["f1", "f2", "f3"]
+    expect verdicts(sue, "f") == ["f1 settled", "f2 settled", "f3 settled"]
   })
 }
 
@@ -957,7 +928,7 @@ test "a booking's flight changes show why two calls weren't linked" {
     post(feed, "{path}/x2", flight_change("schedule_change", :october(4)))
 
     shown = sue.get("/bookings/E/problems")
-    expect problems_on(sue, "E") == ["e1", "e2"]
+    expect verdicts(sue, "E") == ["e1 settled", "e2 settled"]
     expect fields(shown, "problems", ["0.disruption", "1.disruption"]) == "null null"
     expect shown.json_at("flight_changes")
       == `[{"id":"x2","flight":"XY12","kind":"schedule_change",`
@@ -972,14 +943,14 @@ test "a booking's flight changes show why two calls weren't linked" {
 
     post(feed, "{path}/x2", flight_change("requested", :october(4)))
     expect changes_on(sue, "E") == ["x3 requested", "x1 requested", "x2 requested"]
-    expect problems_on(sue, "E") == ["e1 e2"]
+    expect verdicts(sue, "E") == ["e1 called_again, e2 settled"]
   })
 }
 
 test "a booking with no calls still shows its flight changes, and only to a supervisor" {
   with_center(slow_payments, (feed, sue) => {
     post(feed, "/bookings/F/flight-changes/f1", flight_change("cancellation", :october(1)))
-    expect problems_on(sue, "F").is_empty() and changes_on(sue, "F") == ["f1 cancellation"]
+    expect verdicts(sue, "F").is_empty() and changes_on(sue, "F") == ["f1 cancellation"]
     expect sue.get("/bookings/G/problems").body == `{"problems":[],"flight_changes":[]}`
 
     ann = with_key("agent", "ann")

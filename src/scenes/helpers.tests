@@ -1,6 +1,6 @@
 // What the scenes share. A scene runs the real server on a simulated network, disk and clock.
 import json
-import server/scenarios { TestClient, as_user }
+import server/scenarios { Reply, TestClient, as_user }
 import ../main
 
 const admin_token = "an-admin-token-for-tests"
@@ -97,4 +97,25 @@ pub fn post_call(
   post(feed, "/calls/{id}", leg(agent, team, day, from, to).put("booking", booking))
   post_reason(feed, id, reason)
   if outcome is some(given) { post_outcome(feed, id, given) }
+}
+
+// The JSON of some fields of one object in a reply, with spaces between.
+pub fn fields(reply: Reply, object: Str, names: [Str]) -> Text {
+  names.map(name => reply.json_at("{object}.{name}")).join(" ")
+}
+
+// The id and verdict of each of a booking's calls, problem by problem.
+pub fn verdicts(sue: TestClient, booking: Str) -> List<Text> {
+  listed = json.parse(sue.get("/bookings/{booking}/problems").body)
+  listed.at("problems").items().map(problem => {
+    problem.at("calls")
+      .items()
+      .map(call => "{call.at("id").text()} {call.at("verdict").text()}")
+      .join(", ")
+  })
+}
+
+// The ids on a page of calls, with spaces between.
+pub fn ids(page: Reply) -> Text {
+  List.filled_by(page.int_at("calls.size"), i => page.text_at("calls.{i}.id")).join(" ")
 }
