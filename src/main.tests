@@ -4,45 +4,15 @@ import random
 import tasks
 import server/access_test { Customer }
 import server/request_search
-import server/scenarios { Reply, TestClient, anonymous, as_user, power_loss, start, wait }
-import server/two_worlds
+import server/scenarios { Reply, TestClient, anonymous, power_loss, start, wait }
 import ./flights { ChangeKind }
-import ./names { Name }
-import ./scenes/centers { load_three_agents, load_two_teams }
+import ./scenes/centers { load_three_agents, load_two_teams, post_part }
 import ./scenes/helpers {
   admin, at, fields, flight_change, ids, leg, leg_between, post, post_call, post_outcome,
   post_reason, slow_payments, verdicts, with_center, with_key, with_server,
 }
 
 with scenarios
-
-test "only an admin issues keys, and never another admin's" {
-  with_server(() => {
-    body = `{"role":"agent","name":"ann"}`
-    issued = admin().post("/keys", body)
-    expect issued.status() == 201 and issued.text_at("key").size >= 32
-    expect anonymous().post("/keys", body).status() == 401
-    expect with_key("supervisor", "sue").post("/keys", body).status() == 403
-    expect admin().post("/keys", `{"role":"admin","name":"ann"}`).status() == 400
-    expect admin().post("/keys", `{"role":"agent","name":"a/b"}`).status() == 400
-  })
-}
-
-test "a key works until it's replaced or revoked" {
-  with_server(() => {
-    // A key that's known gets 403 from an admin's route, and one that isn't gets 401.
-    first = with_key("agent", "ann")
-    expect first.get("/keys").status() == 403
-
-    second = with_key("agent", "ann")
-    expect first.get("/keys").status() == 401 and second.get("/keys").status() == 403
-    expect admin().get("/keys").body == `{"keys":[{"role":"agent","name":"ann"}]}`
-
-    expect admin().delete("/keys/feed/ann").status() == 404
-    expect admin().delete("/keys/agent/ann").status() == 204
-    expect second.get("/keys").status() == 401
-  })
-}
 
 test "a call is stored, corrected by posting it again, and kept through a power failure" {
   with_center((feed, sue) => {
@@ -123,19 +93,6 @@ test "a call takes 100 transfers, even if they're set aside, and none from the f
   })
 }
 
-// Sends one of the five things that are posted about the call c1.
-fn post_part(feed: TestClient, part: Int) -> Reply {
-  match part {
-    0 => feed.put("/calls/c1/reason", `{"reason":"refund"}`)
-    1 => feed.put("/calls/c1/outcome", `{"outcome":"told_to_wait"}`)
-    2 => feed.put("/calls/c1", leg("ann", "red", :february(1)).finish())
-    else => {
-      transfer = leg("agent{part}", "red", :february(1), "10:05", "10:0{part + 3}")
-      feed.put("/calls/c1/transfers/t{part}", transfer.finish())
-    }
-  }
-}
-
 fn expect_whole_call(shown: Reply) {
   expect shown.text_at("reason") == "refund" and shown.text_at("outcome") == "told_to_wait"
   expect shown.int_at("legs.size") == 3 and shown.json_at("minutes") == "8.0"
@@ -146,28 +103,6 @@ test "parts of one call that are posted at the same time are all kept" {
     statuses = simulate(only: [], () => tasks.map_index(5, part => post_part(feed, part).status()))
     expect statuses.all(status => status == 204)
     expect_whole_call(sue.get("/calls/c1"))
-  })
-}
-
-test "a post that's still arriving when its key is replaced or revoked saves nothing" {
-  is_replaced = each(true, false)
-
-  // `State.check_caller` refuses a quick post. The server library refuses a slow one before that.
-  (arrives_in, status) = each((500ms, 401), (10s, 503))
-  with_center((feed, sue) => {
-    (posted, _) = tasks.all(
-      () => post_part(feed.with_slow_body(arrives_in), 2),
-      () => {
-        wait(arrives_in / 2)
-        if is_replaced {
-          _ = with_key("feed", "phones")
-        } else {
-          expect admin().delete("/keys/feed/phones").status() == 204
-        }
-      },
-    )
-
-    expect posted.status() == status and sue.get("/calls/c1").status() == 404
   })
 }
 
@@ -576,170 +511,6 @@ test "each team's agents are compared with the whole center, even if one team is
   })
 }
 
-test "a team's name is decoded from the query" {
-  with_center((feed, sue) => {
-    post(feed, "/calls/c1", leg("ann", "é & a+b=c?", :november(2)))
-    for query in ["team=%C3%A9+%26+a%2Bb%3Dc%3F", "&t%65am=%c3%a9%20%26%20a%2bb=c?&"] {
-      expect sue.get("/reports/agents?{query}").int_at("agents.size") == 1
-    }
-  })
-}
-
-test "the period's calls are listed newest first, each with what came of it" {
-  with_center((feed, sue) => {
-    load_three_agents(feed)
-    listed = sue.get("/reports/calls")
-    expect listed.int_at("total") == 9 and listed.json_at("next") == "null"
-    expect ids(listed) == "f1 a3 c2 e1 a2 c1 d1 a1 b1"
-    expect listed.json_at("calls.4")
-      == `{"id":"a2","booking":"A",`
-        + `"started_at":"2026-11-04T10:00:00.000Z","agent":"bo","team":"blue","reason":"voucher",`
-        + `"outcome":"told_to_wait","minutes":5.0,"verdict":"called_again","first":false,`
-        + `"after_disruption":false,"handed_over":false,"rang_again":true,"problem":"a1",`
-        + `"minutes_with_later_calls":10.0,"next_call":{"id":"a3",`
-        + `"started_at":"2026-11-06T10:00:00.000Z","agent":"ann","reason":"refund"}}`
-    expect fields(listed, "calls.5", ["verdict", "rang_again", "next_call"])
-      == `"settled" false null`
-    expect fields(listed, "calls.3", ["agent", "team", "minutes"]) == `"bo" "blue" 15.0`
-    expect fields(listed, "calls.6", [
-      "verdict", "first", "problem", "booking", "reason", "outcome",
-    ]) == `"untracked" true "d1" null null null`
-  })
-}
-
-test "filters and periods choose rows, and don't change what a row says" {
-  with_center((feed, sue) => {
-    load_three_agents(feed)
-    for (query, wanted) in [
-      ("team=red&first=true", "c1 d1 a1 b1"),
-      ("outcome=told_to_wait&verdict=called_again", "a2 a1"),
-      ("after_disruption=true", "c2"),
-      ("handed_over=true", "e1"),
-      ("reason=none", "d1"),
-      ("outcome=none", "d1"),
-      ("reason=voucher", "a2"),
-      ("agent=ann", "f1 a3 c1 d1 a1"),
-      ("agent=di", ""),
-      ("first=false&rang_again=false", "a3"),
-      ("team=blue&after_disruption=false&handed_over=false", "f1 a2"),
-    ] {
-      listed = sue.get("/reports/calls?{query}")
-      expect ids(listed) == wanted and listed.int_at("total") == wanted.words().count()
-    }
-
-    expect fields(sue.get("/reports/teams"), "teams.1", ["team", "problems"]) == `"red" 4`
-    expect sue.get("/reports/calls?team=green").body == `{"total":0,"calls":[],"next":null}`
-    expect sue.get("/reports/calls?agent=bo&from=2026-11-04&to=2026-11-04").json_at("calls")
-      == "[{sue.get("/reports/calls").json_at("calls.4")}]"
-  })
-}
-
-test "paging goes on from where it was, after a correction, new posts and a restart" {
-  with_center((feed, sue) => {
-    load_three_agents(feed)
-    var page = sue.get("/reports/calls?limit=3")
-    expect ids(page) == "f1 a3 c2" and page.int_at("total") == 9
-
-    post(feed, "/calls/c2", leg("bo", "blue", :november(9)))
-    post(feed, "/calls/z", leg("ann", "red", :november(8)))
-    post(feed, "/calls/y", leg("ann", "red", :november(1)))
-
-    power_loss()
-    start([])
-    for wanted in ["e1 a2 c1", "d1 a1 b1", "y"] {
-      page = sue.get("/reports/calls?limit=3&after={page.text_at("next")}")
-      expect ids(page) == wanted and page.int_at("total") == 11
-    }
-
-    expect page.json_at("next") == "null"
-    expect sue.get("/reports/calls?limit=11").json_at("next") == "null"
-  })
-}
-
-test "paging neither skips nor repeats a call while others are being posted" {
-  with_center((feed, sue) => {
-    load_three_agents(feed)
-    (shown, _) = simulate(
-      only: [],
-      () => tasks.all(
-        () => ids_on_all_pages(sue, "/reports/calls?limit=2"),
-        () => for day in 2..8 {
-          post(feed, "/calls/b{day}", leg("di", "red", :november(day)))
-        },
-      ),
-    )
-
-    expect Set.of(shown).size == shown.size
-    expect shown.filter(id => id == "b1" or not id.starts_with("b")).join(" ")
-      == "f1 a3 c2 e1 a2 c1 d1 a1 b1"
-  })
-}
-
-fn ids_on_all_pages(client: TestClient, path: Str) -> List<Text> {
-  var shown = List<Text>(), page = client.get(path)
-  loop {
-    for id in ids(page).words() { shown.push(id) }
-    if page.json_at("next") == "null" { return shown }
-    page = client.get("{path}&after={page.text_at("next")}")
-  }
-}
-
-test "paging tells apart calls that began a microsecond apart" {
-  with_center((feed, sue) => {
-    for (id, micros) in [("a", 1), ("B", 2), ("a@b", 2), ("c", 3)] {
-      call = leg("ann", "red", :november(2), "10:00:00.00000{micros}", "10:05")
-      post(feed, "/calls/{id}", call)
-    }
-
-    expect ids_on_all_pages(sue, "/reports/calls?limit=1") == ["c", "B", "a@b", "a"]
-  })
-}
-
-test "a customer who rang again shows at once, while the verdict is pending" {
-  with_center((feed, sue) => {
-    load_three_agents(feed)
-    for (id, agent, hour) in [("g1", "ann", 7), ("g2", "cy", 8)] {
-      post_call(feed, id, "G", "seat", :march(1), "0{hour}:00", "0{hour}:05", agent)
-    }
-
-    listed = sue.get("/reports/calls?verdict=pending&rang_again=true")
-    expect ids(listed) == "g1" and listed.text_at("calls.0.next_call.id") == "g2"
-
-    ann = with_key("agent", "ann")
-    expect ids(ann.get("/reports/agents/ann/calls?verdict=pending&rang_again=true")) == "g1"
-  })
-}
-
-test "an agent's list has the calls that they answer for, and nothing of anyone else's" {
-  with_center((feed, sue) => {
-    ann = with_key("agent", "ann")
-    load_three_agents(feed)
-    path = "/reports/agents/ann/calls"
-    own = ann.get(path)
-    expect own.int_at("total") == 5 and ids(own) == "f1 a3 c1 d1 a1"
-    expect own.json_at("calls.4")
-      == `{"id":"a1","booking":"A",`
-        + `"started_at":"2026-11-02T10:00:00.000Z","agent":"ann","team":"red","reason":"refund",`
-        + `"outcome":"told_to_wait","minutes":5.0,"verdict":"called_again","first":true,`
-        + `"after_disruption":false,"handed_over":false,"rang_again":true}`
-    for field in ["problem", "minutes_with_later_calls", "next_call"] {
-      expect not own.body.contains(field)
-    }
-
-    expect ids_on_all_pages(ann, "{path}?team=red&limit=1").join(" ") == "a3 c1 d1 a1"
-
-    post(feed, "/calls/a2", leg("di", "blue", :november(4), "10:00", "10:09"))
-    post_outcome(feed, "a2", "refused")
-
-    expect ann.get(path).body == own.body
-    expect sue.get(path).body == own.body
-  })
-}
-
-fn expect_refused(reply: Reply, parameter: Str) {
-  expect reply.status() == 400 and reply.text_at("message").starts_with("{parameter}: ")
-}
-
 fn load_late_refund(feed: TestClient) {
   post_call(feed, "a1", "a", "refund", :october(1), outcome: "told_to_wait")
   post_call(feed, "a2", "a", "refund", :october(13), outcome: "completed")
@@ -973,198 +744,6 @@ test "the payment window may be as short as FOLLOW_UP_DAYS, or as long as a year
   with_server(() => {
     start(["PAYMENT_FOLLOW_UP_DAYS={each(7, 365)}"])
     expect anonymous().get("/healthz").status() == 200
-  })
-}
-
-test "an unknown or repeated parameter, or a bad value, is refused by name" {
-  with_server(() => {
-    sue = with_key("supervisor", "sue")
-    for (query, parameter) in [
-      ("taem=red", "taem"),
-      ("Team=red", "Team"),
-      ("team=red&team=blue", "team"),
-      ("team=red&t%65am=red", "team"),
-      ("team=", "team"),
-      ("team", "team"),
-      ("team=%ff", "team"),
-      ("from=2026-02-30", "from"),
-      ("to=", "to"),
-      ("from=2026-11-02&to=2026-11-01", "to"),
-      ("verdict=open", "verdict"),
-      ("agent=a/b", "agent"),
-      ("reason=weather", "reason"),
-      ("outcome=", "outcome"),
-      ("first=yes", "first"),
-      ("after_disruption=1", "after_disruption"),
-      ("handed_over=TRUE", "handed_over"),
-      ("rang_again", "rang_again"),
-      ("limit=0", "limit"),
-      ("limit=501", "limit"),
-      ("after=nonsense", "after"),
-      ("after=", "after"),
-    ] {
-      for name in ["agents", "calls", "agents/ann/calls"] {
-        expect_refused(sue.get("/reports/{name}?{query}"), parameter)
-      }
-    }
-
-    expect_refused(sue.get("/reports/agents?team={"x".repeat(129)}"), "team")
-    expect_refused(sue.get("/reports/agents?verdict=settled"), "verdict")
-    expect_refused(sue.get("/reports/agents/ann/calls?agent=bo"), "agent")
-  })
-}
-
-test "a report that only takes a period refuses any other filter, once its caller is allowed" {
-  with_server(() => {
-    (sue, ann) = (with_key("supervisor", "sue"), with_key("agent", "ann"))
-    expect_refused(sue.get("/reports/teams?form=2027-01-01"), "form")
-    expect_refused(sue.get("/reports/answers?team=blue"), "team")
-    expect_refused(sue.get("/reports/agents/ann?from=2026-10-01&limit=5"), "limit")
-    expect_refused(ann.get("/reports/agents/ann?form=2027-01-01"), "form")
-    for name in ["teams", "answers", "agents/bo"] {
-      expect sue.get("/reports/{name}").status() == 200
-      expect sue.get("/reports/{name}?from=2026-10-01&to=2026-10-31").status() == 200
-      expect ann.get("/reports/{name}?form=2027-01-01").status() == 403
-      expect anonymous().get("/reports/{name}?form=2027-01-01").status() == 401
-    }
-  })
-}
-
-const list_parameters = "from to team reason outcome verdict first after_disruption handed_over "
-  + "rang_again after limit"
-
-// Each report, and the parameters that README.md gives it.
-const report_parameters: List<(Text, Text)> = [
-  ("teams", "from to"),
-  ("answers", "from to"),
-  ("agents", "from to team"),
-  ("agents/ann", "from to"),
-  ("agents/ann/calls", list_parameters),
-  ("calls", "{list_parameters} agent"),
-]
-
-test "no report ignores a parameter, whether it's another report's or is made up" (
-  made_up: Name,
-  value: Text,
-  period: (Bool, Bool),
-) {
-  before = if period.0 { "from=2026-10-01&" } else { "" }
-  after = if period.1 { "&to=2026-10-31" } else { "" }
-  with_server(() => {
-    sue = with_key("supervisor", "sue")
-    for (report, known) in report_parameters {
-      for name in "{list_parameters} agent {made_up}".words() {
-        if known.words().has(name) { continue }
-        query = "{before}{name}={value.percent_encode()}{after}"
-        expect_refused(sue.get("/reports/{report}?{query}"), name)
-      }
-    }
-  })
-}
-
-// Something about Bo that's none of Ann's business. In `load_two_teams` he took c1, which followed
-// up her c0, and c5, which was for the same reason as hers.
-type Secret =
-  | takes_another_call
-  | takes_a_call_on_her_booking
-  | is_rung_again
-  | talks_for_longer
-  | gives_another_answer
-  | was_someone_else
-  | has_a_flight_canceled
-
-fn post_secret(feed: TestClient, secret: Secret) -> Reply {
-  (id, booking, agent, day, until) = match secret {
-    :takes_another_call => ("extra", "Z", "bo", 2, "10:07")
-    :takes_a_call_on_her_booking => ("other_topic", "A", "bo", 2, "10:07")
-    :is_rung_again => ("extra", "C", "cy", 3, "10:07")
-    :talks_for_longer => ("c5", "C", "bo", 2, "10:50")
-    :was_someone_else => ("c1", "A", "cy", 3, "10:10")
-    :gives_another_answer => return feed.put("/calls/c1/outcome", `{"outcome":"refused"}`)
-    :has_a_flight_canceled => {
-      change = flight_change("cancellation", :february(1))
-      return feed.put("/bookings/C/flight-changes/f1", change.finish())
-    }
-  }
-
-  call = leg(agent, "green", :february(day), "10:00", until)
-  feed.put("/calls/{id}", call.put("booking", booking).finish())
-}
-
-test "nothing that an agent can ask for gives away another agent's figures" {
-  set_time_limit(120s)
-  secret = each(Secret.all)
-  two_worlds.run(
-    scene => with_server(scene),
-    worlds => {
-      (feed, sue, ann) =
-        (with_key("feed", "phones"), with_key("supervisor", "sue"), with_key("agent", "ann"))
-      load_two_teams(feed)
-      post_reason(feed, "extra", "refund")
-      post_reason(feed, "other_topic", "seat")
-      _ = worlds.secretly(
-        owner: sue,
-        outsiders: [ann, anonymous()],
-        () => post_secret(feed, secret),
-      )
-
-      expect ann.get("/reports/agents/ann").int_at("calls_handled") == 4
-      worlds.also_get([
-        "/reports/teams",
-        "/reports/agents/bo",
-        "/reports/agents/cy",
-        "/reports/agents/ann?from=2027-02-02&to=2027-02-02",
-        "/reports/agents/ann/calls?limit=1",
-        "/reports/agents/bo/calls",
-      ])
-    },
-  )
-}
-
-test "each role can use its own routes, and no others" {
-  with_server(() => {
-    feed = with_key("feed", "phones")
-    load_two_teams(feed)
-    call = leg("ann", "red", :february(1)).finish()
-    change = flight_change("delay", :february(1)).finish()
-
-    // The feed that's named "bo" shows that a name is not enough to see Bo's figures.
-    callers = [
-      ("admin", admin()),
-      ("feed", with_key("feed", "bo")),
-      ("supervisor", with_key("supervisor", "sue")),
-      ("ann", with_key("agent", "ann")),
-      ("bo", with_key("agent", "bo")),
-    ]
-
-    for (allowed, method, path, body) in [
-      ("admin", "POST", "/keys", `{"role":"agent","name":"cy"}`),
-      ("admin", "GET", "/keys", ""),
-      ("admin", "DELETE", "/keys/agent/cy", ""),
-      ("feed", "PUT", "/calls/c1", call),
-      ("feed", "PUT", "/calls/c1/transfers/t1", call),
-      ("feed", "PUT", "/calls/c1/reason", `{"reason":"seat"}`),
-      ("feed", "PUT", "/calls/c1/outcome", `{"outcome":"refused"}`),
-      ("feed", "PUT", "/bookings/A/flight-changes/f1", change),
-      ("supervisor", "GET", "/calls/c1", ""),
-      ("supervisor", "GET", "/calls/c1/problem", ""),
-      ("supervisor", "GET", "/bookings/A/problems", ""),
-      ("supervisor", "GET", "/reports/teams", ""),
-      ("supervisor", "GET", "/reports/answers", ""),
-      ("supervisor", "GET", "/reports/agents", ""),
-      ("supervisor", "GET", "/reports/calls?agent=ann", ""),
-      ("supervisor ann", "GET", "/reports/agents/ann", ""),
-      ("supervisor bo", "GET", "/reports/agents/bo", ""),
-      ("supervisor", "GET", "/reports/agents/Ann", ""),
-      ("supervisor ann", "GET", "/reports/agents/ann/calls", ""),
-      ("supervisor bo", "GET", "/reports/agents/bo/calls", ""),
-    ] {
-      expect anonymous().call(method, path, body).status() == 401
-      for (who, client) in callers {
-        status = client.call(method, path, body).status()
-        expect if allowed.words().has(who) { 200 <= status <= 204 } else { status == 403 }
-      }
-    }
   })
 }
 

@@ -1,5 +1,5 @@
 // Sets of calls that the scenes of several rules start from.
-import server/scenarios { TestClient }
+import server/scenarios { Reply, TestClient }
 import ./helpers { flight_change, leg, post, post_call }
 
 // Nine calls in February, c0 to c8. Red's are short, but two of its three customers ring again.
@@ -51,4 +51,17 @@ pub fn load_three_agents(feed: TestClient) {
   post(feed, "/calls/d1", leg("ann", "red", :november(3)))
   post(feed, "/calls/e1/transfers/t1", leg("bo", "blue", :november(5), "10:05", "10:15"))
   post(feed, "/bookings/C/flight-changes/f1", flight_change("cancellation", :november(4)))
+}
+
+// Sends one of the five things that are posted about the call c1.
+pub fn post_part(feed: TestClient, part: Int) -> Reply {
+  match part {
+    0 => feed.put("/calls/c1/reason", `{"reason":"refund"}`)
+    1 => feed.put("/calls/c1/outcome", `{"outcome":"told_to_wait"}`)
+    2 => feed.put("/calls/c1", leg("ann", "red", :february(1)).finish())
+    else => {
+      transfer = leg("agent{part}", "red", :february(1), "10:05", "10:0{part + 3}")
+      feed.put("/calls/c1/transfers/t{part}", transfer.finish())
+    }
+  }
 }

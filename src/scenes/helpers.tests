@@ -119,3 +119,13 @@ pub fn verdicts(sue: TestClient, booking: Str) -> List<Text> {
 pub fn ids(page: Reply) -> Text {
   List.filled_by(page.int_at("calls.size"), i => page.text_at("calls.{i}.id")).join(" ")
 }
+
+// Follows `next` to the end. `path` has to have a query.
+pub fn ids_on_all_pages(client: TestClient, path: Str) -> List<Text> {
+  var shown = List<Text>(), page = client.get(path)
+  loop {
+    for id in ids(page).words() { shown.push(id) }
+    if page.json_at("next") == "null" { return shown }
+    page = client.get("{path}&after={page.text_at("next")}")
+  }
+}
