@@ -49,6 +49,47 @@ pub fn leg(name: Str, day: Int, length: Duration) -> json.Writer {
     .put("ended_at", started_at + length)
 }
 
+// Sends a post that has to be accepted, with `key` as its Idempotency-Key if there is one.
+pub fn put(feed: web.Client, path: Url, body: json.Writer, key: Text? = none) {
+  text = body.finish()
+  plain = web.Request { method: "PUT", body: :json(text) }
+  reply = if key is some(given) {
+    feed.request(path, web.Request {
+      ..plain,
+      headers: [("idempotency-key", given)],
+      effect: :once,
+    })
+  } else {
+    feed.request(path, plain)
+  }
+
+  check("a post's status", reply.status, 204)
+}
+
+pub fn put_reason(feed: web.Client, id: Str, reason: Str, key: Text? = none) {
+  put(feed, "/calls/{id}/reason", json.object().put("reason", reason), key)
+}
+
+// Posts a call about a refund. With `has_keys`, its three posts have Idempotency-Keys, such as
+// "c1-reason".
+pub fn put_call(
+  feed: web.Client,
+  id: Str,
+  booking: Str,
+  first_leg: json.Writer,
+  has_keys: Bool = false,
+) {
+  put(
+    feed,
+    "/calls/{id}",
+    first_leg.put("booking", booking),
+    if has_keys { "{id}-call" } else { none },
+  )
+  put_reason(feed, id, "refund", if has_keys { "{id}-reason" } else { none })
+  outcome = json.object().put("outcome", "told_to_wait")
+  put(feed, "/calls/{id}/outcome", outcome, if has_keys { "{id}-outcome" } else { none })
+}
+
 pub fn check(what: Str, found: Int, wanted: Int) {
   if found != wanted { panic("{what} is {found}, and should be {wanted}") }
 }

@@ -4,20 +4,10 @@ import exec
 import json
 import tasks
 import web
-import ./harness { check, leg, start, stop, with_key }
+import ./harness { check, leg, put, put_call, start, stop, with_key }
 
 const bookings = 2000
 const senders = 20
-
-fn put(feed: web.Client, path: Url, take body: json.Writer) {
-  _ = feed.request(path, web.Request { method: "PUT", body: :json(body.finish()) })
-}
-
-fn put_call(feed: web.Client, id: Str, booking: Str, take first_leg: json.Writer) {
-  put(feed, "/calls/{id}", first_leg.put("booking", booking))
-  put(feed, "/calls/{id}/reason", json.object().put("reason", "refund"))
-  put(feed, "/calls/{id}/outcome", json.object().put("outcome", "told_to_wait"))
-}
 
 // Every customer rings twice, and one in four has a flight canceled in between.
 fn put_booking(feed: web.Client, number: Int) {
