@@ -1,7 +1,7 @@
 // Which of a booking's calls are one problem.
 import server/scenarios
 import ./centers { post_part }
-import ./helpers { post_call, slow_payments, verdicts, with_center }
+import ./helpers { fields, leg, post, post_call, slow_payments, verdicts, with_center }
 
 with scenarios
 
@@ -41,6 +41,18 @@ test "a call with no booking has a problem of its own" {
     for part in 0..5 { expect post_part(feed, part).status() == 204 }
     problem = sue.get("/calls/c1/problem")
     expect problem.text_at("status") == "untracked" and problem.int_at("calls.size") == 1
+  })
+}
+
+test "a call that's posted under two ids counts against its agent, until the copy has no booking" {
+  with_center((feed, sue) => {
+    for id in ["b1", "b2"] { post_call(feed, id, "B", "refund", :october(1)) }
+    expect verdicts(sue, "B") == ["b1 called_again, b2 settled"]
+    expect sue.get("/calls/b1/problem").json_at("minutes") == "10.0"
+
+    post(feed, "/calls/b2", leg("ann", "red", :october(1)).raw("booking", "null"))
+    shown = ["problems", "resolved_first_call", "untracked", "first_call_resolution_percent"]
+    expect fields(sue.get("/reports/teams"), "center", shown) == "2 1 1 100.0"
   })
 }
 

@@ -6,7 +6,7 @@ import server/scenarios { power_loss, start, wait }
 import ../flights { ChangeKind }
 import ./centers { post_part }
 import ./helpers {
-  flight_change, leg, post, post_call, post_reason, verdicts, with_center, with_key,
+  fields, flight_change, leg, post, post_call, post_reason, verdicts, with_center, with_key,
 }
 
 with scenarios
@@ -41,6 +41,20 @@ test "a call that's posted again without its booking stays in its problem, and n
       expect verdicts(sue, "A") == ["c1 settled"]
       expect sue.get("/calls/c2/problem").text_at("calls.0.verdict") == "untracked"
     }
+  })
+}
+
+test "an id that's used again replaces the earlier call, and takes on its booking, reason and outcome" {
+  with_center((feed, sue) => {
+    post_call(feed, "a1", "A", "refund", :october(1), outcome: "refused")
+    post(with_key("feed", "other_phones"), "/calls/a1", leg("di", "blue", :october(20)))
+
+    listed = sue.get("/reports/calls")
+    expect listed.int_at("total") == 1
+    expect fields(listed, "calls.0", ["id", "agent", "team", "booking", "reason", "outcome"])
+      == `"a1" "di" "blue" "A" "refund" "refused"`
+    expect sue.get("/reports/agents/ann").int_at("calls_handled") == 0
+    expect sue.get("/reports/calls?to=2026-10-19").int_at("total") == 0
   })
 }
 

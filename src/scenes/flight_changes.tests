@@ -23,6 +23,26 @@ test "a cancellation that's posted late still starts a new problem, on its own b
   })
 }
 
+test "a cancellation that's posted under the wrong booking has to be withdrawn there" {
+  with_center((feed, sue) => {
+    for (id, booking, day) in [("d1", "D", 1), ("d2", "D", 3), ("e1", "E", 1), ("e2", "E", 3)] {
+      post_call(feed, id, booking, "rebooking", :october(day))
+    }
+
+    post(feed, "/bookings/D/flight-changes/x1", flight_change("cancellation", :october(2)))
+    expect verdicts(sue, "D") == ["d1 settled", "d2 settled"]
+    expect verdicts(sue, "E") == ["e1 called_again, e2 settled"]
+
+    post(feed, "/bookings/E/flight-changes/x1", flight_change("cancellation", :october(2)))
+    expect verdicts(sue, "D") == ["d1 settled", "d2 settled"]
+    expect verdicts(sue, "E") == ["e1 settled", "e2 settled"]
+
+    post(feed, "/bookings/D/flight-changes/x1", flight_change("requested", :october(2)))
+    expect verdicts(sue, "D") == ["d1 called_again, d2 settled"]
+    expect verdicts(sue, "E") == ["e1 settled", "e2 settled"]
+  })
+}
+
 test "a cancellation that's announced up to 30 minutes after a call began has prompted it" {
   with_center((feed, sue) => {
     post_call(feed, "d1", "B", "change_flight", :november(2))

@@ -129,3 +129,8 @@ pub fn ids_on_all_pages(client: TestClient, path: Str) -> List<Text> {
     page = client.get("{path}&after={page.text_at("next")}")
   }
 }
+
+// `name` is the field or the parameter that the refusal has to blame.
+pub fn expect_refused(reply: Reply, name: Str) {
+  expect reply.status() == 400 and reply.text_at("message").starts_with("{name}: ")
+}

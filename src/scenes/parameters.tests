@@ -1,7 +1,7 @@
 // How the query of a report or a list is read.
-import server/scenarios { Reply, anonymous }
+import server/scenarios { anonymous }
 import ../names { Name }
-import ./helpers { leg, post, with_center, with_key, with_server }
+import ./helpers { expect_refused, leg, post, with_center, with_key, with_server }
 
 with scenarios
 
@@ -12,10 +12,6 @@ test "a team's name is decoded from the query" {
       expect sue.get("/reports/agents?{query}").int_at("agents.size") == 1
     }
   })
-}
-
-fn expect_refused(reply: Reply, parameter: Str) {
-  expect reply.status() == 400 and reply.text_at("message").starts_with("{parameter}: ")
 }
 
 test "an unknown or repeated parameter, or a bad value, is refused by name" {

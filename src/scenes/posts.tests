@@ -2,7 +2,10 @@
 import tasks
 import server/scenarios { Reply, power_loss, start }
 import ./centers { post_part }
-import ./helpers { at, leg_between, post, with_center, with_key, with_server }
+import ./helpers {
+  at, expect_refused, leg, leg_between, post, post_call, post_outcome, post_reason, verdicts,
+  with_center, with_key, with_server,
+}
 
 with scenarios
 
@@ -57,6 +60,39 @@ test "an unknown reason or outcome is refused" {
     feed = with_key("feed", "phones")
     expect feed.put("/calls/c1/reason", `{"reason":"weather"}`).status() == 400
     expect feed.put("/calls/c1/outcome", `{"outcome":"resolved"}`).status() == 400
+  })
+}
+
+test "an id or a team may have 128 bytes and no more, and an id has only some characters" {
+  with_center((feed, sue) => {
+    call = leg("ann", "red", :october(1))
+    post(feed, "/calls/{"x".repeat(128)}", call)
+    for id in ["x".repeat(129), ".m1", "m%201"] {
+      expect feed.put("/calls/{id}", call.finish()).status() == 404
+    }
+
+    post(feed, "/calls/m1", leg("ann", "é".repeat(64), :october(1)))
+    expect_refused(feed.put("/calls/m1", leg("ann", "é".repeat(65), :october(1)).finish()), "team")
+    expect sue.get("/calls/m1").text_at("team") == "é".repeat(64)
+    expect sue.get("/calls/M1").status() == 404
+    expect sue.get("/reports/calls").int_at("total") == 2
+  })
+}
+
+test "a repeat call that's refused leaves the earlier one settled, until it's mended and sent again" {
+  with_center((feed, sue) => {
+    post_call(feed, "c1", "C", "refund", :october(1))
+    misnamed = leg("bo smith", "red", :october(2)).put("booking", "C")
+    expect_refused(feed.put("/calls/c2", misnamed.finish()), "agent")
+    post_reason(feed, "c2", "refund")
+    post_outcome(feed, "c2", "completed")
+    expect sue.get("/calls/c2").status() == 404 and sue.get("/reports/calls").int_at("total") == 1
+    expect verdicts(sue, "C") == ["c1 settled"]
+
+    post(feed, "/calls/c2", leg("bo", "red", :october(2)).put("booking", "C"))
+    shown = sue.get("/calls/c2")
+    expect shown.text_at("reason") == "refund" and shown.text_at("outcome") == "completed"
+    expect verdicts(sue, "C") == ["c1 called_again, c2 settled"]
   })
 }
 

@@ -1,7 +1,7 @@
 // The figures for teams, answers and agents.
 import server/scenarios { TestClient }
 import ./centers { load_three_agents, load_two_teams }
-import ./helpers { fields, leg, post, post_call, with_center, with_key }
+import ./helpers { fields, leg, post, post_call, post_outcome, with_center, with_key }
 
 with scenarios
 
@@ -57,6 +57,33 @@ test "the answers that lead to another call come first, with what they cost in t
     // The call that followed this one is after the period, and still counts.
     one_day = sue.get("/reports/answers?from=2027-02-02&to=2027-02-02")
     expect fields(one_day, "answers.0", rates) == `"told_to_wait" 1 100.0 100.0`
+  })
+}
+
+test "answers with the same rate are in order of name, and those with no rate come last" {
+  with_center((feed, sue) => {
+    post_call(feed, "g1", "G", "refund", :october(1), outcome: "refused")
+    post_call(feed, "h1", "H", "refund", :october(1), outcome: "completed")
+    post_call(feed, "i1", "I", "refund", :october(1))
+    post_call(feed, "j1", "J", "refund", :october(1), outcome: "told_to_wait")
+    post_call(feed, "j2", "J", "refund", :october(2), outcome: "completed")
+    post(feed, "/calls/k1", leg("ann", "red", :october(1)))
+    post_outcome(feed, "k1", "callback_promised")
+
+    for path in ["/reports/answers", "/reports/agents/ann"] {
+      (report, shown) = (sue.get(path), ["outcome", "called_again_percent"])
+      expect List.filled_by(
+        report.int_at("answers.size"),
+        i => fields(report, "answers.{i}", shown),
+      )
+        == [
+          `"told_to_wait" 100.0`,
+          "null 0.0",
+          `"completed" 0.0`,
+          `"refused" 0.0`,
+          `"callback_promised" null`,
+        ]
+    }
   })
 }
 

@@ -61,6 +61,25 @@ test "every leg's minutes count for its agent and its problem, even one in the m
   })
 }
 
+test "of two transfers with just the same times, the agent whose name sorts last answers for the call" {
+  (bos_id, cys_id) = each(("t1", "t2"), ("t2", "t1"))
+  bos_arrives_first = each(true, false)
+  with_center((feed, sue) => {
+    post_call(feed, "f1", "F", "seat", :october(1))
+    var transfers = [(bos_id, "bo", "red"), (cys_id, "cy", "blue")]
+    if not bos_arrives_first { transfers.reverse() }
+    for (id, agent, team) in transfers {
+      post(feed, "/calls/f1/transfers/{id}", leg(agent, team, :october(1), "10:05", "10:15"))
+    }
+
+    expect fields(sue.get("/reports/calls"), "calls.0", ["agent", "handed_over", "minutes"])
+      == `"cy" true 25.0`
+    bos = sue.get("/reports/agents/bo")
+    expect bos.int_at("calls_handled") == 1 and bos.json_at("minutes_handled") == "10.0"
+    expect bos.int_at("first_calls.problems") == 0
+  })
+}
+
 test "a transfer is part of its call if it begins within 24 hours of it, before or after" {
   with_center((feed, sue) => {
     post_call(feed, "e1", "C", "refund", :november(2))

@@ -1,4 +1,5 @@
 // The two follow-up windows: how far they reach, when they give a verdict, and their settings.
+import io
 import server/scenarios { TestClient, anonymous, start, wait }
 import ./helpers {
   fields, ids, post_call, post_outcome, post_reason, slow_payments, verdicts, with_center,
@@ -156,6 +157,18 @@ test "a voucher call is settled as soon as it could fail, while its problem is s
     expect sue.get("/calls/b3/problem").text_at("status") == "open"
     shown = ["problems", "pending", "first_call_resolution_percent"]
     expect fields(sue.get("/reports/teams"), "center", shown) == "1 1 null"
+  })
+}
+
+test "an ordinary window that isn't from 1 to 365 days is refused by name, before any data is made" {
+  (refused, accepted) = (each("0", "366", "soon"), each(1, 365))
+  with_server(["FOLLOW_UP_DAYS={refused}", "DATA=unmade"], autostart: false, () => {
+    ended = scenarios.run_command("")
+    expect ended.exit_code == 2 and ended.stderr.contains("FOLLOW_UP_DAYS")
+    expect not ended.stderr.contains("PAYMENT") and not io.exists("unmade")
+
+    start(["FOLLOW_UP_DAYS={accepted}"])
+    expect anonymous().get("/healthz").status() == 200 and io.exists("unmade")
   })
 }
 
