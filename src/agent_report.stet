@@ -1,7 +1,7 @@
 // One agent's own figures. It names no other agent, no customer and no booking.
 import json { Json }
 import ./answer_report { AnswerFigures }
-import ./answers { Answer, JudgedCall }
+import ./assessments { Assessment, AssessedCall }
 import ./codes { Outcome }
 import ./figures { Breakdown, Tally }
 import ./history
@@ -24,7 +24,7 @@ pub data AgentReport is Json {
 // All that the report may know of a call that the agent was on. `time` is their own time on it, and
 // `finished` is none if someone else gave the answer.
 data OwnCall { time: Duration, finished: Finished? }
-data Finished { is_first: Bool, outcome: Outcome?, answer: Answer }
+data Finished { is_first: Bool, outcome: Outcome?, assessment: Assessment }
 
 pub fn report(
   state: State,
@@ -36,7 +36,7 @@ pub fn report(
   // It's made from the agent's own calls, by a function that's given nothing else.
   claim any own: List<OwnCall> {
     own == own_calls(
-      history.judged_in_all(state, history.groups_with(state, agent, period), window, now),
+      history.assessed_in_all(state, history.groups_with(state, agent, period), window, now),
       agent,
       period,
     ) and result == summarize(agent, own)
@@ -45,16 +45,17 @@ pub fn report(
   var own = List<OwnCall>()
   groups = history.groups_with(state, agent, period)
   for done, group in groups {
-    spec before = history.judged_in_all(state, groups[..done], window, now)
+    spec before = history.assessed_in_all(state, groups[..done], window, now)
 
     invariant own == own_calls(before, agent, period)
 
-    calls = history.judged_in(state, group, window, now)
-    for position, judged in calls {
+    calls = history.assessed_in(state, group, window, now)
+    for position, assessed in calls {
       invariant own == own_calls(before + calls[..position], agent, period)
 
-      if judged.call.legs.any(leg => leg.agent == agent) and period.has(judged.call.started_at) {
-        own.push(own_call(judged, agent))
+      if assessed.call.legs.any(leg => leg.agent == agent)
+          and period.has(assessed.call.started_at) {
+        own.push(own_call(assessed, agent))
       }
     }
   }
@@ -62,67 +63,67 @@ pub fn report(
   summarize(agent, own)
 }
 
-spec fn own_calls(calls: [JudgedCall], agent: Str, period: Period) -> [OwnCall] {
+spec fn own_calls(calls: [AssessedCall], agent: Str, period: Period) -> [OwnCall] {
   calls
     .filter(it => it.call.legs.any(leg => leg.agent == agent) and period.has(it.call.started_at))
     .map(it => own_call(it, agent))
 }
 
-fn own_call(judged: JudgedCall, agent: Str) -> OwnCall {
+fn own_call(assessed: AssessedCall, agent: Str) -> OwnCall {
   // An agent learns what came of a call exactly if they finished it.
   claim if result.finished is some(finished) {
-    judged.call.last_leg.agent == agent
+    assessed.call.last_leg.agent == agent
       and finished == Finished {
-        is_first: judged.is_first,
-        outcome: judged.call.outcome,
-        answer: judged.answer,
+        is_first: assessed.is_first,
+        outcome: assessed.call.outcome,
+        assessment: assessed.assessment,
       }
   } else {
-    judged.call.last_leg.agent != agent
+    assessed.call.last_leg.agent != agent
   }
 
-  JudgedCall { call, is_first, answer, .. } = judged
+  AssessedCall { call, is_first, assessment, .. } = assessed
   OwnCall {
     time: call.legs.sum(leg => if leg.agent == agent { leg.length() } else { 0s }),
     finished: if call.last_leg.agent == agent {
-      Finished { is_first, outcome: call.outcome, answer }
+      Finished { is_first, outcome: call.outcome, assessment }
     } else {
       none
     },
   }
 }
 
-spec fn first_answers(finished: [Finished]) -> [Answer] {
-  finished.filter(it => it.is_first).map(it => it.answer)
+spec fn first_assessments(finished: [Finished]) -> [Assessment] {
+  finished.filter(it => it.is_first).map(it => it.assessment)
 }
 
-spec fn answers_with(outcome: Outcome?, finished: [Finished]) -> [Answer] {
-  finished.filter(it => it.outcome == outcome).map(it => it.answer)
+spec fn assessments_with(outcome: Outcome?, finished: [Finished]) -> [Assessment] {
+  finished.filter(it => it.outcome == outcome).map(it => it.assessment)
 }
 
 fn summarize(agent: Str, own: [OwnCall]) -> AgentReport uses nothing {
   // Each call that they finished is counted once, with its verdict.
   spec all = own.filter_map(it => it.finished)
   claim result.calls_handled == own.size
-  claim result.first_calls.add_up(first_answers(all))
-  claim every row in result.answers { row.add_up(answers_with(row.outcome, all)) }
+  claim result.first_calls.add_up(first_assessments(all))
+  claim every row in result.answers { row.add_up(assessments_with(row.outcome, all)) }
   claim every it in all { result.answers.any(row => row.outcome == it.outcome) }
   claim result.answers.all_distinct(row => row.outcome)
 
   finished = own.filter_map(it => it.finished)
   var first_calls = Tally(), by_outcome = Breakdown<Outcome?>()
   for done, call in finished {
-    invariant first_calls.answers == first_answers(finished[..done])
+    invariant first_calls.assessments == first_assessments(finished[..done])
     invariant every outcome: Outcome? {
-      by_outcome.under(outcome) == answers_with(outcome, finished[..done])
+      by_outcome.under(outcome) == assessments_with(outcome, finished[..done])
     }
 
-    if call.is_first { first_calls.add(call.answer) }
-    by_outcome.add(call.outcome, call.answer)
+    if call.is_first { first_calls.add(call.assessment) }
+    by_outcome.add(call.outcome, call.assessment)
   }
 
   prove every it in finished { by_outcome.parts.has(it.outcome) } by {
-    prove answers_with(it.outcome, finished).size > 0
+    prove assessments_with(it.outcome, finished).size > 0
   }
 
   AgentReport {

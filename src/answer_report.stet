@@ -2,7 +2,7 @@
 // just the first of each problem.
 import format { Flat }
 import json { Json }
-import ./answers { Answer, JudgedCall, Verdict }
+import ./assessments { Assessment, AssessedCall, Verdict }
 import ./codes { Outcome }
 import ./figures { Breakdown, Mix, Tally }
 import ./history
@@ -37,8 +37,8 @@ pub spec fn AnswerFigures.count(self, verdict: Verdict?) -> Int {
   }
 }
 
-// Whether these are the figures for the calls that got these answers.
-pub spec fn AnswerFigures.add_up(self, given: [Answer]) -> Bool {
+// Whether these are the figures for the calls that have these assessments.
+pub spec fn AnswerFigures.add_up(self, given: [Assessment]) -> Bool {
   judged = figures.count_judged(given)
   @calls == given.size
     and @settled == figures.count_with(given, :settled)
@@ -55,7 +55,7 @@ pub spec fn AnswerFigures.add_up(self, given: [Answer]) -> Bool {
 }
 
 pub fn answer_figures(outcome: Outcome?, tally: Tally) -> AnswerFigures {
-  claim result.outcome == outcome and result.add_up(tally.answers)
+  claim result.outcome == outcome and result.add_up(tally.assessments)
 
   AnswerFigures {
     outcome,
@@ -78,8 +78,8 @@ pub fn AnswerFigures.rank(self) -> (Int, Text) {
 pub data AnswerRow { figures: Flat<AnswerFigures>, expected_called_again_percent: Percent? }
 pub AnswerRow is Json { writes_null = true }
 
-// Whether the expected rate is the opposite of the share that these answers' mix would settle.
-spec fn AnswerRow.compares_fairly(self, own: [Answer], center: [Answer]) -> Bool {
+// Whether the expected rate is the opposite of the share that the mix in `own` would settle.
+spec fn AnswerRow.compares_fairly(self, own: [Assessment], center: [Assessment]) -> Bool {
   opaque
   if @expected_called_again_percent is some(rate) {
     figures.is_expected_rate(1000 - rate.units, own, center)
@@ -90,30 +90,34 @@ spec fn AnswerRow.compares_fairly(self, own: [Answer], center: [Answer]) -> Bool
 
 pub data AnswerReport is Json { answers: List<AnswerRow> }
 
-// The answers to the calls that began in the period.
-spec fn all_answers(calls: [JudgedCall], period: Period) -> [Answer] {
-  calls.filter(it => period.has(it.call.started_at)).map(it => it.answer)
+// The assessments of the calls that began in the period.
+spec fn all_assessments(calls: [AssessedCall], period: Period) -> [Assessment] {
+  calls.filter(it => period.has(it.call.started_at)).map(it => it.assessment)
 }
 
 // The same, for just those that had the outcome.
-pub spec fn answers_with(outcome: Outcome?, calls: [JudgedCall], period: Period) -> [Answer] {
+pub spec fn assessments_with(
+  outcome: Outcome?,
+  calls: [AssessedCall],
+  period: Period,
+) -> [Assessment] {
   calls
     .filter(it => period.has(it.call.started_at) and it.call.outcome == outcome)
-    .map(it => it.answer)
+    .map(it => it.assessment)
 }
 
 spec fn AnswerRow.outcome(self) -> Outcome? { @figures.value.outcome }
 
 pub fn report(state: State, period: Period, window: Window, now: Moment) -> AnswerReport {
-  spec calls = history.judged_around(state, period, window, now)
+  spec calls = history.assessed_around(state, period, window, now)
 
   // Each call is counted once, under its outcome.
   claim every row in result.answers {
-    row.figures.value.add_up(answers_with(row.outcome(), calls, period))
+    row.figures.value.add_up(assessments_with(row.outcome(), calls, period))
   }
 
   claim every outcome: Outcome? {
-    if answers_with(outcome, calls, period).size > 0 {
+    if assessments_with(outcome, calls, period).size > 0 {
       result.answers.any(row => row.outcome() == outcome)
     }
   }
@@ -121,15 +125,22 @@ pub fn report(state: State, period: Period, window: Window, now: Moment) -> Answ
   claim result.answers.all_distinct(row => row.outcome())
 
   claim every row in result.answers {
-    row.compares_fairly(answers_with(row.outcome(), calls, period), all_answers(calls, period))
+    row.compares_fairly(
+      assessments_with(row.outcome(), calls, period),
+      all_assessments(calls, period),
+    )
   }
 
   AnswerReport { answers: answer_rows(add_up_by_outcome(state, period, window, now)) }
 }
 
-spec fn has_answers(by_outcome: Breakdown<Outcome?>, calls: [JudgedCall], period: Period) -> Bool {
-  by_outcome.center.all.answers == all_answers(calls, period) and every outcome: Outcome? {
-    by_outcome.under(outcome) == answers_with(outcome, calls, period)
+spec fn has_assessments(
+  by_outcome: Breakdown<Outcome?>,
+  calls: [AssessedCall],
+  period: Period,
+) -> Bool {
+  by_outcome.center.all.assessments == all_assessments(calls, period) and every outcome: Outcome? {
+    by_outcome.under(outcome) == assessments_with(outcome, calls, period)
   }
 }
 
@@ -139,20 +150,22 @@ fn add_up_by_outcome(
   window: Window,
   now: Moment,
 ) -> Breakdown<Outcome?> {
-  claim has_answers(result, history.judged_around(state, period, window, now), period)
+  claim has_assessments(result, history.assessed_around(state, period, window, now), period)
 
   var by_outcome = Breakdown<Outcome?>()
   groups = history.groups_in(state, period)
   for done, group in groups {
-    spec before = history.judged_in_all(state, groups[..done], window, now)
+    spec before = history.assessed_in_all(state, groups[..done], window, now)
 
-    invariant has_answers(by_outcome, before, period)
+    invariant has_assessments(by_outcome, before, period)
 
-    calls = history.judged_in(state, group, window, now)
-    for position, judged in calls {
-      invariant has_answers(by_outcome, before + calls[..position], period)
+    calls = history.assessed_in(state, group, window, now)
+    for position, assessed in calls {
+      invariant has_assessments(by_outcome, before + calls[..position], period)
 
-      if period.has(judged.call.started_at) { by_outcome.add(judged.call.outcome, judged.answer) }
+      if period.has(assessed.call.started_at) {
+        by_outcome.add(assessed.call.outcome, assessed.assessment)
+      }
     }
   }
 
@@ -162,7 +175,7 @@ fn add_up_by_outcome(
 fn answer_rows(by_outcome: Breakdown<Outcome?>) -> List<AnswerRow> {
   claim every row in result { row.figures.value.add_up(by_outcome.under(row.outcome())) }
   claim every row in result {
-    row.compares_fairly(by_outcome.under(row.outcome()), by_outcome.center.all.answers)
+    row.compares_fairly(by_outcome.under(row.outcome()), by_outcome.center.all.assessments)
   }
 
   claim every outcome: Outcome? {
@@ -178,8 +191,8 @@ fn answer_rows(by_outcome: Breakdown<Outcome?>) -> List<AnswerRow> {
 }
 
 fn answer_row(outcome: Outcome?, mix: Mix, center: Mix) -> AnswerRow {
-  claim result.outcome() == outcome and result.figures.value.add_up(mix.all.answers)
-  claim result.compares_fairly(mix.all.answers, center.all.answers)
+  claim result.outcome() == outcome and result.figures.value.add_up(mix.all.assessments)
+  claim result.compares_fairly(mix.all.assessments, center.all.assessments)
 
   AnswerRow {
     figures: Flat(answer_figures(outcome, mix.all)),

@@ -1,11 +1,11 @@
-// The calls behind the figures, a page at a time. They're the same judged calls that the reports
+// The calls behind the figures, a page at a time. They're the same assessed calls that the reports
 // add up.
 part totals, proofs/call_list
 
 import format { Flat }
 import json { Json }
 import ./answer_report
-import ./answers { JudgedCall, Kind, Verdict }
+import ./assessments { AssessedCall, Kind, Verdict }
 import ./calls { Call }
 import ./codes { Outcome, Reason }
 import ./figures { count_of }
@@ -34,34 +34,36 @@ pub data Filter {
 }
 
 // What the filters mean, for claims to use.
-spec fn Filter.chooses(self, it: JudgedCall) -> Bool {
+spec fn Filter.chooses(self, it: AssessedCall) -> Bool {
   @period.has(it.call.started_at)
     and (@team is none or @team == it.call.last_leg.team)
     and (@agent is none or @agent == it.call.last_leg.agent)
     and (@reason is not some(reason) or reason == it.call.reason)
     and (@outcome is not some(outcome) or outcome == it.call.outcome)
-    and (@verdict is none or @verdict == it.answer.verdict)
+    and (@verdict is none or @verdict == it.assessment.verdict)
     and (@first is none or @first == it.is_first)
-    and (@after_disruption is none or @after_disruption == it.answer.kind.after_disruption)
-    and (@handed_over is none or @handed_over == it.answer.kind.handed_over)
+    and (@after_disruption is none or @after_disruption == it.assessment.kind.after_disruption)
+    and (@handed_over is none or @handed_over == it.assessment.kind.handed_over)
     and (@rang_again is none or @rang_again == it.rang_again)
 }
 
-spec fn Filter.keep(self, calls: [JudgedCall]) -> [JudgedCall] { calls.filter(it => @chooses(it)) }
+spec fn Filter.keep(self, calls: [AssessedCall]) -> [AssessedCall] {
+  calls.filter(it => @chooses(it))
+}
 
-fn Filter.matches(self, judged: JudgedCall) -> Bool {
-  claim result == @chooses(judged)
+fn Filter.matches(self, assessed: AssessedCall) -> Bool {
+  claim result == @chooses(assessed)
 
-  JudgedCall { call, is_first, rang_again, answer } = judged
+  AssessedCall { call, is_first, rang_again, assessment } = assessed
   @period.has(call.started_at)
     and allows(@team, call.last_leg.team)
     and allows(@agent, call.last_leg.agent)
     and allows(@reason, call.reason)
     and allows(@outcome, call.outcome)
-    and allows(@verdict, answer.verdict)
+    and allows(@verdict, assessment.verdict)
     and allows(@first, is_first)
-    and allows(@after_disruption, answer.kind.after_disruption)
-    and allows(@handed_over, answer.kind.handed_over)
+    and allows(@after_disruption, assessment.kind.after_disruption)
+    and allows(@handed_over, assessment.kind.handed_over)
     and allows(@rang_again, rang_again)
 }
 
@@ -89,7 +91,7 @@ pub data OwnRow {
 pub OwnRow is Json { writes_null = true }
 
 // Whether it's the row for that call. No filter or period has a say in this.
-spec fn OwnRow.describes(self, it: JudgedCall) -> Bool {
+spec fn OwnRow.describes(self, it: AssessedCall) -> Bool {
   @id == it.call.id
     and @booking == it.call.booking.map(booking => Text(booking))
     and @started_at == it.call.started_at
@@ -97,17 +99,17 @@ spec fn OwnRow.describes(self, it: JudgedCall) -> Bool {
     and @team == it.call.last_leg.team
     and @reason == it.call.reason
     and @outcome == it.call.outcome
-    and @verdict == it.answer.verdict
+    and @verdict == it.assessment.verdict
     and @first == it.is_first
-    and @after_disruption == it.answer.kind.after_disruption
-    and @handed_over == it.answer.kind.handed_over
+    and @after_disruption == it.assessment.kind.after_disruption
+    and @handed_over == it.assessment.kind.handed_over
     and @rang_again == it.rang_again
 }
 
-fn own_row(judged: JudgedCall) -> OwnRow {
-  claim result.describes(judged)
+fn own_row(assessed: AssessedCall) -> OwnRow {
+  claim result.describes(assessed)
 
-  JudgedCall { call, is_first, rang_again, answer } = judged
+  AssessedCall { call, is_first, rang_again, assessment } = assessed
   OwnRow {
     id: call.id,
     booking: call.booking.map(it => Text(it)),
@@ -116,11 +118,11 @@ fn own_row(judged: JudgedCall) -> OwnRow {
     team: call.last_leg.team,
     reason: call.reason,
     outcome: call.outcome,
-    minutes: units.minutes(answer.call_time),
-    verdict: answer.verdict,
+    minutes: units.minutes(assessment.call_time),
+    verdict: assessment.verdict,
     first: is_first,
-    after_disruption: answer.kind.after_disruption,
-    handed_over: answer.kind.handed_over,
+    after_disruption: assessment.kind.after_disruption,
+    handed_over: assessment.kind.handed_over,
     rang_again,
   }
 }
@@ -138,11 +140,11 @@ pub data Row {
 
 pub Row is Json { writes_null = true }
 
-fn row(judged: JudgedCall, problem: Str, next: read Call?) -> Row {
+fn row(assessed: AssessedCall, problem: Str, next: read Call?) -> Row {
   Row {
-    own: Flat(own_row(judged)),
+    own: Flat(own_row(assessed)),
     problem,
-    minutes_with_later_calls: units.minutes(judged.answer.total_time),
+    minutes_with_later_calls: units.minutes(assessed.assessment.total_time),
     next_call: next.map(call => NextCall {
       id: call.id,
       started_at: call.started_at,
@@ -160,13 +162,13 @@ fn place_of(call: Call) -> Place { Place { started_at: call.started_at, id: call
 
 spec fn OwnRow.place(self) -> Place { Place { started_at: @started_at, id: @id } }
 
-// All the calls that match. With no agent, they're among those of `history.judged_around`.
-spec fn all_matches(state: State, filter: Filter, window: Window, now: Moment) -> [JudgedCall] {
-  filter.keep(history.judged_in_all(state, groups_for(state, filter), window, now))
+// All the calls that match. With no agent, they're among those of `history.assessed_around`.
+spec fn all_matches(state: State, filter: Filter, window: Window, now: Moment) -> [AssessedCall] {
+  filter.keep(history.assessed_in_all(state, groups_for(state, filter), window, now))
 }
 
 // Whether these rows are the query's page of the matches. Each is made from its own call alone.
-spec fn Query.is_answered_by(self, rows: [OwnRow], next: Place?, matches: [JudgedCall]) -> Bool {
+spec fn Query.is_met_by(self, rows: [OwnRow], next: Place?, matches: [AssessedCall]) -> Bool {
   paging.is_page(
     rows.map(it => it.place()),
     next,
@@ -179,7 +181,7 @@ spec fn Query.is_answered_by(self, rows: [OwnRow], next: Place?, matches: [Judge
 pub fn list(state: State, query: Query, window: Window, now: Moment) -> CallList<Row> {
   spec matches = all_matches(state, query.filter, window, now)
   claim result.total == matches.size
-  claim query.is_answered_by(result.calls.map(it => it.own.value), result.next, matches)
+  claim query.is_met_by(result.calls.map(it => it.own.value), result.next, matches)
 
   page = find_page(state, query, window, now)
   calls = page.entries.map(entry => entry.row.value)
@@ -195,7 +197,7 @@ pub fn own_list(
   now: Moment,
 ) -> CallList<OwnRow> {
   spec matches = all_matches(state, Filter { ..query.filter, agent }, window, now)
-  claim result.total == matches.size and query.is_answered_by(result.calls, result.next, matches)
+  claim result.total == matches.size and query.is_met_by(result.calls, result.next, matches)
 
   // No row or cursor names anyone else's call.
   claim every shown in result.calls { shown.agent == agent }
@@ -214,31 +216,31 @@ fn find_page(state: State, query: Query, window: Window, now: Moment) -> Page<Ro
   var page = Page<Row>(query.after, query.limit)
   groups = groups_for(state, filter)
   for done, group in groups {
-    spec before = history.judged_in_all(state, groups[..done], window, now)
+    spec before = history.assessed_in_all(state, groups[..done], window, now)
 
     invariant was_given(page, filter.keep(before))
     invariant every earlier in groups[..done] {
-      history.judged_in(state, earlier, window, now) returns _
+      history.assessed_in(state, earlier, window, now) returns _
     }
 
     // These come problem by problem, each in its own order.
-    calls = history.judged_in(state, group, window, now)
+    calls = history.assessed_in(state, group, window, now)
     var first = 0
-    for position, judged in calls {
+    for position, assessed in calls {
       invariant was_given(page, filter.keep(before + calls[..position]))
 
-      if judged.is_first { first = position }
-      if filter.matches(judged) {
-        next: read Call? = if judged.rang_again { calls[position + 1].call } else { none }
+      if assessed.is_first { first = position }
+      if filter.matches(assessed) {
+        next: read Call? = if assessed.rang_again { calls[position + 1].call } else { none }
         spec seen = filter.keep(before + calls[..position])
-        page.add(place_of(judged.call), row(judged, calls[first].call.id, next))
-        prove was_given(page, seen + [judged])
+        page.add(place_of(assessed.call), row(assessed, calls[first].call.id, next))
+        prove was_given(page, seen + [assessed])
       }
     }
   }
 
   proof history.groups_have_each_call_once(state, groups, window, now)
-  proof places_are_distinct(history.judged_in_all(state, groups, window, now), filter)
+  proof places_are_distinct(history.assessed_in_all(state, groups, window, now), filter)
   page
 }
 

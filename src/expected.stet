@@ -1,29 +1,29 @@
-// What some answers would come to if each did as well as the center's average for its kind.
+// What some calls would come to if each did as well as the center's average for its kind.
 part of figures
 
 pub data Expected { settled_percent: Percent?, mean_total_minutes: Minutes? }
 
-// Expected counts have fractions, so they're added up in these parts of an answer.
+// Expected counts have fractions, so they're added up in these parts of a call.
 const parts = 1_000_000
 
 // The two things that are predicted.
 pub type Measure = settled_parts | total_ms
 
-spec fn amount_of(answers: [Answer], measure: Measure) -> Int {
+spec fn amount_of(assessments: [Assessment], measure: Measure) -> Int {
   match measure {
-    :settled_parts => parts * count_with(answers, :settled)
-    :total_ms => total_ms_of(answers)
+    :settled_parts => parts * count_with(assessments, :settled)
+    :total_ms => total_ms_of(assessments)
   }
 }
 
 // The center's average for this kind, rounded down.
-spec fn usual_amount(kind: Kind, center: [Answer], measure: Measure) -> Int {
+spec fn usual_amount(kind: Kind, center: [Assessment], measure: Measure) -> Int {
   alike = of_kind(center, kind)
   amount_of(alike, measure).floor_div(max(count_judged(alike), 1))
 }
 
-// The total of those averages, one for each answer that has been judged.
-spec fn predicted(own: [Answer], center: [Answer], measure: Measure) -> Int {
+// The total of those averages, one for each call that has been judged.
+spec fn predicted(own: [Assessment], center: [Assessment], measure: Measure) -> Int {
   own.sum(it => if it.verdict is :settled | :called_again {
     usual_amount(it.kind, center, measure)
   } else {
@@ -32,29 +32,33 @@ spec fn predicted(own: [Answer], center: [Answer], measure: Measure) -> Int {
 }
 
 // These two say whether a figure is the mean of those averages, to the nearest tenth. Each average
-// may first be rounded, to a millionth of an answer or to a millisecond.
-pub spec fn is_expected_rate(tenths: Int?, own: [Answer], center: [Answer]) -> Bool {
+// may first be rounded, to a millionth of a call or to a millisecond.
+pub spec fn is_expected_rate(tenths: Int?, own: [Assessment], center: [Assessment]) -> Bool {
   (low, judged) = (predicted(own, center, :settled_parts), count_judged(own))
   units.is_rounded_between(tenths, 100 * low, 100 * (low + judged), judged * parts)
 }
 
-pub spec fn is_expected_minutes(tenths: Int?, own: [Answer], center: [Answer]) -> Bool {
+pub spec fn is_expected_minutes(tenths: Int?, own: [Assessment], center: [Assessment]) -> Bool {
   (low, judged) = (predicted(own, center, :total_ms), count_judged(own))
   units.is_rounded_between(tenths, low, low + judged, judged * 60_000)
 }
 
-// Whether the first answers' average is at least that of the second, for each kind that both have.
-pub spec fn is_as_high_at_each_kind(first: [Answer], second: [Answer], measure: Measure) -> Bool {
+// Whether the average of `first` is at least that of `second`, for each kind that both have.
+pub spec fn is_as_high_at_each_kind(
+  first: [Assessment],
+  second: [Assessment],
+  measure: Measure,
+) -> Bool {
   every kind: Kind {
     amount_of(of_kind(first, kind), measure) * count_judged(of_kind(second, kind))
       >= amount_of(of_kind(second, kind), measure) * count_judged(of_kind(first, kind))
   }
 }
 
-// `center` has to include these answers.
+// `center` has to include these assessments.
 pub fn Mix.expected(self, center: Mix) -> Expected {
-  spec own = @all.answers
-  spec all = center.all.answers
+  spec own = @all.assessments
+  spec all = center.all.assessments
   claim is_expected_rate(result.settled_percent?.units, own, all)
   claim is_expected_minutes(result.mean_total_minutes?.units, own, all)
 
@@ -87,8 +91,8 @@ pub fn Mix.expected(self, center: Mix) -> Expected {
 }
 
 fn Mix.expected_amount(self, center: Mix, measure: Measure) -> Int {
-  spec own = @all.answers
-  spec all = center.all.answers
+  spec own = @all.assessments
+  spec all = center.all.assessments
   claim is_prediction(result, own, all, measure)
   claim if is_as_high_at_each_kind(own, all, measure) { result <= amount_of(own, measure) }
   claim if is_as_high_at_each_kind(all, own, measure) { result >= amount_of(own, measure) }
@@ -117,31 +121,31 @@ fn Mix.expected_amount(self, center: Mix, measure: Measure) -> Int {
 }
 
 fn expected_of_kind(own: Tally, kind: Kind, center: Mix, measure: Measure) -> Int {
-  proved require every answer in own.answers { answer.kind == kind }
-  spec alike = of_kind(center.all.answers, kind)
-  spec lead = amount_of(own.answers, measure) * count_judged(alike)
-    - amount_of(alike, measure) * count_judged(own.answers)
-  claim is_prediction(result, own.answers, center.all.answers, measure)
-  claim if lead >= 0 { result <= amount_of(own.answers, measure) }
-  claim if lead <= 0 { result >= amount_of(own.answers, measure) }
+  proved require every assessment in own.assessments { assessment.kind == kind }
+  spec alike = of_kind(center.all.assessments, kind)
+  spec lead = amount_of(own.assessments, measure) * count_judged(alike)
+    - amount_of(alike, measure) * count_judged(own.assessments)
+  claim is_prediction(result, own.assessments, center.all.assessments, measure)
+  claim if lead >= 0 { result <= amount_of(own.assessments, measure) }
+  claim if lead <= 0 { result >= amount_of(own.assessments, measure) }
 
-  proof predicted_for_one_kind(own.answers, kind, center.all.answers, measure)
+  proof predicted_for_one_kind(own.assessments, kind, center.all.assessments, measure)
   if own.judged() == 0 { return 0 }
-  usual = center.by_kind.get(kind) else panic("the center includes these answers")
+  usual = center.by_kind.get(kind) else panic("the center includes these assessments")
   amount = share(usual.amount(measure), own.judged(), usual.judged())
-  prove usual.answers == alike
+  prove usual.assessments == alike
   proof share_keeps_order(
     amount,
     amount_of(alike, measure),
-    count_judged(own.answers),
+    count_judged(own.assessments),
     count_judged(alike),
-    amount_of(own.answers, measure),
+    amount_of(own.assessments, measure),
   )
   amount
 }
 
 fn Tally.amount(self, measure: Measure) -> Int {
-  claim result == amount_of(@answers, measure)
+  claim result == amount_of(@assessments, measure)
 
   match measure {
     :settled_parts => @settled * parts

@@ -24,47 +24,47 @@ spec fn is_prompt_repeat(later: Call, earlier: Call, state: State, window: Windo
 
 // A call only counts against its agent if the customer rang again in its own window, with no new
 // cancellation, or other disruption, to prompt them.
-spec fn blames_fairly(judged: JudgedCall, state: State, window: Window) -> Bool {
-  if judged.answer.verdict is :called_again {
-    any later: Call { is_prompt_repeat(later, judged.call, state, window) }
+spec fn blames_fairly(assessed: AssessedCall, state: State, window: Window) -> Bool {
+  if assessed.assessment.verdict is :called_again {
+    any later: Call { is_prompt_repeat(later, assessed.call, state, window) }
   }
 }
 
 // A success is known just as soon as a failure, which is when the call's own window has passed.
-spec fn waits_fairly(judged: JudgedCall, window: Window, now: Moment) -> Bool {
-  (judged.answer.verdict is :settled | :called_again)
-    == (judged.call.booking is not none
-      and judged.call.reason is not none
-      and now - judged.call.ended_at() > window.length_after(judged.call))
+spec fn waits_fairly(assessed: AssessedCall, window: Window, now: Moment) -> Bool {
+  (assessed.assessment.verdict is :settled | :called_again)
+    == (assessed.call.booking is not none
+      and assessed.call.reason is not none
+      and now - assessed.call.ended_at() > window.length_after(assessed.call))
 }
 
 // A call is only settled once its window has passed, and if the customer didn't ring again in it.
-spec fn credits_fairly(judged: JudgedCall, state: State, window: Window, now: Moment) -> Bool {
-  if judged.answer.verdict is :settled {
-    now - judged.call.ended_at() > window.length_after(judged.call) and every later: Call {
-      not (is_prompt_repeat(later, judged.call, state, window)
-        and later.started_at > judged.call.started_at)
+spec fn credits_fairly(assessed: AssessedCall, state: State, window: Window, now: Moment) -> Bool {
+  if assessed.assessment.verdict is :settled {
+    now - assessed.call.ended_at() > window.length_after(assessed.call) and every later: Call {
+      not (is_prompt_repeat(later, assessed.call, state, window)
+        and later.started_at > assessed.call.started_at)
     }
   }
 }
 
 // A call begins a problem unless it's the customer ringing again. Of two that began at the same
 // moment, either may be the first.
-spec fn begins_fairly(judged: JudgedCall, state: State, window: Window) -> Bool {
-  if judged.is_first {
+spec fn begins_fairly(assessed: AssessedCall, state: State, window: Window) -> Bool {
+  if assessed.is_first {
     every earlier: Call {
-      not (is_prompt_repeat(judged.call, earlier, state, window)
-        and earlier.started_at < judged.call.started_at)
+      not (is_prompt_repeat(assessed.call, earlier, state, window)
+        and earlier.started_at < assessed.call.started_at)
     }
   } else {
-    any earlier: Call { is_prompt_repeat(judged.call, earlier, state, window) }
+    any earlier: Call { is_prompt_repeat(assessed.call, earlier, state, window) }
   }
 }
 
-pub spec fn is_fair(judged: JudgedCall, state: State, window: Window, now: Moment) -> Bool {
+pub spec fn is_fair(assessed: AssessedCall, state: State, window: Window, now: Moment) -> Bool {
   opaque
-  blames_fairly(judged, state, window)
-    and waits_fairly(judged, window, now)
-    and credits_fairly(judged, state, window, now)
-    and begins_fairly(judged, state, window)
+  blames_fairly(assessed, state, window)
+    and waits_fairly(assessed, window, now)
+    and credits_fairly(assessed, state, window, now)
+    and begins_fairly(assessed, state, window)
 }

@@ -1,32 +1,32 @@
-// Adding up answers, and what a mix of them would be expected to come to.
+// Adding up assessments, and what a mix of them would be expected to come to.
 part expected, proofs/expected
 
-import ./answers { Answer, Kind, Verdict }
+import ./assessments { Assessment, Kind, Verdict }
 import ./units { Minutes, Percent }
 
-pub spec fn count_with(answers: [Answer], verdict: Verdict) -> Int {
-  answers.count(it => it.verdict == verdict)
+pub spec fn count_with(assessments: [Assessment], verdict: Verdict) -> Int {
+  assessments.count(it => it.verdict == verdict)
 }
 
 // With no verdict, this counts them all.
-pub spec fn count_of(answers: [Answer], verdict: Verdict?) -> Int {
-  if verdict is some(wanted) { count_with(answers, wanted) } else { answers.size }
+pub spec fn count_of(assessments: [Assessment], verdict: Verdict?) -> Int {
+  if verdict is some(wanted) { count_with(assessments, wanted) } else { assessments.size }
 }
 
-pub spec fn count_judged(answers: [Answer]) -> Int {
-  count_with(answers, :settled) + count_with(answers, :called_again)
+pub spec fn count_judged(assessments: [Assessment]) -> Int {
+  count_with(assessments, :settled) + count_with(assessments, :called_again)
 }
 
-pub spec fn call_ms_of(answers: [Answer]) -> Int {
-  answers.sum(it => if it.verdict is :settled | :called_again { it.call_time.ms() } else { 0 })
+pub spec fn call_ms_of(assessments: [Assessment]) -> Int {
+  assessments.sum(it => if it.verdict is :settled | :called_again { it.call_time.ms() } else { 0 })
 }
 
-pub spec fn total_ms_of(answers: [Answer]) -> Int {
-  answers.sum(it => if it.verdict is :settled | :called_again { it.total_time.ms() } else { 0 })
+pub spec fn total_ms_of(assessments: [Assessment]) -> Int {
+  assessments.sum(it => if it.verdict is :settled | :called_again { it.total_time.ms() } else { 0 })
 }
 
-// The times are those of the judged answers only, which are the ones that are in the rates.
-// `answers` is all that has been added, and takes no memory.
+// The times are those of the judged calls only, which are the ones that are in the rates.
+// `assessments` is all that has been added, and takes no memory.
 pub type Tally {
   pub readonly settled: Size = 0,
   pub readonly called_again: Size = 0,
@@ -34,31 +34,31 @@ pub type Tally {
   pub readonly untracked: Size = 0,
   call_ms: Int = 0,
   total_ms: Int = 0,
-  pub readonly answers: ProofOnly<List<Answer>> = proof_only([]),
+  pub readonly assessments: ProofOnly<List<Assessment>> = proof_only([]),
 }
-  claim @settled == count_with(@answers, :settled)
-  claim @called_again == count_with(@answers, :called_again)
-  claim @pending == count_with(@answers, :pending)
-  claim @untracked == count_with(@answers, :untracked)
-  claim @settled + @called_again + @pending + @untracked == @answers.size
-  claim @call_ms == call_ms_of(@answers) and @total_ms == total_ms_of(@answers)
+  claim @settled == count_with(@assessments, :settled)
+  claim @called_again == count_with(@assessments, :called_again)
+  claim @pending == count_with(@assessments, :pending)
+  claim @untracked == count_with(@assessments, :untracked)
+  claim @settled + @called_again + @pending + @untracked == @assessments.size
+  claim @call_ms == call_ms_of(@assessments) and @total_ms == total_ms_of(@assessments)
 
 pub fn Tally.new() -> Tally { Tally {} }
 
-pub fn Tally.add(edit self, answer: Answer) {
-  claim @answers == old @answers + [answer]
+pub fn Tally.add(edit self, assessment: Assessment) {
+  claim @assessments == old @assessments + [assessment]
 
-  @answers = proof_only(@answers + [answer])
-  match answer.verdict {
+  @assessments = proof_only(@assessments + [assessment])
+  match assessment.verdict {
     :settled => @settled += 1
     :called_again => @called_again += 1
     :pending => @pending += 1
     :untracked => @untracked += 1
   }
 
-  if answer.verdict is :settled | :called_again {
-    @call_ms += answer.call_time.ms()
-    @total_ms += answer.total_time.ms()
+  if assessment.verdict is :settled | :called_again {
+    @call_ms += assessment.call_time.ms()
+    @total_ms += assessment.total_time.ms()
   }
 }
 
@@ -71,39 +71,39 @@ pub fn Tally.settled_percent(self) -> Percent? { units.percent(@settled, @judged
 pub fn Tally.mean_call_minutes(self) -> Minutes? { units.mean_minutes(@call_ms, @judged()) }
 pub fn Tally.mean_total_minutes(self) -> Minutes? { units.mean_minutes(@total_ms, @judged()) }
 
-pub spec fn of_kind(answers: [Answer], kind: Kind) -> [Answer] {
-  answers.filter(it => it.kind == kind)
+pub spec fn of_kind(assessments: [Assessment], kind: Kind) -> [Assessment] {
+  assessments.filter(it => it.kind == kind)
 }
 
-// Some answers, such as a team's, in all and kind by kind.
+// Some assessments, such as a team's, in all and kind by kind.
 pub type Mix { pub readonly all: Tally = Tally {}, pub readonly by_kind: Map<Kind, Tally> = Map() }
-  claim every kind, tally in @by_kind { tally.answers == of_kind(@all.answers, kind) }
-  claim every answer in @all.answers { @by_kind.has(answer.kind) }
+  claim every kind, tally in @by_kind { tally.assessments == of_kind(@all.assessments, kind) }
+  claim every assessment in @all.assessments { @by_kind.has(assessment.kind) }
 
-pub fn Mix.add(edit self, answer: Answer) {
-  claim @all.answers == old @all.answers + [answer]
+pub fn Mix.add(edit self, assessment: Assessment) {
+  claim @all.assessments == old @all.assessments + [assessment]
 
-  @all.add(answer)
-  @by_kind.get_or_insert(answer.kind, Tally {}).add(answer)
+  @all.add(assessment)
+  @by_kind.get_or_insert(assessment.kind, Tally {}).add(assessment)
 }
 
-// The center's answers, in all and split by a key, such as their team.
+// The center's assessments, in all and split by a key, such as their team.
 pub type Breakdown<K: Key + Copy + Owned> {
   pub readonly center: Mix = Mix {},
   pub readonly parts: Map<K, Mix> = Map(),
 }
 
-pub spec fn Breakdown.under(self, key: K) -> [Answer] {
-  if @parts.get(key) is some(mix) { mix.all.answers } else { [] }
+pub spec fn Breakdown.under(self, key: K) -> [Assessment] {
+  if @parts.get(key) is some(mix) { mix.all.assessments } else { [] }
 }
 
 pub fn Breakdown.new<K: Key + Copy + Owned>() -> Breakdown<K> { Breakdown {} }
 
-pub fn Breakdown.add(edit self, key: K, answer: Answer) {
-  claim @center.all.answers == old @center.all.answers + [answer]
-  claim @under(key) == (old self).under(key) + [answer]
+pub fn Breakdown.add(edit self, key: K, assessment: Assessment) {
+  claim @center.all.assessments == old @center.all.assessments + [assessment]
+  claim @under(key) == (old self).under(key) + [assessment]
   claim every other: K { other == key or @under(other) == (old self).under(other) }
 
-  @center.add(answer)
-  @parts.get_or_insert(key, Mix {}).add(answer)
+  @center.add(assessment)
+  @parts.get_or_insert(key, Mix {}).add(assessment)
 }

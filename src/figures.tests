@@ -1,24 +1,26 @@
 import ./codes { Reason }
 
-fn answer(
+fn assessment(
   reason: Reason,
   verdict: Verdict,
   total_time: Duration,
   after_disruption: Bool = false,
-) -> Answer {
+) -> Assessment {
   kind = Kind { reason, after_disruption, handed_over: false }
-  Answer { kind, verdict, call_time: 2m, total_time }
+  Assessment { kind, verdict, call_time: 2m, total_time }
 }
 
-fn mix_of(answers: [Answer]) -> Mix {
+fn mix_of(assessments: [Assessment]) -> Mix {
   var mix = Mix {}
-  for each_answer in answers { mix.add(each_answer) }
+  for next in assessments { mix.add(next) }
   mix
 }
 
 test "pending and untracked answers are counted, but are in no rate" {
-  unjudged = [answer(:seat, :pending, 50m), answer(:seat, :untracked, 50m)]
-  tally = mix_of(unjudged[..] + [answer(:seat, :settled, 2m), answer(:seat, :called_again, 7m)]).all
+  unjudged = [assessment(:seat, :pending, 50m), assessment(:seat, :untracked, 50m)]
+  tally = mix_of(
+    unjudged[..] + [assessment(:seat, :settled, 2m), assessment(:seat, :called_again, 7m)]
+  ).all
   expect tally.count() == 4 and tally.settled_percent() == 50
   expect tally.mean_call_minutes() == 2 and tally.mean_total_minutes() == 4.5
 
@@ -29,9 +31,10 @@ test "pending and untracked answers are counted, but are in no rate" {
 
 // The hard team does better at each kind, but has the lower rate overall.
 test "a team with harder problems is expected to settle fewer" {
-  (easy_hit, easy_miss) = (answer(:refund, :settled, 2m), answer(:refund, :called_again, 12m))
+  (easy_hit, easy_miss) =
+    (assessment(:refund, :settled, 2m), assessment(:refund, :called_again, 12m))
   (hard_hit, hard_miss) =
-    (answer(:refund, :settled, 10m, true), answer(:refund, :called_again, 40m, true))
+    (assessment(:refund, :settled, 10m, true), assessment(:refund, :called_again, 40m, true))
   hard_team = [easy_hit, hard_hit, hard_miss, hard_miss]
   easy_team = [easy_hit, easy_hit, easy_hit, easy_miss, hard_miss]
   center = mix_of(hard_team[..] + easy_team)
@@ -51,9 +54,9 @@ test "a team that's as good as the rest at each kind meets its expectation, what
   drawn: List<(Bool, Verdict, Length)>,
   more_after_disruption: Bool,
 ) {
-  team = drawn.map(((after, verdict, length)) => answer(:refund, verdict, length * 1m, after))
+  team = drawn.map(((after, verdict, length)) => assessment(:refund, verdict, length * 1m, after))
   one_kind = team.filter(it => it.kind.after_disruption == more_after_disruption)
-  center = mix_of(team + team + one_kind + one_kind + [answer(:seat, :settled, 1m)])
+  center = mix_of(team + team + one_kind + one_kind + [assessment(:seat, :settled, 1m)])
   own = mix_of(team)
   expect own.expected(center).settled_percent == own.all.settled_percent()
   expect own.expected(center).mean_total_minutes == own.all.mean_total_minutes()

@@ -2,7 +2,7 @@
 // corrected is taken into account at the next read, and the order of arrival can't matter.
 part fairness, proofs/history
 
-import ./answers { JudgedCall }
+import ./assessments { AssessedCall }
 import ./calls { Call, Posted }
 import ./flights { FlightChange }
 import ./names { Booking }
@@ -47,20 +47,20 @@ pub fn problems_in(state: State, group: Group, window: Window) -> List<Problem> 
 }
 
 // Whether it has the verdict, the kind and the times that its place in a stored problem gives it.
-pub spec fn is_judged_in_its_problem(
-  judged: JudgedCall,
+pub spec fn is_assessed_in_its_problem(
+  assessed: AssessedCall,
   state: State,
   window: Window,
   now: Moment,
 ) -> Bool {
   opaque
-  any problem in problems_in(state, group_of(judged.call), window) {
-    any position in 0..problem.calls.size { judged.is_at(problem, position, window, now) }
+  any problem in problems_in(state, group_of(assessed.call), window) {
+    any position in 0..problem.calls.size { assessed.is_at(problem, position, window, now) }
   }
 }
 
-pub fn judged_in(state: State, group: Group, window: Window, now: Moment) -> List<JudgedCall> {
-  // Each of the group's stored calls is judged once, and no other is.
+pub fn assessed_in(state: State, group: Group, window: Window, now: Moment) -> List<AssessedCall> {
+  // Each of the group's stored calls is assessed once, and no other is.
   spec calls = result.map(it => it.call)
   claim every call: Call {
     calls.has(call) == (state.has_call(call) and group_of(call) == group)
@@ -68,13 +68,13 @@ pub fn judged_in(state: State, group: Group, window: Window, now: Moment) -> Lis
 
   claim calls.all_distinct(call => call.id)
 
-  claim every judged in result { is_judged_in_its_problem(judged, state, window, now) }
-  claim every judged in result { is_fair(judged, state, window, now) }
+  claim every assessed in result { is_assessed_in_its_problem(assessed, state, window, now) }
+  claim every assessed in result { is_fair(assessed, state, window, now) }
 
   chained = problems_in(state, group, window)
   spec found = chained
   spec changes = changes_in(state, group)
-  all = answers.judge(chained, window, now)
+  all = assessments.assess(chained, window, now)
   proof calls_are_fair(all, found, state, group, changes, window, now)
   all
 }
@@ -180,39 +180,42 @@ pub fn groups_with(state: State, agent: Str, period: Period) -> List<Group> {
   groups.into_list()
 }
 
-// The judged calls of all these groups, one group after another.
-pub spec fn judged_in_all(
+// The assessed calls of all these groups, one group after another.
+pub spec fn assessed_in_all(
   state: State,
   groups: [Group],
   window: Window,
   now: Moment,
-) -> [JudgedCall] {
-  groups.flat_map(group => judged_in(state, group, window, now))
+) -> [AssessedCall] {
+  groups.flat_map(group => assessed_in(state, group, window, now))
 }
 
 // The supervisors' reports are proved to add up those of these calls that began in the period.
-pub spec fn judged_around(
+pub spec fn assessed_around(
   state: State,
   period: Period,
   window: Window,
   now: Moment,
-) -> [JudgedCall] {
-  judged_in_all(state, groups_in(state, period), window, now)
+) -> [AssessedCall] {
+  assessed_in_all(state, groups_in(state, period), window, now)
 }
 
 pub proof fn period_has_each_call_once(state: State, period: Period, window: Window, now: Moment) {
   require groups_in(state, period) returns _
-  require every group in groups_in(state, period) { judged_in(state, group, window, now) returns _ }
+  require every group in groups_in(state, period) {
+    assessed_in(state, group, window, now) returns _
+  }
 
   // Those are the stored calls that began in the period, each once, and each with a fair verdict.
-  spec all = judged_around(state, period, window, now).filter(it => period.has(it.call.started_at))
+  spec all =
+    assessed_around(state, period, window, now).filter(it => period.has(it.call.started_at))
   claim every call: Call {
     all.any(it => it.call == call) == (state.has_call(call) and period.has(call.started_at))
   }
 
   claim all.all_distinct(it => it.call.id)
-  claim every judged in all { is_judged_in_its_problem(judged, state, window, now) }
-  claim every judged in all { is_fair(judged, state, window, now) }
+  claim every assessed in all { is_assessed_in_its_problem(assessed, state, window, now) }
+  claim every assessed in all { is_fair(assessed, state, window, now) }
 
   groups_have_each_call_once(state, groups_in(state, period), window, now)
 }

@@ -6,7 +6,7 @@ import settings
 import server/http { Request }
 import server/verbs { Verbs }
 import ./access { Supervisor }
-import ./answers { Verdict }
+import ./assessments { Verdict }
 import ./calls { Call, Leg }
 import ./units { Minutes }
 import ./codes { Outcome, Reason }
@@ -57,7 +57,7 @@ fn show_call(_: Supervisor, request: Request, id: Name) -> CallView {
   database.read(request, state => call_view(state, error.found(state.call(id))))
 }
 
-data JudgedCallView is Json { call: format.Flat<CallView>, verdict: Verdict }
+data AssessedCallView is Json { call: format.Flat<CallView>, verdict: Verdict }
 
 // A problem's id is that of its first call.
 data ProblemView {
@@ -65,7 +65,7 @@ data ProblemView {
   status: Status,
   disruption: FlightChange?,
   minutes: Minutes,
-  calls: List<JudgedCallView>,
+  calls: List<AssessedCallView>,
 }
 
 ProblemView is Json { writes_null = true }
@@ -76,18 +76,18 @@ fn problem_view(state: State, problem: Problem, window: Window, now: Moment) -> 
   claim result.calls.size == problem.calls.size
   claim every i in 0..result.calls.size {
     result.calls[i].call.value.id == problem.calls[i].id
-      and result.calls[i].verdict == answers.verdict(problem, i, window, now)
+      and result.calls[i].verdict == assessments.verdict(problem, i, window, now)
   }
 
-  judged = answers.answers_in(problem, window, now)
+  assessed = assessments.assessments_in(problem, window, now)
   ProblemView {
     id: problem.first_call().id,
     status: problem.status(window, now),
     disruption: problem.disruption,
     minutes: units.minutes(problem.handle_time()),
-    calls: List.filled_by(judged.size, i => JudgedCallView {
+    calls: List.filled_by(assessed.size, i => AssessedCallView {
       call: format.Flat(call_view(state, problem.calls[i])),
-      verdict: judged[i].verdict,
+      verdict: assessed[i].verdict,
     }),
   }
 }

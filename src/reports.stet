@@ -5,7 +5,7 @@ import server/verbs { Verbs }
 import ./access { FiguresOf, Supervisor }
 import ./agent_report { AgentReport }
 import ./answer_report { AnswerReport }
-import ./answers { Verdict }
+import ./assessments { Verdict }
 import ./call_list { CallList, Filter, Query }
 import ./codes { Outcome, Reason }
 import ./names { Name }

@@ -4,9 +4,13 @@ part of team_report
 pub data AgentRow is Json { agent: Text, in_team: Flat<TeamRow> }
 pub data TeamAgents is Json { agents: List<AgentRow> }
 
-// The answers to the first calls of the period's problems that the agent finished while in the
+// The assessments of the first calls of the period's problems that the agent finished while in the
 // team.
-spec fn first_answers_by(key: (Text, Text), calls: [JudgedCall], period: Period) -> [Answer] {
+spec fn first_assessments_by(
+  key: (Text, Text),
+  calls: [AssessedCall],
+  period: Period,
+) -> [Assessment] {
   calls
     .filter(
       it => it.is_first
@@ -14,7 +18,7 @@ spec fn first_answers_by(key: (Text, Text), calls: [JudgedCall], period: Period)
         and it.call.last_leg.team == key.0
         and it.call.last_leg.agent == key.1
     )
-    .map(it => it.answer)
+    .map(it => it.assessment)
 }
 
 // If there's a `team`, only its rows are kept. They're still compared with the whole center.
@@ -25,16 +29,16 @@ pub fn agents(
   window: Window,
   now: Moment,
 ) -> TeamAgents {
-  spec calls = history.judged_around(state, period, window, now)
+  spec calls = history.assessed_around(state, period, window, now)
 
   // Each of the team's problems is counted once, for the agent who finished its first call.
   claim every row in result.agents {
     (team is none or row.key().0 == team)
-      and row.in_team.value.figures.value.add_up(first_answers_by(row.key(), calls, period))
+      and row.in_team.value.figures.value.add_up(first_assessments_by(row.key(), calls, period))
   }
 
   claim every key: (Text, Text) {
-    if (team is none or key.0 == team) and first_answers_by(key, calls, period).size > 0 {
+    if (team is none or key.0 == team) and first_assessments_by(key, calls, period).size > 0 {
       result.agents.any(row => row.key() == key)
     }
   }
@@ -44,13 +48,16 @@ pub fn agents(
   // An agent is compared with the whole center, whatever team was asked for.
   claim every row in result.agents {
     row.in_team.value.compares_fairly(
-      first_answers_by(row.key(), calls, period),
-      first_answers(calls, period),
+      first_assessments_by(row.key(), calls, period),
+      first_assessments(calls, period),
     )
   }
 
   by_agent = add_up_by(state, period, window, now, leg => (Text(leg.team), Text(leg.agent)))
-  prove every key: (Text, Text) { by_agent.under(key) == first_answers_by(key, calls, period) }
+  prove every key: (Text, Text) {
+    by_agent.under(key) == first_assessments_by(key, calls, period)
+  }
+
   TeamAgents { agents: agent_rows(by_agent).filter(row => team is none or row.key().0 == team) }
 }
 
@@ -62,7 +69,7 @@ fn agent_rows(by_agent: Breakdown<(Text, Text)>) -> List<AgentRow> {
   }
 
   claim every row in result {
-    row.in_team.value.compares_fairly(by_agent.under(row.key()), by_agent.center.all.answers)
+    row.in_team.value.compares_fairly(by_agent.under(row.key()), by_agent.center.all.assessments)
   }
 
   claim every key: (Text, Text) {
@@ -98,7 +105,7 @@ pub proof fn agents_add_up(
     == whole.figures.value.count(verdict)
 
   rows = agents(state, team, period, window, now).agents
-  calls = history.judged_around(state, period, window, now)
+  calls = history.assessed_around(state, period, window, now)
 
   rows_add_up(rows, team, calls, period, verdict)
 }

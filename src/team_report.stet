@@ -4,7 +4,7 @@ part team_agents, proofs/team_agents
 
 import format { Flat }
 import json { Json }
-import ./answers { Answer, JudgedCall, Kind, Verdict }
+import ./assessments { Assessment, AssessedCall, Kind, Verdict }
 import ./calls { Leg }
 import ./codes { Reason }
 import ./figures { Breakdown, Mix, Tally, count_of }
@@ -39,8 +39,8 @@ pub spec fn ProblemFigures.count(self, verdict: Verdict?) -> Int {
   }
 }
 
-// Whether these are the figures for the problems whose first calls got these answers.
-pub spec fn ProblemFigures.add_up(self, first_calls: [Answer]) -> Bool {
+// Whether these are the figures for the problems whose first calls have these assessments.
+pub spec fn ProblemFigures.add_up(self, first_calls: [Assessment]) -> Bool {
   judged = figures.count_judged(first_calls)
   @problems == first_calls.size
     and @resolved_first_call == figures.count_with(first_calls, :settled)
@@ -60,9 +60,9 @@ pub spec fn ProblemFigures.add_up(self, first_calls: [Answer]) -> Bool {
     )
 }
 
-// `first_calls` has the answer to each problem's first call.
+// `first_calls` has the assessment of each problem's first call.
 pub fn problem_figures(first_calls: Tally) -> ProblemFigures {
-  claim result.add_up(first_calls.answers)
+  claim result.add_up(first_calls.assessments)
 
   ProblemFigures {
     problems: first_calls.count(),
@@ -85,9 +85,10 @@ pub data TeamRow {
 
 pub TeamRow is Json { writes_null = true }
 
-// Whether the row has what the team's mix would predict, given its own answers and the center's. If
-// the team does as well as the center at each kind of problem, the row doesn't make it look worse.
-spec fn TeamRow.compares_fairly(self, own: [Answer], center: [Answer]) -> Bool {
+// Whether the row has what the team's mix would predict, given its own problems and the center's.
+// If the team does as well as the center at each kind of problem, the row doesn't make it look
+// worse.
+spec fn TeamRow.compares_fairly(self, own: [Assessment], center: [Assessment]) -> Bool {
   opaque
   (rate, minutes) =
     (@expected_first_call_resolution_percent?.units, @expected_minutes_per_problem?.units)
@@ -112,44 +113,46 @@ pub KindRow is Json { writes_null = true }
 // `kinds` has the averages that the teams' expectations come from.
 pub data TeamReport is Json { center: ProblemFigures, teams: List<TeamRow>, kinds: List<KindRow> }
 
-// The answers to the first calls of the problems that began in the period.
-pub spec fn first_answers(calls: [JudgedCall], period: Period) -> [Answer] {
-  calls.filter(it => it.is_first and period.has(it.call.started_at)).map(it => it.answer)
+// The assessments of the first calls of the problems that began in the period.
+pub spec fn first_assessments(calls: [AssessedCall], period: Period) -> [Assessment] {
+  calls.filter(it => it.is_first and period.has(it.call.started_at)).map(it => it.assessment)
 }
 
 // The same, for just those that the team finished.
-pub spec fn first_answers_of(team: Str, calls: [JudgedCall], period: Period) -> [Answer] {
+pub spec fn first_assessments_of(team: Str, calls: [AssessedCall], period: Period) -> [Assessment] {
   calls
     .filter(it => it.is_first and period.has(it.call.started_at) and it.call.last_leg.team == team)
-    .map(it => it.answer)
+    .map(it => it.assessment)
 }
 
 pub fn report(state: State, period: Period, window: Window, now: Moment) -> TeamReport {
-  spec calls = history.judged_around(state, period, window, now)
-  spec all = first_answers(calls, period)
+  spec calls = history.assessed_around(state, period, window, now)
+  spec all = first_assessments(calls, period)
 
   // Each problem is counted once for the center,
   claim result.center.add_up(all)
 
   // once for its team,
   claim every row in result.teams {
-    row.figures.value.add_up(first_answers_of(row.team, calls, period))
+    row.figures.value.add_up(first_assessments_of(row.team, calls, period))
   }
 
   claim every team: Text {
-    if first_answers_of(team, calls, period).size > 0 { result.teams.any(row => row.team == team) }
+    if first_assessments_of(team, calls, period).size > 0 {
+      result.teams.any(row => row.team == team)
+    }
   }
 
   claim result.teams.all_distinct(row => row.team)
 
   // and once for its kind.
   claim every row in result.kinds { row.figures.value.add_up(figures.of_kind(all, row.kind())) }
-  claim every answer in all { result.kinds.any(row => row.kind() == answer.kind) }
+  claim every assessment in all { result.kinds.any(row => row.kind() == assessment.kind) }
   claim result.kinds.all_distinct(row => row.kind())
 
   // A team is compared with what its own mix of problems would predict.
   claim every row in result.teams {
-    row.compares_fairly(first_answers_of(row.team, calls, period), all)
+    row.compares_fairly(first_assessments_of(row.team, calls, period), all)
   }
 
   by_team = add_up_by(state, period, window, now, leg => Text(leg.team))
@@ -160,19 +163,19 @@ pub fn report(state: State, period: Period, window: Window, now: Moment) -> Team
   }
 }
 
-spec fn has_first_answers<K: Key + Copy + Owned>(
+spec fn has_first_assessments<K: Key + Copy + Owned>(
   split: Breakdown<K>,
-  calls: [JudgedCall],
+  calls: [AssessedCall],
   period: Period,
   key_of: fn(Leg) -> K,
 ) -> Bool {
-  split.center.all.answers == first_answers(calls, period) and every key: K {
+  split.center.all.assessments == first_assessments(calls, period) and every key: K {
     split.under(key)
       == calls
         .filter(
           it => it.is_first and period.has(it.call.started_at) and key_of(it.call.last_leg) == key
         )
-        .map(it => it.answer)
+        .map(it => it.assessment)
   }
 }
 
@@ -184,21 +187,26 @@ fn add_up_by<K: Key + Copy + Owned>(
   now: Moment,
   key_of: pure fn(Leg) -> K,
 ) -> Breakdown<K> {
-  claim has_first_answers(result, history.judged_around(state, period, window, now), period, key_of)
+  claim has_first_assessments(
+    result,
+    history.assessed_around(state, period, window, now),
+    period,
+    key_of,
+  )
 
   var split = Breakdown<K>()
   groups = history.groups_in(state, period)
   for done, group in groups {
-    spec before = history.judged_in_all(state, groups[..done], window, now)
+    spec before = history.assessed_in_all(state, groups[..done], window, now)
 
-    invariant has_first_answers(split, before, period, key_of)
+    invariant has_first_assessments(split, before, period, key_of)
 
-    calls = history.judged_in(state, group, window, now)
-    for position, judged in calls {
-      invariant has_first_answers(split, before + calls[..position], period, key_of)
+    calls = history.assessed_in(state, group, window, now)
+    for position, assessed in calls {
+      invariant has_first_assessments(split, before + calls[..position], period, key_of)
 
-      if judged.is_first and period.has(judged.call.started_at) {
-        split.add(key_of(judged.call.last_leg), judged.answer)
+      if assessed.is_first and period.has(assessed.call.started_at) {
+        split.add(key_of(assessed.call.last_leg), assessed.assessment)
       }
     }
   }
@@ -209,7 +217,7 @@ fn add_up_by<K: Key + Copy + Owned>(
 fn team_rows(by_team: Breakdown<Text>) -> List<TeamRow> {
   claim every row in result { row.figures.value.add_up(by_team.under(row.team)) }
   claim every row in result {
-    row.compares_fairly(by_team.under(row.team), by_team.center.all.answers)
+    row.compares_fairly(by_team.under(row.team), by_team.center.all.assessments)
   }
 
   claim every team: Text {
@@ -225,8 +233,8 @@ fn team_rows(by_team: Breakdown<Text>) -> List<TeamRow> {
 }
 
 fn team_row(team: Str, mix: Mix, center: Mix) -> TeamRow {
-  claim result.team == team and result.figures.value.add_up(mix.all.answers)
-  claim result.compares_fairly(mix.all.answers, center.all.answers)
+  claim result.team == team and result.figures.value.add_up(mix.all.assessments)
+  claim result.compares_fairly(mix.all.assessments, center.all.assessments)
 
   expected = mix.expected(center)
   TeamRow {
@@ -243,10 +251,13 @@ pub spec fn KindRow.kind(self) -> Kind {
 
 fn kind_rows(center: Mix) -> List<KindRow> {
   claim every row in result {
-    row.figures.value.add_up(figures.of_kind(center.all.answers, row.kind()))
+    row.figures.value.add_up(figures.of_kind(center.all.assessments, row.kind()))
   }
 
-  claim every answer in center.all.answers { result.any(row => row.kind() == answer.kind) }
+  claim every assessment in center.all.assessments {
+    result.any(row => row.kind() == assessment.kind)
+  }
+
   claim result.all_distinct(row => row.kind())
 
   rows = center.by_kind.map((kind, tally) => KindRow {

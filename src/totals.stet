@@ -29,7 +29,7 @@ pub proof fn problems_are_listed(state: State, query: Query, window: Window, now
   require list(state, query, window, now) returns _
   require history.groups_in(state, filter.period) returns _
   require every group in history.groups_in(state, filter.period) {
-    history.judged_in(state, group, window, now) returns _
+    history.assessed_in(state, group, window, now) returns _
   }
 
   spec report = team_report.report(state, filter.period, window, now)
@@ -43,7 +43,7 @@ pub proof fn problems_are_listed(state: State, query: Query, window: Window, now
     if filter.is_for_kind(it.kind()) { it.figures.value.count(filter.verdict) == total }
   }
 
-  calls = history.judged_around(state, filter.period, window, now)
+  calls = history.assessed_around(state, filter.period, window, now)
   history.groups_have_each_call_once(state, history.groups_in(state, filter.period), window, now)
   keeps_problems(calls, filter)
 }
@@ -60,5 +60,5 @@ pub proof fn answers_are_listed(state: State, query: Query, window: Window, now:
     }
   }
 
-  keeps_answers(history.judged_around(state, filter.period, window, now), filter)
+  keeps_answers(history.assessed_around(state, filter.period, window, now), filter)
 }

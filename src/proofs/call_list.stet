@@ -2,27 +2,28 @@
 part of call_list
 
 // Whether just these calls were added to the page, each with its own row.
-spec fn was_given(page: Page<Row>, calls: [JudgedCall]) -> Bool {
+spec fn was_given(page: Page<Row>, calls: [AssessedCall]) -> Bool {
   page.added == calls.map(it => place_of(it.call)) and every entry in page.entries {
     entry.place == entry.row.value.own.value.place()
       and calls.any(it => entry.row.value.own.value.describes(it))
   }
 }
 
-proof fn places_are_distinct(calls: [JudgedCall], filter: Filter) {
+proof fn places_are_distinct(calls: [AssessedCall], filter: Filter) {
   require calls.all_distinct(it => it.call.id)
   claim filter.keep(calls).map(it => place_of(it.call)).all_distinct(place => place)
 }
 
-proof fn keeps_problems(calls: [JudgedCall], filter: Filter) {
-  require every it in calls { it.answer.kind.reason == it.call.reason }
+proof fn keeps_problems(calls: [AssessedCall], filter: Filter) {
+  require every it in calls { it.assessment.kind.reason == it.call.reason }
 
   spec total = filter.keep(calls).size
-  spec all = team_report.first_answers(calls, filter.period)
+  spec all = team_report.first_assessments(calls, filter.period)
   claim if filter.is_for_problems(none) { count_of(all, filter.verdict) == total }
   claim every team: Text {
     if filter.is_for_problems(team) {
-      count_of(team_report.first_answers_of(team, calls, filter.period), filter.verdict) == total
+      count_of(team_report.first_assessments_of(team, calls, filter.period), filter.verdict)
+        == total
     }
   }
 
@@ -35,10 +36,10 @@ proof fn keeps_problems(calls: [JudgedCall], filter: Filter) {
   if calls.size > 0 { keeps_problems(calls[..calls.size - 1], filter) }
 }
 
-proof fn keeps_answers(calls: [JudgedCall], filter: Filter) {
+proof fn keeps_answers(calls: [AssessedCall], filter: Filter) {
   claim every outcome: Outcome? {
     if filter.is_for_outcome(outcome) {
-      count_of(answer_report.answers_with(outcome, calls, filter.period), filter.verdict)
+      count_of(answer_report.assessments_with(outcome, calls, filter.period), filter.verdict)
         == filter.keep(calls).size
     }
   }

@@ -1,18 +1,23 @@
-// Why adding up a share for each kind gives the total of an average for each answer.
+// Why adding up a share for each kind gives the total of an average for each call.
 part of figures
 
-spec fn is_prediction(amount: Int, own: [Answer], center: [Answer], measure: Measure) -> Bool {
+spec fn is_prediction(
+  amount: Int,
+  own: [Assessment],
+  center: [Assessment],
+  measure: Measure,
+) -> Bool {
   (low, judged) = (predicted(own, center, measure), count_judged(own))
   low <= amount <= low + judged and (measure is :total_ms or 0 <= amount <= parts * judged)
 }
 
-spec fn of_kinds(answers: [Answer], kinds: [Kind]) -> [Answer] {
-  answers.filter(it => kinds.has(it.kind))
+spec fn of_kinds(assessments: [Assessment], kinds: [Kind]) -> [Assessment] {
+  assessments.filter(it => kinds.has(it.kind))
 }
 
 proof fn one_more_kind(
-  own: [Answer],
-  center: [Answer],
+  own: [Assessment],
+  center: [Assessment],
   kinds: [Kind],
   kind: Kind,
   measure: Measure,
@@ -42,7 +47,7 @@ proof fn one_more_kind(
   })
 }
 
-proof fn sum_splits(own: [Answer], kinds: [Kind], kind: Kind, amount: fn(Answer) -> Int) {
+proof fn sum_splits(own: [Assessment], kinds: [Kind], kind: Kind, amount: fn(Assessment) -> Int) {
   require not kinds.has(kind)
   claim of_kinds(own, kinds + [kind]).sum(amount)
     == of_kinds(own, kinds).sum(amount) + of_kind(own, kind).sum(amount)
@@ -73,8 +78,13 @@ proof fn share_is_near_average(portion: Int, amount: Int, part: Int, whole: Int)
   share_keeps_order(portion, amount, part, whole, average * part + part)
 }
 
-proof fn predicted_for_one_kind(own: [Answer], kind: Kind, center: [Answer], measure: Measure) {
-  require every answer in own { answer.kind == kind }
+proof fn predicted_for_one_kind(
+  own: [Assessment],
+  kind: Kind,
+  center: [Assessment],
+  measure: Measure,
+) {
+  require every assessment in own { assessment.kind == kind }
   claim predicted(own, center, measure) == usual_amount(kind, center, measure) * count_judged(own)
   claim if count_judged(own) == 0 { amount_of(own, measure) == 0 }
 

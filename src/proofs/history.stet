@@ -159,26 +159,26 @@ proof fn calls_are_complete(
 }
 
 proof fn call_is_fair(
-  judged: JudgedCall,
+  assessed: AssessedCall,
   problem: Problem,
   position: Int,
   state: State,
   window: Window,
   now: Moment,
 ) {
-  require is_stored_problem(problem, state, window), judged.is_at(problem, position, window, now)
-  claim is_fair(judged, state, window, now)
+  require is_stored_problem(problem, state, window), assessed.is_at(problem, position, window, now)
+  claim is_fair(assessed, state, window, now)
 
   prove if position + 1 < problem.calls.size {
-    is_repeat(problem.calls[position + 1], judged.call, state)
+    is_repeat(problem.calls[position + 1], assessed.call, state)
   }
 
-  call_begins_fairly(judged, problem.calls, position, state, window)
+  call_begins_fairly(assessed, problem.calls, position, state, window)
 }
 
 // This is a lemma of its own because the proof is slow with a verdict's facts in view.
 proof fn call_begins_fairly(
-  judged: JudgedCall,
+  assessed: AssessedCall,
   calls: [Call],
   position: Int,
   state: State,
@@ -186,12 +186,12 @@ proof fn call_begins_fairly(
 ) {
   require are_repeats(calls, state), are_prompt(calls, state, window)
   require are_complete(calls, state, window), 0 <= position < calls.size
-  require judged.call == calls[position], judged.is_first == (position == 0)
-  claim begins_fairly(judged, state, window)
+  require assessed.call == calls[position], assessed.is_first == (position == 0)
+  claim begins_fairly(assessed, state, window)
 }
 
 proof fn calls_are_fair(
-  all: [JudgedCall],
+  all: [AssessedCall],
   found: [Problem],
   state: State,
   group: Group,
@@ -200,22 +200,24 @@ proof fn calls_are_fair(
   now: Moment,
 ) {
   require are_problems_of(found, state, group, changes, window)
-  require every judged in all {
+  require every assessed in all {
     any problem in found {
-      any position in 0..problem.calls.size { judged.is_at(problem, position, window, now) }
+      any position in 0..problem.calls.size { assessed.is_at(problem, position, window, now) }
     }
   }
 
-  claim every judged in all { is_fair(judged, state, window, now) }
+  claim every assessed in all { is_fair(assessed, state, window, now) }
 
-  prove every judged in all { is_fair(judged, state, window, now) } by {
+  prove every assessed in all { is_fair(assessed, state, window, now) } by {
     prove every at in 0..found.size {
       every position in 0..found[at].calls.size {
-        if judged.is_at(found[at], position, window, now) { is_fair(judged, state, window, now) }
+        if assessed.is_at(found[at], position, window, now) {
+          is_fair(assessed, state, window, now)
+        }
       }
     } by {
       problem_is_stored(found, at, state, group, changes, window)
-      call_is_fair(judged, found[at], position, state, window, now)
+      call_is_fair(assessed, found[at], position, state, window, now)
     }
   }
 }
@@ -227,28 +229,28 @@ pub proof fn groups_have_each_call_once(
   now: Moment,
 ) {
   require groups.all_distinct(group => group)
-  require every group in groups { judged_in(state, group, window, now) returns _ }
+  require every group in groups { assessed_in(state, group, window, now) returns _ }
 
-  spec all = judged_in_all(state, groups, window, now)
+  spec all = assessed_in_all(state, groups, window, now)
   claim every call: Call {
     all.any(it => it.call == call) == (state.has_call(call) and groups.has(group_of(call)))
   }
 
   claim all.all_distinct(it => it.call.id)
-  claim every judged in all { is_judged_in_its_problem(judged, state, window, now) }
-  claim every judged in all { is_fair(judged, state, window, now) }
+  claim every assessed in all { is_assessed_in_its_problem(assessed, state, window, now) }
+  claim every assessed in all { is_fair(assessed, state, window, now) }
 
   if groups.last() is some(last) {
     groups_have_each_call_once(state, groups[..groups.size - 1], window, now)
-    before = judged_in_all(state, groups[..groups.size - 1], window, now)
-    added = judged_in(state, last, window, now)
+    before = assessed_in_all(state, groups[..groups.size - 1], window, now)
+    added = assessed_in(state, last, window, now)
     prove all == before + added
-    prove every judged in before {
-      state.has_call(judged.call) and group_of(judged.call) != last
+    prove every assessed in before {
+      state.has_call(assessed.call) and group_of(assessed.call) != last
     }
 
-    prove every judged in added {
-      state.has_call(judged.call) and group_of(judged.call) == last
+    prove every assessed in added {
+      state.has_call(assessed.call) and group_of(assessed.call) == last
     }
   }
 }

@@ -4,19 +4,19 @@ part of team_report
 proof fn rows_add_up(
   rows: [AgentRow],
   team: Str,
-  calls: [JudgedCall],
+  calls: [AssessedCall],
   period: Period,
   verdict: Verdict?,
 ) {
   require rows.all_distinct(row => row.key()), every row in rows { row.key().0 == team }
   require every key: (Text, Text) {
-    if key.0 == team and first_answers_by(key, calls, period).size > 0 {
+    if key.0 == team and first_assessments_by(key, calls, period).size > 0 {
       rows.any(row => row.key() == key)
     }
   }
 
-  claim rows.sum(row => count_of(first_answers_by(row.key(), calls, period), verdict))
-    == count_of(first_answers_of(team, calls, period), verdict)
+  claim rows.sum(row => count_of(first_assessments_by(row.key(), calls, period), verdict))
+    == count_of(first_assessments_of(team, calls, period), verdict)
 
   if calls.last() is some(last) {
     before = calls[..calls.size - 1]
@@ -24,15 +24,16 @@ proof fn rows_add_up(
     one_more_call(rows, before, last, period, verdict)
     prove calls == before + [last]
     prove if last.is_first and period.has(last.call.started_at) {
-      first_answers_by((last.call.last_leg.team, last.call.last_leg.agent), calls, period).size > 0
+      first_assessments_by((last.call.last_leg.team, last.call.last_leg.agent), calls, period).size
+        > 0
     }
   }
 }
 
 proof fn one_more_call(
   rows: [AgentRow],
-  calls: [JudgedCall],
-  added: JudgedCall,
+  calls: [AssessedCall],
+  added: AssessedCall,
   period: Period,
   verdict: Verdict?,
 ) {
@@ -42,9 +43,9 @@ proof fn one_more_call(
   spec is_counted = added.is_first
     and period.has(added.call.started_at)
     and rows.any(row => row.key().0 == leg.team and row.key().1 == leg.agent)
-  claim rows.sum(row => count_of(first_answers_by(row.key(), calls + [added], period), verdict))
-    == rows.sum(row => count_of(first_answers_by(row.key(), calls, period), verdict))
-      + if is_counted { count_of([added.answer], verdict) } else { 0 }
+  claim rows.sum(row => count_of(first_assessments_by(row.key(), calls + [added], period), verdict))
+    == rows.sum(row => count_of(first_assessments_by(row.key(), calls, period), verdict))
+      + if is_counted { count_of([added.assessment], verdict) } else { 0 }
 
   if rows.size > 0 {
     one_more_call(rows[..rows.size - 1], calls, added, period, verdict)

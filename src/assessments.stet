@@ -1,4 +1,5 @@
-// What came of the answer that each call got.
+// What came of each call. Every call is assessed, but it's only judged once it's `settled` or
+// `called_again`. The answer that its agent gave is its `Outcome`, which has no say in this.
 import json { Json }
 import ./calls { Call }
 import ./codes { Reason }
@@ -14,8 +15,9 @@ pub Verdict is Json
 // What a call is compared with: others for the same reason, in the same circumstances.
 pub data Kind { reason: Reason?, after_disruption: Bool, handed_over: Bool }
 
-// `total_time` is that of this call and all the later ones in its problem.
-pub data Answer { kind: Kind, verdict: Verdict, call_time: Duration, total_time: Duration }
+// All that the figures need to know of a call. `total_time` is that of this call and all the later
+// ones in its problem.
+pub data Assessment { kind: Kind, verdict: Verdict, call_time: Duration, total_time: Duration }
 
 pub fn verdict(problem: Problem, position: Size, window: Window, now: Moment) -> Verdict {
   require position < problem.calls.size
@@ -83,14 +85,14 @@ pub proof fn only_money_has_a_payment_window(
 }
 
 // Whether it has the time of the call at that position, and for a first call, that of them all.
-spec fn Answer.has_times_of(self, problem: Problem, position: Int) -> Bool {
+spec fn Assessment.has_times_of(self, problem: Problem, position: Int) -> Bool {
   0 <= position < problem.calls.size
     and @call_time == problem.calls[position].handle_time()
     and (position > 0 or @total_time == problem.calls.sum(call => call.handle_time()))
 }
 
-// Returns an answer for each of the problem's calls, in their order.
-pub fn answers_in(problem: Problem, window: Window, now: Moment) -> List<Answer> {
+// Returns an assessment for each of the problem's calls, in their order.
+pub fn assessments_in(problem: Problem, window: Window, now: Moment) -> List<Assessment> {
   claim result.size == problem.calls.size
   claim every i in 0..result.size { result[i].verdict == verdict(problem, i, window, now) }
   claim every i in 0..result.size {
@@ -101,7 +103,7 @@ pub fn answers_in(problem: Problem, window: Window, now: Moment) -> List<Answer>
 
   claim every i in 0..result.size { result[i].has_times_of(problem, i) }
 
-  var answers = List<Answer>(), total_time = problem.handle_time()
+  var assessments = List<Assessment>(), total_time = problem.handle_time()
   for position, call in problem.calls {
     invariant position > 0 or total_time == problem.handle_time()
 
@@ -112,7 +114,7 @@ pub fn answers_in(problem: Problem, window: Window, now: Moment) -> List<Answer>
     }
 
     call_time = call.handle_time()
-    answers.push(Answer {
+    assessments.push(Assessment {
       kind,
       verdict: verdict(problem, position, window, now),
       call_time,
@@ -122,15 +124,15 @@ pub fn answers_in(problem: Problem, window: Window, now: Moment) -> List<Answer>
     total_time -= call_time
   }
 
-  answers
+  assessments
 }
 
 // A call, and what came of it. `is_first` says whether it began its problem, and `rang_again`
 // whether that has a later call, whatever the verdict is.
-pub data JudgedCall { call: Call, is_first: Bool, rang_again: Bool, answer: Answer }
+pub data AssessedCall { call: Call, is_first: Bool, rang_again: Bool, assessment: Assessment }
 
 // Whether this is the problem's call at that position, with its verdict, its times and its kind.
-pub spec fn JudgedCall.is_at(
+pub spec fn AssessedCall.is_at(
   self,
   problem: Problem,
   position: Int,
@@ -141,42 +143,42 @@ pub spec fn JudgedCall.is_at(
     and @call == problem.calls[position]
     and @is_first == (position == 0)
     and @rang_again == (position + 1 < problem.calls.size)
-    and @answer.verdict == verdict(problem, position, window, now)
-    and @answer.has_times_of(problem, position)
-    and @answer.kind.reason == @call.reason
-    and @answer.kind.after_disruption == (problem.disruption is not none)
-    and @answer.kind.handed_over == (@call.last_leg.team != @call.legs[0].team)
+    and @assessment.verdict == verdict(problem, position, window, now)
+    and @assessment.has_times_of(problem, position)
+    and @assessment.kind.reason == @call.reason
+    and @assessment.kind.after_disruption == (problem.disruption is not none)
+    and @assessment.kind.handed_over == (@call.last_leg.team != @call.legs[0].team)
 }
 
-pub fn judge(take chained: List<Problem>, window: Window, now: Moment) -> List<JudgedCall> {
-  // Each call is judged once, as its place in its problem says.
+pub fn assess(take chained: List<Problem>, window: Window, now: Moment) -> List<AssessedCall> {
+  // Each call is assessed once, as its place in its problem says.
   claim result.map(it => it.call) == (old chained).flat_map(problem => problem.calls)
-  claim every judged in result {
+  claim every assessed in result {
     any problem in old chained {
-      any position in 0..problem.calls.size { judged.is_at(problem, position, window, now) }
+      any position in 0..problem.calls.size { assessed.is_at(problem, position, window, now) }
     }
   }
 
-  var all = List<JudgedCall>()
-  for problem in take chained { add_judged(edit all, problem, window, now) }
+  var all = List<AssessedCall>()
+  for problem in take chained { add_assessed(edit all, problem, window, now) }
 
   all
 }
 
-fn add_judged(edit all: List<JudgedCall>, take problem: Problem, window: Window, now: Moment) {
+fn add_assessed(edit all: List<AssessedCall>, take problem: Problem, window: Window, now: Moment) {
   claim all.map(it => it.call) == (old all).map(it => it.call) + (old problem).calls
   claim all.size == old all.size + (old problem).calls.size and all[..old all.size] == old all
   claim every i in (old all.size)..all.size {
     all[i].is_at(old problem, i - old all.size, window, now)
   }
 
-  answers = answers_in(problem, window, now)
+  assessments = assessments_in(problem, window, now)
   for position, call in take problem.into_calls() {
-    all.push(JudgedCall {
+    all.push(AssessedCall {
       call,
       is_first: position == 0,
-      rang_again: position + 1 < answers.size,
-      answer: answers[position],
+      rang_again: position + 1 < assessments.size,
+      assessment: assessments[position],
     })
   }
 }
