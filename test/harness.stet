@@ -50,7 +50,7 @@ pub fn leg(name: Str, day: Int, length: Duration) -> json.Writer {
 }
 
 // Sends a post that has to be accepted, with `key` as its Idempotency-Key if there is one.
-pub fn put(feed: web.Client, path: Url, body: json.Writer, key: Text? = none) {
+pub fn put(feed: web.Client, path: Url, take body: json.Writer, key: Text? = none) {
   text = body.finish()
   plain = web.Request { method: "PUT", body: :json(text) }
   reply = if key is some(given) {
@@ -76,7 +76,7 @@ pub fn put_call(
   feed: web.Client,
   id: Str,
   booking: Str,
-  first_leg: json.Writer,
+  take first_leg: json.Writer,
   has_keys: Bool = false,
 ) {
   put(
