@@ -122,7 +122,7 @@ fn summarize(agent: Str, own: [OwnCall]) -> AgentReport uses nothing {
     by_outcome.add(call.outcome, call.assessment)
   }
 
-  prove every it in finished { by_outcome.parts.has(it.outcome) } by {
+  prove every it in finished { by_outcome.by_key.has(it.outcome) } by {
     prove assessments_with(it.outcome, finished).size > 0
   }
 
@@ -138,13 +138,13 @@ fn summarize(agent: Str, own: [OwnCall]) -> AgentReport uses nothing {
 fn answer_rows(by_outcome: Breakdown<Outcome?>) -> List<AnswerFigures> {
   claim every row in result { row.add_up(by_outcome.under(row.outcome)) }
   claim every outcome: Outcome? {
-    if by_outcome.parts.has(outcome) { result.any(row => row.outcome == outcome) }
+    if by_outcome.by_key.has(outcome) { result.any(row => row.outcome == outcome) }
   }
 
   claim result.all_distinct(row => row.outcome)
 
-  rows = by_outcome.parts.map((outcome, mix) => answer_report.answer_figures(outcome, mix.all))
-  prove rows.map(row => row.outcome) == by_outcome.parts.keys()
+  rows = by_outcome.by_key.map((outcome, mix) => answer_report.answer_figures(outcome, mix.all))
+  prove rows.map(row => row.outcome) == by_outcome.by_key.keys()
   prove rows.all_distinct(row => row.outcome)
   rows.sorted_by(row => row.rank())
 }

@@ -139,7 +139,7 @@ spec fn has_assessments(
   calls: [AssessedCall],
   period: Period,
 ) -> Bool {
-  by_outcome.center.all.assessments == all_assessments(calls, period) and every outcome: Outcome? {
+  by_outcome.whole.all.assessments == all_assessments(calls, period) and every outcome: Outcome? {
     by_outcome.under(outcome) == assessments_with(outcome, calls, period)
   }
 }
@@ -175,17 +175,17 @@ fn add_up_by_outcome(
 fn answer_rows(by_outcome: Breakdown<Outcome?>) -> List<AnswerRow> {
   claim every row in result { row.figures.value.add_up(by_outcome.under(row.outcome())) }
   claim every row in result {
-    row.compares_fairly(by_outcome.under(row.outcome()), by_outcome.center.all.assessments)
+    row.compares_fairly(by_outcome.under(row.outcome()), by_outcome.whole.all.assessments)
   }
 
   claim every outcome: Outcome? {
-    if by_outcome.parts.has(outcome) { result.any(row => row.outcome() == outcome) }
+    if by_outcome.by_key.has(outcome) { result.any(row => row.outcome() == outcome) }
   }
 
   claim result.all_distinct(row => row.outcome())
 
-  rows = by_outcome.parts.map((outcome, mix) => answer_row(outcome, mix, by_outcome.center))
-  prove rows.map(row => row.outcome()) == by_outcome.parts.keys()
+  rows = by_outcome.by_key.map((outcome, mix) => answer_row(outcome, mix, by_outcome.whole))
+  prove rows.map(row => row.outcome()) == by_outcome.by_key.keys()
   prove rows.all_distinct(row => row.outcome())
   rows.sorted_by(row => row.figures.value.rank())
 }

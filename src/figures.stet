@@ -87,23 +87,23 @@ pub fn Mix.add(edit self, assessment: Assessment) {
   @by_kind.get_or_insert(assessment.kind, Tally {}).add(assessment)
 }
 
-// The center's assessments, in all and split by a key, such as their team.
+// Some assessments, as a whole and split by a key, such as their team or their outcome.
 pub type Breakdown<K: Key + Copy + Owned> {
-  pub readonly center: Mix = Mix {},
-  pub readonly parts: Map<K, Mix> = Map(),
+  pub readonly whole: Mix = Mix {},
+  pub readonly by_key: Map<K, Mix> = Map(),
 }
 
 pub spec fn Breakdown.under(self, key: K) -> [Assessment] {
-  if @parts.get(key) is some(mix) { mix.all.assessments } else { [] }
+  if @by_key.get(key) is some(mix) { mix.all.assessments } else { [] }
 }
 
 pub fn Breakdown.new<K: Key + Copy + Owned>() -> Breakdown<K> { Breakdown {} }
 
 pub fn Breakdown.add(edit self, key: K, assessment: Assessment) {
-  claim @center.all.assessments == old @center.all.assessments + [assessment]
+  claim @whole.all.assessments == old @whole.all.assessments + [assessment]
   claim @under(key) == (old self).under(key) + [assessment]
   claim every other: K { other == key or @under(other) == (old self).under(other) }
 
-  @center.add(assessment)
-  @parts.get_or_insert(key, Mix {}).add(assessment)
+  @whole.add(assessment)
+  @by_key.get_or_insert(key, Mix {}).add(assessment)
 }

@@ -278,9 +278,7 @@ fn of_answers(row: answer_report.AnswerFigures) -> Summary {
   }
 }
 
-fn expect_team_row(row: team_report.TeamRow, own: [Fate], firsts: [Fate]) {
-  expect of_problems(row.figures.value) == summary(own)
-
+fn expect_prediction(row: team_report.ExpectedFigures, own: [Fate], firsts: [Fate]) {
   rate = expected(own, firsts, it => if it.is_followed { 0 } else { 100 })
   expect is_shown_as(rate, row.expected_first_call_resolution_percent?.units)
   minutes = expected(own, firsts, it => it.total_minutes)
@@ -294,7 +292,9 @@ fn expect_team_report(report: TeamReport, in_period: [Fate]) {
   teams = Set.of(firsts.map(it => Text(it.ring.finisher().team))).keys().sorted()
   expect report.teams.map(row => row.team) == teams
   for row in report.teams {
-    expect_team_row(row, firsts.filter(it => it.ring.finisher().team == row.team), firsts)
+    own = firsts.filter(it => it.ring.finisher().team == row.team)
+    expect of_problems(row.figures.value) == summary(own)
+    expect_prediction(row.expected.value, own, firsts)
   }
 
   kinds = Set.of(firsts.map(it => it.kind)).keys().sorted()
@@ -314,8 +314,10 @@ fn expect_team_agents(report: TeamAgents, people: [Person], in_period: [Fate]) {
   expect report.agents.size == shown.size
   for i, person in shown {
     row = report.agents[i]
-    expect row.agent == person.name and row.in_team.value.team == person.team
-    expect_team_row(row.in_team.value, firsts.filter(it => it.ring.finisher() == person), firsts)
+    expect row.agent == person.name and row.team == person.team
+    own = firsts.filter(it => it.ring.finisher() == person)
+    expect of_problems(row.figures.value) == summary(own)
+    expect_prediction(row.expected.value, own, firsts)
   }
 }
 
@@ -509,7 +511,7 @@ test "each count in a report is the total of a list, and a team's agents add up 
     expect_totals(state, window, whole, of_team)
 
     members = team_report.agents(state, row.team, period, window, now).agents
-    parts = members.map(member => of_problems(member.in_team.value.figures.value))
+    parts = members.map(member => of_problems(member.figures.value))
     for i, count in whole.counts() { expect parts.sum(it => it.counts()[i]) == count }
     for i, member in members {
       expect_totals(state, window, parts[i], Filter { ..of_team, agent: member.agent })

@@ -1,7 +1,13 @@
 // Each team's figures, split among its agents. An agent who changed teams has a row in each.
 part of team_report
 
-pub data AgentRow is Json { agent: Text, in_team: Flat<TeamRow> }
+pub data AgentRow is Json {
+  agent: Text,
+  team: Text,
+  figures: Flat<ProblemFigures>,
+  expected: Flat<ExpectedFigures>,
+}
+
 pub data TeamAgents is Json { agents: List<AgentRow> }
 
 // The assessments of the first calls of the period's problems that the agent finished while in the
@@ -34,7 +40,7 @@ pub fn agents(
   // Each of the team's problems is counted once, for the agent who finished its first call.
   claim every row in result.agents {
     (team is none or row.key().0 == team)
-      and row.in_team.value.figures.value.add_up(first_assessments_by(row.key(), calls, period))
+      and row.figures.value.add_up(first_assessments_by(row.key(), calls, period))
   }
 
   claim every key: (Text, Text) {
@@ -47,7 +53,8 @@ pub fn agents(
 
   // An agent is compared with the whole center, whatever team was asked for.
   claim every row in result.agents {
-    row.in_team.value.compares_fairly(
+    row.expected.value.is_fair_to(
+      row.figures.value,
       first_assessments_by(row.key(), calls, period),
       first_assessments(calls, period),
     )
@@ -61,29 +68,33 @@ pub fn agents(
   TeamAgents { agents: agent_rows(by_agent).filter(row => team is none or row.key().0 == team) }
 }
 
-fn AgentRow.key(self) -> (Text, Text) { (@in_team.value.team, @agent) }
+fn AgentRow.key(self) -> (Text, Text) { (@team, @agent) }
 
 fn agent_rows(by_agent: Breakdown<(Text, Text)>) -> List<AgentRow> {
-  claim every row in result {
-    row.in_team.value.figures.value.add_up(by_agent.under(row.key()))
-  }
+  claim every row in result { row.figures.value.add_up(by_agent.under(row.key())) }
 
   claim every row in result {
-    row.in_team.value.compares_fairly(by_agent.under(row.key()), by_agent.center.all.assessments)
+    row.expected.value.is_fair_to(
+      row.figures.value,
+      by_agent.under(row.key()),
+      by_agent.whole.all.assessments,
+    )
   }
 
   claim every key: (Text, Text) {
-    if by_agent.parts.has(key) { result.any(row => row.key() == key) }
+    if by_agent.by_key.has(key) { result.any(row => row.key() == key) }
   }
 
   claim result.all_distinct(row => row.key())
 
-  rows = by_agent.parts.map((key, mix) => AgentRow {
+  rows = by_agent.by_key.map((key, mix) => AgentRow {
     agent: key.1,
-    in_team: Flat(team_row(key.0, mix, by_agent.center)),
+    team: key.0,
+    figures: Flat(problem_figures(mix.all)),
+    expected: Flat(expected_figures(mix, by_agent.whole)),
   })
 
-  prove rows.map(row => row.key()) == by_agent.parts.keys()
+  prove rows.map(row => row.key()) == by_agent.by_key.keys()
   prove rows.all_distinct(row => row.key())
   rows.sorted_by(row => row.key())
 }
@@ -100,8 +111,7 @@ pub proof fn agents_add_up(
 ) {
   require report(state, period, window, now).teams.has(whole), whole.team == team
   require agents(state, team, period, window, now) returns _
-  claim agents(state, team, period, window, now).agents
-      .sum(row => row.in_team.value.figures.value.count(verdict))
+  claim agents(state, team, period, window, now).agents.sum(row => row.figures.value.count(verdict))
     == whole.figures.value.count(verdict)
 
   rows = agents(state, team, period, window, now).agents

@@ -76,29 +76,47 @@ pub fn problem_figures(first_calls: Tally) -> ProblemFigures {
   }
 }
 
-pub data TeamRow {
-  team: Text,
-  figures: Flat<ProblemFigures>,
+// What a team's or an agent's mix of problems would predict.
+pub data ExpectedFigures {
   expected_first_call_resolution_percent: Percent?,
   expected_minutes_per_problem: Minutes?,
 }
 
-pub TeamRow is Json { writes_null = true }
+pub ExpectedFigures is Json { writes_null = true }
 
-// Whether the row has what the team's mix would predict, given its own problems and the center's.
-// If the team does as well as the center at each kind of problem, the row doesn't make it look
-// worse.
-spec fn TeamRow.compares_fairly(self, own: [Assessment], center: [Assessment]) -> Bool {
+// Whether this is what the mix in `own` would predict, going by the center's problems. If those in
+// `own` go as well as the center's at each kind, it doesn't make their `actual` figures look worse.
+spec fn ExpectedFigures.is_fair_to(
+  self,
+  actual: ProblemFigures,
+  own: [Assessment],
+  center: [Assessment],
+) -> Bool {
   opaque
   (rate, minutes) =
     (@expected_first_call_resolution_percent?.units, @expected_minutes_per_problem?.units)
-  actual = @figures.value
   figures.is_expected_rate(rate, own, center)
     and figures.is_expected_minutes(minutes, own, center)
     and (not figures.is_as_high_at_each_kind(own, center, :settled_parts)
       or (actual.first_call_resolution_percent?.units else 0) >= (rate else 0))
     and (not figures.is_as_high_at_each_kind(center, own, :total_ms)
       or (actual.minutes_per_problem?.units else 0) <= (minutes else 0))
+}
+
+fn expected_figures(own: Mix, center: Mix) -> ExpectedFigures {
+  claim result.is_fair_to(problem_figures(own.all), own.all.assessments, center.all.assessments)
+
+  expected = own.expected(center)
+  ExpectedFigures {
+    expected_first_call_resolution_percent: expected.settled_percent,
+    expected_minutes_per_problem: expected.mean_total_minutes,
+  }
+}
+
+pub data TeamRow is Json {
+  team: Text,
+  figures: Flat<ProblemFigures>,
+  expected: Flat<ExpectedFigures>,
 }
 
 pub data KindRow {
@@ -152,14 +170,18 @@ pub fn report(state: State, period: Period, window: Window, now: Moment) -> Team
 
   // A team is compared with what its own mix of problems would predict.
   claim every row in result.teams {
-    row.compares_fairly(first_assessments_of(row.team, calls, period), all)
+    row.expected.value.is_fair_to(
+      row.figures.value,
+      first_assessments_of(row.team, calls, period),
+      all,
+    )
   }
 
   by_team = add_up_by(state, period, window, now, leg => Text(leg.team))
   TeamReport {
-    center: problem_figures(by_team.center.all),
+    center: problem_figures(by_team.whole.all),
     teams: team_rows(by_team),
-    kinds: kind_rows(by_team.center),
+    kinds: kind_rows(by_team.whole),
   }
 }
 
@@ -169,7 +191,7 @@ spec fn has_first_assessments<K: Key + Copy + Owned>(
   period: Period,
   key_of: fn(Leg) -> K,
 ) -> Bool {
-  split.center.all.assessments == first_assessments(calls, period) and every key: K {
+  split.whole.all.assessments == first_assessments(calls, period) and every key: K {
     split.under(key)
       == calls
         .filter(
@@ -217,32 +239,28 @@ fn add_up_by<K: Key + Copy + Owned>(
 fn team_rows(by_team: Breakdown<Text>) -> List<TeamRow> {
   claim every row in result { row.figures.value.add_up(by_team.under(row.team)) }
   claim every row in result {
-    row.compares_fairly(by_team.under(row.team), by_team.center.all.assessments)
+    row.expected.value.is_fair_to(
+      row.figures.value,
+      by_team.under(row.team),
+      by_team.whole.all.assessments,
+    )
   }
 
   claim every team: Text {
-    if by_team.parts.has(team) { result.any(row => row.team == team) }
+    if by_team.by_key.has(team) { result.any(row => row.team == team) }
   }
 
   claim result.all_distinct(row => row.team)
 
-  rows = by_team.parts.map((team, mix) => team_row(team, mix, by_team.center))
-  prove rows.map(row => row.team) == by_team.parts.keys()
-  prove rows.all_distinct(row => row.team)
-  rows.sorted_by(row => row.team[..])
-}
-
-fn team_row(team: Str, mix: Mix, center: Mix) -> TeamRow {
-  claim result.team == team and result.figures.value.add_up(mix.all.assessments)
-  claim result.compares_fairly(mix.all.assessments, center.all.assessments)
-
-  expected = mix.expected(center)
-  TeamRow {
+  rows = by_team.by_key.map((team, mix) => TeamRow {
     team,
     figures: Flat(problem_figures(mix.all)),
-    expected_first_call_resolution_percent: expected.settled_percent,
-    expected_minutes_per_problem: expected.mean_total_minutes,
-  }
+    expected: Flat(expected_figures(mix, by_team.whole)),
+  })
+
+  prove rows.map(row => row.team) == by_team.by_key.keys()
+  prove rows.all_distinct(row => row.team)
+  rows.sorted_by(row => row.team[..])
 }
 
 pub spec fn KindRow.kind(self) -> Kind {
