@@ -2,8 +2,9 @@
 import json { Json }
 import ./answer_report { AnswerFigures }
 import ./assessments { Assessment, AssessedCall }
+import ./breakdowns { Breakdown }
 import ./codes { Outcome }
-import ./figures { Breakdown, Tally }
+import ./figures { Tally }
 import ./history
 import ./periods { Period }
 import ./problems { Window }

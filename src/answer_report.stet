@@ -3,8 +3,9 @@
 import format { Flat }
 import json { Json }
 import ./assessments { Assessment, AssessedCall, Verdict }
+import ./breakdowns { Breakdown }
 import ./codes { Outcome }
-import ./figures { Breakdown, Mix, Tally }
+import ./figures { Mix, Tally }
 import ./history
 import ./periods { Period }
 import ./problems { Window }
@@ -131,45 +132,15 @@ pub fn report(state: State, period: Period, window: Window, now: Moment) -> Answ
     )
   }
 
-  AnswerReport { answers: answer_rows(add_up_by_outcome(state, period, window, now)) }
-}
-
-spec fn has_assessments(
-  by_outcome: Breakdown<Outcome?>,
-  calls: [AssessedCall],
-  period: Period,
-) -> Bool {
-  by_outcome.whole.all.assessments == all_assessments(calls, period) and every outcome: Outcome? {
-    by_outcome.under(outcome) == assessments_with(outcome, calls, period)
-  }
-}
-
-fn add_up_by_outcome(
-  state: State,
-  period: Period,
-  window: Window,
-  now: Moment,
-) -> Breakdown<Outcome?> {
-  claim has_assessments(result, history.assessed_around(state, period, window, now), period)
-
-  var by_outcome = Breakdown<Outcome?>()
-  groups = history.groups_in(state, period)
-  for done, group in groups {
-    spec before = history.assessed_in_all(state, groups[..done], window, now)
-
-    invariant has_assessments(by_outcome, before, period)
-
-    calls = history.assessed_in(state, group, window, now)
-    for position, assessed in calls {
-      invariant has_assessments(by_outcome, before + calls[..position], period)
-
-      if period.has(assessed.call.started_at) {
-        by_outcome.add(assessed.call.outcome, assessed.assessment)
-      }
-    }
-  }
-
-  by_outcome
+  by_outcome = breakdowns.of_period(
+    state,
+    period,
+    window,
+    now,
+    counts: _ => true,
+    key_of: it => it.call.outcome,
+  )
+  AnswerReport { answers: answer_rows(by_outcome) }
 }
 
 fn answer_rows(by_outcome: Breakdown<Outcome?>) -> List<AnswerRow> {

@@ -80,30 +80,11 @@ pub type Mix { pub readonly all: Tally = Tally {}, pub readonly by_kind: Map<Kin
   claim every kind, tally in @by_kind { tally.assessments == of_kind(@all.assessments, kind) }
   claim every assessment in @all.assessments { @by_kind.has(assessment.kind) }
 
+pub fn Mix.new() -> Mix { Mix {} }
+
 pub fn Mix.add(edit self, assessment: Assessment) {
   claim @all.assessments == old @all.assessments + [assessment]
 
   @all.add(assessment)
   @by_kind.get_or_insert(assessment.kind, Tally {}).add(assessment)
-}
-
-// Some assessments, as a whole and split by a key, such as their team or their outcome.
-pub type Breakdown<K: Key + Copy + Owned> {
-  pub readonly whole: Mix = Mix {},
-  pub readonly by_key: Map<K, Mix> = Map(),
-}
-
-pub spec fn Breakdown.under(self, key: K) -> [Assessment] {
-  if @by_key.get(key) is some(mix) { mix.all.assessments } else { [] }
-}
-
-pub fn Breakdown.new<K: Key + Copy + Owned>() -> Breakdown<K> { Breakdown {} }
-
-pub fn Breakdown.add(edit self, key: K, assessment: Assessment) {
-  claim @whole.all.assessments == old @whole.all.assessments + [assessment]
-  claim @under(key) == (old self).under(key) + [assessment]
-  claim every other: K { other == key or @under(other) == (old self).under(other) }
-
-  @whole.add(assessment)
-  @by_key.get_or_insert(key, Mix {}).add(assessment)
 }

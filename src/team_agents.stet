@@ -60,7 +60,14 @@ pub fn agents(
     )
   }
 
-  by_agent = add_up_by(state, period, window, now, leg => (Text(leg.team), Text(leg.agent)))
+  by_agent = breakdowns.of_period(
+    state,
+    period,
+    window,
+    now,
+    counts: it => it.is_first,
+    key_of: it => (Text(it.call.last_leg.team), Text(it.call.last_leg.agent)),
+  )
   prove every key: (Text, Text) {
     by_agent.under(key) == first_assessments_by(key, calls, period)
   }

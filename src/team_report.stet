@@ -5,9 +5,9 @@ part team_agents, proofs/team_agents
 import format { Flat }
 import json { Json }
 import ./assessments { Assessment, AssessedCall, Kind, Verdict }
-import ./calls { Leg }
+import ./breakdowns { Breakdown }
 import ./codes { Reason }
-import ./figures { Breakdown, Mix, Tally, count_of }
+import ./figures { Mix, Tally, count_of }
 import ./history
 import ./names { Team }
 import ./periods { Period }
@@ -177,63 +177,19 @@ pub fn report(state: State, period: Period, window: Window, now: Moment) -> Team
     )
   }
 
-  by_team = add_up_by(state, period, window, now, leg => Text(leg.team))
+  by_team = breakdowns.of_period(
+    state,
+    period,
+    window,
+    now,
+    counts: it => it.is_first,
+    key_of: it => Text(it.call.last_leg.team),
+  )
   TeamReport {
     center: problem_figures(by_team.whole.all),
     teams: team_rows(by_team),
     kinds: kind_rows(by_team.whole),
   }
-}
-
-spec fn has_first_assessments<K: Key + Copy + Owned>(
-  split: Breakdown<K>,
-  calls: [AssessedCall],
-  period: Period,
-  key_of: fn(Leg) -> K,
-) -> Bool {
-  split.whole.all.assessments == first_assessments(calls, period) and every key: K {
-    split.under(key)
-      == calls
-        .filter(
-          it => it.is_first and period.has(it.call.started_at) and key_of(it.call.last_leg) == key
-        )
-        .map(it => it.assessment)
-  }
-}
-
-// Adds up the period's problems, each under the key of the leg that finished its first call.
-fn add_up_by<K: Key + Copy + Owned>(
-  state: State,
-  period: Period,
-  window: Window,
-  now: Moment,
-  key_of: pure fn(Leg) -> K,
-) -> Breakdown<K> {
-  claim has_first_assessments(
-    result,
-    history.assessed_around(state, period, window, now),
-    period,
-    key_of,
-  )
-
-  var split = Breakdown<K>()
-  groups = history.groups_in(state, period)
-  for done, group in groups {
-    spec before = history.assessed_in_all(state, groups[..done], window, now)
-
-    invariant has_first_assessments(split, before, period, key_of)
-
-    calls = history.assessed_in(state, group, window, now)
-    for position, assessed in calls {
-      invariant has_first_assessments(split, before + calls[..position], period, key_of)
-
-      if assessed.is_first and period.has(assessed.call.started_at) {
-        split.add(key_of(assessed.call.last_leg), assessed.assessment)
-      }
-    }
-  }
-
-  split
 }
 
 fn team_rows(by_team: Breakdown<Text>) -> List<TeamRow> {

@@ -1,0 +1,77 @@
+// What the reports share: adding up calls under a key, and making a row for each key.
+import ./assessments { AssessedCall, Assessment }
+import ./figures { Mix }
+import ./history
+import ./periods { Period }
+import ./problems { Window }
+import ./state { State }
+
+// Some assessments, as a whole and split by a key, such as their team or their outcome.
+pub type Breakdown<K: Key + Copy + Owned> {
+  pub readonly whole: Mix = Mix(),
+  pub readonly by_key: Map<K, Mix> = Map(),
+}
+
+pub spec fn Breakdown.under(self, key: K) -> [Assessment] {
+  if @by_key.get(key) is some(mix) { mix.all.assessments } else { [] }
+}
+
+pub fn Breakdown.new<K: Key + Copy + Owned>() -> Breakdown<K> { Breakdown {} }
+
+pub fn Breakdown.add(edit self, key: K, assessment: Assessment) {
+  claim @whole.all.assessments == old @whole.all.assessments + [assessment]
+  claim @under(key) == (old self).under(key) + [assessment]
+  claim every other: K { other == key or @under(other) == (old self).under(other) }
+
+  @whole.add(assessment)
+  @by_key.get_or_insert(key, Mix()).add(assessment)
+}
+
+// Whether it has just those of the calls that began in the period and that count, under their keys.
+pub spec fn adds_up<K: Key + Copy + Owned>(
+  split: Breakdown<K>,
+  calls: [AssessedCall],
+  period: Period,
+  counts: fn(AssessedCall) -> Bool,
+  key_of: fn(AssessedCall) -> K,
+) -> Bool {
+  split.whole.all.assessments
+      == calls.filter(it => counts(it) and period.has(it.call.started_at)).map(it => it.assessment)
+    and every key: K {
+      split.under(key)
+        == calls
+          .filter(it => counts(it) and period.has(it.call.started_at) and key_of(it) == key)
+          .map(it => it.assessment)
+    }
+}
+
+// Adds up the stored calls that began in the period and that count, each under its key.
+pub fn of_period<K: Key + Copy + Owned>(
+  state: State,
+  period: Period,
+  window: Window,
+  now: Moment,
+  counts: pure fn(AssessedCall) -> Bool,
+  key_of: pure fn(AssessedCall) -> K,
+) -> Breakdown<K> {
+  claim adds_up(result, history.assessed_around(state, period, window, now), period, counts, key_of)
+
+  var split = Breakdown<K>()
+  groups = history.groups_in(state, period)
+  for done, group in groups {
+    spec before = history.assessed_in_all(state, groups[..done], window, now)
+
+    invariant adds_up(split, before, period, counts, key_of)
+
+    calls = history.assessed_in(state, group, window, now)
+    for position, assessed in calls {
+      invariant adds_up(split, before + calls[..position], period, counts, key_of)
+
+      if counts(assessed) and period.has(assessed.call.started_at) {
+        split.add(key_of(assessed), assessed.assessment)
+      }
+    }
+  }
+
+  split
+}
