@@ -123,29 +123,19 @@ fn summarize(agent: Str, own: [OwnCall]) -> AgentReport uses nothing {
     by_outcome.add(call.outcome, call.assessment)
   }
 
-  prove every it in finished { by_outcome.by_key.has(it.outcome) } by {
+  prove every it in finished { by_outcome.under(it.outcome).size > 0 } by {
     prove assessments_with(it.outcome, finished).size > 0
   }
 
+  rows = by_outcome.rows(
+    (outcome, mix) => answer_report.answer_figures(outcome, mix.all),
+    row => row.outcome,
+  )
   AgentReport {
     agent,
     calls_handled: own.size,
     minutes_handled: units.minutes(own.sum(it => it.time)),
     first_calls: team_report.problem_figures(first_calls),
-    answers: answer_rows(by_outcome),
+    answers: rows.sorted_by(row => row.rank()),
   }
-}
-
-fn answer_rows(by_outcome: Breakdown<Outcome?>) -> List<AnswerFigures> {
-  claim every row in result { row.add_up(by_outcome.under(row.outcome)) }
-  claim every outcome: Outcome? {
-    if by_outcome.by_key.has(outcome) { result.any(row => row.outcome == outcome) }
-  }
-
-  claim result.all_distinct(row => row.outcome)
-
-  rows = by_outcome.by_key.map((outcome, mix) => answer_report.answer_figures(outcome, mix.all))
-  prove rows.map(row => row.outcome) == by_outcome.by_key.keys()
-  prove rows.all_distinct(row => row.outcome)
-  rows.sorted_by(row => row.rank())
 }

@@ -107,7 +107,7 @@ pub spec fn assessments_with(
     .map(it => it.assessment)
 }
 
-spec fn AnswerRow.outcome(self) -> Outcome? { @figures.value.outcome }
+fn AnswerRow.outcome(self) -> Outcome? { @figures.value.outcome }
 
 pub fn report(state: State, period: Period, window: Window, now: Moment) -> AnswerReport {
   spec calls = history.assessed_around(state, period, window, now)
@@ -140,25 +140,15 @@ pub fn report(state: State, period: Period, window: Window, now: Moment) -> Answ
     counts: _ => true,
     key_of: it => it.call.outcome,
   )
-  AnswerReport { answers: answer_rows(by_outcome) }
-}
-
-fn answer_rows(by_outcome: Breakdown<Outcome?>) -> List<AnswerRow> {
-  claim every row in result { row.figures.value.add_up(by_outcome.under(row.outcome())) }
-  claim every row in result {
-    row.compares_fairly(by_outcome.under(row.outcome()), by_outcome.whole.all.assessments)
+  rows = by_outcome.rows(
+    (outcome, own) => answer_row(outcome, own, by_outcome.whole),
+    row => row.outcome(),
+  )
+  prove every outcome: Outcome? {
+    by_outcome.under(outcome) == assessments_with(outcome, calls, period)
   }
 
-  claim every outcome: Outcome? {
-    if by_outcome.by_key.has(outcome) { result.any(row => row.outcome() == outcome) }
-  }
-
-  claim result.all_distinct(row => row.outcome())
-
-  rows = by_outcome.by_key.map((outcome, mix) => answer_row(outcome, mix, by_outcome.whole))
-  prove rows.map(row => row.outcome()) == by_outcome.by_key.keys()
-  prove rows.all_distinct(row => row.outcome())
-  rows.sorted_by(row => row.figures.value.rank())
+  AnswerReport { answers: rows.sorted_by(row => row.figures.value.rank()) }
 }
 
 fn answer_row(outcome: Outcome?, mix: Mix, center: Mix) -> AnswerRow {

@@ -27,6 +27,38 @@ pub fn Breakdown.add(edit self, key: K, assessment: Assessment) {
   @by_key.get_or_insert(key, Mix()).add(assessment)
 }
 
+// Returns none if nothing was added under the key. `rows` goes through this so that its claim can
+// say that `row_for` returned, which a claim can't say of a closure itself.
+pub fn Breakdown.row<K: Key + Copy + Owned, R: Copy + Owned>(
+  self,
+  key: K,
+  row_for: pure fn(K, Mix) -> R,
+) -> R? {
+  row_for(key, try @by_key.get(key))
+}
+
+// Makes a row for each key, in the order that the keys were added. `key_of` has to give a row's key
+// back.
+pub fn Breakdown.rows<K: Key + Copy + Owned, R: Copy + Owned>(
+  self,
+  row_for: pure fn(K, Mix) -> R,
+  key_of: pure fn(R) -> K,
+) -> List<R> {
+  claim every row in result {
+    @row(key_of(row), row_for) is some(made) and identical(made, row)
+  }
+
+  claim every key: K {
+    if @under(key).size > 0 { result.any(row => key_of(row) == key) }
+  }
+
+  claim result.all_distinct(key_of)
+
+  rows = @by_key.keys().map(key => @row(key, row_for) else panic("it has its own keys"))
+  prove rows.map(key_of) == @by_key.keys()
+  rows
+}
+
 // Whether it has just those of the calls that began in the period and that count, under their keys.
 pub spec fn adds_up<K: Key + Copy + Owned>(
   split: Breakdown<K>,

@@ -72,38 +72,26 @@ pub fn agents(
     by_agent.under(key) == first_assessments_by(key, calls, period)
   }
 
-  TeamAgents { agents: agent_rows(by_agent).filter(row => team is none or row.key().0 == team) }
+  rows = by_agent.rows((key, own) => agent_row(key, own, by_agent.whole), row => row.key())
+  kept = rows.filter(row => team is none or row.team == team)
+  prove kept.all_distinct(row => row.key())
+  TeamAgents { agents: kept.sorted_by(row => row.key()) }
 }
 
 fn AgentRow.key(self) -> (Text, Text) { (@team, @agent) }
 
-fn agent_rows(by_agent: Breakdown<(Text, Text)>) -> List<AgentRow> {
-  claim every row in result { row.figures.value.add_up(by_agent.under(row.key())) }
+fn agent_row(key: (Text, Text), own: Mix, center: Mix) -> AgentRow {
+  claim result.key() == key and result.figures.value.add_up(own.all.assessments)
+  claim result.expected.value.is_fair_to(
+    result.figures.value, own.all.assessments, center.all.assessments,
+  )
 
-  claim every row in result {
-    row.expected.value.is_fair_to(
-      row.figures.value,
-      by_agent.under(row.key()),
-      by_agent.whole.all.assessments,
-    )
-  }
-
-  claim every key: (Text, Text) {
-    if by_agent.by_key.has(key) { result.any(row => row.key() == key) }
-  }
-
-  claim result.all_distinct(row => row.key())
-
-  rows = by_agent.by_key.map((key, mix) => AgentRow {
+  AgentRow {
     agent: key.1,
     team: key.0,
-    figures: Flat(problem_figures(mix.all)),
-    expected: Flat(expected_figures(mix, by_agent.whole)),
-  })
-
-  prove rows.map(row => row.key()) == by_agent.by_key.keys()
-  prove rows.all_distinct(row => row.key())
-  rows.sorted_by(row => row.key())
+    figures: Flat(problem_figures(own.all)),
+    expected: Flat(expected_figures(own, center)),
+  }
 }
 
 // A team's agents add up to the team, in all and for each verdict.

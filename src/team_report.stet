@@ -185,38 +185,35 @@ pub fn report(state: State, period: Period, window: Window, now: Moment) -> Team
     counts: it => it.is_first,
     key_of: it => Text(it.call.last_leg.team),
   )
+  teams = by_team.rows((team, own) => team_row(team, own, by_team.whole), row => row.team)
+  prove every team: Text {
+    by_team.under(team) == first_assessments_of(team, calls, period)
+  }
+
+  prove by_team.whole.all.assessments == all
+  prove every row in teams { row.figures.value.add_up(by_team.under(row.team)) }
+  prove every row in teams {
+    row.expected.value.is_fair_to(row.figures.value, by_team.under(row.team), all)
+  }
+
   TeamReport {
     center: problem_figures(by_team.whole.all),
-    teams: team_rows(by_team),
+    teams: teams.sorted_by(row => row.team[..]),
     kinds: kind_rows(by_team.whole),
   }
 }
 
-fn team_rows(by_team: Breakdown<Text>) -> List<TeamRow> {
-  claim every row in result { row.figures.value.add_up(by_team.under(row.team)) }
-  claim every row in result {
-    row.expected.value.is_fair_to(
-      row.figures.value,
-      by_team.under(row.team),
-      by_team.whole.all.assessments,
-    )
-  }
+fn team_row(team: Str, own: Mix, center: Mix) -> TeamRow {
+  claim result.team == team and result.figures.value.add_up(own.all.assessments)
+  claim result.expected.value.is_fair_to(
+    result.figures.value, own.all.assessments, center.all.assessments,
+  )
 
-  claim every team: Text {
-    if by_team.by_key.has(team) { result.any(row => row.team == team) }
-  }
-
-  claim result.all_distinct(row => row.team)
-
-  rows = by_team.by_key.map((team, mix) => TeamRow {
+  TeamRow {
     team,
-    figures: Flat(problem_figures(mix.all)),
-    expected: Flat(expected_figures(mix, by_team.whole)),
-  })
-
-  prove rows.map(row => row.team) == by_team.by_key.keys()
-  prove rows.all_distinct(row => row.team)
-  rows.sorted_by(row => row.team[..])
+    figures: Flat(problem_figures(own.all)),
+    expected: Flat(expected_figures(own, center)),
+  }
 }
 
 pub spec fn KindRow.kind(self) -> Kind {
