@@ -2,7 +2,6 @@
 import error
 import format
 import json { Json }
-import settings
 import server/http { Request }
 import server/verbs { Verbs }
 import ./access { Supervisor }
@@ -14,6 +13,7 @@ import ./flights { FlightChange }
 import ./history
 import ./names { Booking, Name, Reference, Team }
 import ./problems { Problem, Status, Window }
+import ./reads
 import ./state { database, State }
 
 pub fn add_routes(edit router: http.Router<Text>) {
@@ -93,8 +93,7 @@ fn problem_view(state: State, problem: Problem, window: Window, now: Moment) -> 
 }
 
 fn show_problem(_: Supervisor, request: Request, id: Name) -> ProblemView {
-  (window, now) = (settings.Given<Window>.get().value, Clock.now())
-  database.read(request, state => {
+  reads.as_of_now(request, (state, window, now) => {
     problem = history.problem_with(state, error.found(state.call(id)), window)
     problem_view(state, problem, window, now)
   })
@@ -125,9 +124,8 @@ fn change_views(state: State, booking: Booking) -> List<ChangeView> {
 data BookingView is Json { problems: List<ProblemView>, flight_changes: List<ChangeView> }
 
 fn list_for_booking(_: Supervisor, request: Request, reference: Reference) -> BookingView {
-  (window, now) = (settings.Given<Window>.get().value, Clock.now())
   booking = names.booking(reference)
-  database.read(request, state => {
+  reads.as_of_now(request, (state, window, now) => {
     var found = history.problems_in(state, :on(booking), window)
     found.sort_by(problem => problem.first_call().started_at)
     BookingView {

@@ -1,5 +1,4 @@
 // The routes for reports.
-import settings
 import server/http { Request }
 import server/verbs { Verbs }
 import ./access { FiguresOf, Supervisor }
@@ -12,8 +11,7 @@ import ./names { Name }
 import ./paging { Limit, Place }
 import ./parameters { Parameters }
 import ./periods { Period }
-import ./problems { Window }
-import ./state { database }
+import ./reads
 import ./team_report { TeamAgents, TeamReport }
 
 pub fn add_routes(edit router: http.Router<Text>) {
@@ -30,26 +28,30 @@ pub fn add_routes(edit router: http.Router<Text>) {
 
 fn teams(_: Supervisor, request: Request) -> TeamReport {
   period = parameters.read_all(request, given => given.period())
-  (window, now) = (settings.Given<Window>.get().value, Clock.now())
-  database.read(request, state => team_report.report(state, period, window, now))
+  reads.as_of_now(request, (state, window, now) => {
+    team_report.report(state, period, window, now)
+  })
 }
 
 fn answers(_: Supervisor, request: Request) -> AnswerReport {
   period = parameters.read_all(request, given => given.period())
-  (window, now) = (settings.Given<Window>.get().value, Clock.now())
-  database.read(request, state => answer_report.report(state, period, window, now))
+  reads.as_of_now(request, (state, window, now) => {
+    answer_report.report(state, period, window, now)
+  })
 }
 
 fn agents(_: Supervisor, request: Request) -> TeamAgents {
   (period, team) = parameters.read_all(request, given => (given.period(), given.team()))
-  (window, now) = (settings.Given<Window>.get().value, Clock.now())
-  database.read(request, state => team_report.agents(state, team, period, window, now))
+  reads.as_of_now(request, (state, window, now) => {
+    team_report.agents(state, team, period, window, now)
+  })
 }
 
 fn agent(figures_of: FiguresOf, request: Request) -> AgentReport {
   period = parameters.read_all(request, given => given.period())
-  (window, now) = (settings.Given<Window>.get().value, Clock.now())
-  database.read(request, state => agent_report.report(state, figures_of.agent, period, window, now))
+  reads.as_of_now(request, (state, window, now) => {
+    agent_report.report(state, figures_of.agent, period, window, now)
+  })
 }
 
 fn calls(_: Supervisor, request: Request) -> CallList<call_list.Row> {
@@ -58,14 +60,14 @@ fn calls(_: Supervisor, request: Request) -> CallList<call_list.Row> {
     list_query(edit given, name)
   })
 
-  (window, now) = (settings.Given<Window>.get().value, Clock.now())
-  database.read(request, state => call_list.list(state, query, window, now))
+  reads.as_of_now(request, (state, window, now) => { call_list.list(state, query, window, now) })
 }
 
 fn own_calls(figures_of: FiguresOf, request: Request) -> CallList<call_list.OwnRow> {
   query = parameters.read_all(request, given => list_query(edit given, none))
-  (window, now) = (settings.Given<Window>.get().value, Clock.now())
-  database.read(request, state => call_list.own_list(state, figures_of.agent, query, window, now))
+  reads.as_of_now(request, (state, window, now) => {
+    call_list.own_list(state, figures_of.agent, query, window, now)
+  })
 }
 
 const default_limit = 100

@@ -5,6 +5,7 @@ import ./calls { Leg, Posted, Transfer }
 import ./codes
 import ./flights { ChangeKind, FlightChange }
 import ./names
+import ./problems { Window }
 import ./samples
 import ./state { State }
 import ./units { Minutes, Percent }

@@ -8,7 +8,7 @@ import ./helpers {
 
 with scenarios
 
-// Each of these routes reads the window and the clock for itself.
+// These are all the routes that depend on the window and the clock.
 fn expect_only_call_is(sue: TestClient, resolved: Bool) {
   (status, settled) = if resolved { ("resolved", 1) } else { ("open", 0) }
   expect sue.get("/calls/c1/problem").text_at("status") == status
