@@ -37,7 +37,7 @@ pub fn verdict(problem: Problem, position: Size, window: Window, now: Moment) ->
   }
 
   call = problem.calls[position]
-  if problem.status(window, now) is :untracked { return :untracked }
+  if not problem.is_tracked() { return :untracked }
   if not window.has_passed(call, now) { return :pending }
   next = problem.calls.get(position + 1) else return :settled
   if window.has_passed(call, next.started_at) { :settled } else { :called_again }
@@ -66,7 +66,7 @@ pub proof fn only_money_has_a_payment_window(
   now: Moment,
 ) {
   require problem.is_unbroken(changes), problem.calls[0].reason?.topic != :money
-  require window.length == other.length
+  require window.ordinary_length == other.ordinary_length
 
   claim every ours in problem.calls {
     every call: Call {

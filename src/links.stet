@@ -15,7 +15,7 @@ spec fn is_about_payment(call: Call) -> Bool {
 
 // How far ahead the call reaches, from its end.
 pub spec fn Window.length_after(self, call: Call) -> Duration {
-  if is_about_payment(call) { @payment_length } else { @length }
+  if is_about_payment(call) { @payment_length } else { @ordinary_length }
 }
 
 // Whether the airline changed a flight in time to prompt the call. That's by the time it began, or
@@ -85,6 +85,7 @@ pub spec fn Problem.is_apart_from(
 pub spec fn Problem.has_right_cause(self, changes: [FlightChange], window: Window) -> Bool {
   first = @calls[0]
   (@disruption is not none) == any change in changes {
-    is_in_time_for(change, first) and first.started_at - change.announced_at <= window.length
+    is_in_time_for(change, first)
+      and first.started_at - change.announced_at <= window.ordinary_length
   }
 }

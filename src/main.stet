@@ -29,7 +29,7 @@ pub fn main() {
   admins = config.tokens_from_env("ADMIN_TOKENS")
   follow_up_days = settings.int("FOLLOW_UP_DAYS", 1, 365) else 7
   payment_days = settings.int("PAYMENT_FOLLOW_UP_DAYS", follow_up_days, 365) else follow_up_days
-  window = Window { length: follow_up_days * 24h, payment_length: payment_days * 24h }
+  window = Window { ordinary_length: follow_up_days * 24h, payment_length: payment_days * 24h }
   http_config = http.Config { max_body: 65_536 }
 
   // A feed may give every post a key of its own, and a call that's refused is missing from the

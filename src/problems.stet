@@ -1,37 +1,31 @@
-// How a booking's calls are chained into problems, and when a problem is resolved.
-part links, proofs/problems
+// How a booking's calls are chained into problems.
+part windows, links, proofs/problems
 
 import json { Json }
 import ./calls { Call }
 import ./flights { FlightChange }
 
-// How long after a call the customer's next one still counts as ringing again. That's
-// `payment_length` after a payment call, and `length` after any other.
-pub data Window { length: Duration, payment_length: Duration } where 0s <= length <= payment_length
-
-// A call at the very last moment of a window is still in it.
-pub fn Window.has_passed(self, call: Call, at: Moment) -> Bool {
-  at - call.ended_at() > if call.is_payment() { @payment_length } else { @length }
-}
-
-// `calls` are in the order that they began. They can overlap, as when two passengers on a booking
-// ring at once, so the problem doesn't always end with its last call. `payments_ended_at` is when
-// the last of its payment calls ended. `disruption` is the one that is taken to have prompted it.
+// `calls` are in the order that they began. `disruption` is the one that is taken to have prompted
+// the problem.
 pub type Problem {
   pub readonly calls: List<Call>,
-  pub readonly ended_at: Moment,
-  pub readonly payments_ended_at: Moment?,
   pub readonly disruption: FlightChange?,
+
+  // Two positions in `calls`, which are only kept to make `has_lapsed` quick. Calls can overlap, as
+  // when two passengers on a booking ring at once, so the last to begin isn't always the last to
+  // end.
+  last_to_end: Size,
+  last_payment_to_end: Size?,
 }
   claim @calls.size >= 1
-  claim every call in @calls { call.ended_at() <= @ended_at }
-  claim any call in @calls { call.ended_at() == @ended_at }
-  claim every call in @calls {
-    if is_about_payment(call) { @payments_ended_at is some(end) and call.ended_at() <= end }
-  }
-
-  claim if @payments_ended_at is some(end) {
-    any call in @calls { is_about_payment(call) and call.ended_at() == end }
+  claim @last_to_end < @calls.size
+    and every call in @calls { call.ended_at() <= @calls[@last_to_end].ended_at() }
+  claim if @last_payment_to_end is some(last) {
+    last < @calls.size and is_about_payment(@calls[last]) and every call in @calls {
+      not is_about_payment(call) or call.ended_at() <= @calls[last].ended_at()
+    }
+  } else {
+    every call in @calls { not is_about_payment(call) }
   }
 
 fn Problem.new(first: Call, changes: [FlightChange], window: Window) -> Problem {
@@ -39,32 +33,25 @@ fn Problem.new(first: Call, changes: [FlightChange], window: Window) -> Problem 
 
   recent = changes.filter(change => {
     change.could_prompt(first.started_at)
-      and first.started_at - change.announced_at <= window.length
+      and first.started_at - change.announced_at <= window.disruption_look_back()
   })
 
   Problem {
     calls: [first],
-    ended_at: first.ended_at(),
-    payments_ended_at: if first.is_payment() { first.ended_at() } else { none },
     disruption: recent.max_by(change => change.announced_at),
+    last_to_end: 0,
+    last_payment_to_end: if first.is_payment() { 0 } else { none },
   }
 }
 
 fn Problem.add(edit self, call: Call) {
-  @ended_at = max(@ended_at, call.ended_at())
-  if call.is_payment() {
-    @payments_ended_at = max(@payments_ended_at else call.ended_at(), call.ended_at())
+  if call.ended_at() > @calls[@last_to_end].ended_at() { @last_to_end = @calls.size }
+  if call.is_payment()
+      and (@last_payment_to_end is not some(last) or call.ended_at() > @calls[last].ended_at()) {
+    @last_payment_to_end = @calls.size
   }
 
   @calls.push(call)
-}
-
-// Whether the window of each of its calls has passed.
-fn Problem.has_lapsed(self, window: Window, at: Moment) -> Bool {
-  claim result == every call in @calls { at - call.ended_at() > window.length_after(call) }
-
-  at - @ended_at > window.length
-    and (@payments_ended_at is not some(end) or at - end > window.payment_length)
 }
 
 pub fn Problem.first_call(self) -> read Call { @calls[0] }
@@ -73,6 +60,8 @@ pub fn Problem.into_calls(take self) -> List<Call> { take @calls }
 
 // Without a booking and a reason, nothing can be linked to a call.
 fn is_tracked(call: Call) -> Bool { call.booking is not none and call.reason is not none }
+
+pub fn Problem.is_tracked(self) -> Bool { is_tracked(@first_call()) }
 
 fn are_related(a: Call, b: Call) -> Bool {
   is_tracked(a) and a.booking == b.booking and a.reason?.topic == b.reason?.topic
@@ -215,17 +204,3 @@ fn topic_number(call: Call) -> Int {
 
 // The time that agents have spent on it so far.
 pub fn Problem.handle_time(self) -> Duration { @calls.sum(call => call.handle_time()) }
-
-pub type Status = open | resolved | untracked
-pub Status is Json
-
-pub fn Problem.status(self, window: Window, now: Moment) -> Status {
-  // No problem is called resolved until the window of every one of its calls has passed.
-  claim (result is :resolved)
-    == (@calls[0].booking is not none
-      and @calls[0].reason is not none
-      and every call in @calls { now - call.ended_at() > window.length_after(call) })
-
-  if not is_tracked(@first_call()) { return :untracked }
-  if @has_lapsed(window, now) { :resolved } else { :open }
-}

@@ -190,7 +190,7 @@ test "chaining agrees with a plain model, in either order" (
 
   changes = announced.map(((kind, quarter)) => change_at(kind, at(0) + quarter * 15m))
   for extra in [0, 1, 6] {
-    window = Window { length: 45m, payment_length: 45m + extra * 15m }
+    window = Window { ordinary_length: 45m, payment_length: 45m + extra * 15m }
     expected = model(rings, announced, extra)
     expect ids(chain(calls, changes, window)) == expected
     expect ids(chain(calls.reversed(), changes, window)) == expected

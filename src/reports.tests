@@ -63,7 +63,9 @@ data World { rings: Rings, changed: List<Change>, payment_days: PaymentDays }
 
 const now_minute = 7 * 1440
 
-fn World.window(self) -> Window { Window { length: 48h, payment_length: @payment_days * 24h } }
+fn World.window(self) -> Window {
+  Window { ordinary_length: 48h, payment_length: @payment_days * 24h }
+}
 
 fn moment(minute: Int) -> Moment { Moment.epoch() + minute * 1m }
 

@@ -5,7 +5,7 @@ import ./flights { ChangeKind, FlightChange }
 import ./names
 import ./problems { Window }
 
-pub const week = Window { length: 7 * 24h, payment_length: 7 * 24h }
+pub const week = Window { ordinary_length: 7 * 24h, payment_length: 7 * 24h }
 
 // A week, but three after a payment call.
 pub const slow_payments = Window { ..week, payment_length: 21 * 24h }

@@ -26,8 +26,8 @@ spec fn are_cut_off(problems: [Problem], changes: [FlightChange], window: Window
   }
 }
 
-// The code tests a call against a problem's first call and its two ends, which is the same as
-// testing it against each call.
+// The code tests a call against a problem's first call and the two whose windows end last, which is
+// the same as testing it against each call.
 proof fn follow_up_is_of_a_call(
   problem: Problem,
   call: Call,
