@@ -1,4 +1,6 @@
 // A call, and how it's put together from what was posted about it.
+part call_rules, proofs/calls
+
 import json { Json }
 import ./codes { Outcome, Reason }
 import ./names { Booking, Name, Team }
@@ -9,6 +11,8 @@ pub data Leg { agent: Name, team: Team, started_at: Moment, ended_at: Moment }
     ended_at - started_at <= 24h, "can't last more than a day"
 
 pub Leg is Json
+
+pub fn Leg.length(self) -> Duration { @ended_at - @started_at }
 
 // `id` is the phone system's.
 pub data Transfer { id: Name, leg: Leg }
@@ -58,6 +62,16 @@ pub data Call {
   last_leg: Leg,
 } where legs.size >= 1, started_at <= last_leg.ended_at
 
+pub fn Call.ended_at(self) -> Moment { @last_leg.ended_at }
+
+pub fn Call.is_payment(self) -> Bool { @reason is some(reason) and reason.is_payment() }
+
+// A transfer within a team, or one that comes back to the first team, isn't a handover.
+pub fn Call.is_handed_over(self) -> Bool { @last_leg.team != @legs[0].team }
+
+// The time that agents spent on the call.
+pub fn Call.handle_time(self) -> Duration { @legs.sum(leg => leg.length()) }
+
 // A transfer that begins further than this from its call's first leg is set aside, since it was
 // probably posted under the wrong id.
 const transfer_reach = 24h
@@ -67,53 +81,15 @@ fn Transfer.joins(self, first: Leg) -> Bool {
   @leg.length() > 0s and -transfer_reach <= @leg.started_at - first.started_at <= transfer_reach
 }
 
-// The transfers that had some length, and began within 24 hours of the first leg, before or after.
-spec fn joining(first: Leg, transfers: [Transfer]) -> [Transfer] {
-  transfers.filter(it => {
-    it.leg.started_at != it.leg.ended_at and -24h <= it.leg.started_at - first.started_at <= 24h
-  })
-}
-
 // Returns none until the call itself has been posted.
 pub fn Posted.call(self, id: Str) -> Call? {
   claim (result is none) == (@first_leg is none)
   claim if result is some(call) and @first_leg is some(first) {
-    call.id == id
-      and call.booking == @booking
-      and call.reason == @reason
-      and call.outcome == @outcome
-      and call.started_at == first.started_at
-      and is_permutation(
-        call.legs,
-        [first] + joining(first, @transfers).map(transfer => transfer.leg),
-      )
+    call.is_as_posted(id, self, first)
+      and call.is_made_of(first, joining(first, @transfers))
+      and call.is_finished_by_last_leg(joining(first, @transfers))
+      and call.is_unharmed_by_stray_transfers()
   }
-
-  claim if result is some(call) {
-    call.legs.has(call.last_leg) and every leg in call.legs { leg.ended_at <= call.ended_at() }
-  }
-
-  claim if result is some(call) and @first_leg is some(first) {
-    call.legs == [first] + legs_of(joining(first, @transfers)) and call.is_finished_by_last_leg()
-  }
-
-  // If a transfer lasts to the end of the call, the latest such one to begin answers for it.
-  claim if result is some(call) and @first_leg is some(first) {
-    every transfer in joining(first, @transfers) {
-      if transfer.leg.ended_at >= call.last_leg.ended_at {
-        joining(first, @transfers).any(it => it.leg == call.last_leg)
-          and transfer.leg.started_at <= call.last_leg.started_at
-      }
-    }
-  }
-
-  // An agent who never spoke to the customer has no part in a call that was transferred to them.
-  claim if result is some(call) {
-    every i in 1..call.legs.size { call.legs[i].started_at < call.legs[i].ended_at }
-  }
-
-  // Whatever is posted under its id, a call can't be stretched over weeks.
-  claim if result is some(call) { call.ended_at() - call.started_at <= 48h }
 
   first = try @first_leg
   joined = @transfers.filter(transfer => transfer.joins(first))
@@ -157,60 +133,3 @@ fn legs_of(transfers: [Transfer]) -> List<Leg> {
     .map(transfer => transfer.leg)
     .sorted_by(leg => (leg.started_at, leg.ended_at, leg.agent[..], leg.team[..]))
 }
-
-// Of the agents who stayed to the end, the one who answers for the call is the last in `legs`.
-spec fn Call.is_finished_by_last_leg(self) -> Bool {
-  any last in 0..@legs.size {
-    @legs[last] == @last_leg
-      and every i in last + 1..@legs.size { @legs[i].ended_at < @last_leg.ended_at }
-  }
-}
-
-proof fn legs_have_one_order(transfers: [Transfer], others: [Transfer]) {
-  require is_permutation(transfers, others)
-  claim legs_of(transfers) == legs_of(others)
-
-  // Both have the same legs.
-  permutation_map(transfers, others, transfer => transfer.leg)
-
-  // There's only one way to sort those.
-  permutation_sorted(
-    legs_of(transfers),
-    legs_of(others),
-    (a, b) => (a.started_at, a.ended_at, a.agent[..], a.team[..])
-      < (b.started_at, b.ended_at, b.agent[..], b.team[..]),
-  )
-}
-
-// A call is the same whatever transfers were posted that are set aside. Figures are made from
-// calls, so those transfers change none.
-pub proof fn only_joining_transfers_matter(posted: Posted, other: Posted, first: Leg, id: Str) {
-  require posted.first_leg == first, other == Posted { ..posted, transfers: other.transfers }
-  require is_permutation(joining(first, posted.transfers), joining(first, other.transfers))
-  claim if posted.call(id) is some(call) and other.call(id) is some(same) { call == same }
-
-  legs_have_one_order(joining(first, posted.transfers), joining(first, other.transfers))
-}
-
-// A call is the same in whatever order its transfers arrived.
-pub proof fn order_of_transfers_is_ignored(posted: Posted, other: Posted, id: Str) {
-  require other == Posted { ..posted, transfers: other.transfers }
-  require is_permutation(posted.transfers, other.transfers)
-  claim if posted.call(id) is some(call) and other.call(id) is some(same) { call == same }
-
-  if posted.first_leg is some(first) {
-    legs_have_one_order(joining(first, posted.transfers), joining(first, other.transfers))
-  }
-}
-
-pub fn Call.ended_at(self) -> Moment { @last_leg.ended_at }
-
-pub fn Call.is_payment(self) -> Bool { @reason is some(reason) and reason.is_payment() }
-
-// A transfer within a team, or one that comes back to the first team, isn't a handover.
-pub fn Call.is_handed_over(self) -> Bool { @last_leg.team != @legs[0].team }
-
-pub fn Leg.length(self) -> Duration { @ended_at - @started_at }
-
-// The time that agents spent on the call.
-pub fn Call.handle_time(self) -> Duration { @legs.sum(leg => leg.length()) }
