@@ -1,7 +1,7 @@
 // One agent's own figures. It names no other agent, no customer and no booking.
 import json { Json }
 import ./answer_report { AnswerFigures }
-import ./assessments { Assessment, AssessedCall }
+import ./assessments { Assessment, AssessedCall, calls_of }
 import ./breakdowns { Breakdown }
 import ./codes { Outcome }
 import ./figures { Tally }
@@ -50,13 +50,19 @@ pub fn report(
 
     invariant own == own_calls(before, agent, period)
 
-    calls = history.assessed_in(state, group, window, now)
-    for position, assessed in calls {
-      invariant own == own_calls(before + calls[..position], agent, period)
+    found = history.assessed_in(state, group, window, now)
+    for number, problem in found {
+      spec earlier = before + calls_of(found[..number])
 
-      if assessed.call.legs.any(leg => leg.agent == agent)
-          and period.has(assessed.call.started_at) {
-        own.push(own_call(assessed, agent))
+      invariant own == own_calls(earlier, agent, period)
+
+      for position, assessed in problem.calls {
+        invariant own == own_calls(earlier + problem.calls[..position], agent, period)
+
+        if assessed.call.legs.any(leg => leg.agent == agent)
+            and period.has(assessed.call.started_at) {
+          own.push(own_call(assessed, agent))
+        }
       }
     }
   }

@@ -150,35 +150,59 @@ pub spec fn AssessedCall.is_at(
     and @assessment.kind.handed_over == (@call.last_leg.team != @call.legs[0].team)
 }
 
-pub fn assess(take chained: List<Problem>, window: Window, now: Moment) -> List<AssessedCall> {
+// One problem's calls, in their order, each with what came of it.
+pub data AssessedProblem { calls: List<AssessedCall> } where calls.size >= 1
+
+// A problem's id is that of its first call.
+pub fn AssessedProblem.id(self) -> Str { @calls[0].call.id }
+
+pub fn AssessedProblem.call_after(self, position: Size) -> read Call? {
+  @calls.get(position + 1)?.call
+}
+
+// The calls of all these problems, one problem after another.
+pub spec fn calls_of(assessed: [AssessedProblem]) -> [AssessedCall] {
+  assessed.flat_map(problem => problem.calls)
+}
+
+pub fn assess_all(
+  take chained: List<Problem>,
+  window: Window,
+  now: Moment,
+) -> List<AssessedProblem> {
   // Each call is assessed once, as its place in its problem says.
-  claim result.map(it => it.call) == (old chained).flat_map(problem => problem.calls)
-  claim every assessed in result {
+  claim calls_of(result).map(it => it.call) == (old chained).flat_map(problem => problem.calls)
+  claim every assessed in calls_of(result) {
     any problem in old chained {
       any position in 0..problem.calls.size { assessed.is_at(problem, position, window, now) }
     }
   }
 
-  var all = List<AssessedCall>()
-  for problem in take chained { add_assessed(edit all, problem, window, now) }
+  // The problems keep their calls.
+  claim result.size == (old chained).size
+  claim every i in 0..result.size { result[i].calls.map(it => it.call) == (old chained)[i].calls }
+
+  var all = List<AssessedProblem>()
+  for problem in take chained { all.push(assess(problem, window, now)) }
 
   all
 }
 
-fn add_assessed(edit all: List<AssessedCall>, take problem: Problem, window: Window, now: Moment) {
-  claim all.map(it => it.call) == (old all).map(it => it.call) + (old problem).calls
-  claim all.size == old all.size + (old problem).calls.size and all[..old all.size] == old all
-  claim every i in (old all.size)..all.size {
-    all[i].is_at(old problem, i - old all.size, window, now)
-  }
+fn assess(take problem: Problem, window: Window, now: Moment) -> AssessedProblem {
+  claim result.calls.map(it => it.call) == (old problem).calls
+  claim every i in 0..result.calls.size { result.calls[i].is_at(old problem, i, window, now) }
 
   assessments = assessments_in(problem, window, now)
+  var calls = List<AssessedCall>()
+  calls.reserve(assessments.size)
   for position, call in take problem.into_calls() {
-    all.push(AssessedCall {
+    calls.push(AssessedCall {
       call,
       is_first: position == 0,
       rang_again: position + 1 < assessments.size,
       assessment: assessments[position],
     })
   }
+
+  AssessedProblem { calls }
 }

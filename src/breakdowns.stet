@@ -1,5 +1,5 @@
 // What the reports share: adding up calls under a key, and making a row for each key.
-import ./assessments { AssessedCall, Assessment }
+import ./assessments { AssessedCall, Assessment, calls_of }
 import ./figures { Mix }
 import ./history
 import ./periods { Period }
@@ -95,12 +95,21 @@ pub fn of_period<K: Key + Copy + Owned>(
 
     invariant adds_up(split, before, period, counts, key_of)
 
-    calls = history.assessed_in(state, group, window, now)
-    for position, assessed in calls {
-      invariant adds_up(split, before + calls[..position], period, counts, key_of)
+    found = history.assessed_in(state, group, window, now)
+    for number, problem in found {
+      spec earlier = before + calls_of(found[..number])
 
-      if counts(assessed) and period.has(assessed.call.started_at) {
-        split.add(key_of(assessed), assessed.assessment)
+      invariant adds_up(split, earlier, period, counts, key_of)
+
+      for position, assessed in problem.calls {
+        invariant adds_up(split, earlier + problem.calls[..position], period, counts, key_of)
+
+        if counts(assessed) and period.has(assessed.call.started_at) {
+          split.add(key_of(assessed), assessed.assessment)
+        }
+
+        prove earlier + problem.calls[..position + 1]
+          == (earlier + problem.calls[..position]) + [assessed]
       }
     }
   }

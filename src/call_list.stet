@@ -5,7 +5,7 @@ part totals, proofs/call_list
 import format { Flat }
 import json { Json }
 import ./answer_report
-import ./assessments { AssessedCall, Kind, Verdict }
+import ./assessments { AssessedCall, AssessedProblem, Kind, Verdict, calls_of }
 import ./calls { Call }
 import ./codes { Outcome, Reason }
 import ./figures { count_of }
@@ -140,12 +140,16 @@ pub data Row {
 
 pub Row is Json { writes_null = true }
 
-fn row(assessed: AssessedCall, problem: Str, next: read Call?) -> Row {
+fn row(problem: AssessedProblem, position: Size) -> Row {
+  require position < problem.calls.size
+  claim result.own.value.describes(problem.calls[position])
+
+  assessed = problem.calls[position]
   Row {
     own: Flat(own_row(assessed)),
-    problem,
+    problem: problem.id(),
     minutes_with_later_calls: units.minutes(assessed.assessment.total_time),
-    next_call: next.map(call => NextCall {
+    next_call: problem.call_after(position).map(call => NextCall {
       id: call.id,
       started_at: call.started_at,
       agent: call.last_leg.agent,
@@ -223,25 +227,33 @@ fn find_page(state: State, query: Query, window: Window, now: Moment) -> Page<Ro
       history.assessed_in(state, earlier, window, now) returns _
     }
 
-    // These come problem by problem, each in its own order.
-    calls = history.assessed_in(state, group, window, now)
-    var first = 0
-    for position, assessed in calls {
-      invariant was_given(page, filter.keep(before + calls[..position]))
+    found = history.assessed_in(state, group, window, now)
+    for number, problem in found {
+      spec seen = filter.keep(before + calls_of(found[..number]))
 
-      if assessed.is_first { first = position }
-      if filter.matches(assessed) {
-        next: read Call? = if assessed.rang_again { calls[position + 1].call } else { none }
-        spec seen = filter.keep(before + calls[..position])
-        page.add(place_of(assessed.call), row(assessed, calls[first].call.id, next))
-        prove was_given(page, seen + [assessed])
-      }
+      invariant was_given(page, seen)
+
+      add_matches(edit page, problem, filter)
+      prove was_given(page, seen + filter.keep(problem.calls))
     }
   }
 
   proof history.groups_have_each_call_once(state, groups, window, now)
   proof places_are_distinct(history.assessed_in_all(state, groups, window, now), filter)
   page
+}
+
+// Gives the page a row for each of the problem's calls that matches.
+fn add_matches(edit page: Page<Row>, problem: AssessedProblem, filter: Filter) {
+  spec matches = filter.keep(problem.calls)
+  claim page.added == old page.added + matches.map(it => place_of(it.call))
+  claim every entry in page.entries {
+    (old page.entries).any(kept => identical(kept, entry)) or is_for_one_of(entry, matches)
+  }
+
+  for position, assessed in problem.calls {
+    if filter.matches(assessed) { page.add(place_of(assessed.call), row(problem, position)) }
+  }
 }
 
 // The groups that may have a match.

@@ -2,7 +2,7 @@
 // corrected is taken into account at the next read, and the order of arrival can't matter.
 part fairness, proofs/history
 
-import ./assessments { AssessedCall }
+import ./assessments { AssessedCall, AssessedProblem, calls_of }
 import ./calls { Call, Posted }
 import ./flights { FlightChange }
 import ./names { Booking }
@@ -59,23 +59,38 @@ pub spec fn is_assessed_in_its_problem(
   }
 }
 
-pub fn assessed_in(state: State, group: Group, window: Window, now: Moment) -> List<AssessedCall> {
+// The group's problems, with what came of each of their calls.
+pub fn assessed_in(
+  state: State,
+  group: Group,
+  window: Window,
+  now: Moment,
+) -> List<AssessedProblem> {
   // Each of the group's stored calls is assessed once, and no other is.
-  spec calls = result.map(it => it.call)
+  spec calls = calls_of(result).map(it => it.call)
   claim every call: Call {
     calls.has(call) == (state.has_call(call) and group_of(call) == group)
   }
 
   claim calls.all_distinct(call => call.id)
 
-  claim every assessed in result { is_assessed_in_its_problem(assessed, state, window, now) }
-  claim every assessed in result { is_fair(assessed, state, window, now) }
+  claim every assessed in calls_of(result) {
+    is_assessed_in_its_problem(assessed, state, window, now)
+  }
+
+  claim every assessed in calls_of(result) { is_fair(assessed, state, window, now) }
+
+  // Each has just the calls of one of the group's problems, in their order.
+  claim every it in result {
+    problems_in(state, group, window)
+      .any(problem => problem.calls == it.calls.map(assessed => assessed.call))
+  }
 
   chained = problems_in(state, group, window)
   spec found = chained
   spec changes = changes_in(state, group)
-  all = assessments.assess(chained, window, now)
-  proof calls_are_fair(all, found, state, group, changes, window, now)
+  all = assessments.assess_all(chained, window, now)
+  proof calls_are_fair(calls_of(all), found, state, group, changes, window, now)
   all
 }
 
@@ -187,7 +202,7 @@ pub spec fn assessed_in_all(
   window: Window,
   now: Moment,
 ) -> [AssessedCall] {
-  groups.flat_map(group => assessed_in(state, group, window, now))
+  groups.flat_map(group => calls_of(assessed_in(state, group, window, now)))
 }
 
 // The supervisors' reports are proved to add up those of these calls that began in the period.

@@ -243,7 +243,7 @@ pub proof fn groups_have_each_call_once(
   if groups.last() is some(last) {
     groups_have_each_call_once(state, groups[..groups.size - 1], window, now)
     before = assessed_in_all(state, groups[..groups.size - 1], window, now)
-    added = assessed_in(state, last, window, now)
+    added = calls_of(assessed_in(state, last, window, now))
     prove all == before + added
     prove every assessed in before {
       state.has_call(assessed.call) and group_of(assessed.call) != last
