@@ -1,6 +1,6 @@
 // The calls behind the figures, a page at a time. They're the same assessed calls that the reports
 // add up.
-part totals, proofs/call_list
+part proofs/call_list, proofs/list_totals
 
 import format { Flat }
 import json { Json }

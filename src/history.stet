@@ -214,23 +214,3 @@ pub spec fn assessed_around(
 ) -> [AssessedCall] {
   assessed_in_all(state, groups_in(state, period), window, now)
 }
-
-pub proof fn period_has_each_call_once(state: State, period: Period, window: Window, now: Moment) {
-  require groups_in(state, period) returns _
-  require every group in groups_in(state, period) {
-    assessed_in(state, group, window, now) returns _
-  }
-
-  // Those are the stored calls that began in the period, each once, and each with a fair verdict.
-  spec all =
-    assessed_around(state, period, window, now).filter(it => period.has(it.call.started_at))
-  claim every call: Call {
-    all.any(it => it.call == call) == (state.has_call(call) and period.has(call.started_at))
-  }
-
-  claim all.all_distinct(it => it.call.id)
-  claim every assessed in all { is_assessed_in_its_problem(assessed, state, window, now) }
-  claim every assessed in all { is_fair(assessed, state, window, now) }
-
-  groups_have_each_call_once(state, groups_in(state, period), window, now)
-}

@@ -1,5 +1,7 @@
 // Picks one page out of calls that are found in any order. A page begins after a place in the order
 // of calls, and not at a count of rows, so posts that arrive between pages can't shift the rest.
+part proofs/paging
+
 import codec
 import json
 import ./names { Name }
@@ -98,25 +100,4 @@ pub fn Page.add(edit self, take place: Place, take row: T) {
 // The place that the next page begins after, or none if this is the last.
 pub fn Page.next(self) -> Place? {
   if @has_more { @entries[@limit - 1].place } else { none }
-}
-
-// One page as a reader got it. `all` has the calls that matched at that time.
-pub spec data Seen { shown: List<Place>, next: Place?, all: List<Place>, after: Place?, limit: Int }
-
-// Whatever else changes while a reader follows `next` to the end, a call that keeps its place and
-// matches throughout is on exactly one page, unless they began after it.
-pub proof fn none_is_skipped_or_repeated(pages: [Seen], steady: Place) {
-  require pages.size > 0, pages[pages.size - 1].next is none
-  require every it in pages {
-    is_page(it.shown, it.next, it.all, it.after, it.limit) and it.all.has(steady)
-  }
-
-  require every i in 1..pages.size {
-    pages[i].after is not none and pages[i].after == pages[i - 1].next
-  }
-
-  claim pages.count(it => it.shown.has(steady))
-    == if follows(steady, pages[0].after) { 1 } else { 0 }
-
-  if pages.size > 1 { none_is_skipped_or_repeated(pages[1..], steady) }
 }

@@ -93,24 +93,3 @@ fn agent_row(key: (Text, Text), own: Mix, center: Mix) -> AgentRow {
     expected: Flat(expected_figures(own, center)),
   }
 }
-
-// A team's agents add up to the team, in all and for each verdict.
-pub proof fn agents_add_up(
-  state: State,
-  whole: TeamRow,
-  team: Team,
-  verdict: Verdict?,
-  period: Period,
-  window: Window,
-  now: Moment,
-) {
-  require report(state, period, window, now).teams.has(whole), whole.team == team
-  require agents(state, team, period, window, now) returns _
-  claim agents(state, team, period, window, now).agents.sum(row => row.figures.value.count(verdict))
-    == whole.figures.value.count(verdict)
-
-  rows = agents(state, team, period, window, now).agents
-  calls = history.assessed_around(state, period, window, now)
-
-  rows_add_up(rows, team, calls, period, verdict)
-}

@@ -1,4 +1,4 @@
-// Why a call's place in its problem gives it a fair verdict.
+// Why a call's place in its problem gives it a fair verdict, and why a period has each call once.
 part of history
 
 // What `problems_in` and `changes_in` claim of their results.
@@ -220,6 +220,26 @@ proof fn calls_are_fair(
       call_is_fair(assessed, found[at], position, state, window, now)
     }
   }
+}
+
+pub proof fn period_has_each_call_once(state: State, period: Period, window: Window, now: Moment) {
+  require groups_in(state, period) returns _
+  require every group in groups_in(state, period) {
+    assessed_in(state, group, window, now) returns _
+  }
+
+  // Those are the stored calls that began in the period, each once, and each with a fair verdict.
+  spec all =
+    assessed_around(state, period, window, now).filter(it => period.has(it.call.started_at))
+  claim every call: Call {
+    all.any(it => it.call == call) == (state.has_call(call) and period.has(call.started_at))
+  }
+
+  claim all.all_distinct(it => it.call.id)
+  claim every assessed in all { is_assessed_in_its_problem(assessed, state, window, now) }
+  claim every assessed in all { is_fair(assessed, state, window, now) }
+
+  groups_have_each_call_once(state, groups_in(state, period), window, now)
 }
 
 pub proof fn groups_have_each_call_once(
