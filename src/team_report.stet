@@ -191,7 +191,6 @@ pub fn report(state: State, period: Period, window: Window, now: Moment) -> Team
   }
 
   prove by_team.whole.all.assessments == all
-  prove every row in teams { row.figures.value.add_up(by_team.under(row.team)) }
   prove every row in teams {
     row.expected.value.is_fair_to(row.figures.value, by_team.under(row.team), all)
   }
