@@ -29,7 +29,6 @@
 These are the ones that neither SPEC.md nor README.md gives.
 
 ### Problems
-- A call's follow-up window runs from its end, and includes its very last moment.
 - Each call in the 30 minutes before a cancellation is a problem by itself, and ends up settled even if
   the customer rings again.
 - Any disruption between two calls separates them, whatever they're about. So a short delay excuses

@@ -1,52 +1,145 @@
 # Calls That Didn't Settle It
 
-An HTTP service that links an airline's customer calls into underlying problems, and shows which
-kinds of answer lead to another call. Calls are one problem if they share a booking and a topic,
-each begins within the follow-up window of one before it, and no fresh disruption comes between
-them. NOTES.md has the rules, and the choices that were made where SPEC.md is silent.
+Short calls look efficient at an airline's reservations center, even when the customer has to ring
+again. This HTTP service links each customer's calls into the problems behind them, and shows which
+kinds of answer lead to another call. The phone and booking systems post what happened. Supervisors
+then see how often each team settles a problem on the first call, and how many minutes a problem
+takes in all. Agents see their own figures.
+
+SPEC.md is the owner's brief. NOTES.md lists the rules that must always hold, and the finer points
+that this page leaves out.
+
+## Terms
+
+- A **feed** is a phone or booking system that posts to the service.
+- A **leg** is one agent's time on a call. A call has a first leg, and each **transfer** adds another.
+  The agent who was on the call last **answers for** it, along with their team at the time. If several
+  stay to the end, it's the one who joined last. A call is **handed over** if the team that answers
+  for it isn't the team of its first leg.
+- A call's **reason** is why the customer rang, and its **outcome** is the answer that they got. Each
+  reason has a **topic**, such as money or baggage. [Codes](#codes) lists them all.
+- A **disruption** is a change that the airline made to one of a booking's flights. It **separates**
+  two calls if it was announced after the earlier one began, and by the time the later one did. A
+  cancellation may be up to 30 minutes later than that, since customers hear of it at the gate.
+- A call's **window** is the time after it ends in which another call counts as ringing again, up to
+  and including its last moment. It lasts for PAYMENT_FOLLOW_UP_DAYS after a **payment call**, whose
+  reason is `cancel_booking`, `refund`, `wrong_charge` or `compensation`, and for FOLLOW_UP_DAYS after
+  any other. The later call's reason has no say in its length.
+- A later call **follows up** an earlier one if they share a booking and a topic, it begins by the end
+  of the earlier one's window, and no disruption separates them.
+- A **problem** is a first call, and every call that follows up one of the problem's calls. It's `open`
+  until all of their windows have passed, and is then `resolved`.
+- A call's **verdict** says whether it settled the matter. It's `pending` until the call's own window
+  has passed, even if the customer has rung again. It's then `called_again` if the next call in its
+  problem began in that window. Otherwise it's `settled`, even if the problem is still open or has a
+  later call. A call with no booking or no reason can't be linked, so it and its problem are `untracked`.
+- A problem's **kind** says which others it's compared with. Problems are of one kind if they have the
+  same first reason, the same `after_disruption`, and first calls with the same `handed_over`. A problem
+  is `after_disruption` if its booking had a disruption in the FOLLOW_UP_DAYS before it began, or a
+  cancellation in its first 30 minutes.
 
 ## Running it
 
-    stet build
-    export ADMIN=$(openssl rand -hex 24)
-    ADMIN_TOKENS=root:$ADMIN tmp/main &
+You need `stet`, `curl` and `openssl`. Run these blocks in one Bash shell, from the project's folder.
+The replies are shown with line breaks added.
 
-| Setting | Default | |
+First build the server, start it on an empty data folder, and wait until it's ready. It prints
+`ready 8080`, and its log goes to tmp/server.log.
+
+```sh
+stet build
+ADMIN=$(openssl rand -hex 24)
+ADMIN_TOKENS=root:$ADMIN DATA=$(mktemp -d) tmp/main 2>tmp/server.log &
+SERVER=$!
+curl -s --retry 30 --retry-delay 1 --retry-connrefused -o /dev/null 127.0.0.1:8080/healthz
+```
+
+Issue a key to a feed and another to a supervisor. Then post a short call, and the long one that
+followed it. Each post gets 204, and prints nothing.
+
+```sh
+api() { curl -sS -H "Authorization: Bearer $1" -X "$2" "127.0.0.1:8080$3" ${4:+--json "$4"}; }
+key() { api $ADMIN POST /keys "$1" | sed 's/.*"key":"\([^"]*\)".*/\1/'; }
+FEED=$(key '{"role": "feed", "name": "phones"}')
+SUE=$(key '{"role": "supervisor", "name": "sue"}')
+
+api $FEED PUT /calls/c1 '{"booking": "ABC123", "agent": "ann", "team": "red",
+  "started_at": "2026-11-02T10:00:00Z", "ended_at": "2026-11-02T10:02:00Z"}'
+api $FEED PUT /calls/c1/reason '{"reason": "refund"}'
+api $FEED PUT /calls/c1/outcome '{"outcome": "told_to_wait"}'
+api $FEED PUT /calls/c2 '{"booking": "ABC123", "agent": "bo", "team": "blue",
+  "started_at": "2026-11-04T15:00:00Z", "ended_at": "2026-11-04T15:12:00Z"}'
+api $FEED PUT /calls/c2/reason '{"reason": "voucher"}'
+api $FEED PUT /calls/c2/outcome '{"outcome": "completed"}'
+```
+
+The team report shows that the red team's two-minute call was really a fourteen-minute problem.
+
+```sh
+api $SUE GET '/reports/teams?from=2026-11-01&to=2026-11-30'
+```
+```json
+{"center":{"problems":1,"resolved_first_call":0,"called_again":1,"pending":0,"untracked":0,
+   "first_call_resolution_percent":0.0,"minutes_per_first_call":2.0,"minutes_per_problem":14.0},
+ "teams":[
+  {"team":"red","problems":1,"resolved_first_call":0,"called_again":1,"pending":0,"untracked":0,
+   "first_call_resolution_percent":0.0,"minutes_per_first_call":2.0,"minutes_per_problem":14.0,
+   "expected_first_call_resolution_percent":0.0,"expected_minutes_per_problem":14.0}],
+ "kinds":[
+  {"reason":"refund","after_disruption":false,"handed_over":false,"problems":1,
+   "resolved_first_call":0,"called_again":1,"pending":0,"untracked":0,
+   "first_call_resolution_percent":0.0,"minutes_per_first_call":2.0,"minutes_per_problem":14.0}]}
+```
+
+The answer report shows which answer led to the second call.
+
+```sh
+api $SUE GET /reports/answers
+```
+```json
+{"answers":[
+  {"outcome":"told_to_wait","calls":1,"settled":0,"called_again":1,"pending":0,"untracked":0,
+   "called_again_percent":100.0,"minutes_per_call":2.0,"minutes_with_later_calls":14.0,
+   "expected_called_again_percent":100.0},
+  {"outcome":"completed","calls":1,"settled":1,"called_again":0,"pending":0,"untracked":0,
+   "called_again_percent":0.0,"minutes_per_call":12.0,"minutes_with_later_calls":12.0,
+   "expected_called_again_percent":0.0}]}
+```
+
+To get from a figure to its calls, list the team's first calls that didn't settle it.
+
+```sh
+api $SUE GET '/reports/calls?team=red&first=true&verdict=called_again'
+```
+```json
+{"total":1,"calls":[
+  {"id":"c1","booking":"ABC123","started_at":"2026-11-02T10:00:00.000Z","agent":"ann",
+   "team":"red","reason":"refund","outcome":"told_to_wait","minutes":2.0,"verdict":"called_again",
+   "first":true,"after_disruption":false,"handed_over":false,"rang_again":true,"problem":"c1",
+   "minutes_with_later_calls":14.0,"next_call":{"id":"c2","started_at":"2026-11-04T15:00:00.000Z",
+   "agent":"bo","reason":"voucher"}}],
+ "next":null}
+```
+
+From there, `/calls/c1/problem` shows the whole problem, and `/reports/agents?team=red` splits the
+team's figures among its agents. When you've finished, stop the server.
+
+```sh
+kill $SERVER
+```
+
+### Settings
+
+The settings are environment variables. The server refuses to start if a window is out of range.
+
+| Setting | Default | Meaning |
 |-|-|-|
 | ADMIN_TOKENS | required | `name:token` pairs with commas between, for those who manage keys |
-| FOLLOW_UP_DAYS | 7 | The follow-up window, from 1 to 365 |
-| PAYMENT_FOLLOW_UP_DAYS | FOLLOW_UP_DAYS | The follow-up window after a payment call, from FOLLOW_UP_DAYS to 365 |
+| FOLLOW_UP_DAYS | 7 | The ordinary window, from 1 to 365 |
+| PAYMENT_FOLLOW_UP_DAYS | FOLLOW_UP_DAYS | The window after a payment call, from FOLLOW_UP_DAYS to 365 |
 | HOST, PORT | 127.0.0.1, 8080 | Where it listens |
 | DATA | data | The folder for its data |
-
-Issue two keys, post a short call and the long one that followed it, and read the figures:
-
-    api() { curl -s -H "Authorization: Bearer $1" -X "$2" "127.0.0.1:8080$3" ${4:+--json "$4"}; }
-    key() { api $ADMIN POST /keys "$1" | sed 's/.*"key":"\([^"]*\)".*/\1/'; }
-    FEED=$(key '{"role": "feed", "name": "phones"}')
-    SUE=$(key '{"role": "supervisor", "name": "sue"}')
-
-    api $FEED PUT /calls/c1 '{"booking": "ABC123", "agent": "ann", "team": "red",
-      "started_at": "2026-11-02T10:00:00Z", "ended_at": "2026-11-02T10:02:00Z"}'
-    api $FEED PUT /calls/c1/reason '{"reason": "refund"}'
-    api $FEED PUT /calls/c1/outcome '{"outcome": "told_to_wait"}'
-    api $FEED PUT /calls/c2 '{"booking": "ABC123", "agent": "bo", "team": "blue",
-      "started_at": "2026-11-04T15:00:00Z", "ended_at": "2026-11-04T15:12:00Z"}'
-    api $FEED PUT /calls/c2/reason '{"reason": "voucher"}'
-    api $FEED PUT /calls/c2/outcome '{"outcome": "completed"}'
-
-    api $SUE GET /calls/c2/problem
-    api $SUE GET '/reports/teams?from=2026-11-01&to=2026-11-30'
-    api $SUE GET /reports/answers
-
-The red team's two-minute call turns out to be a fourteen-minute problem. To get from that figure
-to the problem, see which of the team's agents are behind it, list the first calls that didn't settle
-it, and look up the `problem` of one of them:
-
-    NOV='from=2026-11-01&to=2026-11-30'
-    api $SUE GET "/reports/agents?$NOV&team=red"
-    api $SUE GET "/reports/calls?$NOV&team=red&agent=ann&first=true&verdict=called_again"
-    api $SUE GET /calls/c1/problem
+| STET_MEMORY | the container's or the machine's | The most memory that it may use, such as `2G` |
 
 ## Routes
 
@@ -68,34 +161,23 @@ it, and look up the `problem` of one of them:
 | that agent, or a supervisor | `GET /reports/agents/:agent` | One agent's figures. An agent's key has the name that the phone system gives them |
 | supervisor | `GET /reports/calls` | The period's calls, newest first, a page at a time |
 | that agent, or a supervisor | `GET /reports/agents/:agent/calls` | The same, for just the calls that the agent answers for |
-| anyone | `GET /healthz` | |
+| anyone | `GET /healthz` | 200 while the server is running |
+
+## Posting
 
 A feed may post to different paths in any order. Posting to the same path again replaces all that
 was there, which is how to correct a mistake, and the last post to arrive wins. The exception is a
 call's `booking`, which is kept if it's left out, and is cleared by `"booking": null`.
 
-- A retry never counts twice, but one that arrives after a correction undoes it. To prevent that,
-  give each post an `Idempotency-Key` header of its own, and send the same one with its retries.
-  Each is remembered for a day, in about 400 bytes of memory. Only memory limits how many there are.
-  Once that's full, posts get 507.
-- Give each announcement its own id, even for the same flight. A cancellation that's replaced by a
-  later change no longer excuses the call that it prompted.
-- Leave `booking` out if it isn't known. A stand-in such as `UNKNOWN` chains strangers' calls together.
+A retry never counts twice, but one that arrives after a correction undoes it. To prevent that, give
+each post an `Idempotency-Key` header of its own, and send the same one with its retries.
 
-A transfer that begins more than 24 hours from the start of its call, or ends at the very moment that
-it begins, is stored, but is in no figure. Wherever a supervisor sees the call's `legs`, it's listed in
-`set_aside` with its `id`. Correcting its times, or the call's if it's too far off, can bring it back.
+A transfer is **set aside** if it begins more than 24 hours before or after the start of its call, or
+if it ends at the very moment that it begins. It's stored, but is in no figure. Wherever a supervisor
+sees the call's `legs`, it's listed in `set_aside` with its `id`. Correcting its times, or the call's if
+it's too far off, can bring it back.
 
-Nothing that was posted can be deleted. To withdraw a disruption, post it again as `requested`.
-
-A booking's `flight_changes` has every change that's stored for it, as last posted, even if it was
-`requested` or the booking has no calls. Each has `id`, `flight`, `kind` and `announced_at`. They're
-oldest first, and then in order of id. Look there to see why two calls weren't linked, since the change
-that separates them isn't always a problem's `disruption`.
-
-Reports take `from` and `to`, which are optional days in UTC, both included. On every report and list of
-calls, an unknown or repeated parameter, or a bad value, gets 400 with a message that names it. A caller
-who isn't allowed the report is refused for that first.
+### Codes
 
 | Topic | Reasons |
 |-|-|
@@ -106,12 +188,30 @@ who isn't allowed the report is refused for that first.
 | seating | `seat`, `upgrade` |
 | each on its own | `special_assistance`, `loyalty`, `other` |
 
-A payment call is one whose reason is `cancel_booking`, `refund`, `wrong_charge` or `compensation`.
-Its window is PAYMENT_FOLLOW_UP_DAYS, whatever the related call that follows it is for.
-
 The outcomes are `completed`, `explained`, `refused`, `told_to_wait`, `callback_promised`,
-`sent_to_website`, `referred_elsewhere` and `disconnected`. A flight change is a `cancellation`,
-`delay`, `diversion` or `schedule_change`, which are disruptions, or was `requested` by the customer.
+`sent_to_website`, `referred_elsewhere` and `disconnected`. A flight change's `kind` is `cancellation`,
+`delay`, `diversion` or `schedule_change`, which are disruptions, or `requested` if the customer asked
+for it.
+
+## Reading the figures
+
+Reports take `from` and `to`, which are optional days in UTC, both included. On every report and list of
+calls, an unknown or repeated parameter, or a bad value, gets 400 with a message that names it. A caller
+who isn't allowed the report is refused for that first.
+
+- Only calls that are `settled` or `called_again` are in the rates and the mean minutes, which are null
+  if there are none. Rates and minutes are rounded to one decimal place.
+- First-call resolution is the share of problems whose first call was settled. A problem belongs to
+  the period in which it began and to the team that answers for its first call, along with all of its
+  minutes so far.
+- A team's `expected_…` figures are what it would have if each of its problems went like the center's
+  average for that kind, in the same period. An outcome's is worked out in the same way, with each
+  call going by its own reason, and by whether it was itself handed over.
+
+A booking's `flight_changes` has every change that's stored for it, as last posted, even if it was
+`requested` or the booking has no calls. Each has `id`, `flight`, `kind` and `announced_at`. They're
+oldest first, and then in order of id. Look there to see why two calls weren't linked, since the change
+that separates them isn't always a problem's `disruption`.
 
 ## Lists of calls
 
@@ -145,25 +245,31 @@ one of its parts, where `resolved_first_call` is `settled`.
 | A kind's `problems` | `first=true`, `reason`, `after_disruption` and `handed_over` |
 | An outcome's `calls` | `outcome`, and `agent` if it's from an agent's report |
 
-## Reading the figures
+## Limits
 
-- A call is `pending` until its own window has passed. It's then `called_again` if the next call in its
-  problem began in that window, and otherwise `settled`, even if the problem is still open or has a later
-  call. Only those two are in the rates and the mean minutes, which are null if there are none. A call
-  with no booking or no reason is `untracked`.
-- First-call resolution is the share of problems whose first call was settled. A problem belongs to
-  the period in which it began and to the team that finished its first call, along with all of its
-  minutes so far.
-- A problem's kind is its first reason, whether the booking had a disruption in the FOLLOW_UP_DAYS
-  before it or a cancellation in its first 30 minutes, and whether its first call was `handed_over`. A
-  call is handed over if the team that answers for it isn't the team of its first leg.
-- A team's `expected_…` figures are what it would have if each of its problems went like the center's
-  average for that kind, in the same period. An outcome's is worked out in the same way, with each
-  call going by its own reason, and by whether it was itself handed over.
+The service believes what its feeds say, and nothing that was posted can be deleted.
+
+- **A call's id has to be unique across feeds and for all time.** One that's used again replaces the
+  earlier call, and takes on its reason, its outcome and, unless it gives one, its booking.
+- **A call that's posted under two ids counts against its agent,** as if the customer had rung again.
+  Posting the copy with `"booking": null` mends the rate, but leaves an extra untracked problem.
+- **A repeat call that's refused or never arrives leaves the earlier one `settled`.** Nothing shows
+  the gap, so a feed has to mend and resend whatever gets 400.
+- **A flight change that's posted under the wrong booking has to be withdrawn there,** by posting it
+  there again as `requested`. Posting it under the right booking doesn't move it.
+- **Each announcement needs its own id,** even for the same flight. A cancellation that's replaced by a
+  later change no longer excuses the call that it prompted.
+- **A booking that isn't known has to be left out.** A stand-in such as `UNKNOWN` chains strangers' calls
+  together, and looking up its problems gets 507 once it has some hundreds of thousands.
 
 The data is kept in memory, and journaled to disk. On four cores, a million calls took about 200 MB,
 and a report on all of them took 5 seconds. A report on a seventh of them took about one. A page of a list
-takes about as long as the team report for its period, or much less if it's for one agent.
+takes about as long as the team report for its period, or much less if it's for one agent. Each
+Idempotency-Key is remembered for a day, in about 400 bytes, and only memory limits how many there are.
+
+STET_MEMORY sets the memory. As that fills, long reports fail before posts do, and `/healthz` stays 200.
+In one trial with 128M, the all-time team report failed at 400,000 calls, and posts began to get 507
+between 600,000 and 700,000. The same data opens whole if the server is restarted with more.
 
 ## What's proved, and what's tested
 
