@@ -271,96 +271,80 @@ STET_MEMORY sets the memory. As that fills, long reports fail before posts do, a
 In one trial with 128M, the all-time team report failed at 400,000 calls, and posts began to get 507
 between 600,000 and 700,000. The same data opens whole if the server is restarted with more.
 
-## What's proved, and what's tested
+## What's proved, and what's only tested
 
-The numbers are those of the rules in NOTES.md. `stet prove --list-claims` prints the claims.
+The compiler checks a proof for every input, while a test only tries some. To run them all, use
+`stet prove --thorough` and then `stet test --thorough --scripts`. `stet prove --list-claims` prints the
+exact claims. The numbers in brackets are those of the rules in NOTES.md.
 
-### Proved
-- **Problems (1).** Each stored call is in exactly one problem. A later call follows up an earlier one
-  if they share a booking and a topic, it began by the end of the earlier one's window, and no stored
-  disruption separates them. Two such calls are always in the same problem, and a call only joins a
-  problem by following up one of its calls. The window is PAYMENT_FOLLOW_UP_DAYS after a payment call,
-  and FOLLOW_UP_DAYS after any other.
-- **Transfers (2).** A call is made of its first leg and all of its stored transfers that had some
-  length and began within 24 hours of that, in whatever order they arrived. It doesn't end until they all
-  have, and the last agent on it answers for it. If several stay to the end, that's the one whose transfer
-  began last. All other transfers are set aside, and change nothing about the call, so they're in no figure.
-- **Cancellations (3).** A stored disruption separates two calls if it was announced after one began
-  and by the time the other did, or for a cancellation, up to 30 minutes later. Two such calls are
-  never in the same problem. So a call that began up to 30 minutes before a cancellation was announced
-  shares no problem with another that began before the announcement. A call only counts against its
-  agent if a further stored call has its booking and topic, and nothing separates the two.
-- **The window (4).** A problem is resolved exactly when it has a booking and a reason, and each
-  of its calls' own windows has passed. Its first call is `settled` exactly if it's resolved and has no
-  other call. A call with a booking and a reason is `pending` until its own window has passed. It's then
-  `called_again` if the next call in its problem began in that window, and otherwise `settled`. So a
-  call never counts against its agent unless a further stored call began in its own window.
-- **Other topics (11).** Outside the money topic, the payment window makes no difference to whether
-  one call follows up another, to whether a problem is `after_disruption`, or to its status and verdicts.
-- **The supervisors' reports (1, 6).** The team report counts each problem that began in the period
-  once for the center, once for its team and once for its kind. The answer report counts each of the
-  period's calls once, under its outcome. Each is counted with its verdict. Rates and mean minutes
-  come from just those that are `settled` or `called_again`, and are right to the nearest tenth.
-- **Expected figures (5).** Apart from rounding, a team's are what it would have if each problem in its
-  rate went like the center's average for that kind. An outcome's expected rate is worked out in the
-  same way. A team that does as well as the center at each kind is never shown as worse than expected.
-- **Kinds (5).** A problem is `after_disruption` exactly if a stored disruption was announced in the
-  FOLLOW_UP_DAYS before it began, or a cancellation up to 30 minutes after. A call is `handed_over`
-  exactly if the team that answers for it isn't that of its first leg.
-- **A team's agents (5, 9).** `/reports/agents` counts each problem once, for the team and agent that
-  finished its first call, with expected figures from the whole center. A team's rows add up to its
-  problems in the team report, in all and for each verdict.
-- **Lists (9).** Each count in the team report and the answer report is the `total` of its list. With
-  any filters, a list has only calls that match them, and counts none twice.
-- **Paging (10).** Of the matching calls that are found, a page has exactly those from `after` to `next`,
-  in order, and `next` is null only if none follows. So a call that's found throughout, and keeps its
-  start, is on exactly one page, whatever else changes between pages.
-- **An agent's list (7).** Its rows, and its `next`, name only calls that the agent answers for.
-- **Flight changes.** A booking's `flight_changes` has each of its stored changes once, with its id, and
-  no others. They're oldest first, and then in order of id.
-- **Writes (6).** No route removes a stored leg, reason, outcome or flight change, or stores a
-  transfer's id twice in one call. That's also checked on every write. A later post can still replace
-  any of them, or replace or clear a call's booking.
-- **Agents (7).** The check on an agent's report and list admits exactly that agent and supervisors. The
-  report counts only calls that they were on, and none twice. Its outcomes and verdicts are only those
-  of the calls that they finished. But its minutes include colleagues' time on the same problems, and
-  NOTES.md says what an agent can work out from that.
+### SPEC.md's three promises are proved
+
+- **Every call belongs to exactly one problem, and a transfer is part of the same call (1, 2).** Two
+  stored calls are always in the same problem if one follows up the other, and a call only joins a
+  problem by following up one of its calls. A call is made of its first leg and all of its transfers
+  that aren't set aside, in whatever order they arrived. Those that are set aside change nothing about it.
+- **A call prompted by a new flight cancellation never counts against the previous agent (3).** Two
+  calls that a stored disruption separates are never in the same problem. A call only counts against its
+  agent if another stored call follows it up.
+- **No problem is called resolved until its follow-up window has passed (4).** A problem is resolved
+  exactly when it has a booking and a reason, and each of its calls' own windows has passed. Its first
+  call is `settled` exactly if the problem is resolved and has no other call.
 
 The proofs start at what's stored, and end before a reply is written as JSON. They trust the store's
 tables and indexes, and say nothing of a request that panics, or runs out of time or memory.
 
-### Only tested
-- That a list or an agent's report finds every call that it should (9, 10). That's only proved for the
-  lists behind the counts in the team and answer reports. So it's only tested that an agent's counts are
-  the totals of their lists.
-- That a key signs in its own holder. That each route uses the right check, period, window and time, and
-  stores what was sent, with booking references in either case taken as one.
-- Reading the two settings for the windows, and that the payment window changes no listed row outside
-  the money topic (11), on generated calls.
-- What a lookup of a call, a problem or a booking shows, including `set_aside` and which disruption it
-  names. A problem's status, its calls' ids and their verdicts are proved. So is the list of flight
-  changes, though putting it in the right booking's reply is only tested.
-- Reading a query's parameters, that no report ignores one, and that sending `next` as `after` goes on
-  from the same place, even after a restart (10).
-- A listed call's `problem`, `next_call`, `minutes` and `minutes_with_later_calls`. Its other fields are
-  proved to be those of the call that the reports count.
-- That an agent's list stays the same when the ids, agents and outcomes of other people's calls change
-  (7), on generated calls. None of those begin at the same moment, since ids may settle an exact tie.
-- Adding up a call's minutes and an agent's, and `minutes_with_later_calls` for a call that isn't
-  the first of its problem.
-- Which reasons have which topic, and the order of a report's rows. A list's order is proved.
-- That a call keeps its booking until a post gives another, or `null` (6), on generated posts.
-- That replies otherwise depend only on the last post to each path, whatever came before it and in
-  whatever order. Two servers are given the same generated facts in different ways, and compared.
-- That crashes and simultaneous posts lose nothing, and that a key which ends during a post saves nothing.
-- That a feed can use 150,000 Idempotency-Keys in a day, and that a key protects its retries for a day,
-  even after a restart (12).
-- That no reply to an agent, even a refusal, gives away another agent's figures, apart from the minutes
-  above. Their replies are compared with and without each of seven changes to other people's calls and
-  flights, and their report is compared on generated changes. How long a reply takes isn't tested.
+### These are proved too
+
+- **The terms (2, 4, 5).** Who answers for a call, whether it was handed over, its verdict, and whether
+  its problem is `after_disruption` are all as [Terms](#terms) says.
+- **The payment window (11).** Outside the money topic, it makes no difference to whether one call
+  follows up another, to whether a problem is `after_disruption`, or to its status and verdicts.
+- **The supervisors' reports (6, 9).** The team report counts each of the period's problems once for
+  the center, once for its team and once for its kind. `/reports/agents` counts each once, and a team's
+  agents add up to the team. The answer report counts each of the period's calls once, under its
+  outcome. Each is counted with its verdict, and rates and mean minutes are right to the nearest tenth.
+- **Expected figures (5).** Apart from rounding, those of a team, an agent or an outcome are what its own
+  mix would predict from the whole center's averages. A team or an agent that does as well as the center
+  at each kind is never shown as worse than expected.
+- **Lists (9, 10).** Each count in the team report and the answer report is the `total` of its list. A
+  list has only calls that match its filters, and counts none twice. Of the matching calls that it
+  finds, a page has exactly those from `after` to `next`, in order. So a call that's found throughout,
+  and keeps its start, is on exactly one page, whatever else changes between pages.
+- **Agents (7).** The check on an agent's report and list admits exactly that agent and supervisors. The
+  report counts only calls that they were on, and none twice. Its outcomes and verdicts, and the rows and
+  `next` of their list, are only those of calls that they answer for. But the report's minutes include
+  colleagues' time on the same problems, and NOTES.md says what an agent can work out from that.
+- **Flight changes.** A booking's `flight_changes` has each of its stored changes once, in order, and no
+  others.
+- **Writes (6).** No route removes a stored leg, reason, outcome or flight change, or stores a
+  transfer's id twice in one call. A later post can still replace any of them, or replace or clear a
+  call's booking.
+
+The server checks that last rule again on every write. It also checks there that only a feed changes
+calls and flights (8), and that only an admin changes keys. Those two aren't proved.
+
+### These are only tested
+
+- **Routes and settings.** A key signs in its own holder. Each route uses the right check, period, window
+  and time, and stores what was sent. The two windows' settings and a query's parameters are read
+  strictly, and `after` goes on from the same place even after a restart (10).
+- **Posts (6, 12).** A call keeps its booking until a post gives another, or `null`. Replies otherwise
+  depend only on the last post to each path. Crashes and simultaneous posts lose nothing, and a key that
+  ends during a post saves nothing. A feed can use 150,000 Idempotency-Keys in a day, and each protects
+  its retries for a day, even after a restart.
+- **Finding every call (9, 10).** It's proved for the supervisors' reports, and for the lists behind the
+  team and answer reports' counts. For other lists and an agent's report it's only tested, as is that an
+  agent's counts are the totals of their lists.
+- **What lookups and lists show.** A problem's status and its calls' ids and verdicts are proved, but
+  the rest of a lookup is only tested. That includes `set_aside`, which disruption it names, and that it's
+  for the right booking. A listed call's `problem`, `next_call`, `minutes` and `minutes_with_later_calls`
+  are only tested, as is that the payment window changes no row outside the money topic (11).
+- **Minutes, topics and order.** Tests cover adding up a call's minutes and an agent's, and
+  `minutes_with_later_calls` for a call that isn't the first of its problem. They also cover which
+  reasons have which topic, and the order of a report's rows.
+- **Privacy (7).** An agent's replies, even refusals, stay the same through seven changes to other
+  people's calls and flights, and their report and list do through generated ones. None of the generated
+  calls begin at the same moment, since ids may settle an exact tie. How long a reply takes isn't tested.
 
 Chaining, every figure of the reports and every field of a list are also compared with plain models, on
 generated calls.
-
-### Checked on every write
-Only a feed changes calls and flights (8), and only an admin changes keys.
