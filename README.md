@@ -320,8 +320,8 @@ tables and indexes, and say nothing of a request that panics, or runs out of tim
   transfer's id twice in one call. A later post can still replace any of them, or replace or clear a
   call's booking.
 
-The server checks that last rule again on every write. It also checks there that only a feed changes
-calls and flights (8), and that only an admin changes keys. Those two aren't proved.
+The server also checks the rule about writes as it runs. It checks on every write that only a feed
+changes calls and flights (8), and that only an admin changes keys, but those two aren't proved.
 
 ### These are only tested
 
